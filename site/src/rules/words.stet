@@ -1,0 +1,30 @@
+// Splits a transcript into the words that marks and extracts count by.
+import unicode
+
+// Each word keeps the white space that follows it, so the words add up to the text. Only white
+// space ends a word: an apostrophe or a hyphen may be part of a dialect's spelling.
+pub fn split_words(text: Str) -> List<Text> {
+  // Nothing is added, dropped or respelled, so every macron stays just as it was typed.
+  claim result.join("") == text
+
+  var words = List<Text>(), word = ""
+  var has_letters = false, has_ended = false
+  for c in text.chars {
+    invariant words.join("") + word + _rest == text
+
+    if is_space(c) {
+      has_ended = has_letters
+    } else {
+      if has_ended { words.push(replace(edit word, "")) }
+      has_letters = true
+      has_ended = false
+    }
+
+    word.push_char(c)
+  }
+
+  if not word.is_empty() { words.push(word) }
+  words
+}
+
+fn is_space(c: Char) -> Bool { unicode.trim("{c}").is_empty() }

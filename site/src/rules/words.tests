@@ -1,0 +1,21 @@
+test "a word keeps its punctuation and the space after it" {
+  expect split_words("Tēnā koe,  e Kui.\n\nĀe") == ["Tēnā ", "koe,  ", "e ", "Kui.\n\n", "Āe"]
+}
+
+test "dialect spellings are single words" {
+  expect split_words("w'ānau ‘aere whaanau Kāti-Māmoe")
+    == ["w'ānau ", "‘aere ", "whaanau ", "Kāti-Māmoe"]
+}
+
+test "a macron that was typed as a separate accent stays that way" {
+  expect split_words("Ma\u{304}ori Māori") == ["Ma\u{304}ori ", "M\u{101}ori"]
+}
+
+test "a word processor's spaces and line ends divide words" {
+  expect split_words("a\u{a0}b\tc\r\nd") == ["a\u{a0}", "b\t", "c\r\n", "d"]
+}
+
+test "space before the first word isn't a word of its own" {
+  expect split_words("\n  Kia ora") == ["\n  Kia ", "ora"]
+  expect split_words("").is_empty()
+}
