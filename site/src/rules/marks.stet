@@ -1,0 +1,67 @@
+// What staff record about a passage, and what that means for each of its words.
+import json { Json }
+import time { Date }
+import ./span { Span }
+
+// Each use is agreed to by itself. None of them implies another.
+pub table Use | label: Str    | phrase: Str     | detail: Str {
+  classroom   | "Classroom"   | "classroom use" | "Read in class, and handed back"
+  home        | "Take-home"   | "take-home use" | "Copies that learners keep"
+  online      | "Online"      | "online use"    | "A website, an app or a shared drive"
+  publication | "Publication" | "publication"   | "A book or a resource for the public"
+}
+
+// What a family has said: which uses it's about, who said it, and anything else worth keeping.
+pub data Wish { uses: List<Use>, by: Text, note: Text }
+
+// The keeper is whom to ask about this passage. If it's empty, that's the family's contact.
+pub data Protection { reason: Text, keeper: Text }
+
+pub type Kind =
+  | phrase(meaning: Text)
+  | whole(Protection)
+  | acknowledgment(wording: Text)
+  | agreement(Wish)
+  | withdrawal(Wish)
+
+pub data Lifting { date: Date, reason: Text }
+
+// A mark is never erased. Once it's lifted it has no effect, and stays as history.
+pub data Mark { span: Span, kind: Kind, recorded: Date, lifted: Lifting? = none }
+pub Mark is Json
+
+pub fn Mark.stands(self) -> Bool { @lifted is none }
+
+pub fn Mark.agrees_to(self, word: Int, use: Use) -> Bool {
+  @stands() and @span.has(word) and @kind is :agreement(wish) and wish.uses.has(use)
+}
+
+pub fn Mark.withdraws(self, word: Int, use: Use) -> Bool {
+  @stands() and @span.has(word) and @kind is :withdrawal(wish) and wish.uses.has(use)
+}
+
+pub fn Mark.protects(self) -> Bool { @stands() and @kind is :whole(_) }
+
+pub table Consent | label: Str {
+  agreed          | "Agreed"
+  silent          | "No agreement"
+  withdrawn       | "Withdrawn"
+}
+
+// A withdrawal outweighs every agreement, even a later one, until it's lifted. Otherwise a yes to
+// the whole interview would quietly undo a no to one line of it.
+pub fn consent_for(marks: [Mark], word: Int, use: Use) -> Consent {
+  claim (result == :agreed) == is_agreed(marks, word, use)
+  claim (result == :withdrawn) == (any mark in marks { mark.withdraws(word, use) })
+
+  if marks.any(mark => mark.withdraws(word, use)) { return :withdrawn }
+  if marks.any(mark => mark.agrees_to(word, use)) { :agreed } else { :silent }
+}
+
+// The rule itself, written without the helpers above so that a slip in them can't hide in it.
+pub spec fn is_agreed(marks: [Mark], word: Int, use: Use) -> Bool {
+  said = marks.filter(mark => mark.lifted is none and mark.span.start <= word < mark.span.end)
+  has_yes = any mark in said { mark.kind is :agreement(wish) and wish.uses.has(use) }
+  has_no = any mark in said { mark.kind is :withdrawal(wish) and wish.uses.has(use) }
+  has_yes and not has_no
+}

@@ -1,0 +1,98 @@
+// An interview's words, and the marks that have been made on them.
+import json { Json }
+import time { Date }
+import ./marks { Consent, Kind, Lifting, Mark, Use, consent_for, is_agreed }
+import ./span { Span, widen }
+import ./words { split_words }
+
+pub data Details {
+  title: Text,
+  speaker: Text,
+  dialect: Text = "",
+  contact: Text,
+  how_to_reach: Text = "",
+  is_sample: Bool = false,
+}
+
+// A mark is known by its position in `marks`, which never changes.
+pub type Transcript {
+  pub details: Details,
+  pub readonly words: List<Text>,
+  pub readonly marks: List<Mark>,
+}
+  claim not @words.is_empty()
+  claim every mark in @marks { mark.span.end <= @words.size }
+
+  // Marks and handouts point at words by position, so the words are fixed for good.
+  claim every method { @words == old @words }
+
+pub Transcript is Json
+
+// Returns none if there's no text.
+pub fn Transcript.from_text(details: Details, text: Str) -> Transcript? {
+  claim (result is none) == text.is_empty()
+  claim if result is some(made) { made.words.join("") == text and made.marks.is_empty() }
+
+  words = split_words(text)
+  if words.is_empty() { return none }
+  Transcript { details, words, marks: [] }
+}
+
+pub fn Transcript.all(self) -> Span { Span { start: 0, end: @words.size } }
+
+pub fn Transcript.text_of(self, span: Span) -> Text {
+  require span.end <= @words.size
+
+  @words[span.start..span.end].join("")
+}
+
+pub fn Transcript.add_mark(edit self, span: Span, kind: Kind, today: Date) {
+  require span.end <= @words.size
+  claim @marks == old @marks + [Mark { span, kind, recorded: today }]
+
+  @marks.push(Mark { span, kind, recorded: today })
+}
+
+// A mark that's already lifted keeps its first date and reason.
+pub fn Transcript.lift_mark(edit self, position: Size, lifting: Lifting) {
+  require position < @marks.size
+  claim @marks.size == old @marks.size and not @marks[position].stands()
+  claim every other in 0..@marks.size { other == position or @marks[other] == (old @marks)[other] }
+
+  if @marks[position].stands() { @marks[position].lifted = lifting }
+}
+
+pub fn Transcript.consent(self, word: Int, use: Use) -> Consent { consent_for(@marks, word, use) }
+
+pub fn Transcript.is_cleared(self, span: Span, use: Use) -> Bool {
+  claim result == (every word in span.start..span.end { is_agreed(@marks, word, use) })
+
+  // Silence is never agreement: each word lies inside a yes that somebody recorded.
+  claim if result {
+    every word in span.start..span.end {
+      any mark in @marks { mark.agrees_to(word, use) }
+    }
+  }
+
+  for word in span.start..span.end {
+    if @consent(word, use) != :agreed { return false }
+  }
+
+  true
+}
+
+pub fn Transcript.keeps_whole(self, span: Span) -> Bool {
+  not @marks.any(mark => mark.protects() and span.cuts(mark.span))
+}
+
+// The shortest extract that has the selection and cuts no protected passage.
+pub fn Transcript.widened(self, selection: Span) -> Span {
+  claim result.contains(selection) and @keeps_whole(result)
+  claim every other: Span {
+    if other.contains(selection) and @keeps_whole(other) { other.contains(result) }
+  }
+
+  claim if selection.end <= @words.size { result.end <= @words.size }
+
+  widen(selection, @marks.filter(mark => mark.protects()).map(mark => mark.span))
+}
