@@ -1,4 +1,6 @@
 import time { Date }
+import ./archive { Archive }
+import ./handout { Draft, Extract }
 import ./marks { Kind, Protection, Use, Wish }
 import ./span { Span }
 import ./transcript { Details, Transcript }
@@ -19,3 +21,25 @@ pub fn yes(uses: List<Use>) -> Kind { :agreement(Wish { uses, by: "Hine", note: 
 pub fn no(uses: List<Use>) -> Kind { :withdrawal(Wish { uses, by: "Rangi", note: "" }) }
 
 pub fn whole(keeper: Str = "") -> Kind { :whole(Protection { reason: "A story", keeper }) }
+
+pub fn extract(start: Size, end: Size, transcript: Int = 1) -> Extract {
+  Extract { transcript, span: span(start, end) }
+}
+
+// Transcript 1 counts, and transcript 2 has colors. Both are agreed for the classroom and online.
+pub fn agreed_archive() -> Archive {
+  details = Details { title: "Colors", speaker: "Koro", contact: "Wiremu" }
+  colors = Transcript.from_text(details, "mā whero kākāriki pango kōwhai") else panic("it has text")
+  var archive = Archive()
+  for transcript in [counting(), colors] {
+    id = archive.add_transcript(transcript)
+    everything = Extract { transcript: id, span: transcript.all() }
+    archive.add_mark(everything, yes([:classroom, :online]), today)
+  }
+
+  archive
+}
+
+pub fn issue(edit archive: Archive, extracts: List<Extract>, use: Use = :classroom) {
+  _ = archive.issue(Draft { use, extracts }, today)
+}

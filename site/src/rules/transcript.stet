@@ -1,6 +1,7 @@
 // An interview's words, and the marks that have been made on them.
 import json { Json }
 import time { Date }
+import unicode
 import ./marks { Consent, Kind, Lifting, Mark, Use, consent_for, is_agreed }
 import ./span { Span, widen }
 import ./words { split_words }
@@ -45,6 +46,13 @@ pub fn Transcript.text_of(self, span: Span) -> Text {
 
   @words[span.start..span.end].join("")
 }
+
+// Spacing doesn't count, and nor does whether a macron was typed as a separate accent.
+pub fn Transcript.has_same_words(self, other: Transcript) -> Bool {
+  @words.size == other.words.size and @words.map(spelling) == other.words.map(spelling)
+}
+
+fn spelling(word: Text) -> Text { unicode.nfc(unicode.trim(word)) }
 
 pub fn Transcript.add_mark(edit self, span: Span, kind: Kind, today: Date) {
   require span.end <= @words.size

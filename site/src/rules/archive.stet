@@ -1,0 +1,146 @@
+// Everything that the trust keeps. Only this file can add a handout, so its claims cover them all.
+import json { Json }
+import time { Date }
+import ./handout { Draft, Extract, Handout, Quote, quote_from }
+import ./marks { Kind, Lifting, Use, Wish, is_agreed }
+import ./transcript { Details, Transcript }
+
+pub type Refusal = no_extracts | not_agreed | missing | already_kept(Int) | quoted
+
+pub type Archive {
+  pub readonly transcripts: Map<Int, Transcript>,
+  pub readonly handouts: List<Handout>,
+  next_id: Int,
+  next_number: Int,
+}
+  claim every id, _ in @transcripts { id < @next_id }
+  claim every handout in @handouts { handout.number < @next_number }
+
+  // A handout's words are always those of a transcript that's still here, letter for letter.
+  claim every handout in @handouts {
+    every quote in handout.quotes { is_faithful(quote, @transcripts) }
+  }
+
+  // Whichever method adds a handout, now or in future, it keeps the families' wishes.
+  claim every method {
+    every handout in @handouts {
+      if handout.number >= old @next_number {
+        every quote in handout.quotes { may_release(@transcripts, quote.extract, handout.use) }
+      }
+    }
+  }
+
+pub Archive is Json
+
+fn is_faithful(quote: Quote, transcripts: Map<Int, Transcript>) -> Bool {
+  transcript = transcripts.get(quote.extract.transcript) else return false
+  span = quote.extract.span
+  span.end <= transcript.words.size and quote.words == transcript.words[span.start..span.end]
+}
+
+// Every word has agreement for this use, and every protected passage is all in or all out.
+spec fn may_release(transcripts: Map<Int, Transcript>, extract: Extract, use: Use) -> Bool {
+  transcript = transcripts.get(extract.transcript) else return false
+  span = extract.span
+  is_all_agreed = every word in span.start..span.end { is_agreed(transcript.marks, word, use) }
+  is_all_agreed and every mark in transcript.marks {
+    if mark.lifted is none and mark.kind is :whole(_) {
+      span.contains(mark.span) or not span.overlaps(mark.span)
+    }
+  }
+}
+
+pub fn Archive.new() -> Archive {
+  Archive { transcripts: Map(), handouts: [], next_id: 1, next_number: 1 }
+}
+
+// A second copy is refused, since a withdrawal from one would miss handouts made from the other.
+pub fn Archive.add_transcript(edit self, take transcript: Transcript) -> Int {
+  for id, kept in @transcripts {
+    if kept.has_same_words(transcript) { fail Refusal.already_kept(id) }
+  }
+
+  @transcripts[@next_id] = transcript
+  @next_id += 1
+  @next_id - 1
+}
+
+pub fn Archive.has(self, extract: Extract) -> Bool {
+  @transcripts.get(extract.transcript) is some(transcript)
+    and extract.span.end <= transcript.words.size
+}
+
+pub fn Archive.add_mark(edit self, passage: Extract, kind: Kind, today: Date) {
+  if not @has(passage) { fail Refusal.missing }
+  @transcripts[passage.transcript].add_mark(passage.span, kind, today)
+}
+
+pub fn Archive.lift_mark(edit self, id: Int, position: Size, lifting: Lifting) {
+  edit transcript = @transcripts.get(id) else fail Refusal.missing
+  if position >= transcript.marks.size { fail Refusal.missing }
+  transcript.lift_mark(position, lifting)
+}
+
+// What a handout for this use would print for a selection, or none if it may not be released.
+pub fn Archive.release(self, selection: Extract, use: Use) -> Quote? {
+  claim (result is not none) == @is_ready(selection, use)
+  claim if result is some(quote) {
+    may_release(@transcripts, quote.extract, use)
+      and is_faithful(quote, @transcripts)
+      and quote.extract.transcript == selection.transcript
+      and quote.extract.span == @transcripts[selection.transcript].widened(selection.span)
+  }
+
+  if not @has(selection) { return none }
+  transcript = @transcripts[selection.transcript]
+  span = transcript.widened(selection.span)
+  if not transcript.is_cleared(span, use) { return none }
+  quote_from(transcript, Extract { ..selection, span })
+}
+
+spec fn Archive.is_ready(self, selection: Extract, use: Use) -> Bool {
+  if not @has(selection) { return false }
+  span = @transcripts[selection.transcript].widened(selection.span)
+  may_release(@transcripts, Extract { transcript: selection.transcript, span }, use)
+}
+
+// Returns the new handout's number.
+pub fn Archive.issue(edit self, draft: Draft, today: Date) -> Int {
+  spec is_all_ready = every extract in draft.extracts { (old self).is_ready(extract, draft.use) }
+  claim succeeds == (is_all_ready and not draft.extracts.is_empty())
+  claim if fails { identical(self, old self) }
+  claim if succeeds {
+    @handouts.last() is some(issued)
+      and @handouts == old @handouts + [issued]
+      and issued.number == result
+      and issued.use == draft.use
+      and issued.quotes.size == draft.extracts.size
+  }
+
+  if draft.extracts.is_empty() { fail Refusal.no_extracts }
+  var quotes = List<Quote>()
+  for extract in draft.extracts {
+    quotes.push(@release(extract, draft.use) else fail Refusal.not_agreed)
+  }
+
+  number = @next_number
+  @handouts.push(Handout { number, heading: draft.heading, use: draft.use, issued: today, quotes })
+  @next_number += 1
+  number
+}
+
+// The handouts that have any word of a passage, whatever their use, and even if they're recalled.
+pub fn Archive.handouts_with(self, passage: Extract) -> List<Handout> {
+  claim result == @handouts.filter(handout => shares_a_word(handout, passage))
+
+  @handouts.filter(handout => handout.has_any_of(passage))
+}
+
+spec fn shares_a_word(handout: Handout, passage: Extract) -> Bool {
+  any quote in handout.quotes {
+    quote.extract.transcript == passage.transcript
+      and any word in passage.span.start..passage.span.end {
+        quote.extract.span.start <= word < quote.extract.span.end
+      }
+  }
+}

@@ -1,0 +1,57 @@
+import ./handout { Gloss }
+import ./helpers { agreed_archive, counting, extract, issue, no, today, whole }
+
+test "a handout has the widened extract, with its acknowledgments and whole phrases" {
+  var archive = agreed_archive()
+  archive.add_mark(extract(2, 6), whole(), today)
+  archive.add_mark(extract(0, 3), :acknowledgment("With thanks"), today)
+  archive.add_mark(extract(6, 9), :acknowledgment("Not this one"), today)
+  archive.add_mark(extract(4, 5), :phrase("four"), today)
+  archive.add_mark(extract(5, 7), :phrase("five, six"), today)
+  issue(edit archive, [extract(3, 4)])
+
+  quote = archive.handouts[0].quotes[0]
+  expect quote.words.join("") == "rua toru whā rima "
+  expect quote.acknowledgments == ["With thanks"]
+  expect quote.glossary == [Gloss { phrase: "whā ", meaning: "four" }]
+}
+
+test "the words that widening brings in need agreement too" {
+  var archive = agreed_archive()
+  archive.add_mark(extract(2, 6), whole(), today)
+  archive.add_mark(extract(5, 6), no([:classroom]), today)
+  expect issue(edit archive, [extract(0, 1), extract(2, 3)]) fails Refusal.not_agreed
+  expect archive.handouts.is_empty()
+}
+
+test "an empty draft, or one whose words aren't here, isn't issued" {
+  var archive = agreed_archive()
+  expect issue(edit archive, []) fails Refusal.no_extracts
+  expect issue(edit archive, [extract(9, 11)]) fails Refusal.not_agreed
+  expect issue(edit archive, [extract(0, 1, transcript: 3)]) fails Refusal.not_agreed
+}
+
+test "a passage is traced to the handouts that share a word with it, and no others" {
+  var archive = agreed_archive()
+  issue(edit archive, [extract(0, 3)])
+  issue(edit archive, [extract(0, 4)], use: :online)
+  issue(edit archive, [extract(3, 5, transcript: 2)])
+  issue(edit archive, [extract(0, 1), extract(4, 5), extract(3, 9)])
+  issue(edit archive, [extract(0, 2), extract(5, 9)])
+  expect archive.handouts_with(extract(3, 5)).map(handout => handout.number) == [2, 4]
+}
+
+test "the same words can't be kept twice, even if they're spaced differently" {
+  var archive = agreed_archive()
+  text = "kore  tahi rua toru wha\u{304}\nrima ono whitu waru iwa\n"
+  again = Transcript.from_text(counting().details, text) else panic("it has text")
+  expect archive.add_transcript(again) fails Refusal.already_kept(1)
+}
+
+test "saved data whose handout misquotes its transcript isn't read" {
+  var archive = agreed_archive()
+  issue(edit archive, [extract(4, 6)])
+  saved = json.encode(archive)
+  expect json.try_decode<Archive>(saved) == archive
+  expect json.try_decode<Archive>(saved.replace(`["whā ","rima "]`, `["wha ","rima "]`)) is none
+}

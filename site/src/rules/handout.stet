@@ -1,0 +1,93 @@
+// A handout, from the draft that a teacher gathers to the record of what went out.
+import json { Json }
+import time { Date }
+import ./marks { Use }
+import ./span { Span }
+import ./transcript { Transcript }
+
+pub data Extract { transcript: Int, span: Span }
+
+pub fn Extract.overlaps(self, other: Extract) -> Bool {
+  @transcript == other.transcript and @span.overlaps(other.span)
+}
+
+pub data Heading { title: Text = "", teacher: Text = "", audience: Text = "" }
+
+// A draft is only a request. Nothing in it is released until the archive issues it.
+pub data Draft {
+  heading: Heading = Heading {},
+  use: Use = :classroom,
+  extracts: List<Extract> = [],
+}
+
+pub Draft is Json
+
+pub data Gloss { phrase: Text, meaning: Text }
+
+// An extract as it was printed.
+pub data Quote {
+  extract: Extract,
+  words: List<Text>,
+  title: Text,
+  speaker: Text,
+  is_sample: Bool,
+  acknowledgments: List<Text>,
+  glossary: List<Gloss>,
+}
+
+pub data Handout {
+  key number: Int,
+  heading: Heading,
+  use: Use,
+  issued: Date,
+  quotes: List<Quote>,
+  recalled: Date? = none,
+}
+
+pub fn Handout.has_any_of(self, passage: Extract) -> Bool {
+  @quotes.any(quote => quote.extract.overlaps(passage))
+}
+
+pub fn quote_from(transcript: Transcript, extract: Extract) -> Quote {
+  require extract.span.end <= transcript.words.size
+  claim result.extract == extract
+  claim result.words == transcript.words[extract.span.start..extract.span.end]
+  claim result.acknowledgments == acknowledgments_for(transcript, extract.span)
+
+  Quote {
+    extract,
+    words: transcript.words[extract.span.start..extract.span.end],
+    title: transcript.details.title,
+    speaker: transcript.details.speaker,
+    is_sample: transcript.details.is_sample,
+    acknowledgments: acknowledgments_for(transcript, extract.span),
+    glossary: glossary_for(transcript, extract.span),
+  }
+}
+
+// An acknowledgment goes with any word of its passage.
+pub fn acknowledgments_for(transcript: Transcript, span: Span) -> List<Text> {
+  claim every mark in transcript.marks {
+    if mark.stands() and span.overlaps(mark.span) and mark.kind is :acknowledgment(wording) {
+      result.has(wording)
+    }
+  }
+
+  var wordings = List<Text>()
+  for mark in transcript.marks {
+    if mark.stands() and span.overlaps(mark.span) and mark.kind is :acknowledgment(wording) {
+      if not wordings.has(wording) { wordings.push(wording) }
+    }
+  }
+
+  wordings
+}
+
+// A phrase that runs past the extract is left out, since its other words weren't checked.
+fn glossary_for(transcript: Transcript, span: Span) -> List<Gloss> {
+  inside = transcript.marks.filter(mark => mark.stands() and span.contains(mark.span))
+  inside.sorted_by(mark => mark.span.start).filter_map(mark => {
+    :phrase(meaning) = mark.kind else return none
+    Gloss { phrase: transcript.text_of(mark.span), meaning }
+  })
+}
