@@ -5,6 +5,8 @@ import json { Json }
 pub data Span { start: Size, end: Size } where start < end
 pub Span is Json
 
+pub fn Span.of_word(word: Size) -> Span { Span { start: word, end: word + 1 } }
+
 pub fn Span.size(self) -> Int { @end - @start }
 
 pub fn Span.has(self, word: Int) -> Bool { @start <= word < @end }

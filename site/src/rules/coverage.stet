@@ -1,0 +1,32 @@
+// How much of a transcript is agreed for a use, and where.
+import ./marks { Consent, Use }
+import ./span { Span }
+import ./transcript { Transcript }
+
+// Neighboring words that stand the same way.
+pub data Run { span: Span, consent: Consent }
+
+pub fn runs_in(transcript: Transcript, span: Span, use: Use) -> List<Run> {
+  var runs = List<Run>()
+  for word in span.start..span.end {
+    consent = transcript.consent(word, use)
+    if edit runs.last() is some(run) and run.consent == consent {
+      run.span.end = word + 1
+    } else {
+      runs.push(Run { span: Span.of_word(word), consent })
+    }
+  }
+
+  runs
+}
+
+// This rounds down, so that 100% always means every word.
+pub fn percent_agreed(runs: [Run]) -> Int {
+  agreed = runs.filter(run => run.consent == :agreed).sum(run => run.span.size())
+  agreed * 100 / max(1, runs.sum(run => run.span.size()))
+}
+
+expect percent_agreed([
+  Run { span: Span { start: 0, end: 999 }, consent: :agreed },
+  Run { span: Span.of_word(999), consent: :silent },
+]) == 99

@@ -1,0 +1,57 @@
+// The first screen, which lists the transcripts.
+import avatar { Avatar }
+import ../rules/marks { Consent, Use }
+import ../rules/transcript { Transcript }
+import ../store
+import ./layout { Layout }
+import ./strand { Strand }
+
+view Library() at "/" in Layout {
+  <title>"Elders’ Words in Lessons"</title>
+  <main class="flow">
+    <header class="welcome">
+      <hgroup>
+        <h1>"Teach with elders’ words, as their families wish"</h1>
+        <p>
+          "Open a transcript and select some words. You’ll see what has to stay with them, "
+          "whether the family has agreed, and whom to ask. Silence is never a yes."
+        </p>
+      </hgroup>
+    </header>
+    <ul class="shelf">
+      for id, transcript in store.archive.transcripts key id {
+        <Card id={id} transcript={transcript}/>
+      }
+    </ul>
+    <p class="key">
+      "Each strand is a transcript, from its first word to its last."
+      for consent in Consent.all {
+        <span><i data-consent={consent.name}></i>{consent.label}</span>
+      }
+    </p>
+  </main>
+}
+
+view Card(id: Int, transcript: Transcript) {
+  live details = transcript.details
+
+  <li class="card">
+    <div class="about">
+      <h2><a href="/transcripts/{id}" lang="mi">{@details.title}</a></h2>
+      if @details.is_sample { <span class="badge">"Invented sample"</span> }
+    </div>
+    <div class="speaker">
+      <Avatar name={@details.speaker}/>
+      <div>
+        {@details.speaker}
+        <small>
+          {transcript.words.size.with_noun("word", "words")}
+          if not @details.dialect.is_empty() { " · {@details.dialect}" }
+        </small>
+      </div>
+    </div>
+    <div class="strands">
+      for use in Use.all { <Strand transcript={transcript} use={use}/> }
+    </div>
+  </li>
+}
