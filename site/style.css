@@ -14,6 +14,8 @@
   --silent: light-dark(#c9c2b3, #5b605a);
   --withdrawn: light-dark(#b23a26, #f29380);
   --whole: light-dark(#55479b, #bdb2f5);
+  --chosen: light-dark(#fbdc86, #66521a);
+  --added: repeating-linear-gradient(120deg, var(--chosen) 0 2px, light-dark(#fdf3d6, #38321d) 2px 7px);
 }
 
 [data-consent="agreed"] { --consent-fill: var(--agreed) }
@@ -21,5 +23,7 @@
 [data-consent="silent"] {
   --consent-fill: repeating-linear-gradient(120deg, var(--silent) 0 2px, transparent 2px 5px);
 }
+
+h2 { font-family: var(--font-serif) }
 
 .brand { font-family: var(--font-serif); font-size: 1.15rem }

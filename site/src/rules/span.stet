@@ -31,6 +31,12 @@ pub fn Span.joined(self, other: Span) -> Span {
   Span { start: min(@start, other.start), end: max(@end, other.end) }
 }
 
+// The words that both have, if there are any.
+pub fn Span.shared_with(self, other: Span) -> Span? {
+  if not @overlaps(other) { return none }
+  Span { start: max(@start, other.start), end: min(@end, other.end) }
+}
+
 // Taking in one passage can cut into another, so this goes on until none is cut.
 pub fn widen(selection: Span, passages: [Span]) -> Span {
   claim result.contains(selection)

@@ -14,8 +14,8 @@
 .card { position: relative; display: grid; gap: 1rem; align-content: space-between; margin: 0 }
 .card:hover { border-color: var(--primary) }
 
-.about { display: grid; gap: 0.4rem; justify-items: start }
-.about h2 { font-size: 1.5rem; overflow-wrap: anywhere }
+.about { display: flex; flex-wrap: wrap; gap: 0.25rem 0.5rem; align-items: center; justify-content: space-between }
+.about h2 { margin: 0; font-size: 1.35rem; overflow-wrap: anywhere }
 .about a { color: inherit; text-decoration: none }
 
 /* The title's link covers its whole card. */

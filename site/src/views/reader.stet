@@ -1,0 +1,64 @@
+// One transcript, beside a panel that says what may be done with the selected words.
+import ../rules/marks { Use }
+import ../rules/selection { Selection }
+import ../rules/transcript { Transcript }
+import ../store
+import ./layout { Layout }
+import ./script { Script }
+import ./strand { Strand }
+
+view Reader(id: Int) at "/transcripts/{id}" in Layout {
+  if store.archive.transcripts.get(id) is some(transcript) {
+    <title>{transcript.details.title}</title>
+    <Desk id={id} transcript={transcript}/>
+  } else {
+    <title>"Not found"</title>
+    <main class="flow narrow">
+      <h1>"This transcript isn’t here"</h1>
+      <p><a href="/">"Go to the transcripts"</a></p>
+    </main>
+  }
+}
+
+view Desk(id: Int, transcript: Transcript) {
+  var use = Use.classroom
+  var selection: Selection? = none
+  live chosen = @selection?.span()
+  live extract = @chosen.map(span => transcript.widened(span))
+
+  <main class="flow" on.keydown.escape={@selection = none}>
+    <header>
+      <hgroup>
+        <h1 lang="mi">{transcript.details.title}</h1>
+        <p>
+          {transcript.details.speaker}
+          if not transcript.details.dialect.is_empty() { " · {transcript.details.dialect}" }
+          if transcript.details.is_sample { " " <span class="badge">"Invented sample"</span> }
+        </p>
+      </hgroup>
+    </header>
+    <div class="desk">
+      <div class="text">
+        <div class="uses" role="group" aria-label="Use to check">
+          for use in Use.all {
+            <button
+              class="plain"
+              aria-label="Check {use.phrase}"
+              aria-pressed={use == @use}
+              on.click={@use = use}
+            >
+              <Strand transcript={transcript} use={use}/>
+            </button>
+          }
+        </div>
+        <Script
+          transcript={transcript}
+          use={@use}
+          selection={@selection}
+          extract={@extract}
+          on.select={@selection = value}
+        />
+      </div>
+    </div>
+  </main>
+}
