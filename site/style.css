@@ -12,10 +12,11 @@
   --card: light-dark(#fffefb, #202522);
   --agreed: light-dark(#23795f, #62c3a2);
   --silent: light-dark(#c9c2b3, #5b605a);
+  --faint: light-dark(#736d61, #9aa098);
   --withdrawn: light-dark(#b23a26, #f29380);
   --whole: light-dark(#55479b, #bdb2f5);
   --chosen: light-dark(#fbdc86, #66521a);
-  --added: repeating-linear-gradient(120deg, var(--chosen) 0 2px, light-dark(#fdf3d6, #38321d) 2px 7px);
+  --added: light-dark(#fdf0c8, #3d3620);
 }
 
 [data-consent="agreed"] { --consent-fill: var(--agreed) }

@@ -21,7 +21,7 @@ pub data Line { key number: Int, span: Span, words: List<Word>, marks: List<Mark
 pub fn lines_of(transcript: Transcript, use: Use) -> List<Line> {
   var lines = List<Line>()
   for span in line_spans(transcript.words) {
-    marks = transcript.marks.filter(mark => mark.stands() and mark.span.overlaps(span))
+    marks = transcript.marks_on(span)
     var words = List<Word>()
     for position in span.start..span.end {
       words.push(describe(transcript.words[position], position, position == span.start, marks, use))

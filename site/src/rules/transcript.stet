@@ -70,6 +70,11 @@ pub fn Transcript.lift_mark(edit self, position: Size, lifting: Lifting) {
   if @marks[position].stands() { @marks[position].lifted = lifting }
 }
 
+// The standing marks that touch a span.
+pub fn Transcript.marks_on(self, span: Span) -> List<Mark> {
+  @marks.filter(mark => mark.stands() and mark.span.overlaps(span))
+}
+
 pub fn Transcript.consent(self, word: Int, use: Use) -> Consent { consent_for(@marks, word, use) }
 
 pub fn Transcript.is_cleared(self, span: Span, use: Use) -> Bool {

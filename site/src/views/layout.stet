@@ -1,6 +1,7 @@
 // The bar and the notices that every screen shares.
 import icons { Icon }
 import router
+import widgets/toasts
 
 pub view Layout(children: view()) {
   live section = router.segments().first() else "transcripts"
@@ -15,5 +16,6 @@ pub view Layout(children: view()) {
       </nav>
     </header>
     children()
+    <toasts.ToastList/>
   </div>
 }

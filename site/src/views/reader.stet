@@ -3,9 +3,12 @@ import ../rules/marks { Use }
 import ../rules/selection { Selection }
 import ../rules/transcript { Transcript }
 import ../store
+import ./guide { Guide }
 import ./layout { Layout }
 import ./script { Script }
 import ./strand { Strand }
+import ./verdict { Verdict }
+import ./wording { count_words }
 
 view Reader(id: Int) at "/transcripts/{id}" in Layout {
   if store.archive.transcripts.get(id) is some(transcript) {
@@ -59,6 +62,17 @@ view Desk(id: Int, transcript: Transcript) {
           on.select={@selection = value}
         />
       </div>
+      <aside class="card" class.is-raised={@selection is not none} aria-label="Selection">
+        if @chosen is some(chosen) and @extract is some(extract) {
+          <div class="summary">
+            <h2>"An extract of {count_words(extract.size())}"</h2>
+            <button class="ghost small" on.click={@selection = none}>"Clear"</button>
+          </div>
+          <Verdict transcript={transcript} chosen={chosen} extract={extract} use={@use}/>
+        } else {
+          <Guide details={transcript.details} use={@use}/>
+        }
+      </aside>
     </div>
   </main>
 }

@@ -20,7 +20,7 @@ p { max-width: none; margin: 0; font: 1.3rem / 2.2rem var(--font-serif); overflo
 .phrase { font-weight: 700 }
 
 .word[data-consent="silent"] {
-  color: light-dark(#736d61, #9aa098);
+  color: var(--faint);
   text-decoration: underline dotted 1.5px;
 }
 
