@@ -2,6 +2,7 @@
 import calls { CallError }
 import ./views/layout { Layout }
 import ./views/library
+import ./views/paste
 import ./views/reader
 
 view NotFound(error: CallError) at else in Layout {

@@ -1,9 +1,31 @@
 // The archive, as it's saved in this browser. Each change is made to the newest saved copy, so a
 // withdrawal in another tab is never missed.
+import locale
 import storage
+import time { Date }
 import ./rules/samples { sample_archive }
+import ./rules/transcript { Details, Transcript }
 
 // The area :unsent outlasts a crash of the browser, which could otherwise lose a withdrawal.
 live saved = storage.slot("archive", sample_archive(), area: :unsent, shows_notice: false)
 
 pub live archive = @saved.value
+
+fn today() -> Date {
+  locale.local_date(Clock.now()) else panic("the clock is within the calendar")
+}
+
+// Returns the transcript's id. The acknowledgment covers all of it, and may be empty.
+pub fn add_transcript(take transcript: Transcript, acknowledgment: Str) -> Int {
+  if not acknowledgment.is_empty() {
+    transcript.add_mark(transcript.all(), :acknowledgment(acknowledgment), today())
+  }
+
+  @saved.change(archive => archive.add_transcript(transcript))
+}
+
+pub fn set_details(id: Int, details: Details) {
+  @saved.change(archive => archive.set_details(id, details))
+}
+
+pub fn remove_transcript(id: Int) { @saved.change(archive => archive.remove_transcript(id)) }

@@ -65,6 +65,21 @@ pub fn Archive.add_transcript(edit self, take transcript: Transcript) -> Int {
   @next_id - 1
 }
 
+pub fn Archive.set_details(edit self, id: Int, details: Details) {
+  edit transcript = @transcripts.get(id) else fail Refusal.missing
+  transcript.details = details
+}
+
+pub fn Archive.is_quoted(self, id: Int) -> Bool {
+  @handouts.any(handout => handout.quotes.any(quote => quote.extract.transcript == id))
+}
+
+// A transcript stays for as long as a handout quotes it, or that handout could never be traced.
+pub fn Archive.remove_transcript(edit self, id: Int) {
+  if @is_quoted(id) { fail Refusal.quoted }
+  @transcripts.retain((other, _) => other != id)
+}
+
 pub fn Archive.has(self, extract: Extract) -> Bool {
   @transcripts.get(extract.transcript) is some(transcript)
     and extract.span.end <= transcript.words.size

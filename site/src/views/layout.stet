@@ -1,6 +1,7 @@
 // The bar and the notices that every screen shares.
 import icons { Icon }
 import router
+import widgets/dialog
 import widgets/toasts
 
 pub view Layout(children: view()) {
@@ -16,6 +17,7 @@ pub view Layout(children: view()) {
       </nav>
     </header>
     children()
+    <dialog.ConfirmDialog/>
     <toasts.ToastList/>
   </div>
 }

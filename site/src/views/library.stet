@@ -1,5 +1,6 @@
 // The first screen, which lists the transcripts.
 import avatar { Avatar }
+import icons { Icon }
 import ../rules/marks { Consent, Use }
 import ../rules/transcript { Transcript }
 import ../store
@@ -17,7 +18,11 @@ view Library() at "/" in Layout {
           "whether the family has agreed, and whom to ask. Silence is never a yes."
         </p>
       </hgroup>
+      <a class="button primary" href="/paste"><Icon name={icons.plus}/>"Add a transcript"</a>
     </header>
+    if store.archive.transcripts.is_empty() {
+      <p class="empty">"There are no transcripts yet. Add one by pasting its text."</p>
+    }
     <ul class="shelf">
       for id, transcript in store.archive.transcripts key id {
         <Card id={id} transcript={transcript}/>

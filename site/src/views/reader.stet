@@ -1,8 +1,11 @@
 // One transcript, beside a panel that says what may be done with the selected words.
+import icons { Icon }
+import widgets/menus
 import ../rules/marks { Use }
 import ../rules/selection { Selection }
 import ../rules/transcript { Transcript }
 import ../store
+import ./details { DetailsDialog }
 import ./guide { Guide }
 import ./layout { Layout }
 import ./script { Script }
@@ -26,6 +29,7 @@ view Reader(id: Int) at "/transcripts/{id}" in Layout {
 view Desk(id: Int, transcript: Transcript) {
   var use = Use.classroom
   var selection: Selection? = none
+  var is_editing = false
   live chosen = @selection?.span()
   live extract = @chosen.map(span => transcript.widened(span))
 
@@ -39,6 +43,16 @@ view Desk(id: Int, transcript: Transcript) {
           if transcript.details.is_sample { " " <span class="badge">"Invented sample"</span> }
         </p>
       </hgroup>
+      <menus.Menu class="ghost icon" aria-label="More">
+        view label() { <Icon name={icons.ellipsis}/> }
+        <menus.MenuItem on.click={@selection = Selection.of(transcript.all())}>
+          "Select all the words"
+        </menus.MenuItem>
+        <menus.MenuItem on.click={@is_editing = true}>"Edit the details"</menus.MenuItem>
+        <menus.MenuItem on.click={details.delete_transcript(id, transcript.details.title)}>
+          "Delete the transcript"
+        </menus.MenuItem>
+      </menus.Menu>
     </header>
     <div class="desk">
       <div class="text">
@@ -74,5 +88,8 @@ view Desk(id: Int, transcript: Transcript) {
         }
       </aside>
     </div>
+    if @is_editing {
+      <DetailsDialog id={id} saved={transcript.details} on.close={@is_editing = false}/>
+    }
   </main>
 }

@@ -1,7 +1,18 @@
 // Phrases that several screens put together in the same way.
 import unicode
+import ../rules/archive { Refusal }
 import ../rules/span { Span }
 import ../rules/transcript { Transcript }
+
+pub table explain(refusal: Refusal) -> Str {
+  :no_extracts     => "A handout needs at least one extract."
+  :not_agreed      => "Some of these words aren’t agreed for this use, so nothing was issued."
+  :missing         => "That transcript is no longer here."
+  :already_kept(_) => "These words are already kept here, with their family’s wishes."
+  :quoted          => "Handouts quote this transcript, so it stays on record. You can withdraw its words instead."
+}
+
+pub fn is_blank(text: Str) -> Bool { unicode.trim(text).is_empty() }
 
 pub fn count_words(count: Int) -> Text { count.with_noun("word", "words") }
 

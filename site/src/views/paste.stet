@@ -1,0 +1,81 @@
+// The form for a new transcript.
+import router
+import unicode
+import ../rules/archive { Refusal }
+import ../rules/transcript { Details, Transcript }
+import ../rules/words { split_words }
+import ../store
+import ./details { DetailsFields, completed }
+import ./layout { Layout }
+import ./wording { count_words, explain, is_blank }
+
+const no_details = Details { title: "", speaker: "", contact: "" }
+
+// These are kept outside the view, so that a look at another screen doesn't lose them.
+var details = no_details
+var text = ""
+var acknowledgment = ""
+
+view Paste() at "/paste" in Layout {
+  var refusal: Refusal? = none
+  live is_ready = completed(@details) is not none and not is_blank(@text)
+
+  fn save() {
+    transcript = Transcript.from_text(completed(@details) else return, @text) else return
+    id = store.add_transcript(transcript, unicode.trim(@acknowledgment)) catch refusal {
+      @refusal = refusal
+      return
+    }
+
+    (@details, @text, @acknowledgment) = (no_details, "", "")
+    router.replace("/transcripts/{id}")
+  }
+
+  <title>"Add a transcript"</title>
+  <main class="flow narrow">
+    <hgroup>
+      <h1>"Add a transcript"</h1>
+      <p>
+        "It stays in this browser. None of it is released until you record the family’s agreement."
+      </p>
+    </hgroup>
+    <form on.submit={save()}>
+      <DetailsFields details={edit @details}/>
+      <label>
+        "Transcript"
+        <textarea
+          aria-label="Transcript"
+          lang="mi"
+          spellcheck="false"
+          autocapitalize="off"
+          autocorrect="off"
+          value={edit @text}
+          on.input={@refusal = none}
+        ></textarea>
+        <small>
+          if not is_blank(@text) { "{count_words(split_words(@text).size)}. " }
+          "Every macron and spelling is kept as you paste it. "
+          "Check it now, since the words can’t be changed once they’re saved."
+        </small>
+      </label>
+      <label>
+        "Acknowledgment for every extract (optional)"
+        <input value={edit @acknowledgment}/>
+      </label>
+      if @refusal is some(refusal) {
+        <p class="alert danger" role="alert">
+          <span>
+            {explain(refusal)}
+            if refusal is :already_kept(id) { " " <a href="/transcripts/{id}">"Open it"</a> }
+          </span>
+        </p>
+      }
+      <footer>
+        <button class="primary" disabled={not @is_ready}>"Save the transcript"</button>
+        if not @is_ready {
+          <small class="muted">"It needs a title, a speaker, someone to ask, and its words."</small>
+        }
+      </footer>
+    </form>
+  </main>
+}

@@ -1,0 +1,66 @@
+import test_tabs { css, open_tab, role }
+import ./steps { fill_in_transcript, select }
+
+with test_tabs
+
+test "a pasted transcript keeps its spelling through a reload, and starts with nothing agreed" {
+  tab = open_tab("/paste")
+  fill_in_transcript(tab, "Kui: ‘Aere mai, e te w'ānau.\n\nMa\u{304}ori <b>Maaori</b>")
+  tab.type("Acknowledgment for every extract (optional)", "Nā Kui")
+  tab.click("Save the transcript")
+  tab.reload()
+  expect tab.texts(css(".line p")) == ["Kui: ‘Aere mai, e te w'ānau.", "Ma\u{304}ori <b>Maaori</b>"]
+  expect tab.count(css(".word[data-consent=silent]")) == 8
+  select(tab, 7, 7)
+  expect tab.texts(css(".asks strong, .acknowledgments p")) == ["Rāwiri", "Nā Kui"]
+}
+
+test "a half-filled form can't be saved, and is still there after a look elsewhere" {
+  tab = open_tab("/paste")
+  fill_in_transcript(tab, " \u{a0}\n")
+  expect tab.is_disabled("Save the transcript")
+  tab.type("Transcript", "Kia ora")
+  tab.type("Who speaks for the family", " ")
+  expect tab.is_disabled("Save the transcript")
+  tab.click("Transcripts")
+  tab.click("Add a transcript")
+  expect tab.value("Transcript") == "Kia ora"
+}
+
+test "pasting the same words again leads to the first copy" {
+  tab = open_tab("/")
+  for _ in 0..2 {
+    tab.visit("/paste")
+    fill_in_transcript(tab, "Kia ora koutou")
+    tab.click("Save the transcript")
+  }
+
+  tab.click("Open it")
+  expect tab.address().ends_with("/transcripts/4")
+}
+
+test "a change of contact changes whom to ask" {
+  tab = open_tab("/transcripts/2")
+  tab.click("More")
+  tab.click("Edit the details")
+  tab.type("Who speaks for the family", "Huia")
+  tab.click("Save")
+  tab.click("Check online use")
+  tab.click("Select line 1")
+  expect tab.texts(css(".asks strong")) == ["Huia"]
+}
+
+test "a transcript can be deleted, unless a handout quotes it" {
+  tab = open_tab("/paste")
+  fill_in_transcript(tab, "Kia ora")
+  tab.click("Save the transcript")
+  tab.click("More")
+  tab.click("Delete the transcript")
+  tab.click(role(:button, "Delete"))
+  expect tab.count(css(".shelf > li")) == 3
+
+  tab.click("He kapu tī")
+  tab.click("More")
+  tab.click("Delete the transcript")
+  expect tab.has_text(css(".toasts"), "Handouts quote this transcript")
+}

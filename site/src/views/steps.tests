@@ -1,0 +1,15 @@
+// Steps that several page tests share.
+import test_tabs { BrowserTab, css }
+
+pub fn fill_in_transcript(tab: BrowserTab, text: Str) {
+  tab.type("Title", "Te w'are")
+  tab.type("Speaker", "Kui Tauira")
+  tab.type("Who speaks for the family", "Rāwiri")
+  tab.type("Transcript", text)
+}
+
+// Selects from the word at `first` to the one at `last`.
+pub fn select(tab: BrowserTab, first: Int, last: Int) {
+  tab.click(css("#word-{first}"))
+  tab.click(css("#word-{last}"))
+}
