@@ -28,3 +28,5 @@
 h2 { font-family: var(--font-serif) }
 
 .brand { font-family: var(--font-serif); font-size: 1.15rem }
+
+dialog:has(> form) { width: min(36rem, 100vw - 2rem) }

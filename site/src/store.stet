@@ -3,6 +3,8 @@
 import locale
 import storage
 import time { Date }
+import ./rules/handout { Extract }
+import ./rules/marks { Kind }
 import ./rules/samples { sample_archive }
 import ./rules/transcript { Details, Transcript }
 
@@ -29,3 +31,8 @@ pub fn set_details(id: Int, details: Details) {
 }
 
 pub fn remove_transcript(id: Int) { @saved.change(archive => archive.remove_transcript(id)) }
+
+pub fn add_mark(passage: Extract, kind: Kind) {
+  date = today()
+  @saved.change(archive => archive.add_mark(passage, kind, date))
+}

@@ -64,4 +64,10 @@ pub fn keepers_of(transcript: Transcript, span: Span) -> List<Text> {
   distinct(keepers.filter(keeper => not keeper.is_empty()))
 }
 
+// Everyone that a transcript names, beginning with the family's contact.
+pub fn people_of(transcript: Transcript) -> List<Text> {
+  named = transcript.marks.map(person_named).filter(name => not name.is_empty())
+  distinct([transcript.details.contact, transcript.details.speaker] + named)
+}
+
 fn distinct(names: [Text]) -> List<Text> { Map.of(names, name => (name, true)).keys() }

@@ -1,6 +1,7 @@
 // What staff record about a passage, and what that means for each of its words.
 import json { Json }
 import time { Date }
+import unicode
 import ./span { Span }
 
 // Each use is agreed to by itself. None of them implies another.
@@ -13,6 +14,10 @@ pub table Use | label: Str    | phrase: Str     | detail: Str {
 
 // What a family has said: which uses it's about, who said it, and anything else worth keeping.
 pub data Wish { uses: List<Use>, by: Text, note: Text }
+
+pub fn Wish.trimmed(self) -> Wish {
+  Wish { uses: @uses, by: unicode.trim(@by), note: unicode.trim(@note) }
+}
 
 // The keeper is whom to ask about this passage. If it's empty, that's the family's contact.
 pub data Protection { reason: Text, keeper: Text }

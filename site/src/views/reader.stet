@@ -8,6 +8,7 @@ import ../store
 import ./details { DetailsDialog }
 import ./guide { Guide }
 import ./layout { Layout }
+import ./marking { Marking }
 import ./script { Script }
 import ./strand { Strand }
 import ./verdict { Verdict }
@@ -83,6 +84,7 @@ view Desk(id: Int, transcript: Transcript) {
             <button class="ghost small" on.click={@selection = none}>"Clear"</button>
           </div>
           <Verdict transcript={transcript} chosen={chosen} extract={extract} use={@use}/>
+          <Marking id={id} transcript={transcript} chosen={chosen} extract={extract}/>
         } else {
           <Guide details={transcript.details} use={@use}/>
         }

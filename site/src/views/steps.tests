@@ -13,3 +13,16 @@ pub fn select(tab: BrowserTab, first: Int, last: Int) {
   tab.click(css("#word-{first}"))
   tab.click(css("#word-{last}"))
 }
+
+pub fn record_agreement(tab: BrowserTab, use: Str, by: Str) {
+  tab.click("Family agrees")
+  tab.click(use)
+  tab.type("Who agreed", by)
+  tab.click("Record the agreement")
+}
+
+pub fn keep_whole(tab: BrowserTab, reason: Str) {
+  tab.click("Keep whole")
+  tab.type("Why it stays whole", reason)
+  tab.click("Save")
+}
