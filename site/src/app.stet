@@ -1,11 +1,11 @@
 // Elders' Words in Lessons. The rules are in rules/, and each screen has a file in views/.
-import calls { CallError }
 import ./views/layout { Layout }
 import ./views/library
 import ./views/paste
 import ./views/reader
+import ./views/register
 
-view NotFound(error: CallError) at else in Layout {
+view NotFound() at else in Layout {
   <title>"Not found"</title>
   <main class="flow narrow">
     <h1>"There’s nothing at this address"</h1>

@@ -5,6 +5,7 @@ import storage
 import time { Date }
 import ./rules/handout { Extract }
 import ./rules/marks { Kind }
+import ./rules/review { handouts_to_recall }
 import ./rules/samples { sample_archive }
 import ./rules/transcript { Details, Transcript }
 
@@ -12,6 +13,7 @@ import ./rules/transcript { Details, Transcript }
 live saved = storage.slot("archive", sample_archive(), area: :unsent, shows_notice: false)
 
 pub live archive = @saved.value
+pub live to_recall = handouts_to_recall(@archive)
 
 fn today() -> Date {
   locale.local_date(Clock.now()) else panic("the clock is within the calendar")

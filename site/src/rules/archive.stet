@@ -144,6 +144,12 @@ pub fn Archive.issue(edit self, draft: Draft, today: Date) -> Int {
   number
 }
 
+// `date` is when the copies were taken back, or none if they turn out to be still out.
+pub fn Archive.set_recalled(edit self, number: Int, date: Date?) {
+  position = @handouts.find_where(handout => handout.number == number) else fail Refusal.missing
+  @handouts[position].recalled = date
+}
+
 // The handouts that have any word of a passage, whatever their use, and even if they're recalled.
 pub fn Archive.handouts_with(self, passage: Extract) -> List<Handout> {
   claim result == @handouts.filter(handout => shares_a_word(handout, passage))

@@ -3,16 +3,25 @@ import icons { Icon }
 import router
 import widgets/dialog
 import widgets/toasts
+import ../store
 
 pub view Layout(children: view()) {
-  live section = router.segments().first() else "transcripts"
+  live section = router.segments().first() else ""
 
   <div class="shell">
     <header>
       <a class="brand" href="/"><Icon name={icons.feather}/>"Elders’ Words in Lessons"</a>
       <nav>
-        <a href="/" aria-current={if @section == "transcripts" { "page" }}>
+        <a href="/" aria-current={if @section is "" | "transcripts" | "paste" { "page" }}>
           <Icon name={icons.book_open}/>"Transcripts"
+        </a>
+        <a href="/handouts" aria-current={if @section == "handouts" { "page" }}>
+          <Icon name={icons.files}/>"Handouts"
+          if not store.to_recall.is_empty() {
+            <span class="badge danger">
+              "{store.to_recall.size}"<span class="sr-only">" to recall"</span>
+            </span>
+          }
         </a>
       </nav>
     </header>

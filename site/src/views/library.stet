@@ -20,6 +20,7 @@ view Library() at "/" in Layout {
       </hgroup>
       <a class="button primary" href="/paste"><Icon name={icons.plus}/>"Add a transcript"</a>
     </header>
+    if not store.to_recall.is_empty() { <RecallNotice/> }
     if store.archive.transcripts.is_empty() {
       <p class="empty">"There are no transcripts yet. Add one by pasting its text."</p>
     }
@@ -35,6 +36,21 @@ view Library() at "/" in Layout {
       }
     </p>
   </main>
+}
+
+view RecallNotice() {
+  <p class="alert danger">
+    <Icon name={icons.undo_2}/>
+    <span>
+      "A family’s wishes have changed, and "
+      {store.to_recall.size.with_noun("handout needs", "handouts need")}
+      " to be recalled: "
+      for i, handout in store.to_recall {
+        if i > 0 { ", " }
+        <a href="/handouts/{handout.number}">{handout.heading.title}</a>
+      }
+    </span>
+  </p>
 }
 
 view Card(id: Int, transcript: Transcript) {

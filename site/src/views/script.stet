@@ -100,11 +100,13 @@ view Row(line: Line, chosen: Span?, extract: Span?, on.gesture: Gesture) {
   </div>
 }
 
-// A finger that moves is scrolling, so only a mouse or a pen begins a drag.
+// A finger that moves is scrolling, so only a mouse or a pen begins a drag. The keys are heard by
+// the script as a whole, so a word isn't a control of its own.
 view WordTile(word: Word, is_chosen: Bool, is_in_extract: Bool, on.gesture: Gesture) {
   <span
     id="word-{word.position}"
     class="word"
+    role="presentation"
     class.speaker={word.is_speaker}
     class.phrase={word.is_phrase}
     class.protected={word.is_protected}

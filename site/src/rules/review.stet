@@ -1,0 +1,79 @@
+// Checks a handout that has gone out against the families' wishes as they are today.
+import ./archive { Archive }
+import ./handout { Handout, Quote, acknowledgments_for }
+import ./marks { Consent, Use, is_agreed }
+import ./transcript { Transcript }
+
+pub table Concern | label: Str {
+  withdrawn       | "It has words that were withdrawn."
+  unagreed        | "It has words whose agreement no longer stands."
+  cut             | "It cuts a passage that must now stay whole."
+  miscredited     | "Its acknowledgments are out of date."
+}
+
+pub table Status | label: Str {
+  to_recall      | "Needs recall"
+  in_use         | "In use"
+  recalled       | "Recalled"
+}
+
+pub fn status_of(archive: Archive, handout: Handout) -> Status {
+  // A handout is only ever shown as in use if it could be issued again today.
+  claim if result == :in_use {
+    every quote in handout.quotes { is_still_right(archive, quote, handout.use) }
+  }
+
+  // And nobody is told to recall one that's still right.
+  claim if result == :to_recall {
+    any quote in handout.quotes { not is_still_right(archive, quote, handout.use) }
+  }
+
+  claim (result == :recalled) == (handout.recalled is not none)
+
+  if handout.recalled is not none { return :recalled }
+  if concerns_of(archive, handout).is_empty() { :in_use } else { :to_recall }
+}
+
+spec fn is_still_right(archive: Archive, quote: Quote, use: Use) -> Bool {
+  transcript = archive.transcripts.get(quote.extract.transcript) else return false
+  span = quote.extract.span
+  is_all_agreed = every word in span.start..span.end { is_agreed(transcript.marks, word, use) }
+  is_all_agreed and transcript.keeps_whole(span) and is_credited(transcript, quote)
+}
+
+pub fn concerns_of(archive: Archive, handout: Handout) -> List<Concern> {
+  Concern.all.filter(concern => {
+    handout.quotes.any(quote => has_concern(archive, quote, handout.use, concern))
+  })
+}
+
+fn has_concern(archive: Archive, quote: Quote, use: Use, concern: Concern) -> Bool {
+  transcript = archive.transcripts.get(quote.extract.transcript) else return concern == :unagreed
+  match concern {
+    :withdrawn => has_word_that_is(:withdrawn, transcript, quote, use)
+    :unagreed => has_word_that_is(:silent, transcript, quote, use)
+    :cut => not transcript.keeps_whole(quote.extract.span)
+    :miscredited => not is_credited(transcript, quote)
+  }
+}
+
+fn has_word_that_is(consent: Consent, transcript: Transcript, quote: Quote, use: Use) -> Bool {
+  span = quote.extract.span
+  for word in span.start..span.end {
+    if transcript.consent(word, use) == consent { return true }
+  }
+
+  false
+}
+
+// A family may ask for an acknowledgment to be dropped as well as added. Their order doesn't
+// matter.
+fn is_credited(transcript: Transcript, quote: Quote) -> Bool {
+  wanted = acknowledgments_for(transcript, quote.extract.span)
+  wanted.all(wording => quote.acknowledgments.has(wording))
+    and quote.acknowledgments.all(wording => wanted.has(wording))
+}
+
+pub fn handouts_to_recall(archive: Archive) -> List<Handout> {
+  archive.handouts.filter(handout => status_of(archive, handout) == :to_recall)
+}
