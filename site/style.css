@@ -30,3 +30,16 @@ h2 { font-family: var(--font-serif) }
 .brand { font-family: var(--font-serif); font-size: 1.15rem }
 
 dialog:has(> form) { width: min(36rem, 100vw - 2rem) }
+
+/* A sheet with a panel beside it. On a narrow screen the panel comes first. */
+.beside { display: flex; flex-direction: column-reverse; gap: 1.25rem; overflow-wrap: anywhere }
+
+@media screen and (min-width: 60rem) {
+  .beside { display: grid; grid-template-columns: minmax(0, 1fr) 25rem; align-items: start }
+}
+
+/* Printing is a release, so nothing prints but a handout that's on record and still agreed. */
+@media print {
+  body :not(.printable, .printable *, :has(.printable)) { display: none !important }
+  body:not(:has(.printable))::before { content: "Only a handout that’s issued and still agreed can be printed." }
+}

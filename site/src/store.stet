@@ -13,6 +13,7 @@ import ./rules/transcript { Details, Transcript }
 live saved = storage.slot("archive", sample_archive(), area: :unsent, shows_notice: false)
 
 pub live archive = @saved.value
+pub live has_save_failed = @saved.has_failed
 pub live to_recall = handouts_to_recall(@archive)
 
 fn today() -> Date {
@@ -37,4 +38,9 @@ pub fn remove_transcript(id: Int) { @saved.change(archive => archive.remove_tran
 pub fn add_mark(passage: Extract, kind: Kind) {
   date = today()
   @saved.change(archive => archive.add_mark(passage, kind, date))
+}
+
+pub fn set_recalled(number: Int, is_recalled: Bool) {
+  date = if is_recalled { some(today()) } else { none }
+  @saved.change(archive => archive.set_recalled(number, date))
 }

@@ -41,6 +41,10 @@ pub fn Transcript.from_text(details: Details, text: Str) -> Transcript? {
 
 pub fn Transcript.all(self) -> Span { Span { start: 0, end: @words.size } }
 
+pub fn Transcript.span_at(self, start: Int, end: Int) -> Span? {
+  if 0 <= start < end <= @words.size { Span { start, end } } else { none }
+}
+
 pub fn Transcript.text_of(self, span: Span) -> Text {
   require span.end <= @words.size
 

@@ -3,6 +3,7 @@ import icons { Icon }
 import widgets/menus
 import ../rules/marks { Use }
 import ../rules/selection { Selection }
+import ../rules/span { Span }
 import ../rules/transcript { Transcript }
 import ../store
 import ./details { DetailsDialog }
@@ -14,10 +15,15 @@ import ./strand { Strand }
 import ./verdict { Verdict }
 import ./wording { count_words }
 
-view Reader(id: Int) at "/transcripts/{id}" in Layout {
+view Reader(
+  id: Int,
+  start: Int = 0,
+  end: Int = 0,
+  use: Use = :classroom,
+) at "/transcripts/{id}" in Layout {
   if store.archive.transcripts.get(id) is some(transcript) {
     <title>{transcript.details.title}</title>
-    <Desk id={id} transcript={transcript}/>
+    <Desk id={id} transcript={transcript} linked={transcript.span_at(start, end)} first_use={use}/>
   } else {
     <title>"Not found"</title>
     <main class="flow narrow">
@@ -27,12 +33,19 @@ view Reader(id: Int) at "/transcripts/{id}" in Layout {
   }
 }
 
-view Desk(id: Int, transcript: Transcript) {
-  var use = Use.classroom
-  var selection: Selection? = none
+// `linked` is the passage that the address asks for.
+view Desk(id: Int, transcript: Transcript, linked: Span?, first_use: Use) {
+  var use = first_use
+  var selection = linked.map(span => Selection.of(span))
   var is_editing = false
   live chosen = @selection?.span()
   live extract = @chosen.map(span => transcript.widened(span))
+
+  task show_linked {
+    span = linked else return
+    await next_draw()
+    Window.scroll_into_view("word-{span.start}")
+  }
 
   <main class="flow" on.keydown.escape={@selection = none}>
     <header>

@@ -1,6 +1,8 @@
 // Phrases that several screens put together in the same way.
 import unicode
 import ../rules/archive { Refusal }
+import ../rules/handout { Extract }
+import ../rules/marks { Use }
 import ../rules/span { Span }
 import ../rules/transcript { Transcript }
 
@@ -22,4 +24,9 @@ pub fn excerpt(transcript: Transcript, span: Span, most_words: Int = 14) -> Text
   if words.size <= most_words { return words.join(" ") }
   each_end = most_words / 2
   "{words[..each_end].join(" ")} … {words[words.size - each_end..].join(" ")}"
+}
+
+// Opens a transcript with these words selected.
+pub fn address_of(extract: Extract, use: Use) -> Href {
+  "/transcripts/{extract.transcript}?start={extract.span.start}&end={extract.span.end}&use={use.name}"
 }

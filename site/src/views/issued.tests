@@ -1,0 +1,71 @@
+import test_tabs { css, open_tab }
+
+with test_tabs
+
+test "a handout's copy has its words, sources, acknowledgments, phrases and terms" {
+  tab = open_tab("/handouts/2")
+  tab.click("Copy the text")
+  expect tab.copied() == """
+    Giving instructions
+
+    Tuatahi, horoia ō ringaringa. Tuarua, pokepokea te parāoa. Tuatoru, kuhuna ki te umu.
+
+    From “He kapu tī”, with Kuia Tauira (an invented sample)
+    Shared by Kuia Tauira, with thanks to her whānau.
+    The recipe is Mere Tauira’s.
+
+    horoia ō ringaringa. — Wash your hands
+
+    Whakaroko mai: waiho kā mea iti, kia tipu tonu ai.
+
+    From “I te māra”, with Pōua Tauira (an invented sample)
+    Shared by Pōua Tauira, in his own dialect.
+
+    Whakaroko mai: — Listen to me
+
+    Handout 2, issued 19 Oct 2026. These words are shared for classroom use only. Please ask before using them in any other way.
+    """
+}
+
+test "a handout with withdrawn words shows which, and can't be printed or copied" {
+  tab = open_tab("/handouts/3")
+  expect tab.texts(css("del")).join(" ")
+    == "Moko: He aihikiriimi maaku? Koro: Aae, engari kaua e koorero ki too maamaa!"
+  expect tab.texts(css(".advice p")) == [
+    "It has words that were withdrawn.",
+    "It can’t be printed again. Ask Whaea Tauira to take it down.",
+  ]
+  expect not tab.is_visible("Print") and not tab.is_visible("Copy the text")
+}
+
+test "the browser's own Print gets a handout that's in use, and no other words" {
+  tab = open_tab("/handouts/1")
+  tab.set_printing(true)
+  expect tab.is_visible(css("blockquote")) and not tab.is_visible(css("aside"))
+  tab.visit("/handouts/3")
+  expect not tab.is_visible(css("blockquote"))
+  tab.visit("/transcripts/1")
+  expect not tab.is_visible(css("#word-1"))
+  tab.set_printing(false)
+  expect tab.is_visible(css("#word-1"))
+}
+
+test "marking a handout as recalled clears its warning, and can be taken back" {
+  tab = open_tab("/handouts/3")
+  tab.click("Mark as recalled")
+  expect tab.is_visible("Recalled") and tab.count(css("nav .badge.danger")) == 0
+  expect not tab.is_visible("Print")
+  tab.click("Copies are still out")
+  expect tab.is_visible("Needs recall") and tab.count(css("nav .badge.danger")) == 1
+}
+
+test "a source opens its transcript at the quoted words, for the handout's use" {
+  tab = open_tab("/handouts/1")
+  tab.click("He kapu tī")
+  expect tab.is_visible("An extract of 30 words") and tab.is_visible("Agreed for take-home use")
+}
+
+test "an address whose words aren't in the transcript selects nothing" {
+  tab = open_tab("/transcripts/1?start=99&end=500")
+  expect tab.count(css(".word")) == 101 and tab.count(css(".chosen")) == 0
+}
