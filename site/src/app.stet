@@ -1,4 +1,5 @@
 // Elders' Words in Lessons. The rules are in rules/, and each screen has a file in views/.
+import ./views/compose
 import ./views/issued
 import ./views/layout { Layout }
 import ./views/library

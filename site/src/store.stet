@@ -3,7 +3,7 @@
 import locale
 import storage
 import time { Date }
-import ./rules/handout { Extract }
+import ./rules/handout { Draft, Extract }
 import ./rules/marks { Kind }
 import ./rules/review { handouts_to_recall }
 import ./rules/samples { sample_archive }
@@ -43,4 +43,9 @@ pub fn add_mark(passage: Extract, kind: Kind) {
 pub fn set_recalled(number: Int, is_recalled: Bool) {
   date = if is_recalled { some(today()) } else { none }
   @saved.change(archive => archive.set_recalled(number, date))
+}
+
+pub fn issue(draft: Draft) -> Int {
+  date = today()
+  @saved.change(archive => archive.issue(draft, date))
 }

@@ -1,6 +1,7 @@
 // A handout, from the draft that a teacher gathers to the record of what went out.
 import json { Json }
 import time { Date }
+import unicode
 import ./marks { Use }
 import ./span { Span }
 import ./transcript { Transcript }
@@ -13,6 +14,14 @@ pub fn Extract.overlaps(self, other: Extract) -> Bool {
 
 pub data Heading { title: Text = "", teacher: Text = "", audience: Text = "" }
 
+pub fn Heading.trimmed(self) -> Heading {
+  Heading {
+    title: unicode.trim(@title),
+    teacher: unicode.trim(@teacher),
+    audience: unicode.trim(@audience),
+  }
+}
+
 // A draft is only a request. Nothing in it is released until the archive issues it.
 pub data Draft {
   heading: Heading = Heading {},
@@ -21,6 +30,22 @@ pub data Draft {
 }
 
 pub Draft is Json
+
+pub fn Draft.has(self, extract: Extract) -> Bool {
+  @extracts.any(kept => kept.transcript == extract.transcript and kept.span.contains(extract.span))
+}
+
+// Extracts that overlap become one, in the place of the first, so that no words are printed twice.
+pub fn Draft.add(edit self, extract: Extract) {
+  place = @extracts.find_where(kept => kept.overlaps(extract)) else @extracts.size
+  var span = extract.span
+  for kept in @extracts {
+    if kept.overlaps(extract) { span = span.joined(kept.span) }
+  }
+
+  @extracts.retain(kept => not kept.overlaps(extract))
+  @extracts.insert(place, Extract { ..extract, span })
+}
 
 pub data Gloss { phrase: Text, meaning: Text }
 

@@ -1,7 +1,10 @@
 // One issued handout: what it said, and whether it may still be used.
 import icons { Icon }
 import locale
+import router
+import widgets/dialog
 import widgets/toasts
+import ../drafting
 import ../rules/handout { Handout, Quote }
 import ../rules/marks { Use }
 import ../rules/review { Status, concerns_of, status_of, unagreed_words }
@@ -59,6 +62,7 @@ view Record(handout: Handout) {
           >
             if @status == :recalled { "Copies are still out" } else { "Mark as recalled" }
           </button>
+          <button on.click={redraft(handout)}>"Start a draft from this"</button>
         </div>
         <div class="sources">
           <h2>"Where its words come from"</h2>
@@ -99,4 +103,17 @@ action copy_text(handout: Handout) {
   } else {
     toasts.show("This browser wouldn’t copy the handout.", kind: :error)
   }
+}
+
+action redraft(handout: Handout) {
+  skip if running
+
+  if not drafting.draft.extracts.is_empty() {
+    if not await dialog.confirm("Replace the draft that you’ve begun?", accept: "Replace") {
+      return
+    }
+  }
+
+  drafting.start_from(handout)
+  router.push("/draft")
 }

@@ -3,6 +3,7 @@ import icons { Icon }
 import router
 import widgets/dialog
 import widgets/toasts
+import ../drafting
 import ../store
 
 pub view Layout(children: view()) {
@@ -14,6 +15,12 @@ pub view Layout(children: view()) {
       <nav>
         <a href="/" aria-current={if @section is "" | "transcripts" | "paste" { "page" }}>
           <Icon name={icons.book_open}/>"Transcripts"
+        </a>
+        <a href="/draft" aria-current={if @section == "draft" { "page" }}>
+          <Icon name={icons.pencil_line}/>"Draft"
+          if not drafting.draft.extracts.is_empty() {
+            <span class="badge primary">"{drafting.draft.extracts.size}"</span>
+          }
         </a>
         <a href="/handouts" aria-current={if @section == "handouts" { "page" }}>
           <Icon name={icons.files}/>"Handouts"

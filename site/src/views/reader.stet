@@ -1,12 +1,15 @@
 // One transcript, beside a panel that says what may be done with the selected words.
 import icons { Icon }
 import widgets/menus
+import ../drafting
+import ../rules/handout { Extract }
 import ../rules/marks { Use }
 import ../rules/selection { Selection }
 import ../rules/span { Span }
 import ../rules/transcript { Transcript }
 import ../store
 import ./details { DetailsDialog }
+import ./gather { Gather }
 import ./guide { Guide }
 import ./layout { Layout }
 import ./marking { Marking }
@@ -19,11 +22,16 @@ view Reader(
   id: Int,
   start: Int = 0,
   end: Int = 0,
-  use: Use = :classroom,
+  use: Use? = none,
 ) at "/transcripts/{id}" in Layout {
   if store.archive.transcripts.get(id) is some(transcript) {
     <title>{transcript.details.title}</title>
-    <Desk id={id} transcript={transcript} linked={transcript.span_at(start, end)} first_use={use}/>
+    <Desk
+      id={id}
+      transcript={transcript}
+      linked={transcript.span_at(start, end)}
+      first_use={use else drafting.draft.use}
+    />
   } else {
     <title>"Not found"</title>
     <main class="flow narrow">
@@ -97,6 +105,11 @@ view Desk(id: Int, transcript: Transcript, linked: Span?, first_use: Use) {
             <button class="ghost small" on.click={@selection = none}>"Clear"</button>
           </div>
           <Verdict transcript={transcript} chosen={chosen} extract={extract} use={@use}/>
+          <Gather
+            extract={Extract { transcript: id, span: extract }}
+            use={@use}
+            on.check={@use = value}
+          />
           <Marking id={id} transcript={transcript} chosen={chosen} extract={extract}/>
         } else {
           <Guide details={transcript.details} use={@use}/>

@@ -26,3 +26,9 @@ pub fn keep_whole(tab: BrowserTab, reason: Str) {
   tab.type("Why it stays whole", reason)
   tab.click("Save")
 }
+
+pub fn name_draft(tab: BrowserTab, title: Str) {
+  tab.click(css("nav a[href='/draft']"))
+  tab.type("Title", title)
+  tab.type("Issued by", "Matua Hēmi")
+}

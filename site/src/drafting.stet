@@ -1,0 +1,49 @@
+// The handout that's being put together, which is saved so that it can wait for a family's answer.
+import storage
+import extra/sortable
+import ./rules/handout { Draft, Extract, Handout, Heading }
+import ./rules/marks { Use }
+import ./store
+
+live saved = storage.slot("draft", Draft {}, shows_notice: false)
+
+// An extract goes when its transcript is deleted.
+pub live draft = Draft {
+  ..@saved.value,
+  extracts: @saved.value.extracts.filter(extract => store.archive.has(extract)),
+}
+
+// The first extract sets the handout's use.
+pub fn add(extract: Extract, use: Use) {
+  is_first = @draft.extracts.is_empty()
+  @saved.change(draft => {
+    if is_first { draft.use = use }
+    draft.add(extract)
+  })
+}
+
+pub fn remove(extract: Extract) {
+  @saved.change(draft => draft.extracts.retain(other => other != extract))
+}
+
+pub fn reorder(move: sortable.Move<Extract>) {
+  @saved.change(draft => move.apply(edit draft.extracts, extract => extract))
+}
+
+pub fn set_heading(heading: Heading) { @saved.change(draft => draft.heading = heading) }
+
+pub fn set_use(use: Use) { @saved.change(draft => draft.use = use) }
+
+pub fn start_from(handout: Handout) {
+  var fresh = Draft { heading: handout.heading, use: handout.use }
+  for quote in handout.quotes { fresh.add(quote.extract) }
+  @saved.set(fresh)
+}
+
+// Returns the handout's number. The next draft keeps only the teacher's name.
+pub fn issue() -> Int {
+  heading = @draft.heading.trimmed()
+  number = store.issue(Draft { ..@draft, heading })
+  @saved.set(Draft { heading: Heading { teacher: heading.teacher } })
+  number
+}
