@@ -26,6 +26,8 @@
 }
 
 h2 { font-family: var(--font-serif) }
+h3 { margin: 0 0 0.3rem; color: var(--muted-foreground); font-size: 0.8rem; font-weight: 600 }
+form > :is(h2, p) { margin: 0 }
 
 .brand { font-family: var(--font-serif); font-size: 1.15rem }
 

@@ -2,7 +2,7 @@
 import json { Json }
 import time { Date }
 import ./handout { Draft, Extract, Handout, Quote, quote_from }
-import ./marks { Kind, Lifting, Use, Wish, is_agreed }
+import ./marks { Kind, Lifting, Mark, Use, is_agreed }
 import ./transcript { Details, Transcript }
 
 pub type Refusal = no_extracts | not_agreed | missing | already_kept(Int) | quoted
@@ -86,6 +86,12 @@ pub fn Archive.has(self, extract: Extract) -> Bool {
 }
 
 pub fn Archive.add_mark(edit self, passage: Extract, kind: Kind, today: Date) {
+  claim succeeds == old @has(passage)
+  claim if succeeds {
+    mark = Mark { span: passage.span, kind, recorded: today }
+    @transcripts[passage.transcript].marks == (old @transcripts)[passage.transcript].marks + [mark]
+  }
+
   if not @has(passage) { fail Refusal.missing }
   @transcripts[passage.transcript].add_mark(passage.span, kind, today)
 }
@@ -104,6 +110,15 @@ pub fn Archive.release(self, selection: Extract, use: Use) -> Quote? {
       and is_faithful(quote, @transcripts)
       and quote.extract.transcript == selection.transcript
       and quote.extract.span == @transcripts[selection.transcript].widened(selection.span)
+  }
+
+  // Nothing that a family has taken back goes out, whatever else has been agreed.
+  claim if result is some(quote) {
+    every mark in @transcripts[selection.transcript].marks {
+      if mark.lifted is none and mark.kind is :withdrawal(wish) and wish.uses.has(use) {
+        not quote.extract.span.overlaps(mark.span)
+      }
+    }
   }
 
   if not @has(selection) { return none }

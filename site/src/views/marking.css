@@ -1,5 +1,5 @@
 .marking { padding-top: 0.8rem; border-top: 1px solid var(--border) }
-h3 { margin: 0 0 0.4rem; color: var(--muted-foreground); font-size: 0.8rem; font-weight: 600 }
 
-.tools { display: grid; grid-template-columns: 1fr 1fr; gap: 0.4rem }
-.tools button { justify-content: start }
+.tools { display: flex; flex-wrap: wrap; gap: 0.4rem }
+.tools button { flex: 1 1 auto; padding-inline: 0.5rem; font-size: 0.85rem }
+.tools .withdraw { color: var(--withdrawn) }

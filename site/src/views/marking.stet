@@ -11,18 +11,23 @@ import ../rules/span { Span }
 import ../rules/transcript { Transcript }
 import ../store
 import ./fields { PassageForm, PersonField, UseBoxes }
+import ./withdrawal { WithdrawalForm, WithdrawalReport }
 import ./wording { count_words, explain, is_blank }
 
-type Tool = phrase | whole | acknowledgment | agreement
+type Tool = phrase | whole | acknowledgment | agreement | withdrawal
 
 pub view Marking(id: Int, transcript: Transcript, chosen: Span, extract: Span) {
   var tool: Tool? = none
+  var just_withdrawn: List<Use>? = none
+  live passage = Extract { transcript: id, span: chosen }
 
   fn save(span: Span, kind: Kind) {
     @tool = none
     store.add_mark(Extract { transcript: id, span }, kind) catch refusal {
-      toasts.show(explain(refusal), kind: :error)
+      return toasts.show(explain(refusal), kind: :error)
     }
+
+    if kind is :withdrawal(wish) { @just_withdrawn = wish.uses }
   }
 
   <div class="marking">
@@ -36,7 +41,13 @@ pub view Marking(id: Int, transcript: Transcript, chosen: Span, extract: Span) {
       <button on.click={@tool = :agreement}>
         <Icon name={icons.circle_check}/>"Family agrees"
       </button>
+      <button class="withdraw" on.click={@tool = :withdrawal}>
+        <Icon name={icons.undo_2}/>"Family withdraws"
+      </button>
     </div>
+    if @just_withdrawn is some(uses) {
+      <WithdrawalReport passage={@passage} uses={uses} on.close={@just_withdrawn = none}/>
+    }
     if @tool is some(tool) {
       match tool {
         :phrase => <TextForm
@@ -59,6 +70,12 @@ pub view Marking(id: Int, transcript: Transcript, chosen: Span, extract: Span) {
           transcript={transcript}
           span={chosen}
           on.save={save(chosen, :whole(value))}
+          on.close={@tool = none}
+        />
+        :withdrawal => <WithdrawalForm
+          transcript={transcript}
+          passage={@passage}
+          on.save={save(chosen, :withdrawal(value))}
           on.close={@tool = none}
         />
         :agreement => <AgreementForm

@@ -15,6 +15,7 @@ import ./layout { Layout }
 import ./marking { Marking }
 import ./script { Script }
 import ./strand { Strand }
+import ./tracing { Tracing }
 import ./verdict { Verdict }
 import ./wording { count_words }
 
@@ -111,6 +112,7 @@ view Desk(id: Int, transcript: Transcript, linked: Span?, first_use: Use) {
             on.check={@use = value}
           />
           <Marking id={id} transcript={transcript} chosen={chosen} extract={extract}/>
+          <Tracing passage={Extract { transcript: id, span: chosen }}/>
         } else {
           <Guide details={transcript.details} use={@use}/>
         }

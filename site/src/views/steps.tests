@@ -32,3 +32,9 @@ pub fn name_draft(tab: BrowserTab, title: Str) {
   tab.type("Title", title)
   tab.type("Issued by", "Matua Hēmi")
 }
+
+pub fn withdraw(tab: BrowserTab) {
+  tab.click("Family withdraws")
+  tab.type("Who withdrew them", "Rangi")
+  tab.click("Withdraw these words")
+}

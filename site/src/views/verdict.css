@@ -1,7 +1,6 @@
 .verdict { display: grid; grid-template-columns: minmax(0, 1fr); gap: 0.7rem }
 
 p { margin: 0; font-size: 0.92rem }
-h3 { margin: 0 0 0.2rem; color: var(--muted-foreground); font-size: 0.8rem; font-weight: 600 }
 
 .notice {
   display: grid;
