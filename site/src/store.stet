@@ -4,7 +4,7 @@ import locale
 import storage
 import time { Date }
 import ./rules/handout { Draft, Extract }
-import ./rules/marks { Kind }
+import ./rules/marks { Kind, Lifting }
 import ./rules/review { handouts_to_recall }
 import ./rules/samples { sample_archive }
 import ./rules/transcript { Details, Transcript }
@@ -38,6 +38,11 @@ pub fn remove_transcript(id: Int) { @saved.change(archive => archive.remove_tran
 pub fn add_mark(passage: Extract, kind: Kind) {
   date = today()
   @saved.change(archive => archive.add_mark(passage, kind, date))
+}
+
+pub fn lift_mark(id: Int, position: Size, reason: Str) {
+  lifting = Lifting { date: today(), reason }
+  @saved.change(archive => archive.lift_mark(id, position, lifting))
 }
 
 pub fn set_recalled(number: Int, is_recalled: Bool) {

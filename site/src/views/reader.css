@@ -14,24 +14,6 @@ h1 { font-size: 2rem; overflow-wrap: anywhere }
   font-weight: 600;
 }
 
-aside {
-  position: sticky;
-  top: 4.5rem;
-  display: grid;
-  grid-template-columns: minmax(0, 1fr);
-  gap: 0.8rem;
-  max-height: calc(100dvh - 5.5rem);
-  padding: 1rem 1.1rem;
-  overflow-y: auto;
-  overflow-wrap: anywhere;
-}
-
-.summary { display: flex; align-items: center; justify-content: space-between }
-.summary h2 { margin: 0; font-size: 1.2rem }
-
-/* In one column, the panel rises over the foot of the text while there's a selection. */
 @media (max-width: 60rem) {
   .desk { display: block }
-  aside { position: static; max-height: none; margin-top: 1rem }
-  aside.is-raised { position: sticky; top: auto; bottom: 4.25rem; max-height: 42dvh; box-shadow: 0 -4px 24px #0003 }
 }

@@ -2,22 +2,16 @@
 import icons { Icon }
 import widgets/menus
 import ../drafting
-import ../rules/handout { Extract }
 import ../rules/marks { Use }
 import ../rules/selection { Selection }
 import ../rules/span { Span }
 import ../rules/transcript { Transcript }
 import ../store
 import ./details { DetailsDialog }
-import ./gather { Gather }
-import ./guide { Guide }
 import ./layout { Layout }
-import ./marking { Marking }
+import ./panel { Panel, Tab }
 import ./script { Script }
 import ./strand { Strand }
-import ./tracing { Tracing }
-import ./verdict { Verdict }
-import ./wording { count_words }
 
 view Reader(
   id: Int,
@@ -46,9 +40,21 @@ view Reader(
 view Desk(id: Int, transcript: Transcript, linked: Span?, first_use: Use) {
   var use = first_use
   var selection = linked.map(span => Selection.of(span))
+  var tab = Tab.selection
   var is_editing = false
   live chosen = @selection?.span()
   live extract = @chosen.map(span => transcript.widened(span))
+
+  fn select(selection: Selection) {
+    @selection = selection
+    @tab = :selection
+  }
+
+  // A passage that's picked from the marks leaves their tab open.
+  fn show(span: Span) {
+    @selection = Selection.of(span)
+    Window.scroll_into_view("word-{span.start}")
+  }
 
   task show_linked {
     span = linked else return
@@ -68,7 +74,7 @@ view Desk(id: Int, transcript: Transcript, linked: Span?, first_use: Use) {
       </hgroup>
       <menus.Menu class="ghost icon" aria-label="More">
         view label() { <Icon name={icons.ellipsis}/> }
-        <menus.MenuItem on.click={@selection = Selection.of(transcript.all())}>
+        <menus.MenuItem on.click={select(Selection.of(transcript.all()))}>
           "Select all the words"
         </menus.MenuItem>
         <menus.MenuItem on.click={@is_editing = true}>"Edit the details"</menus.MenuItem>
@@ -96,27 +102,18 @@ view Desk(id: Int, transcript: Transcript, linked: Span?, first_use: Use) {
           use={@use}
           selection={@selection}
           extract={@extract}
-          on.select={@selection = value}
+          on.select={select(value)}
         />
       </div>
-      <aside class="card" class.is-raised={@selection is not none} aria-label="Selection">
-        if @chosen is some(chosen) and @extract is some(extract) {
-          <div class="summary">
-            <h2>"An extract of {count_words(extract.size())}"</h2>
-            <button class="ghost small" on.click={@selection = none}>"Clear"</button>
-          </div>
-          <Verdict transcript={transcript} chosen={chosen} extract={extract} use={@use}/>
-          <Gather
-            extract={Extract { transcript: id, span: extract }}
-            use={@use}
-            on.check={@use = value}
-          />
-          <Marking id={id} transcript={transcript} chosen={chosen} extract={extract}/>
-          <Tracing passage={Extract { transcript: id, span: chosen }}/>
-        } else {
-          <Guide details={transcript.details} use={@use}/>
-        }
-      </aside>
+      <Panel
+        id={id}
+        transcript={transcript}
+        chosen={@chosen}
+        use={edit @use}
+        tab={edit @tab}
+        on.pick={show(value)}
+        on.clear={@selection = none}
+      />
     </div>
     if @is_editing {
       <DetailsDialog id={id} saved={transcript.details} on.close={@is_editing = false}/>

@@ -14,7 +14,7 @@ pub view Script(
   use: Use,
   selection: Selection?,
   extract: Span?,
-  on.select: Selection?,
+  on.select: Selection,
 ) {
   var pressed: Size? = none
   live lines = lines_of(transcript, use)

@@ -1,0 +1,67 @@
+// The panel beside a transcript. One tab is about the selection, and the other lists the marks.
+import widgets/tabs
+import ../rules/handout { Extract }
+import ../rules/marks { Use }
+import ../rules/span { Span }
+import ../rules/transcript { Transcript }
+import ./gather { Gather }
+import ./guide { Guide }
+import ./history { History }
+import ./marking { Marking }
+import ./tracing { Tracing }
+import ./verdict { Verdict }
+import ./wording { count_words }
+
+pub type Tab = selection | marks
+
+pub view Panel(
+  id: Int,
+  transcript: Transcript,
+  chosen: Span?,
+  edit use: Use,
+  edit tab: Tab,
+  on.pick: Span,
+  on.clear,
+) {
+  <aside class="card" class.is-raised={chosen is not none} aria-label="Selection and marks">
+    <tabs.Tabs
+      id="panel"
+      aria-label="Panel"
+      items={Tab.all}
+      selected={@tab}
+      on.select={@tab = value}
+    >
+      view label(item) {
+        if item == :selection { "Selection" } else { "Marks and history" }
+      }
+    </tabs.Tabs>
+    <tabs.Panel id="panel" class="body">
+      if @tab == :marks {
+        <History id={id} transcript={transcript} on.pick={on.pick(value)}/>
+      } else if chosen is some(span) {
+        <Chosen
+          id={id}
+          transcript={transcript}
+          chosen={span}
+          use={edit @use}
+          on.clear={on.clear()}
+        />
+      } else {
+        <Guide details={transcript.details} use={@use}/>
+      }
+    </tabs.Panel>
+  </aside>
+}
+
+view Chosen(id: Int, transcript: Transcript, chosen: Span, edit use: Use, on.clear) {
+  live extract = transcript.widened(chosen)
+
+  <div class="summary">
+    <h2>"An extract of {count_words(@extract.size())}"</h2>
+    <button class="ghost small" on.click={on.clear()}>"Clear"</button>
+  </div>
+  <Verdict transcript={transcript} chosen={chosen} extract={@extract} use={@use}/>
+  <Gather extract={Extract { transcript: id, span: @extract }} use={@use} on.check={@use = value}/>
+  <Marking id={id} transcript={transcript} chosen={chosen} extract={@extract}/>
+  <Tracing passage={Extract { transcript: id, span: chosen }}/>
+}
