@@ -4,6 +4,7 @@ import ./views/issued
 import ./views/layout { Layout }
 import ./views/library
 import ./views/paste
+import ./views/phrases
 import ./views/reader
 import ./views/register
 

@@ -16,6 +16,9 @@ pub view Layout(children: view()) {
         <a href="/" aria-current={if @section is "" | "transcripts" | "paste" { "page" }}>
           <Icon name={icons.book_open}/>"Transcripts"
         </a>
+        <a href="/phrases" aria-current={if @section == "phrases" { "page" }}>
+          <Icon name={icons.languages}/>"Phrases"
+        </a>
         <a href="/draft" aria-current={if @section == "draft" { "page" }}>
           <Icon name={icons.pencil_line}/>"Draft"
           if not drafting.draft.extracts.is_empty() {

@@ -1,0 +1,27 @@
+// The useful phrases of every transcript.
+import unicode
+import ./archive { Archive }
+import ./handout { Extract }
+import ./marks { Use }
+
+// `uses` has those that the phrase would be released for, along with all that must stay with it.
+pub data Phrase { extract: Extract, text: Text, meaning: Text, speaker: Text, uses: List<Use> }
+
+pub fn phrases_in(archive: Archive) -> List<Phrase> {
+  var phrases = List<Phrase>()
+  for id, transcript in archive.transcripts {
+    for mark in transcript.marks_on(transcript.all()).sorted_by(mark => mark.span.start) {
+      :phrase(meaning) = mark.kind else continue
+      widened = transcript.widened(mark.span)
+      phrases.push(Phrase {
+        extract: Extract { transcript: id, span: mark.span },
+        text: unicode.trim(transcript.text_of(mark.span)),
+        meaning,
+        speaker: transcript.details.speaker,
+        uses: Use.all.filter(use => transcript.is_cleared(widened, use)),
+      })
+    }
+  }
+
+  phrases
+}
