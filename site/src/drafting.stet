@@ -40,10 +40,14 @@ pub fn start_from(handout: Handout) {
   @saved.set(fresh)
 }
 
-// Returns the handout's number. The next draft keeps only the teacher's name.
+// The next draft keeps only the teacher's name.
+pub fn clear() {
+  @saved.set(Draft { heading: Heading { teacher: @draft.heading.teacher } })
+}
+
+// Returns the handout's number.
 pub fn issue() -> Int {
-  heading = @draft.heading.trimmed()
-  number = store.issue(Draft { ..@draft, heading })
-  @saved.set(Draft { heading: Heading { teacher: heading.teacher } })
+  number = store.issue(Draft { ..@draft, heading: @draft.heading.trimmed() })
+  clear()
   number
 }

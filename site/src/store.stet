@@ -3,6 +3,8 @@
 import locale
 import storage
 import time { Date }
+import ./rules/archive { Archive }
+import ./rules/backups { may_replace }
 import ./rules/handout { Draft, Extract }
 import ./rules/marks { Kind, Lifting }
 import ./rules/review { handouts_to_recall }
@@ -14,9 +16,10 @@ live saved = storage.slot("archive", sample_archive(), area: :unsent, shows_noti
 
 pub live archive = @saved.value
 pub live has_save_failed = @saved.has_failed
+pub live is_unreadable = @saved.is_unreadable
 pub live to_recall = handouts_to_recall(@archive)
 
-fn today() -> Date {
+pub fn today() -> Date {
   locale.local_date(Clock.now()) else panic("the clock is within the calendar")
 }
 
@@ -54,3 +57,16 @@ pub fn issue(draft: Draft) -> Int {
   date = today()
   @saved.change(archive => archive.issue(draft, date))
 }
+
+pub fn remove_samples() { @saved.change(archive => archive.remove_samples()) }
+
+// Returns false, and changes nothing, if the backup would forget something.
+pub fn restore(backup: Archive) -> Bool {
+  @saved.change(archive => {
+    is_allowed = may_replace(backup, archive)
+    if is_allowed { archive = backup }
+    is_allowed
+  })
+}
+
+pub fn saved_text() -> Text { Storage.get(:unsent, "archive") else "" }

@@ -80,6 +80,20 @@ pub fn Archive.remove_transcript(edit self, id: Int) {
   @transcripts.retain((other, _) => other != id)
 }
 
+pub fn Archive.has_samples(self) -> Bool {
+  @transcripts.any((_, transcript) => transcript.details.is_sample)
+}
+
+pub fn Archive.remove_samples(edit self) {
+  @handouts.retain(handout => not handout.is_sample())
+  for id in @transcripts.keys() {
+    is_sample = @transcripts.get(id)?.details.is_sample else false
+    if is_sample and not @is_quoted(id) {
+      @remove_transcript(id) catch _ { panic("it isn't quoted") }
+    }
+  }
+}
+
 pub fn Archive.has(self, extract: Extract) -> Bool {
   @transcripts.get(extract.transcript) is some(transcript)
     and extract.span.end <= transcript.words.size

@@ -69,6 +69,8 @@ pub data Handout {
   recalled: Date? = none,
 }
 
+pub fn Handout.is_sample(self) -> Bool { @quotes.all(quote => quote.is_sample) }
+
 pub fn Handout.has_any_of(self, passage: Extract) -> Bool {
   @quotes.any(quote => quote.extract.overlaps(passage))
 }

@@ -80,7 +80,7 @@ pub fn handouts_to_recall(archive: Archive) -> List<Handout> {
 
 // The positions of the words in a quote that aren't agreed for its use any more.
 pub fn unagreed_words(archive: Archive, quote: Quote, use: Use) -> Set<Int> {
-  transcript = archive.transcripts.get(quote.extract.transcript)
+  transcript: read Transcript? = archive.transcripts.get(quote.extract.transcript)
   var positions = Set<Int>()
   for word in quote.extract.span.start..quote.extract.span.end {
     if transcript?.consent(word, use) is not some(:agreed) { positions.add(word) }

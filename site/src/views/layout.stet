@@ -5,6 +5,7 @@ import widgets/dialog
 import widgets/toasts
 import ../drafting
 import ../store
+import ./keeping { StorageWarning }
 
 pub view Layout(children: view()) {
   live section = router.segments().first() else ""
@@ -35,6 +36,7 @@ pub view Layout(children: view()) {
         </a>
       </nav>
     </header>
+    <StorageWarning/>
     children()
     <dialog.ConfirmDialog/>
     <toasts.ToastList/>

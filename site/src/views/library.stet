@@ -4,6 +4,7 @@ import icons { Icon }
 import ../rules/marks { Consent, Use }
 import ../rules/transcript { Transcript }
 import ../store
+import ./keeping { Keeping }
 import ./layout { Layout }
 import ./strand { Strand }
 
@@ -35,6 +36,7 @@ view Library() at "/" in Layout {
         <span><i data-consent={consent.name}></i>{consent.label}</span>
       }
     </p>
+    <Keeping/>
   </main>
 }
 

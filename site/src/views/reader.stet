@@ -21,7 +21,9 @@ view Reader(
 ) at "/transcripts/{id}" in Layout {
   if store.archive.transcripts.get(id) is some(transcript) {
     <title>{transcript.details.title}</title>
+    // A backup that's restored in another tab may put other words under a sample's id.
     <Desk
+      key={transcript.words.size}
       id={id}
       transcript={transcript}
       linked={transcript.span_at(start, end)}

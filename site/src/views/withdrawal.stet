@@ -5,6 +5,7 @@ import ../rules/handout { Extract }
 import ../rules/marks { Use, Wish }
 import ../rules/transcript { Transcript }
 import ./fields { PassageForm, PersonField, UseBoxes }
+import ./keeping { StorageWarning }
 import ./tracing { Tracing }
 import ./wording { is_blank }
 
@@ -36,6 +37,7 @@ pub view WithdrawalReport(passage: Extract, uses: [Use], on.close) {
       <p>
         "None of its words will be released for {locale.list(uses.map(use => use.phrase), :disjunction)}."
       </p>
+      <StorageWarning/>
       <Tracing passage={passage}/>
       <footer><button class="primary" autofocus>"Done"</button></footer>
     </form>

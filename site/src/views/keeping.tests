@@ -1,0 +1,102 @@
+import test_tabs { BrowserTab, css, open_tab, role }
+import ./steps { fill_in_transcript, name_draft, record_agreement, withdraw }
+
+with test_tabs
+
+// Leaves the tab on a new transcript, with its one line selected and agreed for the classroom.
+fn add_agreed_transcript(tab: BrowserTab) {
+  tab.visit("/paste")
+  fill_in_transcript(tab, "Tēnā koe, e te w'ānau")
+  tab.click("Save the transcript")
+  tab.click("Select line 1")
+  record_agreement(tab, "Classroom", "Rāwiri")
+}
+
+fn back_up(tab: BrowserTab) -> List<u8> {
+  tab.visit("/")
+  tab.click("Download a backup")
+  tab.downloads().last()?.body else []
+}
+
+fn choose_file(tab: BrowserTab, contents: [u8]) {
+  tab.visit("/")
+  tab.add_file("backup.json", "application/json", contents)
+  tab.click("Restore a backup")
+  tab.type(css("input[type=file]"), "backup.json")
+}
+
+test "a backup carries the words and the wishes to another computer" {
+  first = open_tab("/")
+  add_agreed_transcript(first)
+  second = open_tab("/", browser: "laptop")
+  choose_file(second, back_up(first))
+  second.click(role(:button, "Restore"))
+  second.click("Te w'are")
+  expect second.texts(css(".word[data-consent=agreed]")).join(" ") == "Tēnā koe, e te w'ānau"
+}
+
+test "a backup from before a withdrawal can't bring its words back" {
+  tab = open_tab("/")
+  add_agreed_transcript(tab)
+  backup = back_up(tab)
+  tab.click("Te w'are")
+  tab.click("Select line 1")
+  withdraw(tab)
+  choose_file(tab, backup)
+  tab.click(role(:button, "Restore"))
+  expect tab.has_text(css(".toasts"), "Nothing was changed.")
+  tab.click("Te w'are")
+  expect tab.count(css(".word[data-consent=withdrawn]")) == 5
+}
+
+test "a file that isn't a backup changes nothing" {
+  tab = open_tab("/")
+  choose_file(tab, "Kia ora".bytes)
+  expect tab.has_text(css(".toasts"), "That file isn’t a backup")
+  expect tab.count(css(".shelf > li")) == 3
+}
+
+test "removing the samples keeps a real handout, and the sample that it quotes" {
+  tab = open_tab("/transcripts/2")
+  tab.click("Listen to me")
+  tab.click("Add to the draft handout")
+  add_agreed_transcript(tab)
+  tab.click("Add to the draft handout")
+  name_draft(tab, "Mine")
+  tab.click("Issue and record")
+  tab.visit("/")
+  tab.click("Remove the samples")
+  tab.click(role(:button, "Remove"))
+  expect tab.texts(css(".shelf h2")) == ["I te māra", "Te w'are"]
+  tab.visit("/handouts")
+  expect tab.texts(css("tbody a")) == ["Mine"]
+}
+
+test "with the samples gone, each screen says that it's empty" {
+  tab = open_tab("/handouts/1")
+  tab.click("Start a draft from this")
+  tab.visit("/")
+  tab.click("Remove the samples")
+  tab.click(role(:button, "Remove"))
+  for address in ["/", "/phrases", "/draft", "/handouts"] {
+    tab.visit(address)
+    expect tab.is_visible(css(".empty"))
+  }
+}
+
+test "a handout whose record couldn't be saved can't be printed" {
+  tab = open_tab("/handouts/1")
+  tab.click("Start a draft from this")
+  tab.set_storage_full(true)
+  tab.click("Issue and record")
+  expect tab.is_visible("Handout 4") and tab.is_visible("Download a backup now")
+  expect not tab.is_visible("Print") and tab.count(css(".printable")) == 0
+}
+
+test "saved data that can't be read is reported, and can be rescued" {
+  tab = open_tab("/")
+  tab.store(:unsent, "archive", "half an archive")
+  tab.reload()
+  tab.click("Download what was saved")
+  expect tab.downloads().map(file => file.text()) == ["half an archive"]
+}
