@@ -42,6 +42,7 @@ dialog:has(> form) { width: min(36rem, 100vw - 2rem) }
 
 /* Printing is a release, so nothing prints but a handout that's on record and still agreed. */
 @media print {
+  :root { --background: white }
   body :not(.printable, .printable *, :has(.printable)) { display: none !important }
   body:not(:has(.printable))::before { content: "Only a handout that’s issued and still agreed can be printed." }
 }

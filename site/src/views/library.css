@@ -1,4 +1,5 @@
-.welcome { align-items: end; padding-block: 1.5rem 0.5rem }
+.welcome { align-items: end; justify-content: space-between; padding-top: 1rem }
+.alert { max-width: none; margin-bottom: 1.25rem }
 .welcome hgroup { max-width: 44rem }
 .welcome h1 { font-size: clamp(1.8rem, 4vw, 2.7rem); line-height: 1.12; text-wrap: balance }
 .welcome p { margin-top: 0.75rem; font-size: 1.1rem }

@@ -11,7 +11,7 @@
   overflow-wrap: anywhere;
 }
 
-header { padding-bottom: 0.75rem; border-bottom: 2px solid var(--agreed) }
+header { margin: 0; padding-bottom: 0.75rem; border-bottom: 2px solid var(--agreed) }
 h2 { margin: 0; font-size: 1.9rem }
 p { margin: 0 }
 header p, .source, footer { color: var(--muted-foreground) }
@@ -44,7 +44,7 @@ dl {
 dt { color: inherit; font-size: inherit; font-weight: 700 }
 dd { margin: 0 }
 
-footer { padding-top: 0.75rem; border-top: 1px solid var(--border); font-size: 0.9rem }
+footer { margin: 0; padding-top: 0.75rem; border-top: 1px solid var(--border); font-size: 0.9rem }
 
 @media print {
   .sheet { padding: 0; border: 0; background: none; box-shadow: none }

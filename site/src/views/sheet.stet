@@ -17,7 +17,7 @@ pub view Sheet(heading: Heading, footer: Str, children: view()) {
 
 // `struck` has the positions in the transcript of any words that may no longer be used.
 pub view Quotation(quote: Quote, struck: Set<Int> = Set()) {
-  <section>
+  <div class="quotation">
     <blockquote lang="mi" translate="no">
       for i, word in quote.words key i {
         if struck.has(quote.extract.span.start + i) { <del>{word}</del> } else { "{word}" }
@@ -33,7 +33,7 @@ pub view Quotation(quote: Quote, struck: Set<Int> = Set()) {
         }
       </dl>
     }
-  </section>
+  </div>
 }
 
 fn byline(heading: Heading) -> Text {

@@ -1,0 +1,3 @@
+nav .badge { color: var(--card); font-weight: 600 }
+nav .badge.primary { background: var(--agreed) }
+nav .badge.danger { background: var(--withdrawn) }
