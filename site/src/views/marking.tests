@@ -93,3 +93,14 @@ test "Escape closes a form, keeps the selection, and forgets what was typed" {
   tab.click("Useful phrase")
   expect tab.value("What it means") == ""
 }
+
+test "after a single word is marked, the next click doesn't reach back to it" {
+  tab = open_tab("/transcripts/3")
+  tab.click(css("#word-10"))
+  expect tab.is_visible("Now choose the last word, or this one again.")
+  tab.click("Useful phrase")
+  tab.type("What it means", "Bus")
+  tab.click("Save")
+  tab.click(css("#word-17"))
+  expect tab.texts(css(".chosen")) == ["Koro?"]
+}

@@ -18,6 +18,7 @@ pub view Panel(
   id: Int,
   transcript: Transcript,
   chosen: Span?,
+  awaits_end: Bool,
   edit use: Use,
   edit tab: Tab,
   on.pick: Span,
@@ -50,6 +51,7 @@ pub view Panel(
         <Guide details={transcript.details} use={@use}/>
       }
     </tabs.Panel>
+    if awaits_end { <p class="next">"Now choose the last word, or this one again."</p> }
   </aside>
 }
 

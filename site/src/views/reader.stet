@@ -58,6 +58,13 @@ view Desk(id: Int, transcript: Transcript, linked: Span?, first_use: Use) {
     Window.scroll_into_view("word-{span.start}")
   }
 
+  // Once a single word has been marked or drafted, the next click begins a new selection.
+  task close_selection {
+    restart on transcript.marks.size, drafting.draft.extracts
+
+    if edit @selection is some(selection) { selection.is_open = false }
+  }
+
   task show_linked {
     span = linked else return
     await next_draw()
@@ -111,6 +118,7 @@ view Desk(id: Int, transcript: Transcript, linked: Span?, first_use: Use) {
         id={id}
         transcript={transcript}
         chosen={@chosen}
+        awaits_end={@selection?.is_open else false}
         use={edit @use}
         tab={edit @tab}
         on.pick={show(value)}
