@@ -5,7 +5,7 @@ import ./handout { Extract }
 import ./marks { Use }
 
 // `uses` has those that the phrase would be released for, along with all that must stay with it.
-pub data Phrase { extract: Extract, text: Text, meaning: Text, speaker: Text, uses: List<Use> }
+pub data Phrase { extract: Extract, text: Text, meaning: Text, speaker: Text, uses: List<Use>, is_in_passage: Bool }
 
 pub fn phrases_in(archive: Archive) -> List<Phrase> {
   var phrases = List<Phrase>()
@@ -19,6 +19,7 @@ pub fn phrases_in(archive: Archive) -> List<Phrase> {
         meaning,
         speaker: transcript.details.speaker,
         uses: Use.all.filter(use => transcript.is_cleared(widened, use)),
+        is_in_passage: widened != mark.span,
       })
     }
   }

@@ -48,11 +48,13 @@ view Phrases() at "/phrases" in Layout {
     } else {
       <DataTable table={@table} label="Phrases">
         view cell(entry, field) {
+          found = @phrases.get(entry.position) else return
           match field {
-            "phrase" => if @phrases.get(entry.position) is some(found) {
+            "phrase" => {
               <a class="row-link" lang="mi" href={address_of(found.extract, drafting.draft.use)}>
                 {entry.phrase}
               </a>
+              if found.is_in_passage { <small>"Only with its whole passage"</small> }
             }
             "uses" => <Uses uses={entry.uses}/>
             else => "{@table.cell_text(entry, field)}"

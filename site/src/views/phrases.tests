@@ -29,3 +29,8 @@ test "a phrase isn't offered if a word that must stay with it is withdrawn" {
   expect tab.texts(css("tbody tr:nth-child(4) :is(a, .badge)"))
     == ["horoia ō ringaringa.", "Not released"]
 }
+
+test "a phrase that can't be used alone says so" {
+  tab = open_tab("/phrases")
+  expect tab.texts(css("tbody td:has(small) a")) == ["horoia ō ringaringa.", "Whakaroko mai:"]
+}
