@@ -56,12 +56,15 @@ view Record(handout: Handout) {
               <Icon name={icons.clipboard}/>"Copy the text"
             </button>
           }
-          <button
-            class.primary={@status == :to_recall}
-            on.click={store.set_recalled(handout.number, @status != :recalled)}
-          >
-            if @status == :recalled { "Copies are still out" } else { "Mark as recalled" }
-          </button>
+          if @status == :recalled {
+            <button on.click={store.set_recalled(handout.number, false)}>
+              "Copies are still out"
+            </button>
+          } else {
+            <button class.primary={@status == :to_recall} on.click={recall(handout.number)}>
+              "Mark as recalled"
+            </button>
+          }
           <button on.click={redraft(handout)}>"Start a draft from this"</button>
         </div>
         <div class="sources">
@@ -102,6 +105,18 @@ action copy_text(handout: Handout) {
     toasts.show("The handout is copied, with its acknowledgments.", kind: :success)
   } else {
     toasts.show("This browser wouldn’t copy the handout.", kind: :error)
+  }
+}
+
+// This takes a handout off the list of those to chase, so a slip of the hand mustn't do it.
+action recall(number: Int) {
+  skip if running
+
+  if await dialog.confirm(
+    "Has every copy been collected or taken down?",
+    accept: "Yes, all of them",
+  ) {
+    store.set_recalled(number, true)
   }
 }
 

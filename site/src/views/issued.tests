@@ -53,6 +53,10 @@ test "the browser's own Print gets a handout that's in use, and no other words" 
 test "marking a handout as recalled clears its warning, and can be taken back" {
   tab = open_tab("/handouts/3")
   tab.click("Mark as recalled")
+  tab.click("Cancel")
+  expect tab.is_visible("Needs recall")
+  tab.click("Mark as recalled")
+  tab.click("Yes, all of them")
   expect tab.is_visible("Recalled") and tab.count(css("nav .badge.danger")) == 0
   expect not tab.is_visible("Print")
   tab.click("Copies are still out")
