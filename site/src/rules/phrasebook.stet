@@ -5,7 +5,14 @@ import ./handout { Extract }
 import ./marks { Use }
 
 // `uses` has those that the phrase would be released for, along with all that must stay with it.
-pub data Phrase { extract: Extract, text: Text, meaning: Text, speaker: Text, uses: List<Use>, is_in_passage: Bool }
+pub data Phrase {
+  extract: Extract,
+  text: Text,
+  meaning: Text,
+  speaker: Text,
+  uses: List<Use>,
+  is_in_passage: Bool,
+}
 
 pub fn phrases_in(archive: Archive) -> List<Phrase> {
   var phrases = List<Phrase>()

@@ -51,7 +51,9 @@ pub view Panel(
         <Guide details={transcript.details} use={@use}/>
       }
     </tabs.Panel>
-    if awaits_end { <p class="next">"Now choose the last word, or this one again."</p> }
+    if awaits_end {
+      <p class="next">"Now choose the last word, or this one again."</p>
+    }
   </aside>
 }
 
