@@ -1,5 +1,5 @@
 // How much of a transcript is agreed for a use, and where.
-import ./marks { Consent, Use }
+import ./marks { Consent, Use, consent_for }
 import ./span { Span }
 import ./transcript { Transcript }
 
@@ -7,9 +7,11 @@ import ./transcript { Transcript }
 pub data Run { span: Span, consent: Consent }
 
 pub fn runs_in(transcript: Transcript, span: Span, use: Use) -> List<Run> {
+  // Most marks are phrases, so leaving those out makes a long interview much quicker to draw.
+  wishes = transcript.marks_on(span).filter(mark => mark.kind is :agreement(_) | :withdrawal(_))
   var runs = List<Run>()
   for word in span.start..span.end {
-    consent = transcript.consent(word, use)
+    consent = consent_for(wishes, word, use)
     if edit runs.last() is some(run) and run.consent == consent {
       run.span.end = word + 1
     } else {

@@ -1,0 +1,45 @@
+// An archive of a realistic size: ten interviews of about an hour, each heavily marked.
+import json
+import test_tabs { css, open_tab }
+import ./rules/archive { Archive }
+import ./rules/helpers { extract, issue, today, whole, yes }
+import ./rules/transcript { Details, Transcript }
+import ./views/steps { select, withdraw }
+
+const words_each = 8000
+
+fn interview(number: Int) -> Transcript {
+  line = "Kuia: Kei te haere mai ngā tamariki ki te kāinga i tēnei rā, ā, ka kai tātou i reira {number}.\n"
+  details = Details { title: "Interview {number}", speaker: "Kuia", contact: "Hine" }
+  Transcript.from_text(details, line.repeat(words_each / 20)) else panic("it has text")
+}
+
+fn large_archive() -> Archive {
+  var archive = Archive()
+  for number in 1..=10 {
+    id = archive.add_transcript(interview(number))
+    for start in 0..words_each by 40 {
+      archive.add_mark(extract(start + 1, start + 4, transcript: id), :phrase("Coming"), today)
+    }
+
+    for start in 0..words_each by 400 {
+      archive.add_mark(extract(start, start + 300, transcript: id), yes([:classroom]), today)
+      archive.add_mark(extract(start + 20, start + 60, transcript: id), whole(), today)
+      issue(edit archive, [extract(start, start + 100, transcript: id)])
+    }
+  }
+
+  archive
+}
+
+test "a withdrawal is traced through 80,000 words and 200 handouts" with test_tabs {
+  set_time_limit(120s)
+  tab = open_tab("/")
+  tab.store(:unsent, "archive", json.encode(large_archive()))
+  tab.reload()
+  expect tab.texts(css(".card:last-child .share"))[0] == "75% agreed"
+  tab.click("Interview 10")
+  select(tab, 7299, 7600)
+  withdraw(tab)
+  expect tab.texts(css("dialog li small")) == ["No. 199 · Classroom ·", "No. 200 · Classroom ·"]
+}
