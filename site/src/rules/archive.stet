@@ -1,7 +1,7 @@
 // Everything that the trust keeps. Only this file can add a handout, so its claims cover them all.
 import json { Json }
 import time { Date }
-import ./handout { Draft, Extract, Handout, Quote, quote_from }
+import ./handout { Draft, Extract, Handout, Quote, acknowledgments_for, quote_from }
 import ./marks { Kind, Lifting, Mark, Use, is_agreed }
 import ./transcript { Details, Transcript }
 
@@ -26,6 +26,15 @@ pub type Archive {
     every handout in @handouts {
       if handout.number >= old @next_number {
         every quote in handout.quotes { may_release(@transcripts, quote.extract, handout.use) }
+      }
+    }
+  }
+
+  // No method forgets a real handout, or changes what it said.
+  claim every method {
+    every earlier in old @handouts {
+      earlier.is_sample() or any kept in @handouts {
+        kept.number == earlier.number and kept.quotes == earlier.quotes
       }
     }
   }
@@ -126,6 +135,11 @@ pub fn Archive.release(self, selection: Extract, use: Use) -> Quote? {
       and quote.extract.span == @transcripts[selection.transcript].widened(selection.span)
   }
 
+  claim if result is some(quote) {
+    quote.acknowledgments
+      == acknowledgments_for(@transcripts[selection.transcript], quote.extract.span)
+  }
+
   // Nothing that a family has taken back goes out, whatever else has been agreed.
   claim if result is some(quote) {
     every mark in @transcripts[selection.transcript].marks {
@@ -159,6 +173,12 @@ pub fn Archive.issue(edit self, draft: Draft, today: Date) -> Int {
       and issued.number == result
       and issued.use == draft.use
       and issued.quotes.size == draft.extracts.size
+  }
+
+  claim if succeeds and @handouts.last() is some(issued) {
+    every i, extract in draft.extracts {
+      (old self).release(extract, draft.use) == issued.quotes[i]
+    }
   }
 
   if draft.extracts.is_empty() { fail Refusal.no_extracts }
