@@ -8,7 +8,7 @@ pub table Concern | label: Str {
   withdrawn       | "It has words that were withdrawn."
   unagreed        | "It has words whose agreement no longer stands."
   cut             | "It cuts a passage that must now stay whole."
-  miscredited     | "Its acknowledgments are out of date."
+  miscredited     | "Its acknowledgments or its speaker’s name are out of date."
 }
 
 pub table Status | label: Str {
@@ -66,11 +66,12 @@ fn has_word_that_is(consent: Consent, transcript: Transcript, quote: Quote, use:
   false
 }
 
-// A family may ask for an acknowledgment to be dropped as well as added. Their order doesn't
-// matter.
+// A family may ask for an acknowledgment to be dropped as well as added, or for the speaker to be
+// named differently.
 fn is_credited(transcript: Transcript, quote: Quote) -> Bool {
   wanted = acknowledgments_for(transcript, quote.extract.span)
-  wanted.all(wording => quote.acknowledgments.has(wording))
+  quote.speaker == transcript.details.speaker
+    and wanted.all(wording => quote.acknowledgments.has(wording))
     and quote.acknowledgments.all(wording => wanted.has(wording))
 }
 

@@ -1,5 +1,6 @@
 import ./helpers { agreed_archive, extract, issue, no, today, whole }
 import ./marks { Lifting }
+import ./transcript { Details }
 
 const lifting = Lifting { date: today, reason: "The family asked" }
 
@@ -42,6 +43,14 @@ test "an acknowledgment that's added or dropped puts a handout out of date" {
   added.add_mark(extract(5, 9), :acknowledgment("And to Mere"), today)
   dropped.lift_mark(1, 1, lifting)
   expect concerns(added) == [Concern.miscredited] and concerns(dropped) == [Concern.miscredited]
+}
+
+test "a speaker's new name puts a handout out of date, but a new contact doesn't" {
+  var archive = issued()
+  archive.set_details(1, Details { ..archive.transcripts[1].details, contact: "Huia" })
+  expect concerns(archive).is_empty()
+  archive.set_details(1, Details { ..archive.transcripts[1].details, speaker: "A kuia" })
+  expect concerns(archive) == [Concern.miscredited]
 }
 
 test "a recalled handout stays recalled, even if its words are restored" {

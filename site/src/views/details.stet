@@ -52,6 +52,9 @@ pub view DetailsDialog(id: Int, saved: Details, on.close) {
     <form on.submit={save()}>
       <h2>"Details"</h2>
       <DetailsFields details={edit @details}/>
+      if unicode.trim(@details.speaker) != saved.speaker and store.archive.is_quoted(id) {
+        <p class="alert warning">"Handouts that give the speaker’s old name will need recall."</p>
+      }
       <footer>
         <button class="primary" disabled={completed(@details) is none}>"Save"</button>
         <button type="button" on.click={on.close()}>"Cancel"</button>

@@ -64,3 +64,13 @@ test "a transcript can be deleted, unless a handout quotes it" {
   tab.click("Delete the transcript")
   expect tab.has_text(css(".toasts"), "Handouts quote this transcript")
 }
+
+test "renaming a speaker warns that handouts will need recall, and then flags them" {
+  tab = open_tab("/transcripts/1")
+  tab.click("More")
+  tab.click("Edit the details")
+  tab.type("Speaker", "A kuia")
+  expect tab.has_text(css("dialog .alert"), "will need recall")
+  tab.click("Save")
+  expect tab.texts(css("nav .badge.danger")) == ["3 to recall"]
+}
