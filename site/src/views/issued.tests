@@ -73,3 +73,11 @@ test "an address whose words aren't in the transcript selects nothing" {
   tab = open_tab("/transcripts/1?start=99&end=500")
   expect tab.count(css(".word")) == 101 and tab.count(css(".chosen")) == 0
 }
+
+test "the sheet gives its number and its terms, so that a stray copy can be traced" {
+  tab = open_tab("/handouts/1")
+  expect tab.texts(css(".sheet header p, .sheet footer")) == [
+    "Tuesday evening class · Whaea Tauira",
+    "Handout 1, issued 19 Oct 2026. These words are shared for take-home use only. Please ask before using them in any other way.",
+  ]
+}

@@ -104,3 +104,13 @@ test "after a single word is marked, the next click doesn't reach back to it" {
   tab.click(css("#word-17"))
   expect tab.texts(css(".chosen")) == ["Koro?"]
 }
+
+test "a phrase inside a protected passage is just the words that were selected" {
+  tab = open_tab("/transcripts/1")
+  select(tab, 48, 50)
+  tab.click("Useful phrase")
+  tab.type("What it means", "Knead the dough")
+  tab.click("Save")
+  expect tab.texts(css(".protected.phrase")).join(" ")
+    == "horoia ō ringaringa. pokepokea te parāoa."
+}

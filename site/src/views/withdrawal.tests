@@ -1,5 +1,5 @@
 import test_tabs { css, open_tab }
-import ./steps { name_draft, select, withdraw }
+import ./steps { keep_whole, name_draft, select, withdraw }
 
 with test_tabs
 
@@ -71,4 +71,17 @@ test "even a tab that hasn't heard of a withdrawal can't issue its words" {
   teacher.click("Issue and record")
   expect teacher.has_text(css(".toasts"), "nothing was issued")
   expect teacher.is_disabled("Issue and record")
+}
+
+test "the list is for the words that are withdrawn, and not for the passage around them" {
+  tab = open_tab("/transcripts/2")
+  tab.click("Listen to me")
+  expect tab.texts(css("aside .tracing a")) == ["Giving instructions"]
+  tab.click("Select line 5")
+  keep_whole(tab, "One answer")
+  tab.click("Clear")
+  tab.click(css(".word", text: "tekau."))
+  expect tab.is_visible("No handout has any of these words")
+  withdraw(tab)
+  expect tab.texts(css("dialog h3")) == ["No handout has any of these words"]
 }
