@@ -21,6 +21,6 @@ aside {
 
   /* It keeps out of the way until both ends are chosen. */
   aside:has(> .next) { padding: 0.5rem }
-  aside:has(> .next) > :global(:not(.next)) { display: none }
+  aside:has(> .next):not(:has(:modal)) > :global(:not(.next)) { display: none }
   .next { margin: 0 }
 }

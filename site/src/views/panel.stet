@@ -36,6 +36,9 @@ pub view Panel(
         if item == :selection { "Selection" } else { "Marks and history" }
       }
     </tabs.Tabs>
+    if awaits_end {
+      <p class="next">"Now choose the last word, or this one again."</p>
+    }
     <tabs.Panel id="panel" class="body">
       if @tab == :marks {
         <History id={id} transcript={transcript} on.pick={on.pick(value)}/>
@@ -51,9 +54,6 @@ pub view Panel(
         <Guide details={transcript.details} use={@use}/>
       }
     </tabs.Panel>
-    if awaits_end {
-      <p class="next">"Now choose the last word, or this one again."</p>
-    }
   </aside>
 }
 

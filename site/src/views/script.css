@@ -12,7 +12,7 @@
 
 .line-number:hover { background: var(--muted) }
 
-p { max-width: none; margin: 0; font: 1.3rem / 2.2rem var(--font-serif); overflow-wrap: anywhere }
+p { max-width: none; margin: 0; font: 1.3rem / 2.2rem var(--font-serif); overflow-wrap: anywhere; text-wrap: wrap }
 
 .word { padding-block: 0.2rem; cursor: pointer; scroll-margin-block: 8rem; text-underline-offset: 0.3em }
 .word:hover { background-color: light-dark(#f6ecd0, #45402c) }
