@@ -24,7 +24,7 @@ pub type Archive {
   // Whichever method adds a handout, now or in future, it keeps the families' wishes.
   claim every method {
     every handout in @handouts {
-      if handout.number >= old @next_number {
+      if not (old @handouts).any(earlier => earlier.is_same_as(handout)) {
         every quote in handout.quotes { may_release(@transcripts, quote.extract, handout.use) }
       }
     }
@@ -33,9 +33,7 @@ pub type Archive {
   // No method forgets a real handout, or changes what it said.
   claim every method {
     every earlier in old @handouts {
-      earlier.is_sample() or any kept in @handouts {
-        kept.number == earlier.number and kept.quotes == earlier.quotes
-      }
+      earlier.is_sample() or any kept in @handouts { earlier.is_same_as(kept) }
     }
   }
 

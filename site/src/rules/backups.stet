@@ -1,7 +1,6 @@
 // When a backup may replace the archive. An old one could bring back words that have since been
 // withdrawn, or forget a handout that's still out, so it has to have all that's recorded here.
 import ./archive { Archive }
-import ./handout { Handout }
 import ./marks { Mark }
 import ./transcript { Transcript }
 
@@ -22,7 +21,7 @@ pub fn may_replace(backup: Archive, current: Archive) -> Bool {
   })
 
   has_transcripts and current.handouts.all(handout => {
-    handout.is_sample() or backup.handouts.any(other => is_same_handout(other, handout))
+    handout.is_sample() or backup.handouts.any(other => other.is_same_as(handout))
   })
 }
 
@@ -37,9 +36,4 @@ fn continues(later: Transcript, earlier: Transcript) -> Bool {
 
 fn is_same_or_lifted(later: Mark, earlier: Mark) -> Bool {
   later == earlier or Mark { ..later, lifted: none } == earlier
-}
-
-// Whether it has been recalled may have changed either way.
-fn is_same_handout(first: Handout, second: Handout) -> Bool {
-  Handout { ..first, recalled: second.recalled } == second
 }

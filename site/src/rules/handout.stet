@@ -69,6 +69,11 @@ pub data Handout {
   recalled: Date? = none,
 }
 
+// Whether it has been recalled doesn't count.
+pub fn Handout.is_same_as(self, other: Handout) -> Bool {
+  Handout { ..self, recalled: other.recalled } == other
+}
+
 pub fn Handout.is_sample(self) -> Bool { @quotes.all(quote => quote.is_sample) }
 
 pub fn Handout.has_any_of(self, passage: Extract) -> Bool {
