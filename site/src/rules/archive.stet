@@ -2,7 +2,7 @@
 import json { Json }
 import time { Date }
 import ./handout { Draft, Extract, Handout, Quote, acknowledgments_for, quote_from }
-import ./marks { Kind, Lifting, Mark, Use, is_agreed }
+import ./marks { Kind, Lifting, Mark, Use, is_agreed, is_intact }
 import ./transcript { Details, Transcript }
 
 pub type Refusal = no_extracts | not_agreed | missing | already_kept(Int) | quoted
@@ -50,11 +50,7 @@ spec fn may_release(transcripts: Map<Int, Transcript>, extract: Extract, use: Us
   transcript = transcripts.get(extract.transcript) else return false
   span = extract.span
   is_all_agreed = every word in span.start..span.end { is_agreed(transcript.marks, word, use) }
-  is_all_agreed and every mark in transcript.marks {
-    if mark.lifted is none and mark.kind is :whole(_) {
-      span.contains(mark.span) or not span.overlaps(mark.span)
-    }
-  }
+  is_all_agreed and is_intact(transcript.marks, span)
 }
 
 pub fn Archive.new() -> Archive {
@@ -102,6 +98,11 @@ pub fn Archive.remove_samples(edit self) {
 }
 
 pub fn Archive.has(self, extract: Extract) -> Bool {
+  // The claims on `add_mark` and `issue` rest on this one to say that they don't refuse everything.
+  claim result == any id, transcript in @transcripts {
+    id == extract.transcript and extract.span.end <= transcript.words.size
+  }
+
   @transcripts.get(extract.transcript) is some(transcript)
     and extract.span.end <= transcript.words.size
 }

@@ -71,10 +71,17 @@ pub data Handout {
 
 // Whether it has been recalled doesn't count.
 pub fn Handout.is_same_as(self, other: Handout) -> Bool {
+  claim result == (Handout { ..self, recalled: none } == Handout { ..other, recalled: none })
+
   Handout { ..self, recalled: other.recalled } == other
 }
 
-pub fn Handout.is_sample(self) -> Bool { @quotes.all(quote => quote.is_sample) }
+pub fn Handout.is_sample(self) -> Bool {
+  // One real extract makes it a real handout.
+  claim result == not (any quote in @quotes { not quote.is_sample })
+
+  @quotes.all(quote => quote.is_sample)
+}
 
 pub fn Handout.has_any_of(self, passage: Extract) -> Bool {
   @quotes.any(quote => quote.extract.overlaps(passage))

@@ -57,7 +57,7 @@ pub table Consent | label: Str {
 // the whole interview would quietly undo a no to one line of it.
 pub fn consent_for(marks: [Mark], word: Int, use: Use) -> Consent {
   claim (result == :agreed) == is_agreed(marks, word, use)
-  claim (result == :withdrawn) == (any mark in marks { mark.withdraws(word, use) })
+  claim (result == :withdrawn) == is_withdrawn(marks, word, use)
 
   if marks.any(mark => mark.withdraws(word, use)) { return :withdrawn }
   if marks.any(mark => mark.agrees_to(word, use)) { :agreed } else { :silent }
@@ -69,4 +69,23 @@ pub spec fn is_agreed(marks: [Mark], word: Int, use: Use) -> Bool {
   has_yes = any mark in said { mark.kind is :agreement(wish) and wish.uses.has(use) }
   has_no = any mark in said { mark.kind is :withdrawal(wish) and wish.uses.has(use) }
   has_yes and not has_no
+}
+
+pub spec fn is_withdrawn(marks: [Mark], word: Int, use: Use) -> Bool {
+  any mark in marks {
+    mark.lifted is none
+      and mark.span.start <= word < mark.span.end
+      and mark.kind is :withdrawal(wish)
+      and wish.uses.has(use)
+  }
+}
+
+// Each passage that's still protected is all in the span, or all outside it.
+pub spec fn is_intact(marks: [Mark], span: Span) -> Bool {
+  every mark in marks {
+    if mark.lifted is none and mark.kind is :whole(_) {
+      is_inside = span.start <= mark.span.start and mark.span.end <= span.end
+      is_inside or mark.span.end <= span.start or span.end <= mark.span.start
+    }
+  }
 }

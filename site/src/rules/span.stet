@@ -24,7 +24,13 @@ pub fn Span.overlaps(self, other: Span) -> Bool {
 }
 
 // Whether this has some of a passage's words, but not all of them.
-pub fn Span.cuts(self, passage: Span) -> Bool { @overlaps(passage) and not @contains(passage) }
+pub fn Span.cuts(self, passage: Span) -> Bool {
+  spec has_some = any word in passage.start..passage.end { @has(word) }
+  spec has_all = every word in passage.start..passage.end { @has(word) }
+  claim result == (has_some and not has_all)
+
+  @overlaps(passage) and not @contains(passage)
+}
 
 // The shortest span that contains both.
 pub fn Span.joined(self, other: Span) -> Span {

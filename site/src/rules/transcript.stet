@@ -2,7 +2,7 @@
 import json { Json }
 import time { Date }
 import unicode
-import ./marks { Consent, Kind, Lifting, Mark, Use, consent_for, is_agreed }
+import ./marks { Consent, Kind, Lifting, Mark, Use, consent_for, is_agreed, is_intact }
 import ./span { Span, widen }
 import ./words { split_words }
 
@@ -99,6 +99,8 @@ pub fn Transcript.is_cleared(self, span: Span, use: Use) -> Bool {
 }
 
 pub fn Transcript.keeps_whole(self, span: Span) -> Bool {
+  claim result == is_intact(@marks, span)
+
   not @marks.any(mark => mark.protects() and span.cuts(mark.span))
 }
 
