@@ -21,6 +21,25 @@ pub type Archive {
     every quote in handout.quotes { is_faithful(quote, @transcripts) }
   }
 
+  // No method erases a mark, or changes a transcript's words.
+  claim every method {
+    every id, earlier in old @transcripts {
+      if @transcripts.get(id) is some(later) { later.continues(earlier) }
+    }
+  }
+
+  // No wish is recorded or lifted as a side effect of something else.
+  claim every method except [add_mark, lift_mark] {
+    every id, earlier in old @transcripts {
+      if @transcripts.get(id) is some(later) { later.marks == earlier.marks }
+    }
+  }
+
+  // A real transcript goes only when it's deleted by name.
+  claim every method except [remove_transcript] {
+    every id, earlier in old @transcripts { earlier.details.is_sample or @transcripts.has(id) }
+  }
+
   // Whichever method adds a handout, now or in future, it keeps the families' wishes.
   claim every method {
     every handout in @handouts {
@@ -53,12 +72,26 @@ spec fn may_release(transcripts: Map<Int, Transcript>, extract: Extract, use: Us
   is_all_agreed and is_intact(transcript.marks, span)
 }
 
+spec fn is_same_apart_from(
+  id: Int,
+  earlier: Map<Int, Transcript>,
+  later: Map<Int, Transcript>,
+) -> Bool {
+  every other: Int { other == id or later.get(other) == earlier.get(other) }
+}
+
 pub fn Archive.new() -> Archive {
   Archive { transcripts: Map(), handouts: [], next_id: 1, next_number: 1 }
 }
 
 // A second copy is refused, since a withdrawal from one would miss handouts made from the other.
 pub fn Archive.add_transcript(edit self, take transcript: Transcript) -> Int {
+  claim fails == (any _, kept in old @transcripts { kept.has_same_words(old transcript) })
+  claim if fails { identical(self, old self) }
+  claim if succeeds {
+    not (old @transcripts).has(result) and @transcripts.get(result) == old transcript
+  }
+
   for id, kept in @transcripts {
     if kept.has_same_words(transcript) { fail Refusal.already_kept(id) }
   }
@@ -69,8 +102,14 @@ pub fn Archive.add_transcript(edit self, take transcript: Transcript) -> Int {
 }
 
 pub fn Archive.set_details(edit self, id: Int, details: Details) {
+  claim succeeds == (old @transcripts).has(id)
+  claim if succeeds {
+    is_sample = (old @transcripts)[id].details.is_sample
+    @transcripts[id].details == Details { ..details, is_sample }
+  }
+
   edit transcript = @transcripts.get(id) else fail Refusal.missing
-  transcript.details = details
+  transcript.set_details(details)
 }
 
 pub fn Archive.is_quoted(self, id: Int) -> Bool {
@@ -79,6 +118,13 @@ pub fn Archive.is_quoted(self, id: Int) -> Bool {
 
 // A transcript stays for as long as a handout quotes it, or that handout could never be traced.
 pub fn Archive.remove_transcript(edit self, id: Int) {
+  claim fails == any handout in old @handouts {
+    any quote in handout.quotes { quote.extract.transcript == id }
+  }
+
+  claim if fails { identical(self, old self) } else { not @transcripts.has(id) }
+  claim is_same_apart_from(id, old @transcripts, @transcripts)
+
   if @is_quoted(id) { fail Refusal.quoted }
   @transcripts.retain((other, _) => other != id)
 }
@@ -109,6 +155,8 @@ pub fn Archive.has(self, extract: Extract) -> Bool {
 
 pub fn Archive.add_mark(edit self, passage: Extract, kind: Kind, today: Date) {
   claim succeeds == old @has(passage)
+  claim if fails { identical(self, old self) }
+  claim is_same_apart_from(passage.transcript, old @transcripts, @transcripts)
   claim if succeeds {
     mark = Mark { span: passage.span, kind, recorded: today }
     @transcripts[passage.transcript].marks == (old @transcripts)[passage.transcript].marks + [mark]
@@ -119,6 +167,17 @@ pub fn Archive.add_mark(edit self, passage: Extract, kind: Kind, today: Date) {
 }
 
 pub fn Archive.lift_mark(edit self, id: Int, position: Size, lifting: Lifting) {
+  claim succeeds == ((old @transcripts).get(id) is some(had) and position < had.marks.size)
+  claim if fails { identical(self, old self) }
+  claim is_same_apart_from(id, old @transcripts, @transcripts)
+  claim if succeeds {
+    (earlier, later) = ((old @transcripts)[id].marks, @transcripts[id].marks)
+    later.size == earlier.size and every at, mark in earlier {
+      is_lifted_now = at == position and mark.lifted is none
+      later[at] == if is_lifted_now { Mark { ..mark, lifted: lifting } } else { mark }
+    }
+  }
+
   edit transcript = @transcripts.get(id) else fail Refusal.missing
   if position >= transcript.marks.size { fail Refusal.missing }
   transcript.lift_mark(position, lifting)

@@ -55,3 +55,13 @@ test "saved data whose handout misquotes its transcript isn't read" {
   expect json.try_decode<Archive>(saved) == archive
   expect json.try_decode<Archive>(saved.replace(`["whā ","rima "]`, `["wha ","rima "]`)) is none
 }
+
+test "new details keep a transcript's marks, and can't turn it into a sample" {
+  var archive = agreed_archive()
+  archive.add_mark(extract(2, 4), no([:classroom]), today)
+  before = archive.transcripts[1]
+  archive.set_details(1, Details { ..before.details, contact: "Huia", is_sample: true })
+  archive.remove_samples()
+  expect archive.transcripts[1].details == Details { ..before.details, contact: "Huia" }
+  expect archive.transcripts[1].marks == before.marks
+}

@@ -89,3 +89,14 @@ pub spec fn is_intact(marks: [Mark], span: Span) -> Bool {
     }
   }
 }
+
+// Every earlier mark is in its place and says what it said. A lifting is never undone or reworded.
+pub spec fn keeps_history(earlier: [Mark], later: [Mark]) -> Bool {
+  earlier.size <= later.size and every position, mark in earlier {
+    kept = later[position]
+    kept.span == mark.span
+      and kept.kind == mark.kind
+      and kept.recorded == mark.recorded
+      and (mark.lifted is none or kept.lifted == mark.lifted)
+  }
+}

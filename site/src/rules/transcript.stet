@@ -2,7 +2,9 @@
 import json { Json }
 import time { Date }
 import unicode
-import ./marks { Consent, Kind, Lifting, Mark, Use, consent_for, is_agreed, is_intact }
+import ./marks {
+  Consent, Kind, Lifting, Mark, Use, consent_for, is_agreed, is_intact, keeps_history,
+}
 import ./span { Span, widen }
 import ./words { split_words }
 
@@ -17,22 +19,30 @@ pub data Details {
 
 // A mark is known by its position in `marks`, which never changes.
 pub type Transcript {
-  pub details: Details,
+  pub readonly details: Details,
   pub readonly words: List<Text>,
   pub readonly marks: List<Mark>,
 }
   claim not @words.is_empty()
   claim every mark in @marks { mark.span.end <= @words.size }
 
-  // Marks and handouts point at words by position, so the words are fixed for good.
-  claim every method { @words == old @words }
+  claim every method { @continues(old self) }
 
 pub Transcript is Json
+
+// Marks and handouts point at words by position, so the words are fixed for good. Marks are lifted
+// and never erased. And a real transcript never turns into a sample, which could be thrown away.
+pub spec fn Transcript.continues(self, earlier: Transcript) -> Bool {
+  @words == earlier.words
+    and keeps_history(earlier.marks, @marks)
+    and @details.is_sample == earlier.details.is_sample
+}
 
 // Returns none if there's no text.
 pub fn Transcript.from_text(details: Details, text: Str) -> Transcript? {
   claim (result is none) == text.is_empty()
   claim if result is some(made) { made.words.join("") == text and made.marks.is_empty() }
+  claim if result is some(made) { made.details == details }
 
   words = split_words(text)
   if words.is_empty() { return none }
@@ -57,6 +67,13 @@ pub fn Transcript.has_same_words(self, other: Transcript) -> Bool {
 }
 
 fn spelling(word: Text) -> Text { unicode.nfc(unicode.trim(word)) }
+
+// Whether it's a sample was settled when it was made, whatever `details` says.
+pub fn Transcript.set_details(edit self, details: Details) {
+  claim @details == Details { ..details, is_sample: old @details.is_sample }
+
+  @details = Details { ..details, is_sample: @details.is_sample }
+}
 
 pub fn Transcript.add_mark(edit self, span: Span, kind: Kind, today: Date) {
   require span.end <= @words.size
