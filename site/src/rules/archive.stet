@@ -1,7 +1,7 @@
 // Everything that the trust keeps. Only this file can add a handout, so its claims cover them all.
 import json { Json }
 import time { Date }
-import ./handout { Draft, Extract, Handout, Quote, acknowledgments_for, quote_from }
+import ./handout { Draft, Extract, Handout, Quote, quote_from }
 import ./marks { Kind, Lifting, Mark, Use, is_agreed, is_intact }
 import ./transcript { Details, Transcript }
 
@@ -44,7 +44,10 @@ pub type Archive {
   claim every method {
     every handout in @handouts {
       if not (old @handouts).any(earlier => earlier.is_same_as(handout)) {
-        every quote in handout.quotes { may_release(@transcripts, quote.extract, handout.use) }
+        every quote in handout.quotes {
+          may_release(@transcripts, quote.extract, handout.use)
+            and is_as_marked(quote, @transcripts)
+        }
       }
     }
   }
@@ -70,6 +73,11 @@ spec fn may_release(transcripts: Map<Int, Transcript>, extract: Extract, use: Us
   span = extract.span
   is_all_agreed = every word in span.start..span.end { is_agreed(transcript.marks, word, use) }
   is_all_agreed and is_intact(transcript.marks, span)
+}
+
+spec fn is_as_marked(quote: Quote, transcripts: Map<Int, Transcript>) -> Bool {
+  transcript = transcripts.get(quote.extract.transcript) else return false
+  quote.credits(transcript) and quote.explains(transcript)
 }
 
 spec fn is_same_apart_from(
@@ -193,9 +201,19 @@ pub fn Archive.release(self, selection: Extract, use: Use) -> Quote? {
       and quote.extract.span == @transcripts[selection.transcript].widened(selection.span)
   }
 
+  claim if result is some(quote) { is_as_marked(quote, @transcripts) }
+
+  // The glossary prints an elder's words too, and never one that hasn't been agreed to.
   claim if result is some(quote) {
-    quote.acknowledgments
-      == acknowledgments_for(@transcripts[selection.transcript], quote.extract.span)
+    transcript = @transcripts[selection.transcript]
+    every gloss in quote.glossary {
+      any mark in transcript.marks {
+        gloss.phrase == transcript.words[mark.span.start..mark.span.end].join("")
+          and every word in mark.span.start..mark.span.end {
+            is_agreed(transcript.marks, word, use)
+          }
+      }
+    }
   }
 
   // Nothing that a family has taken back goes out, whatever else has been agreed.

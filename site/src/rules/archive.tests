@@ -65,3 +65,15 @@ test "new details keep a transcript's marks, and can't turn it into a sample" {
   expect archive.transcripts[1].details == Details { ..before.details, contact: "Huia" }
   expect archive.transcripts[1].marks == before.marks
 }
+
+test "a glossary is in the order of the words, without phrases that overhang or were lifted" {
+  var archive = agreed_archive()
+  archive.add_mark(extract(5, 6), :phrase("five"), today)
+  archive.add_mark(extract(2, 4), :phrase("two, three"), today)
+  archive.add_mark(extract(3, 5), :phrase("three, four"), today)
+  archive.add_mark(extract(4, 5), :phrase("a mistake"), today)
+  archive.lift_mark(1, 4, Lifting { date: today, reason: "" })
+  issue(edit archive, [extract(3, 6)])
+  expect archive.handouts[0].quotes[0].glossary.map(gloss => gloss.meaning)
+    == ["three, four", "five"]
+}

@@ -2,7 +2,7 @@
 import json { Json }
 import time { Date }
 import unicode
-import ./marks { Use }
+import ./marks { Mark, Use }
 import ./span { Span }
 import ./transcript { Transcript }
 
@@ -60,6 +60,56 @@ pub data Quote {
   glossary: List<Gloss>,
 }
 
+// It names the speaker as the family does, with the acknowledgments that touch it and no others.
+pub spec fn Quote.credits(self, transcript: Transcript) -> Bool {
+  @speaker == transcript.details.speaker
+    and are_acknowledgments_of(@acknowledgments, transcript.marks, @extract.span)
+}
+
+spec fn are_acknowledgments_of(wordings: [Text], marks: [Mark], span: Span) -> Bool {
+  has_each = every mark in marks {
+    if touches(mark, span) and mark.kind is :acknowledgment(wording) { wordings.has(wording) }
+  }
+
+  has_each and every wording in wordings {
+    any mark in marks {
+      touches(mark, span) and mark.kind is :acknowledgment(said) and said == wording
+    }
+  }
+}
+
+spec fn touches(mark: Mark, span: Span) -> Bool {
+  mark.lifted is none and mark.span.start < span.end and span.start < mark.span.end
+}
+
+// Its glossary has the phrases that lie wholly inside it, letter for letter, and nothing else.
+pub spec fn Quote.explains(self, transcript: Transcript) -> Bool {
+  is_glossary_of(@glossary, transcript, @extract.span)
+}
+
+spec fn is_glossary_of(glossary: [Gloss], transcript: Transcript, span: Span) -> Bool {
+  has_each = every mark in transcript.marks {
+    if lies_in(mark, span) and mark.kind is :phrase(_) {
+      any gloss in glossary { is_gloss_of(gloss, mark, transcript) }
+    }
+  }
+
+  has_each and every gloss in glossary {
+    any mark in transcript.marks { lies_in(mark, span) and is_gloss_of(gloss, mark, transcript) }
+  }
+}
+
+spec fn lies_in(mark: Mark, span: Span) -> Bool {
+  mark.lifted is none and span.start <= mark.span.start and mark.span.end <= span.end
+}
+
+spec fn is_gloss_of(gloss: Gloss, mark: Mark, transcript: Transcript) -> Bool {
+  mark.span.end <= transcript.words.size
+    and gloss.phrase == transcript.words[mark.span.start..mark.span.end].join("")
+    and mark.kind is :phrase(meaning)
+    and gloss.meaning == meaning
+}
+
 pub data Handout {
   key number: Int,
   heading: Heading,
@@ -91,7 +141,9 @@ pub fn quote_from(transcript: Transcript, extract: Extract) -> Quote {
   require extract.span.end <= transcript.words.size
   claim result.extract == extract
   claim result.words == transcript.words[extract.span.start..extract.span.end]
-  claim result.acknowledgments == acknowledgments_for(transcript, extract.span)
+  claim result.title == transcript.details.title
+  claim result.is_sample == transcript.details.is_sample
+  claim result.credits(transcript) and result.explains(transcript)
 
   Quote {
     extract,
@@ -106,11 +158,7 @@ pub fn quote_from(transcript: Transcript, extract: Extract) -> Quote {
 
 // An acknowledgment goes with any word of its passage.
 pub fn acknowledgments_for(transcript: Transcript, span: Span) -> List<Text> {
-  claim every mark in transcript.marks {
-    if mark.stands() and span.overlaps(mark.span) and mark.kind is :acknowledgment(wording) {
-      result.has(wording)
-    }
-  }
+  claim are_acknowledgments_of(result, transcript.marks, span)
 
   var wordings = List<Text>()
   for mark in transcript.marks {
@@ -124,6 +172,8 @@ pub fn acknowledgments_for(transcript: Transcript, span: Span) -> List<Text> {
 
 // A phrase that runs past the extract is left out, since its other words weren't checked.
 fn glossary_for(transcript: Transcript, span: Span) -> List<Gloss> {
+  claim is_glossary_of(result, transcript, span)
+
   inside = transcript.marks.filter(mark => mark.stands() and span.contains(mark.span))
   inside.sorted_by(mark => mark.span.start).filter_map(mark => {
     :phrase(meaning) = mark.kind else return none
