@@ -16,7 +16,11 @@ pub type Archive {
   claim every id, _ in @transcripts { id < @next_id }
   claim every handout in @handouts { handout.number < @next_number }
 
-  // A handout's words are always those of a transcript that's still here, letter for letter.
+  // No two handouts share a number, so the one on a stray copy leads to its own record.
+  claim every at in 1..@handouts.size { @handouts[at - 1].number < @handouts[at].number }
+
+  // A handout's words are always those of a transcript that's still here, letter for letter, and a
+  // quote counts as a sample only if that transcript is one.
   claim every handout in @handouts {
     every quote in handout.quotes { is_faithful(quote, @transcripts) }
   }
@@ -59,12 +63,17 @@ pub type Archive {
     }
   }
 
+  // Nothing is issued, or taken off the list of those to recall, as a side effect.
+  claim every method except [issue, set_recalled, remove_samples] { @handouts == old @handouts }
+
 pub Archive is Json
 
 fn is_faithful(quote: Quote, transcripts: Map<Int, Transcript>) -> Bool {
   transcript = transcripts.get(quote.extract.transcript) else return false
   span = quote.extract.span
-  span.end <= transcript.words.size and quote.words == transcript.words[span.start..span.end]
+  span.end <= transcript.words.size
+    and quote.words == transcript.words[span.start..span.end]
+    and quote.is_sample == transcript.details.is_sample
 }
 
 // Every word has agreement for this use, and every protected passage is all in or all out.
@@ -142,6 +151,8 @@ pub fn Archive.has_samples(self) -> Bool {
 }
 
 pub fn Archive.remove_samples(edit self) {
+  claim @handouts == (old @handouts).filter(handout => not handout.is_sample())
+
   @handouts.retain(handout => not handout.is_sample())
   for id in @transcripts.keys() {
     is_sample = @transcripts.get(id)?.details.is_sample else false
@@ -247,7 +258,10 @@ pub fn Archive.issue(edit self, draft: Draft, today: Date) -> Int {
     @handouts.last() is some(issued)
       and @handouts == old @handouts + [issued]
       and issued.number == result
+      and issued.heading == draft.heading
       and issued.use == draft.use
+      and issued.issued == today
+      and issued.recalled is none
       and issued.quotes.size == draft.extracts.size
   }
 
@@ -271,6 +285,12 @@ pub fn Archive.issue(edit self, draft: Draft, today: Date) -> Int {
 
 // `date` is when the copies were taken back, or none if they turn out to be still out.
 pub fn Archive.set_recalled(edit self, number: Int, date: Date?) {
+  claim succeeds == (any handout in old @handouts { handout.number == number })
+  claim @handouts.size == old @handouts.size and every at, handout in old @handouts {
+    @handouts[at]
+      == if handout.number == number { Handout { ..handout, recalled: date } } else { handout }
+  }
+
   position = @handouts.find_where(handout => handout.number == number) else fail Refusal.missing
   @handouts[position].recalled = date
 }

@@ -77,3 +77,17 @@ test "a glossary is in the order of the words, without phrases that overhang or 
   expect archive.handouts[0].quotes[0].glossary.map(gloss => gloss.meaning)
     == ["three, four", "five"]
 }
+
+test "saved data that calls a real quote a sample, or repeats a number, isn't read" {
+  var archive = agreed_archive()
+  issue(edit archive, [extract(4, 6)])
+  issue(edit archive, [extract(0, 1)])
+  saved = json.encode(archive)
+  expect json.try_decode<Archive>(saved) == archive
+  for (right, wrong) in [
+    (`"is_sample":false,"acknowledgments"`, `"is_sample":true,"acknowledgments"`),
+    (`"number":2`, `"number":1`),
+  ] {
+    expect json.try_decode<Archive>(saved.replace(right, wrong)) is none
+  }
+}
