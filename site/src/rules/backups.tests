@@ -1,3 +1,4 @@
+import json
 import ./helpers { agreed_archive, counting, extract, issue, no, today }
 import ./marks { Lifting }
 import ./samples { sample_archive }
@@ -29,4 +30,19 @@ test "the samples never stand in a backup's way, but a real transcript does" {
   expect may_replace(Archive(), archive)
   _ = archive.add_transcript(counting())
   expect not may_replace(sample_archive(), archive)
+}
+
+test "a backup can't reword a lifting" {
+  var here = agreed_archive(), there = agreed_archive()
+  here.lift_mark(1, 0, Lifting { date: today, reason: "The family asked" })
+  there.lift_mark(1, 0, Lifting { date: today, reason: "A mistake" })
+  expect not may_replace(there, here)
+}
+
+test "a backup can't respell a real transcript, or pass it off as a sample" {
+  archive = agreed_archive()
+  for (right, wrong) in [("whā", "wha"), (`"is_sample":false`, `"is_sample":true`)] {
+    backup = json.decode<Archive>(json.encode(archive).replace(right, wrong))
+    expect not may_replace(backup, archive)
+  }
 }
