@@ -1,5 +1,10 @@
 // Elders' Words in Lessons. The rules are in rules/, and each screen has a file in views/.
+import widgets/dialog
+import ./drafting
+import ./store
 import ./views/compose
+import ./views/keeping
+import ./views/verdict
 import ./views/issued
 import ./views/layout { Layout }
 import ./views/library
@@ -7,6 +12,21 @@ import ./views/paste
 import ./views/phrases
 import ./views/reader
 import ./views/register
+
+// The archive is saved only through `store.change`, which has to keep its record, or by deleting
+// one transcript. A new kind of change goes through that too, and not in this list.
+claim never uses Storage.set except [store.change, store.remove_transcript, drafting.change]
+
+// Nothing is sent anywhere, and these are the only controls that let words leave the page.
+claim never uses network
+claim never uses Clipboard.write except [issued.copy_text, verdict.copy_request]
+claim never uses Files.download except [keeping.download_backup, keeping.download_unreadable]
+
+// Nothing is deleted, replaced or taken off the list to recall until someone has confirmed it.
+claim before store.remove_transcript(_) { dialog.confirm returned true }
+claim before store.remove_samples() { dialog.confirm returned true }
+claim before store.restore(_) { dialog.confirm returned true }
+claim before store.set_recalled(_, is_recalled) { not is_recalled or dialog.confirm returned true }
 
 view NotFound() at else in Layout {
   <title>"Not found"</title>

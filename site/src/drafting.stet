@@ -13,36 +13,38 @@ pub live draft = Draft {
   extracts: @saved.value.extracts.filter(extract => store.archive.has(extract)),
 }
 
+fn change(make_change: pure fn(edit Draft)) { @saved.change(make_change) }
+
 // The first extract sets the handout's use.
 pub fn add(extract: Extract, use: Use) {
   is_first = @draft.extracts.is_empty()
-  @saved.change(draft => {
+  change(draft => {
     if is_first { draft.use = use }
     draft.add(extract)
   })
 }
 
 pub fn remove(extract: Extract) {
-  @saved.change(draft => draft.extracts.retain(other => other != extract))
+  change(draft => draft.extracts.retain(other => other != extract))
 }
 
 pub fn reorder(move: sortable.Move<Extract>) {
-  @saved.change(draft => move.apply(edit draft.extracts, extract => extract))
+  change(draft => move.apply(edit draft.extracts, extract => extract))
 }
 
-pub fn set_heading(heading: Heading) { @saved.change(draft => draft.heading = heading) }
+pub fn set_heading(heading: Heading) { change(draft => draft.heading = heading) }
 
-pub fn set_use(use: Use) { @saved.change(draft => draft.use = use) }
+pub fn set_use(use: Use) { change(draft => draft.use = use) }
 
 pub fn start_from(handout: Handout) {
   var fresh = Draft { heading: handout.heading, use: handout.use }
   for quote in handout.quotes { fresh.add(quote.extract) }
-  @saved.set(fresh)
+  change(draft => draft = copy fresh)
 }
 
 // The next draft keeps only the teacher's name.
 pub fn clear() {
-  @saved.set(Draft { heading: Heading { teacher: @draft.heading.teacher } })
+  change(draft => draft = Draft { heading: Heading { teacher: draft.heading.teacher } })
 }
 
 // Returns the handout's number.

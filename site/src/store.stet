@@ -4,7 +4,7 @@ import locale
 import storage
 import time { Date }
 import ./rules/archive { Archive }
-import ./rules/backups { may_replace }
+import ./rules/backups { keeps_record, may_replace }
 import ./rules/handout { Draft, Extract }
 import ./rules/marks { Kind, Lifting }
 import ./rules/review { handouts_to_recall }
@@ -23,46 +23,58 @@ pub fn today() -> Date {
   locale.local_date(Clock.now()) else panic("the clock is within the calendar")
 }
 
+fn change<R: Owned, E>(make_change: pure fn(edit Archive) -> R fails E) -> R fails E {
+  @saved.change(archive => apply(edit archive, make_change))
+}
+
+// The claim is proved for each change that the page makes, including any that's added later.
+fn apply<R: Owned, E>(edit archive: Archive, make_change: pure fn(edit Archive) -> R fails E) -> R
+    fails E {
+  claim keeps_record(old archive, archive)
+
+  make_change(edit archive)
+}
+
 // Returns the transcript's id. The acknowledgment covers all of it, and may be empty.
 pub fn add_transcript(take transcript: Transcript, acknowledgment: Str) -> Int {
   if not acknowledgment.is_empty() {
     transcript.add_mark(transcript.all(), :acknowledgment(acknowledgment), today())
   }
 
-  @saved.change(archive => archive.add_transcript(transcript))
+  change(archive => archive.add_transcript(transcript))
 }
 
 pub fn set_details(id: Int, details: Details) {
-  @saved.change(archive => archive.set_details(id, details))
+  change(archive => archive.set_details(id, details))
 }
 
 pub fn remove_transcript(id: Int) { @saved.change(archive => archive.remove_transcript(id)) }
 
 pub fn add_mark(passage: Extract, kind: Kind) {
   date = today()
-  @saved.change(archive => archive.add_mark(passage, kind, date))
+  change(archive => archive.add_mark(passage, kind, date))
 }
 
 pub fn lift_mark(id: Int, position: Size, reason: Str) {
   lifting = Lifting { date: today(), reason }
-  @saved.change(archive => archive.lift_mark(id, position, lifting))
+  change(archive => archive.lift_mark(id, position, lifting))
 }
 
 pub fn set_recalled(number: Int, is_recalled: Bool) {
   date = if is_recalled { some(today()) } else { none }
-  @saved.change(archive => archive.set_recalled(number, date))
+  change(archive => archive.set_recalled(number, date))
 }
 
 pub fn issue(draft: Draft) -> Int {
   date = today()
-  @saved.change(archive => archive.issue(draft, date))
+  change(archive => archive.issue(draft, date))
 }
 
-pub fn remove_samples() { @saved.change(archive => archive.remove_samples()) }
+pub fn remove_samples() { change(archive => archive.remove_samples()) }
 
 // Returns false, and changes nothing, if the backup would forget something.
 pub fn restore(backup: Archive) -> Bool {
-  @saved.change(archive => {
+  change(archive => {
     is_allowed = may_replace(backup, archive)
     if is_allowed { archive = backup }
     is_allowed

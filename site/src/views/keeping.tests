@@ -100,3 +100,48 @@ test "saved data that can't be read is reported, and can be rescued" {
   tab.click("Download what was saved")
   expect tab.downloads().map(file => file.text()) == ["half an archive"]
 }
+
+test "a backup is checked against a withdrawal that this tab hasn't heard of" {
+  tab = open_tab("/")
+  add_agreed_transcript(tab)
+  backup = back_up(tab)
+  office = open_tab("/", browser: "office")
+  office.store(:unsent, "archive", tab.stored(:unsent, "archive"))
+  office.click("Te w'are")
+  office.click("Select line 1")
+  withdraw(office)
+
+  choose_file(tab, backup)
+  tab.store(:unsent, "archive", office.stored(:unsent, "archive"), is_heard: false)
+  tab.click(role(:button, "Restore"))
+  expect tab.has_text(css(".toasts"), "Nothing was changed.")
+  expect tab.stored(:unsent, "archive") == office.stored(:unsent, "archive")
+}
+
+test "a withdrawal that couldn't be saved is saved with the next change" {
+  tab = open_tab("/")
+  add_agreed_transcript(tab)
+  tab.set_storage_full(true)
+  withdraw(tab)
+  tab.click("Done")
+  expect tab.is_visible("Download a backup now")
+  tab.set_storage_full(false)
+  record_agreement(tab, "Online", "Rāwiri")
+  expect not tab.is_visible("Download a backup now")
+  tab.reload()
+  expect tab.count(css(".word[data-consent=withdrawn]")) == 5
+}
+
+test "a withdrawal that couldn't be saved isn't silently lost when another tab saves" {
+  tab = open_tab("/")
+  add_agreed_transcript(tab)
+  other = open_tab("/transcripts/4")
+  tab.set_storage_full(true)
+  withdraw(tab)
+  tab.click("Done")
+  tab.set_storage_full(false)
+  other.click("Select line 1")
+  record_agreement(other, "Online", "Rāwiri")
+  expect tab.count(css(".word[data-consent=withdrawn]")) == 5
+  expect tab.is_visible("Download a backup now")
+}
