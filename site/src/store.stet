@@ -4,7 +4,7 @@ import locale
 import storage
 import time { Date }
 import ./rules/archive { Archive }
-import ./rules/backups { keeps_record, may_replace }
+import ./rules/backups { keeps_record }
 import ./rules/handout { Draft, Extract }
 import ./rules/marks { Kind, Lifting }
 import ./rules/review { handouts_to_recall }
@@ -31,6 +31,7 @@ fn change<R: Owned, E>(make_change: pure fn(edit Archive) -> R fails E) -> R fai
 fn apply<R: Owned, E>(edit archive: Archive, make_change: pure fn(edit Archive) -> R fails E) -> R
     fails E {
   claim keeps_record(old archive, archive)
+  claim every retraction in (old archive).retractions { archive.retractions.has(retraction) }
 
   make_change(edit archive)
 }
@@ -73,12 +74,6 @@ pub fn issue(draft: Draft) -> Int {
 pub fn remove_samples() { change(archive => archive.remove_samples()) }
 
 // Returns false, and changes nothing, if the backup would forget something.
-pub fn restore(backup: Archive) -> Bool {
-  change(archive => {
-    is_allowed = may_replace(backup, archive)
-    if is_allowed { archive = backup }
-    is_allowed
-  })
-}
+pub fn restore(backup: Archive) -> Bool { change(archive => backups.restore(edit archive, backup)) }
 
 pub fn saved_text() -> Text { Storage.get(:unsent, "archive") else "" }

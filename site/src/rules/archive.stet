@@ -3,6 +3,7 @@ import json { Json }
 import time { Date }
 import ./handout { Draft, Extract, Handout, Quote, quote_from }
 import ./marks { Kind, Lifting, Mark, Use, is_agreed, is_intact }
+import ./retraction { Retraction, retractions_of }
 import ./transcript { Details, Transcript }
 
 pub type Refusal = no_extracts | not_agreed | missing | already_kept(Int) | quoted
@@ -10,6 +11,7 @@ pub type Refusal = no_extracts | not_agreed | missing | already_kept(Int) | quot
 pub type Archive {
   pub readonly transcripts: Map<Int, Transcript>,
   pub readonly handouts: List<Handout>,
+  pub readonly retractions: List<Retraction> = [],
   next_id: Int,
   next_number: Int,
 }
@@ -23,6 +25,15 @@ pub type Archive {
   // quote counts as a sample only if that transcript is one.
   claim every handout in @handouts {
     every quote in handout.quotes { is_faithful(quote, @transcripts) }
+  }
+
+  // A deleted transcript is never here again without the marks that took its words back.
+  claim every retraction in @retractions {
+    retraction.transcript < @next_id and retraction.is_honored_by(@transcripts)
+  }
+
+  claim every method {
+    every retraction in old @retractions { @retractions.has(retraction) }
   }
 
   // No method erases a mark, or changes a transcript's words.
@@ -141,9 +152,27 @@ pub fn Archive.remove_transcript(edit self, id: Int) {
 
   claim if fails { identical(self, old self) } else { not @transcripts.has(id) }
   claim is_same_apart_from(id, old @transcripts, @transcripts)
+  claim if succeeds and (old @transcripts).get(id) is some(gone) and not gone.details.is_sample {
+    @retractions == old @retractions + retractions_of(id, gone)
+  }
 
   if @is_quoted(id) { fail Refusal.quoted }
+  if @transcripts.get(id) is some(transcript) and not transcript.details.is_sample {
+    @retractions.append(retractions_of(id, transcript))
+  }
+
   @transcripts.retain((other, _) => other != id)
+}
+
+// A backup takes on the retractions of the archive that it replaces, or else restoring two backups
+// in turn would get around them.
+pub fn Archive.inherit_retractions(edit self, earlier: Archive) {
+  proved require every retraction in earlier.retractions { retraction.is_honored_by(@transcripts) }
+  claim every retraction in earlier.retractions { @retractions.has(retraction) }
+  claim identical(@transcripts, old @transcripts)
+
+  @next_id = max(@next_id, earlier.next_id)
+  @retractions.append(earlier.retractions.filter(retraction => not @retractions.has(retraction)))
 }
 
 pub fn Archive.has_samples(self) -> Bool {

@@ -4,8 +4,32 @@ import ./archive { Archive }
 import ./marks { Mark, Use, is_agreed }
 import ./transcript { Transcript }
 
+// Returns false, and changes nothing, if the backup would forget something.
+pub fn restore(edit archive: Archive, backup: Archive) -> Bool {
+  claim result == may_replace(backup, old archive)
+  claim if result {
+    archive.transcripts == backup.transcripts and archive.handouts == backup.handouts
+  } else {
+    identical(archive, old archive)
+  }
+
+  if not may_replace(backup, archive) { return false }
+  earlier = replace(edit archive, backup)
+  archive.inherit_retractions(earlier)
+  true
+}
+
 pub fn may_replace(backup: Archive, current: Archive) -> Bool {
-  claim result == keeps_record(current, backup)
+  spec is_honored = every retraction in current.retractions {
+    retraction.is_honored_by(backup.transcripts)
+  }
+
+  claim result == (keeps_record(current, backup) and is_honored)
+  claim if result { releases_nothing_held(backup, current) }
+
+  if not current.retractions.all(retraction => retraction.is_honored_by(backup.transcripts)) {
+    return false
+  }
 
   has_transcripts = current.transcripts.all((id, transcript) => {
     transcript.details.is_sample
@@ -30,23 +54,28 @@ pub spec fn keeps_record(earlier: Archive, later: Archive) -> Bool {
   }
 }
 
-// A copy of a transcript from some earlier day can't release a word that's held today, whether it
-// has been withdrawn since or its agreement has been lifted.
-pub proof fn old_backups_release_nothing(
-  backup: Archive,
-  current: Archive,
-  id: Int,
-  word: Int,
-  use: Use,
-) {
-  require backup.transcripts.has(id) and current.transcripts.has(id)
-  require not current.transcripts[id].details.is_sample
-  require current.transcripts[id].continues(backup.transcripts[id])
-  require may_replace(backup, current)
-
-  claim if is_agreed(backup.transcripts[id].marks, word, use) {
-    is_agreed(current.transcripts[id].marks, word, use)
+// A copy of a real transcript from some earlier day can't release a word that's held today, whether
+// it has been withdrawn since or its agreement has been lifted.
+spec fn releases_nothing_held(backup: Archive, current: Archive) -> Bool {
+  every id, today in current.transcripts {
+    if backup.transcripts.get(id) is some(earlier) and today.continues(earlier) {
+      today.details.is_sample or agrees_to_no_more(earlier, today)
+    }
   }
+}
+
+spec fn agrees_to_no_more(earlier: Transcript, today: Transcript) -> Bool {
+  every word: Int, use: Use {
+    if is_agreed(earlier.marks, word, use) { is_agreed(today.marks, word, use) }
+  }
+}
+
+// Deleting a transcript first doesn't get around that. This is here only for its claim.
+pub fn may_replace_after_deleting(backup: Archive, take current: Archive, id: Int) -> Bool {
+  claim if succeeds and result { releases_nothing_held(backup, old current) }
+
+  current.remove_transcript(id)
+  may_replace(backup, current)
 }
 
 fn is_later_copy(later: Transcript, earlier: Transcript) -> Bool {

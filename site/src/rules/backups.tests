@@ -1,7 +1,12 @@
 import json
 import ./helpers { agreed_archive, counting, extract, issue, no, today }
 import ./marks { Lifting }
+import ./review { handouts_to_recall }
 import ./samples { sample_archive }
+import ./transcript { Details }
+
+// The first release of the page wrote this.
+const first_backup: [u8] = embed "golden/first-backup.json"
 
 type Change = withdrawal | lifting | handout
 
@@ -45,4 +50,51 @@ test "a backup can't respell a real transcript, or pass it off as a sample" {
     backup = json.decode<Archive>(json.encode(archive).replace(right, wrong))
     expect not may_replace(backup, archive)
   }
+}
+
+test "a backup from the first release is still restored, with its wishes" {
+  var archive = sample_archive()
+  expect restore(edit archive, json.decode<Archive>(first_backup.utf8_lossy()))
+  expect archive.transcripts[1].consent(5, :classroom) == :withdrawn
+  expect archive.transcripts[2].consent(0, :classroom) == :silent
+  expect archive.handouts.size == 2
+  expect handouts_to_recall(archive).map(handout => handout.number) == [1]
+}
+
+test "a deleted transcript comes back only from a backup that knows what was taken back" {
+  for is_withdrawn in [true, false] {
+    var archive = agreed_archive()
+    if is_withdrawn {
+      archive.add_mark(extract(1, 2), no([:online]), today)
+    } else {
+      archive.lift_mark(1, 0, Lifting { date: today, reason: "The family asked" })
+    }
+
+    recent = copy archive
+    archive.remove_transcript(1)
+    expect not restore(edit archive, agreed_archive())
+    expect restore(edit archive, recent)
+  }
+}
+
+test "restoring an empty backup first doesn't get around a deleted withdrawal" {
+  var archive = agreed_archive()
+  archive.add_mark(extract(1, 2), no([:online]), today)
+  for id in [1, 2] { archive.remove_transcript(id) }
+  expect restore(edit archive, Archive())
+  expect not restore(edit archive, agreed_archive())
+}
+
+test "a deleted withdrawal doesn't stand in the way of other words, or of pasting afresh" {
+  var here = Archive(), there = Archive()
+  _ = here.add_transcript(counting())
+  here.add_mark(extract(1, 2), no([:online]), today)
+  here.remove_transcript(1)
+  details = Details { title: "Greeting", speaker: "Koro", contact: "Wiremu" }
+  expect there.add_transcript(Transcript.from_text(details, "Kia ora") else panic("it has text"))
+    == 1
+  expect restore(edit here, there)
+
+  _ = here.add_transcript(counting())
+  expect may_replace(here, here)
 }

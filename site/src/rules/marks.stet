@@ -47,6 +47,10 @@ pub fn Mark.withdraws(self, word: Int, use: Use) -> Bool {
 
 pub fn Mark.protects(self) -> Bool { @stands() and @kind is :whole(_) }
 
+pub fn Mark.took_words_back(self) -> Bool {
+  if @stands() { @kind is :withdrawal(_) } else { @kind is :agreement(_) }
+}
+
 pub table Consent | label: Str {
   agreed          | "Agreed"
   silent          | "No agreement"

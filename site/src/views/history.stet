@@ -51,7 +51,7 @@ view Entry(id: Int, transcript: Transcript, position: Size, on.pick: Span) {
     <button class="plain words" lang="mi" on.click={on.pick(@mark.span)}>"“{@words}”"</button>
     <p>{detail_of(@mark.kind)}</p>
     <small>{dates_of(@mark)}</small>
-    if took_words_back(@mark) { <Tracing passage={@passage}/> }
+    if @mark.took_words_back() { <Tracing passage={@passage}/> }
     if @is_lifting {
       <LiftForm
         transcript={transcript}
@@ -83,10 +83,6 @@ view LiftForm(transcript: Transcript, mark: Mark, on.save: Text, on.close) {
       <label>"Who asked for this, or why" <input value={edit @reason} autofocus/></label>
     }
   </PassageForm>
-}
-
-fn took_words_back(mark: Mark) -> Bool {
-  if mark.stands() { mark.kind is :withdrawal(_) } else { mark.kind is :agreement(_) }
 }
 
 fn title_of(kind: Kind) -> Text {

@@ -69,7 +69,7 @@ action restore(file: File) {
   detail = "It has {transcripts} and {handouts}. It replaces what’s here, and empties the draft."
   if not await dialog.confirm("Restore this backup?", detail: detail, accept: "Restore") { return }
   if not store.restore(backup) {
-    return refuse("That backup lacks a transcript, a mark or a handout that’s recorded here.")
+    return refuse("That backup lacks a transcript, a mark or a handout that was recorded here.")
   }
 
   drafting.clear()

@@ -145,3 +145,20 @@ test "a withdrawal that couldn't be saved isn't silently lost when another tab s
   expect tab.count(css(".word[data-consent=withdrawn]")) == 5
   expect tab.is_visible("Download a backup now")
 }
+
+test "deleting a withdrawn transcript doesn't let an old backup bring its words back" {
+  tab = open_tab("/")
+  add_agreed_transcript(tab)
+  backup = back_up(tab)
+  tab.click("Te w'are")
+  tab.click("Select line 1")
+  withdraw(tab)
+  tab.click("Done")
+  tab.click("More")
+  tab.click("Delete the transcript")
+  tab.click(role(:button, "Delete"))
+  choose_file(tab, backup)
+  tab.click(role(:button, "Restore"))
+  expect tab.count(css(".shelf > li")) == 3
+  expect tab.has_text(css(".toasts"), "Nothing was changed.")
+}
