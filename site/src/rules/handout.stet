@@ -37,14 +37,64 @@ pub fn Draft.has(self, extract: Extract) -> Bool {
 
 // Extracts that overlap become one, in the place of the first, so that no words are printed twice.
 pub fn Draft.add(edit self, extract: Extract) {
-  place = @extracts.find_where(kept => kept.overlaps(extract)) else @extracts.size
-  var span = extract.span
-  for kept in @extracts {
-    if kept.overlaps(extract) { span = span.joined(kept.span) }
+  claim @heading == old @heading and @use == old @use
+
+  // The draft gains the words that were chosen and no others, and loses none.
+  claim every id: Int, word: Int {
+    has_word(@extracts, id, word)
+      == (has_word(old @extracts, id, word)
+        or (id == extract.transcript and extract.span.has(word)))
   }
 
+  claim if are_apart(old @extracts) { are_apart(@extracts) }
+  claim @has(extract)
+  claim @extracts.filter(kept => not kept.overlaps(extract))
+    == (old @extracts).filter(kept => not kept.overlaps(extract))
+
+  place = @extracts.find_where(kept => kept.overlaps(extract)) else @extracts.size
+  merged = Extract { ..extract, span: span_joining(extract, @extracts) }
   @extracts.retain(kept => not kept.overlaps(extract))
-  @extracts.insert(place, Extract { ..extract, span })
+  spec others = @extracts
+  @extracts.insert(place, merged)
+  prove @extracts[place] == merged
+  prove @extracts == others[..place] + [merged] + others[place..]
+}
+
+// The shortest span that has an extract, and each of the others that overlaps it.
+fn span_joining(extract: Extract, others: [Extract]) -> Span {
+  claim result.contains(extract.span)
+  claim every other in others {
+    if other.overlaps(extract) { result.contains(other.span) }
+  }
+
+  claim result.start == extract.span.start
+    or any other in others { other.overlaps(extract) and other.span.start == result.start }
+  claim result.end == extract.span.end
+    or any other in others { other.overlaps(extract) and other.span.end == result.end }
+
+  var span = extract.span
+  for other in others {
+    if other.overlaps(extract) { span = span.joined(other.span) }
+  }
+
+  span
+}
+
+spec fn has_word(extracts: [Extract], id: Int, word: Int) -> Bool {
+  any extract in extracts {
+    extract.transcript == id and extract.span.start <= word < extract.span.end
+  }
+}
+
+spec fn are_apart(extracts: [Extract]) -> Bool {
+  every i, a in extracts {
+    every j, b in extracts {
+      i == j
+        or a.transcript != b.transcript
+        or a.span.end <= b.span.start
+        or b.span.end <= a.span.start
+    }
+  }
 }
 
 pub data Gloss { phrase: Text, meaning: Text }
