@@ -1,27 +1,129 @@
 // Whom to ask about the words of an extract that aren't agreed.
-import ./marks { Consent, Mark, Use, is_agreed }
+import ./marks { Consent, Mark, Use, is_agreed, is_withdrawn }
 import ./span { Span }
 import ./transcript { Transcript }
 
 pub data Ask { person: Text, consent: Consent, passages: List<Span> }
 
+type Asks = Map<(Text, Consent), List<Span>>
+
 // People are listed in the order that their words come.
 pub fn whom_to_ask(transcript: Transcript, extract: Span, use: Use) -> List<Ask> {
-  var asks = Map<(Text, Consent), List<Span>>()
-  for word in extract.start..extract.end {
-    consent = transcript.consent(word, use)
-    for person in people_for(transcript, word, use) {
-      add_word(edit asks.get_or_insert((person, consent), []), word)
+  // Nobody is asked about a word that isn't theirs to answer for, and none is called silent if
+  // it's withdrawn, since that would offer a request for it.
+  claim every ask in result {
+    every word: Int {
+      if covers(ask.passages, word) {
+        extract.has(word)
+          and answers_for(ask.person, transcript, word, use)
+          and ask.consent == transcript.consent(word, use)
+      }
     }
+  }
+
+  // Nobody who answers for a word is passed over.
+  claim every word in extract.start..extract.end {
+    every person: Text {
+      if answers_for(person, transcript, word, use) {
+        any ask in result { ask.person == person and covers(ask.passages, word) }
+      }
+    }
+  }
+
+  // There's always someone to ask about a word that's held.
+  claim every word in extract.start..extract.end {
+    is_agreed(transcript.marks, word, use) or any ask in result { covers(ask.passages, word) }
+  }
+
+  var asks = Asks()
+  for word in extract.start..extract.end {
+    invariant ends_by(asks, word)
+    invariant every earlier in extract.start..word {
+      is_agreed(transcript.marks, earlier, use)
+        or any person: Text { answers_for(person, transcript, earlier, use) }
+    }
+
+    invariant every person: Text, consent: Consent, earlier: Int {
+      is_listed(asks, (person, consent), earlier)
+        == (extract.start <= earlier < word
+          and consent == transcript.consent(earlier, use)
+          and answers_for(person, transcript, earlier, use))
+    }
+
+    people = people_for(transcript, word, use)
+    prove people.is_empty() or answers_for(people[0], transcript, word, use)
+    list_word(edit asks, word, transcript.consent(word, use), people)
   }
 
   asks.map(((person, consent), passages) => Ask { person, consent, passages })
 }
 
-// A withdrawn word is for whoever withdrew it. Any other is for the keepers of the protected
-// passages that it's in, or else for the family's contact.
+fn list_word(edit asks: Asks, word: Size, consent: Consent, people: [Text]) {
+  proved require ends_by(asks, word + 1)
+  claim ends_by(asks, word + 1)
+  claim every key: (Text, Consent), other: Int {
+    is_new = other == word and key.1 == consent and people.has(key.0)
+    is_listed(asks, key, other) == (is_new or is_listed(old asks, key, other))
+  }
+
+  for at, person in people {
+    invariant ends_by(asks, word + 1)
+    invariant every key: (Text, Consent), other: Int {
+      is_new = other == word and key.1 == consent and people[..at].has(key.0)
+      is_listed(asks, key, other) == (is_new or is_listed(old asks, key, other))
+    }
+
+    add_word(edit asks.get_or_insert((person, consent), []), word)
+  }
+}
+
+spec fn is_listed(asks: Asks, key: (Text, Consent), word: Int) -> Bool {
+  asks.get(key) is some(passages) and covers(passages, word)
+}
+
+spec fn ends_by(asks: Asks, end: Int) -> Bool {
+  every _, passages in asks {
+    every passage in passages { passage.end <= end }
+  }
+}
+
+spec fn covers(passages: [Span], word: Int) -> Bool {
+  any passage in passages { passage.start <= word < passage.end }
+}
+
+// A withdrawn word is for whoever withdrew it. Any other that isn't agreed is for the keepers of
+// the protected passages that it's in, or else for the family's contact.
+spec fn answers_for(person: Text, transcript: Transcript, word: Int, use: Use) -> Bool {
+  marks = transcript.marks
+  if is_agreed(marks, word, use) { return false }
+  if is_withdrawn(marks, word, use) {
+    return any mark in marks {
+      is_on(mark, word)
+        and mark.kind is :withdrawal(wish)
+        and wish.uses.has(use)
+        and wish.by == person
+    }
+  }
+
+  has_keeper = any mark in marks {
+    is_on(mark, word) and mark.kind is :whole(protection) and protection.keeper != ""
+  }
+
+  if not has_keeper { return person == transcript.details.contact }
+  person != "" and any mark in marks {
+    is_on(mark, word) and mark.kind is :whole(protection) and protection.keeper == person
+  }
+}
+
+spec fn is_on(mark: Mark, word: Int) -> Bool {
+  mark.lifted is none and mark.span.start <= word < mark.span.end
+}
+
 fn people_for(transcript: Transcript, word: Int, use: Use) -> List<Text> {
   claim result.is_empty() == is_agreed(transcript.marks, word, use)
+  claim every person: Text {
+    result.has(person) == answers_for(person, transcript, word, use)
+  }
 
   match transcript.consent(word, use) {
     :agreed => []
@@ -43,6 +145,12 @@ fn person_named(mark: Mark) -> Text {
 }
 
 fn add_word(edit passages: List<Span>, word: Size) {
+  proved require every passage in passages { passage.end <= word + 1 }
+  claim every passage in passages { passage.end <= word + 1 }
+  claim every other: Int {
+    covers(passages, other) == (other == word or covers(old passages, other))
+  }
+
   if edit passages.last() is some(last) and last.end >= word {
     last.end = word + 1
   } else {
