@@ -272,7 +272,7 @@ pub fn Archive.release(self, selection: Extract, use: Use) -> Quote? {
   quote_from(transcript, Extract { ..selection, span })
 }
 
-spec fn Archive.is_ready(self, selection: Extract, use: Use) -> Bool {
+pub spec fn Archive.is_ready(self, selection: Extract, use: Use) -> Bool {
   if not @has(selection) { return false }
   span = @transcripts[selection.transcript].widened(selection.span)
   may_release(@transcripts, Extract { transcript: selection.transcript, span }, use)

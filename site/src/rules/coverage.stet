@@ -7,11 +7,24 @@ import ./transcript { Transcript }
 pub data Run { span: Span, consent: Consent }
 
 pub fn runs_in(transcript: Transcript, span: Span, use: Use) -> List<Run> {
+  claim tiles(result, span.start, span.end)
+  claim every run in result {
+    every word in run.span.start..run.span.end { run.consent == transcript.consent(word, use) }
+  }
+
   // Most marks are phrases, so leaving those out makes a long interview much quicker to draw.
   wishes = transcript.marks_on(span).filter(mark => mark.kind is :agreement(_) | :withdrawal(_))
   var runs = List<Run>()
   for word in span.start..span.end {
+    invariant tiles(runs, span.start, word)
+    invariant every run in runs {
+      every earlier in run.span.start..run.span.end {
+        run.consent == transcript.consent(earlier, use)
+      }
+    }
+
     consent = consent_for(wishes, word, use)
+    prove consent == transcript.consent(word, use)
     if edit runs.last() is some(run) and run.consent == consent {
       run.span.end = word + 1
     } else {
@@ -22,8 +35,20 @@ pub fn runs_in(transcript: Transcript, span: Span, use: Use) -> List<Run> {
   runs
 }
 
+// The runs go from `start` to `end`, and each begins where the last one ended.
+spec fn tiles(runs: [Run], start: Int, end: Int) -> Bool {
+  if runs.is_empty() { return start == end }
+  runs[0].span.start == start
+    and runs[runs.size - 1].span.end == end
+    and every at in 1..runs.size { runs[at - 1].span.end == runs[at].span.start }
+}
+
 // This rounds down, so that 100% always means every word.
 pub fn percent_agreed(runs: [Run]) -> Int {
+  claim if result >= 100 {
+    every run in runs { run.consent == :agreed }
+  }
+
   agreed = runs.filter(run => run.consent == :agreed).sum(run => run.span.size())
   agreed * 100 / max(1, runs.sum(run => run.span.size()))
 }

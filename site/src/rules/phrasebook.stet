@@ -15,9 +15,16 @@ pub data Phrase {
 }
 
 pub fn phrases_in(archive: Archive) -> List<Phrase> {
+  // A phrase is offered for just the uses that the archive would release it for.
+  claim every phrase in result { has_its_uses(phrase, archive) }
+
   var phrases = List<Phrase>()
   for id, transcript in archive.transcripts {
+    invariant every phrase in phrases { has_its_uses(phrase, archive) }
+
     for mark in transcript.marks_on(transcript.all()).sorted_by(mark => mark.span.start) {
+      invariant every phrase in phrases { has_its_uses(phrase, archive) }
+
       :phrase(meaning) = mark.kind else continue
       widened = transcript.widened(mark.span)
       phrases.push(Phrase {
@@ -32,4 +39,10 @@ pub fn phrases_in(archive: Archive) -> List<Phrase> {
   }
 
   phrases
+}
+
+spec fn has_its_uses(phrase: Phrase, archive: Archive) -> Bool {
+  every use: Use {
+    phrase.uses.has(use) == archive.is_ready(phrase.extract, use)
+  }
 }

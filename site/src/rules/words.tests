@@ -1,3 +1,28 @@
+type Piece = letter | macron | accent | apostrophe | hyphen | space | line_end | hard_space
+
+table text_of(piece: Piece) -> Str {
+  :letter     => "k"
+  :macron     => "ā"
+  :accent     => "\u{304}"
+  :apostrophe => "‘"
+  :hyphen     => "-"
+  :space      => " "
+  :line_end   => "\r\n"
+  :hard_space => "\u{a0}"
+}
+
+test "a word is whatever lies between spaces" (pieces: List<Piece>) {
+  plain = pieces.map(piece => if piece is :space | :line_end | :hard_space {
+    " "
+  } else {
+    text_of(piece)
+  })
+
+  expected = plain.join("").split(' ').list().filter(word => not word.is_empty())
+  words = split_words(pieces.map(text_of).join("")).map(word => unicode.trim(word))
+  expect words == if expected.is_empty() and not pieces.is_empty() { [""] } else { expected }
+}
+
 test "a word keeps its punctuation and the space after it" {
   expect split_words("Tēnā koe,  e Kui.\n\nĀe") == ["Tēnā ", "koe,  ", "e ", "Kui.\n\n", "Āe"]
 }
