@@ -1,44 +1,82 @@
-// Runs random histories against a model that keeps a set of words for each mark and handout.
-import ./archive { Archive }
-import ./asking { whom_to_ask }
-import ./coverage { runs_in }
-import ./handout { Extract }
-import ./helpers { counting, extract, issue, no, today, whole, yes }
-import ./marks { Lifting, Use }
-import ./review { handouts_to_recall }
+// A slow, plain model of the rules in README.md, for histories.tests. It keeps a list of words for
+// each mark and extract, and calls none of the code that it's compared with.
+import ./marks { Consent, Use }
 
-type Position = Int where 0 <= it < 10
-type Sort = yes | no | whole
-type Step = mark(Sort, Position, Position, Bool) | lift(Position) | issue(Position, Position, Bool)
-
-data Note { sort: Sort, words: List<Int>, use: Use, stands: Bool = true }
-data Sheet { words: List<Int>, use: Use }
-data Model { notes: List<Note> = [], sheets: List<Sheet> = [] }
-
-fn use_for(is_online: Bool) -> Use {
-  if is_online { :online } else { :home }
+// Each text is pasted under the id that's next, so it can have several ids in one history.
+pub table Source | text: Str {
+  counting       | "kore tahi rua toru whā rima ono whitu"
+  colors         | "mā whero kākāriki pango kōwhai kahurangi waiporoporo karaka"
+  sample         | "Kai te hauhake au i kā rīwai nei"
 }
 
-fn words_between(a: Int, b: Int) -> List<Int> {
+pub const word_count = 8
+
+pub type Sort = yes | no | whole | thanks | phrase
+
+// `name` is who said so, the keeper, the acknowledgment's wording or the phrase's meaning.
+pub data Note { sort: Sort, words: List<Int>, uses: List<Use>, name: Text, stands: Bool = true }
+pub data Book { id: Int, source: Source, speaker: Text, notes: List<Note> = [] }
+pub data Choice { id: Int, words: List<Int> }
+
+pub data Part {
+  choice: Choice,
+  source: Source,
+  speaker: Text,
+  thanks: List<Text>,
+  glossary: List<(Text, Text)>,
+}
+
+pub data Sheet { number: Int, use: Use, parts: List<Part>, is_recalled: Bool = false }
+
+// Something that has happened, which a backup may or may not know of.
+pub type Fact = pasted(Int, Source) | marked(Int, Int, Note) | lifted(Int, Int) | issued(Sheet)
+
+// A mark that had taken words back when its book was deleted.
+pub data Lost { id: Int, source: Source, position: Int, words: List<Int> }
+
+pub data Model {
+  books: List<Book> = [],
+  sheets: List<Sheet> = [],
+  lost: List<Lost> = [],
+  last_id: Int = 0,
+  last_number: Int = 0,
+}
+
+pub fn words_between(a: Int, b: Int) -> List<Int> {
   List.filled_by((a - b).abs() + 1, i => min(a, b) + i)
 }
 
-fn extract_of(words: [Int]) -> Extract { extract(words[0], words[0] + words.size) }
-
-fn Model.says(self, sort: Sort, word: Int, use: Use) -> Bool {
-  @notes.any(note => note.stands and note.sort == sort and note.use == use and note.words.has(word))
+pub fn Source.spell(self, words: [Int]) -> Text {
+  all = @text.split(' ').list()
+  words.map(word => all[word]).join(" ")
 }
 
-fn Model.allows(self, word: Int, use: Use) -> Bool {
-  @says(:yes, word, use) and not @says(:no, word, use)
+fn share_a_word(a: [Int], b: [Int]) -> Bool { a.any(word => b.has(word)) }
+
+pub fn Book.standing(self, sort: Sort) -> List<Note> {
+  @notes.filter(note => note.stands and note.sort == sort)
 }
 
-fn Model.widen(self, words: [Int]) -> List<Int> {
+fn Book.who_says(self, sort: Sort, word: Int, use: Use) -> List<Text> {
+  @standing(sort).filter(note => note.uses.has(use) and note.words.has(word)).map(note => note.name)
+}
+
+pub fn Book.consent(self, word: Int, use: Use) -> Consent {
+  if not @who_says(:no, word, use).is_empty() { return :withdrawn }
+  if @who_says(:yes, word, use).is_empty() { :silent } else { :agreed }
+}
+
+pub fn Book.allows(self, words: [Int], use: Use) -> Bool {
+  words.all(word => @consent(word, use) == :agreed)
+}
+
+pub fn Book.widen(self, words: [Int]) -> List<Int> {
   var wider = Set.of(words)
-  for _ in @notes {
-    for note in @notes {
-      if note.stands and note.sort == :whole and note.words.any(word => wider.has(word)) {
-        for word in note.words { wider.add(word) }
+  passages = @standing(:whole)
+  for _ in passages {
+    for passage in passages {
+      if passage.words.any(word => wider.has(word)) {
+        for word in passage.words { wider.add(word) }
       }
     }
   }
@@ -46,62 +84,138 @@ fn Model.widen(self, words: [Int]) -> List<Int> {
   wider.keys().sorted()
 }
 
-fn Model.numbers_where(self, is_wanted: fn(Sheet) -> Bool) -> List<Int> {
-  List.filled_by(@sheets.size, i => i + 1).filter(number => is_wanted(@sheets[number - 1]))
+pub fn Book.whom_to_ask(self, word: Int, use: Use, contact: Text) -> List<Text> {
+  keepers = @standing(:whole).filter(note => note.words.has(word) and note.name != "")
+  names: List<Text> = match @consent(word, use) {
+    :agreed => []
+    :withdrawn => @who_says(:no, word, use)
+    :silent => if keepers.is_empty() { [contact] } else { keepers.map(note => note.name) }
+  }
+
+  Set.of(names).keys().sorted()
 }
 
-fn take_step(step: Step, edit archive: Archive, edit model: Model) {
-  match step {
-    :mark(sort, a, b, is_online) => {
-      (words, use) = (words_between(a, b), use_for(is_online))
-      kind = match sort {
-        :yes => yes([use])
-        :no => no([use])
-        :whole => whole()
-      }
-
-      archive.add_mark(extract_of(words), kind, today)
-      model.notes.push(Note { sort, words, use })
-    }
-    :lift(position) => if position < model.notes.size {
-      archive.lift_mark(1, position, Lifting { date: today, reason: "" })
-      model.notes[position].stands = false
-    }
-    :issue(a, b, is_online) => {
-      (chosen, use) = (words_between(a, b), use_for(is_online))
-      words = model.widen(chosen)
-      if words.all(word => model.allows(word, use)) { model.sheets.push(Sheet { words, use }) }
-      issue(edit archive, [extract_of(chosen)], use: use) catch _ {}
-    }
+fn Book.part_of(self, words: [Int]) -> Part {
+  thanks = @standing(:thanks).filter(note => share_a_word(note.words, words))
+  phrases = @standing(:phrase).filter(note => note.words.all(word => words.has(word)))
+  Part {
+    choice: Choice { id: @id, words },
+    source: @source,
+    speaker: @speaker,
+    thanks: Set.of(thanks.map(note => note.name)).keys().sorted(),
+    glossary: phrases
+      .sorted_by(note => note.words[0])
+      .map(note => (@source.spell(note.words), note.name)),
   }
 }
 
-test "the archive agrees with a word-by-word model" (steps: List<Step>, a: Position, b: Position) {
-  var archive = Archive(), model = Model {}
-  _ = archive.add_transcript(counting())
+pub fn Model.book(self, id: Int) -> Book? { @books.first_where(book => book.id == id) }
 
-  // Some agreement to begin with lets most histories issue a handout.
-  for step in [Step.mark(:yes, 0, 9, false)] + steps { take_step(step, edit archive, edit model) }
+// Each change returns whether it was allowed.
+pub fn Model.paste(edit self, source: Source, speaker: Text) -> Bool {
+  if @books.any(book => book.source == source) { return false }
+  @last_id += 1
+  @books.push(Book { id: @last_id, source, speaker })
+  true
+}
 
-  expect archive.handouts.map(handout => handout.quotes[0].extract)
-    == model.sheets.map(sheet => extract_of(sheet.words))
+pub fn Model.delete(edit self, id: Int) -> Bool {
+  if not @sheets_with(id, words_between(0, word_count)).is_empty() { return false }
+  book = @book(id) else return true
+  for position, note in book.notes {
+    took_back = note.sort == if note.stands { Sort.no } else { Sort.yes }
+    if took_back and book.source != :sample {
+      @lost.push(Lost { id, source: book.source, position, words: note.words })
+    }
+  }
 
-  passage = words_between(a, b)
-  expect archive.handouts_with(extract_of(passage)).map(handout => handout.number)
-    == model.numbers_where(sheet => sheet.words.any(word => passage.has(word)))
+  @books.retain(other => other.id != id)
+  true
+}
 
-  expect handouts_to_recall(archive).map(handout => handout.number)
-    == model.numbers_where(sheet => {
-      model.widen(sheet.words) != sheet.words
-        or sheet.words.any(word => not model.allows(word, sheet.use))
-    })
+pub fn Model.remove_samples(edit self) {
+  @sheets.retain(sheet => sheet.parts.any(part => part.source != :sample))
+  for book in @books.filter(book => book.source == :sample) { _ = @delete(book.id) }
+}
 
-  (transcript, span) = (archive.transcripts[1], extract_of(passage).span)
-  held = passage.filter(word => not model.allows(word, :home))
-  asked = whom_to_ask(transcript, span, :home).flat_map(ask => ask.passages)
-  expect asked.flat_map(part => words_between(part.start, part.end - 1)).sorted() == held
+pub fn Model.issue(edit self, choices: [Choice], use: Use) -> Bool {
+  var parts = List<Part>()
+  for choice in choices {
+    book = @book(choice.id) else return false
+    words = book.widen(choice.words)
+    if not book.allows(words, use) { return false }
+    parts.push(book.part_of(words))
+  }
 
-  runs = runs_in(transcript, span, :home)
-  expect runs.flat_map(run => List.filled(run.span.size(), run.consent))
-    == passage.map(word => transcript.consent(word, :home))
+  if parts.is_empty() { return false }
+  @last_number += 1
+  @sheets.push(Sheet { number: @last_number, use, parts })
+  true
+}
+
+fn Model.facts(self) -> List<Fact> {
+  var facts = List<Fact>()
+  for book in @books.filter(book => book.source != :sample) {
+    facts.push(:pasted(book.id, book.source))
+    for position, note in book.notes {
+      facts.push(:marked(book.id, position, Note { ..note, stands: true }))
+      if not note.stands { facts.push(:lifted(book.id, position)) }
+    }
+  }
+
+  for sheet in @sheets.filter(sheet => sheet.parts.any(part => part.source != :sample)) {
+    facts.push(:issued(Sheet { ..sheet, is_recalled: false }))
+  }
+
+  facts
+}
+
+fn Model.forgets(self, lost: Lost) -> Bool {
+  book = @book(lost.id) else return false
+  if book.source != lost.source { return false }
+  note = book.notes.get(lost.position) else return true
+  note.words != lost.words or (note.sort != :no and note.stands)
+}
+
+pub fn Model.restore(edit self, backup: Model) -> Bool {
+  known = backup.facts()
+  if @facts().any(fact => not known.has(fact)) { return false }
+  if @lost.any(lost => backup.forgets(lost)) { return false }
+  self = Model { ..backup, lost: backup.lost + @lost, last_id: max(backup.last_id, @last_id) }
+  true
+}
+
+pub fn Model.sheets_with(self, id: Int, words: [Int]) -> List<Int> {
+  @sheets
+    .filter(
+      sheet => sheet.parts.any(
+        part => part.choice.id == id and share_a_word(part.choice.words, words)
+      )
+    )
+    .map(sheet => sheet.number)
+}
+
+pub fn Model.to_recall(self) -> List<Int> {
+  @sheets
+    .filter(sheet => not sheet.is_recalled and sheet.parts.any(part => @is_stale(part, sheet.use)))
+    .map(sheet => sheet.number)
+}
+
+fn Model.is_stale(self, part: Part, use: Use) -> Bool {
+  book = @book(part.choice.id) else panic("a quoted book stays")
+  words = part.choice.words
+  today = book.part_of(words)
+  not book.allows(words, use)
+    or book.widen(words) != words
+    or (today.speaker, today.thanks) != (part.speaker, part.thanks)
+}
+
+// A choice takes in the ones that it shares a word with, and stands where the first of them did.
+pub fn gather(edit draft: List<Choice>, choice: Choice) {
+  touched = draft.filter(kept => kept.id == choice.id and share_a_word(kept.words, choice.words))
+  first = touched.first() else return draft.push(choice)
+  words = Set.of(choice.words + touched.flat_map(kept => kept.words)).keys().sorted()
+  draft = draft
+    .filter(kept => kept == first or not touched.has(kept))
+    .map(kept => if kept == first { Choice { id: choice.id, words } } else { kept })
 }

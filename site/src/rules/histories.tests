@@ -1,0 +1,250 @@
+// Runs random histories on two computers that pass backups to each other, and compares each
+// archive with the model after every step.
+import json
+import random
+import unicode
+import ./archive { Archive }
+import ./asking { whom_to_ask }
+import ./backups { restore }
+import ./coverage { runs_in }
+import ./handout { Draft, Extract, Quote }
+import ./helpers { extract, today }
+import ./lines { lines_of }
+import ./marks { Kind, Lifting, Protection, Use, Wish }
+import ./model {
+  Book, Choice, Model, Note, Part, Sheet, Sort, Source, gather, word_count, words_between,
+}
+import ./phrasebook { phrases_in }
+import ./review { handouts_to_recall }
+import ./span { Span }
+import ./transcript { Details, Transcript }
+
+const contact = "Hine"
+
+// Marks and drafts come up most, so that a history has something to trace and to back up.
+table Action       | weight: Int {
+  paste            | 3
+  mark             | 12
+  lift             | 3
+  rename           | 1
+  gather           | 6
+  issue            | 4
+  recall           | 2
+  delete           | 2
+  remove_samples   | 1
+  back_up          | 3
+  restore          | 4
+  change_computers | 2
+}
+
+// Each action reads the fields that it needs. `pick` chooses a mark, a handout or a backup.
+data Step { action: Action, source: Source, note: Note, use: Use, pick: Int }
+
+data Computer {
+  archive: Archive = Archive(),
+  draft: Draft = Draft {},
+  model: Model = Model {},
+  choices: List<Choice> = [],
+}
+
+data Backup { text: Text, model: Model }
+
+fn one_of<T: Copy>(edit rng: random.Rng, options: [T]) -> T { options[rng.below(options.size)] }
+
+fn draw_step(edit rng: random.Rng) -> Step {
+  actions = Action.all.flat_map(action => List.filled(action.weight, action))
+  sort = one_of(edit rng, Sort.all)
+  is_wish = sort is :yes | :no
+  use = one_of(edit rng, [Use.home, :online])
+  first = rng.below(word_count)
+  note = Note {
+    sort,
+    words: words_between(first, min(first + one_of(edit rng, [0, 1, 2, 7]), word_count - 1)),
+    uses: if not is_wish { [] } else if rng.below(3) == 0 { Use.all } else { [use] },
+    name: if sort == :whole and rng.below(2) == 0 {
+      ""
+    } else {
+      one_of(edit rng, ["Mere", "Tama"])
+    },
+  }
+
+  source = one_of(edit rng, [Source.counting, :counting, :colors, :sample])
+  Step { action: one_of(edit rng, actions), source, note, use, pick: rng.below(1000) }
+}
+
+fn extract_of(id: Int, words: [Int]) -> Extract {
+  extract(words[0], words[0] + words.size, transcript: id)
+}
+
+fn words_of(span: Span) -> List<Int> { words_between(span.start, span.end - 1) }
+
+fn choice_of(chosen: Extract) -> Choice {
+  Choice { id: chosen.transcript, words: words_of(chosen.span) }
+}
+
+fn kind_of(note: Note) -> Kind {
+  match note.sort {
+    :yes => :agreement(Wish { uses: note.uses, by: note.name, note: "" })
+    :no => :withdrawal(Wish { uses: note.uses, by: note.name, note: "" })
+    :whole => :whole(Protection { reason: "A story", keeper: note.name })
+    :thanks => :acknowledgment(note.name)
+    :phrase => :phrase(note.name)
+  }
+}
+
+fn details_of(source: Source, speaker: Text) -> Details {
+  Details { title: source.name, speaker, contact, is_sample: source == :sample }
+}
+
+fn is_allowed<E>(change: fn() fails E) -> Bool {
+  change() catch _ { return false }
+  true
+}
+
+fn Computer.paste(edit self, source: Source) {
+  transcript =
+    Transcript.from_text(details_of(source, "Kuia"), source.text) else panic("it has text")
+  expect is_allowed(() => _ = @archive.add_transcript(transcript)) == @model.paste(source, "Kuia")
+}
+
+fn Computer.change_book(edit self, at: Int, step: Step) {
+  (id, note) = (@model.books[at].id, step.note)
+  match step.action {
+    :mark => {
+      @archive.add_mark(extract_of(id, note.words), kind_of(note), today)
+      @model.books[at].notes.push(note)
+    }
+    :lift => {
+      position = step.pick % (@model.books[at].notes.size + 1)
+      is_there = position < @model.books[at].notes.size
+      lifting = Lifting { date: today, reason: "" }
+      expect is_allowed(() => @archive.lift_mark(id, position, lifting)) == is_there
+      if is_there { @model.books[at].notes[position].stands = false }
+    }
+    :rename => {
+      @archive.set_details(id, details_of(step.source, note.name))
+      @model.books[at].speaker = note.name
+    }
+    :gather => {
+      @draft.add(extract_of(id, note.words))
+      gather(edit @choices, Choice { id, words: note.words })
+    }
+    :delete => expect is_allowed(() => @archive.remove_transcript(id)) == @model.delete(id)
+    else => panic("that isn't about one book")
+  }
+}
+
+fn Computer.take_step(edit self, step: Step, edit backups: List<Backup>) {
+  match step.action {
+    :paste => @paste(step.source)
+    :mark | :lift | :rename | :gather | :delete => {
+      if @model.books.find_where(book => book.source == step.source) is some(at) {
+        @change_book(at, step)
+      }
+    }
+    :issue => {
+      draft = Draft { ..@draft, use: step.use }
+      expect is_allowed(() => _ = @archive.issue(draft, today)) == @model.issue(@choices, step.use)
+      (@draft, @choices) = (Draft {}, [])
+    }
+    :recall => if not @model.sheets.is_empty() {
+      edit sheet = @model.sheets[step.pick % @model.sheets.size]
+      sheet.is_recalled = not sheet.is_recalled
+      @archive.set_recalled(sheet.number, if sheet.is_recalled { some(today) } else { none })
+    }
+    :remove_samples => {
+      @archive.remove_samples()
+      @model.remove_samples()
+    }
+    :back_up | :change_computers =>
+      backups.push(Backup { text: json.encode(@archive), model: @model })
+    :restore => if not backups.is_empty() {
+      backup = backups[backups.size - 1 - step.pick % min(backups.size, 3)]
+      expect restore(edit @archive, json.decode<Archive>(backup.text))
+        == @model.restore(backup.model)
+    }
+  }
+}
+
+fn part_of(quote: Quote) -> Part {
+  source = Source.from_name(quote.title) else panic("its title names its source")
+  choice = choice_of(quote.extract)
+  expect unicode.trim(quote.words.join("")) == source.spell(choice.words)
+  expect quote.is_sample == (source == :sample)
+  Part {
+    choice,
+    source,
+    speaker: quote.speaker,
+    thanks: quote.acknowledgments.sorted(),
+    glossary: quote.glossary.map(gloss => (unicode.trim(gloss.phrase), gloss.meaning)),
+  }
+}
+
+fn compare_passage(archive: Archive, model: Model, book: Book, words: [Int], use: Use) {
+  (transcript, passage) = (archive.transcripts[book.id], extract_of(book.id, words))
+  expect archive.handouts_with(passage).map(handout => handout.number)
+    == model.sheets_with(book.id, words)
+  expect words_of(transcript.widened(passage.span)) == book.widen(words)
+
+  runs = runs_in(transcript, passage.span, use)
+  expect runs.flat_map(run => List.filled(run.span.size(), run.consent))
+    == words.map(word => book.consent(word, use))
+
+  asks = whom_to_ask(transcript, passage.span, use)
+  for word in lines_of(transcript, use).flat_map(line => line.words) {
+    at = word.position
+    expect word.consent == book.consent(at, use)
+    expect word.is_protected == book.standing(:whole).any(note => note.words.has(at))
+    asked = asks.flat_map(ask => ask.passages.filter(part => part.has(at)).map(_ => ask.person))
+    expect asked.sorted() == if words.has(at) { book.whom_to_ask(at, use, contact) } else { [] }
+  }
+}
+
+fn Computer.compare(self, words: [Int], use: Use) {
+  expect @archive.transcripts.keys() == @model.books.map(book => book.id)
+  expect @draft.extracts.map(choice_of) == @choices
+  expect handouts_to_recall(@archive).map(handout => handout.number) == @model.to_recall()
+  expect @model.sheets == @archive.handouts.map(handout => Sheet {
+    number: handout.number,
+    use: handout.use,
+    parts: handout.quotes.map(part_of),
+    is_recalled: handout.recalled is not none,
+  })
+
+  expect phrases_in(@archive).map(phrase => (phrase.text, phrase.uses))
+    == @model.books.flat_map(book => {
+      book.standing(:phrase).sorted_by(note => note.words[0]).map(note => {
+        (
+          book.source.spell(note.words),
+          Use.all.filter(other => book.allows(book.widen(note.words), other)),
+        )
+      })
+    })
+
+  for book in @model.books { compare_passage(@archive, @model, book, words, use) }
+}
+
+test "the archive agrees with a word-by-word model" (seed: u32) {
+  var rng = random.new(seed), here = Computer {}, backups = List<Backup>()
+
+  // Some agreement to begin with lets most histories issue a handout.
+  for at, source in Source.all {
+    here.paste(source)
+    note = Note {
+      sort: :yes,
+      words: words_between(0, word_count - 1),
+      uses: [:home],
+      name: contact,
+    }
+
+    here.change_book(at, Step { action: :mark, source, note, use: :home, pick: 0 })
+  }
+
+  var there = if seed % 2 == 0 { here } else { Computer {} }
+  for _ in 0..80 {
+    step = draw_step(edit rng)
+    here.take_step(step, edit backups)
+    if step.action == :change_computers { (here, there) = (there, here) }
+    here.compare(step.note.words, step.use)
+  }
+}
