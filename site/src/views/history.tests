@@ -61,3 +61,17 @@ test "a phrase is lifted without a reason" {
   tab.click("Lift the mark")
   expect tab.texts(css(".word.phrase")) == ["Kei", "hea", "ooku", "huu,"]
 }
+
+test "every mark but a phrase needs a reason to be lifted" {
+  tab = open_tab("/transcripts/2")
+  tab.click("Marks and history")
+  for mark in [
+    "Kept whole: Whakaroko mai: waiho kā … kia tipu tonu ai.",
+    "Acknowledgment: Pōua: Mōrena, e te … tāua ki te kāika.",
+    "Agreed by Tama Tauira: Pōua: Mōrena, e te … tāua ki te kāika.",
+  ] {
+    tab.click("Lift {mark}")
+    expect tab.is_disabled("Lift the mark")
+    tab.click("Cancel")
+  }
+}

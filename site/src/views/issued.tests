@@ -1,4 +1,5 @@
 import test_tabs { css, open_tab }
+import ./steps { keep_whole, select }
 
 with test_tabs
 
@@ -80,4 +81,33 @@ test "the sheet gives its number and its terms, so that a stray copy can be trac
     "Tuesday evening class · Whaea Tauira",
     "Handout 1, issued 19 Oct 2026. These words are shared for take-home use only. Please ask before using them in any other way.",
   ]
+}
+
+type Change = cut | miscredited | unagreed
+
+// In "He kapu tī", handout 1 has words 0 to 29.
+test "a handout that's flagged for any reason can't be printed or copied" {
+  change = each(Change.cut, :miscredited, :unagreed)
+  tab = open_tab("/handouts/1")
+  expect tab.is_visible("Print") and tab.is_visible("Copy the text")
+  tab.visit("/transcripts/1")
+  select(tab, 29, 30)
+  match change {
+    :cut => keep_whole(tab, "A question and its answer")
+    :miscredited => {
+      tab.click("Acknowledge")
+      tab.type("What to print with any of these words", "Nā Mere")
+      tab.click("Save")
+    }
+    :unagreed => {
+      tab.click("Marks and history")
+      tab.click("Lift Agreed by Hine Tauira: Kuia: Tēnā koe, e … wai koe i ako?")
+      tab.type("Who asked for this, or why", "Hine rang")
+      tab.click("Lift the mark")
+    }
+  }
+
+  tab.visit("/handouts/1")
+  expect tab.is_visible("Needs recall") and tab.count(css(".printable")) == 0
+  expect not tab.is_visible("Print") and not tab.is_visible("Copy the text")
 }

@@ -162,3 +162,37 @@ test "deleting a withdrawn transcript doesn't let an old backup bring its words 
   expect tab.count(css(".shelf > li")) == 3
   expect tab.has_text(css(".toasts"), "Nothing was changed.")
 }
+
+// A draft points at words by their place, where a backup may have other words.
+test "restoring a backup empties the draft" {
+  tab = open_tab("/handouts/1")
+  tab.click("Start a draft from this")
+  choose_file(tab, back_up(tab))
+  expect tab.count(css("nav .badge.primary")) == 1
+  tab.click(role(:button, "Restore"))
+  expect tab.count(css("nav .badge.primary")) == 0
+}
+
+test "every way of writing a long vowel reaches the paper and the clipboard, through a backup" {
+  spellings = "Māori Ma\u{304}ori Maaori Mäori ŌTĀKOU w'ānau ‘aere ʻōku Ḵāi"
+  first = open_tab("/paste")
+  fill_in_transcript(first, spellings)
+  first.click("Save the transcript")
+  first.click("Select line 1")
+  record_agreement(first, "Classroom", "Rāwiri")
+  first.click("Useful phrase")
+  first.type("What it means", "Spellings")
+  first.click("Save")
+  first.click("Add to the draft handout")
+  name_draft(first, "Kupu")
+  first.click("Issue and record")
+
+  second = open_tab("/", browser: "laptop")
+  choose_file(second, back_up(first))
+  second.click(role(:button, "Restore"))
+  second.visit("/handouts/4")
+  expect second.texts(css(".sheet :is(blockquote, dt)")) == [spellings, spellings]
+  second.click("Copy the text")
+  lines = (second.copied() else "").lines()
+  expect lines.has(spellings) and lines.has("{spellings} — Spellings")
+}

@@ -114,3 +114,16 @@ test "a phrase inside a protected passage is just the words that were selected" 
   expect tab.texts(css(".protected.phrase")).join(" ")
     == "horoia ō ringaringa. pokepokea te parāoa."
 }
+
+// The recipe, which stays whole, is words 43 to 55.
+test "an acknowledgment or a protection inside a passage is just the words that were selected" {
+  tab = open_tab("/transcripts/1")
+  select(tab, 48, 50)
+  tab.click("Acknowledge")
+  tab.type("What to print with any of these words", "Nā Mere")
+  tab.click("Save")
+  keep_whole(tab, "One step")
+  tab.click("Marks and history")
+  expect tab.texts(css("ol > li:nth-child(-n+2) :is(.head strong, .words)"))
+    == ["Kept whole", "“pokepokea te parāoa.”", "Acknowledgment", "“pokepokea te parāoa.”"]
+}

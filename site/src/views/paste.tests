@@ -74,3 +74,14 @@ test "renaming a speaker warns that handouts will need recall, and then flags th
   tab.click("Save")
   expect tab.texts(css("nav .badge.danger")) == ["3 to recall"]
 }
+
+test "the acknowledgment on the form goes with the first word, and with the last" {
+  tab = open_tab("/paste")
+  fill_in_transcript(tab, "Kia ora koutou")
+  tab.type("Acknowledgment for every extract (optional)", "Nā Kui")
+  tab.click("Save the transcript")
+  for word in [0, 2] {
+    select(tab, word, word)
+    expect tab.texts(css(".acknowledgments p")) == ["Nā Kui"]
+  }
+}

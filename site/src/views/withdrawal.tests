@@ -85,3 +85,25 @@ test "the list is for the words that are withdrawn, and not for the passage arou
   withdraw(tab)
   expect tab.texts(css("dialog h3")) == ["No handout has any of these words"]
 }
+
+test "a withdrawal needs a use, and the name of someone to ask" {
+  tab = open_tab("/transcripts/1")
+  select(tab, 0, 1)
+  tab.click("Family withdraws")
+  expect tab.is_disabled("Withdraw these words")
+  tab.type("Who withdrew them", "Rangi")
+  expect tab.is_enabled("Withdraw these words")
+  for use in ["Classroom", "Take-home", "Online", "Publication"] { tab.click(use) }
+  expect tab.is_disabled("Withdraw these words")
+}
+
+test "a withdrawal lists a handout even if it has already been recalled" {
+  tab = open_tab("/handouts/1")
+  tab.click("Mark as recalled")
+  tab.click("Yes, all of them")
+  tab.visit("/transcripts/1")
+  select(tab, 29, 43)
+  withdraw(tab)
+  expect tab.texts(css("dialog li :is(a, .badge)"))
+    == ["Welcoming a visitor", "Recalled", "Giving instructions", "Needs recall"]
+}
