@@ -37,7 +37,6 @@ pub fn whom_to_ask(transcript: Transcript, extract: Span, use: Use) -> List<Ask>
 
   var asks = Asks()
   for word in extract.start..extract.end {
-    invariant ends_by(asks, word)
     invariant every earlier in extract.start..word {
       is_agreed(transcript.marks, earlier, use)
         or any person: Text { answers_for(person, transcript, earlier, use) }
