@@ -37,13 +37,19 @@ pub fn lines_of(transcript: Transcript, use: Use) -> List<Line> {
 fn line_spans(words: [Text]) -> List<Span> {
   var spans = List<Span>(), start = 0
   for position, word in words {
-    if word.has('\n') or position == words.size - 1 {
+    if ends_line(word) or position == words.size - 1 {
       spans.push(Span { start, end: position + 1 })
       start = position + 1
     }
   }
 
   spans
+}
+
+// The first word also holds any blank lines that come before it, and those end nothing.
+fn ends_line(word: Str) -> Bool {
+  (before, some(_)) = word.cut_last('\n') else return false
+  not unicode.trim(before).is_empty()
 }
 
 fn describe(word: Str, position: Size, is_first: Bool, marks: [Mark], use: Use) -> Word {
