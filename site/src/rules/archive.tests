@@ -1,5 +1,5 @@
 import ./handout { Gloss }
-import ./helpers { agreed_archive, counting, extract, issue, no, today, whole }
+import ./helpers { agreed_archive, counting, extract, issue, no, pasted, today, whole }
 
 test "a handout has the widened extract, with its acknowledgments and whole phrases" {
   var archive = agreed_archive()
@@ -45,6 +45,13 @@ test "the same words can't be kept twice, even if they're spaced differently" {
   var archive = agreed_archive()
   text = "kore  tahi rua toru wha\u{304}\nrima ono whitu waru iwa\n"
   again = Transcript.from_text(counting().details, text) else panic("it has text")
+  expect archive.add_transcript(again) fails Refusal.already_kept(1)
+}
+
+test "a copy that a word processor has touched up is still the same words" {
+  var archive = Archive()
+  _ = archive.add_transcript(pasted("Tēnā koe, e te w'ānau"))
+  again = pasted(each("Tēnā koe, e te w’ānau", "\u{200b}Tēnā koe, e te w'ā\u{ad}nau"))
   expect archive.add_transcript(again) fails Refusal.already_kept(1)
 }
 

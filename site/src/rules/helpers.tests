@@ -9,12 +9,13 @@ pub const today = Date { year: 2027, month: 1, day: 8 }
 
 pub fn span(start: Size, end: Size) -> Span { Span { start, end } }
 
-// Ten words, which count from zero so that each one names its own position.
-pub fn counting() -> Transcript {
+pub fn pasted(text: Str) -> Transcript {
   details = Details { title: "Counting", speaker: "Kuia", contact: "Hine" }
-  text = "kore tahi rua toru whā rima ono whitu waru iwa"
   Transcript.from_text(details, text) else panic("the text isn't empty")
 }
+
+// Ten words, which count from zero so that each one names its own position.
+pub fn counting() -> Transcript { pasted("kore tahi rua toru whā rima ono whitu waru iwa") }
 
 pub fn yes(uses: List<Use>) -> Kind { :agreement(Wish { uses, by: "Hine", note: "" }) }
 

@@ -1,8 +1,7 @@
-import ./helpers { counting }
+import ./helpers { pasted }
 
 fn lines_in(text: Str) -> List<Text> {
-  transcript = Transcript.from_text(counting().details, text) else panic("it has text")
-  lines_of(transcript, :home).map(line => line.words.map(word => word.text).join(" "))
+  lines_of(pasted(text), :home).map(line => line.words.map(word => word.text).join(" "))
 }
 
 test "a blank line before the first word doesn't break the first line" {
@@ -17,6 +16,6 @@ table Piece | text: Str {
 
 test "the lines are those that were pasted, without the blank ones" (pieces: List<Piece>) {
   text = pieces.map(piece => piece.text).join("") + "ā"
-  pasted = text.lines().map(line => line.words().list().join(" "))
-  expect lines_in(text) == pasted.filter(line => not line.is_empty())
+  lines = text.lines().map(line => line.words().list().join(" "))
+  expect lines_in(text) == lines.filter(line => not line.is_empty())
 }
