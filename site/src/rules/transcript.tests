@@ -1,4 +1,4 @@
-import ./helpers { counting, no, span, today, whole, yes }
+import ./helpers { counting, no, pasted, span, today, whole, yes }
 
 const lifting = Lifting { date: today, reason: "The family asked" }
 
@@ -48,4 +48,28 @@ test "only a standing protection widens a selection" {
   expect transcript.text_of(transcript.widened(span(5, 7))) == "rua toru whā rima ono "
   transcript.lift_mark(1, lifting)
   expect transcript.widened(span(5, 7)) == span(5, 7)
+}
+
+// Each row is one letter or space, and the ways that a word processor might write it.
+table Sign   | ways: List<Text> {
+  short_a    | ["a", "a\u{ad}", "\u{200b}a", "a\u{200e}"]
+  long_a     | ["ā", "a\u{304}", "a\u{2060}\u{304}"]
+  dotted_a   | ["ä", "a\u{308}"]
+  apostrophe | ["'", "‘", "’"]
+  quote      | ["\"", "“", "”"]
+  space      | [" k", "\n\nk", "\u{a0}k", " \u{200b} k"]
+}
+
+fn written(signs: [Sign], way: u8) -> Transcript {
+  pasted("k" + signs.map(sign => sign.ways[way % sign.ways.size]).join(""))
+}
+
+test "texts are the same words exactly if they read the same" (signs: List<Sign>, a: u8, b: u8) {
+  expect written(signs, a).has_same_words(written(signs, b))
+  for extra in Sign.all {
+    for other in Sign.all {
+      is_same = written(signs + [extra], a).has_same_words(written(signs + [other], b))
+      expect is_same == (extra == other)
+    }
+  }
 }
