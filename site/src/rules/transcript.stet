@@ -1,12 +1,11 @@
 // An interview's words, and the marks that have been made on them.
 import json { Json }
 import time { Date }
-import unicode
 import ./marks {
   Consent, Kind, Lifting, Mark, Use, consent_for, is_agreed, is_intact, keeps_history,
 }
 import ./span { Span, widen }
-import ./words { split_words }
+import ./words { spelling_of, split_words }
 
 pub data Details {
   title: Text,
@@ -61,12 +60,9 @@ pub fn Transcript.text_of(self, span: Span) -> Text {
   @words[span.start..span.end].join("")
 }
 
-// Spacing doesn't count, and nor does whether a macron was typed as a separate accent.
 pub fn Transcript.has_same_words(self, other: Transcript) -> Bool {
-  @words.size == other.words.size and @words.map(spelling) == other.words.map(spelling)
+  spelling_of(@words) == spelling_of(other.words)
 }
-
-fn spelling(word: Text) -> Text { unicode.nfc(unicode.trim(word)) }
 
 // Whether it's a sample was settled when it was made, whatever `details` says.
 pub fn Transcript.set_details(edit self, details: Details) {

@@ -28,3 +28,23 @@ pub fn split_words(text: Str) -> List<Text> {
 }
 
 fn is_space(c: Char) -> Bool { unicode.trim("{c}").is_empty() }
+
+// How words read, which is for comparing them and is never shown. It leaves out what a word
+// processor changes unasked: spacing, hidden characters, the curl of a quotation mark, and whether
+// a macron is a separate accent.
+pub fn spelling_of(words: [Text]) -> Text {
+  unicode.nfc(words.map(visible_part).filter(word => not word.is_empty()).join(" "))
+}
+
+fn visible_part(word: Text) -> Text {
+  var visible = ""
+  for c in unicode.trim(word).chars {
+    match c {
+      '‘' | '’' => visible.add("'")
+      '“' | '”' => visible.add("\"")
+      else => if not unicode.is_default_ignorable(c) { visible.push_char(c) }
+    }
+  }
+
+  visible
+}
