@@ -1,5 +1,5 @@
 import json
-import ./helpers { agreed_archive, counting, extract, issue, no, today }
+import ./helpers { agreed_archive, counting, extract, issue, no, pasted, today, yes }
 import ./marks { Lifting }
 import ./review { handouts_to_recall }
 import ./samples { sample_archive }
@@ -97,4 +97,17 @@ test "a deleted withdrawal doesn't stand in the way of other words, or of pastin
 
   _ = here.add_transcript(counting())
   expect may_replace(here, here)
+}
+
+test "a backup of an earlier pasting can't undo a withdrawal from a later one" {
+  var archive = Archive()
+  _ = archive.add_transcript(pasted("Kia ora koutou"))
+  archive.add_mark(extract(0, 3), yes([:online]), today)
+  backup = copy archive
+  archive.remove_transcript(1)
+
+  id = archive.add_transcript(pasted(each("Kia ora koutou", "Kia ora koutou\n")))
+  archive.add_mark(extract(1, 2, transcript: id), no([:online]), today)
+  archive.remove_transcript(id)
+  expect not restore(edit archive, backup)
 }
