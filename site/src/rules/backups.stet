@@ -74,8 +74,30 @@ spec fn agrees_to_no_more(earlier: Transcript, today: Transcript) -> Bool {
 pub fn may_replace_after_deleting(backup: Archive, take current: Archive, id: Int) -> Bool {
   claim if succeeds and result { releases_nothing_held(backup, old current) }
 
+  // Nor does a backup that has the same words under another id, if it's from before the deletion.
+  spec is_from_before = every retraction in backup.retractions { retraction.transcript != id }
+  claim if succeeds and result and is_from_before {
+    if (old current).transcripts.get(id) is some(gone) and not gone.details.is_sample {
+      every _, other in backup.transcripts {
+        if other.has_same_words(gone) { takes_back_as_much(other, gone) }
+      }
+    }
+  }
+
   current.remove_transcript(id)
   may_replace(backup, current)
+}
+
+// It has each standing withdrawal in its place, and none of the lifted agreements stands.
+spec fn takes_back_as_much(other: Transcript, gone: Transcript) -> Bool {
+  every position, mark in gone.marks {
+    is_no = if mark.lifted is none { mark.kind is :withdrawal(_) } else { mark.kind is :agreement(_) }
+    if is_no {
+      other.marks.get(position) is some(kept)
+        and kept.span == mark.span
+        and (kept.kind is :withdrawal(_) or kept.lifted is not none)
+    }
+  }
 }
 
 fn is_later_copy(later: Transcript, earlier: Transcript) -> Bool {

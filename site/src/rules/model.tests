@@ -170,9 +170,10 @@ fn Model.facts(self) -> List<Fact> {
   facts
 }
 
+// Words that were pasted again by someone who knew of the deletion start afresh.
 fn Model.forgets(self, lost: Lost) -> Bool {
-  book = @book(lost.id) else return false
-  if book.source != lost.source { return false }
+  book = @books.first_where(book => book.source == lost.source) else return false
+  if book.id != lost.id and @lost.has(lost) { return false }
   note = book.notes.get(lost.position) else return true
   note.words != lost.words or (note.sort != :no and note.stands)
 }
