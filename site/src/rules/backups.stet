@@ -2,6 +2,7 @@
 // withdrawn, or forget a handout that's still out, so it has to have all that's recorded here.
 import ./archive { Archive }
 import ./marks { Mark, Use, is_agreed }
+import ./retraction { honors_all }
 import ./transcript { Transcript }
 
 // Returns false, and changes nothing, if the backup would forget something.
@@ -24,13 +25,15 @@ pub fn may_replace(backup: Archive, current: Archive) -> Bool {
     retraction.is_honored_by(backup.transcripts)
   }
 
-  claim result == (keeps_record(current, backup) and is_honored)
+  claim result
+    == (keeps_record(current, backup) and is_honored and has_no_stale_copy(backup, current))
   claim if result { releases_nothing_held(backup, current) }
 
   if not current.retractions.all(retraction => retraction.is_honored_by(backup.transcripts)) {
     return false
   }
 
+  if not has_no_stale_copy(backup, current) { return false }
   has_transcripts = current.transcripts.all((id, transcript) => {
     transcript.details.is_sample
       or (backup.transcripts.get(id) is some(later) and is_later_copy(later, transcript))
@@ -39,6 +42,13 @@ pub fn may_replace(backup: Archive, current: Archive) -> Bool {
   has_transcripts and current.handouts.all(handout => {
     handout.is_sample() or backup.handouts.any(other => other.is_same_as(handout))
   })
+}
+
+// Deleted words may have had another id, here or on another computer. But if the backup knows of
+// a deletion, words that it has under a new id were pasted afresh, and need new agreement anyway.
+fn has_no_stale_copy(backup: Archive, current: Archive) -> Bool {
+  unknown = current.retractions.filter(retraction => not backup.retractions.has(retraction))
+  backup.transcripts.all((_, transcript) => honors_all(transcript, unknown))
 }
 
 // Every real transcript is still there with its words, marks and liftings, and so is every real
@@ -84,14 +94,25 @@ pub fn may_replace_after_deleting(backup: Archive, take current: Archive, id: In
     }
   }
 
+  spec before = current.transcripts
   current.remove_transcript(id)
-  may_replace(backup, current)
+  if not may_replace(backup, current) { return false }
+  prove if before.get(id) is some(gone) and backup.transcripts.get(id) is some(earlier) {
+    if gone.continues(earlier) and not gone.details.is_sample { takes_back_as_much(earlier, gone) }
+  }
+
+  true
 }
 
 // It has each standing withdrawal in its place, and none of the lifted agreements stands.
 spec fn takes_back_as_much(other: Transcript, gone: Transcript) -> Bool {
   every position, mark in gone.marks {
-    is_no = if mark.lifted is none { mark.kind is :withdrawal(_) } else { mark.kind is :agreement(_) }
+    is_no = if mark.lifted is none {
+      mark.kind is :withdrawal(_)
+    } else {
+      mark.kind is :agreement(_)
+    }
+
     if is_no {
       other.marks.get(position) is some(kept)
         and kept.span == mark.span

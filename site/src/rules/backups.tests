@@ -111,3 +111,13 @@ test "a backup of an earlier pasting can't undo a withdrawal from a later one" {
   archive.remove_transcript(id)
   expect not restore(edit archive, backup)
 }
+
+test "a retraction from the release before this one still binds another pasting" {
+  var archive = Archive(), backup = Archive()
+  _ = archive.add_transcript(counting())
+  archive.add_mark(extract(1, 2), no([:online]), today)
+  archive.remove_transcript(1)
+  as_it_was_saved = json.encode(archive).replace(`"spelling"`, `"unknown"`)
+  for transcript in [pasted("Kia ora"), counting()] { _ = backup.add_transcript(transcript) }
+  expect not may_replace(backup, json.decode<Archive>(as_it_was_saved))
+}
