@@ -121,3 +121,11 @@ test "a retraction from the release before this one still binds another pasting"
   for transcript in [pasted("Kia ora"), counting()] { _ = backup.add_transcript(transcript) }
   expect not may_replace(backup, json.decode<Archive>(as_it_was_saved))
 }
+
+test "a handout's number isn't given out again after a restore" {
+  var archive = sample_archive()
+  issue(edit archive, [extract(0, 2)])
+  expect restore(edit archive, sample_archive())
+  issue(edit archive, [extract(2, 4)])
+  expect archive.handouts.last()?.number == 5
+}
