@@ -33,6 +33,9 @@ fn apply<R: Owned, E>(edit archive: Archive, make_change: pure fn(edit Archive) 
   claim keeps_record(old archive, archive)
   claim every retraction in (old archive).retractions { archive.retractions.has(retraction) }
 
+  // A number that has been printed is never free again, even if its record was a sample's.
+  claim archive.next_number >= (old archive).next_number
+
   make_change(edit archive)
 }
 

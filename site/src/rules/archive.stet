@@ -13,7 +13,7 @@ pub type Archive {
   pub readonly handouts: List<Handout>,
   pub readonly retractions: List<Retraction> = [],
   next_id: Int,
-  next_number: Int,
+  pub readonly next_number: Int,
 }
   claim every id, _ in @transcripts { id < @next_id }
   claim every handout in @handouts { handout.number < @next_number }

@@ -182,7 +182,13 @@ pub fn Model.restore(edit self, backup: Model) -> Bool {
   known = backup.facts()
   if @facts().any(fact => not known.has(fact)) { return false }
   if @lost.any(lost => backup.forgets(lost)) { return false }
-  self = Model { ..backup, lost: backup.lost + @lost, last_id: max(backup.last_id, @last_id) }
+  self = Model {
+    ..backup,
+    lost: backup.lost + @lost,
+    last_id: max(backup.last_id, @last_id),
+    last_number: max(backup.last_number, @last_number),
+  }
+
   true
 }
 
