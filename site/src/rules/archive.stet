@@ -165,13 +165,14 @@ pub fn Archive.remove_transcript(edit self, id: Int) {
 }
 
 // A backup takes on the retractions of the archive that it replaces, or else restoring two backups
-// in turn would get around them.
-pub fn Archive.inherit_retractions(edit self, earlier: Archive) {
+// in turn would get around them. It also skips the numbers that were given out there.
+pub fn Archive.inherit_from(edit self, earlier: Archive) {
   proved require every retraction in earlier.retractions { retraction.is_honored_by(@transcripts) }
   claim every retraction in earlier.retractions { @retractions.has(retraction) }
   claim identical(@transcripts, old @transcripts)
 
   @next_id = max(@next_id, earlier.next_id)
+  @next_number = max(@next_number, earlier.next_number)
   @retractions.append(earlier.retractions.filter(retraction => not @retractions.has(retraction)))
 }
 

@@ -16,7 +16,7 @@ pub fn restore(edit archive: Archive, backup: Archive) -> Bool {
 
   if not may_replace(backup, archive) { return false }
   earlier = replace(edit archive, backup)
-  archive.inherit_retractions(earlier)
+  archive.inherit_from(earlier)
   true
 }
 
