@@ -1,5 +1,7 @@
 import test_tabs { BrowserTab, css, open_tab, role }
-import ./steps { fill_in_transcript, name_draft, record_agreement, withdraw }
+import ./steps {
+  change_detail, fill_in_transcript, keep_whole, name_draft, record_agreement, withdraw,
+}
 
 with test_tabs
 
@@ -195,4 +197,59 @@ test "every way of writing a long vowel reaches the paper and the clipboard, thr
   second.click("Copy the text")
   lines = (second.copied() else "").lines()
   expect lines.has(spellings) and lines.has("{spellings} — Spellings")
+}
+
+fn issue_handout(tab: BrowserTab) {
+  add_agreed_transcript(tab)
+  tab.click("Add to the draft handout")
+  name_draft(tab, "Mine")
+  tab.click("Issue and record")
+}
+
+test "an old backup doesn't bring back a speaker's earlier name unasked" {
+  tab = open_tab("/")
+  issue_handout(tab)
+  backup = back_up(tab)
+  tab.click("Te w'are")
+  change_detail(tab, "Speaker", "A kuia")
+  choose_file(tab, backup)
+  tab.click(role(:button, "Restore"))
+  expect tab.texts(css("nav .badge.danger")) == ["2 to recall"]
+  expect tab.has_text(css("dialog"), "“Te w'are”: the speaker goes from “A kuia” to “Kui Tauira”.")
+  tab.click("Cancel")
+  expect tab.has_text(css(".shelf"), "A kuia")
+}
+
+test "an old backup doesn't take a handout off the list to recall unasked" {
+  tab = open_tab("/")
+  issue_handout(tab)
+  tab.click("Te w'are")
+  withdraw(tab)
+  tab.click("Done")
+  tab.visit("/handouts/4")
+  tab.click("Mark as recalled")
+  tab.click("Yes, all of them")
+  backup = back_up(tab)
+  tab.visit("/handouts/4")
+  tab.click("Copies are still out")
+  choose_file(tab, backup)
+  tab.click(role(:button, "Restore"))
+  expect tab.texts(css("nav .badge.danger")) == ["2 to recall"]
+  expect tab.has_text(css("dialog"), "Handout 4 will be marked as recalled.")
+}
+
+test "an old backup doesn't bring back a deleted transcript, without its protections, unasked" {
+  tab = open_tab("/")
+  add_agreed_transcript(tab)
+  backup = back_up(tab)
+  tab.click("Te w'are")
+  tab.click("Select line 1")
+  keep_whole(tab, "One greeting")
+  tab.click("More")
+  tab.click("Delete the transcript")
+  tab.click(role(:button, "Delete"))
+  choose_file(tab, backup)
+  tab.click(role(:button, "Restore"))
+  expect tab.count(css(".shelf > li")) == 3
+  expect tab.has_text(css("dialog"), "“Te w'are” seems to have been deleted here.")
 }

@@ -38,3 +38,10 @@ pub fn withdraw(tab: BrowserTab) {
   tab.type("Who withdrew them", "Rangi")
   tab.click("Withdraw these words")
 }
+
+pub fn change_detail(tab: BrowserTab, field: Str, text: Str) {
+  tab.click("More")
+  tab.click("Edit the details")
+  tab.type(field, text)
+  tab.click("Save")
+}
