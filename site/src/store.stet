@@ -77,6 +77,6 @@ pub fn issue(draft: Draft) -> Int {
 pub fn remove_samples() { change(archive => archive.remove_samples()) }
 
 // Returns false, and changes nothing, if the backup would forget something.
-pub fn restore(backup: Archive) -> Bool { change(archive => backups.restore(edit archive, backup)) }
+pub fn restore(backup: Archive) -> Bool { change(archive => backups.restore(edit archive, backup, [])) }
 
 pub fn saved_text() -> Text { Storage.get(:unsent, "archive") else "" }

@@ -12,7 +12,7 @@ pub type Archive {
   pub readonly transcripts: Map<Int, Transcript>,
   pub readonly handouts: List<Handout>,
   pub readonly retractions: List<Retraction> = [],
-  next_id: Int,
+  pub readonly next_id: Int,
   pub readonly next_number: Int,
 }
   claim every id, _ in @transcripts { id < @next_id }

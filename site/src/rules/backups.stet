@@ -3,11 +3,21 @@
 import ./archive { Archive }
 import ./marks { Mark, Use, is_agreed }
 import ./retraction { honors_all }
-import ./transcript { Transcript }
+import ./transcript { Details, Transcript }
+
+// Details, recalls and deletions leave no history, so only a person can tell whether the backup or
+// the archive has them right.
+pub type Rewrite =
+  | details(here: Details, there: Details)
+  | recall(number: Int, is_recalled: Bool)
+  | undeletion(title: Text)
 
 // Returns false, and changes nothing, if the backup would forget something.
-pub fn restore(edit archive: Archive, backup: Archive) -> Bool {
+pub fn restore(edit archive: Archive, backup: Archive, accepted: [Rewrite]) -> Bool {
   claim result == may_replace(backup, old archive)
+
+  // No name, contact or recall changes, and nothing deleted comes back, unless someone was told.
+  claim if result { differs_only_by(accepted, old archive, archive) }
   claim if result {
     archive.transcripts == backup.transcripts and archive.handouts == backup.handouts
   } else {
@@ -18,6 +28,29 @@ pub fn restore(edit archive: Archive, backup: Archive) -> Bool {
   earlier = replace(edit archive, backup)
   archive.inherit_from(earlier)
   true
+}
+
+spec fn differs_only_by(rewrites: [Rewrite], earlier: Archive, later: Archive) -> Bool {
+  has_transcripts = every id, after in later.transcripts {
+    if earlier.transcripts.get(id) is some(before) {
+      before.details.is_sample
+        or before.details == after.details
+        or rewrites.has(:details(before.details, after.details))
+    } else {
+      after.details.is_sample
+        or id >= earlier.next_id
+        or rewrites.has(:undeletion(after.details.title))
+    }
+  }
+
+  has_transcripts and every before in earlier.handouts {
+    every after in later.handouts {
+      before.number != after.number
+        or before.is_sample()
+        or (before.recalled is none) == (after.recalled is none)
+        or rewrites.has(:recall(after.number, after.recalled is not none))
+    }
+  }
 }
 
 pub fn may_replace(backup: Archive, current: Archive) -> Bool {

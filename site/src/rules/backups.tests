@@ -1,5 +1,7 @@
 import json
-import ./helpers { agreed_archive, counting, extract, issue, no, pasted, today, yes }
+import ./helpers {
+  agreed_archive, counting, extract, issue, no, pasted, restore_anyway, today, yes,
+}
 import ./marks { Lifting }
 import ./review { handouts_to_recall }
 import ./samples { sample_archive }
@@ -54,7 +56,7 @@ test "a backup can't respell a real transcript, or pass it off as a sample" {
 
 test "a backup from the first release is still restored, with its wishes" {
   var archive = sample_archive()
-  expect restore(edit archive, json.decode<Archive>(first_backup.utf8_lossy()))
+  expect restore_anyway(edit archive, json.decode<Archive>(first_backup.utf8_lossy()))
   expect archive.transcripts[1].consent(5, :classroom) == :withdrawn
   expect archive.transcripts[2].consent(0, :classroom) == :silent
   expect archive.handouts.size == 2
@@ -72,8 +74,8 @@ test "a deleted transcript comes back only from a backup that knows what was tak
 
     recent = copy archive
     archive.remove_transcript(1)
-    expect not restore(edit archive, agreed_archive())
-    expect restore(edit archive, recent)
+    expect not restore_anyway(edit archive, agreed_archive())
+    expect restore_anyway(edit archive, recent)
   }
 }
 
@@ -81,8 +83,8 @@ test "restoring an empty backup first doesn't get around a deleted withdrawal" {
   var archive = agreed_archive()
   archive.add_mark(extract(1, 2), no([:online]), today)
   for id in [1, 2] { archive.remove_transcript(id) }
-  expect restore(edit archive, Archive())
-  expect not restore(edit archive, agreed_archive())
+  expect restore_anyway(edit archive, Archive())
+  expect not restore_anyway(edit archive, agreed_archive())
 }
 
 test "a deleted withdrawal doesn't stand in the way of other words, or of pasting afresh" {
@@ -93,7 +95,7 @@ test "a deleted withdrawal doesn't stand in the way of other words, or of pastin
   details = Details { title: "Greeting", speaker: "Koro", contact: "Wiremu" }
   expect there.add_transcript(Transcript.from_text(details, "Kia ora") else panic("it has text"))
     == 1
-  expect restore(edit here, there)
+  expect restore_anyway(edit here, there)
 
   _ = here.add_transcript(counting())
   expect may_replace(here, here)
@@ -109,7 +111,7 @@ test "a backup of an earlier pasting can't undo a withdrawal from a later one" {
   id = archive.add_transcript(pasted(each("Kia ora koutou", "Kia ora koutou\n")))
   archive.add_mark(extract(1, 2, transcript: id), no([:online]), today)
   archive.remove_transcript(id)
-  expect not restore(edit archive, backup)
+  expect not restore_anyway(edit archive, backup)
 }
 
 test "a retraction from the release before this one still binds another pasting" {
@@ -125,7 +127,7 @@ test "a retraction from the release before this one still binds another pasting"
 test "a handout's number isn't given out again after a restore" {
   var archive = sample_archive()
   issue(edit archive, [extract(0, 2)])
-  expect restore(edit archive, sample_archive())
+  expect restore_anyway(edit archive, sample_archive())
   issue(edit archive, [extract(2, 4)])
   expect archive.handouts.last()?.number == 5
 }

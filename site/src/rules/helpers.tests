@@ -1,5 +1,6 @@
 import time { Date }
 import ./archive { Archive }
+import ./backups { restore }
 import ./handout { Draft, Extract }
 import ./marks { Kind, Protection, Use, Wish }
 import ./span { Span }
@@ -43,4 +44,9 @@ pub fn agreed_archive() -> Archive {
 
 pub fn issue(edit archive: Archive, extracts: List<Extract>, use: Use = :classroom) {
   _ = archive.issue(Draft { use, extracts }, today)
+}
+
+// Restores a backup as someone would who said yes to every question.
+pub fn restore_anyway(edit archive: Archive, backup: Archive) -> Bool {
+  restore(edit archive, backup, [])
 }

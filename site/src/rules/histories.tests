@@ -5,10 +5,9 @@ import random
 import unicode
 import ./archive { Archive }
 import ./asking { whom_to_ask }
-import ./backups { restore }
 import ./coverage { runs_in }
 import ./handout { Draft, Extract, Quote }
-import ./helpers { extract, today }
+import ./helpers { extract, restore_anyway, today }
 import ./lines { lines_of }
 import ./marks { Kind, Lifting, Protection, Use, Wish }
 import ./model {
@@ -160,7 +159,7 @@ fn Computer.take_step(edit self, step: Step, edit backups: List<Backup>) {
       backups.push(Backup { text: json.encode(@archive), model: @model })
     :restore => if not backups.is_empty() {
       backup = backups[backups.size - 1 - step.pick % min(backups.size, 3)]
-      expect restore(edit @archive, json.decode<Archive>(backup.text))
+      expect restore_anyway(edit @archive, json.decode<Archive>(backup.text))
         == @model.restore(backup.model)
     }
   }
