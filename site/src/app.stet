@@ -25,7 +25,7 @@ claim never uses Files.download except [keeping.download_backup, keeping.downloa
 // Nothing is deleted, replaced or taken off the list to recall until someone has confirmed it.
 claim before store.remove_transcript(_) { dialog.confirm returned true }
 claim before store.remove_samples() { dialog.confirm returned true }
-claim before store.restore(_) { dialog.confirm returned true }
+claim before store.restore(_, _) { dialog.confirm returned true }
 claim before store.set_recalled(_, is_recalled) { not is_recalled or dialog.confirm returned true }
 
 view NotFound() at else in Layout {

@@ -4,7 +4,7 @@ import locale
 import storage
 import time { Date }
 import ./rules/archive { Archive }
-import ./rules/backups { keeps_record }
+import ./rules/backups { Rewrite, keeps_record }
 import ./rules/handout { Draft, Extract }
 import ./rules/marks { Kind, Lifting }
 import ./rules/review { handouts_to_recall }
@@ -76,7 +76,8 @@ pub fn issue(draft: Draft) -> Int {
 
 pub fn remove_samples() { change(archive => archive.remove_samples()) }
 
-// Returns false, and changes nothing, if the backup would forget something.
-pub fn restore(backup: Archive) -> Bool { change(archive => backups.restore(edit archive, backup, [])) }
+// Returns false, and changes nothing, if the backup would forget something, or make a rewrite that
+// wasn't accepted.
+pub fn restore(backup: Archive, accepted: [Rewrite]) -> Bool { change(archive => backups.restore(edit archive, backup, accepted)) }
 
 pub fn saved_text() -> Text { Storage.get(:unsent, "archive") else "" }

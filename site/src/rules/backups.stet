@@ -12,9 +12,11 @@ pub type Rewrite =
   | recall(number: Int, is_recalled: Bool)
   | undeletion(title: Text)
 
-// Returns false, and changes nothing, if the backup would forget something.
+// Returns false, and changes nothing, if the backup would forget something, or make a rewrite that
+// wasn't accepted.
 pub fn restore(edit archive: Archive, backup: Archive, accepted: [Rewrite]) -> Bool {
-  claim result == may_replace(backup, old archive)
+  spec is_accepted = every rewrite in rewrites_by(backup, old archive) { accepted.has(rewrite) }
+  claim result == (may_replace(backup, old archive) and is_accepted)
 
   // No name, contact or recall changes, and nothing deleted comes back, unless someone was told.
   claim if result { differs_only_by(accepted, old archive, archive) }
@@ -25,9 +27,38 @@ pub fn restore(edit archive: Archive, backup: Archive, accepted: [Rewrite]) -> B
   }
 
   if not may_replace(backup, archive) { return false }
+  if not rewrites_by(backup, archive).all(rewrite => accepted.has(rewrite)) { return false }
   earlier = replace(edit archive, backup)
   archive.inherit_from(earlier)
   true
+}
+
+pub fn rewrites_by(backup: Archive, current: Archive) -> List<Rewrite> {
+  claim differs_only_by(result, current, backup)
+
+  var rewrites = List<Rewrite>()
+  for id, transcript in backup.transcripts {
+    there = transcript.details
+    if current.transcripts.get(id) is some(kept) {
+      here = kept.details
+      if here != there and not here.is_sample { rewrites.push(:details(here, there)) }
+    } else if id < current.next_id and not there.is_sample {
+      rewrites.push(:undeletion(there.title))
+    }
+  }
+
+  for there in backup.handouts {
+    is_recalled = there.recalled is not none
+    is_changed = current.handouts.any(here => {
+      here.number == there.number
+        and not here.is_sample()
+        and (here.recalled is none) == is_recalled
+    })
+
+    if is_changed { rewrites.push(:recall(there.number, is_recalled)) }
+  }
+
+  rewrites
 }
 
 spec fn differs_only_by(rewrites: [Rewrite], earlier: Archive, later: Archive) -> Bool {

@@ -131,3 +131,12 @@ test "a handout's number isn't given out again after a restore" {
   issue(edit archive, [extract(2, 4)])
   expect archive.handouts.last()?.number == 5
 }
+
+test "a yes to one rewrite doesn't cover a change that was made while the question was open" {
+  backup = agreed_archive()
+  var archive = agreed_archive()
+  archive.set_details(1, Details { ..counting().details, contact: "Huia" })
+  accepted = rewrites_by(backup, archive)
+  archive.set_details(1, Details { ..counting().details, contact: "Huia", speaker: "A kuia" })
+  expect not restore(edit archive, backup, accepted)
+}

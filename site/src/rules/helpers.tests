@@ -1,6 +1,6 @@
 import time { Date }
 import ./archive { Archive }
-import ./backups { restore }
+import ./backups { restore, rewrites_by }
 import ./handout { Draft, Extract }
 import ./marks { Kind, Protection, Use, Wish }
 import ./span { Span }
@@ -48,5 +48,5 @@ pub fn issue(edit archive: Archive, extracts: List<Extract>, use: Use = :classro
 
 // Restores a backup as someone would who said yes to every question.
 pub fn restore_anyway(edit archive: Archive, backup: Archive) -> Bool {
-  restore(edit archive, backup, [])
+  restore(edit archive, backup, rewrites_by(backup, archive))
 }

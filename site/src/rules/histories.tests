@@ -5,6 +5,7 @@ import random
 import unicode
 import ./archive { Archive }
 import ./asking { whom_to_ask }
+import ./backups { rewrites_by }
 import ./coverage { runs_in }
 import ./handout { Draft, Extract, Quote }
 import ./helpers { extract, restore_anyway, today }
@@ -159,8 +160,12 @@ fn Computer.take_step(edit self, step: Step, edit backups: List<Backup>) {
       backups.push(Backup { text: json.encode(@archive), model: @model })
     :restore => if not backups.is_empty() {
       backup = backups[backups.size - 1 - step.pick % min(backups.size, 3)]
-      expect restore_anyway(edit @archive, json.decode<Archive>(backup.text))
-        == @model.restore(backup.model)
+      (read_back, is_disputed) =
+        (json.decode<Archive>(backup.text), @model.is_disputed_by(backup.model))
+      is_asked = not rewrites_by(read_back, @archive).is_empty()
+      is_restored = restore_anyway(edit @archive, read_back)
+      expect is_restored == @model.restore(backup.model)
+      if is_restored { expect is_asked == is_disputed }
     }
   }
 }

@@ -178,6 +178,19 @@ fn Model.forgets(self, lost: Lost) -> Bool {
   note.words != lost.words or (note.sort != :no and note.stands)
 }
 
+// Whether someone has to say that the backup is right.
+pub fn Model.is_disputed_by(self, backup: Model) -> Bool {
+  real_books = backup.books.filter(book => book.source != :sample)
+  real_books.any(book => match @book(book.id) {
+    some(mine) => mine.source != :sample and mine.speaker != book.speaker
+    none => book.id <= @last_id
+  })
+    or @sheets.any(sheet => {
+      sheet.parts.any(part => part.source != :sample)
+        and backup.sheets.has(Sheet { ..sheet, is_recalled: not sheet.is_recalled })
+    })
+}
+
 pub fn Model.restore(edit self, backup: Model) -> Bool {
   known = backup.facts()
   if @facts().any(fact => not known.has(fact)) { return false }

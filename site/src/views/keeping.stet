@@ -2,11 +2,14 @@
 import browser
 import icons { Icon }
 import json
+import locale
 import uploads
 import widgets/dialog
 import widgets/toasts
 import ../drafting
 import ../rules/archive { Archive }
+import ../rules/backups { Rewrite, may_replace, rewrites_by }
+import ../rules/transcript { Details }
 import ../store
 
 pub view Keeping() {
@@ -68,12 +71,52 @@ action restore(file: File) {
   handouts = backup.handouts.size.with_noun("handout", "handouts")
   detail = "It has {transcripts} and {handouts}. It replaces what’s here, and empties the draft."
   if not await dialog.confirm("Restore this backup?", detail: detail, accept: "Restore") { return }
-  if not store.restore(backup) {
+  if not may_replace(backup, store.archive) {
     return refuse("That backup lacks a transcript, a mark or a handout that was recorded here.")
+  }
+
+  rewrites = rewrites_by(backup, store.archive)
+  if not rewrites.is_empty() and not await accepts(rewrites) { return }
+  if not store.restore(backup, rewrites) {
+    return refuse("Something has just been recorded here that the backup lacks.")
   }
 
   drafting.clear()
   toasts.show("The backup is restored.", kind: :success)
+}
+
+fn accepts(rewrites: [Rewrite]) -> Bool {
+  await dialog.confirm(
+    "This backup may be out of date. Is it right?",
+    detail: rewrites.map(describe).join(" "),
+    accept: "Yes, restore it",
+    is_destructive: true,
+  )
+}
+
+fn describe(rewrite: Rewrite) -> Text {
+  match rewrite {
+    :details(here, there) => "“{here.title}”: {locale.list(changes_between(here, there))}."
+    :recall(number, true) => "Handout {number} will be marked as recalled."
+    :recall(number, false) => "Handout {number} will no longer be marked as recalled."
+    :undeletion(title) => {
+      warning = "It comes back without any protection, acknowledgment or new name that came later."
+      "“{title}” seems to have been deleted here. {warning}"
+    }
+  }
+}
+
+fn changes_between(here: Details, there: Details) -> List<Text> {
+  fields: List<(Str, Str, Str)> = [
+    ("the title", here.title, there.title),
+    ("the speaker", here.speaker, there.speaker),
+    ("the dialect", here.dialect, there.dialect),
+    ("the family’s contact", here.contact, there.contact),
+    ("how to reach them", here.how_to_reach, there.how_to_reach),
+  ]
+  fields
+    .filter(((_, from, to)) => from != to)
+    .map(((name, from, to)) => "{name} goes from “{from}” to “{to}”")
 }
 
 fn refuse(reason: Str) {

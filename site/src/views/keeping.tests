@@ -253,3 +253,17 @@ test "an old backup doesn't bring back a deleted transcript, without its protect
   expect tab.count(css(".shelf > li")) == 3
   expect tab.has_text(css("dialog"), "“Te w'are” seems to have been deleted here.")
 }
+
+test "a later backup brings its new details, once someone says that they're right" {
+  office = open_tab("/")
+  add_agreed_transcript(office)
+  laptop = open_tab("/", browser: "laptop")
+  laptop.store(:unsent, "archive", office.stored(:unsent, "archive"))
+  change_detail(office, "Who speaks for the family", "Huia")
+  choose_file(laptop, back_up(office))
+  laptop.click(role(:button, "Restore"))
+  expect laptop.has_text(css("dialog"), "the family’s contact goes from “Rāwiri” to “Huia”.")
+  laptop.click("Yes, restore it")
+  laptop.click("Te w'are")
+  expect laptop.texts(css(".contact strong")) == ["Huia"]
+}
