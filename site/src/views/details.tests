@@ -14,3 +14,34 @@ test "saving a new phone number doesn't undo a rename from another tab" {
   expect other.texts(css("hgroup p")) == ["A kuia · Written with macrons Invented sample"]
   expect other.texts(css(".contact small")) == ["021 000"]
 }
+
+const labels: List<Text> = [
+  "Title",
+  "Speaker",
+  "Dialect or spelling (optional)",
+  "Who speaks for the family",
+  "How to reach them (optional)",
+]
+
+test "the form saves the field that was edited, and leaves every other as it now stands" {
+  edited = labels[each(0..labels.size)]
+  (tab, other) = (open_tab("/transcripts/3"), open_tab("/transcripts/3"))
+  for editor in [tab, other] {
+    editor.click("More")
+    editor.click("Edit the details")
+  }
+
+  for label in labels { other.type(label, "Theirs") }
+  other.click("Save")
+  tab.type(edited, "Mine")
+  will_rename = tab.is_visible(css("dialog .alert"))
+  tab.click("Save")
+
+  other.click("More")
+  other.click("Edit the details")
+  for label in labels {
+    expect other.value(label) == if label == edited { "Mine" } else { "Theirs" }
+  }
+
+  expect will_rename == (edited == "Speaker")
+}
