@@ -3,7 +3,7 @@
 import locale
 import storage
 import time { Date }
-import ./rules/archive { Archive }
+import ./rules/archive { Archive, Refusal }
 import ./rules/backups { Rewrite, keeps_record }
 import ./rules/handout { Draft, Extract }
 import ./rules/marks { Kind, Lifting }
@@ -48,8 +48,11 @@ pub fn add_transcript(take transcript: Transcript, acknowledgment: Str) -> Int {
   change(archive => archive.add_transcript(transcript))
 }
 
-pub fn set_details(id: Int, details: Details) {
-  change(archive => archive.set_details(id, details))
+pub fn edit_details(id: Int, opened: Details, edited: Details) {
+  change(archive => {
+    details = archive.transcripts.get(id)?.details else fail Refusal.missing
+    archive.set_details(id, details.with_edits(opened, edited))
+  })
 }
 
 pub fn remove_transcript(id: Int) { @saved.change(archive => archive.remove_transcript(id)) }

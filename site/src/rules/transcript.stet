@@ -16,6 +16,23 @@ pub data Details {
   is_sample: Bool = false,
 }
 
+// A form that began with `opened` changes only the fields that were edited in it, since another tab
+// may have changed the rest.
+pub fn Details.with_edits(self, opened: Details, edited: Details) -> Details {
+  Details {
+    ..self,
+    title: newest(@title, opened.title, edited.title),
+    speaker: newest(@speaker, opened.speaker, edited.speaker),
+    dialect: newest(@dialect, opened.dialect, edited.dialect),
+    contact: newest(@contact, opened.contact, edited.contact),
+    how_to_reach: newest(@how_to_reach, opened.how_to_reach, edited.how_to_reach),
+  }
+}
+
+fn newest(saved: Text, opened: Text, edited: Text) -> Text {
+  if edited == opened { saved } else { edited }
+}
+
 // A mark is known by its position in `marks`, which never changes.
 pub type Transcript {
   pub readonly details: Details,

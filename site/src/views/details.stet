@@ -38,10 +38,12 @@ pub fn completed(details: Details) -> Details? {
 }
 
 pub view DetailsDialog(id: Int, saved: Details, on.close) {
+  var opened = saved
   var details = saved
+  live speaker = unicode.trim(saved.with_edits(@opened, @details).speaker)
 
   fn save() {
-    store.set_details(id, completed(@details) else return) catch refusal {
+    store.edit_details(id, @opened, completed(@details) else return) catch refusal {
       toasts.show(explain(refusal), kind: :error)
     }
 
@@ -52,7 +54,7 @@ pub view DetailsDialog(id: Int, saved: Details, on.close) {
     <form on.submit={save()}>
       <h2>"Details"</h2>
       <DetailsFields details={edit @details}/>
-      if unicode.trim(@details.speaker) != saved.speaker and store.archive.is_quoted(id) {
+      if @speaker != saved.speaker and store.archive.is_quoted(id) {
         <p class="alert warning">"Handouts that give the speaker’s old name will need recall."</p>
       }
       <footer>
