@@ -1,5 +1,5 @@
 import test_tabs { css, open_tab }
-import ./steps { keep_whole, name_draft }
+import ./steps { keep_whole, name_draft, select }
 
 with test_tabs
 
@@ -82,4 +82,20 @@ test "a draft outlasts a reload, and its extracts can be moved and removed" {
   expect tab.texts(css(".sheet dd")) == ["Wash your hands"]
   tab.type("Issued by", " ")
   expect tab.is_disabled("Issue and record")
+}
+
+test "a passage that's protected after two parts of it were drafted is issued once" {
+  tab = open_tab("/transcripts/3")
+  for (first, last) in [(1, 2), (5, 8)] {
+    select(tab, first, last)
+    tab.click(add)
+  }
+
+  tab.click("Select line 1")
+  keep_whole(tab, "One breath")
+  name_draft(tab, "Te pahi")
+  passage = "Koro: Kia tere, e moko! Kei te haere mai te pahi."
+  expect tab.texts(css("blockquote")) == [passage]
+  tab.click("Issue and record")
+  expect tab.texts(css("blockquote")) == [passage]
 }
