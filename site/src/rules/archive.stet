@@ -1,7 +1,7 @@
 // Everything that the trust keeps. Only this file can add a handout, so its claims cover them all.
 import json { Json }
 import time { Date }
-import ./handout { Draft, Extract, Handout, Quote, quote_from }
+import ./handout { Draft, Extract, Handout, Quote, are_apart, quote_from }
 import ./marks { Kind, Lifting, Mark, Use, is_agreed, is_intact }
 import ./retraction { Retraction, retractions_of }
 import ./transcript { Details, Transcript }
@@ -64,6 +64,14 @@ pub type Archive {
             and is_as_marked(quote, @transcripts)
         }
       }
+    }
+  }
+
+  // And it prints no word twice.
+  claim every method {
+    every handout in @handouts {
+      (old @handouts).any(earlier => earlier.is_same_as(handout))
+        or are_apart(handout.quotes.map(quote => quote.extract))
     }
   }
 

@@ -86,7 +86,7 @@ spec fn has_word(extracts: [Extract], id: Int, word: Int) -> Bool {
   }
 }
 
-spec fn are_apart(extracts: [Extract]) -> Bool {
+pub spec fn are_apart(extracts: [Extract]) -> Bool {
   every i, a in extracts {
     every j, b in extracts {
       i == j

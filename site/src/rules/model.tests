@@ -139,14 +139,15 @@ pub fn Model.remove_samples(edit self) {
 }
 
 pub fn Model.issue(edit self, choices: [Choice], use: Use) -> Bool {
-  var parts = List<Part>()
+  var widened = List<Choice>()
   for choice in choices {
     book = @book(choice.id) else return false
     words = book.widen(choice.words)
     if not book.allows(words, use) { return false }
-    parts.push(book.part_of(words))
+    gather(edit widened, Choice { id: choice.id, words })
   }
 
+  parts = widened.filter_map(choice => @book(choice.id)?.part_of(choice.words))
   if parts.is_empty() { return false }
   @last_number += 1
   @sheets.push(Sheet { number: @last_number, use, parts })
