@@ -7,13 +7,16 @@ import ./store
 
 live saved = storage.slot("draft", Draft {}, shows_notice: false)
 
-// An extract goes when its transcript is deleted.
-pub live draft = Draft {
-  ..@saved.value,
-  extracts: @saved.value.extracts.filter(extract => store.archive.has(extract)),
-}
+pub live draft = store.archive.widened(@saved.value)
 
-fn change(make_change: pure fn(edit Draft)) { @saved.change(make_change) }
+// A change is made to the extracts as they're shown, which may be wider than they were saved.
+fn change(make_change: pure fn(edit Draft)) {
+  archive = store.archive
+  @saved.change(draft => {
+    draft = archive.widened(draft)
+    make_change(edit draft)
+  })
+}
 
 // The first extract sets the handout's use.
 pub fn add(extract: Extract, use: Use) {

@@ -1,7 +1,7 @@
 // Everything that the trust keeps. Only this file can add a handout, so its claims cover them all.
 import json { Json }
 import time { Date }
-import ./handout { Draft, Extract, Handout, Quote, are_apart, quote_from }
+import ./handout { Draft, Extract, Handout, Quote, are_apart, has_word, quote_from }
 import ./marks { Kind, Lifting, Mark, Use, is_agreed, is_intact }
 import ./retraction { Retraction, retractions_of }
 import ./transcript { Details, Transcript }
@@ -287,6 +287,41 @@ pub spec fn Archive.is_ready(self, selection: Extract, use: Use) -> Bool {
   may_release(@transcripts, Extract { transcript: selection.transcript, span }, use)
 }
 
+// The draft as it would be printed today. A passage may have been protected since it was begun, and
+// extracts that grow into each other become one. An extract goes when its transcript is deleted.
+pub fn Archive.widened(self, draft: Draft) -> Draft {
+  claim result.heading == draft.heading and result.use == draft.use
+  claim are_apart(result.extracts) and every extract in result.extracts { @is_whole(extract) }
+  claim every id: Int, word: Int {
+    has_word(result.extracts, id, word) == @takes_in(draft.extracts, id, word)
+  }
+
+  var whole = Draft { ..draft, extracts: [] }
+  for at, extract in draft.extracts {
+    invariant whole.heading == draft.heading and whole.use == draft.use
+    invariant are_apart(whole.extracts) and every kept in whole.extracts { @is_whole(kept) }
+    invariant every id: Int, word: Int {
+      has_word(whole.extracts, id, word) == @takes_in(draft.extracts[..at], id, word)
+    }
+
+    if not @has(extract) { continue }
+    whole.add(Extract { ..extract, span: @transcripts[extract.transcript].widened(extract.span) })
+  }
+
+  whole
+}
+
+spec fn Archive.is_whole(self, extract: Extract) -> Bool {
+  @has(extract) and is_intact(@transcripts[extract.transcript].marks, extract.span)
+}
+
+// The word is in one of the extracts, or has to stay with one.
+spec fn Archive.takes_in(self, extracts: [Extract], id: Int, word: Int) -> Bool {
+  any extract in extracts {
+    extract.transcript == id and @has(extract) and @transcripts[id].widened(extract.span).has(word)
+  }
+}
+
 // Returns the new handout's number.
 pub fn Archive.issue(edit self, draft: Draft, today: Date) -> Int {
   spec is_all_ready = every extract in draft.extracts { (old self).is_ready(extract, draft.use) }
@@ -300,18 +335,26 @@ pub fn Archive.issue(edit self, draft: Draft, today: Date) -> Int {
       and issued.use == draft.use
       and issued.issued == today
       and issued.recalled is none
-      and issued.quotes.size == draft.extracts.size
+      and issued.quotes.map(quote => quote.extract) == (old self).widened(draft).extracts
   }
 
   claim if succeeds and @handouts.last() is some(issued) {
-    every i, extract in draft.extracts {
+    every i, extract in (old self).widened(draft).extracts {
       (old self).release(extract, draft.use) == issued.quotes[i]
     }
   }
 
   if draft.extracts.is_empty() { fail Refusal.no_extracts }
+  if not draft.extracts.all(extract => @has(extract)) { fail Refusal.not_agreed }
+  extracts = @widened(draft).extracts
+  proof joining_keeps_readiness(self, draft, extracts)
+
   var quotes = List<Quote>()
-  for extract in draft.extracts {
+  for at, extract in extracts {
+    invariant quotes.size == at and every i in 0..at {
+      quotes[i].extract == extracts[i] and @release(extracts[i], draft.use) == quotes[i]
+    }
+
     quotes.push(@release(extract, draft.use) else fail Refusal.not_agreed)
   }
 
@@ -319,6 +362,37 @@ pub fn Archive.issue(edit self, draft: Draft, today: Date) -> Int {
   @handouts.push(Handout { number, heading: draft.heading, use: draft.use, issued: today, quotes })
   @next_number += 1
   number
+}
+
+// The joined extracts have the same words as the widened ones, so they need the same agreement.
+proof fn joining_keeps_readiness(archive: Archive, draft: Draft, joined: [Extract]) {
+  require every extract in draft.extracts { archive.has(extract) }
+  require every extract in joined { archive.is_whole(extract) }
+  require every id: Int, word: Int {
+    has_word(joined, id, word) == archive.takes_in(draft.extracts, id, word)
+  }
+
+  claim every extract in joined {
+    archive.transcripts[extract.transcript].widened(extract.span) == extract.span
+  }
+
+  claim (every extract in joined { archive.is_ready(extract, draft.use) })
+    == (every extract in draft.extracts { archive.is_ready(extract, draft.use) })
+
+  prove every extract in joined {
+    archive.transcripts[extract.transcript].widened(extract.span) == extract.span
+  }
+
+  prove every extract in joined {
+    every word in extract.span.start..extract.span.end {
+      archive.takes_in(draft.extracts, extract.transcript, word)
+    }
+  }
+
+  prove every extract in draft.extracts {
+    span = archive.transcripts[extract.transcript].widened(extract.span)
+    every word in span.start..span.end { has_word(joined, extract.transcript, word) }
+  }
 }
 
 // `date` is when the copies were taken back, or none if they turn out to be still out.

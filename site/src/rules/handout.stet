@@ -48,6 +48,7 @@ pub fn Draft.add(edit self, extract: Extract) {
 
   claim if are_apart(old @extracts) { are_apart(@extracts) }
   claim @has(extract)
+  claim every kept in @extracts { has_ends_from(kept, old @extracts + [extract]) }
   claim @extracts.filter(kept => not kept.overlaps(extract))
     == (old @extracts).filter(kept => not kept.overlaps(extract))
 
@@ -80,10 +81,17 @@ fn span_joining(extract: Extract, others: [Extract]) -> Span {
   span
 }
 
-spec fn has_word(extracts: [Extract], id: Int, word: Int) -> Bool {
+pub spec fn has_word(extracts: [Extract], id: Int, word: Int) -> Bool {
   any extract in extracts {
     extract.transcript == id and extract.span.start <= word < extract.span.end
   }
+}
+
+// It begins where one of the others does, and ends where one of them does.
+spec fn has_ends_from(extract: Extract, others: [Extract]) -> Bool {
+  (id, span) = (extract.transcript, extract.span)
+  has_start = any other in others { other.transcript == id and other.span.start == span.start }
+  has_start and any other in others { other.transcript == id and other.span.end == span.end }
 }
 
 pub spec fn are_apart(extracts: [Extract]) -> Bool {

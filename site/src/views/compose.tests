@@ -99,3 +99,14 @@ test "a passage that's protected after two parts of it were drafted is issued on
   tab.click("Issue and record")
   expect tab.texts(css("blockquote")) == [passage]
 }
+
+test "an extract that has been widened since it was drafted can still be removed" {
+  tab = open_tab("/transcripts/3")
+  tab.click("Hurry up")
+  tab.click(add)
+  tab.click("Select line 1")
+  keep_whole(tab, "One breath")
+  tab.visit("/draft")
+  tab.click("Remove Koro: Kia tere, … mai te pahi.")
+  expect tab.is_visible("Choose a transcript")
+}
