@@ -8,6 +8,7 @@ import ./store
 live saved = storage.slot("draft", Draft {}, shows_notice: false)
 
 pub live draft = store.archive.widened(@saved.value)
+pub live has_save_failed = @saved.has_failed
 
 // A change is made to the extracts as they're shown, which may be wider than they were saved.
 fn change(make_change: pure fn(edit Draft)) {

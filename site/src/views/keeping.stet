@@ -50,6 +50,10 @@ pub view StorageWarning() {
       </span>
       <button type="button" on.click={download_unreadable()}>"Download what was saved"</button>
     </div>
+  } else if drafting.has_save_failed {
+    <p class="alert warning" role="alert">
+      "This browser couldn’t save the draft, and its latest changes will be lost when the page closes."
+    </p>
   }
 }
 

@@ -6,9 +6,19 @@ import widgets/toasts
 import ../drafting
 import ../store
 import ./keeping { StorageWarning }
+import ./paste
 
 pub view Layout(children: view()) {
   live section = router.segments().first() else ""
+  live has_unsaved_work = store.has_save_failed or drafting.has_save_failed or paste.is_begun
+  live leaving = router.hold_before_leaving(@has_unsaved_work, "Leave without saving?")
+
+  // That work outlasts a move to another screen, so only a reload or a close is asked about.
+  task let_moves_through {
+    run while @leaving.is_held
+
+    @leaving.go_on()
+  }
 
   <div class="shell">
     <header>

@@ -16,6 +16,8 @@ var details = no_details
 var text = ""
 var acknowledgment = ""
 
+pub live is_begun = @details != no_details or not is_blank(@text) or not is_blank(@acknowledgment)
+
 view Paste() at "/paste" in Layout {
   var refusal: Refusal? = none
   live is_ready = completed(@details) is not none and not is_blank(@text)
