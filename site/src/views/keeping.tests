@@ -103,6 +103,17 @@ test "saved data that can't be read is reported, and can be rescued" {
   expect tab.downloads().map(file => file.text()) == ["half an archive"]
 }
 
+test "saved data that can't be read can still be rescued after something new is saved" {
+  tab = open_tab("/")
+  tab.store(:unsent, "archive", "half an archive")
+  tab.reload()
+  tab.click("Remove the samples")
+  tab.click(role(:button, "Remove"))
+  if each(true, false) { tab.reload() }
+  tab.click("Download what couldn’t be read")
+  expect tab.downloads().map(file => file.text()) == ["half an archive"]
+}
+
 test "a backup is checked against a withdrawal that this tab hasn't heard of" {
   tab = open_tab("/")
   add_agreed_transcript(tab)
