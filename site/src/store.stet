@@ -14,9 +14,13 @@ import ./rules/transcript { Details, Transcript }
 // The area :unsent outlasts a crash of the browser, which could otherwise lose a withdrawal.
 live saved = storage.slot("archive", sample_archive(), area: :unsent, shows_notice: false)
 
+// The first save over an archive that can't be read copies its text to this key.
+live unread = storage.slot("archive.unread", "", from_text: as_it_is, area: :unsent)
+
 pub live archive = @saved.value
 pub live has_save_failed = @saved.has_failed
 pub live is_unreadable = @saved.is_unreadable
+pub live has_unread_copy = @unread.found is not none
 pub live to_recall = handouts_to_recall(@archive)
 
 pub fn today() -> Date {
@@ -83,4 +87,8 @@ pub fn remove_samples() { change(archive => archive.remove_samples()) }
 // wasn't accepted.
 pub fn restore(backup: Archive, accepted: [Rewrite]) -> Bool { change(archive => backups.restore(edit archive, backup, accepted)) }
 
-pub fn saved_text() -> Text { Storage.get(:unsent, "archive") else "" }
+pub fn unreadable_text() -> Text {
+  if @is_unreadable { Storage.get(:unsent, "archive") else "" } else { @unread.value }
+}
+
+fn as_it_is(text: Str) -> Text? { text }

@@ -27,6 +27,9 @@ pub view Keeping() {
       >
         <Icon name={icons.upload}/>"Restore a backup"
       </uploads.FileButton>
+      if store.has_unread_copy {
+        <button on.click={download_unreadable()}>"Download what couldn’t be read"</button>
+      }
       if store.archive.has_samples() {
         <button class="ghost" on.click={remove_samples()}>"Remove the samples"</button>
       }
@@ -62,7 +65,7 @@ fn download_backup() {
 }
 
 fn download_unreadable() {
-  Files.download(File([store.saved_text()], "elders-words-unreadable.json"))
+  Files.download(File([store.unreadable_text()], "elders-words-unreadable.json"))
 }
 
 action restore(file: File) {
