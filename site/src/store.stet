@@ -85,7 +85,9 @@ pub fn remove_samples() { change(archive => archive.remove_samples()) }
 
 // Returns false, and changes nothing, if the backup would forget something, or make a rewrite that
 // wasn't accepted.
-pub fn restore(backup: Archive, accepted: [Rewrite]) -> Bool { change(archive => backups.restore(edit archive, backup, accepted)) }
+pub fn restore(backup: Archive, accepted: [Rewrite]) -> Bool {
+  change(archive => backups.restore(edit archive, backup, accepted))
+}
 
 pub fn unreadable_text() -> Text {
   if @is_unreadable { Storage.get(:unsent, "archive") else "" } else { @unread.value }

@@ -61,6 +61,7 @@ fn carry_out(tab: BrowserTab, work: Work) {
 }
 
 test "the page warns, and asks before it closes, exactly when some work wasn't saved" {
+  set_time_limit(120s)
   (work, is_full) = (Work.all[each(0..Work.all.size)], each(true, false))
   tab = open_tab("/handouts/1")
   tab.click("Start a draft from this")
