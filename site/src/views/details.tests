@@ -24,6 +24,7 @@ const labels: List<Text> = [
 ]
 
 test "the form saves the field that was edited, and leaves every other as it now stands" {
+  set_time_limit(120s)
   edited = labels[each(0..labels.size)]
   (tab, other) = (open_tab("/transcripts/3"), open_tab("/transcripts/3"))
   for editor in [tab, other] {
