@@ -1,6 +1,6 @@
 import json
 import ./helpers {
-  agreed_archive, counting, extract, issue, no, pasted, restore_anyway, today, yes,
+  agreed_archive, counting, extract, issue, no, pasted, restore_anyway, today, whole, yes,
 }
 import ./marks { Lifting }
 import ./review { handouts_to_recall }
@@ -139,4 +139,14 @@ test "a yes to one rewrite doesn't cover a change that was made while the questi
   accepted = rewrites_by(backup, archive)
   archive.set_details(1, Details { ..counting().details, contact: "Huia", speaker: "A kuia" })
   expect not restore(edit archive, backup, accepted)
+}
+
+test "deleting a transcript doesn't let a backup from before its keeper was named release it" {
+  var archive = agreed_archive()
+  archive.add_mark(extract(1, 3), whole(keeper: "Mere"), today)
+  recent = copy archive
+  archive.remove_transcript(1)
+  expect not restore_anyway(edit archive, agreed_archive())
+  expect restore_anyway(edit archive, recent)
+  expect not archive.transcripts[1].is_cleared(extract(1, 3).span, :classroom)
 }

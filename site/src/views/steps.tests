@@ -1,5 +1,5 @@
 // Steps that several page tests share.
-import test_tabs { BrowserTab, css }
+import test_tabs { BrowserTab, css, open_tab }
 
 pub fn fill_in_transcript(tab: BrowserTab, text: Str) {
   tab.type("Title", "Te w'are")
@@ -21,9 +21,10 @@ pub fn record_agreement(tab: BrowserTab, use: Str, by: Str) {
   tab.click("Record the agreement")
 }
 
-pub fn keep_whole(tab: BrowserTab, reason: Str) {
+pub fn keep_whole(tab: BrowserTab, reason: Str, keeper: Str = "") {
   tab.click("Keep whole")
   tab.type("Why it stays whole", reason)
+  if not keeper.is_empty() { tab.type(css("dialog [role=combobox]"), keeper) }
   tab.click("Save")
 }
 
@@ -44,4 +45,35 @@ pub fn change_detail(tab: BrowserTab, field: Str, text: Str) {
   tab.click("Edit the details")
   tab.type(field, text)
   tab.click("Save")
+}
+
+// Lifts a mark by its button in the history, and goes back to the selection.
+pub fn lift_mark(tab: BrowserTab, button: Str) {
+  tab.click("Marks and history")
+  tab.click(button)
+  tab.type("Who asked for this, or why", "The family rang")
+  tab.click("Lift the mark")
+  tab.click("Selection")
+}
+
+// Each word names its own position.
+pub const ten_words = "kore tahi rua toru whā rima ono whitu waru iwa"
+
+// Opens transcript 4, which has the ten words. Rāwiri has agreed to them all for the classroom.
+pub fn open_ten_words() -> BrowserTab {
+  tab = open_tab("/paste")
+  fill_in_transcript(tab, ten_words)
+  tab.click("Save the transcript")
+  tab.click("Select line 1")
+  record_agreement(tab, "Classroom", "Rāwiri")
+  tab
+}
+
+// Issues "tahi rua" as handout 4, and goes back to those words.
+pub fn issue_tahi_rua(tab: BrowserTab) {
+  select(tab, 1, 2)
+  tab.click("Add to the draft handout")
+  name_draft(tab, "Counting")
+  tab.click("Issue and record")
+  tab.click(css(".sources a"))
 }

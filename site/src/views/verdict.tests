@@ -1,4 +1,5 @@
 import test_tabs { css, open_tab }
+import ./steps { issue_tahi_rua, keep_whole, lift_mark, open_ten_words, record_agreement, select }
 
 with test_tabs
 
@@ -51,4 +52,52 @@ test "a request names the use, and quotes the whole passage with its macrons" {
   expect request.contains(
     "“Nā tōku tuakana, nā Mere. I tētahi rā, i wareware ia ki tana keke, ā, ka pango katoa!”"
   )
+}
+
+test "Mere's story waits for Mere, whoever else has agreed" {
+  tab = open_tab("/transcripts/1")
+  tab.click("Select line 7")
+  record_agreement(tab, "Classroom", "Hine Tauira")
+  expect tab.is_visible("Not released for classroom use")
+  expect tab.texts(css(".asks strong")) == ["Mere Tauira"]
+  record_agreement(tab, "Classroom", "Mere Tauira")
+  expect tab.is_visible("Agreed for classroom use")
+  tab.click("Check take-home use")
+  expect tab.is_visible("Not released for take-home use")
+  expect tab.texts(css(".asks strong")) == ["Hine Tauira", "Mere Tauira"]
+}
+
+test "a keeper who's named later flags a handout, until they agree or the protection is lifted" {
+  tab = open_ten_words()
+  issue_tahi_rua(tab)
+  status = css(".tracing .badge")
+  keep_whole(tab, "A pair", keeper: "Mere")
+  expect tab.texts(status) == ["Needs recall"]
+  record_agreement(tab, "Online", "Mere")
+  expect tab.texts(status) == ["Needs recall"]
+  record_agreement(tab, "Classroom", "Mere")
+  expect tab.texts(status) == ["In use"]
+  expect tab.is_visible("Every word, by Mere.")
+  lift_mark(tab, css("ol > li:first-child .head button"))
+  expect tab.texts(status) == ["Needs recall"]
+  lift_mark(tab, "Lift Kept whole: tahi rua")
+  expect tab.texts(status) == ["In use"]
+}
+
+test "where passages overlap, each keeper has to agree, and only those who haven't are asked" {
+  tab = open_ten_words()
+  select(tab, 1, 3)
+  keep_whole(tab, "Three", keeper: "Mere")
+  select(tab, 3, 4)
+  keep_whole(tab, "Two", keeper: "Hēmi")
+  tab.click("Select line 1")
+  record_agreement(tab, "Classroom", "Mere")
+  select(tab, 1, 1)
+  expect tab.texts(css(".chosen, .added")) == ["tahi", "rua", "toru", "whā"]
+  expect tab.is_visible("Not released for classroom use")
+  expect tab.texts(css(".asks :is(strong, q)")) == ["Hēmi", "toru whā"]
+  select(tab, 3, 4)
+  record_agreement(tab, "Classroom", each("Hēmi", "He\u{304}mi"))
+  select(tab, 1, 1)
+  expect tab.is_visible("Agreed for classroom use")
 }
