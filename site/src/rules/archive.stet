@@ -2,7 +2,7 @@
 import json { Json }
 import time { Date }
 import ./handout { Draft, Extract, Handout, Quote, are_apart, has_word, quote_from }
-import ./marks { Kind, Lifting, Mark, Use, is_agreed, is_intact }
+import ./marks { Kind, Lifting, Mark, Use, has_each_keepers_yes, is_agreed, is_intact }
 import ./retraction { Retraction, retractions_of }
 import ./transcript { Details, Transcript }
 
@@ -272,6 +272,11 @@ pub fn Archive.release(self, selection: Extract, use: Use) -> Quote? {
         not quote.extract.span.overlaps(mark.span)
       }
     }
+  }
+
+  // A keeper's silence is never agreement, whoever else has said yes.
+  claim if result is some(quote) {
+    has_each_keepers_yes(@transcripts[selection.transcript].marks, quote.extract.span, use)
   }
 
   if not @has(selection) { return none }

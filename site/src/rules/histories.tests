@@ -64,7 +64,7 @@ fn draw_step(edit rng: random.Rng) -> Step {
     name: if sort == :whole and rng.below(2) == 0 {
       ""
     } else {
-      one_of(edit rng, ["Mere", "Tama"])
+      one_of(edit rng, ["Mere", "Hemi", "Hēmi", "He\u{304}mi"])
     },
   }
 

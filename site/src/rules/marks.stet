@@ -84,6 +84,23 @@ pub spec fn is_withdrawn(marks: [Mark], word: Int, use: Use) -> Bool {
   }
 }
 
+// Each of the span's words that's in someone's care lies inside that person's own standing yes.
+pub spec fn has_each_keepers_yes(marks: [Mark], span: Span, use: Use) -> Bool {
+  every passage in marks {
+    if passage.lifted is none and passage.kind is :whole(protection) and protection.keeper != "" {
+      every word in max(span.start, passage.span.start)..min(span.end, passage.span.end) {
+        any mark in marks {
+          mark.lifted is none
+            and mark.span.start <= word < mark.span.end
+            and mark.kind is :agreement(wish)
+            and wish.uses.has(use)
+            and unicode.nfc(wish.by) == unicode.nfc(protection.keeper)
+        }
+      }
+    }
+  }
+}
+
 // Each passage that's still protected is all in the span, or all outside it.
 pub spec fn is_intact(marks: [Mark], span: Span) -> Bool {
   every mark in marks {

@@ -31,8 +31,8 @@ pub data Sheet { number: Int, use: Use, parts: List<Part>, is_recalled: Bool = f
 // Something that has happened, which a backup may or may not know of.
 pub type Fact = pasted(Int, Source) | marked(Int, Int, Note) | lifted(Int, Int) | issued(Sheet)
 
-// A mark that had taken words back when its book was deleted.
-pub data Lost { id: Int, source: Source, position: Int, words: List<Int> }
+// A mark that was holding words back when its book was deleted.
+pub data Lost { id: Int, source: Source, sort: Sort, position: Int, words: List<Int> }
 
 pub data Model {
   books: List<Book> = [],
@@ -58,12 +58,21 @@ pub fn Book.standing(self, sort: Sort) -> List<Note> {
 }
 
 fn Book.who_says(self, sort: Sort, word: Int, use: Use) -> List<Text> {
-  @standing(sort).filter(note => note.uses.has(use) and note.words.has(word)).map(note => note.name)
+  @standing(sort).filter(note => note.uses.has(use) and note.words.has(word)).map(person_of)
+}
+
+// Hēmi's is the one name that's typed in two ways.
+fn person_of(note: Note) -> Text { note.name.replace("e\u{304}", "ē") }
+
+fn Book.keepers(self, word: Int) -> List<Text> {
+  @standing(:whole).filter(note => note.words.has(word) and note.name != "").map(person_of)
 }
 
 pub fn Book.consent(self, word: Int, use: Use) -> Consent {
   if not @who_says(:no, word, use).is_empty() { return :withdrawn }
-  if @who_says(:yes, word, use).is_empty() { :silent } else { :agreed }
+  (willing, keepers) = (@who_says(:yes, word, use), @keepers(word))
+  is_agreed = if keepers.is_empty() { not willing.is_empty() } else { keepers.all(keeper => willing.has(keeper)) }
+  if is_agreed { :agreed } else { :silent }
 }
 
 pub fn Book.allows(self, words: [Int], use: Use) -> Bool {
@@ -85,11 +94,11 @@ pub fn Book.widen(self, words: [Int]) -> List<Int> {
 }
 
 pub fn Book.whom_to_ask(self, word: Int, use: Use, contact: Text) -> List<Text> {
-  keepers = @standing(:whole).filter(note => note.words.has(word) and note.name != "")
+  (willing, keepers) = (@who_says(:yes, word, use), @keepers(word))
   names: List<Text> = match @consent(word, use) {
     :agreed => []
     :withdrawn => @who_says(:no, word, use)
-    :silent => if keepers.is_empty() { [contact] } else { keepers.map(note => note.name) }
+    :silent => if keepers.is_empty() { [contact] } else { keepers.filter(name => not willing.has(name)) }
   }
 
   Set.of(names).keys().sorted()
@@ -124,8 +133,9 @@ pub fn Model.delete(edit self, id: Int) -> Bool {
   book = @book(id) else return true
   for position, note in book.notes {
     took_back = note.sort == if note.stands { Sort.no } else { Sort.yes }
-    if took_back and book.source != :sample {
-      @lost.push(Lost { id, source: book.source, position, words: note.words })
+    has_keeper = note.stands and note.sort == :whole and note.name != ""
+    if (took_back or has_keeper) and book.source != :sample {
+      @lost.push(Lost { id, source: book.source, sort: note.sort, position, words: note.words })
     }
   }
 
@@ -176,7 +186,11 @@ fn Model.forgets(self, lost: Lost) -> Bool {
   book = @books.first_where(book => book.source == lost.source) else return false
   if book.id != lost.id and @lost.has(lost) { return false }
   note = book.notes.get(lost.position) else return true
-  note.words != lost.words or (note.sort != :no and note.stands)
+  if note.words != lost.words { return true }
+  if lost.sort != :whole { return note.sort != :no and note.stands }
+
+  // Another pasting may name another keeper.
+  book.id != lost.id or note.sort != :whole or note.name == ""
 }
 
 // Whether someone has to say that the backup is right.

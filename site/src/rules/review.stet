@@ -1,7 +1,7 @@
 // Checks a handout that has gone out against the families' wishes as they are today.
 import ./archive { Archive }
 import ./handout { Handout, Quote, acknowledgments_for }
-import ./marks { Consent, Use, is_agreed, is_intact, is_withdrawn }
+import ./marks { Consent, Use, has_each_keepers_yes, is_agreed, is_intact, is_withdrawn }
 import ./transcript { Transcript }
 
 pub table Concern | label: Str {
@@ -36,6 +36,14 @@ pub fn status_of(archive: Archive, handout: Handout) -> Status {
           not quote.extract.span.overlaps(mark.span)
         }
       }
+    }
+  }
+
+  // Nor does one whose keeper hasn't agreed to it, even if they were named after it went out.
+  claim if result == :in_use {
+    every quote in handout.quotes {
+      marks = archive.transcripts[quote.extract.transcript].marks
+      has_each_keepers_yes(marks, quote.extract.span, handout.use)
     }
   }
 
