@@ -27,7 +27,7 @@ pub type Archive {
     every quote in handout.quotes { is_faithful(quote, @transcripts) }
   }
 
-  // A deleted transcript is never here again without the marks that took its words back.
+  // A deleted transcript is never here again without the marks that held its words back.
   claim every retraction in @retractions {
     retraction.transcript < @next_id and retraction.is_honored_by(@transcripts)
   }

@@ -1,5 +1,6 @@
 // Whom to ask about the words of an extract that aren't agreed.
-import ./marks { Consent, Mark, Use, is_agreed, is_withdrawn }
+import unicode
+import ./marks { Consent, Mark, Use, has_said_yes, is_agreed, is_same_name, is_withdrawn }
 import ./span { Span }
 import ./transcript { Transcript }
 
@@ -90,8 +91,9 @@ spec fn covers(passages: [Span], word: Int) -> Bool {
   any passage in passages { passage.start <= word < passage.end }
 }
 
-// A withdrawn word is for whoever withdrew it. Any other that isn't agreed is for the keepers of
-// the protected passages that it's in, or else for the family's contact.
+// A withdrawn word is for whoever withdrew it. Any other that isn't agreed is for those of its
+// keepers who haven't said yes, or for the family's contact if it has no keeper. A name is given in
+// one form, so that nobody is listed twice for how their macrons were typed.
 spec fn answers_for(person: Text, transcript: Transcript, word: Int, use: Use) -> Bool {
   marks = transcript.marks
   if is_agreed(marks, word, use) { return false }
@@ -100,7 +102,7 @@ spec fn answers_for(person: Text, transcript: Transcript, word: Int, use: Use) -
       is_on(mark, word)
         and mark.kind is :withdrawal(wish)
         and wish.uses.has(use)
-        and wish.by == person
+        and unicode.nfc(wish.by) == person
     }
   }
 
@@ -108,9 +110,13 @@ spec fn answers_for(person: Text, transcript: Transcript, word: Int, use: Use) -
     is_on(mark, word) and mark.kind is :whole(protection) and protection.keeper != ""
   }
 
-  if not has_keeper { return person == transcript.details.contact }
-  person != "" and any mark in marks {
-    is_on(mark, word) and mark.kind is :whole(protection) and protection.keeper == person
+  if not has_keeper { return person == unicode.nfc(transcript.details.contact) }
+  any mark in marks {
+    is_on(mark, word)
+      and mark.kind is :whole(protection)
+      and protection.keeper != ""
+      and unicode.nfc(protection.keeper) == person
+      and not has_said_yes(protection.keeper, marks, word, use)
   }
 }
 
@@ -124,23 +130,15 @@ fn people_for(transcript: Transcript, word: Int, use: Use) -> List<Text> {
     result.has(person) == answers_for(person, transcript, word, use)
   }
 
-  match transcript.consent(word, use) {
-    :agreed => []
-    :withdrawn => transcript.marks.filter(mark => mark.withdraws(word, use)).map(person_named)
-    :silent => {
-      passages = transcript.marks.filter(mark => mark.protects() and mark.span.has(word))
-      keepers = passages.map(person_named).filter(keeper => not keeper.is_empty())
-      if keepers.is_empty() { [transcript.details.contact] } else { keepers }
-    }
+  marks = transcript.marks
+  holding: List<Mark> = match transcript.consent(word, use) {
+    :agreed => return []
+    :withdrawn => marks.filter(mark => mark.withdraws(word, use))
+    :silent => marks.filter(mark => mark.awaits_keeper(marks, word, use))
   }
-}
 
-fn person_named(mark: Mark) -> Text {
-  match mark.kind {
-    :whole(protection) => protection.keeper
-    :agreement(wish) | :withdrawal(wish) => wish.by
-    :phrase(_) | :acknowledgment(_) => ""
-  }
+  if holding.is_empty() { return [unicode.nfc(transcript.details.contact)] }
+  holding.map(mark => unicode.nfc(mark.person()))
 }
 
 fn add_word(edit passages: List<Span>, word: Size) {
@@ -157,24 +155,34 @@ fn add_word(edit passages: List<Span>, word: Size) {
   }
 }
 
-// Everyone whose standing agreement to this use covers some of the extract.
+// Everyone whose standing agreement to this use counts for some of the extract.
 pub fn who_agreed(transcript: Transcript, extract: Span, use: Use) -> List<Text> {
-  agreements = transcript.marks_on(extract)
-    .filter(mark => { mark.kind is :agreement(wish) and wish.uses.has(use) })
+  marks = transcript.marks_on(extract)
+  agreements = marks.filter(mark => counts_in(extract, mark, marks, use))
+  distinct(agreements.map(mark => mark.person()))
+}
 
-  distinct(agreements.map(person_named))
+fn counts_in(extract: Span, agreement: Mark, marks: [Mark], use: Use) -> Bool {
+  for word in extract.start..extract.end {
+    if not agreement.agrees_to(word, use) { continue }
+    keepers = marks.filter(mark => mark.has_keeper() and mark.span.has(word))
+    is_keeper = keepers.any(mark => is_same_name(mark.person(), agreement.person()))
+    if keepers.is_empty() or is_keeper { return true }
+  }
+
+  false
 }
 
 // The keepers of the protected passages that a span touches.
 pub fn keepers_of(transcript: Transcript, span: Span) -> List<Text> {
-  keepers = transcript.marks_on(span).filter(mark => mark.protects()).map(person_named)
+  keepers = transcript.marks_on(span).filter(mark => mark.protects()).map(mark => mark.person())
   distinct(keepers.filter(keeper => not keeper.is_empty()))
 }
 
 // Everyone that a transcript names, beginning with the family's contact.
 pub fn people_of(transcript: Transcript) -> List<Text> {
-  named = transcript.marks.map(person_named).filter(name => not name.is_empty())
+  named = transcript.marks.map(mark => mark.person()).filter(name => not name.is_empty())
   distinct([transcript.details.contact, transcript.details.speaker] + named)
 }
 
-fn distinct(names: [Text]) -> List<Text> { Map.of(names, name => (name, true)).keys() }
+pub fn distinct(names: [Text]) -> List<Text> { Set.of(names.map(name => unicode.nfc(name))).keys() }

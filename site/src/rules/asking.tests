@@ -1,4 +1,5 @@
 import ./helpers { counting, no, span, today, whole, yes }
+import ./marks { Wish }
 
 test "each person is asked about just their own words" {
   var transcript = counting()
@@ -30,4 +31,22 @@ test "an agreement to another use, or to other words, isn't credited" {
   expect who_agreed(transcript, span(1, 5), :home) == ["Hine"]
   expect who_agreed(transcript, span(1, 5), :online).is_empty()
   expect who_agreed(transcript, span(6, 8), :home).is_empty()
+}
+
+test "a keeper's name matches letter for letter, however its macrons were typed" {
+  for (by, is_theirs) in [
+    ("Hēmi", true),
+    ("He\u{304}mi", true),
+    ("Hemi", false),
+    ("hēmi", false),
+    ("Heemi", false),
+  ] {
+    var transcript = counting()
+    transcript.add_mark(span(1, 3), whole(keeper: "Hēmi"), today)
+    transcript.add_mark(span(2, 4), whole(keeper: "He\u{304}mi"), today)
+    transcript.add_mark(span(0, 10), :agreement(Wish { uses: [:home], by, note: "" }), today)
+    asked = whom_to_ask(transcript, span(0, 10), :home).map(ask => (ask.person, ask.passages))
+    expect transcript.is_cleared(span(0, 10), :home) == is_theirs
+    expect asked == if is_theirs { [] } else { [("Hēmi", [span(1, 4)])] }
+  }
 }

@@ -112,7 +112,7 @@ pub fn may_replace(backup: Archive, current: Archive) -> Bool {
 // a deletion, words that it has under a new id were pasted afresh, and need new agreement anyway.
 fn has_no_stale_copy(backup: Archive, current: Archive) -> Bool {
   unknown = current.retractions.filter(retraction => not backup.retractions.has(retraction))
-  backup.transcripts.all((_, transcript) => honors_all(transcript, unknown))
+  backup.transcripts.all((id, transcript) => honors_all(id, transcript, unknown))
 }
 
 // Every real transcript is still there with its words, marks and liftings, and so is every real
@@ -129,7 +129,7 @@ pub spec fn keeps_record(earlier: Archive, later: Archive) -> Bool {
 }
 
 // A copy of a real transcript from some earlier day can't release a word that's held today, whether
-// it has been withdrawn since or its agreement has been lifted.
+// it has been withdrawn since, its agreement has been lifted, or it has been put in someone's care.
 spec fn releases_nothing_held(backup: Archive, current: Archive) -> Bool {
   every id, today in current.transcripts {
     if backup.transcripts.get(id) is some(earlier) and today.continues(earlier) {
@@ -168,7 +168,8 @@ pub fn may_replace_after_deleting(backup: Archive, take current: Archive, id: In
   true
 }
 
-// It has each standing withdrawal in its place, and none of the lifted agreements stands.
+// It has each standing withdrawal and keeper's passage in its place, and none of the lifted
+// agreements stands.
 spec fn takes_back_as_much(other: Transcript, gone: Transcript) -> Bool {
   every position, mark in gone.marks {
     is_no = if mark.lifted is none {
@@ -177,10 +178,15 @@ spec fn takes_back_as_much(other: Transcript, gone: Transcript) -> Bool {
       mark.kind is :agreement(_)
     }
 
-    if is_no {
+    is_in_care = mark.lifted is none and mark.kind is :whole(protection) and protection.keeper != ""
+    if is_no or is_in_care {
       other.marks.get(position) is some(kept)
         and kept.span == mark.span
-        and (kept.kind is :withdrawal(_) or kept.lifted is not none)
+        and if is_in_care {
+          kept.kind is :whole(theirs) and theirs.keeper != ""
+        } else {
+          kept.kind is :withdrawal(_) or kept.lifted is not none
+        }
     }
   }
 }

@@ -150,3 +150,17 @@ test "deleting a transcript doesn't let a backup from before its keeper was name
   expect restore_anyway(edit archive, recent)
   expect not archive.transcripts[1].is_cleared(extract(1, 3).span, :classroom)
 }
+
+test "a backup of an earlier pasting can't put its own keeper in the place of a later one" {
+  var archive = Archive()
+  _ = archive.add_transcript(counting())
+  archive.add_mark(extract(1, 3), whole(keeper: "Hine"), today)
+  archive.add_mark(extract(0, 10), yes([:online]), today)
+  backup = copy archive
+  archive.remove_transcript(1)
+
+  id = archive.add_transcript(counting())
+  archive.add_mark(extract(1, 3, transcript: id), whole(keeper: "Mere"), today)
+  archive.remove_transcript(id)
+  expect not restore_anyway(edit archive, backup)
+}

@@ -13,7 +13,10 @@ pub fn runs_in(transcript: Transcript, span: Span, use: Use) -> List<Run> {
   }
 
   // Most marks are phrases, so leaving those out makes a long interview much quicker to draw.
-  wishes = transcript.marks_on(span).filter(mark => mark.kind is :agreement(_) | :withdrawal(_))
+  wishes = transcript.marks_on(span).filter(mark => {
+    mark.has_keeper() or mark.kind is :agreement(_) | :withdrawal(_)
+  })
+
   var runs = List<Run>()
   for word in span.start..span.end {
     invariant tiles(runs, span.start, word)

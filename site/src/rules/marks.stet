@@ -19,8 +19,12 @@ pub fn Wish.trimmed(self) -> Wish {
   Wish { uses: @uses, by: unicode.trim(@by), note: unicode.trim(@note) }
 }
 
-// The keeper is whom to ask about this passage. If it's empty, that's the family's contact.
+// Only the keeper can agree to this passage. If that's empty, the family's contact is asked about
+// it, and anyone can agree.
 pub data Protection { reason: Text, keeper: Text }
+
+// Letter for letter, but a macron may have been typed as a separate accent.
+pub fn is_same_name(a: Str, b: Str) -> Bool { a == b or unicode.nfc(a) == unicode.nfc(b) }
 
 pub type Kind =
   | phrase(meaning: Text)
@@ -47,6 +51,23 @@ pub fn Mark.withdraws(self, word: Int, use: Use) -> Bool {
 
 pub fn Mark.protects(self) -> Bool { @stands() and @kind is :whole(_) }
 
+pub fn Mark.has_keeper(self) -> Bool { @kind is :whole(protection) and protection.keeper != "" }
+
+// Whether this puts the word in the care of someone who hasn't agreed to it.
+pub fn Mark.awaits_keeper(self, marks: [Mark], word: Int, use: Use) -> Bool {
+  if not (@stands() and @span.has(word) and @has_keeper()) { return false }
+  not marks.any(mark => mark.agrees_to(word, use) and is_same_name(mark.person(), @person()))
+}
+
+// This is empty if the mark names nobody.
+pub fn Mark.person(self) -> Text {
+  match @kind {
+    :whole(protection) => protection.keeper
+    :agreement(wish) | :withdrawal(wish) => wish.by
+    :phrase(_) | :acknowledgment(_) => ""
+  }
+}
+
 pub fn Mark.took_words_back(self) -> Bool {
   if @stands() { @kind is :withdrawal(_) } else { @kind is :agreement(_) }
 }
@@ -64,6 +85,7 @@ pub fn consent_for(marks: [Mark], word: Int, use: Use) -> Consent {
   claim (result == :withdrawn) == is_withdrawn(marks, word, use)
 
   if marks.any(mark => mark.withdraws(word, use)) { return :withdrawn }
+  if marks.any(mark => mark.awaits_keeper(marks, word, use)) { return :silent }
   if marks.any(mark => mark.agrees_to(word, use)) { :agreed } else { :silent }
 }
 
@@ -72,7 +94,23 @@ pub spec fn is_agreed(marks: [Mark], word: Int, use: Use) -> Bool {
   said = marks.filter(mark => mark.lifted is none and mark.span.start <= word < mark.span.end)
   has_yes = any mark in said { mark.kind is :agreement(wish) and wish.uses.has(use) }
   has_no = any mark in said { mark.kind is :withdrawal(wish) and wish.uses.has(use) }
-  has_yes and not has_no
+  has_keepers = every mark in said {
+    if mark.kind is :whole(protection) and protection.keeper != "" {
+      has_said_yes(protection.keeper, marks, word, use)
+    }
+  }
+
+  has_yes and has_keepers and not has_no
+}
+
+pub spec fn has_said_yes(person: Text, marks: [Mark], word: Int, use: Use) -> Bool {
+  any mark in marks {
+    mark.lifted is none
+      and mark.span.start <= word < mark.span.end
+      and mark.kind is :agreement(wish)
+      and wish.uses.has(use)
+      and unicode.nfc(wish.by) == unicode.nfc(person)
+  }
 }
 
 pub spec fn is_withdrawn(marks: [Mark], word: Int, use: Use) -> Bool {
@@ -89,13 +127,7 @@ pub spec fn has_each_keepers_yes(marks: [Mark], span: Span, use: Use) -> Bool {
   every passage in marks {
     if passage.lifted is none and passage.kind is :whole(protection) and protection.keeper != "" {
       every word in max(span.start, passage.span.start)..min(span.end, passage.span.end) {
-        any mark in marks {
-          mark.lifted is none
-            and mark.span.start <= word < mark.span.end
-            and mark.kind is :agreement(wish)
-            and wish.uses.has(use)
-            and unicode.nfc(wish.by) == unicode.nfc(protection.keeper)
-        }
+        has_said_yes(protection.keeper, marks, word, use)
       }
     }
   }

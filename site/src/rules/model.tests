@@ -71,7 +71,12 @@ fn Book.keepers(self, word: Int) -> List<Text> {
 pub fn Book.consent(self, word: Int, use: Use) -> Consent {
   if not @who_says(:no, word, use).is_empty() { return :withdrawn }
   (willing, keepers) = (@who_says(:yes, word, use), @keepers(word))
-  is_agreed = if keepers.is_empty() { not willing.is_empty() } else { keepers.all(keeper => willing.has(keeper)) }
+  is_agreed = if keepers.is_empty() {
+    not willing.is_empty()
+  } else {
+    keepers.all(keeper => willing.has(keeper))
+  }
+
   if is_agreed { :agreed } else { :silent }
 }
 
@@ -98,7 +103,11 @@ pub fn Book.whom_to_ask(self, word: Int, use: Use, contact: Text) -> List<Text> 
   names: List<Text> = match @consent(word, use) {
     :agreed => []
     :withdrawn => @who_says(:no, word, use)
-    :silent => if keepers.is_empty() { [contact] } else { keepers.filter(name => not willing.has(name)) }
+    :silent => if keepers.is_empty() {
+      [contact]
+    } else {
+      keepers.filter(name => not willing.has(name))
+    }
   }
 
   Set.of(names).keys().sorted()

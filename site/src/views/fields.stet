@@ -3,7 +3,7 @@ import text_search
 import widgets/combobox
 import widgets/dialog
 import ../rules/asking { people_of }
-import ../rules/marks { Use }
+import ../rules/marks { Use, is_same_name }
 import ../rules/span { Span }
 import ../rules/transcript { Transcript }
 import ./wording { count_words, excerpt }
@@ -40,8 +40,9 @@ pub view PassageForm(
 
 // A name, with those that this transcript already has as suggestions.
 pub view PersonField(label: Str, transcript: Transcript, edit name: Text) {
-  live matches = people_of(transcript)
-    .filter(person => { person != @name and text_search.contains(person, @name) })
+  live matches = people_of(transcript).filter(person => {
+    not is_same_name(person, @name) and text_search.contains(person, @name)
+  })
 
   <label>
     {label}

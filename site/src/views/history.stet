@@ -125,7 +125,7 @@ table tone_of(kind: Kind) -> Literal {
 
 table effect_of_lifting(kind: Kind) -> Str {
   :phrase(_)         => "The phrase won’t be explained on new handouts."
-  :whole(_)          => "Teachers will be able to take part of this passage."
+  :whole(_)          => "Teachers will be able to take part of this passage, and anyone that it names will no longer have to agree."
   :acknowledgment(_) => "It won’t be printed any more, and handouts that carry it will need recall."
   :agreement(_)      => "It will no longer count, and handouts that rely on it will need recall."
   :withdrawal(_)     => "Any agreement that covers these words, even an earlier one, will count again."

@@ -6,7 +6,7 @@ import widgets/toasts
 import ../rules/asking { keepers_of }
 import ../rules/coverage { runs_in }
 import ../rules/handout { Extract }
-import ../rules/marks { Kind, Protection, Use, Wish }
+import ../rules/marks { Kind, Protection, Use, Wish, is_same_name }
 import ../rules/span { Span }
 import ../rules/transcript { Transcript }
 import ../store
@@ -125,6 +125,11 @@ view WholeForm(transcript: Transcript, span: Span, on.save: Protection, on.close
       transcript={transcript}
       name={edit @keeper}
     />
+    if not is_blank(@keeper) {
+      <p class="alert warning">
+        "Only their own agreement will release these words, and handouts that lack it will need recall."
+      </p>
+    }
   </PassageForm>
 }
 
@@ -163,14 +168,14 @@ view AgreementForm(
 }
 
 view Cautions(transcript: Transcript, span: Span, wish: Wish) {
-  live keepers = keepers_of(transcript, span).filter(keeper => keeper != wish.by)
+  live keepers = keepers_of(transcript, span).filter(keeper => not is_same_name(keeper, wish.by))
   live has_withdrawn = wish.uses.any(use => {
     runs_in(transcript, span, use).any(run => run.consent == :withdrawn)
   })
 
   if not @keepers.is_empty() {
     <p class="alert warning">
-      "Some of these words are in the care of {locale.list(@keepers)}. Record this only if they agree too."
+      "Some of these words are in the care of {locale.list(@keepers)}. Only their own agreement releases those."
     </p>
   }
   if @has_withdrawn {

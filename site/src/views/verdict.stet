@@ -4,10 +4,10 @@ import icons { Icon }
 import locale
 import unicode
 import widgets/toasts
-import ../rules/asking { Ask, keepers_of, who_agreed, whom_to_ask }
+import ../rules/asking { Ask, distinct, keepers_of, who_agreed, whom_to_ask }
 import ../rules/coverage { runs_in }
 import ../rules/handout { acknowledgments_for }
-import ../rules/marks { Consent, Use }
+import ../rules/marks { Consent, Use, is_same_name }
 import ../rules/span { Span }
 import ../rules/transcript { Transcript }
 import ./wording { count_words, excerpt }
@@ -57,9 +57,7 @@ view Cleared(transcript: Transcript, extract: Span, use: Use) {
       <p>"Every word, by {locale.list(who_agreed(transcript, extract, use))}."</p>
       <p>
         "For anything more, ask "
-        {locale.list(
-          [transcript.details.contact] + @keepers.filter(name => name != transcript.details.contact)
-        )}
+        {locale.list(distinct([transcript.details.contact] + @keepers))}
         "."
       </p>
     </div>
@@ -115,7 +113,7 @@ view Person(transcript: Transcript, ask: Ask, use: Use) {
 fn standing_of(transcript: Transcript, ask: Ask) -> Text {
   details = transcript.details
   if ask.consent == :withdrawn { return "Withdrew these words" }
-  if ask.person != details.contact { return "Looks after this passage" }
+  if not is_same_name(ask.person, details.contact) { return "Looks after this passage" }
   if details.how_to_reach.is_empty() { "Speaks for the family" } else { details.how_to_reach }
 }
 
