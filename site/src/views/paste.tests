@@ -1,5 +1,5 @@
 import test_tabs { css, open_tab, role }
-import ./steps { fill_in_transcript, select }
+import ./steps { fill_in_transcript, open_ten_words, select }
 
 with test_tabs
 
@@ -37,6 +37,25 @@ test "pasting the same words again leads to the first copy" {
 
   tab.click("Open it")
   expect tab.address().ends_with("/transcripts/4")
+}
+
+test "a near copy is refused with the first one's title, and stays in the form" {
+  tab = open_ten_words()
+  tab.visit("/paste")
+  for text in [
+    "Kore tahi rua toru wha rima ono whitu waru iwa.",
+    "kore tahi rua toru whā rima ono whitu tekau rau",
+  ] {
+    fill_in_transcript(tab, text)
+    tab.type("Title", "A second copy")
+    tab.click("Save the transcript")
+    expect tab.has_text(css("main"), "“Te w'are”") and tab.value("Transcript") == text
+  }
+
+  // This shares just half of its runs.
+  tab.type("Transcript", "kore tahi rua toru whā rima ono mano tekau rau")
+  tab.click("Save the transcript")
+  expect tab.address().ends_with("/transcripts/5")
 }
 
 test "a change of contact changes whom to ask" {
