@@ -1,3 +1,4 @@
+import random
 import ./handout { Gloss }
 import ./helpers { agreed_archive, counting, extract, issue, no, pasted, today, whole }
 
@@ -96,5 +97,65 @@ test "saved data that calls a real quote a sample, or repeats a number, isn't re
     (`"number":2`, `"number":1`),
   ] {
     expect json.try_decode<Archive>(saved.replace(right, wrong)) is none
+  }
+}
+
+// Each row is one word, and the ways that another copy might write it. None is the same as another.
+table Kupu | ways: List<Text> {
+  wha      | ["whā", "wha", "WHĀ", "Wha\u{304},", "“whā”", "wh\u{ad}ā"]
+  whaa     | ["whaa", "Whaa.", "(whaa)"]
+  whanau   | ["w'ānau", "w’anau!", "wānau", "Wʻānau", "w-anau"]
+}
+
+const gaps: List<Text> = [" ", "\n\n", "\u{a0} ", " — ", ", ", " \u{200b} ", " …"]
+
+fn typed(edit rng: random.Rng, words: [Kupu]) -> Transcript {
+  var text = ""
+  for word in words {
+    text += word.ways[rng.below(word.ways.size)] + gaps[rng.below(gaps.size)]
+  }
+
+  pasted(text)
+}
+
+fn drawn(edit rng: random.Rng, size: Int) -> List<Kupu> {
+  List.filled_by(size, _ => Kupu.all[rng.below(Kupu.all.size)])
+}
+
+// A run that's said twice counts twice.
+fn is_mostly_in(words: [Kupu], kept: [Kupu]) -> Bool {
+  var shared = 0, unshared = 0
+  for start in 0..words.size - 4 {
+    var is_shared = false
+    for at in 0..kept.size - 4 {
+      if kept[at..at + 5] == words[start..start + 5] { is_shared = true }
+    }
+
+    if is_shared { shared += 1 } else { unshared += 1 }
+  }
+
+  shared > unshared
+}
+
+test "a paste is refused exactly if one transcript has its words, or most of its runs" (seed: u32) {
+  var rng = random.new(seed), archive = Archive(), kept = List<List<Kupu>>()
+  for _ in 0..12 {
+    // Pieces of the kept transcripts, with other words between them, land on both sides of a half.
+    var words = drawn(edit rng, 1 + rng.below(3))
+    for _ in 0..1 + rng.below(2) {
+      source = kept.get(rng.below(kept.size + 1)) else drawn(edit rng, rng.below(14))
+      words += source[rng.below(source.size / 3 + 1)..] + drawn(edit rng, rng.below(4))
+    }
+
+    transcript = typed(edit rng, words)
+    is_same = archive.transcripts.any((_, other) => other.has_same_words(transcript))
+    is_copy = is_same or kept.any(other => is_mostly_in(words, other))
+    _ = archive.add_transcript(transcript) catch _ {
+      expect is_copy
+      continue
+    }
+
+    expect not is_copy
+    kept.push(words)
   }
 }
