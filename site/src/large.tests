@@ -9,7 +9,8 @@ import ./views/steps { select, withdraw }
 const words_each = 8000
 
 fn interview(number: Int) -> Transcript {
-  line = "Kuia: Kei te haere mai ngā tamariki ki te kāinga i tēnei rā, ā, ka kai tātou i reira {number}.\n"
+  // The number is in every run of five words, so no interview is a near copy of another.
+  line = "Kuia: Kei te haere {number} ngā tamariki ki te {number} i tēnei rā, ā, {number} kai tātou i reira {number}.\n"
   details = Details { title: "Interview {number}", speaker: "Kuia", contact: "Hine" }
   Transcript.from_text(details, line.repeat(words_each / 20)) else panic("it has text")
 }

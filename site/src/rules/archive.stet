@@ -5,8 +5,9 @@ import ./handout { Draft, Extract, Handout, Quote, are_apart, has_word, quote_fr
 import ./marks { Kind, Lifting, Mark, Use, has_each_keepers_yes, is_agreed, is_intact }
 import ./retraction { Retraction, retractions_of }
 import ./transcript { Details, Transcript }
+import ./words { runs_of }
 
-pub type Refusal = no_extracts | not_agreed | missing | already_kept(Int) | quoted
+pub type Refusal = no_extracts | not_agreed | missing | already_kept(Int) | near_copy(Int) | quoted
 
 pub type Archive {
   pub readonly transcripts: Map<Int, Transcript>,
@@ -120,9 +121,13 @@ pub fn Archive.new() -> Archive {
   Archive { transcripts: Map(), handouts: [], next_id: 1, next_number: 1 }
 }
 
-// A second copy is refused, since a withdrawal from one would miss handouts made from the other.
+// A second copy is refused, and so is a near one, since a withdrawal from one copy would miss the
+// handouts made from the other.
 pub fn Archive.add_transcript(edit self, take transcript: Transcript) -> Int {
-  claim fails == (any _, kept in old @transcripts { kept.has_same_words(old transcript) })
+  claim fails == any _, kept in old @transcripts {
+    kept.has_same_words(old transcript) or kept.has_most_of(runs_of((old transcript).words))
+  }
+
   claim if fails { identical(self, old self) }
   claim if succeeds {
     not (old @transcripts).has(result) and @transcripts.get(result) == old transcript
@@ -130,6 +135,11 @@ pub fn Archive.add_transcript(edit self, take transcript: Transcript) -> Int {
 
   for id, kept in @transcripts {
     if kept.has_same_words(transcript) { fail Refusal.already_kept(id) }
+  }
+
+  runs = runs_of(transcript.words)
+  for id, kept in @transcripts {
+    if kept.has_most_of(runs) { fail Refusal.near_copy(id) }
   }
 
   @transcripts[@next_id] = transcript

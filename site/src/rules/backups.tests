@@ -164,3 +164,11 @@ test "a backup of an earlier pasting can't put its own keeper in the place of a 
   archive.remove_transcript(id)
   expect not restore_anyway(edit archive, backup)
 }
+
+test "near copies that are already kept stay, and a backup that has them is restored" {
+  var earlier = Archive(), archive = Archive()
+  for text in ["kore tahi rua toru whā rima", "COPY"] { _ = earlier.add_transcript(pasted(text)) }
+  text = json.encode(earlier).replace(`"COPY"`, `"kore ","tahi ","rua ","toru ","wha ","rima"`)
+  expect restore_anyway(edit archive, json.decode<Archive>(text))
+  expect archive.transcripts.values().map(transcript => transcript.words.size) == [6, 6]
+}

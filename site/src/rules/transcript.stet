@@ -5,7 +5,7 @@ import ./marks {
   Consent, Kind, Lifting, Mark, Use, consent_for, is_agreed, is_intact, keeps_history,
 }
 import ./span { Span, widen }
-import ./words { spelling_of, split_words }
+import ./words { runs_of, spelling_of, split_words }
 
 pub data Details {
   title: Text,
@@ -79,6 +79,15 @@ pub fn Transcript.text_of(self, span: Span) -> Text {
 
 pub fn Transcript.has_same_words(self, other: Transcript) -> Bool {
   spelling_of(@words) == spelling_of(other.words)
+}
+
+// Whether more than half of another text's runs of words are in this one too.
+pub fn Transcript.has_most_of(self, runs: [Text]) -> Bool {
+  spec shared = runs.count(run => runs_of(@words).has(run))
+  claim result == (shared > runs.size - shared)
+
+  own = Set.of(runs_of(@words))
+  2 * runs.count(run => own.has(run)) > runs.size
 }
 
 // Whether it's a sample was settled when it was made, whatever `details` says.

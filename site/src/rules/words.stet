@@ -48,3 +48,37 @@ fn visible_part(word: Text) -> Text {
 
   visible
 }
+
+const run_size = 5
+
+// Each run of five consecutive words, without macrons, capitals, punctuation or spacing. Like a
+// spelling, these are only for comparing.
+pub fn runs_of(words: [Text]) -> List<Text> {
+  bare = bare_words(words.join(""))
+  if bare.size < run_size { return [] }
+  List.filled_by(bare.size - run_size + 1, start => bare[start..start + run_size].join(" "))
+}
+
+// An apostrophe or a hyphen may be inside a word. Other punctuation divides two, with or without a
+// space.
+fn bare_words(text: Str) -> List<Text> {
+  var words = List<Text>(), word = ""
+  for c in unicode.nfd(text).chars {
+    if is_left_out(c) { continue }
+    if not is_space(c) and not unicode.is_punctuation_or_symbol(c) {
+      word.push_char(unicode.fold_char(c))
+    } else if not word.is_empty() {
+      words.push(replace(edit word, ""))
+    }
+  }
+
+  if not word.is_empty() { words.push(word) }
+  words
+}
+
+fn is_left_out(c: Char) -> Bool {
+  match c {
+    '\u{304}' | '\'' | '‘' | '’' | 'ʻ' | 'ʼ' | '-' | '\u{2010}' | '\u{2011}' => true
+    else => unicode.is_default_ignorable(c)
+  }
+}

@@ -44,3 +44,9 @@ test "space before the first word isn't a word of its own" {
   expect split_words("\n  Kia ora") == ["\n  Kia ", "ora"]
   expect split_words("").is_empty()
 }
+
+test "a run has five words, and leaves out macrons, capitals, punctuation and spacing" {
+  expect runs_of(split_words("Kuia:Tēnā  KOE — e te w’a\u{304}nau."))
+    == ["kuia tena koe e te", "tena koe e te wanau"]
+  expect runs_of(split_words("Tēnā koe , e Kui !")).is_empty()
+}

@@ -68,7 +68,7 @@ view Paste() at "/paste" in Layout {
         <p class="alert danger" role="alert">
           <span>
             {explain(refusal)}
-            if refusal is :already_kept(id) { " " <a href="/transcripts/{id}">"Open it"</a> }
+            if refusal is :already_kept(id) | :near_copy(id) { <FirstCopy id={id}/> }
           </span>
         </p>
       }
@@ -80,4 +80,10 @@ view Paste() at "/paste" in Layout {
       </footer>
     </form>
   </main>
+}
+
+view FirstCopy(id: Int) {
+  transcript = store.archive.transcripts.get(id) else return
+
+  " They’re in “{transcript.details.title}”. " <a href="/transcripts/{id}">"Open it"</a>
 }

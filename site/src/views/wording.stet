@@ -11,6 +11,7 @@ pub table explain(refusal: Refusal) -> Str {
   :not_agreed      => "Some of these words aren’t agreed for this use, so nothing was issued."
   :missing         => "That transcript is no longer here."
   :already_kept(_) => "These words are already kept here, with their family’s wishes."
+  :near_copy(_)    => "Most of these words are already kept here, with their family’s wishes."
   :quoted          => "Handouts quote this transcript, so it stays on record. You can withdraw its words instead."
 }
 
