@@ -64,8 +64,12 @@ pub fn runs_of(words: [Text]) -> List<Text> {
 fn bare_words(text: Str) -> List<Text> {
   var words = List<Text>(), word = ""
   for c in unicode.nfd(text).chars {
-    if is_left_out(c) { continue }
-    if not is_space(c) and not unicode.is_punctuation_or_symbol(c) {
+    // Nearly every character is a plain letter, and looking each one up is slow.
+    if c is 'a'..='z' {
+      word.push_char(c)
+    } else if is_left_out(c) {
+      continue
+    } else if not is_space(c) and not unicode.is_punctuation_or_symbol(c) {
       word.push_char(unicode.fold_char(c))
     } else if not word.is_empty() {
       words.push(replace(edit word, ""))
