@@ -2,7 +2,7 @@ import json
 import ./helpers {
   agreed_archive, counting, extract, issue, no, pasted, restore_anyway, today, whole, yes,
 }
-import ./marks { Lifting }
+import ./marks { Lifting, Use }
 import ./review { handouts_to_recall }
 import ./samples { sample_archive }
 import ./transcript { Details }
@@ -110,6 +110,28 @@ test "a backup of an earlier pasting can't undo a withdrawal from a later one" {
 
   id = archive.add_transcript(pasted(each("Kia ora koutou", "Kia ora koutou\n")))
   archive.add_mark(extract(1, 2, transcript: id), no([:online]), today)
+  archive.remove_transcript(id)
+  expect not restore_anyway(edit archive, backup)
+}
+
+test "an earlier pasting's lifted or narrower withdrawal doesn't pass for a later one" {
+  is_lifted = each(true, false)
+  var archive = Archive()
+  _ = archive.add_transcript(counting())
+  archive.add_mark(extract(1, 3), no(if is_lifted { Use.all } else { [:online] }), today)
+  archive.add_mark(extract(0, 10), yes([:classroom]), today)
+  if is_lifted {
+    archive.lift_mark(1, 0, Lifting { date: today, reason: "The family asked" })
+  }
+
+  backup = copy archive
+  archive.remove_transcript(1)
+
+  id = archive.add_transcript(counting())
+  if is_lifted {
+    archive.add_mark(extract(1, 3, transcript: id), no(Use.all), today)
+  }
+
   archive.remove_transcript(id)
   expect not restore_anyway(edit archive, backup)
 }

@@ -1,5 +1,8 @@
-import test_tabs { css, open_tab, role }
-import ./steps { fill_in_transcript, open_ten_words, select }
+import test_tabs { BrowserTab, css, open_tab, role, wait }
+import ./steps {
+  change_detail, fill_in_transcript, lift_mark, open_ten_words, record_agreement, select, ten_words,
+  withdraw,
+}
 
 with test_tabs
 
@@ -103,4 +106,65 @@ test "the acknowledgment on the form goes with the first word, and with the last
     select(tab, word, word)
     expect tab.texts(css(".acknowledgments p")) == ["Nā Kui"]
   }
+}
+
+fn delete_and_paste_again(tab: BrowserTab) {
+  tab.click("More")
+  tab.click("Delete the transcript")
+  tab.click(role(:button, "Delete"))
+  tab.click("Add a transcript")
+  fill_in_transcript(tab, ten_words)
+  tab.type("Who speaks for the family", "Huia")
+  tab.click("Save the transcript")
+}
+
+test "a withdrawal outlasts deleting the transcript and pasting it again, until it's lifted" {
+  set_time_limit(120s)
+  tab = open_ten_words()
+  select(tab, 1, 2)
+  tab.click("Family withdraws")
+  for use in ["Classroom", "Take-home", "Publication"] { tab.click(use) }
+  tab.type("Who withdrew them", "Rangi")
+  tab.click("Withdraw these words")
+  tab.click("Done")
+  delete_and_paste_again(tab)
+  expect tab.has_text(css(".toasts"), "An earlier withdrawal still stands")
+  wait(1m)
+
+  tab.click("Select line 1")
+  record_agreement(tab, "Classroom", "Huia")
+  select(tab, 3, 4)
+  expect tab.is_visible("Agreed for classroom use")
+  select(tab, 1, 2)
+  for use in ["publication", "online use", "take-home use", "classroom use"] {
+    tab.click("Check {use}")
+    expect tab.texts(css(".held p, .asks :is(strong, small)"))
+      == ["Withdrawn: 2 of 2 words", "Huia", "Speaks for the family"]
+  }
+
+  expect tab.stored(:unsent, "archive")?.contains("Rangi") == false
+  change_detail(tab, "Who speaks for the family", "Tama")
+  expect tab.texts(css(".asks strong")) == ["Tama"]
+  tab.click("Marks and history")
+  expect tab.has_text(css(".withdrawal > p"), "earlier copy of this transcript, which was deleted")
+  lift_mark(tab, "Lift Withdrawn by the family: tahi rua")
+  expect tab.is_visible("Agreed for classroom use")
+}
+
+test "a withdrawal that was lifted doesn't come back with the words, and nor does an agreement" {
+  tab = open_ten_words()
+  select(tab, 1, 2)
+  withdraw(tab)
+  tab.click("Done")
+  lift_mark(tab, "Lift Withdrawn by Rangi: tahi rua")
+  delete_and_paste_again(tab)
+  expect tab.count(css(".word[data-consent=silent]")) == 10
+  expect not tab.has_text(css("body"), "An earlier withdrawal still stands")
+}
+
+test "the question before a deletion says what's kept" {
+  tab = open_ten_words()
+  tab.click("More")
+  tab.click("Delete the transcript")
+  expect tab.has_text(css("dialog"), "keeps a checksum of the text, and the places")
 }
