@@ -2,7 +2,9 @@
 import json { Json }
 import time { Date }
 import ./handout { Draft, Extract, Handout, Quote, are_apart, has_word, quote_from }
-import ./marks { Kind, Lifting, Mark, Use, has_each_keepers_yes, is_agreed, is_intact }
+import ./marks {
+  Kind, Lifting, Mark, Use, has_each_keepers_yes, is_agreed, is_intact, is_withdrawn,
+}
 import ./retraction { Retraction, retractions_of }
 import ./transcript { Details, Transcript }
 import ./words { runs_of }
@@ -180,6 +182,21 @@ pub fn Archive.remove_transcript(edit self, id: Int) {
   }
 
   @transcripts.retain((other, _) => other != id)
+}
+
+// Deleting a transcript and pasting it again undoes no withdrawal. This is here only for its claim.
+pub fn paste_after_deleting(take archive: Archive, id: Int, again: Transcript) -> Transcript {
+  claim if succeeds and (old archive).transcripts.get(id) is some(gone) {
+    if again.words == gone.words and not gone.details.is_sample {
+      every word: Int, use: Use, other: Use {
+        if is_withdrawn(gone.marks, word, use) { is_withdrawn(result.marks, word, other) }
+      }
+    }
+  }
+
+  archive.remove_transcript(id)
+  new_id = archive.add_transcript(again)
+  archive.transcripts[new_id]
 }
 
 // A backup takes on the retractions of the archive that it replaces, or else restoring two backups

@@ -102,7 +102,7 @@ pub fn Book.whom_to_ask(self, word: Int, use: Use, contact: Text) -> List<Text> 
   (willing, keepers) = (@who_says(:yes, word, use), @keepers(word))
   names: List<Text> = match @consent(word, use) {
     :agreed => []
-    :withdrawn => @who_says(:no, word, use)
+    :withdrawn => @who_says(:no, word, use).map(name => if name == "" { contact } else { name })
     :silent => if keepers.is_empty() {
       [contact]
     } else {
@@ -133,7 +133,9 @@ pub fn Model.book(self, id: Int) -> Book? { @books.first_where(book => book.id =
 pub fn Model.paste(edit self, source: Source, speaker: Text) -> Bool {
   if @books.any(book => book.source == source) { return false }
   @last_id += 1
-  @books.push(Book { id: @last_id, source, speaker })
+  places = @lost.filter(lost => lost.source == source and lost.sort == :no).map(lost => lost.words)
+  notes = Set.of(places).keys().map(words => Note { sort: :no, words, uses: Use.all, name: "" })
+  @books.push(Book { id: @last_id, source, speaker, notes })
   true
 }
 
@@ -190,12 +192,16 @@ fn Model.facts(self) -> List<Fact> {
   facts
 }
 
-// Words that were pasted again by someone who knew of the deletion start afresh.
+// Words that were pasted again by someone who knew of the deletion have a history of their own.
 fn Model.forgets(self, lost: Lost) -> Bool {
   book = @books.first_where(book => book.source == lost.source) else return false
   if book.id != lost.id and @lost.has(lost) { return false }
   note = book.notes.get(lost.position) else return true
   if note.words != lost.words { return true }
+  if lost.sort == :no and book.id != lost.id {
+    return note.sort != :no or not note.stands or note.uses != Use.all
+  }
+
   if lost.sort != :whole { return note.sort != :no and note.stands }
 
   // Another pasting may name another keeper.
