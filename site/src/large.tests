@@ -18,7 +18,7 @@ fn interview(number: Int) -> Transcript {
 fn large_archive() -> Archive {
   var archive = Archive()
   for number in 1..=10 {
-    id = archive.add_transcript(interview(number))
+    id = archive.add_transcript(interview(number), today)
     for start in 0..words_each by 40 {
       archive.add_mark(extract(start + 1, start + 4, transcript: id), :phrase("Coming"), today)
     }

@@ -45,11 +45,12 @@ fn apply<R: Owned, E>(edit archive: Archive, make_change: pure fn(edit Archive) 
 
 // Returns the transcript's id. The acknowledgment covers all of it, and may be empty.
 pub fn add_transcript(take transcript: Transcript, acknowledgment: Str) -> Int {
+  date = today()
   if not acknowledgment.is_empty() {
-    transcript.add_mark(transcript.all(), :acknowledgment(acknowledgment), today())
+    transcript.add_mark(transcript.all(), :acknowledgment(acknowledgment), date)
   }
 
-  change(archive => archive.add_transcript(transcript))
+  change(archive => archive.add_transcript(transcript, date))
 }
 
 pub fn edit_details(id: Int, opened: Details, edited: Details) {

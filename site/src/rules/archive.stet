@@ -3,9 +3,9 @@ import json { Json }
 import time { Date }
 import ./handout { Draft, Extract, Handout, Quote, are_apart, has_word, quote_from }
 import ./marks {
-  Kind, Lifting, Mark, Use, has_each_keepers_yes, is_agreed, is_intact, is_withdrawn,
+  Kind, Lifting, Mark, Use, Wish, has_each_keepers_yes, is_agreed, is_intact, is_withdrawn,
 }
-import ./retraction { Retraction, retractions_of }
+import ./retraction { Retraction, retractions_of, withdrawn_places }
 import ./transcript { Details, Transcript }
 import ./words { runs_of }
 
@@ -123,16 +123,28 @@ pub fn Archive.new() -> Archive {
   Archive { transcripts: Map(), handouts: [], next_id: 1, next_number: 1 }
 }
 
+// A deletion doesn't keep which uses a withdrawal was from, or who made it.
+const earlier_withdrawal = Kind.withdrawal(Wish {
+  uses: Use.all,
+  by: "",
+  note: "The family had withdrawn these words from an earlier copy of this transcript, which was deleted.",
+})
+
 // A second copy is refused, and so is a near one, since a withdrawal from one copy would miss the
-// handouts made from the other.
-pub fn Archive.add_transcript(edit self, take transcript: Transcript) -> Int {
+// handouts made from the other. If the words were deleted, what stood withdrawn is withdrawn again.
+pub fn Archive.add_transcript(edit self, take transcript: Transcript, today: Date) -> Int {
   claim fails == any _, kept in old @transcripts {
     kept.has_same_words(old transcript) or kept.has_most_of(runs_of((old transcript).words))
   }
 
   claim if fails { identical(self, old self) }
   claim if succeeds {
-    not (old @transcripts).has(result) and @transcripts.get(result) == old transcript
+    (given, kept) = (old transcript, @transcripts[result])
+    again = withdrawn_places(given, @retractions)
+      .map(place => Mark { span: place, kind: earlier_withdrawal, recorded: today })
+    not (old @transcripts).has(result)
+      and (kept.details, kept.words) == (given.details, given.words)
+      and kept.marks == given.marks + again
   }
 
   for id, kept in @transcripts {
@@ -142,6 +154,10 @@ pub fn Archive.add_transcript(edit self, take transcript: Transcript) -> Int {
   runs = runs_of(transcript.words)
   for id, kept in @transcripts {
     if kept.has_most_of(runs) { fail Refusal.near_copy(id) }
+  }
+
+  for place in withdrawn_places(transcript, @retractions) {
+    transcript.add_mark(place, earlier_withdrawal, today)
   }
 
   @transcripts[@next_id] = transcript
@@ -185,7 +201,12 @@ pub fn Archive.remove_transcript(edit self, id: Int) {
 }
 
 // Deleting a transcript and pasting it again undoes no withdrawal. This is here only for its claim.
-pub fn paste_after_deleting(take archive: Archive, id: Int, again: Transcript) -> Transcript {
+pub fn paste_after_deleting(
+  take archive: Archive,
+  id: Int,
+  again: Transcript,
+  today: Date,
+) -> Transcript {
   claim if succeeds and (old archive).transcripts.get(id) is some(gone) {
     if again.words == gone.words and not gone.details.is_sample {
       every word: Int, use: Use, other: Use {
@@ -195,7 +216,7 @@ pub fn paste_after_deleting(take archive: Archive, id: Int, again: Transcript) -
   }
 
   archive.remove_transcript(id)
-  new_id = archive.add_transcript(again)
+  new_id = archive.add_transcript(again, today)
   archive.transcripts[new_id]
 }
 

@@ -46,14 +46,14 @@ test "the same words can't be kept twice, even if they're spaced differently" {
   var archive = agreed_archive()
   text = "kore  tahi rua toru wha\u{304}\nrima ono whitu waru iwa\n"
   again = Transcript.from_text(counting().details, text) else panic("it has text")
-  expect archive.add_transcript(again) fails Refusal.already_kept(1)
+  expect archive.add_transcript(again, today) fails Refusal.already_kept(1)
 }
 
 test "a copy that a word processor has touched up is still the same words" {
   var archive = Archive()
-  _ = archive.add_transcript(pasted("Tēnā koe, e te w'ānau"))
+  _ = archive.add_transcript(pasted("Tēnā koe, e te w'ānau"), today)
   again = pasted(each("Tēnā koe, e te w’ānau", "\u{200b}Tēnā koe, e te w'ā\u{ad}nau"))
-  expect archive.add_transcript(again) fails Refusal.already_kept(1)
+  expect archive.add_transcript(again, today) fails Refusal.already_kept(1)
 }
 
 test "saved data whose handout misquotes its transcript isn't read" {
@@ -150,7 +150,7 @@ test "a paste is refused exactly if one transcript has its words, or most of its
     transcript = typed(edit rng, words)
     is_same = archive.transcripts.any((_, other) => other.has_same_words(transcript))
     is_copy = is_same or kept.any(other => is_mostly_in(words, other))
-    _ = archive.add_transcript(transcript) catch _ {
+    _ = archive.add_transcript(transcript, today) catch _ {
       expect is_copy
       continue
     }

@@ -91,9 +91,10 @@ spec fn covers(passages: [Span], word: Int) -> Bool {
   any passage in passages { passage.start <= word < passage.end }
 }
 
-// A withdrawn word is for whoever withdrew it. Any other that isn't agreed is for those of its
-// keepers who haven't said yes, or for the family's contact if it has no keeper. A name is given in
-// one form, so that nobody is listed twice for how their macrons were typed.
+// A withdrawn word is for whoever withdrew it, or the family's contact if that isn't known. Any
+// other that isn't agreed is for those of its keepers who haven't said yes, or for the family's
+// contact if it has no keeper. A name is given in one form, so that nobody is listed twice for how
+// their macrons were typed.
 spec fn answers_for(person: Text, transcript: Transcript, word: Int, use: Use) -> Bool {
   marks = transcript.marks
   if is_agreed(marks, word, use) { return false }
@@ -102,7 +103,7 @@ spec fn answers_for(person: Text, transcript: Transcript, word: Int, use: Use) -
       is_on(mark, word)
         and mark.kind is :withdrawal(wish)
         and wish.uses.has(use)
-        and unicode.nfc(wish.by) == person
+        and person == unicode.nfc(if wish.by == "" { transcript.details.contact } else { wish.by })
     }
   }
 
@@ -137,8 +138,9 @@ fn people_for(transcript: Transcript, word: Int, use: Use) -> List<Text> {
     :silent => marks.filter(mark => mark.awaits_keeper(marks, word, use))
   }
 
-  if holding.is_empty() { return [unicode.nfc(transcript.details.contact)] }
-  holding.map(mark => unicode.nfc(mark.person()))
+  contact = transcript.details.contact
+  if holding.is_empty() { return [unicode.nfc(contact)] }
+  holding.map(mark => unicode.nfc(if mark.person() == "" { contact } else { mark.person() }))
 }
 
 fn add_word(edit passages: List<Span>, word: Size) {

@@ -35,7 +35,7 @@ test "two copies that have each gone their own way can't replace each other" {
 test "the samples never stand in a backup's way, but a real transcript does" {
   var archive = sample_archive()
   expect may_replace(Archive(), archive)
-  _ = archive.add_transcript(counting())
+  _ = archive.add_transcript(counting(), today)
   expect not may_replace(sample_archive(), archive)
 }
 
@@ -89,26 +89,28 @@ test "restoring an empty backup first doesn't get around a deleted withdrawal" {
 
 test "a deleted withdrawal doesn't stand in the way of other words, or of pasting afresh" {
   var here = Archive(), there = Archive()
-  _ = here.add_transcript(counting())
+  _ = here.add_transcript(counting(), today)
   here.add_mark(extract(1, 2), no([:online]), today)
   here.remove_transcript(1)
   details = Details { title: "Greeting", speaker: "Koro", contact: "Wiremu" }
-  expect there.add_transcript(Transcript.from_text(details, "Kia ora") else panic("it has text"))
-    == 1
+  expect there.add_transcript(
+    Transcript.from_text(details, "Kia ora") else panic("it has text"),
+    today,
+  ) == 1
   expect restore_anyway(edit here, there)
 
-  _ = here.add_transcript(counting())
+  _ = here.add_transcript(counting(), today)
   expect may_replace(here, here)
 }
 
 test "a backup of an earlier pasting can't undo a withdrawal from a later one" {
   var archive = Archive()
-  _ = archive.add_transcript(pasted("Kia ora koutou"))
+  _ = archive.add_transcript(pasted("Kia ora koutou"), today)
   archive.add_mark(extract(0, 3), yes([:online]), today)
   backup = copy archive
   archive.remove_transcript(1)
 
-  id = archive.add_transcript(pasted(each("Kia ora koutou", "Kia ora koutou\n")))
+  id = archive.add_transcript(pasted(each("Kia ora koutou", "Kia ora koutou\n")), today)
   archive.add_mark(extract(1, 2, transcript: id), no([:online]), today)
   archive.remove_transcript(id)
   expect not restore_anyway(edit archive, backup)
@@ -117,7 +119,7 @@ test "a backup of an earlier pasting can't undo a withdrawal from a later one" {
 test "an earlier pasting's lifted or narrower withdrawal doesn't pass for a later one" {
   is_lifted = each(true, false)
   var archive = Archive()
-  _ = archive.add_transcript(counting())
+  _ = archive.add_transcript(counting(), today)
   archive.add_mark(extract(1, 3), no(if is_lifted { Use.all } else { [:online] }), today)
   archive.add_mark(extract(0, 10), yes([:classroom]), today)
   if is_lifted {
@@ -127,7 +129,7 @@ test "an earlier pasting's lifted or narrower withdrawal doesn't pass for a late
   backup = copy archive
   archive.remove_transcript(1)
 
-  id = archive.add_transcript(counting())
+  id = archive.add_transcript(counting(), today)
   if is_lifted {
     archive.add_mark(extract(1, 3, transcript: id), no(Use.all), today)
   }
@@ -138,11 +140,11 @@ test "an earlier pasting's lifted or narrower withdrawal doesn't pass for a late
 
 test "a retraction from the release before this one still binds another pasting" {
   var archive = Archive(), backup = Archive()
-  _ = archive.add_transcript(counting())
+  _ = archive.add_transcript(counting(), today)
   archive.add_mark(extract(1, 2), no([:online]), today)
   archive.remove_transcript(1)
   as_it_was_saved = json.encode(archive).replace(`"spelling"`, `"unknown"`)
-  for transcript in [pasted("Kia ora"), counting()] { _ = backup.add_transcript(transcript) }
+  for transcript in [pasted("Kia ora"), counting()] { _ = backup.add_transcript(transcript, today) }
   expect not may_replace(backup, json.decode<Archive>(as_it_was_saved))
 }
 
@@ -175,13 +177,13 @@ test "deleting a transcript doesn't let a backup from before its keeper was name
 
 test "a backup of an earlier pasting can't put its own keeper in the place of a later one" {
   var archive = Archive()
-  _ = archive.add_transcript(counting())
+  _ = archive.add_transcript(counting(), today)
   archive.add_mark(extract(1, 3), whole(keeper: "Hine"), today)
   archive.add_mark(extract(0, 10), yes([:online]), today)
   backup = copy archive
   archive.remove_transcript(1)
 
-  id = archive.add_transcript(counting())
+  id = archive.add_transcript(counting(), today)
   archive.add_mark(extract(1, 3, transcript: id), whole(keeper: "Mere"), today)
   archive.remove_transcript(id)
   expect not restore_anyway(edit archive, backup)
@@ -189,7 +191,10 @@ test "a backup of an earlier pasting can't put its own keeper in the place of a 
 
 test "near copies that are already kept stay, and a backup that has them is restored" {
   var earlier = Archive(), archive = Archive()
-  for text in ["kore tahi rua toru whā rima", "COPY"] { _ = earlier.add_transcript(pasted(text)) }
+  for text in ["kore tahi rua toru whā rima", "COPY"] {
+    _ = earlier.add_transcript(pasted(text), today)
+  }
+
   text = json.encode(earlier).replace(`"COPY"`, `"kore ","tahi ","rua ","toru ","wha ","rima"`)
   expect restore_anyway(edit archive, json.decode<Archive>(text))
   expect archive.transcripts.values().map(transcript => transcript.words.size) == [6, 6]

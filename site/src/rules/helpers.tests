@@ -34,7 +34,7 @@ pub fn agreed_archive() -> Archive {
   colors = Transcript.from_text(details, "mā whero kākāriki pango kōwhai") else panic("it has text")
   var archive = Archive()
   for transcript in [counting(), colors] {
-    id = archive.add_transcript(transcript)
+    id = archive.add_transcript(transcript, today)
     everything = Extract { transcript: id, span: transcript.all() }
     archive.add_mark(everything, yes([:classroom, :online]), today)
   }

@@ -104,7 +104,8 @@ fn is_allowed<E>(change: fn() fails E) -> Bool {
 fn Computer.paste(edit self, source: Source) {
   transcript =
     Transcript.from_text(details_of(source, "Kuia"), source.text) else panic("it has text")
-  expect is_allowed(() => _ = @archive.add_transcript(transcript)) == @model.paste(source, "Kuia")
+  expect is_allowed(() => _ = @archive.add_transcript(transcript, today))
+    == @model.paste(source, "Kuia")
 }
 
 fn Computer.change_book(edit self, at: Int, step: Step) {

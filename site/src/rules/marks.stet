@@ -13,6 +13,7 @@ pub table Use | label: Str    | phrase: Str     | detail: Str {
 }
 
 // What a family has said: which uses it's about, who said it, and anything else worth keeping.
+// `by` is empty in a withdrawal that has outlasted a deletion, since that keeps no names.
 pub data Wish { uses: List<Use>, by: Text, note: Text }
 
 pub fn Wish.trimmed(self) -> Wish {

@@ -1,10 +1,11 @@
 // What's kept when a transcript is deleted while some of its words were held back. Without it, a
-// backup from before they were would bring those words back as agreed.
+// backup from before they were would bring those words back as agreed, and so would
+// pasting them again.
 import crc
-import ./marks { Mark }
+import ./marks { Mark, Use }
 import ./span { Span }
 import ./transcript { Transcript }
-import ./words { spelling_of }
+import ./words { spelling_of, visible_positions }
 
 // How a mark held words back. An earlier release didn't record that, and kept only withdrawals and
 // lifted agreements.
@@ -29,6 +30,9 @@ pub data Retraction {
   position: Size,
   span: Span,
   hold: Hold = :unrecorded,
+
+  // The span, counting only the words that can be seen. It's none if there are none in it.
+  visible: Span? = none,
 }
 
 pub fn checksum_of(words: [Text]) -> u32 { crc.crc32(0, words.join("")) }
@@ -51,11 +55,13 @@ pub fn retractions_of(id: Int, transcript: Transcript) -> List<Retraction> {
         position,
         span: mark.span,
         hold,
+        visible: visible_span(mark.span, visible_positions(transcript.words)),
       })
     }
   }
 
   (checksum, spelling) = (checksum_of(transcript.words), spelling_checksum_of(transcript.words))
+  positions = visible_positions(transcript.words)
   var retractions = List<Retraction>()
   for position, mark in transcript.marks {
     if hold_of(mark) is some(hold) {
@@ -66,11 +72,68 @@ pub fn retractions_of(id: Int, transcript: Transcript) -> List<Retraction> {
         position,
         span: mark.span,
         hold,
+        visible: visible_span(mark.span, positions),
       })
     }
   }
 
   retractions
+}
+
+fn visible_span(span: Span, positions: [Size]) -> Span? {
+  (start, end) = (positions.count(at => at < span.start), positions.count(at => at < span.end))
+  if start < end { Span { start, end } } else { none }
+}
+
+// An earlier release didn't tell a withdrawal from a lifted agreement, so those count too.
+pub fn Retraction.is_withdrawal(self) -> Bool { @hold is :withdrawal | :unrecorded }
+
+// The places in a new pasting that were withdrawn when the same words were deleted, once each.
+pub fn withdrawn_places(transcript: Transcript, retractions: [Retraction]) -> List<Span> {
+  claim every place in result { place.end <= transcript.words.size }
+  claim every retraction in retractions {
+    if retraction.is_withdrawal() and retraction.is_about_exactly(transcript) {
+      result.has(retraction.span)
+    }
+  }
+
+  (checksum, spelling) = (checksum_of(transcript.words), spelling_checksum_of(transcript.words))
+  positions = visible_positions(transcript.words)
+  var places = List<Span>()
+  for retraction in retractions {
+    if not retraction.is_withdrawal() { continue }
+    (start, end) = if retraction.checksum == checksum {
+      (retraction.span.start, retraction.span.end)
+    } else if (retraction.spelling else retraction.checksum) == spelling {
+      retraction.place_among(positions) else continue
+    } else {
+      continue
+    }
+
+    // Other words can have the same checksum, and may be fewer.
+    place = transcript.span_at(start, end) else continue
+    if not places.has(place) { places.push(place) }
+  }
+
+  places
+}
+
+pub spec fn Retraction.is_about_exactly(self, transcript: Transcript) -> Bool {
+  @checksum == checksum_of(transcript.words) and @span.end <= transcript.words.size
+}
+
+// Where it starts and ends in a copy that's spaced differently, whose visible words are at
+// `positions`.
+fn Retraction.place_among(self, positions: [Size]) -> (Size, Size)? {
+  if @hold != :unrecorded {
+    visible = try @visible
+    return (try positions.get(visible.start), (try positions.get(visible.end - 1)) + 1)
+  }
+
+  // An earlier release counted hidden words too. The deleted copy may have had this one's or none,
+  // so the place covers both. If it runs past the end, that copy had more, and it's moved back.
+  end = (positions.get(@span.end - 1) else try positions.last()) + 1
+  (max(0, min(@span.start, end - @span.size())), end)
 }
 
 // Either the transcript is still gone, or it has come back with the mark that held the words back.
@@ -84,11 +147,25 @@ pub fn honors_all(id: Int, transcript: Transcript, retractions: [Retraction]) ->
   (checksum, spelling) = (checksum_of(transcript.words), spelling_checksum_of(transcript.words))
   retractions.all(retraction => {
     is_about_it = retraction.checksum == checksum or retraction.spelling == spelling
-
-    // No name is kept, so there's no telling whether another pasting names the same keeper.
-    is_comparable = retraction.transcript == id or retraction.hold != :keeper
-    not is_about_it or (is_comparable and retraction.fits(transcript))
+    not is_about_it
+      or if retraction.transcript == id {
+        retraction.fits(transcript)
+      } else {
+        retraction.fits_another_pasting(transcript)
+      }
   })
+}
+
+// Here the mark in the same place is a different one. No name is kept, so there's no telling
+// whether it has the same keeper, and a withdrawal has to be one that holds the words for sure.
+fn Retraction.fits_another_pasting(self, transcript: Transcript) -> Bool {
+  if not @fits(transcript) { return false }
+  mark = transcript.marks[@position]
+  match @hold {
+    :keeper => false
+    :withdrawal => Use.all.all(use => mark.withdraws(@span.start, use))
+    :lifted_agreement | :unrecorded => true
+  }
 }
 
 fn Retraction.fits(self, transcript: Transcript) -> Bool {

@@ -1,3 +1,4 @@
+import json
 import random
 import ./archive { Archive }
 import ./helpers { counting, extract, no, pasted, span, today, yes }
@@ -28,7 +29,7 @@ test "a new pasting has just the places that stood withdrawn at any deletion, on
   var rng = random.new(seed), archive = Archive(), lost = List<(Int, Int)>()
   for _ in 0..5 {
     transcript = respaced(edit rng)
-    id = archive.add_transcript(transcript)
+    id = archive.add_transcript(transcript, today)
     marks = copy archive.transcripts[id].marks
     expect marks.map(mark => mark.span) == lost.map(((a, b)) => place_of(transcript, a, b))
     for mark in marks {
@@ -52,6 +53,48 @@ test "a new pasting has just the places that stood withdrawn at any deletion, on
     archive.remove_transcript(id)
   }
 
-  other = archive.add_transcript(pasted("mā whero kākāriki pango kōwhai a e i o u"))
+  other = archive.add_transcript(pasted("mā whero kākāriki pango kōwhai a e i o u"), today)
   expect archive.transcripts[other].marks.is_empty()
+}
+
+// The last release saved no `hold` or `visible`, and the one before that no `spelling` either.
+fn as_saved_without(archive: Archive, fields: [Str]) -> Archive {
+  var text = json.encode(archive)
+  for field in fields { text = text.replace("\"{field}\":", "\"unknown {field}\":") }
+  json.decode<Archive>(text)
+}
+
+fn withdrawn_words(edit archive: Archive, text: Str) -> Text {
+  id = archive.add_transcript(pasted(text), today)
+  transcript = archive.transcripts[id]
+  transcript.marks.map(mark => transcript.text_of(mark.span)).join("| ").trim()
+}
+
+test "an older deletion's lifted agreement counts as a withdrawal, and a newer one's doesn't" {
+  var archive = Archive()
+  _ = archive.add_transcript(pasted("kore tahi rua toru"), today)
+  archive.add_mark(extract(1, 3), yes([:online]), today)
+  archive.lift_mark(1, 0, lifting)
+  archive.remove_transcript(1)
+  var older = as_saved_without(archive, ["hold", "visible"])
+  var oldest = as_saved_without(archive, ["hold", "visible", "spelling"])
+  text = each("kore tahi rua toru", "kore  tahi rua\ntoru\n")
+  expect withdrawn_words(edit older, text) == "tahi rua"
+  expect withdrawn_words(edit oldest, text) == "tahi rua"
+  expect withdrawn_words(edit archive, text) == ""
+}
+
+test "an older deletion's withdrawal is still covered if a hidden word has moved it" {
+  for (deleted, start, again, withdrawn) in [
+    ("kore tahi rua", 1, "\u{200b} kore tahi rua", "kore tahi"),
+    ("\u{200b} kore tahi rua", 2, "\u{200b} kore tahi rua\n", "tahi rua"),
+    ("\u{200b} kore tahi rua", 3, "kore tahi rua", "rua"),
+  ] {
+    var archive = Archive()
+    _ = archive.add_transcript(pasted(deleted), today)
+    archive.add_mark(extract(start, start + 1), no([:online]), today)
+    archive.remove_transcript(1)
+    archive = as_saved_without(archive, ["hold", "visible"])
+    expect withdrawn_words(edit archive, again) == withdrawn
+  }
 }

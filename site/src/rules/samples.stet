@@ -122,7 +122,10 @@ fn add(
 ) -> Int {
   how_to_reach = "An invented contact"
   details = Details { title, speaker, dialect, contact, how_to_reach, is_sample: true }
-  archive.add_transcript(Transcript.from_text(details, text) else panic("a sample has text"))
+  archive.add_transcript(
+    Transcript.from_text(details, text) else panic("a sample has text"),
+    marked_on,
+  )
 }
 
 fn mark_all(edit archive: Archive, id: Int, text: Str, marks: [(Str, Str, Kind)]) {

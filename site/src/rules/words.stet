@@ -36,6 +36,17 @@ pub fn spelling_of(words: [Text]) -> Text {
   unicode.nfc(words.map(visible_part).filter(word => not word.is_empty()).join(" "))
 }
 
+// The positions of the words that a spelling has. A hidden character by itself takes a place in one
+// copy, and may be missing from another.
+pub fn visible_positions(words: [Text]) -> List<Size> {
+  var positions = List<Size>()
+  for position, word in words {
+    if not visible_part(word).is_empty() { positions.push(position) }
+  }
+
+  positions
+}
+
 fn visible_part(word: Text) -> Text {
   var visible = ""
   for c in unicode.trim(word).chars {

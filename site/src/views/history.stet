@@ -91,6 +91,7 @@ fn title_of(kind: Kind) -> Text {
     :whole(_) => "Kept whole"
     :acknowledgment(_) => "Acknowledgment"
     :agreement(wish) => "Agreed by {wish.by}"
+    :withdrawal(wish) if wish.by.is_empty() => "Withdrawn by the family"
     :withdrawal(wish) => "Withdrawn by {wish.by}"
   }
 }

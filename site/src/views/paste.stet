@@ -1,6 +1,7 @@
 // The form for a new transcript.
 import router
 import unicode
+import widgets/toasts
 import ../rules/archive { Refusal }
 import ../rules/transcript { Details, Transcript }
 import ../rules/words { split_words }
@@ -27,6 +28,11 @@ view Paste() at "/paste" in Layout {
     id = store.add_transcript(transcript, unicode.trim(@acknowledgment)) catch refusal {
       @refusal = refusal
       return
+    }
+
+    if store.archive.transcripts[id].marks.any(mark => mark.kind is :withdrawal(_)) {
+      notice = "An earlier withdrawal still stands, from before these words were deleted. Its words are withdrawn from every use."
+      toasts.show(notice, kind: :warning, duration: 30s)
     }
 
     (@details, @text, @acknowledgment) = (no_details, "", "")

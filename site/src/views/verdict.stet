@@ -112,9 +112,16 @@ view Person(transcript: Transcript, ask: Ask, use: Use) {
 
 fn standing_of(transcript: Transcript, ask: Ask) -> Text {
   details = transcript.details
-  if ask.consent == :withdrawn { return "Withdrew these words" }
+  if ask.consent == :withdrawn and has_withdrawn(transcript, ask) { return "Withdrew these words" }
   if not is_same_name(ask.person, details.contact) { return "Looks after this passage" }
   if details.how_to_reach.is_empty() { "Speaks for the family" } else { details.how_to_reach }
+}
+
+// The contact is also asked about a withdrawal that names nobody.
+fn has_withdrawn(transcript: Transcript, ask: Ask) -> Bool {
+  ask.passages.flat_map(passage => transcript.marks_on(passage)).any(mark => {
+    mark.kind is :withdrawal(wish) and is_same_name(wish.by, ask.person)
+  })
 }
 
 // The request quotes every word in full, so that the family knows just what it's asked.
