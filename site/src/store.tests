@@ -1,6 +1,9 @@
 import json
 import test_tabs { BrowserTab, css, open_tab }
-import ./views/steps { fill_in_transcript, issue_tahi_rua, open_ten_words }
+import ./views/steps {
+  change_detail, fill_in_transcript, issue_tahi_rua, keep_whole, open_ten_words, record_agreement,
+  withdraw,
+}
 
 with test_tabs
 
@@ -69,4 +72,73 @@ test "once interviews are refused for want of room, a hundred withdrawals are st
   other = open_tab("/handouts/4")
   expect other.is_visible("Needs recall") and not other.is_visible("Print")
   expect tab.stored(:unsent, "archive")?.split_text("Rangi").list().size == 101
+}
+
+// `field` is in the form that has to stay as it was, if the work is refused.
+table Work       | is_growth: Bool | field: Str      | typed: Str {
+  transcript     | true            | "Transcript"    | "Kia ora"
+  handout        | true            | "Title"         | "Welcoming a visitor"
+  phrase         | true            | "What it means" | "Enter"
+  agreement      | true            | "Who agreed"    | "Huia"
+  withdrawal     | false           | ""              | ""
+  protection     | false           | ""              | ""
+  acknowledgment | false           | ""              | ""
+  lifting        | false           | ""              | ""
+  details        | false           | ""              | ""
+  recall         | false           | ""              | ""
+}
+
+fn carry_out(tab: BrowserTab, work: Work) {
+  tab.visit(match work {
+    :transcript => "/paste"
+    :handout | :recall => "/handouts/1"
+    else => "/transcripts/1?start=6&end=8"
+  })
+
+  match work {
+    :transcript => {
+      fill_in_transcript(tab, work.typed)
+      tab.click("Save the transcript")
+    }
+    :handout => {
+      tab.click("Start a draft from this")
+      tab.click("Issue and record")
+    }
+    :phrase => {
+      tab.click("Useful phrase")
+      tab.type(work.field, work.typed)
+      tab.click("Save")
+    }
+    :agreement => record_agreement(tab, "Publication", work.typed)
+    :withdrawal => withdraw(tab)
+    :protection => keep_whole(tab, "A welcome")
+    :acknowledgment => {
+      tab.click("Acknowledge")
+      tab.type("What to print with any of these words", "Nā Kuia")
+      tab.click("Save")
+    }
+    :lifting =>
+      steps.lift_mark(tab, "Lift Agreed by Hine Tauira: Kuia: Tēnā koe, e … He kapu tī māu?")
+    :details => change_detail(tab, "Speaker", "A kuia")
+    :recall => {
+      tab.click("Mark as recalled")
+      tab.click("Yes, all of them")
+    }
+  }
+}
+
+test "only growth is refused when storage is nearly full, and it changes nothing and keeps its form" {
+  set_time_limit(5m)
+  (work, is_nearly_full) = (Work.all[each(0..Work.all.size)], each(true, false))
+  tab = open_tab("/")
+  before = json.encode(sample_archive())
+  tab.store(:unsent, "archive", before)
+  leave_free(tab, if is_nearly_full { 60_000 } else { 150_000 })
+  carry_out(tab, work)
+
+  is_refused = is_nearly_full and work.is_growth
+  expect (tab.stored(:unsent, "archive") == before) == is_refused
+  expect tab.has_text(css("body"), "nearly full") == is_refused
+  expect not tab.has_text(css("body"), "couldn’t save")
+  if is_refused { expect tab.value(work.field) == work.typed }
 }
