@@ -1,8 +1,10 @@
 // The archive, as it's saved in this browser. Each change is made to the newest saved copy, so a
 // withdrawal in another tab is never missed.
+import json
 import locale
 import storage
 import time { Date }
+import ./room
 import ./rules/archive { Archive, Refusal }
 import ./rules/backups { Rewrite, keeps_record }
 import ./rules/handout { Draft, Extract }
@@ -31,6 +33,20 @@ fn change<R: Owned, E>(make_change: pure fn(edit Archive) -> R fails E) -> R fai
   @saved.change(archive => apply(edit archive, make_change))
 }
 
+// A change that adds a transcript, a handout, a phrase or an agreement has to leave room for
+// withdrawals. It's tried on a copy first, since a change that fails to save stays in this tab and
+// makes every later save fail too.
+fn grow<R: Owned>(make_change: pure fn(edit Archive) -> R fails Refusal) -> R {
+  @saved.read_again()
+  var grown = copy @archive
+  _ = make_change(edit grown)
+
+  // A save frees the text that it replaces, unless that couldn't be read.
+  freed = if @is_unreadable { 0 } else { Storage.get(:unsent, "archive")?.utf16_size() else 0 }
+  if room.is_too_full_for(json.encode(grown).utf16_size() - freed) { fail Refusal.nearly_full }
+  change(make_change)
+}
+
 // The claim is proved for each change that the page makes, including any that's added later.
 fn apply<R: Owned, E>(edit archive: Archive, make_change: pure fn(edit Archive) -> R fails E) -> R
     fails E {
@@ -50,7 +66,7 @@ pub fn add_transcript(take transcript: Transcript, acknowledgment: Str) -> Int {
     transcript.add_mark(transcript.all(), :acknowledgment(acknowledgment), date)
   }
 
-  change(archive => archive.add_transcript(transcript, date))
+  grow(archive => archive.add_transcript(transcript, date))
 }
 
 pub fn edit_details(id: Int, opened: Details, edited: Details) {
@@ -64,7 +80,11 @@ pub fn remove_transcript(id: Int) { @saved.change(archive => archive.remove_tran
 
 pub fn add_mark(passage: Extract, kind: Kind) {
   date = today()
-  change(archive => archive.add_mark(passage, kind, date))
+  match kind {
+    :phrase(_) | :agreement(_) => grow(archive => archive.add_mark(passage, kind, date))
+    :whole(_) | :acknowledgment(_) | :withdrawal(_) =>
+      change(archive => archive.add_mark(passage, kind, date))
+  }
 }
 
 pub fn lift_mark(id: Int, position: Size, reason: Str) {
@@ -79,7 +99,7 @@ pub fn set_recalled(number: Int, is_recalled: Bool) {
 
 pub fn issue(draft: Draft) -> Int {
   date = today()
-  change(archive => archive.issue(draft, date))
+  grow(archive => archive.issue(draft, date))
 }
 
 pub fn remove_samples() { change(archive => archive.remove_samples()) }

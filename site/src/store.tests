@@ -142,3 +142,31 @@ test "only growth is refused when storage is nearly full, and it changes nothing
   expect not tab.has_text(css("body"), "couldn’t save")
   if is_refused { expect tab.value(work.field) == work.typed }
 }
+
+test "filler that a crash left is emptied when the page opens, and measuring leaves none" {
+  tab = open_tab("/")
+  tab.store(:local, "filler", "āāā")
+  tab.reload()
+  expect tab.stored(:local, "filler") == ""
+  carry_out(tab, :phrase)
+  expect tab.is_visible("Enter") and tab.stored(:local, "filler") == ""
+}
+
+test "a save over an archive that can't be read leaves room beside the copy that's kept of it" {
+  tab = open_tab("/")
+  tab.store(:unsent, "archive", "x".repeat(capacity - 60_000))
+  carry_out(tab, :transcript)
+  expect tab.has_text(css("main"), "nearly full")
+}
+
+test "measuring the room doesn't drop a withdrawal that couldn't be saved" {
+  tab = open_ten_words()
+  tab.set_storage_full(true)
+  withdraw(tab)
+  tab.click("Done")
+  tab.set_storage_full(false)
+  tab.store(:unsent, "archive", json.encode(sample_archive()), is_heard: each(true, false))
+  record_agreement(tab, "Online", "Rāwiri")
+  expect tab.count(css(".word[data-consent=withdrawn]")) == 10
+  expect tab.is_visible("Download a backup now")
+}

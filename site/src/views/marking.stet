@@ -22,11 +22,11 @@ pub view Marking(id: Int, transcript: Transcript, chosen: Span, extract: Span) {
   live passage = Extract { transcript: id, span: chosen }
 
   fn save(span: Span, kind: Kind) {
-    @tool = none
     store.add_mark(Extract { transcript: id, span }, kind) catch refusal {
       return toasts.show(explain(refusal), kind: :error)
     }
 
+    @tool = none
     if kind is :withdrawal(wish) { @just_withdrawn = wish.uses }
   }
 

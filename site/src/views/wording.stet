@@ -12,6 +12,7 @@ pub table explain(refusal: Refusal) -> Str {
   :missing         => "That transcript is no longer here."
   :already_kept(_) => "These words are already kept here, with their family’s wishes."
   :near_copy(_)    => "Most of these words are already kept here, with their family’s wishes."
+  :nearly_full     => "This browser’s storage is nearly full, so nothing was changed. What’s left is kept for families’ withdrawals."
   :quoted          => "Handouts quote this transcript, so it stays on record. You can withdraw its words instead."
 }
 
