@@ -1,5 +1,5 @@
 import test_tabs { css, open_tab }
-import ./steps { change_detail }
+import ./steps { change_detail, issue_tahi_rua, open_ten_words }
 
 with test_tabs
 
@@ -45,4 +45,21 @@ test "the form saves the field that was edited, and leaves every other as it now
   }
 
   expect will_rename == (edited == "Speaker")
+}
+
+test "a handout that prints an old title needs recall, until the title is changed back" {
+  set_time_limit(120s)
+  tab = open_ten_words()
+  issue_tahi_rua(tab)
+  handout = open_tab("/handouts/4")
+  change_detail(tab, "Title", "Te tatau")
+  expect handout.is_visible("Needs recall")
+  expect handout.texts(css(".advice strong")) == ["It gives a transcript’s old title."]
+  expect not handout.is_visible("Print") and not handout.is_visible("Copy the text")
+
+  change_detail(tab, "Title", "Te w'are")
+  change_detail(tab, "Dialect or spelling (optional)", "Taranaki")
+  change_detail(tab, "Who speaks for the family", "Huia")
+  expect handout.is_visible("In use")
+  expect handout.is_visible("Print") and handout.is_visible("Copy the text")
 }
