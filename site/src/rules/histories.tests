@@ -27,6 +27,7 @@ table Action       | weight: Int {
   mark             | 12
   lift             | 3
   rename           | 1
+  retitle          | 1
   gather           | 6
   issue            | 4
   recall           | 2
@@ -123,8 +124,13 @@ fn Computer.change_book(edit self, at: Int, step: Step) {
       if is_there { @model.books[at].notes[position].stands = false }
     }
     :rename => {
-      @archive.set_details(id, details_of(step.source, note.name))
+      @archive.set_details(id, Details { ..@archive.transcripts[id].details, speaker: note.name })
       @model.books[at].speaker = note.name
+    }
+    :retitle => {
+      title = if step.pick % 2 == 0 { "{step.source.name}" } else { "{step.source.name} again" }
+      @archive.set_details(id, Details { ..@archive.transcripts[id].details, title })
+      @model.books[at].title = title
     }
     :gather => {
       @draft.add(extract_of(id, note.words))
@@ -138,7 +144,7 @@ fn Computer.change_book(edit self, at: Int, step: Step) {
 fn Computer.take_step(edit self, step: Step, edit backups: List<Backup>) {
   match step.action {
     :paste => @paste(step.source)
-    :mark | :lift | :rename | :gather | :delete => {
+    :mark | :lift | :rename | :retitle | :gather | :delete => {
       if @model.books.find_where(book => book.source == step.source) is some(at) {
         @change_book(at, step)
       }
@@ -172,13 +178,14 @@ fn Computer.take_step(edit self, step: Step, edit backups: List<Backup>) {
 }
 
 fn part_of(quote: Quote) -> Part {
-  source = Source.from_name(quote.title) else panic("its title names its source")
+  source = Source.from_name(quote.title.cut(' ').0) else panic("its title names its source")
   choice = choice_of(quote.extract)
   expect unicode.trim(quote.words.join("")) == source.spell(choice.words)
   expect quote.is_sample == (source == :sample)
   Part {
     choice,
     source,
+    title: quote.title,
     speaker: quote.speaker,
     thanks: quote.acknowledgments.sorted(),
     glossary: quote.glossary.map(gloss => (unicode.trim(gloss.phrase), gloss.meaning)),

@@ -15,12 +15,13 @@ pub type Sort = yes | no | whole | thanks | phrase
 
 // `name` is who said so, the keeper, the acknowledgment's wording or the phrase's meaning.
 pub data Note { sort: Sort, words: List<Int>, uses: List<Use>, name: Text, stands: Bool = true }
-pub data Book { id: Int, source: Source, speaker: Text, notes: List<Note> = [] }
+pub data Book { id: Int, source: Source, title: Text, speaker: Text, notes: List<Note> = [] }
 pub data Choice { id: Int, words: List<Int> }
 
 pub data Part {
   choice: Choice,
   source: Source,
+  title: Text,
   speaker: Text,
   thanks: List<Text>,
   glossary: List<(Text, Text)>,
@@ -119,6 +120,7 @@ fn Book.part_of(self, words: [Int]) -> Part {
   Part {
     choice: Choice { id: @id, words },
     source: @source,
+    title: @title,
     speaker: @speaker,
     thanks: Set.of(thanks.map(note => note.name)).keys().sorted(),
     glossary: phrases
@@ -135,7 +137,7 @@ pub fn Model.paste(edit self, source: Source, speaker: Text) -> Bool {
   @last_id += 1
   places = @lost.filter(lost => lost.source == source and lost.sort == :no).map(lost => lost.words)
   notes = Set.of(places).keys().map(words => Note { sort: :no, words, uses: Use.all, name: "" })
-  @books.push(Book { id: @last_id, source, speaker, notes })
+  @books.push(Book { id: @last_id, source, title: source.name, speaker, notes })
   true
 }
 
@@ -212,7 +214,7 @@ fn Model.forgets(self, lost: Lost) -> Bool {
 pub fn Model.is_disputed_by(self, backup: Model) -> Bool {
   real_books = backup.books.filter(book => book.source != :sample)
   real_books.any(book => match @book(book.id) {
-    some(mine) => mine.source != :sample and mine.speaker != book.speaker
+    some(mine) => mine.source != :sample and (mine.title, mine.speaker) != (book.title, book.speaker)
     none => book.id <= @last_id
   })
     or @sheets.any(sheet => {
@@ -257,7 +259,7 @@ fn Model.is_stale(self, part: Part, use: Use) -> Bool {
   today = book.part_of(words)
   not book.allows(words, use)
     or book.widen(words) != words
-    or (today.speaker, today.thanks) != (part.speaker, part.thanks)
+    or (today.title, today.speaker, today.thanks) != (part.title, part.speaker, part.thanks)
 }
 
 // A choice takes in the ones that it shares a word with, and stands where the first of them did.

@@ -47,6 +47,14 @@ pub fn status_of(archive: Archive, handout: Handout) -> Status {
     }
   }
 
+  // It prints no detail of a transcript that a handout issued today wouldn't.
+  claim if result == :in_use {
+    every quote in handout.quotes {
+      details = archive.transcripts[quote.extract.transcript].details
+      (quote.title, quote.speaker) == (details.title, details.speaker)
+    }
+  }
+
   claim (result == :recalled) == (handout.recalled is not none)
 
   if handout.recalled is not none { return :recalled }
