@@ -9,7 +9,14 @@ import ./retraction { Retraction, retractions_of, withdrawn_places }
 import ./transcript { Details, Transcript }
 import ./words { runs_of }
 
-pub type Refusal = no_extracts | not_agreed | missing | already_kept(Int) | near_copy(Int) | quoted | nearly_full
+pub type Refusal =
+  | no_extracts
+  | not_agreed
+  | missing
+  | already_kept(Int)
+  | near_copy(Int)
+  | quoted
+  | nearly_full
 
 pub type Archive {
   pub readonly transcripts: Map<Int, Transcript>,

@@ -214,7 +214,8 @@ fn Model.forgets(self, lost: Lost) -> Bool {
 pub fn Model.is_disputed_by(self, backup: Model) -> Bool {
   real_books = backup.books.filter(book => book.source != :sample)
   real_books.any(book => match @book(book.id) {
-    some(mine) => mine.source != :sample and (mine.title, mine.speaker) != (book.title, book.speaker)
+    some(mine) =>
+      mine.source != :sample and (mine.title, mine.speaker) != (book.title, book.speaker)
     none => book.id <= @last_id
   })
     or @sheets.any(sheet => {

@@ -9,6 +9,7 @@ pub table Concern | label: Str {
   unagreed        | "It has words whose agreement no longer stands."
   cut             | "It cuts a passage that must now stay whole."
   miscredited     | "Its acknowledgments or its speaker’s name are out of date."
+  retitled        | "It gives a transcript’s old title."
 }
 
 pub table Status | label: Str {
@@ -66,7 +67,10 @@ spec fn is_still_right(archive: Archive, quote: Quote, use: Use) -> Bool {
   transcript = archive.transcripts.get(quote.extract.transcript) else return false
   span = quote.extract.span
   is_all_agreed = every word in span.start..span.end { is_agreed(transcript.marks, word, use) }
-  is_all_agreed and is_intact(transcript.marks, span) and quote.credits(transcript)
+  is_all_agreed
+    and is_intact(transcript.marks, span)
+    and quote.credits(transcript)
+    and quote.title == transcript.details.title
 }
 
 pub fn concerns_of(archive: Archive, handout: Handout) -> List<Concern> {
@@ -86,6 +90,7 @@ fn has_concern(archive: Archive, quote: Quote, use: Use, concern: Concern) -> Bo
       }
       :cut => not is_intact(marks, span)
       :miscredited => not quote.credits(source)
+      :retitled => quote.title != source.details.title
     }
   }
 
@@ -95,6 +100,7 @@ fn has_concern(archive: Archive, quote: Quote, use: Use, concern: Concern) -> Bo
     :unagreed => has_word_that_is(:silent, transcript, quote, use)
     :cut => not transcript.keeps_whole(quote.extract.span)
     :miscredited => not is_credited(transcript, quote)
+    :retitled => quote.title != transcript.details.title
   }
 }
 

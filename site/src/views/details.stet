@@ -40,7 +40,7 @@ pub fn completed(details: Details) -> Details? {
 pub view DetailsDialog(id: Int, saved: Details, on.close) {
   var opened = saved
   var details = saved
-  live speaker = unicode.trim(saved.with_edits(@opened, @details).speaker)
+  live edited = saved.with_edits(@opened, @details)
 
   fn save() {
     store.edit_details(id, @opened, completed(@details) else return) catch refusal {
@@ -54,7 +54,10 @@ pub view DetailsDialog(id: Int, saved: Details, on.close) {
     <form on.submit={save()}>
       <h2>"Details"</h2>
       <DetailsFields details={edit @details}/>
-      if @speaker != saved.speaker and store.archive.is_quoted(id) {
+      if unicode.trim(@edited.title) != saved.title and store.archive.is_quoted(id) {
+        <p class="alert warning">"Handouts that give the old title will need recall."</p>
+      }
+      if unicode.trim(@edited.speaker) != saved.speaker and store.archive.is_quoted(id) {
         <p class="alert warning">"Handouts that give the speaker’s old name will need recall."</p>
       }
       <footer>

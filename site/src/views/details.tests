@@ -44,7 +44,7 @@ test "the form saves the field that was edited, and leaves every other as it now
     expect other.value(label) == if label == edited { "Mine" } else { "Theirs" }
   }
 
-  expect will_rename == (edited == "Speaker")
+  expect will_rename == (edited is "Title" | "Speaker")
 }
 
 test "a handout that prints an old title needs recall, until the title is changed back" {
