@@ -16,7 +16,12 @@ import ./views/register
 
 // The archive is saved only through `store.change`, which has to keep its record, or by deleting
 // one transcript. A new kind of change goes through that too, and not in this list.
-claim never uses Storage.set except [store.change, store.remove_transcript, drafting.change, room.set_filler]
+claim never uses Storage.set except [
+  store.change,
+  store.remove_transcript,
+  drafting.change,
+  room.set_filler,
+]
 
 // Nothing is sent anywhere, and these are the only controls that let words leave the page.
 claim never uses network

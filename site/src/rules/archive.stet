@@ -6,6 +6,7 @@ import ./marks {
   Kind, Lifting, Mark, Use, Wish, has_each_keepers_yes, is_agreed, is_intact, is_withdrawn,
 }
 import ./retraction { Retraction, retractions_of, withdrawn_places }
+import ./span { Span }
 import ./transcript { Details, Transcript }
 import ./words { runs_of }
 
@@ -137,6 +138,10 @@ const earlier_withdrawal = Kind.withdrawal(Wish {
   note: "The family had withdrawn these words from an earlier copy of this transcript, which was deleted.",
 })
 
+fn withdrawn_again(span: Span, today: Date) -> Mark {
+  Mark { span, kind: earlier_withdrawal, recorded: today }
+}
+
 // A second copy is refused, and so is a near one, since a withdrawal from one copy would miss the
 // handouts made from the other. If the words were deleted, what stood withdrawn is withdrawn again.
 pub fn Archive.add_transcript(edit self, take transcript: Transcript, today: Date) -> Int {
@@ -147,11 +152,17 @@ pub fn Archive.add_transcript(edit self, take transcript: Transcript, today: Dat
   claim if fails { identical(self, old self) }
   claim if succeeds {
     (given, kept) = (old transcript, @transcripts[result])
-    again = withdrawn_places(given, @retractions)
-      .map(place => Mark { span: place, kind: earlier_withdrawal, recorded: today })
+    again = withdrawn_places(given, @retractions).map(span => withdrawn_again(span, today))
     not (old @transcripts).has(result)
       and (kept.details, kept.words) == (given.details, given.words)
       and kept.marks == given.marks + again
+  }
+
+  // That goes for any deletion of the same text, however long ago.
+  claim every retraction in @retractions {
+    if succeeds and retraction.is_withdrawal() and retraction.is_about_exactly(old transcript) {
+      @transcripts[result].marks.has(withdrawn_again(retraction.span, today))
+    }
   }
 
   for id, kept in @transcripts {
@@ -163,10 +174,17 @@ pub fn Archive.add_transcript(edit self, take transcript: Transcript, today: Dat
     if kept.has_most_of(runs) { fail Refusal.near_copy(id) }
   }
 
-  for place in withdrawn_places(transcript, @retractions) {
+  places = withdrawn_places(transcript, @retractions)
+  spec pasted = transcript
+  for at, place in places {
+    invariant (transcript.details, transcript.words) == (pasted.details, pasted.words)
+    invariant transcript.marks
+      == pasted.marks + places[..at].map(span => withdrawn_again(span, today))
+
     transcript.add_mark(place, earlier_withdrawal, today)
   }
 
+  prove every place in places { transcript.marks.has(withdrawn_again(place, today)) }
   @transcripts[@next_id] = transcript
   @next_id += 1
   @next_id - 1
@@ -222,8 +240,33 @@ pub fn paste_after_deleting(
     }
   }
 
+  spec before = archive.transcripts
   archive.remove_transcript(id)
   new_id = archive.add_transcript(again, today)
+  prove if before.get(id) is some(gone)
+      and again.words == gone.words
+      and not gone.details.is_sample {
+    every mark in gone.marks {
+      if mark.stands() and mark.kind is :withdrawal(_) {
+        any retraction in archive.retractions {
+          retraction.is_withdrawal()
+            and retraction.is_about_exactly(again)
+            and retraction.span == mark.span
+        }
+      }
+    }
+  }
+
+  prove if before.get(id) is some(gone)
+      and again.words == gone.words
+      and not gone.details.is_sample {
+    every mark in gone.marks {
+      if mark.stands() and mark.kind is :withdrawal(_) {
+        archive.transcripts[new_id].marks.has(withdrawn_again(mark.span, today))
+      }
+    }
+  }
+
   archive.transcripts[new_id]
 }
 

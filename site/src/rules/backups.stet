@@ -1,8 +1,8 @@
 // When a backup may replace the archive. An old one could bring back words that have since been
 // withdrawn, or forget a handout that's still out, so it has to have all that's recorded here.
 import ./archive { Archive }
-import ./marks { Mark, Use, is_agreed }
-import ./retraction { honors_all }
+import ./marks { Mark, Use, has_said_yes, is_agreed }
+import ./retraction { honors_all, spelling_checksum_of }
 import ./transcript { Details, Transcript }
 
 // Details, recalls and deletions leave no history, so only a person can tell whether the backup or
@@ -111,6 +111,14 @@ pub fn may_replace(backup: Archive, current: Archive) -> Bool {
 // Deleted words may have had another id, here or on another computer. But if the backup knows of
 // a deletion, words that it has under a new id were pasted afresh, and need new agreement anyway.
 fn has_no_stale_copy(backup: Archive, current: Archive) -> Bool {
+  claim if result {
+    every _, transcript in backup.transcripts {
+      every retraction in current.retractions {
+        backup.retractions.has(retraction) or retraction.is_kept_to_by(transcript)
+      }
+    }
+  }
+
   unknown = current.retractions.filter(retraction => not backup.retractions.has(retraction))
   backup.transcripts.all((id, transcript) => honors_all(id, transcript, unknown))
 }
@@ -165,7 +173,52 @@ pub fn may_replace_after_deleting(backup: Archive, take current: Archive, id: In
     if gone.continues(earlier) and not gone.details.is_sample { takes_back_as_much(earlier, gone) }
   }
 
+  prove if before.get(id) is some(gone) and backup.transcripts.get(id) is some(earlier) {
+    if gone.continues(earlier) and not gone.details.is_sample { agrees_to_no_more(earlier, gone) }
+  } by {
+    if before.get(id) is some(gone) and backup.transcripts.get(id) is some(earlier) {
+      holding_as_much_agrees_to_no_more(earlier, gone)
+    }
+  }
+
+  prove if is_from_before and before.get(id) is some(gone) and not gone.details.is_sample {
+    every position, mark in gone.marks {
+      if mark.took_words_back() or (mark.stands() and mark.has_keeper()) {
+        any retraction in current.retractions {
+          not backup.retractions.has(retraction)
+            and retraction.spelling == spelling_checksum_of(gone.words)
+            and retraction.position == position
+            and retraction.span == mark.span
+            and (retraction.hold == :keeper) == mark.has_keeper()
+        }
+      }
+    }
+  }
+
   true
+}
+
+// Every yes in the earlier copy still stands today, and each of today's keepers is one there too.
+proof fn holding_as_much_agrees_to_no_more(earlier: Transcript, today: Transcript) {
+  spec holds_as_much = today.continues(earlier) and takes_back_as_much(earlier, today)
+  claim if holds_as_much { agrees_to_no_more(earlier, today) }
+
+  if not (today.continues(earlier) and takes_back_as_much(earlier, today)) { return }
+  prove every position, mark in earlier.marks {
+    if mark.stands() and mark.kind is :agreement(_) { today.marks[position] == mark }
+  }
+
+  prove every mark in today.marks {
+    if mark.stands() and (mark.has_keeper() or mark.kind is :withdrawal(_)) {
+      earlier.marks.has(mark)
+    }
+  }
+
+  prove every person: Text, word: Int, use: Use {
+    if has_said_yes(person, earlier.marks, word, use) {
+      has_said_yes(person, today.marks, word, use)
+    }
+  }
 }
 
 // It has each standing withdrawal and keeper's passage in its place, and none of the lifted

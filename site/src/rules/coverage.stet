@@ -1,5 +1,5 @@
 // How much of a transcript is agreed for a use, and where.
-import ./marks { Consent, Use, consent_for }
+import ./marks { Consent, Mark, Use, consent_for, has_said_yes, is_agreed, is_withdrawn }
 import ./span { Span }
 import ./transcript { Transcript }
 
@@ -27,7 +27,7 @@ pub fn runs_in(transcript: Transcript, span: Span, use: Use) -> List<Run> {
     }
 
     consent = consent_for(wishes, word, use)
-    prove consent == transcript.consent(word, use)
+    proof only_wishes_count(transcript.marks, wishes, word, use)
     if edit runs.last() is some(run) and run.consent == consent {
       run.span.end = word + 1
     } else {
@@ -36,6 +36,21 @@ pub fn runs_in(transcript: Transcript, span: Span, use: Use) -> List<Run> {
   }
 
   runs
+}
+
+proof fn only_wishes_count(marks: [Mark], wishes: [Mark], word: Int, use: Use) {
+  require every mark in wishes { marks.has(mark) }
+  require every mark in marks {
+    is_wish = mark.has_keeper() or mark.kind is :agreement(_) | :withdrawal(_)
+    if is_wish and mark.stands() and mark.span.has(word) { wishes.has(mark) }
+  }
+
+  claim is_agreed(wishes, word, use) == is_agreed(marks, word, use)
+  claim is_withdrawn(wishes, word, use) == is_withdrawn(marks, word, use)
+
+  prove every person: Text {
+    has_said_yes(person, wishes, word, use) == has_said_yes(person, marks, word, use)
+  }
 }
 
 // The runs go from `start` to `end`, and each begins where the last one ended.

@@ -92,6 +92,8 @@ pub fn consent_for(marks: [Mark], word: Int, use: Use) -> Consent {
 
 // The rule itself, written without the helpers above so that a slip in them can't hide in it.
 pub spec fn is_agreed(marks: [Mark], word: Int, use: Use) -> Bool {
+  opaque
+
   said = marks.filter(mark => mark.lifted is none and mark.span.start <= word < mark.span.end)
   has_yes = any mark in said { mark.kind is :agreement(wish) and wish.uses.has(use) }
   has_no = any mark in said { mark.kind is :withdrawal(wish) and wish.uses.has(use) }

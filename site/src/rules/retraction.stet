@@ -37,7 +37,7 @@ pub data Retraction {
 
 pub fn checksum_of(words: [Text]) -> u32 { crc.crc32(0, words.join("")) }
 
-fn spelling_checksum_of(words: [Text]) -> u32 { crc.crc32(0, spelling_of(words)) }
+pub fn spelling_checksum_of(words: [Text]) -> u32 { crc.crc32(0, spelling_of(words)) }
 
 // These are saved, so they mustn't change from one release to the next.
 expect (checksum_of(["Kia  ", "ora\n"]), spelling_checksum_of(["Kia  ", "ora\n"]))
@@ -144,6 +144,10 @@ pub fn Retraction.is_honored_by(self, transcripts: Map<Int, Transcript>) -> Bool
 
 // Whether a transcript, whatever its id, has the mark of each retraction that's about its words.
 pub fn honors_all(id: Int, transcript: Transcript, retractions: [Retraction]) -> Bool {
+  claim if result {
+    every retraction in retractions { retraction.is_kept_to_by(transcript) }
+  }
+
   (checksum, spelling) = (checksum_of(transcript.words), spelling_checksum_of(transcript.words))
   retractions.all(retraction => {
     is_about_it = retraction.checksum == checksum or retraction.spelling == spelling
@@ -154,6 +158,10 @@ pub fn honors_all(id: Int, transcript: Transcript, retractions: [Retraction]) ->
         retraction.fits_another_pasting(transcript)
       }
   })
+}
+
+pub spec fn Retraction.is_kept_to_by(self, transcript: Transcript) -> Bool {
+  @spelling != spelling_checksum_of(transcript.words) or @fits(transcript)
 }
 
 // Here the mark in the same place is a different one. No name is kept, so there's no telling

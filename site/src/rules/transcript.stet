@@ -2,7 +2,8 @@
 import json { Json }
 import time { Date }
 import ./marks {
-  Consent, Kind, Lifting, Mark, Use, consent_for, is_agreed, is_intact, keeps_history,
+  Consent, Kind, Lifting, Mark, Use, consent_for, has_each_keepers_yes, is_agreed, is_intact,
+  keeps_history,
 }
 import ./span { Span, widen }
 import ./words { runs_of, spelling_of, split_words }
@@ -129,6 +130,8 @@ pub fn Transcript.is_cleared(self, span: Span, use: Use) -> Bool {
       any mark in @marks { mark.agrees_to(word, use) }
     }
   }
+
+  claim if result { has_each_keepers_yes(@marks, span, use) }
 
   for word in span.start..span.end {
     if @consent(word, use) != :agreed { return false }
