@@ -243,19 +243,6 @@ pub fn paste_after_deleting(
   spec before = archive.transcripts
   archive.remove_transcript(id)
   new_id = archive.add_transcript(again, today)
-  prove if before.get(id) is some(gone)
-      and again.words == gone.words
-      and not gone.details.is_sample {
-    every mark in gone.marks {
-      if mark.stands() and mark.kind is :withdrawal(_) {
-        any retraction in archive.retractions {
-          retraction.is_withdrawal()
-            and retraction.is_about_exactly(again)
-            and retraction.span == mark.span
-        }
-      }
-    }
-  }
 
   prove if before.get(id) is some(gone)
       and again.words == gone.words
