@@ -1,6 +1,6 @@
 // What's kept when a transcript is deleted while some of its words were held back. Without it, a
-// backup from before they were would bring those words back as agreed, and so would
-// pasting them again.
+// backup from before they were would bring those words back as agreed, and so would pasting them
+// again.
 import crc
 import ./marks { Mark, Use }
 import ./span { Span }
@@ -20,9 +20,9 @@ fn hold_of(mark: Mark) -> Hold? {
   }
 }
 
-// This says where such a mark was, and has no words, names or notes. The
-// checksum is needed because another browser may have given the same id to other words. `spelling`
-// finds the words however they were pasted, and is none in what an earlier release saved.
+// This says where such a mark was, and has no words, names or notes. The checksum is needed because
+// another browser may have given the same id to other words. `spelling` finds the words however
+// they were pasted, and is none in what an earlier release saved.
 pub data Retraction {
   transcript: Int,
   checksum: u32,

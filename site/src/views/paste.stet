@@ -31,7 +31,7 @@ view Paste() at "/paste" in Layout {
     }
 
     if store.archive.transcripts[id].marks.any(mark => mark.kind is :withdrawal(_)) {
-      notice = "An earlier withdrawal still stands, from before these words were deleted. Its words are withdrawn from every use."
+      notice = "An earlier withdrawal still stands, from a copy that was deleted. The words that it covers are withdrawn from every use."
       toasts.show(notice, kind: :warning, duration: 30s)
     }
 
