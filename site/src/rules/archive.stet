@@ -3,10 +3,9 @@ import json { Json }
 import time { Date }
 import ./handout { Draft, Extract, Handout, Quote, are_apart, has_word, quote_from }
 import ./marks {
-  Kind, Lifting, Mark, Use, Wish, has_each_keepers_yes, is_agreed, is_intact, is_withdrawn,
+  Kind, Lifting, Mark, Use, has_each_keepers_yes, is_agreed, is_in_care, is_intact, is_withdrawn,
 }
-import ./retraction { Retraction, retractions_of, withdrawn_places }
-import ./span { Span }
+import ./retraction { Retraction, retractions_of, withdrawn_again, withdraws_wholly }
 import ./transcript { Details, Transcript }
 import ./words { runs_of }
 
@@ -131,19 +130,9 @@ pub fn Archive.new() -> Archive {
   Archive { transcripts: Map(), handouts: [], next_id: 1, next_number: 1 }
 }
 
-// A deletion doesn't keep which uses a withdrawal was from, or who made it.
-const earlier_withdrawal = Kind.withdrawal(Wish {
-  uses: Use.all,
-  by: "",
-  note: "The family had withdrawn these words from an earlier copy of this transcript, which was deleted.",
-})
-
-fn withdrawn_again(span: Span, today: Date) -> Mark {
-  Mark { span, kind: earlier_withdrawal, recorded: today }
-}
-
 // A second copy is refused, and so is a near one, since a withdrawal from one copy would miss the
-// handouts made from the other. If the words were deleted, what stood withdrawn is withdrawn again.
+// handouts made from the other. If the words were deleted, what stood withdrawn or in someone's
+// care is withdrawn again.
 pub fn Archive.add_transcript(edit self, take transcript: Transcript, today: Date) -> Int {
   claim fails == any _, kept in old @transcripts {
     kept.has_same_words(old transcript) or kept.has_most_of(runs_of((old transcript).words))
@@ -152,16 +141,17 @@ pub fn Archive.add_transcript(edit self, take transcript: Transcript, today: Dat
   claim if fails { identical(self, old self) }
   claim if succeeds {
     (given, kept) = (old transcript, @transcripts[result])
-    again = withdrawn_places(given, @retractions).map(span => withdrawn_again(span, today))
     not (old @transcripts).has(result)
       and (kept.details, kept.words) == (given.details, given.words)
-      and kept.marks == given.marks + again
+      and kept.marks == given.marks + withdrawn_again(given, @retractions, today)
   }
 
   // That goes for any deletion of the same text, however long ago.
   claim every retraction in @retractions {
-    if succeeds and retraction.is_withdrawal() and retraction.is_about_exactly(old transcript) {
-      @transcripts[result].marks.has(withdrawn_again(retraction.span, today))
+    if succeeds and retraction.comes_back() and retraction.is_about_exactly(old transcript) {
+      any mark in @transcripts[result].marks {
+        mark.span == retraction.span and withdraws_wholly(mark)
+      }
     }
   }
 
@@ -174,17 +164,7 @@ pub fn Archive.add_transcript(edit self, take transcript: Transcript, today: Dat
     if kept.has_most_of(runs) { fail Refusal.near_copy(id) }
   }
 
-  places = withdrawn_places(transcript, @retractions)
-  spec pasted = transcript
-  for at, place in places {
-    invariant (transcript.details, transcript.words) == (pasted.details, pasted.words)
-    invariant transcript.marks
-      == pasted.marks + places[..at].map(span => withdrawn_again(span, today))
-
-    transcript.add_mark(place, earlier_withdrawal, today)
-  }
-
-  prove every place in places { transcript.marks.has(withdrawn_again(place, today)) }
+  transcript.add_marks(withdrawn_again(transcript, @retractions, today))
   @transcripts[@next_id] = transcript
   @next_id += 1
   @next_id - 1
@@ -225,7 +205,8 @@ pub fn Archive.remove_transcript(edit self, id: Int) {
   @transcripts.retain((other, _) => other != id)
 }
 
-// Deleting a transcript and pasting it again undoes no withdrawal. This is here only for its claim.
+// Deleting a transcript and pasting it again undoes no withdrawal, and gets around no keeper. This
+// is here only for its claim.
 pub fn paste_after_deleting(
   take archive: Archive,
   id: Int,
@@ -235,7 +216,9 @@ pub fn paste_after_deleting(
   claim if succeeds and (old archive).transcripts.get(id) is some(gone) {
     if again.words == gone.words and not gone.details.is_sample {
       every word: Int, use: Use, other: Use {
-        if is_withdrawn(gone.marks, word, use) { is_withdrawn(result.marks, word, other) }
+        if is_withdrawn(gone.marks, word, use) or is_in_care(gone.marks, word) {
+          is_withdrawn(result.marks, word, other)
+        }
       }
     }
   }
@@ -248,8 +231,10 @@ pub fn paste_after_deleting(
       and again.words == gone.words
       and not gone.details.is_sample {
     every mark in gone.marks {
-      if mark.stands() and mark.kind is :withdrawal(_) {
-        archive.transcripts[new_id].marks.has(withdrawn_again(mark.span, today))
+      if mark.stands() and (mark.kind is :withdrawal(_) or mark.has_keeper()) {
+        any back in archive.transcripts[new_id].marks {
+          back.span == mark.span and withdraws_wholly(back)
+        }
       }
     }
   }

@@ -125,6 +125,15 @@ pub spec fn is_withdrawn(marks: [Mark], word: Int, use: Use) -> Bool {
   }
 }
 
+pub spec fn is_in_care(marks: [Mark], word: Int) -> Bool {
+  any mark in marks {
+    mark.lifted is none
+      and mark.span.start <= word < mark.span.end
+      and mark.kind is :whole(protection)
+      and protection.keeper != ""
+  }
+}
+
 // Each of the span's words that's in someone's care lies inside that person's own standing yes.
 pub spec fn has_each_keepers_yes(marks: [Mark], span: Span, use: Use) -> Bool {
   every passage in marks {

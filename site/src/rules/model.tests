@@ -135,7 +135,10 @@ pub fn Model.book(self, id: Int) -> Book? { @books.first_where(book => book.id =
 pub fn Model.paste(edit self, source: Source, speaker: Text) -> Bool {
   if @books.any(book => book.source == source) { return false }
   @last_id += 1
-  places = @lost.filter(lost => lost.source == source and lost.sort == :no).map(lost => lost.words)
+  places = [Sort.no, :whole].flat_map(sort => {
+    @lost.filter(lost => lost.source == source and lost.sort == sort).map(lost => lost.words)
+  })
+
   notes = Set.of(places).keys().map(words => Note { sort: :no, words, uses: Use.all, name: "" })
   @books.push(Book { id: @last_id, source, title: source.name, speaker, notes })
   true

@@ -2,7 +2,8 @@
 // backup from before they were would bring those words back as agreed, and so would pasting them
 // again.
 import crc
-import ./marks { Mark, Use }
+import time { Date }
+import ./marks { Mark, Use, Wish }
 import ./span { Span }
 import ./transcript { Transcript }
 import ./words { spelling_of, visible_positions }
@@ -86,22 +87,58 @@ fn visible_span(span: Span, positions: [Size]) -> Span? {
 }
 
 // An earlier release didn't tell a withdrawal from a lifted agreement, so those count too.
-pub fn Retraction.is_withdrawal(self) -> Bool { @hold is :withdrawal | :unrecorded }
+fn Retraction.is_withdrawal(self) -> Bool { @hold is :withdrawal | :unrecorded }
 
-// The places in a new pasting that were withdrawn when the same words were deleted, once each.
-pub fn withdrawn_places(transcript: Transcript, retractions: [Retraction]) -> List<Span> {
-  claim every place in result { place.end <= transcript.words.size }
+// No keeper's name is kept, so their passage can only be held as a withdrawal is.
+pub spec fn Retraction.comes_back(self) -> Bool { @hold is :withdrawal | :unrecorded | :keeper }
+
+// A withdrawal for each place that stood withdrawn, or in someone's care, when the same words were
+// deleted. A deletion doesn't keep which uses a withdrawal was from, or who made it.
+pub fn withdrawn_again(
+  transcript: Transcript,
+  retractions: [Retraction],
+  today: Date,
+) -> List<Mark> {
+  claim every mark in result {
+    mark.span.end <= transcript.words.size and withdraws_wholly(mark)
+  }
+
   claim every retraction in retractions {
-    if retraction.is_withdrawal() and retraction.is_about_exactly(transcript) {
-      result.has(retraction.span)
+    if retraction.comes_back() and retraction.is_about_exactly(transcript) {
+      any mark in result { mark.span == retraction.span }
     }
   }
 
+  withdrawn = places_in(transcript, retractions.filter(retraction => retraction.is_withdrawal()))
+  in_care = places_in(transcript, retractions.filter(retraction => retraction.hold == :keeper))
+  (withdrawn + in_care.filter(span => not withdrawn.has(span))).map(span => {
+    note = note_for(withdrawn.has(span), in_care.has(span))
+    Mark { span, kind: :withdrawal(Wish { uses: Use.all, by: "", note }), recorded: today }
+  })
+}
+
+pub spec fn withdraws_wholly(mark: Mark) -> Bool {
+  mark.lifted is none and mark.kind is :withdrawal(wish) and wish.uses == Use.all and wish.by == ""
+}
+
+table note_for(was_withdrawn: Bool, was_in_care: Bool) -> Str {
+  _     | false => "The family had withdrawn these words from an earlier copy of this transcript, which was deleted."
+  false | true  => "These words were in someone’s care in an earlier copy of this transcript, which was deleted."
+  true  | true  => "These words were withdrawn, and in someone’s care, in an earlier copy of this transcript, which was deleted."
+}
+
+// The places that any of the retractions has in these words, once each.
+fn places_in(transcript: Transcript, retractions: [Retraction]) -> List<Span> {
+  claim every place in result { place.end <= transcript.words.size }
+  claim every retraction in retractions {
+    if retraction.is_about_exactly(transcript) { result.has(retraction.span) }
+  }
+
+  if retractions.is_empty() { return [] }
   (checksum, spelling) = (checksum_of(transcript.words), spelling_checksum_of(transcript.words))
   positions = visible_positions(transcript.words)
   var places = List<Span>()
   for retraction in retractions {
-    if not retraction.is_withdrawal() { continue }
     (start, end) = if retraction.checksum == checksum {
       (retraction.span.start, retraction.span.end)
     } else if (retraction.spelling else retraction.checksum) == spelling {

@@ -1,7 +1,7 @@
 import json
 import random
 import ./archive { Archive }
-import ./helpers { counting, extract, no, pasted, span, today, yes }
+import ./helpers { counting, extract, no, pasted, span, today, whole, yes }
 import ./marks { Lifting, Use }
 
 const lifting = Lifting { date: today, reason: "The family asked" }
@@ -97,4 +97,28 @@ test "an older deletion's withdrawal is still covered if a hidden word has moved
     archive = as_saved_without(archive, ["hold", "visible"])
     expect withdrawn_words(edit archive, again) == withdrawn
   }
+}
+
+test "a passage that stood in someone's care comes back withdrawn, with a note that says why" {
+  var archive = Archive()
+  _ = archive.add_transcript(counting(), today)
+  for start in [1, 3, 5] {
+    archive.add_mark(extract(start, start + 2), whole("Mere"), today)
+  }
+
+  archive.add_mark(extract(1, 3), no([:online]), today)
+  archive.lift_mark(1, 2, lifting)
+  archive.add_mark(extract(7, 9), whole(), today)
+  archive.remove_transcript(1)
+
+  expect withdrawn_words(edit archive, counting().words.join("")) == "tahi rua | toru whā"
+  notes = archive.transcripts[2].marks.map(mark => {
+    :withdrawal(wish) = mark.kind else panic("only withdrawals come back")
+    expect wish.uses == Use.all
+    wish.note.cut_text(" in an earlier copy").0
+  })
+
+  expect notes
+    == ["These words were withdrawn, and in someone’s care,", "These words were in someone’s care"]
+  expect not json.encode(archive).contains("Mere")
 }

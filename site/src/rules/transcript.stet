@@ -105,6 +105,13 @@ pub fn Transcript.add_mark(edit self, span: Span, kind: Kind, today: Date) {
   @marks.push(Mark { span, kind, recorded: today })
 }
 
+pub fn Transcript.add_marks(edit self, marks: [Mark]) {
+  require every mark in marks { mark.span.end <= @words.size }
+  claim @marks == old @marks + marks
+
+  @marks.extend(marks)
+}
+
 // A mark that's already lifted keeps its first date and reason.
 pub fn Transcript.lift_mark(edit self, position: Size, lifting: Lifting) {
   require position < @marks.size

@@ -78,7 +78,7 @@ pub action delete_transcript(id: Int, title: Text) {
   detail = [
     "Its words, names and marks will be erased. This can’t be undone.",
     "The page keeps a checksum of the text, and the places of any withdrawals, lifted agreements and passages in someone’s care.",
-    "If the same words are pasted again, what’s withdrawn now is withdrawn again. Every other wish has to be recorded afresh.",
+    "If the same words are pasted again, what’s withdrawn or in someone’s care now comes back withdrawn. Every other wish has to be recorded afresh.",
   ].join(" ")
   if await dialog.confirm(
     "Delete “{title}”?",

@@ -8,7 +8,7 @@ import ../rules/words { split_words }
 import ../store
 import ./details { DetailsFields, completed }
 import ./layout { Layout }
-import ./wording { count_words, explain, is_blank }
+import ./wording { count_words, explain, is_blank, withdrawn_again_notice }
 
 const no_details = Details { title: "", speaker: "", contact: "" }
 
@@ -31,8 +31,7 @@ view Paste() at "/paste" in Layout {
     }
 
     if store.archive.transcripts[id].marks.any(mark => mark.kind is :withdrawal(_)) {
-      notice = "An earlier withdrawal still stands, from a copy that was deleted. The words that it covers are withdrawn from every use."
-      toasts.show(notice, kind: :warning, duration: 30s)
+      toasts.show(withdrawn_again_notice, kind: :warning, duration: 30s)
     }
 
     (@details, @text, @acknowledgment) = (no_details, "", "")
