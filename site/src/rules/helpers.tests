@@ -1,12 +1,15 @@
 import time { Date }
 import ./archive { Archive }
 import ./backups { restore, rewrites_by }
+import ./correction { Account }
 import ./handout { Draft, Extract }
 import ./marks { Kind, Protection, Use, Wish }
 import ./span { Span }
 import ./transcript { Details, Transcript }
 
 pub const today = Date { year: 2027, month: 1, day: 8 }
+
+pub const account = Account { date: today, by: "Moana", reason: "Misheard" }
 
 pub fn span(start: Size, end: Size) -> Span { Span { start, end } }
 

@@ -29,6 +29,29 @@ pub fn split_words(text: Str) -> List<Text> {
 
 fn is_space(c: Char) -> Bool { unicode.trim("{c}").is_empty() }
 
+// The words of a text that's typed in the place of others, with the spacing around those.
+pub fn retyped(words: [Text], text: Str) -> List<Text> {
+  passage = words.join("")
+  (leading, rest) = unicode.split_prefix_where(passage, is_space)
+  (_, trailing) = unicode.split_suffix_where(rest, is_space)
+  split_words("{leading}{unicode.trim(text)}{trailing}")
+}
+
+// Letter for letter, spacing aside.
+pub fn is_same_word(a: Text, b: Text) -> Bool { unicode.trim(a) == unicode.trim(b) }
+
+// Whether they differ at most in macrons, capitals, spacing and the signs . , ; : ? !
+pub fn is_respelled(a: Text, b: Text) -> Bool { a == b or letters_of(a) == letters_of(b) }
+
+fn letters_of(word: Str) -> Text {
+  var letters = ""
+  for c in unicode.nfd(unicode.trim(word)).chars {
+    if c is not '\u{304}' | '.' | ',' | ';' | ':' | '?' | '!' { letters.push_char(unicode.fold_char(c)) }
+  }
+
+  letters
+}
+
 // How words read, which is for comparing them and is never shown. It leaves out what a word
 // processor changes unasked: spacing, hidden characters, the curl of a quotation mark, and whether
 // a macron is a separate accent.
