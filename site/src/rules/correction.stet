@@ -11,6 +11,19 @@ pub fn Rewording.replaced(self) -> Span { Span { start: @start, end: @old_end } 
 
 pub fn Rewording.written(self) -> Span { Span { start: @start, end: @new_end } }
 
+pub fn Rewording.reversed(self) -> Rewording {
+  Rewording { start: @start, old_end: @new_end, new_end: @old_end }
+}
+
+// A span stays on its own words, and takes in all the new ones if it had any that were replaced.
+pub fn Rewording.moved(self, span: Span) -> Span {
+  growth = @new_end - @old_end
+  Span {
+    start: if span.start >= @old_end { span.start + growth } else { min(span.start, @start) },
+    end: if span.end <= @start { span.end } else { max(span.end, @old_end) + growth },
+  }
+}
+
 pub data Account { date: Date, by: Text, reason: Text }
 
 // The words at `start`, with their spacing, as they were and as they became. A respelling has no
@@ -33,6 +46,8 @@ fn is_framed(rewording: Rewording?, start: Size, old_size: Size, new_size: Size)
 pub fn Correction.old_end(self) -> Int { @start + @old_words.size }
 
 pub fn Correction.new_end(self) -> Int { @start + @new_words.size }
+
+pub fn Correction.moved(self, span: Span) -> Span { @rewording?.moved(span) else span }
 
 // Whether its old words are there to be corrected.
 pub fn Correction.applies_to(self, words: [Text]) -> Bool {

@@ -1,7 +1,7 @@
 import time { Date }
 import ./archive { Archive }
 import ./backups { restore, rewrites_by }
-import ./correction { Account }
+import ./correction { Account, correction_of }
 import ./handout { Draft, Extract }
 import ./marks { Kind, Protection, Use, Wish }
 import ./span { Span }
@@ -16,6 +16,10 @@ pub fn span(start: Size, end: Size) -> Span { Span { start, end } }
 pub fn pasted(text: Str) -> Transcript {
   details = Details { title: "Counting", speaker: "Kuia", contact: "Hine" }
   Transcript.from_text(details, text) else panic("the text isn't empty")
+}
+
+pub fn reword(edit transcript: Transcript, start: Size, end: Size, text: Str) {
+  transcript.correct(correction_of(transcript.words, span(start, end), text, account))
 }
 
 // Ten words, which count from zero so that each one names its own position.

@@ -2,6 +2,8 @@
 import json { Json }
 import time { Date }
 import unicode
+import ./correction { Correction }
+import ./editions { descends_from, origin_of }
 import ./span { Span }
 
 // Each use is agreed to by itself. None of them implies another.
@@ -36,14 +38,33 @@ pub type Kind =
 
 pub data Lifting { date: Date, reason: Text }
 
-// A mark is never erased. Once it's lifted it has no effect, and stays as history.
-pub data Mark { span: Span, kind: Kind, recorded: Date, lifted: Lifting? = none }
-pub Mark is Json
+// A mark is never erased. Once it's lifted it has no effect, and stays as history. Its span follows
+// its words through corrections.
+pub data Mark {
+  span: Span,
+  kind: Kind,
+  recorded: Date,
+  lifted: Lifting? = none,
+
+  // The parts of an agreement's span that were reworded after it was recorded. It doesn't cover
+  // them.
+  gaps: List<Span> = [],
+}
+
+// Or else the first save of an older archive would use some of the room that's kept for
+// withdrawals.
+pub Mark is Json { omits_defaults = true }
 
 pub fn Mark.stands(self) -> Bool { @lifted is none }
 
 pub fn Mark.agrees_to(self, word: Int, use: Use) -> Bool {
-  @stands() and @span.has(word) and @kind is :agreement(wish) and wish.uses.has(use)
+  @stands() and @kind is :agreement(wish) and wish.uses.has(use) and @covers(word)
+}
+
+pub fn Mark.covers(self, word: Int) -> Bool {
+  claim result == is_covered(self, word)
+
+  @span.has(word) and not @gaps.any(gap => gap.has(word))
 }
 
 pub fn Mark.withdraws(self, word: Int, use: Use) -> Bool {
@@ -73,6 +94,27 @@ pub fn Mark.took_words_back(self) -> Bool {
   if @stands() { @kind is :withdrawal(_) } else { @kind is :agreement(_) }
 }
 
+pub fn Mark.after(self, correction: Correction) -> Mark {
+  rewording = correction.rewording else return self
+  var moved = Mark {
+    ..self,
+    span: rewording.moved(@span),
+    gaps: @gaps.map(gap => rewording.moved(gap)),
+  }
+
+  if not @span.overlaps(rewording.replaced()) { return moved }
+  if @kind is :agreement(_) { moved.gaps.push_unique(rewording.written()) }
+  if @kind is :phrase(_) and @stands() {
+    account = correction.account
+    moved.lifted = Lifting {
+      date: account.date,
+      reason: "{account.by} corrected its words. {account.reason}",
+    }
+  }
+
+  moved
+}
+
 pub table Consent | label: Str {
   agreed          | "Agreed"
   silent          | "No agreement"
@@ -95,7 +137,10 @@ pub spec fn is_agreed(marks: [Mark], word: Int, use: Use) -> Bool {
   opaque
 
   said = marks.filter(mark => mark.lifted is none and mark.span.start <= word < mark.span.end)
-  has_yes = any mark in said { mark.kind is :agreement(wish) and wish.uses.has(use) }
+  has_yes = any mark in said {
+    mark.kind is :agreement(wish) and wish.uses.has(use) and is_covered(mark, word)
+  }
+
   has_no = any mark in said { mark.kind is :withdrawal(wish) and wish.uses.has(use) }
   has_keepers = every mark in said {
     if mark.kind is :whole(protection) and protection.keeper != "" {
@@ -106,10 +151,15 @@ pub spec fn is_agreed(marks: [Mark], word: Int, use: Use) -> Bool {
   has_yes and has_keepers and not has_no
 }
 
+pub spec fn is_covered(mark: Mark, word: Int) -> Bool {
+  mark.span.start <= word < mark.span.end
+    and every gap in mark.gaps { word < gap.start or gap.end <= word }
+}
+
 pub spec fn has_said_yes(person: Text, marks: [Mark], word: Int, use: Use) -> Bool {
   any mark in marks {
     mark.lifted is none
-      and mark.span.start <= word < mark.span.end
+      and is_covered(mark, word)
       and mark.kind is :agreement(wish)
       and wish.uses.has(use)
       and unicode.nfc(wish.by) == unicode.nfc(person)
@@ -155,13 +205,28 @@ pub spec fn is_intact(marks: [Mark], span: Span) -> Bool {
   }
 }
 
-// Every earlier mark is in its place and says what it said. A lifting is never undone or reworded.
-pub spec fn keeps_history(earlier: [Mark], later: [Mark]) -> Bool {
+// Every earlier mark is in its place, on its own words, and says what it said. A lifting is never
+// undone or reworded. `corrections` are those that were made in between.
+pub spec fn keeps_history(earlier: [Mark], later: [Mark], corrections: [Correction]) -> Bool {
   earlier.size <= later.size and every position, mark in earlier {
     kept = later[position]
-    kept.span == mark.span
+    is_on_its_words(kept, mark, corrections)
       and kept.kind == mark.kind
       and kept.recorded == mark.recorded
       and (mark.lifted is none or kept.lifted == mark.lifted)
+  }
+}
+
+// An agreement covers just the words that it did, apart from any that were reworded.
+pub spec fn is_on_its_words(kept: Mark, mark: Mark, corrections: [Correction]) -> Bool {
+  if corrections.is_empty() { return kept.span == mark.span and kept.gaps == mark.gaps }
+  has_span = every word: Int {
+    kept.span.has(word) == descends_from(mark.span, word, corrections)
+  }
+
+  has_span and every word in kept.span.start..kept.span.end {
+    mark.kind is not :agreement(_)
+      or is_covered(kept, word)
+        == (origin_of(word, corrections) is some(origin) and is_covered(mark, origin))
   }
 }

@@ -1,9 +1,11 @@
 // An interview's words, and the marks that have been made on them.
 import json { Json }
 import time { Date }
+import ./correction { Correction }
+import ./editions { descends_from, followed, origin_of, undone, words_before }
 import ./marks {
   Consent, Kind, Lifting, Mark, Use, consent_for, has_each_keepers_yes, is_agreed, is_intact,
-  keeps_history,
+  is_withdrawn, keeps_history,
 }
 import ./span { Span, widen }
 import ./words { runs_of, spelling_of, split_words }
@@ -34,24 +36,30 @@ fn newest(saved: Text, opened: Text, edited: Text) -> Text {
   if edited == opened { saved } else { edited }
 }
 
-// A mark is known by its position in `marks`, which never changes.
+// `words` are as they read today. A mark is known by its position in `marks`, which never changes.
 pub type Transcript {
   pub readonly details: Details,
   pub readonly words: List<Text>,
   pub readonly marks: List<Mark>,
+  pub readonly corrections: List<Correction> = [],
 }
   claim not @words.is_empty()
   claim every mark in @marks { mark.span.end <= @words.size }
 
+  // The corrections can always be undone, back to the text as it was first pasted.
+  claim @corrections.is_empty() or words_before(@words, @corrections) is not none
+
   claim every method { @continues(old self) }
 
-pub Transcript is Json
+pub Transcript is Json { omits_defaults = true }
 
-// Marks and handouts point at words by position, so the words are fixed for good. Marks are lifted
-// and never erased. And a real transcript never turns into a sample, which could be thrown away.
+// Words change only by corrections, which stay on record. Marks are lifted and never erased. And a
+// real transcript never turns into a sample, which could be thrown away.
 pub spec fn Transcript.continues(self, earlier: Transcript) -> Bool {
-  @words == earlier.words
-    and keeps_history(earlier.marks, @marks)
+  since = @corrections_since(earlier.edition())
+  @corrections == earlier.corrections + since
+    and undone(@words, since) == some(earlier.words[..])
+    and keeps_history(earlier.marks, @marks, since)
     and @details.is_sample == earlier.details.is_sample
 }
 
@@ -59,11 +67,23 @@ pub spec fn Transcript.continues(self, earlier: Transcript) -> Bool {
 pub fn Transcript.from_text(details: Details, text: Str) -> Transcript? {
   claim (result is none) == text.is_empty()
   claim if result is some(made) { made.words.join("") == text and made.marks.is_empty() }
-  claim if result is some(made) { made.details == details }
+  claim if result is some(made) { made.details == details and made.corrections.is_empty() }
 
   words = split_words(text)
   if words.is_empty() { return none }
   Transcript { details, words, marks: [] }
+}
+
+pub fn Transcript.edition(self) -> Size { @corrections.size }
+
+pub fn Transcript.corrections_since(self, edition: Size) -> [Correction] {
+  if edition < @corrections.size { @corrections[edition..] } else { [] }
+}
+
+pub fn Transcript.first_words(self) -> List<Text> {
+  claim some(result[..]) == undone(@words, @corrections)
+
+  words_before(@words, @corrections) else panic("a transcript's corrections can be undone")
 }
 
 pub fn Transcript.all(self) -> Span { Span { start: 0, end: @words.size } }
@@ -119,6 +139,45 @@ pub fn Transcript.lift_mark(edit self, position: Size, lifting: Lifting) {
   claim every other in 0..@marks.size { other == position or @marks[other] == (old @marks)[other] }
 
   if @marks[position].stands() { @marks[position].lifted = lifting }
+}
+
+pub fn Transcript.correct(edit self, correction: Correction) {
+  require correction.applies_to(@words)
+  claim @details == old @details and @corrections == old @corrections + [correction]
+  claim @words
+    == (old @words)[..correction.start]
+      + correction.new_words
+      + (old @words)[correction.old_end()..]
+
+  // The text as first pasted is still there to be given back, letter for letter.
+  claim undone(@words, @corrections) == undone(old @words, old @corrections)
+
+  // No mark is added, and none is lifted but a phrase that had a replaced word.
+  claim @marks.size == old @marks.size and every position, mark in old @marks {
+    is_spoiled = mark.kind is :phrase(_)
+      and correction.rewording is some(rewording)
+      and mark.span.overlaps(rewording.replaced())
+    @marks[position].stands() == (mark.stands() and not is_spoiled)
+  }
+
+  // No word that was held is released, and nor is a reworded one. Every other stays agreed.
+  claim every word: Int, use: Use {
+    is_agreed(@marks, word, use)
+      == (origin_of(word, [correction]) is some(origin) and is_agreed(old @marks, origin, use))
+  }
+
+  // What was withdrawn stays withdrawn, in whatever words stand for it.
+  claim every withdrawn: Span, word: Int, use: Use {
+    if withdrawn.size() == 1
+        and is_withdrawn(old @marks, withdrawn.start, use)
+        and descends_from(withdrawn, word, [correction]) {
+      is_withdrawn(@marks, word, use)
+    }
+  }
+
+  @words.replace_range(correction.start, correction.old_end(), correction.new_words)
+  @marks = @marks.map(mark => mark.after(correction))
+  @corrections.push(correction)
 }
 
 // The standing marks that touch a span.

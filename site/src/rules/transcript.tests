@@ -1,4 +1,6 @@
-import ./helpers { counting, no, pasted, span, today, whole, yes }
+import json
+import unicode
+import ./helpers { counting, no, pasted, reword, span, today, whole, yes }
 
 const lifting = Lifting { date: today, reason: "The family asked" }
 
@@ -72,4 +74,87 @@ test "texts are the same words exactly if they read the same" (signs: List<Sign>
       expect is_same == (extra == other)
     }
   }
+}
+
+fn words_that_are(consent: Consent, transcript: Transcript, use: Use) -> Text {
+  var found = List<Text>()
+  for position, word in transcript.words {
+    if transcript.consent(position, use) == consent { found.push(unicode.trim(word)) }
+  }
+
+  found.join(" ")
+}
+
+fn marked_words(transcript: Transcript) -> List<Text> {
+  transcript.marks.map(mark => unicode.trim(transcript.text_of(mark.span)))
+}
+
+test "a respelling keeps every mark" {
+  var transcript = counting()
+  for kind in [
+    yes([:home]),
+    no([:online]),
+    whole("Hine"),
+    :phrase("3, 4"),
+    :acknowledgment("Kia ora"),
+  ] {
+    transcript.add_mark(span(3, 5), kind, today)
+  }
+
+  before = copy transcript.marks
+  reword(edit transcript, 2, 5, "Rua, TORU\nwha.")
+  expect transcript.words.join("") == "kore tahi Rua, TORU\nwha. rima ono whitu waru iwa"
+  expect transcript.marks == before
+}
+
+test "a rewording needs agreement afresh, even if it's corrected back" {
+  var transcript = counting()
+  transcript.add_mark(transcript.all(), yes([:home]), today)
+  reword(edit transcript, 6, 7, "e ono")
+  reword(edit transcript, 1, 3, "tahirua")
+  expect words_that_are(:silent, transcript, :home) == "tahirua e ono"
+  reword(edit transcript, 1, 2, "tahi rua")
+  expect words_that_are(:silent, transcript, :home) == "tahi rua e ono"
+  transcript.add_mark(span(0, 7), yes([:home]), today)
+  expect words_that_are(:silent, transcript, :home) == "ono"
+}
+
+test "a mark that had a replaced word takes in all the new ones, and any other stays on its own" {
+  var transcript = counting()
+  for (start, end) in [(0, 2), (1, 3), (3, 4), (3, 6), (4, 6)] {
+    transcript.add_mark(
+      span(start, end),
+      each(no([:home]), whole(), :acknowledgment("Kia ora")),
+      today,
+    )
+  }
+
+  reword(edit transcript, 2, 4, "tekau mā rau")
+  expect marked_words(transcript)
+    == ["kore tahi", "tahi tekau mā rau", "tekau mā rau", "tekau mā rau whā rima", "whā rima"]
+  expect transcript.marks.all(mark => mark.stands())
+}
+
+test "a phrase that had a replaced word is lifted, unless it was already" {
+  var transcript = counting()
+  for start in [0, 1, 2, 3] {
+    transcript.add_mark(span(start, start + 2), :phrase("A pair"), today)
+  }
+
+  transcript.lift_mark(2, lifting)
+  reword(edit transcript, 0, 10, "kore tahi e rua toru whā rima ono whitu waru iwa")
+  expect transcript.marks.map(mark => mark.lifted?.reason else "")
+    == ["", "Moana corrected its words. Misheard", "The family asked", ""]
+}
+
+test "the first text comes back letter for letter, and a history that can't give it isn't read" {
+  text = "\n kore  ta\u{304}hi\nrua toru\n"
+  var transcript = pasted(text)
+  reword(edit transcript, 0, 3, "kore tāhi e rua")
+  reword(edit transcript, 2, 5, "erua")
+  expect transcript.words.join("") == "\n kore tāhi erua\n"
+  saved = json.encode(transcript)
+  expect json.decode<Transcript>(saved).first_words().join("") == text
+  expect json.try_decode<Transcript>(saved.replace(`"new_words":["erua`, `"new_words":["iwa`))
+    is none
 }

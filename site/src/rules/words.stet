@@ -46,7 +46,9 @@ pub fn is_respelled(a: Text, b: Text) -> Bool { a == b or letters_of(a) == lette
 fn letters_of(word: Str) -> Text {
   var letters = ""
   for c in unicode.nfd(unicode.trim(word)).chars {
-    if c is not '\u{304}' | '.' | ',' | ';' | ':' | '?' | '!' { letters.push_char(unicode.fold_char(c)) }
+    if c is not '\u{304}' | '.' | ',' | ';' | ':' | '?' | '!' {
+      letters.push_char(unicode.fold_char(c))
+    }
   }
 
   letters
