@@ -29,6 +29,8 @@ pub fn today() -> Date {
   locale.local_date(Clock.now()) else panic("the clock is within the calendar")
 }
 
+pub fn catch_up() { @saved.read_again() }
+
 fn change<R: Owned, E>(make_change: pure fn(edit Archive) -> R fails E) -> R fails E {
   @saved.change(archive => apply(edit archive, make_change))
 }
@@ -99,7 +101,7 @@ pub fn set_recalled(number: Int, is_recalled: Bool) {
 
 pub fn issue(draft: Draft) -> Int {
   date = today()
-  grow(archive => archive.issue(draft, date))
+  grow(archive => archive.issue(archive.followed_draft(draft), date))
 }
 
 pub fn remove_samples() { change(archive => archive.remove_samples()) }

@@ -1,7 +1,9 @@
 // Everything that the trust keeps. Only this file can add a handout, so its claims cover them all.
 import json { Json }
 import time { Date }
-import ./handout { Draft, Extract, Handout, Quote, are_apart, has_word, quote_from }
+import ./correction { Account, Slip, correction_of }
+import ./editions { descends_from, undone, word_before }
+import ./handout { Draft, Extract, Handout, Quote, are_apart, extract_from, has_word, quote_from }
 import ./marks {
   Kind, Lifting, Mark, Use, has_each_keepers_yes, is_agreed, is_in_care, is_intact, is_withdrawn,
 }
@@ -17,6 +19,8 @@ pub type Refusal =
   | near_copy(Int)
   | quoted
   | nearly_full
+  | words_changed
+  | slip(Slip)
 
 pub type Archive {
   pub readonly transcripts: Map<Int, Transcript>,
@@ -31,8 +35,9 @@ pub type Archive {
   // No two handouts share a number, so the one on a stray copy leads to its own record.
   claim every at in 1..@handouts.size { @handouts[at - 1].number < @handouts[at].number }
 
-  // A handout's words are always those of a transcript that's still here, letter for letter, and a
-  // quote counts as a sample only if that transcript is one.
+  // A handout's words are always those of a transcript that's still here, letter for letter as it
+  // read then, and a quote counts as a sample only if that transcript is one.
+  // allow(slow-guard): each printed word takes one step for each correction since it was printed.
   claim every handout in @handouts {
     every quote in handout.quotes { is_faithful(quote, @transcripts) }
   }
@@ -46,15 +51,23 @@ pub type Archive {
     every retraction in old @retractions { @retractions.has(retraction) }
   }
 
-  // No method erases a mark, or changes a transcript's words.
+  // No method erases a mark or a correction, or changes a transcript's words off the record.
   claim every method {
     every id, earlier in old @transcripts {
       if @transcripts.get(id) is some(later) { later.continues(earlier) }
     }
   }
 
+  claim every method except [correct] {
+    every id, earlier in old @transcripts {
+      if @transcripts.get(id) is some(later) {
+        (later.words, later.corrections) == (earlier.words, earlier.corrections)
+      }
+    }
+  }
+
   // No wish is recorded or lifted as a side effect of something else.
-  claim every method except [add_mark, lift_mark] {
+  claim every method except [add_mark, lift_mark, correct] {
     every id, earlier in old @transcripts {
       if @transcripts.get(id) is some(later) { later.marks == earlier.marks }
     }
@@ -98,10 +111,26 @@ pub type Archive {
 pub Archive is Json
 
 fn is_faithful(quote: Quote, transcripts: Map<Int, Transcript>) -> Bool {
+  claim result
+    == (transcripts.get(quote.extract.transcript) is some(source) and is_quoted_from(quote, source))
+
   transcript = transcripts.get(quote.extract.transcript) else return false
-  span = quote.extract.span
-  span.end <= transcript.words.size
-    and quote.words == transcript.words[span.start..span.end]
+  (span, edition) = (quote.extract.span, quote.extract.edition)
+  if edition > transcript.edition() or quote.words.size != span.size() { return false }
+  since = transcript.corrections_since(edition)
+  for at, word in quote.words {
+    if word_before(transcript.words, since, span.start + at) != word { return false }
+  }
+
+  quote.is_sample == transcript.details.is_sample
+}
+
+spec fn is_quoted_from(quote: Quote, transcript: Transcript) -> Bool {
+  (span, edition) = (quote.extract.span, quote.extract.edition)
+  edition <= transcript.edition()
+    and undone(transcript.words, transcript.corrections[edition..]) is some(words)
+    and span.end <= words.size
+    and quote.words == words[span.start..span.end]
     and quote.is_sample == transcript.details.is_sample
 }
 
@@ -110,12 +139,12 @@ spec fn may_release(transcripts: Map<Int, Transcript>, extract: Extract, use: Us
   transcript = transcripts.get(extract.transcript) else return false
   span = extract.span
   is_all_agreed = every word in span.start..span.end { is_agreed(transcript.marks, word, use) }
-  is_all_agreed and is_intact(transcript.marks, span)
+  extract.edition == transcript.edition() and is_all_agreed and is_intact(transcript.marks, span)
 }
 
 spec fn is_as_marked(quote: Quote, transcripts: Map<Int, Transcript>) -> Bool {
   transcript = transcripts.get(quote.extract.transcript) else return false
-  quote.credits(transcript) and quote.explains(transcript)
+  quote.credits(transcript, quote.extract.span) and quote.explains(transcript)
 }
 
 spec fn is_same_apart_from(
@@ -270,14 +299,61 @@ pub fn Archive.remove_samples(edit self) {
   }
 }
 
+// Whether those words are here, and no correction has been made since they were chosen.
 pub fn Archive.has(self, extract: Extract) -> Bool {
   // The claims on `add_mark` and `issue` rest on this one to say that they don't refuse everything.
   claim result == any id, transcript in @transcripts {
-    id == extract.transcript and extract.span.end <= transcript.words.size
+    id == extract.transcript
+      and extract.edition == transcript.corrections.size
+      and extract.span.end <= transcript.words.size
   }
 
   @transcripts.get(extract.transcript) is some(transcript)
+    and extract.edition == transcript.edition()
     and extract.span.end <= transcript.words.size
+}
+
+fn Archive.why_lacking(self, passage: Extract) -> Refusal {
+  if @transcripts.has(passage.transcript) { :words_changed } else { :missing }
+}
+
+// The same words in today's edition. An extract that can't be placed stays as it is.
+pub fn Archive.followed(self, extract: Extract) -> Extract {
+  claim result.transcript == extract.transcript
+  claim if @transcripts.get(extract.transcript) is some(source)
+      and extract.edition <= source.edition() {
+    result.edition == source.edition() and every word: Int {
+      result.span.has(word)
+        == descends_from(extract.span, word, source.corrections_since(extract.edition))
+    }
+  }
+
+  transcript = @transcripts.get(extract.transcript) else return extract
+  if extract.edition > transcript.edition() { return extract }
+  extract_from(extract.transcript, transcript, transcript.place_of(extract.span, extract.edition))
+}
+
+pub fn Archive.followed_draft(self, draft: Draft) -> Draft {
+  Draft { ..draft, extracts: draft.extracts.map(extract => @followed(extract)) }
+}
+
+// The transcript as it would be with `text` in the place of a passage.
+pub fn Archive.corrected(self, passage: Extract, text: Str, account: Account) -> Transcript {
+  if not @has(passage) { fail @why_lacking(passage) }
+  var transcript = @transcripts[passage.transcript]
+  correction = correction_of(transcript.words, passage.span, text, account) catch slip {
+    fail Refusal.slip(slip)
+  }
+
+  transcript.correct(correction)
+  transcript
+}
+
+pub fn Archive.correct(edit self, passage: Extract, text: Str, account: Account) {
+  claim if fails { identical(self, old self) } else { old @has(passage) }
+  claim is_same_apart_from(passage.transcript, old @transcripts, @transcripts)
+
+  @transcripts[passage.transcript] = @corrected(passage, text, account)
 }
 
 pub fn Archive.add_mark(edit self, passage: Extract, kind: Kind, today: Date) {
@@ -289,7 +365,7 @@ pub fn Archive.add_mark(edit self, passage: Extract, kind: Kind, today: Date) {
     @transcripts[passage.transcript].marks == (old @transcripts)[passage.transcript].marks + [mark]
   }
 
-  if not @has(passage) { fail Refusal.missing }
+  if not @has(passage) { fail @why_lacking(passage) }
   @transcripts[passage.transcript].add_mark(passage.span, kind, today)
 }
 
@@ -359,7 +435,7 @@ pub fn Archive.release(self, selection: Extract, use: Use) -> Quote? {
 pub spec fn Archive.is_ready(self, selection: Extract, use: Use) -> Bool {
   if not @has(selection) { return false }
   span = @transcripts[selection.transcript].widened(selection.span)
-  may_release(@transcripts, Extract { transcript: selection.transcript, span }, use)
+  may_release(@transcripts, Extract { ..selection, span }, use)
 }
 
 // The draft as it would be printed today. A passage may have been protected since it was begun, and
@@ -482,18 +558,24 @@ pub fn Archive.set_recalled(edit self, number: Int, date: Date?) {
   @handouts[position].recalled = date
 }
 
-// The handouts that have any word of a passage, whatever their use, and even if they're recalled.
+// The handouts that have any word of a passage, in any wording, whatever their use, and even if
+// they're recalled. The passage counts today's words.
 pub fn Archive.handouts_with(self, passage: Extract) -> List<Handout> {
-  claim result == @handouts.filter(handout => shares_a_word(handout, passage))
+  claim result == @handouts.filter(handout => @shares_a_word(handout, passage))
 
-  @handouts.filter(handout => handout.has_any_of(passage))
+  @handouts.filter(handout => handout.quotes.any(quote => @has_any_of(quote, passage)))
 }
 
-spec fn shares_a_word(handout: Handout, passage: Extract) -> Bool {
+fn Archive.has_any_of(self, quote: Quote, passage: Extract) -> Bool {
+  quote.extract.transcript == passage.transcript and @followed(quote.extract).overlaps(passage)
+}
+
+spec fn Archive.shares_a_word(self, handout: Handout, passage: Extract) -> Bool {
+  transcript = @transcripts.get(passage.transcript) else return false
   any quote in handout.quotes {
     quote.extract.transcript == passage.transcript
       and any word in passage.span.start..passage.span.end {
-        quote.extract.span.start <= word < quote.extract.span.end
+        descends_from(quote.extract.span, word, transcript.corrections_since(quote.extract.edition))
       }
   }
 }

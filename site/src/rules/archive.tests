@@ -1,6 +1,8 @@
 import random
 import ./handout { Gloss }
-import ./helpers { agreed_archive, counting, extract, issue, no, pasted, today, whole }
+import ./helpers {
+  account, agreed_archive, chosen, correct, counting, extract, issue, no, pasted, today, whole,
+}
 
 test "a handout has the widened extract, with its acknowledgments and whole phrases" {
   var archive = agreed_archive()
@@ -158,4 +160,41 @@ test "a paste is refused exactly if one transcript has its words, or most of its
     expect not is_copy
     kept.push(words)
   }
+}
+
+test "a passage is traced to the handouts that have any of its words, in any wording" {
+  var archive = agreed_archive()
+  for start in [1, 3, 5] { issue(edit archive, [extract(start, start + 2)]) }
+  correct(edit archive, 2, 4, "ruatoru")
+  issue(edit archive, [chosen(archive, 5, 7)])
+  correct(edit archive, 0, 1, "e kore")
+  listed = List.filled_by(10, word => {
+    archive.handouts_with(chosen(archive, word, word + 1))
+      .map(handout => "{handout.number}")
+      .join("")
+  })
+
+  expect listed == ["", "", "1", "12", "2", "3", "34", "4", "", ""]
+}
+
+test "words that were chosen before a correction aren't marked or corrected, but a draft's follow" {
+  var archive = agreed_archive()
+  ono = extract(6, 7)
+  correct(edit archive, 2, 3, "e rua")
+  before = copy archive
+  expect archive.add_mark(ono, no([:online]), today) fails Refusal.words_changed
+  expect archive.correct(ono, "e ono", account) fails Refusal.words_changed
+  expect archive == before
+  _ = archive.issue(archive.followed_draft(Draft { extracts: [ono] }), today)
+  expect archive.handouts[0].quotes[0].words == ["ono "]
+}
+
+test "saved data whose handout misquotes an earlier wording isn't read" {
+  var archive = agreed_archive()
+  issue(edit archive, [extract(4, 6)])
+  correct(edit archive, 0, 1, "e kore")
+  correct(edit archive, 5, 6, "wha")
+  saved = json.encode(archive)
+  expect json.try_decode<Archive>(saved) == archive
+  expect json.try_decode<Archive>(saved.replace(`["whā ","rima "]`, `["wha ","rima "]`)) is none
 }

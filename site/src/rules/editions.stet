@@ -66,3 +66,19 @@ pub fn words_before(words: [Text], corrections: [Correction]) -> List<Text>? {
 
   earlier
 }
+
+// One of those words, which is far quicker to find than all of them.
+pub fn word_before(words: [Text], corrections: [Correction], position: Size) -> Text? {
+  claim if undone(words, corrections) is some(earlier) { result == earlier.get(position) }
+
+  var at: Int = position
+  for correction in corrections {
+    if at >= correction.old_end() {
+      at = try (at - correction.old_end()).checked_add(correction.new_end())
+    } else if at >= correction.start {
+      return correction.old_words[at - correction.start]
+    }
+  }
+
+  words.get(at)
+}

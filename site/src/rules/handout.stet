@@ -6,7 +6,14 @@ import ./marks { Mark, Use }
 import ./span { Span }
 import ./transcript { Transcript }
 
-pub data Extract { transcript: Int, span: Span }
+// The span counts the words of that edition of the transcript, so a correction can't make it mean
+// others.
+pub data Extract { transcript: Int, span: Span, edition: Size = 0 }
+pub Extract is Json { omits_defaults = true }
+
+pub fn extract_from(id: Int, transcript: Transcript, span: Span) -> Extract {
+  Extract { transcript: id, span, edition: transcript.edition() }
+}
 
 pub fn Extract.overlaps(self, other: Extract) -> Bool {
   @transcript == other.transcript and @span.overlaps(other.span)
@@ -118,10 +125,16 @@ pub data Quote {
   glossary: List<Gloss>,
 }
 
-// It names the speaker as the family does, with the acknowledgments that touch it and no others.
-pub spec fn Quote.credits(self, transcript: Transcript) -> Bool {
+// Where its words are today.
+pub fn Quote.place_in(self, transcript: Transcript) -> Span {
+  transcript.place_of(@extract.span, @extract.edition)
+}
+
+// It names the speaker as the family does, with the acknowledgments that touch its place and no
+// others.
+pub spec fn Quote.credits(self, transcript: Transcript, place: Span) -> Bool {
   @speaker == transcript.details.speaker
-    and are_acknowledgments_of(@acknowledgments, transcript.marks, @extract.span)
+    and are_acknowledgments_of(@acknowledgments, transcript.marks, place)
 }
 
 spec fn are_acknowledgments_of(wordings: [Text], marks: [Mark], span: Span) -> Bool {
@@ -191,17 +204,13 @@ pub fn Handout.is_sample(self) -> Bool {
   @quotes.all(quote => quote.is_sample)
 }
 
-pub fn Handout.has_any_of(self, passage: Extract) -> Bool {
-  @quotes.any(quote => quote.extract.overlaps(passage))
-}
-
 pub fn quote_from(transcript: Transcript, extract: Extract) -> Quote {
   require extract.span.end <= transcript.words.size
   claim result.extract == extract
   claim result.words == transcript.words[extract.span.start..extract.span.end]
   claim result.title == transcript.details.title
   claim result.is_sample == transcript.details.is_sample
-  claim result.credits(transcript) and result.explains(transcript)
+  claim result.credits(transcript, extract.span) and result.explains(transcript)
 
   Quote {
     extract,

@@ -2,7 +2,7 @@ import time { Date }
 import ./archive { Archive }
 import ./backups { restore, rewrites_by }
 import ./correction { Account, correction_of }
-import ./handout { Draft, Extract }
+import ./handout { Draft, Extract, extract_from }
 import ./marks { Kind, Protection, Use, Wish }
 import ./span { Span }
 import ./transcript { Details, Transcript }
@@ -47,6 +47,15 @@ pub fn agreed_archive() -> Archive {
   }
 
   archive
+}
+
+// These words of transcript 1, as it reads now.
+pub fn chosen(archive: Archive, start: Size, end: Size) -> Extract {
+  extract_from(1, archive.transcripts[1], span(start, end))
+}
+
+pub fn correct(edit archive: Archive, start: Size, end: Size, text: Str) {
+  archive.correct(chosen(archive, start, end), text, account)
 }
 
 pub fn issue(edit archive: Archive, extracts: List<Extract>, use: Use = :classroom) {

@@ -1,7 +1,7 @@
 // The useful phrases of every transcript.
 import unicode
 import ./archive { Archive }
-import ./handout { Extract }
+import ./handout { Extract, extract_from }
 import ./marks { Use }
 
 // `uses` has those that the phrase would be released for, along with all that must stay with it.
@@ -28,7 +28,7 @@ pub fn phrases_in(archive: Archive) -> List<Phrase> {
       :phrase(meaning) = mark.kind else continue
       widened = transcript.widened(mark.span)
       phrases.push(Phrase {
-        extract: Extract { transcript: id, span: mark.span },
+        extract: extract_from(id, transcript, mark.span),
         text: unicode.trim(transcript.text_of(mark.span)),
         meaning,
         speaker: transcript.details.speaker,

@@ -1,8 +1,11 @@
 // Checks a handout that has gone out against the families' wishes as they are today.
+import unicode
 import ./archive { Archive }
 import ./handout { Handout, Quote, acknowledgments_for }
 import ./marks { Consent, Use, has_each_keepers_yes, is_agreed, is_intact, is_withdrawn }
+import ./span { Span }
 import ./transcript { Transcript }
+import ./words { is_same_word }
 
 pub table Concern | label: Str {
   withdrawn       | "It has words that were withdrawn."
@@ -10,6 +13,7 @@ pub table Concern | label: Str {
   cut             | "It cuts a passage that must now stay whole."
   miscredited     | "Its acknowledgments or its speaker’s name are out of date."
   retitled        | "It gives a transcript’s old title."
+  corrected       | "Its words have since been corrected in the transcript."
 }
 
 pub table Status | label: Str {
@@ -32,9 +36,10 @@ pub fn status_of(archive: Archive, handout: Handout) -> Status {
   // Not one word that a family has taken back from this use stays in circulation unnoticed.
   claim if result == :in_use {
     every quote in handout.quotes {
-      every mark in archive.transcripts[quote.extract.transcript].marks {
+      source = archive.transcripts[quote.extract.transcript]
+      every mark in source.marks {
         if mark.lifted is none and mark.kind is :withdrawal(wish) and wish.uses.has(handout.use) {
-          not quote.extract.span.overlaps(mark.span)
+          not quote.place_in(source).overlaps(mark.span)
         }
       }
     }
@@ -43,8 +48,8 @@ pub fn status_of(archive: Archive, handout: Handout) -> Status {
   // Nor does one whose keeper hasn't agreed to it, even if they were named after it went out.
   claim if result == :in_use {
     every quote in handout.quotes {
-      marks = archive.transcripts[quote.extract.transcript].marks
-      has_each_keepers_yes(marks, quote.extract.span, handout.use)
+      source = archive.transcripts[quote.extract.transcript]
+      has_each_keepers_yes(source.marks, quote.place_in(source), handout.use)
     }
   }
 
@@ -62,63 +67,88 @@ pub fn status_of(archive: Archive, handout: Handout) -> Status {
   if concerns_of(archive, handout).is_empty() { :in_use } else { :to_recall }
 }
 
-// This calls none of the code that it judges.
+// This calls none of the code that it judges, but for finding the place, which has its own claim.
 spec fn is_still_right(archive: Archive, quote: Quote, use: Use) -> Bool {
   transcript = archive.transcripts.get(quote.extract.transcript) else return false
-  span = quote.extract.span
+  span = quote.place_in(transcript)
   is_all_agreed = every word in span.start..span.end { is_agreed(transcript.marks, word, use) }
   is_all_agreed
     and is_intact(transcript.marks, span)
-    and quote.credits(transcript)
+    and quote.credits(transcript, span)
     and quote.title == transcript.details.title
+    and is_as_printed(transcript, span, quote)
+}
+
+spec fn is_as_printed(transcript: Transcript, place: Span, quote: Quote) -> Bool {
+  place.end <= transcript.words.size
+    and place.size() == quote.words.size
+    and every at, word in quote.words {
+      unicode.trim(word) == unicode.trim(transcript.words[place.start + at])
+    }
 }
 
 pub fn concerns_of(archive: Archive, handout: Handout) -> List<Concern> {
   Concern.all.filter(concern => {
-    handout.quotes.any(quote => has_concern(archive, quote, handout.use, concern))
+    handout.quotes.any(quote => {
+      transcript =
+        archive.transcripts.get(quote.extract.transcript) else return concern == :unagreed
+      has_concern(transcript, quote, handout.use, concern)
+    })
   })
 }
 
-fn has_concern(archive: Archive, quote: Quote, use: Use, concern: Concern) -> Bool {
+fn has_concern(transcript: Transcript, quote: Quote, use: Use, concern: Concern) -> Bool {
+  spec marks = transcript.marks
+  spec span = quote.place_in(transcript)
+
   // The reason that staff are given is the true one.
-  claim if archive.transcripts.get(quote.extract.transcript) is some(source) {
-    (marks, span) = (source.marks, quote.extract.span)
-    result == match concern {
-      :withdrawn => any word in span.start..span.end { is_withdrawn(marks, word, use) }
-      :unagreed => any word in span.start..span.end {
-        not is_agreed(marks, word, use) and not is_withdrawn(marks, word, use)
-      }
-      :cut => not is_intact(marks, span)
-      :miscredited => not quote.credits(source)
-      :retitled => quote.title != source.details.title
+  claim result == match concern {
+    :withdrawn => any word in span.start..span.end { is_withdrawn(marks, word, use) }
+    :unagreed => any word in span.start..span.end {
+      not is_agreed(marks, word, use) and not is_withdrawn(marks, word, use)
     }
+    :cut => not is_intact(marks, span)
+    :miscredited => not quote.credits(transcript, span)
+    :retitled => quote.title != transcript.details.title
+    :corrected => not is_as_printed(transcript, span, quote)
   }
 
-  transcript = archive.transcripts.get(quote.extract.transcript) else return concern == :unagreed
+  place = quote.place_in(transcript)
   match concern {
-    :withdrawn => has_word_that_is(:withdrawn, transcript, quote, use)
-    :unagreed => has_word_that_is(:silent, transcript, quote, use)
-    :cut => not transcript.keeps_whole(quote.extract.span)
-    :miscredited => not is_credited(transcript, quote)
+    :withdrawn => has_word_that_is(:withdrawn, transcript, place, use)
+    :unagreed => has_word_that_is(:silent, transcript, place, use)
+    :cut => not transcript.keeps_whole(place)
+    :miscredited => not is_credited(transcript, place, quote)
     :retitled => quote.title != transcript.details.title
+    :corrected => not reads_as_printed(transcript, place, quote)
   }
 }
 
-fn has_word_that_is(consent: Consent, transcript: Transcript, quote: Quote, use: Use) -> Bool {
-  span = quote.extract.span
-  for word in span.start..span.end {
+fn has_word_that_is(consent: Consent, transcript: Transcript, place: Span, use: Use) -> Bool {
+  for word in place.start..place.end {
     if transcript.consent(word, use) == consent { return true }
   }
 
   false
 }
 
+fn reads_as_printed(transcript: Transcript, place: Span, quote: Quote) -> Bool {
+  claim result == is_as_printed(transcript, place, quote)
+
+  if place.end > transcript.words.size or place.size() != quote.words.size { return false }
+  for at, word in quote.words {
+    if not is_same_word(word, transcript.words[place.start + at]) { return false }
+  }
+
+  true
+}
+
 // A family may ask for an acknowledgment to be dropped as well as added, or for the speaker to be
 // named differently.
-fn is_credited(transcript: Transcript, quote: Quote) -> Bool {
-  claim result == quote.credits(transcript)
+fn is_credited(transcript: Transcript, place: Span, quote: Quote) -> Bool {
+  claim result == quote.credits(transcript, place)
 
-  wanted = acknowledgments_for(transcript, quote.extract.span)
+  wanted = acknowledgments_for(transcript, place)
   quote.speaker == transcript.details.speaker
     and wanted.all(wording => quote.acknowledgments.has(wording))
     and quote.acknowledgments.all(wording => wanted.has(wording))
@@ -135,19 +165,31 @@ spec fn needs_recall(archive: Archive, handout: Handout) -> Bool {
     and any quote in handout.quotes { not is_still_right(archive, quote, handout.use) }
 }
 
-// The positions of the words in a quote that aren't agreed for its use any more.
+// The words of a quote that aren't agreed for its use any more, by the positions that they had when
+// it was issued.
 pub fn unagreed_words(archive: Archive, quote: Quote, use: Use) -> Set<Int> {
   claim if archive.transcripts.get(quote.extract.transcript) is some(source) {
-    every word: Int {
-      result.has(word) == (quote.extract.span.has(word) and not is_agreed(source.marks, word, use))
+    every word: Size {
+      result.has(word)
+        == (quote.extract.span.has(word)
+          and not is_still_agreed(source, word, quote.extract.edition, use))
     }
   }
+
+  claim every word in result { quote.extract.span.has(word) }
 
   transcript: read Transcript? = archive.transcripts.get(quote.extract.transcript)
   var positions = Set<Int>()
   for word in quote.extract.span.start..quote.extract.span.end {
-    if transcript?.consent(word, use) is not some(:agreed) { positions.add(word) }
+    is_cleared = transcript is some(source)
+      and source.is_cleared(source.place_of(Span.of_word(word), quote.extract.edition), use)
+    if not is_cleared { positions.add(word) }
   }
 
   positions
+}
+
+spec fn is_still_agreed(transcript: Transcript, printed: Size, edition: Size, use: Use) -> Bool {
+  place = transcript.place_of(Span.of_word(printed), edition)
+  every word in place.start..place.end { is_agreed(transcript.marks, word, use) }
 }

@@ -1,4 +1,4 @@
-import ./helpers { agreed_archive, extract, issue, no, today, whole }
+import ./helpers { agreed_archive, chosen, correct, extract, issue, no, today, whole, yes }
 import ./marks { Lifting }
 import ./transcript { Details }
 
@@ -61,4 +61,28 @@ test "a recalled handout stays recalled, even if its words are restored" {
   expect handouts_to_recall(archive).is_empty()
   archive.lift_mark(1, 2, lifting)
   expect status_of(archive, archive.handouts[0]) == :recalled
+}
+
+test "a handout needs recall while its place doesn't read as it was printed, spacing aside" {
+  var archive = issued()
+  printed = copy archive.handouts
+  correct(edit archive, 0, 2, "kore e\ntahi")
+  correct(edit archive, 3, 5, "rua\n\ntoru")
+  expect concerns(archive).is_empty()
+  correct(edit archive, 5, 6, "Wha,")
+  expect concerns(archive) == [Concern.corrected]
+  correct(edit archive, 5, 6, "whā")
+  expect concerns(archive).is_empty() and archive.handouts == printed
+}
+
+test "a rewording strikes out the printed words that it replaced, until they're agreed again" {
+  var archive = issued()
+  correct(edit archive, 0, 1, "e kore")
+  correct(edit archive, 4, 6, "toruwhā")
+  expect concerns(archive) == [Concern.unagreed, :corrected]
+  expect unagreed_words(archive, archive.handouts[0].quotes[0], :classroom).keys() == [3, 4]
+  correct(edit archive, 4, 5, "toru whā")
+  expect concerns(archive) == [Concern.unagreed]
+  archive.add_mark(chosen(archive, 4, 6), yes([:classroom]), today)
+  expect concerns(archive).is_empty()
 }

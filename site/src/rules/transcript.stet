@@ -86,6 +86,17 @@ pub fn Transcript.first_words(self) -> List<Text> {
   words_before(@words, @corrections) else panic("a transcript's corrections can be undone")
 }
 
+// Where the words that a span had in an earlier edition are today.
+pub fn Transcript.place_of(self, span: Span, edition: Size) -> Span {
+  claim every word: Int {
+    result.has(word) == descends_from(span, word, @corrections_since(edition))
+  }
+
+  claim if edition == @edition() { result == span }
+
+  followed(span, @corrections_since(edition))
+}
+
 pub fn Transcript.all(self) -> Span { Span { start: 0, end: @words.size } }
 
 pub fn Transcript.span_at(self, start: Int, end: Int) -> Span? {

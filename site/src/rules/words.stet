@@ -38,7 +38,7 @@ pub fn retyped(words: [Text], text: Str) -> List<Text> {
 }
 
 // Letter for letter, spacing aside.
-pub fn is_same_word(a: Text, b: Text) -> Bool { unicode.trim(a) == unicode.trim(b) }
+pub fn is_same_word(a: Text, b: Text) -> Bool { a == b or unicode.trim(a) == unicode.trim(b) }
 
 // Whether they differ at most in macrons, capitals, spacing and the signs . , ; : ? !
 pub fn is_respelled(a: Text, b: Text) -> Bool { a == b or letters_of(a) == letters_of(b) }

@@ -7,13 +7,16 @@ import ../rules/span { Span }
 import ../rules/transcript { Transcript }
 
 pub table explain(refusal: Refusal) -> Str {
-  :no_extracts     => "A handout needs at least one extract."
-  :not_agreed      => "Some of these words aren’t agreed for this use, so nothing was issued."
-  :missing         => "That transcript is no longer here."
-  :already_kept(_) => "These words are already kept here, with their family’s wishes."
-  :near_copy(_)    => "Most of these words are already kept here, with their family’s wishes."
-  :nearly_full     => "This browser’s storage is nearly full, so nothing was changed. What’s left is kept for families’ withdrawals."
-  :quoted          => "Handouts quote this transcript, so it stays on record. You can withdraw its words instead."
+  :no_extracts      => "A handout needs at least one extract."
+  :not_agreed       => "Some of these words aren’t agreed for this use, so nothing was issued."
+  :missing          => "That transcript is no longer here."
+  :already_kept(_)  => "These words are already kept here, with their family’s wishes."
+  :near_copy(_)     => "Most of these words are already kept here, with their family’s wishes."
+  :nearly_full      => "This browser’s storage is nearly full, so nothing was changed. What’s left is kept for families’ withdrawals."
+  :words_changed    => "The transcript’s words have changed since you selected these, so nothing was recorded. Select them again."
+  :slip(:blank)     => "The new text can’t be blank."
+  :slip(:unchanged) => "The text hasn’t been changed."
+  :quoted           => "Handouts quote this transcript, so it stays on record. You can withdraw its words instead."
 }
 
 pub const withdrawn_again_notice = "An earlier withdrawal still stands, or a passage was in someone’s care, in a copy that was deleted. Those words are withdrawn from every use."
