@@ -9,7 +9,7 @@ import ./marks {
 }
 import ./retraction { Retraction, retractions_of, withdrawn_again, withdraws_wholly }
 import ./transcript { Details, Transcript }
-import ./words { runs_of }
+import ./words { runs_of, spelling_of }
 
 pub type Refusal =
   | no_extracts
@@ -164,7 +164,8 @@ pub fn Archive.new() -> Archive {
 // care is withdrawn again.
 pub fn Archive.add_transcript(edit self, take transcript: Transcript, today: Date) -> Int {
   claim fails == any _, kept in old @transcripts {
-    kept.has_same_words(old transcript) or kept.has_most_of(runs_of((old transcript).words))
+    kept.has_read_as(spelling_of((old transcript).words))
+      or kept.has_most_of(runs_of((old transcript).words))
   }
 
   claim if fails { identical(self, old self) }
@@ -184,8 +185,9 @@ pub fn Archive.add_transcript(edit self, take transcript: Transcript, today: Dat
     }
   }
 
+  spelling = spelling_of(transcript.words)
   for id, kept in @transcripts {
-    if kept.has_same_words(transcript) { fail Refusal.already_kept(id) }
+    if kept.has_read_as(spelling) { fail Refusal.already_kept(id) }
   }
 
   runs = runs_of(transcript.words)
@@ -353,7 +355,38 @@ pub fn Archive.correct(edit self, passage: Extract, text: Str, account: Account)
   claim if fails { identical(self, old self) } else { old @has(passage) }
   claim is_same_apart_from(passage.transcript, old @transcripts, @transcripts)
 
-  @transcripts[passage.transcript] = @corrected(passage, text, account)
+  corrected = @corrected(passage, text, account)
+  @refuse_new_copy(passage.transcript, corrected.words)
+  @transcripts[passage.transcript] = corrected
+}
+
+// A transcript that's already like another can still be corrected. A short one may have been pasted
+// before the long one that it's part of.
+fn Archive.refuse_new_copy(self, id: Int, words: [Text]) {
+  require @transcripts.has(id)
+  claim fails == any other, kept in @transcripts {
+    earlier = @transcripts[id].words
+    other != id
+      and ((kept.has_read_as(spelling_of(words)) and not kept.has_read_as(spelling_of(earlier)))
+        or (kept.has_most_of(runs_of(words)) and not kept.has_most_of(runs_of(earlier))))
+  }
+
+  before = @transcripts[id].words
+  spelling = spelling_of(words)
+  for other, kept in @transcripts {
+    if other != id and kept.has_read_as(spelling) and not kept.has_read_as(spelling_of(before)) {
+      fail Refusal.already_kept(other)
+    }
+  }
+
+  // A respelling seldom changes a run, and comparing them all is slow.
+  (runs, runs_before) = (runs_of(words), runs_of(before))
+  if runs == runs_before { return }
+  for other, kept in @transcripts {
+    if other != id and kept.has_most_of(runs) and not kept.has_most_of(runs_before) {
+      fail Refusal.near_copy(other)
+    }
+  }
 }
 
 pub fn Archive.add_mark(edit self, passage: Extract, kind: Kind, today: Date) {

@@ -198,3 +198,41 @@ test "saved data whose handout misquotes an earlier wording isn't read" {
   expect json.try_decode<Archive>(saved) == archive
   expect json.try_decode<Archive>(saved.replace(`["whā ","rima "]`, `["wha ","rima "]`)) is none
 }
+
+test "a paste is compared with a transcript as it was first pasted, and as it reads today" {
+  var archive = agreed_archive()
+  for text in ["a e i o u ha he", "ka ke ki ko ku ma me"] {
+    correct(edit archive, 0, archive.transcripts[1].words.size, text)
+  }
+
+  for text in [counting().words.join(""), "ka ke ki ko ku ma me"] {
+    expect archive.add_transcript(pasted(text), today) fails Refusal.already_kept(1)
+    expect archive.add_transcript(pasted("{text} anō"), today) fails Refusal.near_copy(1)
+  }
+
+  expect archive.add_transcript(pasted("a e i o u ha he"), today) == 3
+}
+
+test "a correction that makes a copy or a near copy of another transcript changes nothing" {
+  var archive = agreed_archive()
+  if each(true, false) {
+    archive.correct(extract(0, 5, transcript: 2), "ngā tae", account)
+  }
+
+  before = copy archive
+  expect correct(edit archive, 0, 10, "mā whero kākāriki\npango kōwhai") fails Refusal.already_kept(
+    2
+  )
+  expect correct(edit archive, 0, 10, "Ma whero kakariki pango kowhai.") fails Refusal.near_copy(2)
+  expect archive == before
+}
+
+test "a transcript that's already a near copy can be corrected, but not into an exact one" {
+  var archive = Archive()
+  for text in ["a e i o u ha", "a e i o u ha ka ke ki ko ku"] {
+    _ = archive.add_transcript(pasted(text), today)
+  }
+
+  correct(edit archive, 5, 6, "ha ka")
+  expect correct(edit archive, 6, 7, "ka ke ki ko ku") fails Refusal.already_kept(2)
+}

@@ -1,8 +1,11 @@
 // When a backup may replace the archive. An old one could bring back words that have since been
 // withdrawn, or forget a handout that's still out, so it has to have all that's recorded here.
 import ./archive { Archive }
-import ./marks { Mark, Use, has_said_yes, is_agreed }
+import ./correction { Correction }
+import ./editions { descends_from, find_origin, followed, words_before }
+import ./marks { Mark, Use, has_said_yes, is_agreed, is_on_its_words }
 import ./retraction { honors_all, spelling_checksum_of }
+import ./span { Span }
 import ./transcript { Details, Transcript }
 
 // Details, recalls and deletions leave no history, so only a person can tell whether the backup or
@@ -123,8 +126,8 @@ fn has_no_stale_copy(backup: Archive, current: Archive) -> Bool {
   backup.transcripts.all((id, transcript) => honors_all(id, transcript, unknown))
 }
 
-// Every real transcript is still there with its words, marks and liftings, and so is every real
-// handout.
+// Every real transcript is still there with its words, corrections, marks and liftings, and so is
+// every real handout.
 pub spec fn keeps_record(earlier: Archive, later: Archive) -> Bool {
   has_transcripts = every id, transcript in earlier.transcripts {
     transcript.details.is_sample
@@ -137,7 +140,8 @@ pub spec fn keeps_record(earlier: Archive, later: Archive) -> Bool {
 }
 
 // A copy of a real transcript from some earlier day can't release a word that's held today, whether
-// it has been withdrawn since, its agreement has been lifted, or it has been put in someone's care.
+// it has been withdrawn since, its agreement has been lifted, it has been put in someone's care, or
+// it has been reworded.
 spec fn releases_nothing_held(backup: Archive, current: Archive) -> Bool {
   every id, today in current.transcripts {
     if backup.transcripts.get(id) is some(earlier) and today.continues(earlier) {
@@ -147,8 +151,13 @@ spec fn releases_nothing_held(backup: Archive, current: Archive) -> Bool {
 }
 
 spec fn agrees_to_no_more(earlier: Transcript, today: Transcript) -> Bool {
-  every word: Int, use: Use {
-    if is_agreed(earlier.marks, word, use) { is_agreed(today.marks, word, use) }
+  since = today.corrections_since(earlier.edition())
+  every single: Span, word: Int, use: Use {
+    if single.size() == 1
+        and is_agreed(earlier.marks, single.start, use)
+        and descends_from(single, word, since) {
+      is_agreed(today.marks, word, use)
+    }
   }
 }
 
@@ -245,15 +254,40 @@ spec fn takes_back_as_much(other: Transcript, gone: Transcript) -> Bool {
 }
 
 fn is_later_copy(later: Transcript, earlier: Transcript) -> Bool {
+  claim result == later.continues(earlier)
+
   if later.details.is_sample != earlier.details.is_sample { return false }
-  if later.words != earlier.words or later.marks.size < earlier.marks.size { return false }
+  since = later.corrections_since(earlier.edition())
+  if later.corrections != earlier.corrections + since { return false }
+  if words_before(later.words, since) != earlier.words { return false }
+  if later.marks.size < earlier.marks.size { return false }
   for position, mark in earlier.marks {
-    if not is_same_or_lifted(later.marks[position], mark) { return false }
+    kept = later.marks[position]
+    if not (is_same_or_lifted(kept, mark) and has_followed(kept, mark, since)) { return false }
   }
 
   true
 }
 
 fn is_same_or_lifted(later: Mark, earlier: Mark) -> Bool {
-  later == earlier or Mark { ..later, lifted: none } == earlier
+  (later.kind, later.recorded) == (earlier.kind, earlier.recorded)
+    and (earlier.stands() or later.lifted == earlier.lifted)
+}
+
+// An agreement from before a rewording can't pass for one that was recorded after it.
+fn has_followed(later: Mark, earlier: Mark, corrections: [Correction]) -> Bool {
+  claim result == is_on_its_words(later, earlier, corrections)
+
+  if corrections.is_empty() {
+    return later.span == earlier.span and later.gaps == earlier.gaps
+  }
+
+  if later.span != followed(earlier.span, corrections) { return false }
+  if earlier.kind is not :agreement(_) { return true }
+  for word in later.span.start..later.span.end {
+    was_covered = find_origin(word, corrections) is some(origin) and earlier.covers(origin)
+    if later.covers(word) != was_covered { return false }
+  }
+
+  true
 }

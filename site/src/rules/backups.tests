@@ -1,6 +1,7 @@
 import json
 import ./helpers {
-  agreed_archive, counting, extract, issue, no, pasted, restore_anyway, today, whole, yes,
+  agreed_archive, chosen, correct, counting, extract, issue, no, pasted, restore_anyway, today,
+  whole, yes,
 }
 import ./marks { Lifting, Use }
 import ./review { handouts_to_recall }
@@ -10,7 +11,7 @@ import ./transcript { Details }
 // The first release of the page wrote this.
 const first_backup: [u8] = embed "golden/first-backup.json"
 
-type Change = withdrawal | lifting | handout
+type Change = withdrawal | lifting | handout | respelling | rewording
 
 test "a later backup may replace an earlier archive, but not the reverse" (change: Change) {
   earlier = agreed_archive()
@@ -19,6 +20,8 @@ test "a later backup may replace an earlier archive, but not the reverse" (chang
     :withdrawal => later.add_mark(extract(1, 2), no([:online]), today)
     :lifting => later.lift_mark(1, 0, Lifting { date: today, reason: "A mistake" })
     :handout => issue(edit later, [extract(1, 2)])
+    :respelling => correct(edit later, 4, 5, "wha")
+    :rewording => correct(edit later, 2, 3, "e rua")
   }
 
   expect may_replace(later, earlier) and may_replace(later, later)
@@ -198,4 +201,30 @@ test "near copies that are already kept stay, and a backup that has them is rest
   text = json.encode(earlier).replace(`"COPY"`, `"kore ","tahi ","rua ","toru ","wha ","rima"`)
   expect restore_anyway(edit archive, json.decode<Archive>(text))
   expect archive.transcripts.values().map(transcript => transcript.words.size) == [6, 6]
+}
+
+test "a backup that adds corrections is restored, with the marks and handouts that they moved" {
+  var archive = agreed_archive()
+  archive.add_mark(extract(2, 4), :phrase("two, three"), today)
+  issue(edit archive, [extract(3, 7)])
+  correct(edit archive, 8, 9, "e waru")
+  archive.add_mark(chosen(archive, 3, 5), no([:online]), today)
+  var backup = copy archive
+  correct(edit backup, 2, 4, "tekau mā rau")
+  correct(edit backup, 0, 2, "koretahi")
+  expect restore_anyway(edit archive, json.decode<Archive>(json.encode(backup)))
+  expect archive == backup
+}
+
+test "a backup can't swap a correction for another, or put an agreement after one that it preceded" {
+  var here = agreed_archive(), there = agreed_archive()
+  correct(edit there, 2, 3, "toru")
+  if each(true, false) {
+    correct(edit here, 2, 3, "whā")
+  } else {
+    here.add_mark(extract(0, 10), yes([:home]), today)
+    there.add_mark(chosen(there, 0, 10), yes([:home]), today)
+  }
+
+  expect not may_replace(there, here)
 }

@@ -27,6 +27,19 @@ pub spec fn origin_of(word: Int, corrections: [Correction]) -> Int? {
   origin_of(word - rewording.new_end + rewording.old_end, earlier)
 }
 
+pub fn find_origin(word: Int, corrections: [Correction]) -> Int? {
+  claim result == origin_of(word, corrections)
+
+  var at = word
+  for correction in reverse corrections {
+    rewording = correction.rewording else continue
+    if rewording.written().has(at) { return none }
+    if at >= rewording.new_end { at = at - rewording.new_end + rewording.old_end }
+  }
+
+  at
+}
+
 pub fn followed(span: Span, corrections: [Correction]) -> Span {
   claim every word: Int { result.has(word) == descends_from(span, word, corrections) }
 

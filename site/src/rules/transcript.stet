@@ -113,12 +113,21 @@ pub fn Transcript.has_same_words(self, other: Transcript) -> Bool {
   spelling_of(@words) == spelling_of(other.words)
 }
 
-// Whether more than half of another text's runs of words are in this one too.
+// The checks for copies know a transcript as it reads today, and as it was first pasted.
+pub fn Transcript.has_read_as(self, spelling: Text) -> Bool {
+  spelling_of(@words) == spelling or (@edition() > 0 and spelling_of(@first_words()) == spelling)
+}
+
 pub fn Transcript.has_most_of(self, runs: [Text]) -> Bool {
-  spec shared = runs.count(run => runs_of(@words).has(run))
+  are_mostly_in(runs, @words) or (@edition() > 0 and are_mostly_in(runs, @first_words()))
+}
+
+// Whether more than half of one text's runs of words are in another too.
+fn are_mostly_in(runs: [Text], words: [Text]) -> Bool {
+  spec shared = runs.count(run => runs_of(words).has(run))
   claim result == (shared > runs.size - shared)
 
-  own = Set.of(runs_of(@words))
+  own = Set.of(runs_of(words))
   2 * runs.count(run => own.has(run)) > runs.size
 }
 
