@@ -8,6 +8,7 @@ import ./marks {
   Kind, Lifting, Mark, Use, has_each_keepers_yes, is_agreed, is_in_care, is_intact, is_withdrawn,
 }
 import ./retraction { Retraction, retractions_of, withdrawn_again, withdraws_wholly }
+import ./span { Span }
 import ./transcript { Details, Transcript }
 import ./words { runs_of, spelling_of }
 
@@ -339,7 +340,8 @@ pub fn Archive.followed_draft(self, draft: Draft) -> Draft {
   Draft { ..draft, extracts: draft.extracts.map(extract => @followed(extract)) }
 }
 
-// The transcript as it would be with `text` in the place of a passage.
+// The transcript as it would be with `text` in the place of a passage. If that gives it the words
+// of a deleted one, what was withdrawn there comes back, just as if they had been pasted.
 pub fn Archive.corrected(self, passage: Extract, text: Str, account: Account) -> Transcript {
   if not @has(passage) { fail @why_lacking(passage) }
   var transcript = @transcripts[passage.transcript]
@@ -348,7 +350,16 @@ pub fn Archive.corrected(self, passage: Extract, text: Str, account: Account) ->
   }
 
   transcript.correct(correction)
+  others = @retractions.filter(retraction => retraction.transcript != passage.transcript)
+  again = withdrawn_again(transcript, others, account.date)
+  transcript.add_marks(again.filter(mark => not has_come_back(mark.span, transcript)))
   transcript
+}
+
+fn has_come_back(place: Span, transcript: Transcript) -> Bool {
+  transcript.marks.any(
+    mark => mark.kind is :withdrawal(wish) and wish.by == "" and mark.span.contains(place)
+  )
 }
 
 pub fn Archive.correct(edit self, passage: Extract, text: Str, account: Account) {

@@ -1,7 +1,8 @@
 import json
+import ./handout { Extract }
 import ./helpers {
-  agreed_archive, chosen, correct, counting, extract, issue, no, pasted, restore_anyway, today,
-  whole, yes,
+  account, agreed_archive, chosen, correct, counting, extract, issue, no, pasted, restore_anyway,
+  today, whole, yes,
 }
 import ./marks { Lifting, Use }
 import ./review { handouts_to_recall }
@@ -227,4 +228,49 @@ test "a backup can't swap a correction for another, or put an agreement after on
   }
 
   expect not may_replace(there, here)
+}
+
+type Later = respelled | reworded | agreed_again | partly_agreed_again
+
+test "after a deletion, an earlier wording is restored only if the rewording holds nothing back" {
+  later = each(Later.respelled, :reworded, :agreed_again, :partly_agreed_again)
+  var archive = agreed_archive()
+  correct(edit archive, 2, 3, if later == :respelled { "Rua" } else { "e rua" })
+  if later is :agreed_again | :partly_agreed_again {
+    uses: List<Use> = if later == :agreed_again { Use.all } else { [:classroom] }
+    archive.add_mark(chosen(archive, 2, 4), yes(uses), today)
+  }
+
+  recent = copy archive
+  correct(edit archive, 0, 1, "Kore")
+  archive.remove_transcript(1)
+  expect may_replace(agreed_archive(), archive) == (later is :respelled | :agreed_again)
+  expect restore_anyway(edit archive, recent)
+}
+
+test "after a deletion, a backup needs the withdrawal, and may have later corrections" {
+  var archive = agreed_archive()
+  correct(edit archive, 2, 4, "tekau rau")
+  correct(edit archive, 2, 4, each("rua toru", "e rua"))
+  stale = copy archive
+  archive.add_mark(chosen(archive, 3, 4), no([:online]), today)
+  var recent = copy archive
+  if each(true, false) { correct(edit recent, 3, 5, "ono") }
+  archive.remove_transcript(1)
+  expect not may_replace(stale, archive)
+  expect restore_anyway(edit archive, recent)
+}
+
+test "a backup of another pasting can't undo a withdrawal, whichever wording the two share" {
+  var archive = Archive(), backup = Archive()
+  _ = archive.add_transcript(pasted("kore tahi rua"), today)
+  correct(edit archive, 2, 3, "e rua")
+  archive.add_mark(chosen(archive, 1, 2), no([:online]), today)
+  archive.remove_transcript(1)
+
+  shared = each("kore tahi rua", "kore tahi e rua")
+  (first, last) = each((shared, "Kia ora"), ("Kia ora", shared))
+  _ = backup.add_transcript(pasted(first), today)
+  backup.correct(Extract { transcript: 1, span: backup.transcripts[1].all() }, last, account)
+  expect not may_replace(backup, archive)
 }

@@ -2,7 +2,9 @@
 // backup from before they were would bring those words back as agreed, and so would pasting them
 // again.
 import crc
+import json { Json }
 import time { Date }
+import ./editions { traced_back, words_before }
 import ./marks { Mark, Use, Wish }
 import ./span { Span }
 import ./transcript { Transcript }
@@ -10,7 +12,10 @@ import ./words { spelling_of, visible_positions }
 
 // How a mark held words back. An earlier release didn't record that, and kept only withdrawals and
 // lifted agreements.
-pub type Hold = withdrawal | lifted_agreement | keeper | unrecorded
+pub type Hold = withdrawal | lifted_agreement | keeper | rewording | unrecorded
+
+// Which words a retraction counts in. A transcript that was never corrected has only one wording.
+pub type Wording = only | first | last
 
 fn hold_of(mark: Mark) -> Hold? {
   match mark.kind {
@@ -23,7 +28,8 @@ fn hold_of(mark: Mark) -> Hold? {
 
 // This says where such a mark was, and has no words, names or notes. The checksum is needed because
 // another browser may have given the same id to other words. `spelling` finds the words however
-// they were pasted, and is none in what an earlier release saved.
+// they were pasted, and is none in what an earlier release saved. A rewording's position is among
+// the corrections, and its span has the words that it replaced.
 pub data Retraction {
   transcript: Int,
   checksum: u32,
@@ -34,7 +40,10 @@ pub data Retraction {
 
   // The span, counting only the words that can be seen. It's none if there are none in it.
   visible: Span? = none,
+  wording: Wording = :only,
 }
+
+pub Retraction is Json { omits_defaults = true }
 
 pub fn checksum_of(words: [Text]) -> u32 { crc.crc32(0, words.join("")) }
 
@@ -45,40 +54,82 @@ expect (checksum_of(["Kia  ", "ora\n"]), spelling_checksum_of(["Kia  ", "ora\n"]
   == (918927124, 2496435979)
 
 pub fn retractions_of(id: Int, transcript: Transcript) -> List<Retraction> {
-  claim every retraction in result { retraction.transcript == id and retraction.fits(transcript) }
+  claim every retraction in result { retraction.transcript == id }
 
+  if transcript.edition() == 0 { return retractions_in(:only, id, transcript) }
+  var retractions = retractions_in(:first, id, transcript) + retractions_in(:last, id, transcript)
+  if transcript.holds_reworded_words() {
+    retractions.push(last_rewording(id, transcript) else return retractions)
+  }
+
+  retractions
+}
+
+pub fn Wording.words_of(self, transcript: Transcript) -> List<Text> {
+  if self == :first { transcript.first_words() } else { transcript.words }
+}
+
+// In the first wording, a word stands for all those that it replaced.
+pub fn Wording.place_of(self, mark: Mark, transcript: Transcript) -> Span {
+  if self == :first { traced_back(mark.span, transcript.corrections) } else { mark.span }
+}
+
+fn retractions_in(wording: Wording, id: Int, transcript: Transcript) -> List<Retraction> {
+  claim every retraction in result { retraction.transcript == id }
   claim every position, mark in transcript.marks {
     if hold_of(mark) is some(hold) {
+      (words, span) = (wording.words_of(transcript), wording.place_of(mark, transcript))
       result.has(Retraction {
         transcript: id,
-        checksum: checksum_of(transcript.words),
-        spelling: spelling_checksum_of(transcript.words),
+        checksum: checksum_of(words),
+        spelling: spelling_checksum_of(words),
         position,
-        span: mark.span,
+        span,
         hold,
-        visible: visible_span(mark.span, visible_positions(transcript.words)),
+        visible: visible_span(span, visible_positions(words)),
+        wording,
       })
     }
   }
 
-  (checksum, spelling) = (checksum_of(transcript.words), spelling_checksum_of(transcript.words))
-  positions = visible_positions(transcript.words)
+  words = wording.words_of(transcript)
+  (checksum, spelling) = (checksum_of(words), spelling_checksum_of(words))
+  positions = visible_positions(words)
   var retractions = List<Retraction>()
   for position, mark in transcript.marks {
     if hold_of(mark) is some(hold) {
+      span = wording.place_of(mark, transcript)
       retractions.push(Retraction {
         transcript: id,
         checksum,
         spelling,
         position,
-        span: mark.span,
+        span,
         hold,
-        visible: visible_span(mark.span, positions),
+        visible: visible_span(span, positions),
+        wording,
       })
     }
   }
 
   retractions
+}
+
+// A backup that has the last rewording has every other, and so all the gaps that they left.
+fn last_rewording(id: Int, transcript: Transcript) -> Retraction? {
+  position =
+    try transcript.corrections.find_last_where(correction => correction.rewording is not none)
+  rewording = try transcript.corrections[position].rewording
+  words = transcript.first_words()
+  Retraction {
+    transcript: id,
+    checksum: checksum_of(words),
+    spelling: spelling_checksum_of(words),
+    position,
+    span: rewording.replaced(),
+    hold: :rewording,
+    wording: :first,
+  }
 }
 
 fn visible_span(span: Span, positions: [Size]) -> Span? {
@@ -173,49 +224,80 @@ fn Retraction.place_among(self, positions: [Size]) -> (Size, Size)? {
   (max(0, min(@span.start, end - @span.size())), end)
 }
 
-// Either the transcript is still gone, or it has come back with the mark that held the words back.
+// Either the transcript is still gone, or it has come back with what held the words back. A mark of
+// one that has been corrected may have moved, and `honors_all` checks its place before a restore.
 pub fn Retraction.is_honored_by(self, transcripts: Map<Int, Transcript>) -> Bool {
   transcript = transcripts.get(@transcript) else return true
-  checksum_of(transcript.words) != @checksum or @fits(transcript)
+  if @wording == :last { return true }
+  first_words = words_before(transcript.words, transcript.corrections) else return true
+  if checksum_of(first_words) != @checksum { return true }
+  if transcript.edition() == 0 { @fits(transcript, :first) } else { @is_held_by(transcript) }
 }
 
-// Whether a transcript, whatever its id, has the mark of each retraction that's about its words.
+// Whether a transcript, whatever its id, has the mark of each retraction that's about its words, as
+// they were first pasted or as they read now.
 pub fn honors_all(id: Int, transcript: Transcript, retractions: [Retraction]) -> Bool {
   claim if result {
     every retraction in retractions { retraction.is_kept_to_by(transcript) }
   }
 
-  (checksum, spelling) = (checksum_of(transcript.words), spelling_checksum_of(transcript.words))
+  last = checksums_of(transcript.words)
+  first = if transcript.edition() == 0 { last } else { checksums_of(transcript.first_words()) }
   retractions.all(retraction => {
-    is_about_it = retraction.checksum == checksum or retraction.spelling == spelling
-    not is_about_it
-      or if retraction.transcript == id {
-        retraction.fits(transcript)
-      } else {
-        retraction.fits_another_pasting(transcript)
-      }
+    (is_first, is_last) = (retraction.is_about(first), retraction.is_about(last))
+
+    // Words that were corrected and then put back match both, and may have a different place in
+    // each.
+    needs_first = is_first and not (is_last and retraction.wording == :last)
+    needs_last = is_last and not (is_first and retraction.wording == :first)
+    (not needs_first or retraction.is_met_by(id, transcript, :first))
+      and (not needs_last or retraction.is_met_by(id, transcript, :last))
   })
 }
 
-pub spec fn Retraction.is_kept_to_by(self, transcript: Transcript) -> Bool {
-  @spelling != spelling_checksum_of(transcript.words) or @fits(transcript)
+fn checksums_of(words: [Text]) -> (u32, u32) { (checksum_of(words), spelling_checksum_of(words)) }
+
+fn Retraction.is_about(self, checksums: (u32, u32)) -> Bool {
+  @checksum == checksums.0 or @spelling == checksums.1
 }
 
-// Here the mark in the same place is a different one. No name is kept, so there's no telling
-// whether it has the same keeper, and a withdrawal has to be one that holds the words for sure.
-fn Retraction.fits_another_pasting(self, transcript: Transcript) -> Bool {
-  if not @fits(transcript) { return false }
-  mark = transcript.marks[@position]
+pub spec fn Retraction.is_kept_to_by(self, transcript: Transcript) -> Bool {
+  @spelling != spelling_checksum_of(transcript.words)
+    or @fits(transcript, :last)
+    or (@wording == :first and @fits(transcript, :first))
+}
+
+// In another pasting, the mark in the same place is a different one. No name is kept, so there's no
+// telling whether it has the same keeper, and a withdrawal has to be one that holds the words for
+// sure.
+fn Retraction.is_met_by(self, id: Int, transcript: Transcript, wording: Wording) -> Bool {
+  if not @fits(transcript, wording) { return false }
+  if id == @transcript { return true }
   match @hold {
     :keeper => false
-    :withdrawal => Use.all.all(use => mark.withdraws(@span.start, use))
-    :lifted_agreement | :unrecorded => true
+    :withdrawal => {
+      mark = transcript.marks[@position]
+      Use.all.all(use => mark.withdraws(mark.span.start, use))
+    }
+    :lifted_agreement | :rewording | :unrecorded => true
   }
 }
 
-fn Retraction.fits(self, transcript: Transcript) -> Bool {
+fn Retraction.fits(self, transcript: Transcript, wording: Wording) -> Bool {
+  if not @is_held_by(transcript) { return false }
+  if @hold == :rewording { return true }
+  place = wording.place_of(transcript.marks[@position], transcript)
+
+  // A later rewording can have made a mark stand for more of the first words.
+  place == @span or (wording == :first and transcript.edition() > 0 and place.contains(@span))
+}
+
+fn Retraction.is_held_by(self, transcript: Transcript) -> Bool {
+  if @hold == :rewording {
+    return transcript.corrections.get(@position)?.rewording?.replaced() == @span
+  }
+
   mark = transcript.marks.get(@position) else return false
-  if mark.span != @span { return false }
   if @hold == :keeper {
     mark.has_keeper()
   } else {

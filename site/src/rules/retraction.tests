@@ -1,7 +1,10 @@
 import json
 import random
 import ./archive { Archive }
-import ./helpers { counting, extract, no, pasted, span, today, whole, yes }
+import ./handout { Extract }
+import ./helpers {
+  account, agreed_archive, chosen, correct, counting, extract, no, pasted, span, today, whole, yes,
+}
 import ./marks { Lifting, Use }
 
 const lifting = Lifting { date: today, reason: "The family asked" }
@@ -121,4 +124,40 @@ test "a passage that stood in someone's care comes back withdrawn, with a note t
   expect notes
     == ["These words were withdrawn, and in someone’s care,", "These words were in someone’s care"]
   expect not json.encode(archive).contains("Mere")
+}
+
+test "in the first wording, a withdrawn word stands for all those that it replaced" {
+  var archive = agreed_archive()
+  correct(edit archive, 2, 4, "tekau mā rau")
+  correct(edit archive, 0, 1, "e kore")
+  archive.add_mark(chosen(archive, 4, 5), no([:online]), today)
+  archive.add_mark(chosen(archive, 8, 9), no([:online]), today)
+  archive.remove_transcript(1)
+  saved = json.encode(archive)
+  expect not ["tekau", "toru", "Moana", "Misheard"].any(word => saved.contains(word))
+
+  (text, withdrawn) = each(
+    ("kore tahi rua toru whā rima ono whitu waru iwa", "rua toru | ono"),
+    ("\u{200b} kore tahi rua\ntoru whā rima ono whitu waru iwa", "rua\ntoru | ono"),
+    ("e kore tahi tekau mā rau whā rima ono whitu waru iwa", "mā | ono"),
+    ("kore tahi tekau mā rau whā rima ono whitu waru iwa", ""),
+  )
+  expect withdrawn_words(edit archive, text) == withdrawn
+}
+
+test "correcting a paste into deleted words withdraws them again, but only once" {
+  var archive = Archive()
+  _ = archive.add_transcript(counting(), today)
+  archive.add_mark(extract(6, 7), no([:online]), today)
+  archive.remove_transcript(1)
+  expect withdrawn_words(edit archive, "kore tahi rua toru wha rima ono whitu waru iwa") == ""
+
+  archive.correct(extract(4, 5, transcript: 2), "whā", account)
+  expect archive.transcripts[2].consent(6, :home) == :withdrawn
+  archive.lift_mark(2, 0, lifting)
+  for edition, text in ["wha", "whā"] {
+    archive.correct(Extract { ..extract(4, 5, transcript: 2), edition: edition + 1 }, text, account)
+  }
+
+  expect archive.transcripts[2].marks.map(mark => mark.stands()) == [false]
 }

@@ -226,6 +226,14 @@ pub fn Transcript.is_cleared(self, span: Span, use: Use) -> Bool {
   true
 }
 
+// Whether a standing agreement has lost a word to a rewording, and that word is still held.
+pub fn Transcript.holds_reworded_words(self) -> Bool {
+  @marks.any(mark => {
+    :agreement(wish) = mark.kind else return false
+    mark.stands() and mark.gaps.any(gap => wish.uses.any(use => not @is_cleared(gap, use)))
+  })
+}
+
 pub fn Transcript.keeps_whole(self, span: Span) -> Bool {
   claim result == is_intact(@marks, span)
 

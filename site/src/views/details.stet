@@ -76,8 +76,8 @@ pub action delete_transcript(id: Int, title: Text) {
   }
 
   detail = [
-    "Its words, names and marks will be erased. This can’t be undone.",
-    "The page keeps a checksum of the text, and the places of any withdrawals, lifted agreements and passages in someone’s care.",
+    "Its words, names, marks and corrections will be erased. This can’t be undone.",
+    "The page keeps a checksum of the text, and the places of any withdrawals, lifted agreements, rewordings that await agreement and passages in someone’s care.",
     "If the same words are pasted again, what’s withdrawn or in someone’s care now comes back withdrawn. Every other wish has to be recorded afresh.",
   ].join(" ")
   if await dialog.confirm(
