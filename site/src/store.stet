@@ -7,6 +7,7 @@ import time { Date }
 import ./room
 import ./rules/archive { Archive, Refusal }
 import ./rules/backups { Rewrite, keeps_record }
+import ./rules/correction { Account }
 import ./rules/handout { Draft, Extract }
 import ./rules/marks { Kind, Lifting }
 import ./rules/review { handouts_to_recall }
@@ -35,9 +36,9 @@ fn change<R: Owned, E>(make_change: pure fn(edit Archive) -> R fails E) -> R fai
   @saved.change(archive => apply(edit archive, make_change))
 }
 
-// A change that adds a transcript, a handout, a phrase or an agreement has to leave room for
-// withdrawals. It's tried on a copy first, since a change that fails to save stays in this tab and
-// makes every later save fail too.
+// A change that adds a transcript, a handout, a phrase, an agreement or a correction has to leave
+// room for withdrawals. It's tried on a copy first, since a change that fails to save stays in this
+// tab and makes every later save fail too.
 fn grow<R: Owned>(make_change: pure fn(edit Archive) -> R fails Refusal) -> R {
   @saved.read_again()
   var grown = copy @archive
@@ -87,6 +88,10 @@ pub fn add_mark(passage: Extract, kind: Kind) {
     :whole(_) | :acknowledgment(_) | :withdrawal(_) =>
       change(archive => archive.add_mark(passage, kind, date))
   }
+}
+
+pub fn correct(passage: Extract, text: Str, account: Account) {
+  grow(archive => archive.correct(passage, text, account))
 }
 
 pub fn lift_mark(id: Int, position: Size, reason: Str) {

@@ -75,17 +75,18 @@ test "once interviews are refused for want of room, a hundred withdrawals are st
 }
 
 // `field` is in the form that has to stay as it was, if the work is refused.
-table Work       | is_growth: Bool | field: Str      | typed: Str {
-  transcript     | true            | "Transcript"    | "Kia ora"
-  handout        | true            | "Title"         | "Welcoming a visitor"
-  phrase         | true            | "What it means" | "Enter"
-  agreement      | true            | "Who agreed"    | "Huia"
-  withdrawal     | false           | ""              | ""
-  protection     | false           | ""              | ""
-  acknowledgment | false           | ""              | ""
-  lifting        | false           | ""              | ""
-  details        | false           | ""              | ""
-  recall         | false           | ""              | ""
+table Work       | is_growth: Bool | field: Str            | typed: Str {
+  transcript     | true            | "Transcript"          | "Kia ora"
+  handout        | true            | "Title"               | "Welcoming a visitor"
+  phrase         | true            | "What it means"       | "Enter"
+  agreement      | true            | "Who agreed"          | "Huia"
+  correction     | true            | "The corrected words" | "Tomo mai,"
+  withdrawal     | false           | ""                    | ""
+  protection     | false           | ""                    | ""
+  acknowledgment | false           | ""                    | ""
+  lifting        | false           | ""                    | ""
+  details        | false           | ""                    | ""
+  recall         | false           | ""                    | ""
 }
 
 fn carry_out(tab: BrowserTab, work: Work) {
@@ -110,6 +111,10 @@ fn carry_out(tab: BrowserTab, work: Work) {
       tab.click("Save")
     }
     :agreement => record_agreement(tab, "Publication", work.typed)
+    :correction => {
+      steps.fill_in_correction(tab, work.typed)
+      tab.click("Save the correction")
+    }
     :withdrawal => withdraw(tab)
     :protection => keep_whole(tab, "A welcome")
     :acknowledgment => {

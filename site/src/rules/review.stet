@@ -165,6 +165,24 @@ spec fn needs_recall(archive: Archive, handout: Handout) -> Bool {
     and any quote in handout.quotes { not is_still_right(archive, quote, handout.use) }
 }
 
+// The handouts that a correction would leave in need of recall. One that needs it already is left
+// out, unless the correction is to its own words.
+pub fn recalls_after(archive: Archive, id: Int, corrected: Transcript) -> List<Handout> {
+  correction = corrected.corrections.last() else return []
+  changed = Span { start: correction.start, end: correction.new_end() }
+  archive.handouts.filter(handout => {
+    flagged = handout.quotes.filter(quote => {
+      quote.extract.transcript == id
+        and Concern.all.any(concern => has_concern(corrected, quote, handout.use, concern))
+    })
+
+    handout.recalled is none
+      and not flagged.is_empty()
+      and (flagged.any(quote => quote.place_in(corrected).overlaps(changed))
+        or status_of(archive, handout) == :in_use)
+  })
+}
+
 // The words of a quote that aren't agreed for its use any more, by the positions that they had when
 // it was issued.
 pub fn unagreed_words(archive: Archive, quote: Quote, use: Use) -> Set<Int> {

@@ -103,6 +103,30 @@ pub fn Transcript.span_at(self, start: Int, end: Int) -> Span? {
   if 0 <= start < end <= @words.size { Span { start, end } } else { none }
 }
 
+pub fn Transcript.size_in(self, edition: Size) -> Int {
+  @words.size
+    - @corrections_since(edition).sum(correction => correction.new_end() - correction.old_end())
+}
+
+// Today's place for those words of an earlier edition, or none if it had no such words.
+pub fn Transcript.span_from(self, start: Int, end: Int, edition: Size) -> Span? {
+  if edition > @edition() or not (0 <= start < end <= @size_in(edition)) { return none }
+  @place_of(Span { start, end }, edition)
+}
+
+// Whether a correction since that edition has touched any of today's words in a span.
+pub fn Transcript.has_changed_in(self, span: Span, edition: Size) -> Bool {
+  for at in edition..@edition() {
+    correction = @corrections[at]
+    if @place_of(Span { start: correction.start, end: correction.new_end() }, at + 1)
+        .overlaps(span) {
+      return true
+    }
+  }
+
+  false
+}
+
 pub fn Transcript.text_of(self, span: Span) -> Text {
   require span.end <= @words.size
 

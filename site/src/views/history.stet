@@ -2,7 +2,7 @@
 import locale
 import unicode
 import widgets/toasts
-import ../rules/handout { Extract }
+import ../rules/handout { extract_from }
 import ../rules/marks { Kind, Mark, Wish }
 import ../rules/span { Span }
 import ../rules/transcript { Transcript }
@@ -25,7 +25,7 @@ pub view History(id: Int, transcript: Transcript, on.pick: Span) {
 view Entry(id: Int, transcript: Transcript, position: Size, on.pick: Span) {
   var is_lifting = false
   live mark = transcript.marks[position]
-  live passage = Extract { transcript: id, span: @mark.span }
+  live passage = extract_from(id, transcript, @mark.span)
   live words = excerpt(transcript, @mark.span, most_words: 8)
 
   fn lift(reason: Str) {

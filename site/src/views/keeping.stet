@@ -79,7 +79,9 @@ action restore(file: File) {
   detail = "It has {transcripts} and {handouts}. It replaces what’s here, and empties the draft."
   if not await dialog.confirm("Restore this backup?", detail: detail, accept: "Restore") { return }
   if not may_replace(backup, store.archive) {
-    return refuse("That backup lacks a transcript, a correction, a mark or a handout that was recorded here.")
+    return refuse(
+      "That backup lacks a transcript, a correction, a mark or a handout that was recorded here."
+    )
   }
 
   rewrites = rewrites_by(backup, store.archive)

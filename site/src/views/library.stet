@@ -44,7 +44,7 @@ view RecallNotice() {
   <p class="alert danger">
     <Icon name={icons.undo_2}/>
     <span>
-      "A family’s wishes have changed, and "
+      "A family’s wishes or a transcript have changed, and "
       {store.to_recall.size.with_noun("handout needs", "handouts need")}
       " to be recalled: "
       for i, handout in store.to_recall {

@@ -5,24 +5,32 @@ import unicode
 import widgets/toasts
 import ../rules/asking { keepers_of }
 import ../rules/coverage { runs_in }
-import ../rules/handout { Extract }
+import ../rules/handout { Extract, extract_from }
 import ../rules/marks { Kind, Protection, Use, Wish, is_same_name }
 import ../rules/span { Span }
 import ../rules/transcript { Transcript }
 import ../store
+import ./correcting { CorrectionForm }
 import ./fields { PassageForm, PersonField, UseBoxes }
 import ./withdrawal { WithdrawalForm, WithdrawalReport }
 import ./wording { count_words, explain, is_blank }
 
-type Tool = phrase | whole | acknowledgment | agreement | withdrawal
+type Tool = phrase | whole | acknowledgment | agreement | withdrawal | correction
 
-pub view Marking(id: Int, transcript: Transcript, chosen: Span, extract: Span) {
+pub view Marking(
+  id: Int,
+  transcript: Transcript,
+  chosen: Span,
+  extract: Span,
+  edition: Size,
+  on.correct,
+) {
   var tool: Tool? = none
   var just_withdrawn: List<Use>? = none
-  live passage = Extract { transcript: id, span: chosen }
+  live passage = extract_from(id, transcript, chosen)
 
   fn save(span: Span, kind: Kind) {
-    store.add_mark(Extract { transcript: id, span }, kind) catch refusal {
+    store.add_mark(Extract { transcript: id, span, edition }, kind) catch refusal {
       return toasts.show(explain(refusal), kind: :error)
     }
 
@@ -31,20 +39,25 @@ pub view Marking(id: Int, transcript: Transcript, chosen: Span, extract: Span) {
   }
 
   <div class="marking">
-    <h3>"Mark the {count_words(chosen.size())} you selected"</h3>
-    <div class="tools">
-      <button on.click={@tool = :phrase}><Icon name={icons.languages}/>"Useful phrase"</button>
-      <button on.click={@tool = :whole}><Icon name={icons.brackets}/>"Keep whole"</button>
-      <button on.click={@tool = :acknowledgment}>
-        <Icon name={icons.heart_handshake}/>"Acknowledge"
-      </button>
-      <button on.click={@tool = :agreement}>
-        <Icon name={icons.circle_check}/>"Family agrees"
-      </button>
-      <button class="withdraw" on.click={@tool = :withdrawal}>
-        <Icon name={icons.undo_2}/>"Family withdraws"
-      </button>
-    </div>
+    if edition == transcript.edition() {
+      <h3>"Mark the {count_words(chosen.size())} you selected"</h3>
+      <div class="tools">
+        <button on.click={@tool = :phrase}><Icon name={icons.languages}/>"Useful phrase"</button>
+        <button on.click={@tool = :whole}><Icon name={icons.brackets}/>"Keep whole"</button>
+        <button on.click={@tool = :acknowledgment}>
+          <Icon name={icons.heart_handshake}/>"Acknowledge"
+        </button>
+        <button on.click={@tool = :agreement}>
+          <Icon name={icons.circle_check}/>"Family agrees"
+        </button>
+        <button class="withdraw" on.click={@tool = :withdrawal}>
+          <Icon name={icons.undo_2}/>"Family withdraws"
+        </button>
+        <button on.click={@tool = :correction}>
+          <Icon name={icons.pencil_line}/>"Correct the words"
+        </button>
+      </div>
+    }
     if @just_withdrawn is some(uses) {
       <WithdrawalReport passage={@passage} uses={uses} on.close={@just_withdrawn = none}/>
     }
@@ -76,6 +89,12 @@ pub view Marking(id: Int, transcript: Transcript, chosen: Span, extract: Span) {
           transcript={transcript}
           passage={@passage}
           on.save={save(chosen, :withdrawal(value))}
+          on.close={@tool = none}
+        />
+        :correction => <CorrectionForm
+          transcript={transcript}
+          passage={Extract { ..@passage, edition }}
+          on.saved={on.correct()}
           on.close={@tool = none}
         />
         :agreement => <AgreementForm

@@ -1,6 +1,6 @@
 // The panel beside a transcript. One tab is about the selection, and the other lists the marks.
 import widgets/tabs
-import ../rules/handout { Extract }
+import ../rules/handout { extract_from }
 import ../rules/marks { Use }
 import ../rules/span { Span }
 import ../rules/transcript { Transcript }
@@ -14,14 +14,17 @@ import ./wording { count_words }
 
 pub type Tab = selection | marks
 
+// `edition` is an earlier one if the chosen words have been corrected since they were chosen.
 pub view Panel(
   id: Int,
   transcript: Transcript,
   chosen: Span?,
+  edition: Size,
   awaits_end: Bool,
   edit use: Use,
   edit tab: Tab,
   on.pick: Span,
+  on.correct,
   on.clear,
 ) {
   <aside class="card" class.is-raised={chosen is not none} aria-label="Selection and marks">
@@ -47,7 +50,9 @@ pub view Panel(
           id={id}
           transcript={transcript}
           chosen={span}
+          edition={edition}
           use={edit @use}
+          on.correct={on.correct()}
           on.clear={on.clear()}
         />
       } else {
@@ -57,15 +62,36 @@ pub view Panel(
   </aside>
 }
 
-view Chosen(id: Int, transcript: Transcript, chosen: Span, edit use: Use, on.clear) {
+view Chosen(
+  id: Int,
+  transcript: Transcript,
+  chosen: Span,
+  edition: Size,
+  edit use: Use,
+  on.correct,
+  on.clear,
+) {
   live extract = transcript.widened(chosen)
 
   <div class="summary">
     <h2>"An extract of {count_words(@extract.size())}"</h2>
     <button class="ghost small" on.click={on.clear()}>"Clear"</button>
   </div>
-  <Verdict transcript={transcript} chosen={chosen} extract={@extract} use={@use}/>
-  <Gather extract={Extract { transcript: id, span: @extract }} use={@use} on.check={@use = value}/>
-  <Marking id={id} transcript={transcript} chosen={chosen} extract={@extract}/>
-  <Tracing passage={Extract { transcript: id, span: chosen }}/>
+  if edition == transcript.edition() {
+    <Verdict transcript={transcript} chosen={chosen} extract={@extract} use={@use}/>
+    <Gather extract={extract_from(id, transcript, @extract)} use={@use} on.check={@use = value}/>
+  } else {
+    <p class="alert warning" role="alert">
+      "These words have changed since you selected them. Check them, and select them again."
+    </p>
+  }
+  <Marking
+    id={id}
+    transcript={transcript}
+    chosen={chosen}
+    extract={@extract}
+    edition={edition}
+    on.correct={on.correct()}
+  />
+  <Tracing passage={extract_from(id, transcript, chosen)}/>
 }

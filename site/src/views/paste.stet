@@ -62,7 +62,7 @@ view Paste() at "/paste" in Layout {
         <small>
           if not is_blank(@text) { "{count_words(split_words(@text).size)}. " }
           "Every macron and spelling is kept as you paste it. "
-          "Check it now, since the words can’t be changed once they’re saved."
+          "Once it’s saved, its words change only by a recorded correction."
         </small>
       </label>
       <label>

@@ -17,16 +17,17 @@ view Reader(
   id: Int,
   start: Int = 0,
   end: Int = 0,
+  edition: Size? = none,
   use: Use? = none,
 ) at "/transcripts/{id}" in Layout {
   if store.archive.transcripts.get(id) is some(transcript) {
     <title>{transcript.details.title}</title>
     // A backup that's restored in another tab may put other words under a sample's id.
     <Desk
-      key={transcript.words.size}
+      key={transcript.size_in(0)}
       id={id}
       transcript={transcript}
-      linked={transcript.span_at(start, end)}
+      linked={transcript.span_from(start, end, edition else transcript.edition())}
       first_use={use else drafting.draft.use}
     />
   } else {
@@ -42,20 +43,33 @@ view Reader(
 view Desk(id: Int, transcript: Transcript, linked: Span?, first_use: Use) {
   var use = first_use
   var selection = linked.map(span => Selection.of(span))
+  var selected_in = transcript.edition()
   var tab = Tab.selection
   var is_editing = false
-  live chosen = @selection?.span()
+  live chosen = place_of(@selection, @selected_in, transcript)
   live extract = @chosen.map(span => transcript.widened(span))
 
+  // A selection follows its words. If another tab corrects them, or any that must stay with them,
+  // it keeps its old edition, and the archive records nothing for it.
+  live is_outdated = @extract is some(span) and transcript.has_changed_in(span, @selected_in)
+  live edition = if @is_outdated { @selected_in } else { transcript.edition() }
+
   fn select(selection: Selection) {
-    @selection = selection
+    (@selection, @selected_in) = (selection, transcript.edition())
     @tab = :selection
   }
 
   // A passage that's picked from the marks leaves their tab open.
   fn show(span: Span) {
-    @selection = Selection.of(span)
+    (@selection, @selected_in) = (Selection.of(span), transcript.edition())
     Window.scroll_into_view("word-{span.start}")
+  }
+
+  // Whoever made the correction has seen the new words, and may go on to mark them.
+  fn select_corrected() {
+    corrected = store.archive.transcripts[id]
+    @selection = place_of(@selection, @selected_in, corrected).map(span => Selection.of(span))
+    @selected_in = corrected.edition()
   }
 
   // Once a single word has been marked or drafted, the next click begins a new selection.
@@ -109,7 +123,13 @@ view Desk(id: Int, transcript: Transcript, linked: Span?, first_use: Use) {
         <Script
           transcript={transcript}
           use={@use}
-          selection={@selection}
+          selection={
+            if @selected_in == transcript.edition() {
+              @selection
+            } else {
+              @chosen.map(span => Selection.of(span))
+            }
+          }
           extract={@extract}
           on.select={select(value)}
         />
@@ -118,10 +138,12 @@ view Desk(id: Int, transcript: Transcript, linked: Span?, first_use: Use) {
         id={id}
         transcript={transcript}
         chosen={@chosen}
-        awaits_end={@selection?.is_open else false}
+        edition={@edition}
+        awaits_end={@selected_in == transcript.edition() and (@selection?.is_open else false)}
         use={edit @use}
         tab={edit @tab}
         on.pick={show(value)}
+        on.correct={select_corrected()}
         on.clear={@selection = none}
       />
     </div>
@@ -129,4 +151,9 @@ view Desk(id: Int, transcript: Transcript, linked: Span?, first_use: Use) {
       <DetailsDialog id={id} saved={transcript.details} on.close={@is_editing = false}/>
     }
   </main>
+}
+
+fn place_of(selection: Selection?, edition: Size, transcript: Transcript) -> Span? {
+  span = (try selection).span()
+  transcript.span_from(span.start, span.end, edition)
 }

@@ -40,6 +40,19 @@ pub fn withdraw(tab: BrowserTab) {
   tab.click("Withdraw these words")
 }
 
+pub fn fill_in_correction(tab: BrowserTab, text: Str) {
+  tab.click("Correct the words")
+  tab.type("The corrected words", text)
+  tab.type("Who corrected them", "Moana")
+  tab.type("Why", "Misheard")
+}
+
+pub fn correct(tab: BrowserTab, first: Int, last: Int, text: Str) {
+  select(tab, first, last)
+  fill_in_correction(tab, text)
+  tab.click("Save the correction")
+}
+
 pub fn change_detail(tab: BrowserTab, field: Str, text: Str) {
   tab.click("More")
   tab.click("Edit the details")
@@ -60,9 +73,9 @@ pub fn lift_mark(tab: BrowserTab, button: Str) {
 pub const ten_words = "kore tahi rua toru whā rima ono whitu waru iwa"
 
 // Opens transcript 4, which has the ten words. Rāwiri has agreed to them all for the classroom.
-pub fn open_ten_words() -> BrowserTab {
+pub fn open_ten_words(text: Str = ten_words) -> BrowserTab {
   tab = open_tab("/paste")
-  fill_in_transcript(tab, ten_words)
+  fill_in_transcript(tab, text)
   tab.click("Save the transcript")
   tab.click("Select line 1")
   record_agreement(tab, "Classroom", "Rāwiri")

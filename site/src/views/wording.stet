@@ -13,7 +13,7 @@ pub table explain(refusal: Refusal) -> Str {
   :already_kept(_)  => "These words are already kept here, with their family’s wishes."
   :near_copy(_)     => "Most of these words are already kept here, with their family’s wishes."
   :nearly_full      => "This browser’s storage is nearly full, so nothing was changed. What’s left is kept for families’ withdrawals."
-  :words_changed    => "The transcript’s words have changed since you selected these, so nothing was recorded. Select them again."
+  :words_changed    => "The words have changed since you selected them, so nothing was recorded. Check your selection."
   :slip(:blank)     => "The new text can’t be blank."
   :slip(:unchanged) => "The text hasn’t been changed."
   :quoted           => "Handouts quote this transcript, so it stays on record. You can withdraw its words instead."
@@ -35,5 +35,5 @@ pub fn excerpt(transcript: Transcript, span: Span, most_words: Int = 14) -> Text
 
 // Opens a transcript with these words selected.
 pub fn address_of(extract: Extract, use: Use) -> Href {
-  "/transcripts/{extract.transcript}?start={extract.span.start}&end={extract.span.end}&use={use.name}"
+  "/transcripts/{extract.transcript}?start={extract.span.start}&end={extract.span.end}&edition={extract.edition}&use={use.name}"
 }
