@@ -69,6 +69,8 @@ test "a respelling keeps its agreement, and flags a handout until it's corrected
   expect tab.texts(css(".outlook li span")) == ["C"]
   tab.click("Save the correction")
   expect statuses([4, 5, 6]) == ["In use", "In use", "Needs recall"]
+  tab.click("Marks and history")
+  expect tab.texts(css(".change")) == ["whā → wha", "wha → whā"]
 }
 
 test "a word that's put in needs agreement, and the handouts and the draft follow their words" {

@@ -1,4 +1,4 @@
-// Every mark on a transcript, newest first, and the dialog that lifts one.
+// Every correction and mark on a transcript, newest first, and the dialog that lifts one.
 import locale
 import unicode
 import widgets/toasts
@@ -7,11 +7,13 @@ import ../rules/marks { Kind, Mark, Wish }
 import ../rules/span { Span }
 import ../rules/transcript { Transcript }
 import ../store
+import ./corrections { Corrections }
 import ./fields { PassageForm }
 import ./tracing { Tracing }
 import ./wording { excerpt, explain, is_blank }
 
 pub view History(id: Int, transcript: Transcript, on.pick: Span) {
+  if transcript.edition() > 0 { <Corrections transcript={transcript}/> }
   if transcript.marks.is_empty() {
     <p class="empty">"Nothing is marked yet, so nothing can be released."</p>
   }
@@ -50,6 +52,7 @@ view Entry(id: Int, transcript: Transcript, position: Size, on.pick: Span) {
     </div>
     <button class="plain words" lang="mi" on.click={on.pick(@mark.span)}>"“{@words}”"</button>
     <p>{detail_of(@mark.kind)}</p>
+    if not @mark.gaps.is_empty() { <p class="gaps">{gaps_of(@mark, transcript)}</p> }
     <small>{dates_of(@mark)}</small>
     if @mark.took_words_back() { <Tracing passage={@passage}/> }
     if @is_lifting {
@@ -108,6 +111,12 @@ fn detail_of(kind: Kind) -> Text {
 
 fn uses_and_note(wish: Wish) -> Text {
   "{locale.list(wish.uses.map(use => use.phrase))}. {wish.note}"
+}
+
+fn gaps_of(mark: Mark, transcript: Transcript) -> Text {
+  gaps =
+    mark.gaps.sorted_by(gap => gap.start).map(gap => "“{excerpt(transcript, gap, most_words: 8)}”")
+  "It doesn’t cover what was reworded later: {locale.list(gaps)}."
 }
 
 fn dates_of(mark: Mark) -> Text {

@@ -1,4 +1,5 @@
 import test_tabs { BrowserTab, css, open_tab }
+import ./steps { correct, open_ten_words, select, ten_words }
 
 with test_tabs
 
@@ -74,4 +75,28 @@ test "every mark but a phrase needs a reason to be lifted" {
     expect tab.is_disabled("Lift the mark")
     tab.click("Cancel")
   }
+}
+
+test "the history has each correction, which can't be lifted, and the text as first pasted" {
+  set_time_limit(120s)
+  tab = open_ten_words()
+  select(tab, 2, 3)
+  tab.click("Useful phrase")
+  tab.type("What it means", "Two, three")
+  tab.click("Save")
+  correct(tab, 0, 3, "kore tahi e rua toru")
+  correct(tab, 5, 5, "Wha")
+  tab.reload()
+  tab.click("Marks and history")
+  expect tab.texts(css("section li :is(strong, p)")) == [
+    "Respelled by Moana", "whā → Wha", "Misheard", "Reworded by Moana", "rua → e rua", "Misheard",
+  ]
+  recorded = tab.texts(css(".agreement > small"))[0]
+  expect tab.texts(css("section li small"))
+    == List.filled(2, recorded.replace("Recorded", "Corrected"))
+  expect tab.count(css("section li button")) == 0
+  expect tab.has_text(css(".lifted small"), ": Moana corrected its words. Misheard")
+  expect tab.texts(css(".gaps")) == ["It doesn’t cover what was reworded later: “e rua”."]
+  tab.click("The text as first pasted")
+  expect tab.texts(css(".first")) == [ten_words]
 }
