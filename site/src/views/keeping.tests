@@ -1,6 +1,7 @@
 import test_tabs { BrowserTab, css, open_tab, role }
 import ./steps {
-  change_detail, fill_in_transcript, keep_whole, name_draft, record_agreement, withdraw,
+  change_detail, correct, fill_in_transcript, keep_whole, name_draft, open_ten_words,
+  record_agreement, select, withdraw,
 }
 
 with test_tabs
@@ -277,4 +278,37 @@ test "a later backup brings its new details, once someone says that they're righ
   laptop.click("Yes, restore it")
   laptop.click("Te w'are")
   expect laptop.texts(css(".contact strong")) == ["Huia"]
+}
+
+fn is_restored(tab: BrowserTab, backup: [u8]) -> Bool {
+  choose_file(tab, backup)
+  tab.click(role(:button, "Restore"))
+  is_done = tab.has_text(css(".toasts"), "The backup is restored.")
+  expect is_done != tab.has_text(css(".toasts"), "Nothing was changed.")
+  is_done
+}
+
+test "a backup that lacks a correction is refused, and one that adds it is restored" {
+  set_time_limit(120s)
+  tab = open_ten_words()
+  first = back_up(tab)
+  tab.click("Te w'are")
+  correct(tab, 2, 2, "e rua")
+  second = back_up(tab)
+  expect not is_restored(tab, first)
+
+  laptop = open_tab("/", browser: "laptop")
+  expect is_restored(laptop, first) and is_restored(laptop, second)
+  laptop.visit("/transcripts/4")
+  laptop.click("Marks and history")
+  expect laptop.texts(css(".change")) == ["rua → e rua"]
+
+  tab.visit("/transcripts/4")
+  select(tab, 7, 7)
+  withdraw(tab)
+  tab.click("Done")
+  tab.click("More")
+  tab.click("Delete the transcript")
+  tab.click(role(:button, "Delete"))
+  expect not is_restored(tab, first) and not is_restored(tab, second)
 }

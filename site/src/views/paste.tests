@@ -1,7 +1,7 @@
 import test_tabs { BrowserTab, css, open_tab, role, wait }
 import ./steps {
-  change_detail, fill_in_transcript, lift_mark, open_ten_words, record_agreement, select, ten_words,
-  withdraw,
+  change_detail, correct, fill_in_transcript, keep_whole, lift_mark, open_ten_words,
+  record_agreement, select, ten_words, withdraw,
 }
 
 with test_tabs
@@ -108,12 +108,12 @@ test "the acknowledgment on the form goes with the first word, and with the last
   }
 }
 
-fn delete_and_paste_again(tab: BrowserTab) {
+fn delete_and_paste_again(tab: BrowserTab, wording: Str = ten_words) {
   tab.click("More")
   tab.click("Delete the transcript")
   tab.click(role(:button, "Delete"))
   tab.click("Add a transcript")
-  fill_in_transcript(tab, ten_words)
+  fill_in_transcript(tab, wording)
   tab.type("Who speaks for the family", "Huia")
   tab.click("Save the transcript")
 }
@@ -167,4 +167,31 @@ test "the question before a deletion says what's kept" {
   tab.click("More")
   tab.click("Delete the transcript")
   expect tab.has_text(css("dialog"), "keeps a checksum of the text, and the places")
+}
+
+test "withdrawals and a keeper's passage come back in the first wording, or in the last" {
+  set_time_limit(120s)
+  tab = open_ten_words()
+  correct(tab, 2, 2, "e rua")
+  for word in [2, 7] {
+    select(tab, word, word)
+    withdraw(tab)
+    tab.click("Done")
+  }
+
+  select(tab, 9, 10)
+  keep_whole(tab, "The end", keeper: "Hēmi")
+  (wording, withdrawn) =
+    each((ten_words, "rua ono waru iwa"), (ten_words.replace("rua", "e rua"), "e ono waru iwa"))
+  delete_and_paste_again(tab, wording)
+  for use in ["classroom use", "take-home use", "online use", "publication"] {
+    tab.click("Check {use}")
+    expect tab.texts(css(".word[data-consent=withdrawn]")).join(" ") == withdrawn
+  }
+
+  tab.click("Marks and history")
+  expect tab.has_text(css("ol > li:first-child"), "were in someone’s care in an earlier copy")
+  for name in ["Hēmi", "Moana"] {
+    expect tab.stored(:unsent, "archive")?.contains(name) == false
+  }
 }
