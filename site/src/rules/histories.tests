@@ -8,16 +8,17 @@ import ./asking { whom_to_ask }
 import ./backups { rewrites_by }
 import ./coverage { runs_in }
 import ./handout { Draft, Extract, Quote }
-import ./helpers { extract, restore_anyway, today }
+import ./helpers { account, extract, restore_anyway, today }
 import ./lines { lines_of }
 import ./marks { Kind, Lifting, Protection, Use, Wish }
 import ./model {
   Book, Choice, Model, Note, Part, Sheet, Sort, Source, gather, word_count, words_between,
 }
 import ./phrasebook { phrases_in }
-import ./review { handouts_to_recall }
+import ./review { handouts_to_recall, recalls_after }
 import ./span { Span }
 import ./transcript { Details, Transcript }
+import ./words { split_words }
 
 const contact = "Hine"
 
@@ -26,6 +27,7 @@ table Action       | weight: Int {
   paste            | 3
   mark             | 12
   lift             | 3
+  correct          | 6
   rename           | 1
   retitle          | 1
   gather           | 6
@@ -73,14 +75,47 @@ fn draw_step(edit rng: random.Rng) -> Step {
   Step { action: one_of(edit rng, actions), source, note, use, pick: rng.below(1000) }
 }
 
-fn extract_of(id: Int, words: [Int]) -> Extract {
-  extract(words[0], words[0] + words.size, transcript: id)
+// Corrections can leave a book with fewer words than were drawn.
+fn within(book: Book, words: [Int]) -> List<Int> {
+  last = book.text.size - 1
+  words_between(min(words[0], last), min(words[words.size - 1], last))
+}
+
+fn extract_of(book: Book, words: [Int]) -> Extract {
+  Extract {
+    ..extract(words[0], words[0] + words.size, transcript: book.id),
+    edition: book.fixes.size,
+  }
+}
+
+type Slip = capitals | missed_word | run_apart | misheard | extra_word | none_at_all | last_fix
+
+// Each source has its own new words, so that no book becomes a copy of another.
+fn retyping(book: Book, words: [Int], slip: Slip) -> (List<Int>, List<Text>) {
+  (text, word) = (words.map(at => book.text[at]), "{book.source.name}")
+  (first, rest) = (text[0], text[1..])
+  match slip {
+    :capitals => (
+      words,
+      [if first == unicode.lower(first) { unicode.upper(first) } else { unicode.lower(first) }]
+        + rest,
+    )
+    :missed_word => (words, text[..text.size / 2] + [word] + text[text.size / 2..])
+    :run_apart => (words, [text.join("")])
+    :misheard => (words, [word, word] + rest)
+    :extra_word => (words, rest)
+    :none_at_all => (words, text)
+    :last_fix => {
+      fix = book.fixes.last() else return (words, text + [word])
+      (words_between(fix.words[0], fix.words[0] + fix.text.size - 1), fix.was)
+    }
+  }
 }
 
 fn words_of(span: Span) -> List<Int> { words_between(span.start, span.end - 1) }
 
 fn choice_of(chosen: Extract) -> Choice {
-  Choice { id: chosen.transcript, words: words_of(chosen.span) }
+  Choice { id: chosen.transcript, words: words_of(chosen.span), edition: chosen.edition }
 }
 
 fn kind_of(note: Note) -> Kind {
@@ -109,11 +144,21 @@ fn Computer.paste(edit self, source: Source) {
     == @model.paste(source, "Kuia")
 }
 
+// Extracts that a rewording has made overlap become one.
+fn Computer.follow_draft(edit self) {
+  (extracts, choices) =
+    (@archive.followed_draft(@draft).extracts, @choices.map(choice => @model.follow(choice)))
+  (@draft, @choices) = (Draft {}, [])
+  for followed in extracts { @draft.add(followed) }
+  for followed in choices { gather(edit @choices, followed) }
+}
+
 fn Computer.change_book(edit self, at: Int, step: Step) {
-  (id, note) = (@model.books[at].id, step.note)
+  book = copy @model.books[at]
+  (id, note) = (book.id, Note { ..step.note, words: within(book, step.note.words) })
   match step.action {
     :mark => {
-      @archive.add_mark(extract_of(id, note.words), kind_of(note), today)
+      @archive.add_mark(extract_of(book, note.words), kind_of(note), today)
       @model.books[at].notes.push(note)
     }
     :lift => {
@@ -122,6 +167,18 @@ fn Computer.change_book(edit self, at: Int, step: Step) {
       lifting = Lifting { date: today, reason: "" }
       expect is_allowed(() => @archive.lift_mark(id, position, lifting)) == is_there
       if is_there { @model.books[at].notes[position].stands = false }
+    }
+    :correct => {
+      (words, text) = retyping(book, note.words, Slip.all[step.pick % Slip.all.size])
+      (fix, flagged) = (book.fix_for(words, text), @model.to_recall())
+      before = copy @archive
+      expect is_allowed(() => @archive.correct(extract_of(book, words), text.join(" "), account))
+        == (fix is not none)
+      @model.correct(at, fix else return)
+      warned = recalls_after(before, id, @archive.transcripts[id]).map(handout => handout.number)
+      expect warned
+        == @model.to_recall().filter(number => warned.has(number) or not flagged.has(number))
+      @follow_draft()
     }
     :rename => {
       @archive.set_details(id, Details { ..@archive.transcripts[id].details, speaker: note.name })
@@ -133,8 +190,8 @@ fn Computer.change_book(edit self, at: Int, step: Step) {
       @model.books[at].title = title
     }
     :gather => {
-      @draft.add(extract_of(id, note.words))
-      gather(edit @choices, Choice { id, words: note.words })
+      @draft.add(extract_of(book, note.words))
+      gather(edit @choices, Choice { id, words: note.words, edition: book.fixes.size })
     }
     :delete => expect is_allowed(() => @archive.remove_transcript(id)) == @model.delete(id)
     else => panic("that isn't about one book")
@@ -144,7 +201,7 @@ fn Computer.change_book(edit self, at: Int, step: Step) {
 fn Computer.take_step(edit self, step: Step, edit backups: List<Backup>) {
   match step.action {
     :paste => @paste(step.source)
-    :mark | :lift | :rename | :retitle | :gather | :delete => {
+    :mark | :lift | :correct | :rename | :retitle | :gather | :delete => {
       if @model.books.find_where(book => book.source == step.source) is some(at) {
         @change_book(at, step)
       }
@@ -173,6 +230,7 @@ fn Computer.take_step(edit self, step: Step, edit backups: List<Backup>) {
       is_restored = restore_anyway(edit @archive, read_back)
       expect is_restored == @model.restore(backup.model)
       if is_restored { expect is_asked == is_disputed }
+      @follow_draft()
     }
   }
 }
@@ -180,10 +238,10 @@ fn Computer.take_step(edit self, step: Step, edit backups: List<Backup>) {
 fn part_of(quote: Quote) -> Part {
   source = Source.from_name(quote.title.cut(' ').0) else panic("its title names its source")
   choice = choice_of(quote.extract)
-  expect unicode.trim(quote.words.join("")) == source.spell(choice.words)
   expect quote.is_sample == (source == :sample)
   Part {
     choice,
+    text: unicode.trim(quote.words.join("")),
     source,
     title: quote.title,
     speaker: quote.speaker,
@@ -193,7 +251,11 @@ fn part_of(quote: Quote) -> Part {
 }
 
 fn compare_passage(archive: Archive, model: Model, book: Book, words: [Int], use: Use) {
-  (transcript, passage) = (archive.transcripts[book.id], extract_of(book.id, words))
+  (transcript, passage) = (archive.transcripts[book.id], extract_of(book, words))
+  expect transcript.words == split_words(book.text.join(" "))
+  expect transcript.first_words().join("") == book.source.text
+  expect transcript.marks.map(mark => (words_of(mark.span), mark.stands()))
+    == book.notes.map(note => (note.words, note.stands))
   expect archive.handouts_with(passage).map(handout => handout.number)
     == model.sheets_with(book.id, words)
   expect words_of(transcript.widened(passage.span)) == book.widen(words)
@@ -227,16 +289,24 @@ fn Computer.compare(self, words: [Int], use: Use) {
     == @model.books.flat_map(book => {
       book.standing(:phrase).sorted_by(note => note.words[0]).map(note => {
         (
-          book.source.spell(note.words),
+          book.spell(note.words),
           Use.all.filter(other => book.allows(book.widen(note.words), other)),
         )
       })
     })
 
-  for book in @model.books { compare_passage(@archive, @model, book, words, use) }
+  for book in @model.books {
+    compare_passage(@archive, @model, book, within(book, words), use)
+  }
 }
 
-test "the archive agrees with a word-by-word model" (seed: u32) {
+test "the archive agrees with a word-by-word model" (seed: u32) { run_history(seed) }
+
+test "it does when a phrase is lifted by hand on one computer, and by a correction on the other" {
+  run_history(36731527)
+}
+
+fn run_history(seed: u32) {
   var rng = random.new(seed), here = Computer {}, backups = List<Backup>()
 
   // Some agreement to begin with lets most histories issue a handout.
@@ -253,7 +323,7 @@ test "the archive agrees with a word-by-word model" (seed: u32) {
   }
 
   var there = if seed % 2 == 0 { here } else { Computer {} }
-  for _ in 0..80 {
+  for _ in 0..90 {
     step = draw_step(edit rng)
     here.take_step(step, edit backups)
     if step.action == :change_computers { (here, there) = (there, here) }

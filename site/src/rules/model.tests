@@ -1,5 +1,6 @@
 // A slow, plain model of the rules in README.md, for histories.tests. It keeps a list of words for
 // each mark and extract, and calls none of the code that it's compared with.
+import unicode
 import ./marks { Consent, Use }
 
 // Each text is pasted under the id that's next, so it can have several ids in one history.
@@ -14,12 +15,36 @@ pub const word_count = 8
 pub type Sort = yes | no | whole | thanks | phrase
 
 // `name` is who said so, the keeper, the acknowledgment's wording or the phrase's meaning.
-pub data Note { sort: Sort, words: List<Int>, uses: List<Use>, name: Text, stands: Bool = true }
-pub data Book { id: Int, source: Source, title: Text, speaker: Text, notes: List<Note> = [] }
-pub data Choice { id: Int, words: List<Int> }
+// `reworded` has the words of a yes that it doesn't cover.
+pub data Note {
+  sort: Sort,
+  words: List<Int>,
+  uses: List<Use>,
+  name: Text,
+  stands: Bool = true,
+  is_lifted_by_fix: Bool = false,
+  reworded: List<Int> = [],
+}
+
+// A correction, with the words that it replaced and what it put there.
+pub data Fix { words: List<Int>, was: List<Text>, text: List<Text>, is_rewording: Bool }
+
+pub data Book {
+  id: Int,
+  source: Source,
+  title: Text,
+  speaker: Text,
+  text: List<Text>,
+  notes: List<Note> = [],
+  fixes: List<Fix> = [],
+}
+
+// It was chosen when the book had had `edition` fixes.
+pub data Choice { id: Int, words: List<Int>, edition: Int }
 
 pub data Part {
   choice: Choice,
+  text: Text,
   source: Source,
   title: Text,
   speaker: Text,
@@ -30,10 +55,23 @@ pub data Part {
 pub data Sheet { number: Int, use: Use, parts: List<Part>, is_recalled: Bool = false }
 
 // Something that has happened, which a backup may or may not know of.
-pub type Fact = pasted(Int, Source) | marked(Int, Int, Note) | lifted(Int, Int) | issued(Sheet)
+pub type Fact =
+  | pasted(Int, Source, List<Fix>)
+  | marked(Int, Int, Note)
+  | lifted(Int, Int, Bool)
+  | issued(Sheet)
 
-// A mark that was holding words back when its book was deleted.
-pub data Lost { id: Int, source: Source, sort: Sort, position: Int, words: List<Int> }
+// A mark that was holding words back when its book was deleted, or a fix if there's no sort. `text`
+// is the book's first wording or its last.
+pub data Lost {
+  id: Int,
+  text: List<Text>,
+  is_first: Bool,
+  is_last: Bool,
+  sort: Sort?,
+  position: Int,
+  words: List<Int>,
+}
 
 pub data Model {
   books: List<Book> = [],
@@ -47,9 +85,64 @@ pub fn words_between(a: Int, b: Int) -> List<Int> {
   List.filled_by((a - b).abs() + 1, i => min(a, b) + i)
 }
 
-pub fn Source.spell(self, words: [Int]) -> Text {
-  all = @text.split(' ').list()
-  words.map(word => all[word]).join(" ")
+fn Source.words(self) -> List<Text> { @text.split(' ').list().map(word => "{word}") }
+
+pub fn Book.spell(self, words: [Int]) -> Text { words.map(word => @text[word]).join(" ") }
+
+fn Fix.new_words(self) -> List<Int> { List.filled_by(@text.size, at => @words[0] + at) }
+
+// Each word stays itself, but one that's reworded becomes all the new ones.
+fn Fix.move(self, words: [Int]) -> List<Int> {
+  if not @is_rewording { return words }
+  moved = words.flat_map(word => {
+    if @words.has(word) { return @new_words() }
+    [if word < @words[0] { word } else { word + @text.size - @words.size }]
+  })
+
+  Set.of(moved).keys().sorted()
+}
+
+fn Book.follow(self, words: [Int], edition: Int) -> List<Int> {
+  var place: List<Int> = words
+  for fix in @fixes[edition..] { place = fix.move(place) }
+  place
+}
+
+// The first words that any of these stand for.
+fn Book.first_place(self, words: [Int]) -> List<Int> {
+  words_between(0, word_count - 1).filter(first => share_a_word(@follow([first], 0), words))
+}
+
+// This is none if the text is blank or unchanged.
+pub fn Book.fix_for(self, selected: [Int], typed: [Text]) -> Fix? {
+  var words: List<Int> = selected, text: List<Text> = typed
+  if text.is_empty() or @spell(words) == text.join(" ") { return none }
+  is_rewording = unicode.lower(@spell(words)) != unicode.lower(text.join(" "))
+  while words.size > 1 and text.size > 1 and @text[words[0]] == text[0] {
+    words.remove(0)
+    text.remove(0)
+  }
+
+  while words.size > 1 and text.size > 1 and @text[words[words.size - 1]] == text[text.size - 1] {
+    words.pop()
+    text.pop()
+  }
+
+  Fix { words, was: words.map(word => @text[word]), text, is_rewording }
+}
+
+fn Book.apply(edit self, fix: Fix) {
+  @text = @text[..fix.words[0]] + fix.text + @text[fix.words[0] + fix.words.size..]
+  @fixes.push(fix)
+  for edit note in @notes {
+    is_hit = fix.is_rewording and share_a_word(note.words, fix.words)
+    if is_hit and note.sort == :phrase and note.stands {
+      (note.stands, note.is_lifted_by_fix) = (false, true)
+    }
+
+    if is_hit and note.sort == :yes { note.reworded += fix.words }
+    (note.words, note.reworded) = (fix.move(note.words), fix.move(note.reworded))
+  }
 }
 
 fn share_a_word(a: [Int], b: [Int]) -> Bool { a.any(word => b.has(word)) }
@@ -59,7 +152,9 @@ pub fn Book.standing(self, sort: Sort) -> List<Note> {
 }
 
 fn Book.who_says(self, sort: Sort, word: Int, use: Use) -> List<Text> {
-  @standing(sort).filter(note => note.uses.has(use) and note.words.has(word)).map(person_of)
+  @standing(sort)
+    .filter(note => note.uses.has(use) and note.words.has(word) and not note.reworded.has(word))
+    .map(person_of)
 }
 
 // Hēmi's is the one name that's typed in two ways.
@@ -118,14 +213,13 @@ fn Book.part_of(self, words: [Int]) -> Part {
   thanks = @standing(:thanks).filter(note => share_a_word(note.words, words))
   phrases = @standing(:phrase).filter(note => note.words.all(word => words.has(word)))
   Part {
-    choice: Choice { id: @id, words },
+    choice: Choice { id: @id, words, edition: @fixes.size },
+    text: @spell(words),
     source: @source,
     title: @title,
     speaker: @speaker,
     thanks: Set.of(thanks.map(note => note.name)).keys().sorted(),
-    glossary: phrases
-      .sorted_by(note => note.words[0])
-      .map(note => (@source.spell(note.words), note.name)),
+    glossary: phrases.sorted_by(note => note.words[0]).map(note => (@spell(note.words), note.name)),
   }
 }
 
@@ -135,28 +229,87 @@ pub fn Model.book(self, id: Int) -> Book? { @books.first_where(book => book.id =
 pub fn Model.paste(edit self, source: Source, speaker: Text) -> Bool {
   if @books.any(book => book.source == source) { return false }
   @last_id += 1
-  places = [Sort.no, :whole].flat_map(sort => {
-    @lost.filter(lost => lost.source == source and lost.sort == sort).map(lost => lost.words)
+  notes = notes_for(source.words(), @lost)
+  @books.push(Book {
+    id: @last_id,
+    source,
+    title: source.name,
+    speaker,
+    text: source.words(),
+    notes,
   })
 
-  notes = Set.of(places).keys().map(words => Note { sort: :no, words, uses: Use.all, name: "" })
-  @books.push(Book { id: @last_id, source, title: source.name, speaker, notes })
   true
 }
 
+fn notes_for(text: [Text], all_lost: [Lost]) -> List<Note> {
+  places = [Sort.no, :whole].flat_map(sort => {
+    all_lost.filter(lost => lost.text == text and lost.sort == sort).map(lost => lost.words)
+  })
+
+  Set.of(places).keys().map(words => Note { sort: :no, words, uses: Use.all, name: "" })
+}
+
+pub fn Model.correct(edit self, at: Int, fix: Fix) {
+  edit book = @books[at]
+  book.apply(fix)
+  again = notes_for(book.text, @lost.filter(lost => lost.id != book.id)).filter(note => {
+    not book.notes.any(
+      had => had.sort == :no and had.name == "" and note.words.all(word => had.words.has(word))
+    )
+  })
+
+  book.notes += again
+}
+
+pub fn Model.follow(self, choice: Choice) -> Choice {
+  book = @book(choice.id) else return choice
+  if choice.edition > book.fixes.size { return choice }
+  Choice {
+    id: choice.id,
+    words: book.follow(choice.words, choice.edition),
+    edition: book.fixes.size,
+  }
+}
+
 pub fn Model.delete(edit self, id: Int) -> Bool {
-  if not @sheets_with(id, words_between(0, word_count)).is_empty() { return false }
+  if @sheets.any(sheet => sheet.parts.any(part => part.choice.id == id)) { return false }
   book = @book(id) else return true
-  for position, note in book.notes {
-    took_back = note.sort == if note.stands { Sort.no } else { Sort.yes }
-    has_keeper = note.stands and note.sort == :whole and note.name != ""
-    if (took_back or has_keeper) and book.source != :sample {
-      @lost.push(Lost { id, source: book.source, sort: note.sort, position, words: note.words })
-    }
+  if book.source != :sample {
+    @lost += book.lost(is_first: true, is_last: book.fixes.is_empty())
+    if not book.fixes.is_empty() { @lost += book.lost(is_first: false, is_last: true) }
   }
 
   @books.retain(other => other.id != id)
   true
+}
+
+fn Book.lost(self, is_first: Bool = false, is_last: Bool = false) -> List<Lost> {
+  var found = List<Lost>()
+  (id, text) = (@id, if is_first { @source.words() } else { @text })
+  for position, note in @notes {
+    took_back = note.sort == if note.stands { Sort.no } else { Sort.yes }
+    has_keeper = note.stands and note.sort == :whole and note.name != ""
+    words = if is_first { @first_place(note.words) } else { note.words }
+    if took_back or has_keeper {
+      found.push(Lost { id, text, is_first, is_last, sort: note.sort, position, words })
+    }
+  }
+
+  awaits_yes = @standing(:yes).any(note => note.uses.any(use => not @allows(note.reworded, use)))
+  if is_first and awaits_yes and @fixes.find_last_where(fix => fix.is_rewording) is some(position) {
+    found.push(Lost {
+      id,
+      text,
+      is_first,
+      is_last,
+      sort: none,
+      position,
+      words: @fixes[position].words,
+    })
+  }
+
+  found
 }
 
 pub fn Model.remove_samples(edit self) {
@@ -168,9 +321,10 @@ pub fn Model.issue(edit self, choices: [Choice], use: Use) -> Bool {
   var widened = List<Choice>()
   for choice in choices {
     book = @book(choice.id) else return false
+    if choice.edition != book.fixes.size { return false }
     words = book.widen(choice.words)
     if not book.allows(words, use) { return false }
-    gather(edit widened, Choice { id: choice.id, words })
+    gather(edit widened, Choice { ..choice, words })
   }
 
   parts = widened.filter_map(choice => @book(choice.id)?.part_of(choice.words))
@@ -183,10 +337,12 @@ pub fn Model.issue(edit self, choices: [Choice], use: Use) -> Bool {
 fn Model.facts(self) -> List<Fact> {
   var facts = List<Fact>()
   for book in @books.filter(book => book.source != :sample) {
-    facts.push(:pasted(book.id, book.source))
+    facts.push(:pasted(book.id, book.source, book.fixes))
     for position, note in book.notes {
-      facts.push(:marked(book.id, position, Note { ..note, stands: true }))
-      if not note.stands { facts.push(:lifted(book.id, position)) }
+      facts.push(:marked(book.id, position, Note { ..note, stands: true, is_lifted_by_fix: false }))
+      if not note.stands {
+        facts.push(:lifted(book.id, position, note.is_lifted_by_fix))
+      }
     }
   }
 
@@ -197,20 +353,32 @@ fn Model.facts(self) -> List<Fact> {
   facts
 }
 
-// Words that were pasted again by someone who knew of the deletion have a history of their own.
-fn Model.forgets(self, lost: Lost) -> Bool {
-  book = @books.first_where(book => book.source == lost.source) else return false
-  if book.id != lost.id and @lost.has(lost) { return false }
-  note = book.notes.get(lost.position) else return true
-  if note.words != lost.words { return true }
-  if lost.sort == :no and book.id != lost.id {
+fn Book.forgets(self, lost: Lost) -> Bool {
+  (as_pasted, as_it_reads) = (lost.text == @source.words(), lost.text == @text)
+  if not as_pasted and not as_it_reads { return false }
+  if lost.sort is none {
+    return not (@fixes.get(lost.position) is some(fix)
+      and fix.is_rewording
+      and fix.words == lost.words)
+  }
+
+  note = @notes.get(lost.position) else return true
+  if as_it_reads and (lost.is_last or not as_pasted) and note.words != lost.words { return true }
+  if as_pasted and (lost.is_first or not as_it_reads) {
+    place = @first_place(note.words)
+    if lost.words.any(word => not place.has(word)) or (@fixes.is_empty() and place != lost.words) {
+      return true
+    }
+  }
+
+  if lost.sort == :no and @id != lost.id {
     return note.sort != :no or not note.stands or note.uses != Use.all
   }
 
   if lost.sort != :whole { return note.sort != :no and note.stands }
 
   // Another pasting may name another keeper.
-  book.id != lost.id or note.sort != :whole or note.name == ""
+  @id != lost.id or note.sort != :whole or note.name == ""
 }
 
 // Whether someone has to say that the backup is right.
@@ -229,8 +397,24 @@ pub fn Model.is_disputed_by(self, backup: Model) -> Bool {
 
 pub fn Model.restore(edit self, backup: Model) -> Bool {
   known = backup.facts()
-  if @facts().any(fact => not known.has(fact)) { return false }
-  if @lost.any(lost => backup.forgets(lost)) { return false }
+  var caught_up = copy self
+  for edit book in caught_up.books {
+    later = backup.book(book.id) else continue
+    if later.source != book.source
+        or later.fixes[..min(book.fixes.size, later.fixes.size)] != book.fixes {
+      continue
+    }
+
+    for fix in later.fixes[book.fixes.size..] { book.apply(fix) }
+  }
+
+  // A phrase that those fixes would lift may have been lifted by hand before them.
+  needed = caught_up.facts().filter(fact => fact is not :lifted(_, _, _) or @facts().has(fact))
+  if needed.any(fact => not known.has(fact)) { return false }
+
+  // Words that were pasted again by someone who knew of the deletion have a history of their own.
+  unknown = @lost.filter(lost => not backup.lost.has(lost))
+  if unknown.any(lost => backup.books.any(book => book.forgets(lost))) { return false }
   self = Model {
     ..backup,
     lost: backup.lost + @lost,
@@ -245,7 +429,7 @@ pub fn Model.sheets_with(self, id: Int, words: [Int]) -> List<Int> {
   @sheets
     .filter(
       sheet => sheet.parts.any(
-        part => part.choice.id == id and share_a_word(part.choice.words, words)
+        part => part.choice.id == id and share_a_word(@follow(part.choice).words, words)
       )
     )
     .map(sheet => sheet.number)
@@ -259,11 +443,12 @@ pub fn Model.to_recall(self) -> List<Int> {
 
 fn Model.is_stale(self, part: Part, use: Use) -> Bool {
   book = @book(part.choice.id) else panic("a quoted book stays")
-  words = part.choice.words
+  words = @follow(part.choice).words
   today = book.part_of(words)
   not book.allows(words, use)
     or book.widen(words) != words
     or (today.title, today.speaker, today.thanks) != (part.title, part.speaker, part.thanks)
+    or today.text != part.text
 }
 
 // A choice takes in the ones that it shares a word with, and stands where the first of them did.
@@ -273,5 +458,5 @@ pub fn gather(edit draft: List<Choice>, choice: Choice) {
   words = Set.of(choice.words + touched.flat_map(kept => kept.words)).keys().sorted()
   draft = draft
     .filter(kept => kept == first or not touched.has(kept))
-    .map(kept => if kept == first { Choice { id: choice.id, words } } else { kept })
+    .map(kept => if kept == first { Choice { ..choice, words } } else { kept })
 }
