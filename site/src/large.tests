@@ -2,9 +2,10 @@
 import json
 import test_tabs { css, open_tab }
 import ./rules/archive { Archive }
-import ./rules/helpers { extract, issue, today, whole, yes }
+import ./rules/handout { extract_from }
+import ./rules/helpers { account, extract, issue, span, today, whole, yes }
 import ./rules/transcript { Details, Transcript }
-import ./views/steps { select, withdraw }
+import ./views/steps { correct, select, withdraw }
 
 const words_each = 8000
 
@@ -41,6 +42,23 @@ test "a withdrawal is traced through 80,000 words and 200 handouts" with test_ta
   expect tab.texts(css(".card:last-child .share"))[0] == "75% agreed"
   tab.click("Interview 10")
   select(tab, 7299, 7600)
+  withdraw(tab)
+  expect tab.texts(css("dialog li small")) == ["No. 199 · Classroom ·", "No. 200 · Classroom ·"]
+}
+
+test "it's still traced once 40 corrections have moved the words" with test_tabs {
+  set_time_limit(3m)
+  var archive = large_archive()
+  for line in reverse 0..39 {
+    word = extract_from(10, archive.transcripts[10], span(line * 100 + 2, line * 100 + 3))
+    archive.correct(word, "e te", account)
+  }
+
+  tab = open_tab("/")
+  tab.store(:unsent, "archive", json.encode(archive))
+  tab.visit("/transcripts/10")
+  correct(tab, 7338, 7339, "tahi")
+  select(tab, 7338, 7638)
   withdraw(tab)
   expect tab.texts(css("dialog li small")) == ["No. 199 · Classroom ·", "No. 200 · Classroom ·"]
 }
