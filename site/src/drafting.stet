@@ -12,9 +12,14 @@ pub live draft = store.archive.widened(store.archive.followed_draft(@saved.value
 pub live has_save_failed = @saved.has_failed
 
 // A change is made to the extracts as they're shown, which may be wider than they were saved, and
-// in a later edition. Another tab may have saved some in an edition that this one hasn't heard of.
+// in a later edition.
 fn change(make_change: pure fn(edit Draft, Archive)) {
-  store.catch_up()
+  // Another tab may have drafted from an edition that this one hasn't heard of.
+  @saved.read_again()
+  if @saved.value.extracts.any(extract => not store.archive.has(store.archive.followed(extract))) {
+    store.catch_up()
+  }
+
   archive = store.archive
   @saved.change(draft => {
     draft = archive.widened(archive.followed_draft(draft))

@@ -259,3 +259,15 @@ test "a selection, a draft and an address from before a correction keep their ow
   tab.visit("/draft")
   expect tab.texts(css("blockquote")) == ["ono whitu"]
 }
+
+test "a tab that hasn't heard of a correction keeps what another has drafted since" {
+  set_time_limit(120s)
+  tab = open_ten_words(unmarked)
+  select(tab, 6, 7)
+  correct_elsewhere(tab, 2, "e rua", false)
+  drafted = `{"extracts":[{"transcript":4,"span":{"start":9,"end":11},"edition":1}]}`
+  tab.store(:local, "draft", drafted, is_heard: false)
+  tab.click("Add to the draft handout")
+  tab.visit("/draft")
+  expect tab.texts(css("blockquote")) == ["waru iwa", "ono whitu"]
+}
