@@ -2,15 +2,19 @@
 import json { Json }
 import time { Date }
 import ./correction { Account, Slip, correction_of }
-import ./editions { descends_from, undone, word_before }
+import ./editions { descends_from, origin_of, reaches, undone, undone_in_turn, had_word }
 import ./handout { Draft, Extract, Handout, Quote, are_apart, extract_from, has_word, quote_from }
 import ./marks {
-  Kind, Lifting, Mark, Use, has_each_keepers_yes, is_agreed, is_in_care, is_intact, is_withdrawn,
+  Kind, Lifting, Mark, Use, has_each_keepers_yes, has_said_yes, is_agreed, is_in_care, is_intact,
+  is_withdrawn,
 }
-import ./retraction { Retraction, retractions_of, withdrawn_again, withdraws_wholly }
+import ./retraction {
+  Retraction, Wording, checksums_of, has_each_hold, remembers, retractions_of, withdrawn_again,
+  withdraws_wholly,
+}
 import ./span { Span }
 import ./transcript { Details, Transcript }
-import ./words { runs_of, spelling_of }
+import ./words { retyped, runs_of, spelling_of }
 
 pub type Refusal =
   | no_extracts
@@ -43,9 +47,10 @@ pub type Archive {
     every quote in handout.quotes { is_faithful(quote, @transcripts) }
   }
 
-  // A deleted transcript is never here again without the marks that held its words back.
+  // A deleted transcript is never here again without the marks that held its words back. Once
+  // it's back, its marks follow its corrections.
   claim every retraction in @retractions {
-    retraction.transcript < @next_id and retraction.is_honored_by(@transcripts)
+    retraction.transcript < @next_id and retraction.is_honored_until_corrected(@transcripts)
   }
 
   claim every method {
@@ -119,8 +124,14 @@ fn is_faithful(quote: Quote, transcripts: Map<Int, Transcript>) -> Bool {
   (span, edition) = (quote.extract.span, quote.extract.edition)
   if edition > transcript.edition() or quote.words.size != span.size() { return false }
   since = transcript.corrections_since(edition)
+  proof undone_in_turn(transcript.words, transcript.corrections[..edition], since)
+  prove transcript.corrections == transcript.corrections[..edition] + since
+  spec printed = undone(transcript.words, since) else []
   for at, word in quote.words {
-    if word_before(transcript.words, since, span.start + at) != word { return false }
+    invariant span.start + at <= printed.size or at == 0
+    invariant every done in 0..at { printed[span.start + done] == quote.words[done] }
+
+    if not had_word(transcript.words, since, span.start + at, word) { return false }
   }
 
   quote.is_sample == transcript.details.is_sample
@@ -180,9 +191,7 @@ pub fn Archive.add_transcript(edit self, take transcript: Transcript, today: Dat
   // That goes for any deletion of the same text, however long ago.
   claim every retraction in @retractions {
     if succeeds and retraction.comes_back() and retraction.is_about_exactly(old transcript) {
-      any mark in @transcripts[result].marks {
-        mark.span == retraction.span and withdraws_wholly(mark)
-      }
+      is_withdrawn_wholly(@transcripts[result].marks, retraction.span)
     }
   }
 
@@ -229,6 +238,10 @@ pub fn Archive.remove_transcript(edit self, id: Int) {
     @retractions == old @retractions + retractions_of(id, gone)
   }
 
+  claim if succeeds and (old @transcripts).get(id) is some(gone) and not gone.details.is_sample {
+    remembers(@retractions, id, gone)
+  }
+
   if @is_quoted(id) { fail Refusal.quoted }
   if @transcripts.get(id) is some(transcript) and not transcript.details.is_sample {
     @retractions.append(retractions_of(id, transcript))
@@ -255,29 +268,73 @@ pub fn paste_after_deleting(
     }
   }
 
-  spec before = archive.transcripts
-  archive.remove_transcript(id)
-  new_id = archive.add_transcript(again, today)
-
-  prove if before.get(id) is some(gone)
-      and again.words == gone.words
-      and not gone.details.is_sample {
-    every mark in gone.marks {
-      if mark.stands() and (mark.kind is :withdrawal(_) or mark.has_keeper()) {
-        any back in archive.transcripts[new_id].marks {
-          back.span == mark.span and withdraws_wholly(back)
+  // In the first wording, that goes for every word that such a word stands for.
+  claim if succeeds and (old archive).transcripts.get(id) is some(gone) {
+    if again.words == gone.first_words() and not gone.details.is_sample {
+      every mark in gone.marks {
+        if mark.stands() and (mark.kind is :withdrawal(_) or mark.has_keeper()) {
+          every first: Span, use: Use {
+            if first.size() == 1 and reaches(first, mark.span, gone.corrections) {
+              is_withdrawn(result.marks, first.start, use)
+            }
+          }
         }
       }
     }
   }
 
-  archive.transcripts[new_id]
+  before = copy archive.transcripts
+  archive.remove_transcript(id)
+  spec retractions = archive.retractions
+  new_id = archive.add_transcript(again, today)
+  pasted = archive.transcripts[new_id]
+  gone = before.get(id) else return pasted
+  if gone.details.is_sample { return pasted }
+
+  // Working these out tells the proof that they exist.
+  first_words = gone.first_words()
+  (first, last, given) =
+    (checksums_of(first_words), checksums_of(gone.words), checksums_of(again.words))
+  prove has_each_hold(retractions, id, gone, :first, first)
+    and has_each_hold(retractions, id, gone, :last, last)
+  prove every retraction in retractions {
+    if retraction.comes_back()
+        and retraction.checksum == given.exact
+        and retraction.span.end <= again.words.size {
+      is_withdrawn_wholly(pasted.marks, retraction.span)
+    }
+  }
+
+  prove every mark in gone.marks {
+    if again.words == gone.words
+        and mark.stands()
+        and (mark.kind is :withdrawal(_) or mark.has_keeper()) {
+      is_withdrawn_wholly(pasted.marks, mark.span)
+    }
+  }
+
+  prove every mark in gone.marks {
+    if again.words == first_words
+        and mark.stands()
+        and (mark.kind is :withdrawal(_) or mark.has_keeper()) {
+      is_withdrawn_wholly(pasted.marks, Wording.first.place_of(mark.span, gone))
+    }
+  }
+
+  pasted
+}
+
+spec fn is_withdrawn_wholly(marks: [Mark], place: Span) -> Bool {
+  any mark in marks { mark.span == place and withdraws_wholly(mark) }
 }
 
 // A backup takes on the retractions of the archive that it replaces, or else restoring two backups
 // in turn would get around them. It also skips the numbers that were given out there.
 pub fn Archive.inherit_from(edit self, earlier: Archive) {
-  proved require every retraction in earlier.retractions { retraction.is_honored_by(@transcripts) }
+  proved require every retraction in earlier.retractions {
+    retraction.is_honored_until_corrected(@transcripts)
+  }
+
   claim every retraction in earlier.retractions { @retractions.has(retraction) }
   claim identical(@transcripts, old @transcripts)
 
@@ -343,6 +400,18 @@ pub fn Archive.followed_draft(self, draft: Draft) -> Draft {
 // The transcript as it would be with `text` in the place of a passage. If that gives it the words
 // of a deleted one, what was withdrawn there comes back, just as if they had been pasted.
 pub fn Archive.corrected(self, passage: Extract, text: Str, account: Account) -> Transcript {
+  claim succeeds
+    == (@has(passage)
+      and correction_of(
+        @transcripts[passage.transcript].words,
+        passage.span,
+        text,
+        account,
+      ) succeeds)
+  claim if succeeds {
+    is_corrected_from(result, @transcripts[passage.transcript], passage.span, text, account)
+  }
+
   if not @has(passage) { fail @why_lacking(passage) }
   var transcript = @transcripts[passage.transcript]
   correction = correction_of(transcript.words, passage.span, text, account) catch slip {
@@ -352,8 +421,67 @@ pub fn Archive.corrected(self, passage: Extract, text: Str, account: Account) ->
   transcript.correct(correction)
   others = @retractions.filter(retraction => retraction.transcript != passage.transcript)
   again = withdrawn_again(transcript, others, account.date)
+  spec moved = transcript.marks
   transcript.add_marks(again.filter(mark => not has_come_back(mark.span, transcript)))
+  proof withdrawing_releases_nothing(moved, transcript.marks)
   transcript
+}
+
+spec fn is_corrected_from(
+  later: Transcript,
+  earlier: Transcript,
+  span: Span,
+  text: Str,
+  account: Account,
+) -> Bool {
+  correction = later.corrections.last() else return false
+  typed = retyped(earlier.words[span.start..span.end], text)
+  is_recorded =
+    later.corrections == earlier.corrections + [correction] and correction.account == account
+  is_as_typed = later.words == earlier.words[..span.start] + typed + earlier.words[span.end..]
+
+  // No word that was held is released, and nor is a reworded one.
+  releases_nothing = every word: Int, use: Use {
+    if is_agreed(later.marks, word, use) {
+      origin_of(word, [correction]) is some(origin) and is_agreed(earlier.marks, origin, use)
+    }
+  }
+
+  later.continues(earlier)
+    and later.details == earlier.details
+    and is_recorded
+    and is_as_typed
+    and releases_nothing
+}
+
+proof fn withdrawing_releases_nothing(earlier: [Mark], later: [Mark]) {
+  require earlier.size <= later.size and later[..earlier.size] == earlier
+  require every at in earlier.size..later.size { later[at].kind is :withdrawal(_) }
+  claim every word: Int, use: Use {
+    if is_agreed(later, word, use) { is_agreed(earlier, word, use) }
+  }
+
+  prove every mark in earlier { later.has(mark) }
+  prove every mark in later { mark.kind is :withdrawal(_) or earlier.has(mark) }
+  prove every person: Text, word: Int, use: Use {
+    has_said_yes(person, later, word, use) == has_said_yes(person, earlier, word, use)
+  }
+}
+
+proof fn quotes_outlast_corrections(earlier: Transcript, later: Transcript) {
+  require later.continues(earlier)
+  claim every quote: Quote {
+    if is_quoted_from(quote, earlier) { is_quoted_from(quote, later) }
+  }
+
+  since = later.corrections_since(earlier.edition())
+  prove every edition in 0..=earlier.edition() {
+    undone(later.words, later.corrections[edition..])
+      == undone(earlier.words, earlier.corrections[edition..])
+  } by {
+    prove later.corrections[edition..] == earlier.corrections[edition..] + since
+    undone_in_turn(later.words, earlier.corrections[edition..], since)
+  }
 }
 
 fn has_come_back(place: Span, transcript: Transcript) -> Bool {
@@ -363,10 +491,24 @@ fn has_come_back(place: Span, transcript: Transcript) -> Bool {
 }
 
 pub fn Archive.correct(edit self, passage: Extract, text: Str, account: Account) {
+  claim succeeds
+    == ((old self).corrected(passage, text, account) returns corrected
+      and (old self).refuse_new_copy(passage.transcript, corrected.words) succeeds)
   claim if fails { identical(self, old self) } else { old @has(passage) }
   claim is_same_apart_from(passage.transcript, old @transcripts, @transcripts)
 
+  claim if succeeds {
+    is_corrected_from(
+      @transcripts[passage.transcript],
+      (old @transcripts)[passage.transcript],
+      passage.span,
+      text,
+      account,
+    )
+  }
+
   corrected = @corrected(passage, text, account)
+  proof quotes_outlast_corrections(@transcripts[passage.transcript], corrected)
   @refuse_new_copy(passage.transcript, corrected.words)
   @transcripts[passage.transcript] = corrected
 }

@@ -2,9 +2,16 @@
 // withdrawn, or forget a handout that's still out, so it has to have all that's recorded here.
 import ./archive { Archive }
 import ./correction { Correction }
-import ./editions { descends_from, find_origin, followed, words_before }
-import ./marks { Mark, Use, has_said_yes, is_agreed, is_on_its_words }
-import ./retraction { honors_all, spelling_checksum_of }
+import ./editions {
+  descends_from, descends_from_its_origin, descends_from_more, find_origin, followed, origin_of,
+  undone_in_turn, words_before,
+}
+import ./marks {
+  Mark, Use, has_held_gap, has_said_yes, is_agreed, is_covered, is_on_its_words, keeps_history,
+}
+import ./retraction {
+  Checksums, Retraction, checksums_of, has_each_hold, has_rewordings, honors_all,
+}
 import ./span { Span }
 import ./transcript { Details, Transcript }
 
@@ -175,58 +182,187 @@ pub fn may_replace_after_deleting(backup: Archive, take current: Archive, id: In
     }
   }
 
-  spec before = current.transcripts
+  before = copy current.transcripts
   current.remove_transcript(id)
   if not may_replace(backup, current) { return false }
-  prove if before.get(id) is some(gone) and backup.transcripts.get(id) is some(earlier) {
-    if gone.continues(earlier) and not gone.details.is_sample { takes_back_as_much(earlier, gone) }
+  gone = before.get(id) else return true
+  if gone.details.is_sample { return true }
+
+  // Working these out tells the proof that they exist.
+  (first, last) = (checksums_of(gone.first_words()), checksums_of(gone.words))
+  spec retractions = current.retractions
+  prove has_each_hold(retractions, id, gone, :first, first)
+    and has_rewordings(retractions, id, gone, first)
+  prove has_each_hold(retractions, id, gone, :last, last)
+  if backup.transcripts.get(id) is some(earlier) and is_later_copy(gone, earlier) {
+    theirs = checksums_of(earlier.first_words())
+    proof undone_in_turn(gone.words, earlier.corrections, gone.corrections_since(earlier.edition()))
+    prove theirs == first
+    proof honoring_holds_as_much(retractions, id, earlier, gone, first)
+    proof holding_as_much_agrees_to_no_more(earlier, gone)
   }
 
-  prove if before.get(id) is some(gone) and backup.transcripts.get(id) is some(earlier) {
-    if gone.continues(earlier) and not gone.details.is_sample { agrees_to_no_more(earlier, gone) }
-  } by {
-    if before.get(id) is some(gone) and backup.transcripts.get(id) is some(earlier) {
-      holding_as_much_agrees_to_no_more(earlier, gone)
+  prove every _, other in backup.transcripts {
+    every retraction in retractions {
+      if is_from_before
+          and other.has_same_words(gone)
+          and retraction.transcript == id
+          and retraction.spelling == last.spelling {
+        retraction.has_its_place_in(other)
+      }
     }
   }
 
-  prove if is_from_before and before.get(id) is some(gone) and not gone.details.is_sample {
-    every position, mark in gone.marks {
-      if mark.took_words_back() or (mark.stands() and mark.has_keeper()) {
-        any retraction in current.retractions {
-          not backup.retractions.has(retraction)
-            and retraction.spelling == spelling_checksum_of(gone.words)
-            and retraction.position == position
-            and retraction.span == mark.span
-            and (retraction.hold == :keeper) == mark.has_keeper()
-        }
-      }
+  prove every _, other in backup.transcripts {
+    if is_from_before and other.has_same_words(gone) { takes_back_as_much(other, gone) }
+  } by {
+    if is_from_before and other.has_same_words(gone) {
+      keeping_to_takes_back_as_much(retractions, id, other, gone, last)
     }
   }
 
   true
 }
 
-// Every yes in the earlier copy still stands today, and each of today's keepers is one there too.
-proof fn holding_as_much_agrees_to_no_more(earlier: Transcript, today: Transcript) {
-  spec holds_as_much = today.continues(earlier) and takes_back_as_much(earlier, today)
-  claim if holds_as_much { agrees_to_no_more(earlier, today) }
-
-  if not (today.continues(earlier) and takes_back_as_much(earlier, today)) { return }
-  prove every position, mark in earlier.marks {
-    if mark.stands() and mark.kind is :agreement(_) { today.marks[position] == mark }
-  }
-
-  prove every mark in today.marks {
-    if mark.stands() and (mark.has_keeper() or mark.kind is :withdrawal(_)) {
-      earlier.marks.has(mark)
+proof fn honoring_holds_as_much(
+  retractions: [Retraction],
+  id: Int,
+  earlier: Transcript,
+  gone: Transcript,
+  first: Checksums,
+) {
+  require gone.continues(earlier)
+  require has_each_hold(retractions, id, gone, :first, first)
+    and has_rewordings(retractions, id, gone, first)
+  require every retraction in retractions {
+    if retraction.transcript == id
+        and retraction.wording != :last
+        and retraction.checksum == first.exact {
+      retraction.is_held_by(earlier)
     }
   }
 
-  prove every person: Text, word: Int, use: Use {
-    if has_said_yes(person, earlier.marks, word, use) {
+  claim holds_as_much(earlier, gone)
+
+  prove every position, mark in gone.marks { holds_as(earlier, position, mark) }
+  prove every position, correction in gone.corrections {
+    if correction.rewording is not none and has_held_gap(gone.marks) {
+      position < earlier.edition()
+    }
+  }
+}
+
+proof fn keeping_to_takes_back_as_much(
+  retractions: [Retraction],
+  id: Int,
+  other: Transcript,
+  gone: Transcript,
+  last: Checksums,
+) {
+  require has_each_hold(retractions, id, gone, :last, last)
+  require every retraction in retractions {
+    if retraction.transcript == id and retraction.spelling == last.spelling {
+      retraction.has_its_place_in(other)
+    }
+  }
+
+  claim takes_back_as_much(other, gone)
+}
+
+proof fn holding_as_much_agrees_to_no_more(earlier: Transcript, today: Transcript) {
+  require today.continues(earlier) and holds_as_much(earlier, today)
+  claim agrees_to_no_more(earlier, today)
+
+  since = today.corrections_since(earlier.edition())
+  prove every single: Span, word: Int, use: Use {
+    if single.size() == 1
+        and is_agreed(earlier.marks, single.start, use)
+        and descends_from(single, word, since) {
+      is_agreed(today.marks, word, use)
+    }
+  } by {
+    descends_from_its_origin(word, since)
+    if origin_of(word, since) is none {
+      stays_agreed_if_reworded(earlier, today, single, word, use)
+    } else {
+      stays_agreed(earlier, today, single.start, word, use)
+    }
+  }
+}
+
+// Every yes in the earlier copy still stands today, and each of today's keepers is one there too.
+proof fn stays_agreed(earlier: Transcript, today: Transcript, origin: Int, word: Int, use: Use) {
+  spec since = today.corrections_since(earlier.edition())
+
+  require keeps_history(earlier.marks, today.marks, since) and origin_of(word, since) == origin
+  require every position, mark in today.marks { holds_as(earlier, position, mark) }
+
+  claim if is_agreed(earlier.marks, origin, use) { is_agreed(today.marks, word, use) }
+
+  descends_from_its_origin(word, since)
+  prove every position, mark in earlier.marks {
+    today.marks[position].span.has(word) == mark.span.has(origin)
+  }
+
+  prove every position, mark in earlier.marks {
+    if mark.stands() and mark.kind is :agreement(_) and is_covered(mark, origin) {
+      kept = today.marks[position]
+      kept.stands() and kept.kind == mark.kind and is_covered(kept, word)
+    }
+  }
+
+  prove every position, mark in today.marks {
+    if mark.stands()
+        and (mark.has_keeper() or mark.kind is :withdrawal(_))
+        and mark.span.has(word) {
+      earlier.marks.get(position) is some(had)
+        and had.stands()
+        and had.kind == mark.kind
+        and had.span.has(origin)
+    }
+  }
+
+  prove every person: Text {
+    if has_said_yes(person, earlier.marks, origin, use) {
       has_said_yes(person, today.marks, word, use)
     }
+  }
+}
+
+// The word is in a gap of the yes that it had, and no such word is held.
+proof fn stays_agreed_if_reworded(
+  earlier: Transcript,
+  today: Transcript,
+  single: Span,
+  word: Int,
+  use: Use,
+) {
+  spec since = today.corrections_since(earlier.edition())
+
+  require keeps_history(earlier.marks, today.marks, since) and origin_of(word, since) is none
+  require single.size() == 1
+    and descends_from(single, word, since)
+    and not has_held_gap(today.marks)
+  require every position, mark in today.marks { holds_as(earlier, position, mark) }
+  require is_agreed(earlier.marks, single.start, use)
+
+  claim is_agreed(today.marks, word, use)
+
+  prove any mark in earlier.marks { mark.agrees_to(single.start, use) }
+  prove every position, mark in earlier.marks {
+    if mark.agrees_to(single.start, use) { is_agreed(today.marks, word, use) }
+  } by {
+    descends_from_more(single, mark.span, word, since)
+    kept = today.marks[position]
+    prove kept.stands() and kept.span.has(word) and not is_covered(kept, word)
+  }
+}
+
+// It has each mark that holds words back, and each rewording if any of those does.
+spec fn holds_as_much(earlier: Transcript, today: Transcript) -> Bool {
+  has_marks = every position, mark in today.marks { holds_as(earlier, position, mark) }
+  has_marks and every correction in today.corrections_since(earlier.edition()) {
+    correction.rewording is none or not has_held_gap(today.marks)
   }
 }
 
@@ -234,23 +370,28 @@ proof fn holding_as_much_agrees_to_no_more(earlier: Transcript, today: Transcrip
 // agreements stands.
 spec fn takes_back_as_much(other: Transcript, gone: Transcript) -> Bool {
   every position, mark in gone.marks {
-    is_no = if mark.lifted is none {
-      mark.kind is :withdrawal(_)
-    } else {
-      mark.kind is :agreement(_)
-    }
-
-    is_in_care = mark.lifted is none and mark.kind is :whole(protection) and protection.keeper != ""
-    if is_no or is_in_care {
-      other.marks.get(position) is some(kept)
-        and kept.span == mark.span
-        and if is_in_care {
-          kept.kind is :whole(theirs) and theirs.keeper != ""
-        } else {
-          kept.kind is :withdrawal(_) or kept.lifted is not none
-        }
+    if is_no(mark) or is_care(mark) {
+      holds_as(other, position, mark) and other.marks[position].span == mark.span
     }
   }
+}
+
+spec fn holds_as(other: Transcript, position: Int, mark: Mark) -> Bool {
+  if not (is_no(mark) or is_care(mark)) { return true }
+  kept = other.marks.get(position) else return false
+  if is_care(mark) {
+    kept.kind is :whole(theirs) and theirs.keeper != ""
+  } else {
+    kept.kind is :withdrawal(_) or kept.lifted is not none
+  }
+}
+
+spec fn is_no(mark: Mark) -> Bool {
+  if mark.lifted is none { mark.kind is :withdrawal(_) } else { mark.kind is :agreement(_) }
+}
+
+spec fn is_care(mark: Mark) -> Bool {
+  mark.lifted is none and mark.kind is :whole(protection) and protection.keeper != ""
 }
 
 fn is_later_copy(later: Transcript, earlier: Transcript) -> Bool {
@@ -282,7 +423,13 @@ fn has_followed(later: Mark, earlier: Mark, corrections: [Correction]) -> Bool {
     return later.span == earlier.span and later.gaps == earlier.gaps
   }
 
-  if later.span != followed(earlier.span, corrections) { return false }
+  place = followed(earlier.span, corrections)
+  prove later.span == place
+    or any word in [later.span.start, later.span.end - 1, place.start, place.end - 1] {
+      later.span.has(word) != descends_from(earlier.span, word, corrections)
+    }
+
+  if later.span != place { return false }
   if earlier.kind is not :agreement(_) { return true }
   for word in later.span.start..later.span.end {
     was_covered = find_origin(word, corrections) is some(origin) and earlier.covers(origin)

@@ -121,6 +121,9 @@ fn alike_at_start(
   most: Size,
   is_alike: pure fn(Text, Text) -> Bool,
 ) -> Size {
+  claim result <= most and every at in 0..result { is_alike(before[at], after[at]) }
+  claim result == most or not is_alike(before[result], after[result])
+
   for count in 0..most {
     if not is_alike(before[count], after[count]) { return count }
   }
@@ -134,6 +137,11 @@ fn alike_at_end(
   most: Size,
   is_alike: pure fn(Text, Text) -> Bool,
 ) -> Size {
+  claim result <= most
+    and every at in 1..=result { is_alike(before[before.size - at], after[after.size - at]) }
+  claim result == most
+    or not is_alike(before[before.size - 1 - result], after[after.size - 1 - result])
+
   for count in 0..most {
     if not is_alike(before[before.size - 1 - count], after[after.size - 1 - count]) { return count }
   }

@@ -40,31 +40,147 @@ pub fn find_origin(word: Int, corrections: [Correction]) -> Int? {
   at
 }
 
+// Unlike an Int, this has no limit, so it's still one after it has been moved.
+spec data Position { at: Int }
+
 pub fn followed(span: Span, corrections: [Correction]) -> Span {
   claim every word: Int { result.has(word) == descends_from(span, word, corrections) }
 
   var place = span
-  for correction in corrections { place = correction.moved(place) }
-  place
-}
+  for at, correction in corrections {
+    invariant every word: Position {
+      (place.start <= word.at < place.end) == descends_from(span, word.at, corrections[..at])
+    }
 
-// All the words that a span's words stand for, as they were before the corrections.
-pub fn traced_back(span: Span, corrections: [Correction]) -> Span {
-  var place = span
-  for correction in reverse corrections {
-    if correction.rewording is some(rewording) { place = rewording.reversed().moved(place) }
+    proof moving_follows(span, place, corrections[..at], correction)
+    prove corrections[..at + 1] == corrections[..at] + [correction]
+    place = correction.moved(place)
+  }
+
+  prove every word: Int {
+    place.has(word) == descends_from(span, Position { at: word }.at, corrections)
   }
 
   place
 }
 
-// The words before the corrections, or none if those couldn't have led to these words.
+proof fn moving_follows(span: Span, place: Span, earlier: [Correction], last: Correction) {
+  require every word: Position {
+    (place.start <= word.at < place.end) == descends_from(span, word.at, earlier)
+  }
+
+  claim every word: Position {
+    descends_from(span, word.at, earlier + [last])
+      == if last.rewording is some(made) and word.at >= made.start {
+        if word.at < made.new_end {
+          place.overlaps(made.replaced())
+        } else {
+          place.start <= word.at - made.new_end + made.old_end < place.end
+        }
+      } else {
+        place.start <= word.at < place.end
+      }
+  }
+
+  made = last.rewording else return
+  prove every word in made.start..made.old_end {
+    place.has(word) == descends_from(span, Position { at: word }.at, earlier)
+  }
+
+  prove every word: Position {
+    origin = Position { at: word.at - made.new_end + made.old_end }
+    (place.start <= origin.at < place.end) == descends_from(span, origin.at, earlier)
+  }
+}
+
+// All the words that a span's words stand for, as they were before the corrections.
+pub fn traced_back(span: Span, words: [Text], corrections: [Correction]) -> Span {
+  proved require span.end <= words.size and undone(words, corrections) is not none
+  claim never panics
+  claim undone(words, corrections) is some(earlier) and result.end <= earlier.size
+  claim every first: Span {
+    if reaches(first, span, corrections) { result.overlaps(first) }
+  }
+
+  var place = span
+  for at, correction in reverse corrections {
+    invariant every first: Span {
+      if reaches(first, span, corrections) { reaches(first, place, corrections[..at]) }
+    }
+
+    invariant undone(words, corrections[at..]) is some(earlier)
+      and place.end <= earlier.size <= Size.largest()
+
+    proof undone_in_turn(words, corrections[..at], corrections[at..])
+    prove corrections == corrections[..at] + corrections[at..]
+    spec later = place
+    if correction.rewording is some(rewording) { place = rewording.reversed().moved(place) }
+    prove every first: Span {
+      if reaches(first, later, corrections[..at + 1]) { reaches(first, place, corrections[..at]) }
+    }
+  }
+
+  place
+}
+
+// Whether any of the later words stands for any of the earlier ones.
+pub spec fn reaches(earlier: Span, later: Span, corrections: [Correction]) -> Bool {
+  any word in later.start..later.end { descends_from(earlier, word, corrections) }
+}
+
+pub proof fn descends_from_more(part: Span, whole: Span, word: Int, corrections: [Correction]) {
+  claim if whole.contains(part) and descends_from(part, word, corrections) {
+    descends_from(whole, word, corrections)
+  }
+
+  last = corrections.last() else return
+  earlier = corrections[..corrections.size - 1]
+  descends_from_more(part, whole, word, earlier)
+  made = last.rewording else return
+  descends_from_more(part, whole, word - made.new_end + made.old_end, earlier)
+  prove every replaced in made.start..made.old_end {
+    if whole.contains(part) and descends_from(part, replaced, earlier) {
+      descends_from(whole, replaced, earlier)
+    }
+  } by {
+    descends_from_more(part, whole, replaced, earlier)
+  }
+}
+
+pub proof fn descends_from_its_origin(word: Int, corrections: [Correction]) {
+  claim if origin_of(word, corrections) is some(origin) {
+    every span: Span {
+      descends_from(span, word, corrections) == (span.start <= origin < span.end)
+    }
+  } else {
+    any correction in corrections { correction.rewording is not none }
+  }
+
+  last = corrections.last() else return
+  earlier = corrections[..corrections.size - 1]
+  descends_from_its_origin(word, earlier)
+  if last.rewording is some(made) {
+    descends_from_its_origin(word - made.new_end + made.old_end, earlier)
+  }
+}
+
+// The words before the corrections, or none if one of those lies outside the text.
 pub spec fn undone(words: [Text], corrections: [Correction]) -> [Text]? {
   first = corrections.first() else return words
   later = try undone(words, corrections[1..])
   end = first.start + first.new_words.size
-  if end > later.size or later[first.start..end] != first.new_words { return none }
+  if end > later.size or later.size - first.new_words.size + first.old_words.size > Size.largest() {
+    return none
+  }
+
   later[..first.start] + first.old_words + later[end..]
+}
+
+pub proof fn undone_in_turn(words: [Text], earlier: [Correction], later: [Correction]) {
+  claim undone(words, earlier + later)
+    == if undone(words, later) is some(between) { undone(between, earlier) } else { none }
+
+  if not earlier.is_empty() { undone_in_turn(words, earlier[1..], later) }
 }
 
 pub fn words_before(words: [Text], corrections: [Correction]) -> List<Text>? {
@@ -72,26 +188,51 @@ pub fn words_before(words: [Text], corrections: [Correction]) -> List<Text>? {
 
   var earlier: List<Text> = words
   for correction in reverse corrections {
-    (start, end) = (correction.start, correction.new_end())
-    if end > earlier.size or earlier[start..end] != correction.new_words { return none }
-    earlier.replace_range(start, end, correction.old_words)
+    if correction.new_end() > earlier.size { return none }
+    earlier.replace_range(correction.start, correction.new_end(), correction.old_words)
   }
 
   earlier
 }
 
-// One of those words, which is far quicker to find than all of them.
-pub fn word_before(words: [Text], corrections: [Correction], position: Size) -> Text? {
-  claim if undone(words, corrections) is some(earlier) { result == earlier.get(position) }
+// How many those words are. Saved data is checked by this and the next, so they build nothing.
+pub fn size_before(words: [Text], corrections: [Correction]) -> Size? {
+  claim never panics
+  claim result
+    == if undone(words, corrections) is some(earlier) { some(earlier.size) } else { none }
 
-  var at: Int = position
-  for correction in corrections {
+  var size: Size = words.size
+  for at, correction in reverse corrections {
+    invariant undone(words, corrections[at..]) is some(later) and later.size == size
+
+    proof undone_in_turn(words, corrections[..at], corrections[at..])
+    prove corrections == corrections[..at] + corrections[at..]
+    if correction.new_end() > size { return none }
+    size = try Size.of(size - correction.new_end() + correction.old_end())
+  }
+
+  size
+}
+
+// Whether one of those words is this one.
+pub fn had_word(words: [Text], corrections: [Correction], position: Int, word: Str) -> Bool {
+  claim never panics
+  claim if undone(words, corrections) is some(earlier) {
+    result == (earlier.get(position) is some(had) and had == word)
+  }
+
+  var at = Size.of(position) else return false
+  for done, correction in corrections {
+    invariant if undone(words, corrections) is some(earlier) {
+      undone(words, corrections[done..]) is some(later) and later.get(at) == earlier.get(position)
+    }
+
     if at >= correction.old_end() {
-      at = try (at - correction.old_end()).checked_add(correction.new_end())
+      at = Size.of(at - correction.old_end() + correction.new_end()) else return false
     } else if at >= correction.start {
-      return correction.old_words[at - correction.start]
+      return correction.old_words[at - correction.start] == word
     }
   }
 
-  words.get(at)
+  at < words.size and words[at] == word
 }

@@ -56,6 +56,11 @@ pub fn Draft.add(edit self, extract: Extract) {
   claim if are_apart(old @extracts) { are_apart(@extracts) }
   claim @has(extract)
   claim every kept in @extracts { has_ends_from(kept, old @extracts + [extract]) }
+  claim every kept in @extracts {
+    (old @extracts).has(kept)
+      or (kept.transcript, kept.edition) == (extract.transcript, extract.edition)
+  }
+
   claim @extracts.filter(kept => not kept.overlaps(extract))
     == (old @extracts).filter(kept => not kept.overlaps(extract))
 

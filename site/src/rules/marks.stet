@@ -94,7 +94,9 @@ pub fn Mark.took_words_back(self) -> Bool {
   if @stands() { @kind is :withdrawal(_) } else { @kind is :agreement(_) }
 }
 
-pub fn Mark.after(self, correction: Correction) -> Mark {
+fn Mark.after(self, correction: Correction) -> Mark {
+  claim has_moved(result, self, correction)
+
   rewording = correction.rewording else return self
   var moved = Mark {
     ..self,
@@ -112,6 +114,26 @@ pub fn Mark.after(self, correction: Correction) -> Mark {
     }
   }
 
+  moved
+}
+
+pub fn moved_marks(marks: [Mark], correction: Correction) -> List<Mark> {
+  claim result.size == marks.size
+    and every position, mark in marks { has_moved(result[position], mark, correction) }
+  claim every word: Int, use: Use {
+    is_agreed(result, word, use)
+      == (origin_of(word, [correction]) is some(origin) and is_agreed(marks, origin, use))
+  }
+
+  var moved = List<Mark>()
+  for at, mark in marks {
+    invariant moved.size == at
+      and every position in 0..at { has_moved(moved[position], marks[position], correction) }
+
+    moved.push(mark.after(correction))
+  }
+
+  proof correcting_keeps_consent(marks, moved, correction)
   moved
 }
 
@@ -175,6 +197,16 @@ pub spec fn is_withdrawn(marks: [Mark], word: Int, use: Use) -> Bool {
   }
 }
 
+pub spec fn has_held_gap(marks: [Mark]) -> Bool {
+  any mark in marks {
+    mark.lifted is none and mark.kind is :agreement(wish) and any use in wish.uses {
+      any gap in mark.gaps {
+        any word in gap.start..gap.end { not is_agreed(marks, word, use) }
+      }
+    }
+  }
+}
+
 pub spec fn is_in_care(marks: [Mark], word: Int) -> Bool {
   any mark in marks {
     mark.lifted is none
@@ -229,4 +261,53 @@ pub spec fn is_on_its_words(kept: Mark, mark: Mark, corrections: [Correction]) -
       or is_covered(kept, word)
         == (origin_of(word, corrections) is some(origin) and is_covered(mark, origin))
   }
+}
+
+proof fn correcting_keeps_consent(earlier: [Mark], later: [Mark], correction: Correction) {
+  require earlier.size == later.size
+    and every position, mark in earlier { has_moved(later[position], mark, correction) }
+  claim every word: Int, use: Use {
+    is_agreed(later, word, use)
+      == (origin_of(word, [correction]) is some(origin) and is_agreed(earlier, origin, use))
+  }
+
+  prove every word: Int, use: Use {
+    if origin_of(word, [correction]) is some(origin) {
+      is_agreed(later, word, use) == is_agreed(earlier, origin, use)
+    }
+  } by {
+    if origin_of(word, [correction]) is some(origin) {
+      prove every position, mark in earlier { says_the_same(later[position], word, mark, origin) }
+      agrees_alike(later, word, earlier, origin, use)
+    }
+  }
+}
+
+spec fn says_the_same(kept: Mark, word: Int, mark: Mark, origin: Int) -> Bool {
+  kept.kind == mark.kind
+    and (mark.kind is :phrase(_) or kept.lifted == mark.lifted)
+    and (kept.span.start <= word < kept.span.end) == (mark.span.start <= origin < mark.span.end)
+    and (mark.kind is not :agreement(_) or is_covered(kept, word) == is_covered(mark, origin))
+}
+
+proof fn agrees_alike(later: [Mark], word: Int, earlier: [Mark], origin: Int, use: Use) {
+  require earlier.size == later.size
+    and every position, mark in earlier { says_the_same(later[position], word, mark, origin) }
+  claim is_agreed(later, word, use) == is_agreed(earlier, origin, use)
+
+  prove every position, kept in later { says_the_same(kept, word, earlier[position], origin) }
+  prove every person: Text {
+    has_said_yes(person, later, word, use) == has_said_yes(person, earlier, origin, use)
+  }
+}
+
+spec fn has_moved(kept: Mark, mark: Mark, correction: Correction) -> Bool {
+  is_spoiled = mark.kind is :phrase(_)
+    and mark.lifted is none
+    and correction.rewording is some(made)
+    and mark.span.overlaps(made.replaced())
+  (kept.kind, kept.recorded) == (mark.kind, mark.recorded)
+    and (if is_spoiled { kept.lifted is not none } else { kept.lifted == mark.lifted })
+    and is_on_its_words(kept, mark, [correction])
+    and kept.span.end <= max(mark.span.end - correction.old_end(), 0) + correction.new_end()
 }

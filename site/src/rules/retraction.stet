@@ -5,7 +5,7 @@ import crc
 import json { Json }
 import time { Date }
 import ./editions { traced_back, words_before }
-import ./marks { Mark, Use, Wish }
+import ./marks { Mark, Use, Wish, has_held_gap }
 import ./span { Span }
 import ./transcript { Transcript }
 import ./words { spelling_of, visible_positions }
@@ -49,12 +49,22 @@ pub fn checksum_of(words: [Text]) -> u32 { crc.crc32(0, words.join("")) }
 
 pub fn spelling_checksum_of(words: [Text]) -> u32 { crc.crc32(0, spelling_of(words)) }
 
+pub data Checksums { exact: u32, spelling: u32 }
+
+pub fn checksums_of(words: [Text]) -> Checksums {
+  Checksums { exact: checksum_of(words), spelling: spelling_checksum_of(words) }
+}
+
 // These are saved, so they mustn't change from one release to the next.
 expect (checksum_of(["Kia  ", "ora\n"]), spelling_checksum_of(["Kia  ", "ora\n"]))
   == (918927124, 2496435979)
 
 pub fn retractions_of(id: Int, transcript: Transcript) -> List<Retraction> {
-  claim every retraction in result { retraction.transcript == id }
+  claim every retraction in result {
+    retraction.transcript == id and retraction.is_held_by(transcript)
+  }
+
+  claim remembers(result, id, transcript)
 
   if transcript.edition() == 0 { return retractions_in(:only, id, transcript) }
   var retractions = retractions_in(:first, id, transcript) + retractions_in(:last, id, transcript)
@@ -65,20 +75,79 @@ pub fn retractions_of(id: Int, transcript: Transcript) -> List<Retraction> {
   retractions
 }
 
+pub spec fn remembers(retractions: [Retraction], id: Int, transcript: Transcript) -> Bool {
+  (first, last) = (checksums_of(transcript.first_words()), checksums_of(transcript.words))
+  has_each_hold(retractions, id, transcript, :first, first)
+    and has_each_hold(retractions, id, transcript, :last, last)
+    and has_rewordings(retractions, id, transcript, first)
+}
+
+// There's one for each mark that holds words back, with its place in that wording.
+pub spec fn has_each_hold(
+  retractions: [Retraction],
+  id: Int,
+  transcript: Transcript,
+  wording: Wording,
+  checksums: Checksums,
+) -> Bool {
+  every position, mark in transcript.marks {
+    if hold_of(mark) is some(hold) {
+      any retraction in retractions {
+        (retraction.transcript, retraction.position, retraction.hold) == (id, position, hold)
+          and (retraction.wording == wording or retraction.wording == :only)
+          and retraction.checksum == checksums.exact
+          and retraction.spelling == checksums.spelling
+          and retraction.span == wording.place_of(mark.span, transcript)
+      }
+    }
+  }
+}
+
+// If a reworded word is held, there's one for a correction that's no earlier than any rewording.
+pub spec fn has_rewordings(
+  retractions: [Retraction],
+  id: Int,
+  transcript: Transcript,
+  checksums: Checksums,
+) -> Bool {
+  every position, correction in transcript.corrections {
+    if correction.rewording is not none and has_held_gap(transcript.marks) {
+      any retraction in retractions {
+        (retraction.transcript, retraction.hold, retraction.wording) == (id, :rewording, :first)
+          and retraction.position >= position
+          and retraction.checksum == checksums.exact
+      }
+    }
+  }
+}
+
 pub fn Wording.words_of(self, transcript: Transcript) -> List<Text> {
-  if self == :first { transcript.first_words() } else { transcript.words }
+  if self == :first and transcript.edition() > 0 {
+    transcript.first_words()
+  } else {
+    transcript.words
+  }
 }
 
 // In the first wording, a word stands for all those that it replaced.
-pub fn Wording.place_of(self, mark: Mark, transcript: Transcript) -> Span {
-  if self == :first { traced_back(mark.span, transcript.corrections) } else { mark.span }
+pub fn Wording.place_of(self, span: Span, transcript: Transcript) -> Span {
+  proved require span.end <= transcript.words.size
+
+  if self == :first and transcript.edition() > 0 {
+    traced_back(span, transcript.words, transcript.corrections)
+  } else {
+    span
+  }
 }
 
 fn retractions_in(wording: Wording, id: Int, transcript: Transcript) -> List<Retraction> {
-  claim every retraction in result { retraction.transcript == id }
+  claim every retraction in result {
+    retraction.transcript == id and retraction.is_held_by(transcript)
+  }
+
   claim every position, mark in transcript.marks {
     if hold_of(mark) is some(hold) {
-      (words, span) = (wording.words_of(transcript), wording.place_of(mark, transcript))
+      (words, span) = (wording.words_of(transcript), wording.place_of(mark.span, transcript))
       result.has(Retraction {
         transcript: id,
         checksum: checksum_of(words),
@@ -98,7 +167,7 @@ fn retractions_in(wording: Wording, id: Int, transcript: Transcript) -> List<Ret
   var retractions = List<Retraction>()
   for position, mark in transcript.marks {
     if hold_of(mark) is some(hold) {
-      span = wording.place_of(mark, transcript)
+      span = wording.place_of(mark.span, transcript)
       retractions.push(Retraction {
         transcript: id,
         checksum,
@@ -225,13 +294,18 @@ fn Retraction.place_among(self, positions: [Size]) -> (Size, Size)? {
 }
 
 // Either the transcript is still gone, or it has come back with what held the words back. A mark of
-// one that has been corrected may have moved, and `honors_all` checks its place before a restore.
+// one that has been corrected may have moved, and `honors_all` checks its place.
 pub fn Retraction.is_honored_by(self, transcripts: Map<Int, Transcript>) -> Bool {
+  if not @is_honored_until_corrected(transcripts) { return false }
   transcript = transcripts.get(@transcript) else return true
-  if @wording == :last { return true }
-  first_words = words_before(transcript.words, transcript.corrections) else return true
-  if checksum_of(first_words) != @checksum { return true }
-  if transcript.edition() == 0 { @fits(transcript, :first) } else { @is_held_by(transcript) }
+  @wording == :last or @is_held_by(transcript) or checksum_of(transcript.first_words()) != @checksum
+}
+
+pub fn Retraction.is_honored_until_corrected(self, transcripts: Map<Int, Transcript>) -> Bool {
+  transcript = transcripts.get(@transcript) else return true
+  if transcript.edition() > 0 or @wording == :last { return true }
+  checksum_of(transcript.words) != @checksum
+    or (@is_held_by(transcript) and transcript.marks.get(@position)?.span == @span)
 }
 
 // Whether a transcript, whatever its id, has the mark of each retraction that's about its words, as
@@ -255,16 +329,16 @@ pub fn honors_all(id: Int, transcript: Transcript, retractions: [Retraction]) ->
   })
 }
 
-fn checksums_of(words: [Text]) -> (u32, u32) { (checksum_of(words), spelling_checksum_of(words)) }
-
-fn Retraction.is_about(self, checksums: (u32, u32)) -> Bool {
-  @checksum == checksums.0 or @spelling == checksums.1
+fn Retraction.is_about(self, checksums: Checksums) -> Bool {
+  @checksum == checksums.exact or @spelling == checksums.spelling
 }
 
 pub spec fn Retraction.is_kept_to_by(self, transcript: Transcript) -> Bool {
-  @spelling != spelling_checksum_of(transcript.words)
-    or @fits(transcript, :last)
-    or (@wording == :first and @fits(transcript, :first))
+  @spelling != spelling_checksum_of(transcript.words) or @has_its_place_in(transcript)
+}
+
+pub spec fn Retraction.has_its_place_in(self, transcript: Transcript) -> Bool {
+  @fits(transcript, :last) or (@wording == :first and @fits(transcript, :first))
 }
 
 // In another pasting, the mark in the same place is a different one. No name is kept, so there's no
@@ -286,13 +360,13 @@ fn Retraction.is_met_by(self, id: Int, transcript: Transcript, wording: Wording)
 fn Retraction.fits(self, transcript: Transcript, wording: Wording) -> Bool {
   if not @is_held_by(transcript) { return false }
   if @hold == :rewording { return true }
-  place = wording.place_of(transcript.marks[@position], transcript)
+  place = wording.place_of(transcript.marks[@position].span, transcript)
 
   // A later rewording can have made a mark stand for more of the first words.
   place == @span or (wording == :first and transcript.edition() > 0 and place.contains(@span))
 }
 
-fn Retraction.is_held_by(self, transcript: Transcript) -> Bool {
+pub fn Retraction.is_held_by(self, transcript: Transcript) -> Bool {
   if @hold == :rewording {
     return transcript.corrections.get(@position)?.rewording?.replaced() == @span
   }

@@ -2,10 +2,12 @@
 import json { Json }
 import time { Date }
 import ./correction { Correction }
-import ./editions { descends_from, followed, origin_of, undone, words_before }
+import ./editions {
+  size_before, descends_from, followed, origin_of, undone, undone_in_turn, words_before,
+}
 import ./marks {
-  Consent, Kind, Lifting, Mark, Use, consent_for, has_each_keepers_yes, is_agreed, is_intact,
-  is_withdrawn, keeps_history,
+  Consent, Kind, Lifting, Mark, Use, consent_for, has_each_keepers_yes, has_held_gap, is_agreed,
+  is_intact, moved_marks, is_withdrawn, keeps_history,
 }
 import ./span { Span, widen }
 import ./words { runs_of, spelling_of, split_words }
@@ -47,7 +49,7 @@ pub type Transcript {
   claim every mark in @marks { mark.span.end <= @words.size }
 
   // The corrections can always be undone, back to the text as it was first pasted.
-  claim @corrections.is_empty() or words_before(@words, @corrections) is not none
+  claim size_before(@words, @corrections) is not none
 
   claim every method { @continues(old self) }
 
@@ -81,6 +83,7 @@ pub fn Transcript.corrections_since(self, edition: Size) -> [Correction] {
 }
 
 pub fn Transcript.first_words(self) -> List<Text> {
+  claim never panics
   claim some(result[..]) == undone(@words, @corrections)
 
   words_before(@words, @corrections) else panic("a transcript's corrections can be undone")
@@ -103,9 +106,9 @@ pub fn Transcript.span_at(self, start: Int, end: Int) -> Span? {
   if 0 <= start < end <= @words.size { Span { start, end } } else { none }
 }
 
-pub fn Transcript.size_in(self, edition: Size) -> Int {
-  @words.size
-    - @corrections_since(edition).sum(correction => correction.new_end() - correction.old_end())
+pub fn Transcript.size_in(self, edition: Size) -> Size {
+  size_before(@words, @corrections_since(edition))
+    else panic("a transcript's corrections can be undone")
 }
 
 // Today's place for those words of an earlier edition, or none if it had no such words.
@@ -211,17 +214,24 @@ pub fn Transcript.correct(edit self, correction: Correction) {
   }
 
   // What was withdrawn stays withdrawn, in whatever words stand for it.
-  claim every withdrawn: Span, word: Int, use: Use {
-    if withdrawn.size() == 1
-        and is_withdrawn(old @marks, withdrawn.start, use)
-        and descends_from(withdrawn, word, [correction]) {
-      is_withdrawn(@marks, word, use)
+  claim every word: Int, use: Use {
+    is_withdrawn(@marks, word, use) == any mark in old @marks {
+      mark.lifted is none
+        and mark.kind is :withdrawal(wish)
+        and wish.uses.has(use)
+        and descends_from(mark.span, word, [correction])
     }
   }
 
+  spec (words, corrections) = (@words, @corrections)
+  prove undone(words, corrections) is not none
   @words.replace_range(correction.start, correction.old_end(), correction.new_words)
-  @marks = @marks.map(mark => mark.after(correction))
+  @marks = moved_marks(@marks, correction)
   @corrections.push(correction)
+  prove undone(@words, [correction]) == some(words[..])
+  proof undone_in_turn(@words, corrections, [correction])
+  prove undone(@words, @corrections) == undone(words, corrections)
+  prove @corrections_since(corrections.size) == [correction]
 }
 
 // The standing marks that touch a span.
@@ -252,6 +262,8 @@ pub fn Transcript.is_cleared(self, span: Span, use: Use) -> Bool {
 
 // Whether a standing agreement has lost a word to a rewording, and that word is still held.
 pub fn Transcript.holds_reworded_words(self) -> Bool {
+  claim result == has_held_gap(@marks)
+
   @marks.any(mark => {
     :agreement(wish) = mark.kind else return false
     mark.stands() and mark.gaps.any(gap => wish.uses.any(use => not @is_cleared(gap, use)))

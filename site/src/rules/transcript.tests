@@ -155,6 +155,6 @@ test "the first text comes back letter for letter, and a history that can't give
   expect transcript.words.join("") == "\n kore tāhi erua\n"
   saved = json.encode(transcript)
   expect json.decode<Transcript>(saved).first_words().join("") == text
-  expect json.try_decode<Transcript>(saved.replace(`"new_words":["erua`, `"new_words":["iwa`))
+  expect json.try_decode<Transcript>(saved.replace(`"new_words":["erua`, `"new_words":["e ","rua`))
     is none
 }
