@@ -125,7 +125,6 @@ fn is_faithful(quote: Quote, transcripts: Map<Int, Transcript>) -> Bool {
   if edition > transcript.edition() or quote.words.size != span.size() { return false }
   since = transcript.corrections_since(edition)
   proof undone_in_turn(transcript.words, transcript.corrections[..edition], since)
-  prove transcript.corrections == transcript.corrections[..edition] + since
   spec printed = undone(transcript.words, since) else []
   for at, word in quote.words {
     invariant span.start + at <= printed.size or at == 0
@@ -460,12 +459,6 @@ proof fn withdrawing_releases_nothing(earlier: [Mark], later: [Mark]) {
   claim every word: Int, use: Use {
     if is_agreed(later, word, use) { is_agreed(earlier, word, use) }
   }
-
-  prove every mark in earlier { later.has(mark) }
-  prove every mark in later { mark.kind is :withdrawal(_) or earlier.has(mark) }
-  prove every person: Text, word: Int, use: Use {
-    has_said_yes(person, later, word, use) == has_said_yes(person, earlier, word, use)
-  }
 }
 
 proof fn quotes_outlast_corrections(earlier: Transcript, later: Transcript) {
@@ -479,7 +472,6 @@ proof fn quotes_outlast_corrections(earlier: Transcript, later: Transcript) {
     undone(later.words, later.corrections[edition..])
       == undone(earlier.words, earlier.corrections[edition..])
   } by {
-    prove later.corrections[edition..] == earlier.corrections[edition..] + since
     undone_in_turn(later.words, earlier.corrections[edition..], since)
   }
 }
@@ -753,15 +745,22 @@ pub fn Archive.handouts_with(self, passage: Extract) -> List<Handout> {
 }
 
 fn Archive.has_any_of(self, quote: Quote, passage: Extract) -> Bool {
+  claim if @transcripts.get(quote.extract.transcript) is some(source)
+      and quote.extract.edition <= source.edition() {
+    result == is_printed_in(passage, quote, source)
+  }
+
   quote.extract.transcript == passage.transcript and @followed(quote.extract).overlaps(passage)
 }
 
 spec fn Archive.shares_a_word(self, handout: Handout, passage: Extract) -> Bool {
-  transcript = @transcripts.get(passage.transcript) else return false
   any quote in handout.quotes {
-    quote.extract.transcript == passage.transcript
-      and any word in passage.span.start..passage.span.end {
-        descends_from(quote.extract.span, word, transcript.corrections_since(quote.extract.edition))
-      }
+    @transcripts.get(quote.extract.transcript) is some(source)
+      and is_printed_in(passage, quote, source)
   }
+}
+
+spec fn is_printed_in(passage: Extract, quote: Quote, source: Transcript) -> Bool {
+  quote.extract.transcript == passage.transcript
+    and reaches(quote.extract.span, passage.span, source.corrections_since(quote.extract.edition))
 }

@@ -191,9 +191,6 @@ pub fn may_replace_after_deleting(backup: Archive, take current: Archive, id: In
   // Working these out tells the proof that they exist.
   (first, last) = (checksums_of(gone.first_words()), checksums_of(gone.words))
   spec retractions = current.retractions
-  prove has_each_hold(retractions, id, gone, :first, first)
-    and has_rewordings(retractions, id, gone, first)
-  prove has_each_hold(retractions, id, gone, :last, last)
   if backup.transcripts.get(id) is some(earlier) and is_later_copy(gone, earlier) {
     theirs = checksums_of(earlier.first_words())
     proof undone_in_turn(gone.words, earlier.corrections, gone.corrections_since(earlier.edition()))
@@ -243,13 +240,6 @@ proof fn honoring_holds_as_much(
   }
 
   claim holds_as_much(earlier, gone)
-
-  prove every position, mark in gone.marks { holds_as(earlier, position, mark) }
-  prove every position, correction in gone.corrections {
-    if correction.rewording is not none and has_held_gap(gone.marks) {
-      position < earlier.edition()
-    }
-  }
 }
 
 proof fn keeping_to_takes_back_as_much(
@@ -300,9 +290,6 @@ proof fn stays_agreed(earlier: Transcript, today: Transcript, origin: Int, word:
   claim if is_agreed(earlier.marks, origin, use) { is_agreed(today.marks, word, use) }
 
   descends_from_its_origin(word, since)
-  prove every position, mark in earlier.marks {
-    today.marks[position].span.has(word) == mark.span.has(origin)
-  }
 
   prove every position, mark in earlier.marks {
     if mark.stands() and mark.kind is :agreement(_) and is_covered(mark, origin) {
@@ -319,12 +306,6 @@ proof fn stays_agreed(earlier: Transcript, today: Transcript, origin: Int, word:
         and had.stands()
         and had.kind == mark.kind
         and had.span.has(origin)
-    }
-  }
-
-  prove every person: Text {
-    if has_said_yes(person, earlier.marks, origin, use) {
-      has_said_yes(person, today.marks, word, use)
     }
   }
 }

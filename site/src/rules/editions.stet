@@ -48,6 +48,7 @@ pub fn followed(span: Span, corrections: [Correction]) -> Span {
 
   var place = span
   for at, correction in corrections {
+    // The place has just the words that stand for the span after the corrections so far.
     invariant every word: Position {
       (place.start <= word.at < place.end) == descends_from(span, word.at, corrections[..at])
     }
@@ -55,10 +56,6 @@ pub fn followed(span: Span, corrections: [Correction]) -> Span {
     proof moving_follows(span, place, corrections[..at], correction)
     prove corrections[..at + 1] == corrections[..at] + [correction]
     place = correction.moved(place)
-  }
-
-  prove every word: Int {
-    place.has(word) == descends_from(span, Position { at: word }.at, corrections)
   }
 
   place
@@ -80,16 +77,6 @@ proof fn moving_follows(span: Span, place: Span, earlier: [Correction], last: Co
       } else {
         place.start <= word.at < place.end
       }
-  }
-
-  made = last.rewording else return
-  prove every word in made.start..made.old_end {
-    place.has(word) == descends_from(span, Position { at: word }.at, earlier)
-  }
-
-  prove every word: Position {
-    origin = Position { at: word.at - made.new_end + made.old_end }
-    (place.start <= origin.at < place.end) == descends_from(span, origin.at, earlier)
   }
 }
 
@@ -113,11 +100,7 @@ pub fn traced_back(span: Span, words: [Text], corrections: [Correction]) -> Span
 
     proof undone_in_turn(words, corrections[..at], corrections[at..])
     prove corrections == corrections[..at] + corrections[at..]
-    spec later = place
     if correction.rewording is some(rewording) { place = rewording.reversed().moved(place) }
-    prove every first: Span {
-      if reaches(first, later, corrections[..at + 1]) { reaches(first, place, corrections[..at]) }
-    }
   }
 
   place
@@ -205,8 +188,6 @@ pub fn size_before(words: [Text], corrections: [Correction]) -> Size? {
   for at, correction in reverse corrections {
     invariant undone(words, corrections[at..]) is some(later) and later.size == size
 
-    proof undone_in_turn(words, corrections[..at], corrections[at..])
-    prove corrections == corrections[..at] + corrections[at..]
     if correction.new_end() > size { return none }
     size = try Size.of(size - correction.new_end() + correction.old_end())
   }

@@ -126,12 +126,7 @@ pub fn moved_marks(marks: [Mark], correction: Correction) -> List<Mark> {
   }
 
   var moved = List<Mark>()
-  for at, mark in marks {
-    invariant moved.size == at
-      and every position in 0..at { has_moved(moved[position], marks[position], correction) }
-
-    moved.push(mark.after(correction))
-  }
+  for mark in marks { moved.push(mark.after(correction)) }
 
   proof correcting_keeps_consent(marks, moved, correction)
   moved
@@ -277,7 +272,6 @@ proof fn correcting_keeps_consent(earlier: [Mark], later: [Mark], correction: Co
     }
   } by {
     if origin_of(word, [correction]) is some(origin) {
-      prove every position, mark in earlier { says_the_same(later[position], word, mark, origin) }
       agrees_alike(later, word, earlier, origin, use)
     }
   }
@@ -296,9 +290,6 @@ proof fn agrees_alike(later: [Mark], word: Int, earlier: [Mark], origin: Int, us
   claim is_agreed(later, word, use) == is_agreed(earlier, origin, use)
 
   prove every position, kept in later { says_the_same(kept, word, earlier[position], origin) }
-  prove every person: Text {
-    has_said_yes(person, later, word, use) == has_said_yes(person, earlier, origin, use)
-  }
 }
 
 spec fn has_moved(kept: Mark, mark: Mark, correction: Correction) -> Bool {

@@ -224,14 +224,11 @@ pub fn Transcript.correct(edit self, correction: Correction) {
   }
 
   spec (words, corrections) = (@words, @corrections)
-  prove undone(words, corrections) is not none
   @words.replace_range(correction.start, correction.old_end(), correction.new_words)
   @marks = moved_marks(@marks, correction)
   @corrections.push(correction)
   prove undone(@words, [correction]) == some(words[..])
   proof undone_in_turn(@words, corrections, [correction])
-  prove undone(@words, @corrections) == undone(words, corrections)
-  prove @corrections_since(corrections.size) == [correction]
 }
 
 // The standing marks that touch a span.
