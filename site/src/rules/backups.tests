@@ -12,6 +12,9 @@ import ./transcript { Details }
 // The first release of the page wrote this.
 const first_backup: [u8] = embed "golden/first-backup.json"
 
+// The last release that couldn't correct words wrote this, after a deletion.
+const before_corrections: [u8] = embed "golden/before-corrections.json"
+
 type Change = withdrawal | lifting | handout | respelling | rewording
 
 test "a later backup may replace an earlier archive, but not the reverse" (change: Change) {
@@ -273,4 +276,15 @@ test "a backup of another pasting can't undo a withdrawal, whichever wording the
   _ = backup.add_transcript(pasted(first), today)
   backup.correct(Extract { transcript: 1, span: backup.transcripts[1].all() }, last, account)
   expect not may_replace(backup, archive)
+}
+
+test "an archive from before corrections takes no more room, can be corrected, and holds a keeper's place" {
+  var archive = json.decode<Archive>(before_corrections.utf8_lossy())
+  expect json.encode(archive).size <= before_corrections.size
+  correct(edit archive, 0, 1, "e kore")
+  expect archive.handouts_with(chosen(archive, 5, 6)).size == 1
+  expect handouts_to_recall(archive).is_empty()
+  id = archive.add_transcript(pasted("mā whero kākāriki pango kōwhai"), today)
+  expect archive.transcripts[id].marks.map(mark => (mark.span.start, mark.span.end))
+    == [(0, 1), (3, 5)]
 }

@@ -22,21 +22,19 @@ pub view CorrectionForm(transcript: Transcript, passage: Extract, on.saved, on.c
   var by = ""
   var reason = ""
   var refusal: Refusal? = none
-  var opened = store.today()
+  var opened_on = store.today()
   live outlook =
-    outlook_for(store.archive, passage, @text, Account { date: @opened, by: "", reason: "" })
+    outlook_for(store.archive, passage, @text, Account { date: @opened_on, by: "", reason: "" })
 
   fn save() {
-    marks_before = transcript.marks.size
+    returned = count_returned(transcript)
     account = Account { date: store.today(), by: unicode.trim(@by), reason: unicode.trim(@reason) }
     store.correct(passage, @text, account) catch refusal {
       @refusal = refusal
       return
     }
 
-    if store.archive.transcripts[passage.transcript].marks[marks_before..].any(
-      mark => mark.kind is :withdrawal(wish) and wish.by == ""
-    ) {
+    if count_returned(store.archive.transcripts[passage.transcript]) > returned {
       toasts.show(withdrawn_again_notice, kind: :warning, duration: 30s)
     }
 
@@ -81,6 +79,11 @@ pub view CorrectionForm(transcript: Transcript, passage: Extract, on.saved, on.c
       <p class="alert danger" role="alert">{why_refused(refusal)}</p>
     }
   </PassageForm>
+}
+
+// The withdrawals that have come back from a deleted copy, which name nobody.
+fn count_returned(transcript: Transcript) -> Int {
+  transcript.marks.count(mark => mark.kind is :withdrawal(wish) and wish.by == "")
 }
 
 view Effects(id: Int, corrected: Transcript) {

@@ -195,3 +195,16 @@ test "withdrawals and a keeper's passage come back in the first wording, or in t
     expect tab.stored(:unsent, "archive")?.contains(name) == false
   }
 }
+
+test "a paste that's corrected into deleted words gets their withdrawals, and the page says so" {
+  set_time_limit(120s)
+  tab = open_ten_words()
+  select(tab, 6, 6)
+  withdraw(tab)
+  tab.click("Done")
+  delete_and_paste_again(tab, ten_words.replace("whā", "wha"))
+  expect not tab.has_text(css("body"), "An earlier withdrawal still stands")
+  correct(tab, 4, 4, "whā")
+  expect tab.has_text(css(".toasts"), "An earlier withdrawal still stands")
+  expect tab.texts(css(".word[data-consent=withdrawn]")) == ["ono"]
+}
