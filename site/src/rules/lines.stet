@@ -52,14 +52,34 @@ fn ends_line(word: Str) -> Bool {
   not unicode.trim(before).is_empty()
 }
 
+fn ends_in_colon(word: Str) -> Bool { unicode.trim(word).ends_with(":") }
+
+// The position of the label of the line that a word is on. It's none if that line has no label, or
+// if the word is the label itself.
+pub fn label_before(words: [Text], position: Size) -> Size? {
+  require position <= words.size
+  claim every first in 0..words.size { (result == first) == is_label_for(words, first, position) }
+  claim if result is some(first) { first < position }
+
+  first = (words[..position].find_last_where(word => ends_line(word)) else -1) + 1
+  if first < position and ends_in_colon(words[first]) { first } else { none }
+}
+
+// The word at `first` begins a line and ends in a colon, and the other is later on that line.
+pub spec fn is_label_for(words: [Text], first: Int, position: Int) -> Bool {
+  0 <= first < position <= words.size
+    and (first == 0 or ends_line(words[first - 1]))
+    and unicode.trim(words[first]).ends_with(":")
+    and every between in first..position { not ends_line(words[between]) }
+}
+
 fn describe(word: Str, position: Size, is_first: Bool, marks: [Mark], use: Use) -> Word {
-  text = unicode.trim(word)
   passages = marks.filter(mark => mark.protects()).map(mark => mark.span)
   Word {
     position,
-    text,
+    text: unicode.trim(word),
     consent: consent_for(marks, position, use),
-    is_speaker: is_first and text.ends_with(":"),
+    is_speaker: is_first and ends_in_colon(word),
     is_phrase: marks.any(mark => mark.kind is :phrase(_) and mark.span.has(position)),
     is_protected: passages.any(passage => passage.has(position)),
     opens_passage: passages.any(passage => passage.start == position),

@@ -10,6 +10,7 @@ test "a blank line before the first word doesn't break the first line" {
 
 table Piece | text: Str {
   word      | "kupu"
+  colon     | ":"
   space     | " "
   line_end  | "\n"
 }
@@ -18,4 +19,23 @@ test "the lines are those that were pasted, without the blank ones" (pieces: Lis
   text = pieces.map(piece => piece.text).join("") + "ā"
   lines = text.lines().map(line => line.words().list().join(" "))
   expect lines_in(text) == lines.filter(line => not line.is_empty())
+}
+
+test "a label is a line's first word that ends in a colon, and is never borrowed" {
+  words =
+    pasted("\n Pōua: tahi rua\nwhā rima: ono\nTe Rina: whitu\nMoko:\nwaru\n\n Kui:\tiwa").words
+  labelled =
+    List.filled_by(words.size, at => at).filter_map(at => (at, try label_before(words, at)))
+  expect labelled == [(1, 0), (2, 0), (12, 11)]
+}
+
+test "each later word of a line has the label that's shown in italics" (pieces: List<Piece>) {
+  transcript = pasted(pieces.map(piece => piece.text).join("") + "ā")
+  for line in lines_of(transcript, :home) {
+    first = line.words[0]
+    for word in line.words {
+      expected = if first.is_speaker and word != first { some(first.position) } else { none }
+      expect label_before(transcript.words, word.position) == expected
+    }
+  }
 }
