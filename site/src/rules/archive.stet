@@ -40,8 +40,8 @@ pub type Archive {
   // No two handouts share a number, so the one on a stray copy leads to its own record.
   claim every at in 1..@handouts.size { @handouts[at - 1].number < @handouts[at].number }
 
-  // A handout's words are always those of a transcript that's still here, letter for letter as it
-  // read then, and a quote counts as a sample only if that transcript is one.
+  // A handout's words and labels are always those of a transcript that's still here, letter for
+  // letter as it read then, and a quote counts as a sample only if that transcript is one.
   // allow(slow-guard): each printed word takes one step for each correction since it was printed.
   claim every handout in @handouts {
     every quote in handout.quotes { is_faithful(quote, @transcripts) }
@@ -90,13 +90,13 @@ pub type Archive {
       if not (old @handouts).any(earlier => earlier.is_same_as(handout)) {
         every quote in handout.quotes {
           may_release(@transcripts, quote.extract, handout.use)
-            and is_as_marked(quote, @transcripts)
+            and is_as_marked(quote, @transcripts, handout.use)
         }
       }
     }
   }
 
-  // And it prints no word twice.
+  // And no word is in two of its extracts.
   claim every method {
     every handout in @handouts {
       (old @handouts).any(earlier => earlier.is_same_as(handout))
@@ -133,6 +133,11 @@ fn is_faithful(quote: Quote, transcripts: Map<Int, Transcript>) -> Bool {
     if not had_word(transcript.words, since, span.start + at, word) { return false }
   }
 
+  if quote.label is some(label) {
+    if label.position >= span.start { return false }
+    if not had_word(transcript.words, since, label.position, label.word) { return false }
+  }
+
   quote.is_sample == transcript.details.is_sample
 }
 
@@ -143,6 +148,9 @@ spec fn is_quoted_from(quote: Quote, transcript: Transcript) -> Bool {
     and span.end <= words.size
     and quote.words == words[span.start..span.end]
     and quote.is_sample == transcript.details.is_sample
+    and if quote.label is some(label) {
+      label.position < span.start and label.word == words[label.position]
+    }
 }
 
 // Every word has agreement for this use, and every protected passage is all in or all out.
@@ -153,9 +161,11 @@ spec fn may_release(transcripts: Map<Int, Transcript>, extract: Extract, use: Us
   extract.edition == transcript.edition() and is_all_agreed and is_intact(transcript.marks, span)
 }
 
-spec fn is_as_marked(quote: Quote, transcripts: Map<Int, Transcript>) -> Bool {
+spec fn is_as_marked(quote: Quote, transcripts: Map<Int, Transcript>, use: Use) -> Bool {
   transcript = transcripts.get(quote.extract.transcript) else return false
-  quote.credits(transcript, quote.extract.span) and quote.explains(transcript)
+  quote.credits(transcript, quote.extract.span)
+    and quote.explains(transcript)
+    and quote.is_labelled_from(transcript, use)
 }
 
 spec fn is_same_apart_from(
@@ -574,7 +584,7 @@ pub fn Archive.release(self, selection: Extract, use: Use) -> Quote? {
       and quote.extract.span == @transcripts[selection.transcript].widened(selection.span)
   }
 
-  claim if result is some(quote) { is_as_marked(quote, @transcripts) }
+  claim if result is some(quote) { is_as_marked(quote, @transcripts, use) }
 
   // The glossary prints an elder's words too, and never one that hasn't been agreed to.
   claim if result is some(quote) {
@@ -603,11 +613,17 @@ pub fn Archive.release(self, selection: Extract, use: Use) -> Quote? {
     has_each_keepers_yes(@transcripts[selection.transcript].marks, quote.extract.span, use)
   }
 
+  // A label is one of the family's words too, so it never goes out without their yes, or apart from
+  // a passage that it belongs to.
+  claim if result is some(quote) and quote.label is some(label) {
+    may_release(@transcripts, Extract { ..selection, span: Span.of_word(label.position) }, use)
+  }
+
   if not @has(selection) { return none }
   transcript = @transcripts[selection.transcript]
   span = transcript.widened(selection.span)
   if not transcript.is_cleared(span, use) { return none }
-  quote_from(transcript, Extract { ..selection, span })
+  quote_from(transcript, Extract { ..selection, span }, use)
 }
 
 pub spec fn Archive.is_ready(self, selection: Extract, use: Use) -> Bool {

@@ -1,7 +1,8 @@
 import random
-import ./handout { Gloss }
+import ./handout { Gloss, Label }
 import ./helpers {
-  account, agreed_archive, chosen, correct, counting, extract, issue, no, pasted, today, whole,
+  account, agreed_archive, chosen, correct, counting, dialogue_archive, extract, issue, no, pasted,
+  today, whole, yes,
 }
 
 test "a handout has the widened extract, with its acknowledgments and whole phrases" {
@@ -235,4 +236,51 @@ test "a transcript that's already a near copy can be corrected, but not into an 
 
   correct(edit archive, 5, 6, "ha ka")
   expect correct(edit archive, 6, 7, "ka ke ki ko ku") fails Refusal.already_kept(2)
+}
+
+fn label_of(archive: Archive, start: Size, end: Size, use: Use = :classroom) -> Label? {
+  (archive.release(chosen(archive, start, end), use) else panic("it's agreed")).label
+}
+
+const kuia = Label { position: 0, word: "Kuia: " }
+
+test "an extract has the label of the line where it starts, once it has been widened" {
+  var archive = dialogue_archive()
+  expect label_of(archive, 1, 2) == kuia and label_of(archive, 4, 7) == kuia
+  expect label_of(archive, 7, 8) == Label { position: 5, word: "Moko: " }
+  expect label_of(archive, 5, 7) is none and label_of(archive, 10, 11) is none
+  archive.add_mark(extract(4, 8), whole(), today)
+  expect label_of(archive, 7, 8) == kuia
+  archive.add_mark(extract(0, 3), whole(), today)
+  expect label_of(archive, 2, 3) is none
+}
+
+test "a label is left off until it's agreed for that use, and the words after it needn't be" {
+  var archive = dialogue_archive(first: 3)
+  archive.add_mark(extract(0, 1), yes([:online]), today)
+  expect label_of(archive, 3, 4) is none
+  archive.add_mark(extract(0, 1), yes([:classroom]), today)
+  archive.add_mark(extract(1, 3), no([:classroom]), today)
+  expect label_of(archive, 3, 4) == kuia
+  archive.add_mark(extract(0, 1), no([:classroom]), today)
+  expect label_of(archive, 3, 4) is none
+}
+
+test "a label is left off if it has to stay with other words, or its keeper hasn't agreed" {
+  for (end, keeper, label) in [(2, "", none), (1, "Mere", none), (1, "Hine", some(kuia))] {
+    var archive = dialogue_archive()
+    archive.add_mark(extract(0, Size(end)), whole(keeper), today)
+    expect label_of(archive, 2, 3) == label
+  }
+}
+
+test "saved data keeps a handout's label through a correction, and isn't read if that's misquoted" {
+  var archive = dialogue_archive()
+  issue(edit archive, [extract(2, 3)])
+  correct(edit archive, 0, 1, "E Kui:")
+  saved = json.encode(archive)
+  expect json.decode<Archive>(saved).handouts[0].quotes[0].label == kuia
+  for wrong in [`"position":0,"word":"Kui: "`, `"position":5,"word":"Moko: "`] {
+    expect json.try_decode<Archive>(saved.replace(`"position":0,"word":"Kuia: "`, wrong)) is none
+  }
 }

@@ -1,8 +1,8 @@
 import json
 import ./handout { Extract }
 import ./helpers {
-  account, agreed_archive, chosen, correct, counting, extract, issue, no, pasted, restore_anyway,
-  today, whole, yes,
+  account, agreed_archive, chosen, correct, counting, dialogue_archive, extract, issue, no, pasted,
+  restore_anyway, today, whole, yes,
 }
 import ./marks { Lifting, Use }
 import ./review { handouts_to_recall }
@@ -14,6 +14,9 @@ const first_backup: [u8] = embed "golden/first-backup.json"
 
 // The last release that couldn't correct words wrote this, after a deletion.
 const before_corrections: [u8] = embed "golden/before-corrections.json"
+
+// The last release that printed no labels wrote this. Its handout has the last word of a line.
+const before_labels: [u8] = embed "golden/before-labels.json"
 
 type Change = withdrawal | lifting | handout | respelling | rewording
 
@@ -287,4 +290,18 @@ test "an archive from before corrections takes no more room, can be corrected, a
   id = archive.add_transcript(pasted("mā whero kākāriki pango kōwhai"), today)
   expect archive.transcripts[id].marks.map(mark => (mark.span.start, mark.span.end))
     == [(0, 1), (3, 5)]
+}
+
+test "a handout from before there were labels is saved just as it was" {
+  saved = before_labels.utf8_lossy()
+  expect json.encode(json.decode<Archive>(saved)) == saved.trim()
+}
+
+test "a backup can't take a real handout's label away, or give it one" {
+  var archive = dialogue_archive()
+  issue(edit archive, [extract(2, 3)])
+  bare = json.decode<Archive>(
+    json.encode(archive).replace(`,"label":{"position":0,"word":"Kuia: "}`, "")
+  )
+  expect not may_replace(bare, archive) and not may_replace(archive, bare)
 }

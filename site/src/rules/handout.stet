@@ -2,7 +2,8 @@
 import json { Json }
 import time { Date }
 import unicode
-import ./marks { Mark, Use }
+import ./lines { is_label_for, label_before }
+import ./marks { Mark, Use, is_agreed, is_intact }
 import ./span { Span }
 import ./transcript { Transcript }
 
@@ -119,6 +120,9 @@ pub spec fn are_apart(extracts: [Extract]) -> Bool {
 
 pub data Gloss { phrase: Text, meaning: Text }
 
+// A line's label, with its spacing. Its position counts the same edition as its quote's extract.
+pub data Label { position: Size, word: Text }
+
 // An extract as it was printed.
 pub data Quote {
   extract: Extract,
@@ -128,7 +132,11 @@ pub data Quote {
   is_sample: Bool,
   acknowledgments: List<Text>,
   glossary: List<Gloss>,
+  label: Label? = none,
 }
+
+// A handout from before there were labels takes no more room than it did.
+pub Quote is Json { omits_defaults = true }
 
 // Where its words are today.
 pub fn Quote.place_in(self, transcript: Transcript) -> Span {
@@ -156,6 +164,22 @@ spec fn are_acknowledgments_of(wordings: [Text], marks: [Mark], span: Span) -> B
 
 spec fn touches(mark: Mark, span: Span) -> Bool {
   mark.lifted is none and mark.span.start < span.end and span.start < mark.span.end
+}
+
+// It has the label of the line where it starts, letter for letter, just if that may be released.
+pub spec fn Quote.is_labelled_from(self, transcript: Transcript, use: Use) -> Bool {
+  label = @label else return every first: Size {
+    not may_label(transcript, first, @extract.span, use)
+  }
+
+  may_label(transcript, label.position, @extract.span, use)
+    and label.word == transcript.words[label.position]
+}
+
+spec fn may_label(transcript: Transcript, first: Size, span: Span, use: Use) -> Bool {
+  is_label_for(transcript.words, first, span.start)
+    and is_agreed(transcript.marks, first, use)
+    and is_intact(transcript.marks, Span.of_word(first))
 }
 
 // Its glossary has the phrases that lie wholly inside it, letter for letter, and nothing else.
@@ -209,14 +233,16 @@ pub fn Handout.is_sample(self) -> Bool {
   @quotes.all(quote => quote.is_sample)
 }
 
-pub fn quote_from(transcript: Transcript, extract: Extract) -> Quote {
+pub fn quote_from(transcript: Transcript, extract: Extract, use: Use) -> Quote {
   require extract.span.end <= transcript.words.size
   claim result.extract == extract
   claim result.words == transcript.words[extract.span.start..extract.span.end]
   claim result.title == transcript.details.title
   claim result.is_sample == transcript.details.is_sample
   claim result.credits(transcript, extract.span) and result.explains(transcript)
+  claim result.is_labelled_from(transcript, use)
 
+  label = label_for(transcript, extract.span, use)
   Quote {
     extract,
     words: transcript.words[extract.span.start..extract.span.end],
@@ -225,7 +251,15 @@ pub fn quote_from(transcript: Transcript, extract: Extract) -> Quote {
     is_sample: transcript.details.is_sample,
     acknowledgments: acknowledgments_for(transcript, extract.span),
     glossary: glossary_for(transcript, extract.span),
+    label: label.map(place => Label { position: place.start, word: transcript.words[place.start] }),
   }
+}
+
+// The label to print in front of an extract. It's a word like any other, so it's left off if it
+// isn't agreed, or if it has to stay with other words.
+pub fn label_for(transcript: Transcript, span: Span, use: Use) -> Span? {
+  place = Span.of_word(try label_before(transcript.words, span.start))
+  if transcript.is_cleared(place, use) and transcript.keeps_whole(place) { place } else { none }
 }
 
 // An acknowledgment goes with any word of its passage.

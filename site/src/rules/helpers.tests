@@ -49,6 +49,17 @@ pub fn agreed_archive() -> Archive {
   archive
 }
 
+// Its labels are words 0 and 5, and its last line has none.
+pub const dialogue = "Kuia: tahi rua toru whā\nMoko: ono whitu waru\niwa tekau"
+
+// Transcript 1 has the dialogue, and is agreed for the classroom from the word at `first` on.
+pub fn dialogue_archive(first: Size = 0) -> Archive {
+  var archive = Archive()
+  _ = archive.add_transcript(pasted(dialogue), today)
+  archive.add_mark(extract(first, 11), yes([:classroom]), today)
+  archive
+}
+
 // These words of transcript 1, as it reads now.
 pub fn chosen(archive: Archive, start: Size, end: Size) -> Extract {
   extract_from(1, archive.transcripts[1], span(start, end))
