@@ -753,7 +753,7 @@ pub fn Archive.set_recalled(edit self, number: Int, date: Date?) {
 }
 
 // The handouts that have any word of a passage, in any wording, whatever their use, and even if
-// they're recalled. The passage counts today's words.
+// they're recalled. A printed label is one of a handout's words. The passage counts today's words.
 pub fn Archive.handouts_with(self, passage: Extract) -> List<Handout> {
   claim result == @handouts.filter(handout => @shares_a_word(handout, passage))
 
@@ -766,7 +766,10 @@ fn Archive.has_any_of(self, quote: Quote, passage: Extract) -> Bool {
     result == is_printed_in(passage, quote, source)
   }
 
-  quote.extract.transcript == passage.transcript and @followed(quote.extract).overlaps(passage)
+  if quote.extract.transcript != passage.transcript { return false }
+  if @followed(quote.extract).overlaps(passage) { return true }
+  label = quote.label else return false
+  @followed(Extract { ..quote.extract, span: Span.of_word(label.position) }).overlaps(passage)
 }
 
 spec fn Archive.shares_a_word(self, handout: Handout, passage: Extract) -> Bool {
@@ -777,6 +780,9 @@ spec fn Archive.shares_a_word(self, handout: Handout, passage: Extract) -> Bool 
 }
 
 spec fn is_printed_in(passage: Extract, quote: Quote, source: Transcript) -> Bool {
+  since = source.corrections_since(quote.extract.edition)
+  has_label =
+    quote.label is some(label) and reaches(Span.of_word(label.position), passage.span, since)
   quote.extract.transcript == passage.transcript
-    and reaches(quote.extract.span, passage.span, source.corrections_since(quote.extract.edition))
+    and (has_label or reaches(quote.extract.span, passage.span, since))
 }

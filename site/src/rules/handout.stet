@@ -143,6 +143,21 @@ pub fn Quote.place_in(self, transcript: Transcript) -> Span {
   transcript.place_of(@extract.span, @extract.edition)
 }
 
+pub fn Quote.label_place_in(self, transcript: Transcript) -> Span? {
+  transcript.place_of(Span.of_word((try @label).position), @extract.edition)
+}
+
+// Where all that it prints is today, including its label.
+pub fn Quote.places_in(self, transcript: Transcript) -> List<Span> {
+  places_of(@place_in(transcript), @label_place_in(transcript))
+}
+
+// A label that's next to its extract is one place with it, since a passage may be whole across them.
+pub fn places_of(span: Span, label: Span?) -> List<Span> {
+  place = label else return [span]
+  if place.end < span.start or span.end < place.start { [place, span] } else { [place.joined(span)] }
+}
+
 // It names the speaker as the family does, with the acknowledgments that touch its place and no
 // others.
 pub spec fn Quote.credits(self, transcript: Transcript, place: Span) -> Bool {

@@ -1,7 +1,8 @@
 // Checks a handout that has gone out against the families' wishes as they are today.
 import unicode
 import ./archive { Archive }
-import ./handout { Handout, Quote, acknowledgments_for }
+import ./handout { Handout, Quote, acknowledgments_for, places_of }
+import ./lines { is_label_for, label_before }
 import ./marks { Consent, Use, has_each_keepers_yes, is_agreed, is_intact, is_withdrawn }
 import ./span { Span }
 import ./transcript { Transcript }
@@ -40,6 +41,7 @@ pub fn status_of(archive: Archive, handout: Handout) -> Status {
       every mark in source.marks {
         if mark.lifted is none and mark.kind is :withdrawal(wish) and wish.uses.has(handout.use) {
           not quote.place_in(source).overlaps(mark.span)
+            and not (quote.label_place_in(source) is some(label) and label.overlaps(mark.span))
         }
       }
     }
@@ -50,6 +52,19 @@ pub fn status_of(archive: Archive, handout: Handout) -> Status {
     every quote in handout.quotes {
       source = archive.transcripts[quote.extract.transcript]
       has_each_keepers_yes(source.marks, quote.place_in(source), handout.use)
+        and if quote.label_place_in(source) is some(label) {
+          has_each_keepers_yes(source.marks, label, handout.use)
+        }
+    }
+  }
+
+  // It puts no words in the mouth of someone whose line they aren't on.
+  claim if result == :in_use {
+    every quote in handout.quotes {
+      if quote.label is some(label) {
+        source = archive.transcripts[quote.extract.transcript]
+        is_on_a_line_of(label.word, source.words, quote.place_in(source).start)
+      }
     }
   }
 
@@ -67,24 +82,39 @@ pub fn status_of(archive: Archive, handout: Handout) -> Status {
   if concerns_of(archive, handout).is_empty() { :in_use } else { :to_recall }
 }
 
-// This calls none of the code that it judges, but for finding the place, which has its own claim.
+// This calls none of the code that it judges, but for finding the places, which has its own claims.
 spec fn is_still_right(archive: Archive, quote: Quote, use: Use) -> Bool {
   transcript = archive.transcripts.get(quote.extract.transcript) else return false
-  span = quote.place_in(transcript)
-  is_all_agreed = every word in span.start..span.end { is_agreed(transcript.marks, word, use) }
-  is_all_agreed
-    and is_intact(transcript.marks, span)
-    and quote.credits(transcript, span)
+  may_release = every place in quote.places_in(transcript) {
+    is_intact(transcript.marks, place)
+      and every word in place.start..place.end { is_agreed(transcript.marks, word, use) }
+  }
+
+  may_release
+    and quote.credits(transcript, quote.place_in(transcript))
     and quote.title == transcript.details.title
-    and is_as_printed(transcript, span, quote)
+    and is_as_printed(transcript, quote)
 }
 
-spec fn is_as_printed(transcript: Transcript, place: Span, quote: Quote) -> Bool {
-  place.end <= transcript.words.size
-    and place.size() == quote.words.size
-    and every at, word in quote.words {
-      unicode.trim(word) == unicode.trim(transcript.words[place.start + at])
+spec fn is_as_printed(transcript: Transcript, quote: Quote) -> Bool {
+  place = quote.place_in(transcript)
+  has_words_at(transcript, place, quote.words)
+    and if quote.label is some(label) and quote.label_place_in(transcript) is some(label_place) {
+      has_words_at(transcript, label_place, [label.word])
+        and is_on_a_line_of(label.word, transcript.words, place.start)
     }
+}
+
+spec fn has_words_at(transcript: Transcript, place: Span, words: [Text]) -> Bool {
+  place.end <= transcript.words.size and place.size() == words.size and every at, word in words {
+    unicode.trim(word) == unicode.trim(transcript.words[place.start + at])
+  }
+}
+
+spec fn is_on_a_line_of(label: Text, words: [Text], position: Int) -> Bool {
+  any first in 0..words.size {
+    is_label_for(words, first, position) and unicode.trim(words[first]) == unicode.trim(label)
+  }
 }
 
 pub fn concerns_of(archive: Archive, handout: Handout) -> List<Concern> {
@@ -99,44 +129,63 @@ pub fn concerns_of(archive: Archive, handout: Handout) -> List<Concern> {
 
 fn has_concern(transcript: Transcript, quote: Quote, use: Use, concern: Concern) -> Bool {
   spec marks = transcript.marks
-  spec span = quote.place_in(transcript)
+  spec places = quote.places_in(transcript)
 
   // The reason that staff are given is the true one.
   claim result == match concern {
-    :withdrawn => any word in span.start..span.end { is_withdrawn(marks, word, use) }
-    :unagreed => any word in span.start..span.end {
-      not is_agreed(marks, word, use) and not is_withdrawn(marks, word, use)
+    :withdrawn => any place in places {
+      any word in place.start..place.end { is_withdrawn(marks, word, use) }
     }
-    :cut => not is_intact(marks, span)
-    :miscredited => not quote.credits(transcript, span)
+    :unagreed => any place in places {
+      any word in place.start..place.end {
+        not is_agreed(marks, word, use) and not is_withdrawn(marks, word, use)
+      }
+    }
+    :cut => any place in places { not is_intact(marks, place) }
+    :miscredited => not quote.credits(transcript, quote.place_in(transcript))
     :retitled => quote.title != transcript.details.title
-    :corrected => not is_as_printed(transcript, span, quote)
+    :corrected => not is_as_printed(transcript, quote)
   }
 
-  place = quote.place_in(transcript)
   match concern {
-    :withdrawn => has_word_that_is(:withdrawn, transcript, place, use)
-    :unagreed => has_word_that_is(:silent, transcript, place, use)
-    :cut => not transcript.keeps_whole(place)
-    :miscredited => not is_credited(transcript, place, quote)
+    :withdrawn => has_word_that_is(:withdrawn, transcript, quote, use)
+    :unagreed => has_word_that_is(:silent, transcript, quote, use)
+    :cut => quote.places_in(transcript).any(place => not transcript.keeps_whole(place))
+    :miscredited => not is_credited(transcript, quote.place_in(transcript), quote)
     :retitled => quote.title != transcript.details.title
-    :corrected => not reads_as_printed(transcript, place, quote)
+    :corrected => not reads_as_printed(transcript, quote)
   }
 }
 
-fn has_word_that_is(consent: Consent, transcript: Transcript, place: Span, use: Use) -> Bool {
-  for word in place.start..place.end {
-    if transcript.consent(word, use) == consent { return true }
+fn has_word_that_is(consent: Consent, transcript: Transcript, quote: Quote, use: Use) -> Bool {
+  for place in quote.places_in(transcript) {
+    for word in place.start..place.end {
+      if transcript.consent(word, use) == consent { return true }
+    }
   }
 
   false
 }
 
-fn reads_as_printed(transcript: Transcript, place: Span, quote: Quote) -> Bool {
-  claim result == is_as_printed(transcript, place, quote)
+fn reads_as_printed(transcript: Transcript, quote: Quote) -> Bool {
+  claim result == is_as_printed(transcript, quote)
 
-  if place.end > transcript.words.size or place.size() != quote.words.size { return false }
-  for at, word in quote.words {
+  place = quote.place_in(transcript)
+  if not reads_as(transcript, place, quote.words) { return false }
+  (some(label), some(label_place)) =
+    (quote.label, quote.label_place_in(transcript)) else return true
+
+  // A correction that touches neither of them can still put the extract on someone else's line.
+  reads_as(transcript, label_place, [label.word])
+    and label_before(transcript.words, place.start) is some(first)
+    and is_same_word(label.word, transcript.words[first])
+}
+
+fn reads_as(transcript: Transcript, place: Span, words: [Text]) -> Bool {
+  claim result == has_words_at(transcript, place, words)
+
+  if place.end > transcript.words.size or place.size() != words.size { return false }
+  for at, word in words {
     if not is_same_word(word, transcript.words[place.start + at]) { return false }
   }
 
@@ -178,7 +227,7 @@ pub fn recalls_after(archive: Archive, id: Int, corrected: Transcript) -> List<H
 
     handout.recalled is none
       and not flagged.is_empty()
-      and (flagged.any(quote => quote.place_in(corrected).overlaps(changed))
+      and (flagged.any(quote => quote.places_in(corrected).any(place => place.overlaps(changed)))
         or status_of(archive, handout) == :in_use)
   })
 }
@@ -189,22 +238,30 @@ pub fn unagreed_words(archive: Archive, quote: Quote, use: Use) -> Set<Int> {
   claim if archive.transcripts.get(quote.extract.transcript) is some(source) {
     every word: Size {
       result.has(word)
-        == (quote.extract.span.has(word)
-          and not is_still_agreed(source, word, quote.extract.edition, use))
+        == (prints(quote, word) and not is_still_agreed(source, word, quote.extract.edition, use))
     }
   }
 
-  claim every word in result { quote.extract.span.has(word) }
+  claim every word in result { prints(quote, word) }
 
   transcript: read Transcript? = archive.transcripts.get(quote.extract.transcript)
   var positions = Set<Int>()
-  for word in quote.extract.span.start..quote.extract.span.end {
-    is_cleared = transcript is some(source)
-      and source.is_cleared(source.place_of(Span.of_word(word), quote.extract.edition), use)
-    if not is_cleared { positions.add(word) }
+  for span in places_of(
+    quote.extract.span,
+    quote.label.map(label => Span.of_word(label.position)),
+  ) {
+    for word in span.start..span.end {
+      is_cleared = transcript is some(source)
+        and source.is_cleared(source.place_of(Span.of_word(word), quote.extract.edition), use)
+      if not is_cleared { positions.add(word) }
+    }
   }
 
   positions
+}
+
+spec fn prints(quote: Quote, word: Int) -> Bool {
+  quote.extract.span.has(word) or (quote.label is some(label) and label.position == word)
 }
 
 spec fn is_still_agreed(transcript: Transcript, printed: Size, edition: Size, use: Use) -> Bool {

@@ -1,4 +1,6 @@
-import ./helpers { agreed_archive, chosen, correct, extract, issue, no, today, whole, yes }
+import ./helpers {
+  agreed_archive, chosen, account, correct, dialogue_archive, extract, issue, no, today, whole, yes,
+}
 import ./marks { Lifting }
 import ./transcript { Details }
 
@@ -85,4 +87,86 @@ test "a rewording strikes out the printed words that it replaced, until they're 
   expect concerns(archive) == [Concern.unagreed]
   archive.add_mark(chosen(archive, 4, 6), yes([:classroom]), today)
   expect concerns(archive).is_empty()
+}
+
+// Its one handout reads "Kuia: … toru whā", which are words 0, 3 and 4.
+fn labelled() -> Archive {
+  var archive = dialogue_archive()
+  issue(edit archive, [extract(3, 5)])
+  archive
+}
+
+test "a handout has its label, and not the words that were left out after it" {
+  var archive = labelled()
+  archive.add_mark(extract(1, 3), no([:classroom]), today)
+  correct(edit archive, 1, 2, "e tahi")
+  expect concerns(archive).is_empty() and archive.handouts_with(chosen(archive, 1, 4)).is_empty()
+  archive.add_mark(chosen(archive, 0, 1), no([:online]), today)
+  expect concerns(archive).is_empty() and archive.handouts_with(chosen(archive, 0, 1)).size == 1
+  archive.add_mark(chosen(archive, 0, 1), no([:classroom]), today)
+  expect concerns(archive) == [Concern.withdrawn]
+  expect unagreed_words(archive, archive.handouts[0].quotes[0], :classroom).keys() == [0]
+}
+
+test "a handout that was issued without its line's label never needs recall for that" {
+  var archive = dialogue_archive(first: 1)
+  issue(edit archive, [extract(3, 5)])
+  archive.add_mark(extract(0, 1), yes([:classroom]), today)
+  expect concerns(archive).is_empty()
+  archive.add_mark(extract(0, 1), no([:classroom]), today)
+  correct(edit archive, 0, 1, "Koro:")
+  expect concerns(archive).is_empty() and archive.handouts_with(chosen(archive, 0, 1)).is_empty()
+}
+
+test "a label that's put in someone's care needs their yes" {
+  var archive = labelled()
+  archive.add_mark(extract(0, 1), whole("Mere"), today)
+  expect concerns(archive) == [Concern.unagreed]
+}
+
+test "a label cuts a passage unless the extract has the rest of it" {
+  var archive = labelled()
+  issue(edit archive, [extract(1, 5)])
+  archive.add_mark(extract(0, Size(each(2, 5))), whole(), today)
+  expect archive.handouts.map(handout => concerns_of(archive, handout)) == [[Concern.cut], []]
+}
+
+test "a handout needs recall while its label is spelled another way" {
+  var archive = labelled()
+  printed = copy archive.handouts
+  expect recalls_after(archive, 1, archive.corrected(extract(0, 1), "KUIA:", account)) == printed
+  correct(edit archive, 0, 1, "KUIA:")
+  expect concerns(archive) == [Concern.corrected]
+  expect recalls_after(archive, 1, archive.corrected(chosen(archive, 0, 1), "Kuia", account))
+    == printed
+  correct(edit archive, 0, 1, "Kuia:")
+  expect concerns(archive).is_empty() and archive.handouts == printed
+}
+
+test "a label is traced through corrections before it and to it" {
+  var archive = dialogue_archive()
+  issue(edit archive, [extract(7, 8)])
+  correct(edit archive, 1, 2, "e tahi")
+  expect concerns(archive).is_empty() and archive.handouts_with(chosen(archive, 5, 6)).is_empty()
+  correct(edit archive, 6, 7, "Te Rina:")
+  expect concerns(archive) == [Concern.unagreed, :corrected]
+  expect archive.handouts_with(chosen(archive, 7, 8)).size == 1
+}
+
+test "a handout needs recall while its words are on a line with another label, or with none" {
+  for (text, is_flagged) in [
+    ("tahi\nMoko: rua", true), ("tahi\nrua", true), ("tahi\nKuia: rua", false),
+  ] {
+    var archive = labelled()
+    warned = recalls_after(archive, 1, archive.corrected(extract(1, 3), text, account))
+    correct(edit archive, 1, 3, text)
+    expect concerns(archive).has(:corrected) == is_flagged and warned == handouts_to_recall(archive)
+  }
+}
+
+test "it does when its line is joined to the one before" {
+  var archive = dialogue_archive()
+  issue(edit archive, [extract(7, 8)])
+  correct(edit archive, 4, 6, "whā Moko:")
+  expect concerns(archive) == [Concern.corrected]
 }

@@ -3,7 +3,8 @@ import ./steps { keep_whole, name_draft, select, withdraw }
 
 with test_tabs
 
-// In "He kapu tī", handout 1 has words 0 to 29, and handout 2 has words 43 to 55.
+// In "He kapu tī", handout 1 has words 0 to 29, and handout 2 has words 43 to 55, with the
+// label of their line, which is word 37.
 test "a withdrawal lists the handouts that have even one of its words" {
   tab = open_tab("/transcripts/1")
   select(tab, 29, 43)
@@ -16,7 +17,8 @@ test "a withdrawal lists the handouts that have even one of its words" {
 
 test "a withdrawal doesn't list the handouts that stop just short of it" {
   tab = open_tab("/transcripts/1")
-  select(tab, 30, 42)
+  (first, last) = each((30, 36), (38, 42))
+  select(tab, first, last)
   withdraw(tab)
   expect tab.texts(css("dialog h3")) == ["No handout has any of these words"]
   expect tab.texts(css("nav .badge.danger")) == ["1 to recall"]
