@@ -163,7 +163,7 @@ spec fn may_release(transcripts: Map<Int, Transcript>, extract: Extract, use: Us
 
 spec fn is_as_marked(quote: Quote, transcripts: Map<Int, Transcript>, use: Use) -> Bool {
   transcript = transcripts.get(quote.extract.transcript) else return false
-  quote.credits(transcript, quote.extract.span)
+  quote.credits(transcript)
     and quote.explains(transcript)
     and quote.is_labelled_from(transcript, use)
 }

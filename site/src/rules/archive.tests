@@ -284,3 +284,17 @@ test "saved data keeps a handout's label through a correction, and isn't read if
     expect json.try_decode<Archive>(saved.replace(`"position":0,"word":"Kuia: "`, wrong)) is none
   }
 }
+
+test "a label brings its acknowledgments, but not its phrases or those of the words left out" {
+  var archive = dialogue_archive()
+  archive.add_mark(extract(0, 2), :acknowledgment("For the label"), today)
+  archive.add_mark(extract(1, 3), :acknowledgment("Not this one"), today)
+  archive.add_mark(extract(0, 1), :phrase("An elder"), today)
+  issue(edit archive, [extract(3, 5)])
+  archive.add_mark(extract(0, 1), no([:classroom]), today)
+  issue(edit archive, [extract(3, 5)])
+
+  (labelled, bare) = (archive.handouts[0].quotes[0], archive.handouts[1].quotes[0])
+  expect labelled.acknowledgments == ["For the label"] and labelled.glossary.is_empty()
+  expect bare.acknowledgments.is_empty()
+}

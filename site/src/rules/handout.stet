@@ -158,27 +158,27 @@ pub fn places_of(span: Span, label: Span?) -> List<Span> {
   if place.end < span.start or span.end < place.start { [place, span] } else { [place.joined(span)] }
 }
 
-// It names the speaker as the family does, with the acknowledgments that touch its place and no
+// It names the speaker as the family does, with the acknowledgments that touch its places and no
 // others.
-pub spec fn Quote.credits(self, transcript: Transcript, place: Span) -> Bool {
+pub spec fn Quote.credits(self, transcript: Transcript) -> Bool {
   @speaker == transcript.details.speaker
-    and are_acknowledgments_of(@acknowledgments, transcript.marks, place)
+    and are_acknowledgments_of(@acknowledgments, transcript.marks, @places_in(transcript))
 }
 
-spec fn are_acknowledgments_of(wordings: [Text], marks: [Mark], span: Span) -> Bool {
+spec fn are_acknowledgments_of(wordings: [Text], marks: [Mark], places: [Span]) -> Bool {
   has_each = every mark in marks {
-    if touches(mark, span) and mark.kind is :acknowledgment(wording) { wordings.has(wording) }
+    if touches(mark, places) and mark.kind is :acknowledgment(wording) { wordings.has(wording) }
   }
 
   has_each and every wording in wordings {
     any mark in marks {
-      touches(mark, span) and mark.kind is :acknowledgment(said) and said == wording
+      touches(mark, places) and mark.kind is :acknowledgment(said) and said == wording
     }
   }
 }
 
-spec fn touches(mark: Mark, span: Span) -> Bool {
-  mark.lifted is none and mark.span.start < span.end and span.start < mark.span.end
+spec fn touches(mark: Mark, places: [Span]) -> Bool {
+  mark.lifted is none and any place in places { mark.span.start < place.end and place.start < mark.span.end }
 }
 
 // It has the label of the line where it starts, letter for letter, just if that may be released.
@@ -249,12 +249,12 @@ pub fn Handout.is_sample(self) -> Bool {
 }
 
 pub fn quote_from(transcript: Transcript, extract: Extract, use: Use) -> Quote {
-  require extract.span.end <= transcript.words.size
+  require extract.edition == transcript.edition() and extract.span.end <= transcript.words.size
   claim result.extract == extract
   claim result.words == transcript.words[extract.span.start..extract.span.end]
   claim result.title == transcript.details.title
   claim result.is_sample == transcript.details.is_sample
-  claim result.credits(transcript, extract.span) and result.explains(transcript)
+  claim result.credits(transcript) and result.explains(transcript)
   claim result.is_labelled_from(transcript, use)
 
   label = label_for(transcript, extract.span, use)
@@ -264,7 +264,7 @@ pub fn quote_from(transcript: Transcript, extract: Extract, use: Use) -> Quote {
     title: transcript.details.title,
     speaker: transcript.details.speaker,
     is_sample: transcript.details.is_sample,
-    acknowledgments: acknowledgments_for(transcript, extract.span),
+    acknowledgments: acknowledgments_for(transcript, places_of(extract.span, label)),
     glossary: glossary_for(transcript, extract.span),
     label: label.map(place => Label { position: place.start, word: transcript.words[place.start] }),
   }
@@ -278,13 +278,14 @@ pub fn label_for(transcript: Transcript, span: Span, use: Use) -> Span? {
 }
 
 // An acknowledgment goes with any word of its passage.
-pub fn acknowledgments_for(transcript: Transcript, span: Span) -> List<Text> {
-  claim are_acknowledgments_of(result, transcript.marks, span)
+pub fn acknowledgments_for(transcript: Transcript, places: [Span]) -> List<Text> {
+  claim are_acknowledgments_of(result, transcript.marks, places)
 
   var wordings = List<Text>()
   for mark in transcript.marks {
-    if mark.stands() and span.overlaps(mark.span) and mark.kind is :acknowledgment(wording) {
-      if not wordings.has(wording) { wordings.push(wording) }
+    if mark.stands() and mark.kind is :acknowledgment(wording) {
+      is_touched = places.any(place => place.overlaps(mark.span))
+      if is_touched and not wordings.has(wording) { wordings.push(wording) }
     }
   }
 

@@ -91,7 +91,7 @@ spec fn is_still_right(archive: Archive, quote: Quote, use: Use) -> Bool {
   }
 
   may_release
-    and quote.credits(transcript, quote.place_in(transcript))
+    and quote.credits(transcript)
     and quote.title == transcript.details.title
     and is_as_printed(transcript, quote)
 }
@@ -142,7 +142,7 @@ fn has_concern(transcript: Transcript, quote: Quote, use: Use, concern: Concern)
       }
     }
     :cut => any place in places { not is_intact(marks, place) }
-    :miscredited => not quote.credits(transcript, quote.place_in(transcript))
+    :miscredited => not quote.credits(transcript)
     :retitled => quote.title != transcript.details.title
     :corrected => not is_as_printed(transcript, quote)
   }
@@ -151,7 +151,7 @@ fn has_concern(transcript: Transcript, quote: Quote, use: Use, concern: Concern)
     :withdrawn => has_word_that_is(:withdrawn, transcript, quote, use)
     :unagreed => has_word_that_is(:silent, transcript, quote, use)
     :cut => quote.places_in(transcript).any(place => not transcript.keeps_whole(place))
-    :miscredited => not is_credited(transcript, quote.place_in(transcript), quote)
+    :miscredited => not is_credited(transcript, quote)
     :retitled => quote.title != transcript.details.title
     :corrected => not reads_as_printed(transcript, quote)
   }
@@ -194,10 +194,10 @@ fn reads_as(transcript: Transcript, place: Span, words: [Text]) -> Bool {
 
 // A family may ask for an acknowledgment to be dropped as well as added, or for the speaker to be
 // named differently.
-fn is_credited(transcript: Transcript, place: Span, quote: Quote) -> Bool {
-  claim result == quote.credits(transcript, place)
+fn is_credited(transcript: Transcript, quote: Quote) -> Bool {
+  claim result == quote.credits(transcript)
 
-  wanted = acknowledgments_for(transcript, place)
+  wanted = acknowledgments_for(transcript, quote.places_in(transcript))
   quote.speaker == transcript.details.speaker
     and wanted.all(wording => quote.acknowledgments.has(wording))
     and quote.acknowledgments.all(wording => wanted.has(wording))

@@ -170,3 +170,11 @@ test "it does when its line is joined to the one before" {
   correct(edit archive, 4, 6, "whā Moko:")
   expect concerns(archive) == [Concern.corrected]
 }
+
+test "a new acknowledgment of its label puts a handout out of date" {
+  var archive = labelled()
+  archive.add_mark(extract(1, 3), :acknowledgment("Not printed"), today)
+  expect concerns(archive).is_empty()
+  archive.add_mark(extract(0, 1), :acknowledgment("With thanks"), today)
+  expect concerns(archive) == [Concern.miscredited]
+}

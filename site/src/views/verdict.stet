@@ -6,14 +6,15 @@ import unicode
 import widgets/toasts
 import ../rules/asking { Ask, distinct, keepers_of, who_agreed, whom_to_ask }
 import ../rules/coverage { runs_in }
-import ../rules/handout { acknowledgments_for }
+import ../rules/handout { acknowledgments_for, label_for, places_of }
 import ../rules/marks { Consent, Use, is_same_name }
 import ../rules/span { Span }
 import ../rules/transcript { Transcript }
 import ./wording { count_words, excerpt }
 
 pub view Verdict(transcript: Transcript, chosen: Span, extract: Span, use: Use) {
-  live acknowledgments = acknowledgments_for(transcript, extract)
+  live printed = places_of(extract, label_for(transcript, extract, use))
+  live acknowledgments = acknowledgments_for(transcript, @printed)
 
   <div class="verdict">
     if extract != chosen {
