@@ -138,6 +138,12 @@ pub data Quote {
 // A handout from before there were labels takes no more room than it did.
 pub Quote is Json { omits_defaults = true }
 
+// What's printed in front of its words. Dots stand for any that were left out after the label.
+pub fn Quote.lead_in(self) -> Text {
+  label = @label else return ""
+  unicode.trim(label.word) + if label.position + 1 == @extract.span.start { " " } else { " … " }
+}
+
 // Where its words are today.
 pub fn Quote.place_in(self, transcript: Transcript) -> Span {
   transcript.place_of(@extract.span, @extract.edition)

@@ -17,7 +17,7 @@ test "a teacher gathers extracts from two transcripts, and issues them" {
 
   expect tab.texts(css("h1, .sheet h2")) == ["Handout 4", "Ngā tohutohu"]
   expect tab.texts(css("blockquote"))
-    == ["Whakaroko mai: waiho kā mea iti, kia tipu tonu ai.", "Kia tere,"]
+    == ["Pōua: … Whakaroko mai: waiho kā mea iti, kia tipu tonu ai.", "Koro: Kia tere,"]
   expect tab.texts(css(".acknowledgment"))
     == ["Shared by Pōua Tauira, in his own dialect.", "Shared by Koro Tauira and his whaanau."]
   expect tab.texts(css(".sheet dd")) == ["Listen to me", "Hurry up"]

@@ -9,7 +9,7 @@ test "a handout's copy has its words, sources, acknowledgments, phrases and term
   expect tab.copied() == """
     Giving instructions
 
-    Tuatahi, horoia ō ringaringa. Tuarua, pokepokea te parāoa. Tuatoru, kuhuna ki te umu.
+    Kuia: … Tuatahi, horoia ō ringaringa. Tuarua, pokepokea te parāoa. Tuatoru, kuhuna ki te umu.
 
     From “He kapu tī”, with Kuia Tauira (an invented sample)
     Shared by Kuia Tauira, with thanks to her whānau.
@@ -17,7 +17,7 @@ test "a handout's copy has its words, sources, acknowledgments, phrases and term
 
     horoia ō ringaringa. — Wash your hands
 
-    Whakaroko mai: waiho kā mea iti, kia tipu tonu ai.
+    Pōua: … Whakaroko mai: waiho kā mea iti, kia tipu tonu ai.
 
     From “I te māra”, with Pōua Tauira (an invented sample)
     Shared by Pōua Tauira, in his own dialect.

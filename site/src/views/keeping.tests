@@ -1,7 +1,7 @@
 import test_tabs { BrowserTab, css, open_tab, role }
 import ./steps {
-  change_detail, correct, fill_in_transcript, keep_whole, name_draft, open_ten_words,
-  record_agreement, select, withdraw,
+  back_up, change_detail, choose_file, correct, fill_in_transcript, keep_whole, name_draft,
+  open_ten_words, record_agreement, select, withdraw,
 }
 
 with test_tabs
@@ -13,19 +13,6 @@ fn add_agreed_transcript(tab: BrowserTab) {
   tab.click("Save the transcript")
   tab.click("Select line 1")
   record_agreement(tab, "Classroom", "Rāwiri")
-}
-
-fn back_up(tab: BrowserTab) -> List<u8> {
-  tab.visit("/")
-  tab.click("Download a backup")
-  tab.downloads().last()?.body else []
-}
-
-fn choose_file(tab: BrowserTab, contents: [u8]) {
-  tab.visit("/")
-  tab.add_file("backup.json", "application/json", contents)
-  tab.click("Restore a backup")
-  tab.type(css("input[type=file]"), "backup.json")
 }
 
 test "a backup carries the words and the wishes to another computer" {

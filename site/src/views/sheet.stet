@@ -19,6 +19,9 @@ pub view Sheet(heading: Heading, footer: Str, children: view()) {
 pub view Quotation(quote: Quote, struck: Set<Int> = Set()) {
   <div class="quotation">
     <blockquote lang="mi" translate="no">
+      if quote.label is some(label) {
+        if struck.has(label.position) { <del>{quote.lead_in()}</del> } else { "{quote.lead_in()}" }
+      }
       for i, word in quote.words key i {
         if struck.has(quote.extract.span.start + i) { <del>{word}</del> } else { "{word}" }
       }
@@ -56,7 +59,7 @@ pub fn footer_of(handout: Handout) -> Text {
 pub fn plain_text(handout: Handout) -> Text {
   var paragraphs: List<Text> = [handout.heading.title]
   for quote in handout.quotes {
-    paragraphs.push(unicode.trim(quote.words.join("")))
+    paragraphs.push(quote.lead_in() + unicode.trim(quote.words.join("")))
     paragraphs.push(([source_of(quote)] + quote.acknowledgments).join("\n"))
     glosses = quote.glossary.map(gloss => "{unicode.trim(gloss.phrase)} — {gloss.meaning}")
     if not glosses.is_empty() { paragraphs.push(glosses.join("\n")) }

@@ -69,6 +69,19 @@ pub fn lift_mark(tab: BrowserTab, button: Str) {
   tab.click("Selection")
 }
 
+pub fn back_up(tab: BrowserTab) -> List<u8> {
+  tab.visit("/")
+  tab.click("Download a backup")
+  tab.downloads().last()?.body else []
+}
+
+pub fn choose_file(tab: BrowserTab, contents: [u8]) {
+  tab.visit("/")
+  tab.add_file("backup.json", "application/json", contents)
+  tab.click("Restore a backup")
+  tab.type(css("input[type=file]"), "backup.json")
+}
+
 // Each word names its own position.
 pub const ten_words = "kore tahi rua toru whā rima ono whitu waru iwa"
 

@@ -1,0 +1,160 @@
+import test_tabs { BrowserTab, css, open_tab, role }
+import ./steps {
+  back_up, choose_file, correct, fill_in_transcript, name_draft, record_agreement, select, withdraw,
+}
+
+with test_tabs
+
+// The last release that printed no labels wrote this. It has the three lines, and a handout of
+// "toru".
+const before_labels: [u8] = embed "../rules/golden/before-labels.json"
+
+const three_lines = "Pōua: tahi rua toru\nwhā rima: ono\nTe Rina: whitu waru"
+
+fn add(tab: BrowserTab, first: Int, last: Int) {
+  select(tab, first, last)
+  tab.click("Add to the draft handout")
+}
+
+fn expect_in_use(tab: BrowserTab, extracts: [Text]) {
+  expect tab.texts(css("blockquote")) == extracts and tab.is_visible("In use")
+}
+
+// Issues the draft, which has to read the same in its preview and on record.
+fn issue_as(tab: BrowserTab, extracts: [Text]) {
+  name_draft(tab, "Kōrero")
+  expect tab.texts(css("blockquote")) == extracts
+  tab.click("Issue and record")
+  expect_in_use(tab, extracts)
+}
+
+fn copied_paragraphs(tab: BrowserTab) -> List<Text> {
+  tab.click("Copy the text")
+  (tab.copied() else "").split_text("\n\n").list().map(paragraph => "{paragraph}")
+}
+
+// Opens transcript 4, which has the three lines, agreed from the word at `first` on.
+fn open_three_lines(first: Int = 0) -> BrowserTab {
+  tab = open_tab("/paste")
+  fill_in_transcript(tab, three_lines)
+  tab.click("Save the transcript")
+  select(tab, first, 10)
+  record_agreement(tab, "Classroom", "Rāwiri")
+  tab.visit("/transcripts/4")
+  tab
+}
+
+test "an extract from further along a line has its label and dots, and nothing else changes" {
+  tab = open_tab("/transcripts/1")
+  add(tab, 17, 20)
+  expect tab.is_visible("An extract of 4 words")
+  expect tab.texts(css(".chosen")).join(" ") == "Kei te pēhea koe?"
+  issue_as(tab, ["Moko: … Kei te pēhea koe?"])
+  expect tab.texts(css(".sheet :is(dt, dd)")) == ["Kei te pēhea koe?", "How are you?"]
+  paragraphs = copied_paragraphs(tab)
+  expect paragraphs[1] == "Moko: … Kei te pēhea koe?"
+  expect paragraphs[3] == "Kei te pēhea koe? — How are you?"
+  tab.set_printing(true)
+  expect tab.texts(css("blockquote")) == ["Moko: … Kei te pēhea koe?"]
+}
+
+test "an extract from just after the label reads as the whole line does" {
+  tab = open_tab("/transcripts/1")
+  add(tab, each(84, 85), 89)
+  issue_as(tab, ["Moko: Māku ngā rīhi e horoi."])
+  expect copied_paragraphs(tab)[1] == "Moko: Māku ngā rīhi e horoi."
+}
+
+test "an extract that runs on to the next line has a speaker on both" {
+  tab = open_tab("/transcripts/1")
+  add(tab, 26, 32)
+  issue_as(tab, ["Kuia: … He kapu tī māu? Moko: Āe, koa."])
+  expect copied_paragraphs(tab)[1] == "Kuia: … He kapu tī māu?\nMoko: Āe, koa."
+}
+
+test "the label goes in front of the widened extract" {
+  tab = open_tab("/transcripts/1")
+  add(tab, 48, 48)
+  expect tab.is_visible("An extract of 13 words")
+  issue_as(tab, [
+    "Kuia: … Tuatahi, horoia ō ringaringa. Tuarua, pokepokea te parāoa. Tuatoru, kuhuna ki te umu.",
+  ])
+}
+
+test "each extract has its own line's label or none, after a reload and a restore too" {
+  extracts: List<Text> = ["Pōua: tahi", "Pōua: … toru", "ono", "waru"]
+  tab = open_three_lines()
+  for word in [1, 3, 6, 10] { add(tab, word, word) }
+  issue_as(tab, extracts)
+  tab.reload()
+  expect_in_use(tab, extracts)
+
+  other = open_tab("/", browser: "laptop")
+  choose_file(other, back_up(tab))
+  other.click(role(:button, "Restore"))
+  other.visit("/handouts/4")
+  expect_in_use(other, extracts)
+}
+
+test "a handout from before there were labels gains none, but one that's started from it does" {
+  tab = open_tab("/")
+  tab.store(:unsent, "archive", before_labels.utf8_lossy())
+  tab.visit("/handouts/1")
+  expect_in_use(tab, ["toru"])
+  tab.click("Start a draft from this")
+  issue_as(tab, ["Pōua: … toru"])
+  tab.visit("/handouts/1")
+  expect_in_use(tab, ["toru"])
+}
+
+test "an extract whose label isn't agreed goes out without it, and doesn't gain it later" {
+  tab = open_three_lines(first: 1)
+  add(tab, 3, 3)
+  issue_as(tab, ["toru"])
+  expect copied_paragraphs(tab)[1] == "toru"
+  tab.visit("/transcripts/4")
+  select(tab, 0, 0)
+  record_agreement(tab, "Classroom", "Rāwiri")
+  tab.visit("/handouts/4")
+  expect_in_use(tab, ["toru"])
+}
+
+// In "He kapu tī", handout 2 has the label of line 5, which is word 37.
+test "withdrawing a label lists its handout, strikes it out there, and takes it off a draft" {
+  teacher = open_tab("/handouts/2")
+  teacher.click("Start a draft from this")
+  expect teacher.texts(css("blockquote"))[0].starts_with("Kuia: … Tuatahi,")
+
+  office = open_tab("/transcripts/1")
+  select(office, 37, 37)
+  withdraw(office)
+  expect office.texts(css("dialog :is(li a, .badge)")) == ["Giving instructions", "Needs recall"]
+  office.visit("/handouts/2")
+  expect office.texts(css("del")) == ["Kuia: …"] and not office.is_visible("Print")
+  expect teacher.texts(css("blockquote"))[0].starts_with("Tuatahi,")
+}
+
+test "a handout keeps the label that it printed when that's corrected, and needs recall" {
+  tab = open_three_lines()
+  add(tab, 3, 3)
+  issue_as(tab, ["Pōua: … toru"])
+  tab.visit("/transcripts/4")
+  correct(tab, 0, 0, "Poua:")
+  tab.visit("/handouts/4")
+  expect tab.texts(css("blockquote")) == ["Pōua: … toru"] and tab.is_visible("Needs recall")
+  tab.click("Start a draft from this")
+  issue_as(tab, ["Poua: … toru"])
+}
+
+test "the panel says that a label's acknowledgment is printed, and it is" {
+  tab = open_three_lines()
+  select(tab, 0, 1)
+  tab.click("Acknowledge")
+  tab.type("What to print with any of these words", "Nā Pōua")
+  tab.click("Save")
+  tab.visit("/transcripts/4")
+  add(tab, 3, 3)
+  expect tab.texts(css(".acknowledgments p")) == ["Nā Pōua"]
+  issue_as(tab, ["Pōua: … toru"])
+  expect tab.texts(css(".acknowledgment")) == ["Nā Pōua"]
+}
