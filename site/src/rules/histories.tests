@@ -237,11 +237,13 @@ fn Computer.take_step(edit self, step: Step, edit backups: List<Backup>) {
 
 fn part_of(quote: Quote) -> Part {
   source = Source.from_name(quote.title.cut(' ').0) else panic("its title names its source")
-  choice = choice_of(quote.extract)
+  (choice, text) = (choice_of(quote.extract), unicode.trim(quote.words.join("")))
   expect quote.is_sample == (source == :sample)
   Part {
     choice,
-    text: unicode.trim(quote.words.join("")),
+    label: unicode.trim(quote.label?.word else ""),
+    text,
+    printed: quote.lead_in() + text,
     source,
     title: quote.title,
     speaker: quote.speaker,

@@ -3,11 +3,12 @@
 import unicode
 import ./marks { Consent, Use }
 
-// Each text is pasted under the id that's next, so it can have several ids in one history.
+// Each text is pasted under the id that's next, so it can have several ids in one history. Each is
+// one line, and two of them have a label.
 pub table Source | text: Str {
-  counting       | "kore tahi rua toru whā rima ono whitu"
+  counting       | "Kuia: tahi rua toru whā rima ono whitu"
   colors         | "mā whero kākāriki pango kōwhai kahurangi waiporoporo karaka"
-  sample         | "Kai te hauhake au i kā rīwai nei"
+  sample         | "Pōua: Kai te hauhake au i kā rīwai"
 }
 
 pub const word_count = 8
@@ -42,9 +43,12 @@ pub data Book {
 // It was chosen when the book had had `edition` fixes.
 pub data Choice { id: Int, words: List<Int>, edition: Int }
 
+// `label` is empty if it has none, and `printed` has both that and the text.
 pub data Part {
   choice: Choice,
+  label: Text,
   text: Text,
+  printed: Text,
   source: Source,
   title: Text,
   speaker: Text,
@@ -209,16 +213,24 @@ pub fn Book.whom_to_ask(self, word: Int, use: Use, contact: Text) -> List<Text> 
   Set.of(names).keys().sorted()
 }
 
-fn Book.part_of(self, words: [Int]) -> Part {
-  thanks = @standing(:thanks).filter(note => share_a_word(note.words, words))
+fn Book.thanks_for(self, words: [Int]) -> List<Text> {
+  notes = @standing(:thanks).filter(note => share_a_word(note.words, words))
+  Set.of(notes.map(note => note.name)).keys().sorted()
+}
+
+fn Book.part_of(self, words: [Int], use: Use) -> Part {
+  has_label = words[0] > 0 and @text[0].ends_with(":") and @allows([0], use) and @widen([0]) == [0]
+  (label, text) = (if has_label { @text[0] } else { "" }, @spell(words))
   phrases = @standing(:phrase).filter(note => note.words.all(word => words.has(word)))
   Part {
     choice: Choice { id: @id, words, edition: @fixes.size },
-    text: @spell(words),
+    label,
+    text,
+    printed: if not has_label { text } else if words[0] == 1 { "{label} {text}" } else { "{label} … {text}" },
     source: @source,
     title: @title,
     speaker: @speaker,
-    thanks: Set.of(thanks.map(note => note.name)).keys().sorted(),
+    thanks: @thanks_for(if has_label { [0] + words } else { words }),
     glossary: phrases.sorted_by(note => note.words[0]).map(note => (@spell(note.words), note.name)),
   }
 }
@@ -327,7 +339,7 @@ pub fn Model.issue(edit self, choices: [Choice], use: Use) -> Bool {
     gather(edit widened, Choice { ..choice, words })
   }
 
-  parts = widened.filter_map(choice => @book(choice.id)?.part_of(choice.words))
+  parts = widened.filter_map(choice => @book(choice.id)?.part_of(choice.words, use))
   if parts.is_empty() { return false }
   @last_number += 1
   @sheets.push(Sheet { number: @last_number, use, parts })
@@ -425,11 +437,21 @@ pub fn Model.restore(edit self, backup: Model) -> Bool {
   true
 }
 
+// Today's words for a part's label.
+fn Model.label_words(self, part: Part) -> List<Int> {
+  if part.label == "" { [] } else { @follow(Choice { ..part.choice, words: [0] }).words }
+}
+
+// And for all that it printed.
+fn Model.words_in(self, part: Part) -> List<Int> {
+  Set.of(@label_words(part) + @follow(part.choice).words).keys().sorted()
+}
+
 pub fn Model.sheets_with(self, id: Int, words: [Int]) -> List<Int> {
   @sheets
     .filter(
       sheet => sheet.parts.any(
-        part => part.choice.id == id and share_a_word(@follow(part.choice).words, words)
+        part => part.choice.id == id and share_a_word(@words_in(part), words)
       )
     )
     .map(sheet => sheet.number)
@@ -443,12 +465,12 @@ pub fn Model.to_recall(self) -> List<Int> {
 
 fn Model.is_stale(self, part: Part, use: Use) -> Bool {
   book = @book(part.choice.id) else panic("a quoted book stays")
-  words = @follow(part.choice).words
-  today = book.part_of(words)
+  (words, extract) = (@words_in(part), @follow(part.choice).words)
   not book.allows(words, use)
     or book.widen(words) != words
-    or (today.title, today.speaker, today.thanks) != (part.title, part.speaker, part.thanks)
-    or today.text != part.text
+    or (book.title, book.speaker, book.thanks_for(words)) != (part.title, part.speaker, part.thanks)
+    or (book.spell(@label_words(part)), book.spell(extract)) != (part.label, part.text)
+    or (part.label != "" and extract[0] == 0)
 }
 
 // A choice takes in the ones that it shares a word with, and stands where the first of them did.
