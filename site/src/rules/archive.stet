@@ -133,9 +133,9 @@ fn is_faithful(quote: Quote, transcripts: Map<Int, Transcript>) -> Bool {
     if not had_word(transcript.words, since, span.start + at, word) { return false }
   }
 
-  if quote.label is some(label) {
-    if label.position >= span.start { return false }
-    if not had_word(transcript.words, since, label.position, label.word) { return false }
+  if quote.label is some(label)
+      and not had_word(transcript.words, since, label.position, label.word) {
+    return false
   }
 
   quote.is_sample == transcript.details.is_sample
@@ -148,9 +148,7 @@ spec fn is_quoted_from(quote: Quote, transcript: Transcript) -> Bool {
     and span.end <= words.size
     and quote.words == words[span.start..span.end]
     and quote.is_sample == transcript.details.is_sample
-    and if quote.label is some(label) {
-      label.position < span.start and label.word == words[label.position]
-    }
+    and if quote.label is some(label) { label.word == words[label.position] }
 }
 
 // Every word has agreement for this use, and every protected passage is all in or all out.
@@ -163,7 +161,7 @@ spec fn may_release(transcripts: Map<Int, Transcript>, extract: Extract, use: Us
 
 spec fn is_as_marked(quote: Quote, transcripts: Map<Int, Transcript>, use: Use) -> Bool {
   transcript = transcripts.get(quote.extract.transcript) else return false
-  quote.credits(transcript)
+  quote.credits(transcript, quote.printed_places())
     and quote.explains(transcript)
     and quote.is_labelled_from(transcript, use)
 }

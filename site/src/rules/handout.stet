@@ -2,6 +2,7 @@
 import json { Json }
 import time { Date }
 import unicode
+import ./editions { descends_from }
 import ./lines { is_label_for, label_before }
 import ./marks { Mark, Use, is_agreed, is_intact }
 import ./span { Span }
@@ -133,7 +134,9 @@ pub data Quote {
   acknowledgments: List<Text>,
   glossary: List<Gloss>,
   label: Label? = none,
-}
+} where is_in_front(label, extract.span)
+
+fn is_in_front(label: Label?, span: Span) -> Bool { (label?.position else -1) < span.start }
 
 // A handout from before there were labels takes no more room than it did.
 pub Quote is Json { omits_defaults = true }
@@ -155,20 +158,45 @@ pub fn Quote.label_place_in(self, transcript: Transcript) -> Span? {
 
 // Where all that it prints is today, including its label.
 pub fn Quote.places_in(self, transcript: Transcript) -> List<Span> {
+  spec since = transcript.corrections_since(@extract.edition)
+  claim every word: Int {
+    (any place in result { place.has(word) })
+      == (descends_from(@extract.span, word, since)
+        or (@label is some(label) and descends_from(Span.of_word(label.position), word, since)))
+  }
+
   places_of(@place_in(transcript), @label_place_in(transcript))
 }
 
-// A label that's next to its extract is one place with it, since a passage may be whole across them.
+// And where it was when it was printed.
+pub spec fn Quote.printed_places(self) -> List<Span> {
+  places_of(@extract.span, @label.map(label => Span.of_word(label.position)))
+}
+
+// A label that's next to its extract is one place with it, since a passage may be whole across
+// them.
 pub fn places_of(span: Span, label: Span?) -> List<Span> {
+  claim every word: Int {
+    (any place in result { place.has(word) }) == (span.has(word) or (label?.has(word) else false))
+  }
+
+  claim every a in result {
+    every b in result { a == b or a.end < b.start or b.end < a.start }
+  }
+
   place = label else return [span]
-  if place.end < span.start or span.end < place.start { [place, span] } else { [place.joined(span)] }
+  if place.end < span.start or span.end < place.start {
+    [place, span]
+  } else {
+    [place.joined(span)]
+  }
 }
 
 // It names the speaker as the family does, with the acknowledgments that touch its places and no
 // others.
-pub spec fn Quote.credits(self, transcript: Transcript) -> Bool {
+pub spec fn Quote.credits(self, transcript: Transcript, places: [Span]) -> Bool {
   @speaker == transcript.details.speaker
-    and are_acknowledgments_of(@acknowledgments, transcript.marks, @places_in(transcript))
+    and are_acknowledgments_of(@acknowledgments, transcript.marks, places)
 }
 
 spec fn are_acknowledgments_of(wordings: [Text], marks: [Mark], places: [Span]) -> Bool {
@@ -184,14 +212,14 @@ spec fn are_acknowledgments_of(wordings: [Text], marks: [Mark], places: [Span]) 
 }
 
 spec fn touches(mark: Mark, places: [Span]) -> Bool {
-  mark.lifted is none and any place in places { mark.span.start < place.end and place.start < mark.span.end }
+  mark.lifted is none
+    and any place in places { mark.span.start < place.end and place.start < mark.span.end }
 }
 
 // It has the label of the line where it starts, letter for letter, just if that may be released.
 pub spec fn Quote.is_labelled_from(self, transcript: Transcript, use: Use) -> Bool {
-  label = @label else return every first: Size {
-    not may_label(transcript, first, @extract.span, use)
-  }
+  label = @label
+    else return every first: Size { not may_label(transcript, first, @extract.span, use) }
 
   may_label(transcript, label.position, @extract.span, use)
     and label.word == transcript.words[label.position]
@@ -255,12 +283,12 @@ pub fn Handout.is_sample(self) -> Bool {
 }
 
 pub fn quote_from(transcript: Transcript, extract: Extract, use: Use) -> Quote {
-  require extract.edition == transcript.edition() and extract.span.end <= transcript.words.size
+  require extract.span.end <= transcript.words.size
   claim result.extract == extract
   claim result.words == transcript.words[extract.span.start..extract.span.end]
   claim result.title == transcript.details.title
   claim result.is_sample == transcript.details.is_sample
-  claim result.credits(transcript) and result.explains(transcript)
+  claim result.credits(transcript, result.printed_places()) and result.explains(transcript)
   claim result.is_labelled_from(transcript, use)
 
   label = label_for(transcript, extract.span, use)

@@ -226,7 +226,13 @@ fn Book.part_of(self, words: [Int], use: Use) -> Part {
     choice: Choice { id: @id, words, edition: @fixes.size },
     label,
     text,
-    printed: if not has_label { text } else if words[0] == 1 { "{label} {text}" } else { "{label} … {text}" },
+    printed: if not has_label {
+      text
+    } else if words[0] == 1 {
+      "{label} {text}"
+    } else {
+      "{label} … {text}"
+    },
     source: @source,
     title: @title,
     speaker: @speaker,

@@ -1,9 +1,9 @@
 // Checks a handout that has gone out against the families' wishes as they are today.
 import unicode
 import ./archive { Archive }
-import ./handout { Handout, Quote, acknowledgments_for, places_of }
+import ./handout { Handout, Quote, acknowledgments_for }
 import ./lines { is_label_for, label_before }
-import ./marks { Consent, Use, has_each_keepers_yes, is_agreed, is_intact, is_withdrawn }
+import ./marks { Consent, Mark, Use, has_each_keepers_yes, is_agreed, is_intact, is_withdrawn }
 import ./span { Span }
 import ./transcript { Transcript }
 import ./words { is_same_word }
@@ -40,8 +40,7 @@ pub fn status_of(archive: Archive, handout: Handout) -> Status {
       source = archive.transcripts[quote.extract.transcript]
       every mark in source.marks {
         if mark.lifted is none and mark.kind is :withdrawal(wish) and wish.uses.has(handout.use) {
-          not quote.place_in(source).overlaps(mark.span)
-            and not (quote.label_place_in(source) is some(label) and label.overlaps(mark.span))
+          every place in quote.places_in(source) { not place.overlaps(mark.span) }
         }
       }
     }
@@ -51,10 +50,9 @@ pub fn status_of(archive: Archive, handout: Handout) -> Status {
   claim if result == :in_use {
     every quote in handout.quotes {
       source = archive.transcripts[quote.extract.transcript]
-      has_each_keepers_yes(source.marks, quote.place_in(source), handout.use)
-        and if quote.label_place_in(source) is some(label) {
-          has_each_keepers_yes(source.marks, label, handout.use)
-        }
+      every place in quote.places_in(source) {
+        has_each_keepers_yes(source.marks, place, handout.use)
+      }
     }
   }
 
@@ -85,15 +83,25 @@ pub fn status_of(archive: Archive, handout: Handout) -> Status {
 // This calls none of the code that it judges, but for finding the places, which has its own claims.
 spec fn is_still_right(archive: Archive, quote: Quote, use: Use) -> Bool {
   transcript = archive.transcripts.get(quote.extract.transcript) else return false
-  may_release = every place in quote.places_in(transcript) {
-    is_intact(transcript.marks, place)
-      and every word in place.start..place.end { is_agreed(transcript.marks, word, use) }
-  }
-
-  may_release
-    and quote.credits(transcript)
+  places = quote.places_in(transcript)
+  are_agreed(transcript.marks, places, use)
+    and (every place in places { is_intact(transcript.marks, place) })
+    and quote.credits(transcript, places)
     and quote.title == transcript.details.title
     and is_as_printed(transcript, quote)
+}
+
+spec fn are_agreed(marks: [Mark], places: [Span], use: Use) -> Bool {
+  claim if result {
+    every place in places {
+      has_each_keepers_yes(marks, place, use)
+        and every word in place.start..place.end { not is_withdrawn(marks, word, use) }
+    }
+  }
+
+  every place in places {
+    every word in place.start..place.end { is_agreed(marks, word, use) }
+  }
 }
 
 spec fn is_as_printed(transcript: Transcript, quote: Quote) -> Bool {
@@ -142,23 +150,30 @@ fn has_concern(transcript: Transcript, quote: Quote, use: Use, concern: Concern)
       }
     }
     :cut => any place in places { not is_intact(marks, place) }
-    :miscredited => not quote.credits(transcript)
+    :miscredited => not quote.credits(transcript, places)
     :retitled => quote.title != transcript.details.title
     :corrected => not is_as_printed(transcript, quote)
   }
 
   match concern {
-    :withdrawn => has_word_that_is(:withdrawn, transcript, quote, use)
-    :unagreed => has_word_that_is(:silent, transcript, quote, use)
+    :withdrawn => has_word_that_is(:withdrawn, transcript, quote.places_in(transcript), use)
+    :unagreed => has_word_that_is(:silent, transcript, quote.places_in(transcript), use)
     :cut => quote.places_in(transcript).any(place => not transcript.keeps_whole(place))
-    :miscredited => not is_credited(transcript, quote)
+    :miscredited => not is_credited(transcript, quote.places_in(transcript), quote)
     :retitled => quote.title != transcript.details.title
     :corrected => not reads_as_printed(transcript, quote)
   }
 }
 
-fn has_word_that_is(consent: Consent, transcript: Transcript, quote: Quote, use: Use) -> Bool {
-  for place in quote.places_in(transcript) {
+fn has_word_that_is(consent: Consent, transcript: Transcript, places: [Span], use: Use) -> Bool {
+  claim result == any place in places {
+    any word in place.start..place.end {
+      is_agreed(transcript.marks, word, use) == (consent == :agreed)
+        and is_withdrawn(transcript.marks, word, use) == (consent == :withdrawn)
+    }
+  }
+
+  for place in places {
     for word in place.start..place.end {
       if transcript.consent(word, use) == consent { return true }
     }
@@ -194,10 +209,10 @@ fn reads_as(transcript: Transcript, place: Span, words: [Text]) -> Bool {
 
 // A family may ask for an acknowledgment to be dropped as well as added, or for the speaker to be
 // named differently.
-fn is_credited(transcript: Transcript, quote: Quote) -> Bool {
-  claim result == quote.credits(transcript)
+fn is_credited(transcript: Transcript, places: [Span], quote: Quote) -> Bool {
+  claim result == quote.credits(transcript, places)
 
-  wanted = acknowledgments_for(transcript, quote.places_in(transcript))
+  wanted = acknowledgments_for(transcript, places)
   quote.speaker == transcript.details.speaker
     and wanted.all(wording => quote.acknowledgments.has(wording))
     and quote.acknowledgments.all(wording => wanted.has(wording))
@@ -244,20 +259,32 @@ pub fn unagreed_words(archive: Archive, quote: Quote, use: Use) -> Set<Int> {
 
   claim every word in result { prints(quote, word) }
 
-  transcript: read Transcript? = archive.transcripts.get(quote.extract.transcript)
   var positions = Set<Int>()
-  for span in places_of(
-    quote.extract.span,
-    quote.label.map(label => Span.of_word(label.position)),
-  ) {
-    for word in span.start..span.end {
-      is_cleared = transcript is some(source)
-        and source.is_cleared(source.place_of(Span.of_word(word), quote.extract.edition), use)
-      if not is_cleared { positions.add(word) }
+  for word in quote.extract.span.start..quote.extract.span.end {
+    invariant every other in positions { quote.extract.span.start <= other < word }
+    invariant if archive.transcripts.get(quote.extract.transcript) is some(source) {
+      every done in quote.extract.span.start..word {
+        positions.has(done) != is_still_agreed(source, done, quote.extract.edition, use)
+      }
     }
+
+    if not is_still_cleared(archive, quote, word, use) { positions.add(word) }
+  }
+
+  if quote.label is some(label) and not is_still_cleared(archive, quote, label.position, use) {
+    positions.add(label.position)
   }
 
   positions
+}
+
+fn is_still_cleared(archive: Archive, quote: Quote, printed: Size, use: Use) -> Bool {
+  claim if archive.transcripts.get(quote.extract.transcript) is some(source) {
+    result == is_still_agreed(source, printed, quote.extract.edition, use)
+  }
+
+  archive.transcripts.get(quote.extract.transcript) is some(source)
+    and source.is_cleared(source.place_of(Span.of_word(printed), quote.extract.edition), use)
 }
 
 spec fn prints(quote: Quote, word: Int) -> Bool {
