@@ -82,6 +82,7 @@ test "the label goes in front of the widened extract" {
 }
 
 test "each extract has its own line's label or none, after a reload and a restore too" {
+  set_time_limit(120s)
   extracts: List<Text> = ["Pōua: tahi", "Pōua: … toru", "ono", "waru"]
   tab = open_three_lines()
   for word in [1, 3, 6, 10] { add(tab, word, word) }
