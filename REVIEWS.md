@@ -75,3 +75,85 @@ I saw each of these. Each follows a rule or a limit in README.md, but could hurt
    begin “māmā: kia tūpato koe.”, its last two words print as “māmā: … tūpato koe.”
 9. **An unagreed label is left off, and the page doesn't say so.** That's README.md's open question.
    It happens whenever a family agrees to just a phrase from the middle of a line.
+
+## 9 January 2027, a second review, at 4f91674
+
+I read the rules and the views, and drove the released page in Chromium, where the first review
+hadn't been. Its bugs and gaps weren't tried again, and the numbers below go on from its own.
+
+Nothing went wrong with these:
+
+- Killing the browser just after a withdrawal, an issue and a deletion. Each was kept, though the
+  issued draft came back too. A frozen tab heard of a withdrawal when it woke.
+- Archives, drafts and backups made by five earlier releases, apart from gap 15.
+- Freeing room after a failed save, double clicks on a restore and a withdrawal, a phone's touch
+  screen, three time zones, composed macrons, control characters, and searching both tables.
+- Select all and copy, on a transcript, a draft and a handout that needs recall. No words came out.
+- 20 interviews of 8,000 words, with 4,000 corrections and 1,000 handouts. No step took over 5 s.
+
+I had no browser but Chromium. “The line” is still `Kuia: tahi rua toru whā rima ono`.
+
+### Bugs
+
+**3. Once a withdrawal has come back and been lifted, a correction doesn't bring back someone
+else's, and the withdrawn words can be issued.**
+
+- Paste the line, have Hine withdraw “tahi rua toru whā”, and delete the transcript.
+- Paste it with “wha” for “whā”, have Mere withdraw “rua toru”, and delete that too.
+- Paste the line again. Hine's withdrawal comes back. Lift it, and record classroom agreement to all
+  of the line. Then correct “whā” to “wha”, and select “rua toru”.
+
+Right answer: those two words are withdrawn. Mere's withdrawal has never come back or been lifted,
+and README.md says, “If a correction gives a transcript the words of a deleted one, that one's
+withdrawals come back.”
+
+What it did: nothing was withdrawn, and there was no notice. “Kuia: … rua toru” was issued and “In
+use”. Mere's does come back if Hine withdrew “rima ono” instead, or if the last step is a deletion
+and a paste. Unlike bug 1, this takes only one browser, and no backup.
+
+**4. The Phrases screen freezes the tab, for over a minute, if a long interview is kept whole.**
+
+- Have one interview of 12,000 words, agreed for all four uses, with 500 phrases of three words each.
+  I made those in a backup, and restored it.
+- Choose “Select all the words”, and “Keep whole”. Then open Phrases.
+
+Right answer: the list in a second or so. Without that one mark, it takes 0.2 s.
+
+What it did: it took 78 s. With 8,000 words and 300 phrases, it took 13 s, and as long again at the
+next visit.
+
+**5. Going back to a phrase's address can leave another phrase selected.** This one is small.
+
+- In Phrases, open “Kuhu mai,”. Choose Phrases again, and open “Kia tūpato,”.
+- Go back two steps at once, as the Back button's menu does.
+
+Right answer: “Kuhu mai,” is selected, as it is after a reload of that address.
+
+What it did: the address was the one for “Kuhu mai,”, but “Kia tūpato,” stayed selected.
+
+### For the owner to decide
+
+I saw each of these too.
+
+10. **A large archive that can't be read stops a restore from being saved.** I cut five characters
+    off a saved archive that took 2.9 of the 5 MB, and restored a good backup of it. The page said
+    both “The backup is restored” and that it couldn't save. A new tab still had only the samples,
+    and removing those couldn't be saved either. Nothing on the page discards the unreadable text.
+11. **Deleting a transcript doesn't erase it from the unreadable copy.** A small archive recovers
+    from that damage. But after a deletion that says “Its words … will be erased”, “Download what
+    couldn’t be read” still gives the words, even withdrawn ones.
+12. **Pasting the original file can bring back only some withdrawals.** Paste the line with “wha”,
+    correct the macron, withdraw “ono”, and delete it. Paste the corrected line, withdraw “rua toru”,
+    and delete it. Paste the original. The page says that an earlier withdrawal stands, which sounds
+    complete, but only “ono” is withdrawn.
+13. **A respelling can change the meaning, and keep the family's agreement.** “keke” (cake) to “kēkē”
+    (armpit), and “1.5” to “15”, each needed no fresh agreement. The glossary then read “he kēkē”,
+    “a cake”. Lifting that phrase didn't flag the handout, which could still be printed with it.
+14. **The check for copies can be wrong either way.** A second elder's recital of the same prayer was
+    refused, and the page pointed to the other family's transcript and wishes. A withdrawn line of 15
+    words was accepted as new when its macrons were typed as “ä” and “ö”, or as double vowels.
+15. **A deletion by the first release (3f6fef9) left no withdrawal.** The exact text, pasted into
+    today's page, had none and got no notice. README.md says only that the oldest “may match only the
+    exact text”. Deletions by the four later releases did bring theirs back.
+16. **Only a printed handout's last page has its number and its terms of use.** With a long glossary,
+    they were alone on page 4, so the page with the elder's words had neither.
