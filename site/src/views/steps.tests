@@ -1,11 +1,24 @@
 // Steps that several page tests share.
-import test_tabs { BrowserTab, css, open_tab }
+import test_tabs { BrowserTab, css, open_tab, role }
 
 pub fn fill_in_transcript(tab: BrowserTab, text: Str) {
   tab.type("Title", "Te w'are")
   tab.type("Speaker", "Kui Tauira")
   tab.type("Who speaks for the family", "Rāwiri")
   tab.type("Transcript", text)
+}
+
+// Leaves the tab on the new transcript.
+pub fn add_transcript(tab: BrowserTab, text: Str) {
+  tab.visit("/paste")
+  fill_in_transcript(tab, text)
+  tab.click("Save the transcript")
+}
+
+pub fn delete_transcript(tab: BrowserTab) {
+  tab.click("More")
+  tab.click("Delete the transcript")
+  tab.click(role(:button, "Delete"))
 }
 
 // Selects from the word at `first` to the one at `last`.
@@ -34,9 +47,9 @@ pub fn name_draft(tab: BrowserTab, title: Str) {
   tab.type("Issued by", "Matua Hēmi")
 }
 
-pub fn withdraw(tab: BrowserTab) {
+pub fn withdraw(tab: BrowserTab, by: Str = "Rangi") {
   tab.click("Family withdraws")
-  tab.type("Who withdrew them", "Rangi")
+  tab.type("Who withdrew them", by)
   tab.click("Withdraw these words")
 }
 

@@ -1,0 +1,109 @@
+// Withdrawals that come back when a transcript is corrected into the words of a deleted one.
+import test_tabs { BrowserTab, css, open_tab, role }
+import ./steps {
+  add_transcript, back_up, choose_file, correct, delete_transcript, lift_mark, name_draft,
+  record_agreement, select, withdraw,
+}
+
+with test_tabs
+
+const line = "Kuia: tahi rua toru whā rima ono"
+const slip = "Kuia: tahi rua toru wha rima ono"
+
+fn withdraw_and_delete(tab: BrowserTab, first: Int, last: Int, by: Str) {
+  select(tab, first, last)
+  withdraw(tab, by: by)
+  tab.click("Done")
+  delete_transcript(tab)
+}
+
+fn agree_to_all(tab: BrowserTab) {
+  tab.click("Select line 1")
+  record_agreement(tab, "Classroom", "Rāwiri")
+}
+
+fn restore(tab: BrowserTab, backup: [u8]) {
+  choose_file(tab, backup)
+  tab.click(role(:button, "Restore"))
+  tab.click("Yes, restore it")
+  tab.visit("/transcripts/4")
+}
+
+// Corrects "whā" or "wha". Just those words are then withdrawn, and the page says so if any are.
+fn expect_withdrawn_after(tab: BrowserTab, typed: Str, words: Str) {
+  // This takes any earlier notice away.
+  tab.reload()
+  correct(tab, 4, 4, typed)
+  expect tab.has_text(css("body"), "An earlier withdrawal still stands") == (words != "")
+  for use in ["classroom use", "take-home use", "online use", "publication"] {
+    tab.click("Check {use}")
+    expect tab.texts(css(".word[data-consent=withdrawn]")).join(" ") == words
+  }
+}
+
+test "lifting one person's withdrawal doesn't lift another's, and each stays lifted" {
+  set_time_limit(120s)
+  (first, last, hines) = each((1, 4, "tahi rua toru whā"), (2, 3, "rua toru"))
+  tab = open_tab("/")
+  add_transcript(tab, line)
+  withdraw_and_delete(tab, first, last, "Hine")
+  add_transcript(tab, slip)
+  withdraw_and_delete(tab, 2, 3, "Mere")
+  add_transcript(tab, line)
+  lift_mark(tab, "Lift Withdrawn by the family: {hines}")
+  agree_to_all(tab)
+  expect_withdrawn_after(tab, "wha", "rua toru")
+
+  lift_mark(tab, "Lift Withdrawn by the family: rua toru")
+  for typed in ["whā", "wha"] { expect_withdrawn_after(tab, typed, "") }
+}
+
+test "a withdrawal comes back to a restored transcript that has the deleted one's number" {
+  set_time_limit(120s)
+  tab = open_tab("/")
+  add_transcript(tab, line)
+  withdraw_and_delete(tab, 2, 3, "Hine")
+
+  laptop = open_tab("/", browser: "laptop")
+  add_transcript(laptop, slip)
+  agree_to_all(laptop)
+  select(laptop, 2, 3)
+  laptop.click("Add to the draft handout")
+  name_draft(laptop, "Counting")
+  laptop.click("Issue and record")
+
+  restore(tab, back_up(laptop))
+  expect_withdrawn_after(tab, "whā", "rua toru")
+  tab.visit("/handouts/4")
+  expect tab.is_visible("Needs recall")
+}
+
+test "a withdrawal that's lifted in a deleted transcript's first wording is lifted in its last" {
+  set_time_limit(120s)
+  tab = open_tab("/")
+  add_transcript(tab, slip)
+  correct(tab, 4, 4, "whā")
+  withdraw_and_delete(tab, 2, 3, "Hine")
+  add_transcript(tab, slip)
+  lift_mark(tab, "Lift Withdrawn by the family: rua toru")
+  expect_withdrawn_after(tab, "whā", "")
+}
+
+test "a restored transcript's own withdrawal doesn't come back to it from every use" {
+  set_time_limit(120s)
+  tab = open_tab("/")
+  add_transcript(tab, line)
+  agree_to_all(tab)
+  select(tab, 2, 3)
+  tab.click("Family withdraws")
+  for use in ["Classroom", "Take-home", "Publication"] { tab.click(use) }
+  tab.type("Who withdrew them", "Hine")
+  tab.click("Withdraw these words")
+  tab.click("Done")
+  backup = back_up(tab)
+  tab.click("Te w'are")
+  delete_transcript(tab)
+  restore(tab, backup)
+  for typed in ["wha", "whā"] { correct(tab, 4, 4, typed) }
+  expect tab.count(css(".word[data-consent=agreed]")) == 7
+}
