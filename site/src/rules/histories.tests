@@ -22,22 +22,23 @@ import ./words { split_words }
 
 const contact = "Hine"
 
-// Marks and drafts come up most, so that a history has something to trace and to back up.
-table Action       | weight: Int {
-  paste            | 3
-  mark             | 12
-  lift             | 3
-  correct          | 6
-  rename           | 1
-  retitle          | 1
-  gather           | 6
-  issue            | 4
-  recall           | 2
-  delete           | 2
-  remove_samples   | 1
-  back_up          | 3
-  restore          | 4
-  change_computers | 2
+// Marks and drafts come up most, so that a history has something to trace and to back up. One
+// that's about deletions issues nothing, since a book that's quoted can't be deleted.
+table Action       | weight: Int | deleting_weight: Int {
+  paste            | 3           | 6
+  mark             | 12          | 4
+  lift             | 3           | 4
+  correct          | 6           | 6
+  rename           | 1           | 0
+  retitle          | 1           | 0
+  gather           | 6           | 0
+  issue            | 4           | 0
+  recall           | 2           | 0
+  delete           | 2           | 3
+  remove_samples   | 1           | 0
+  back_up          | 3           | 1
+  restore          | 4           | 3
+  change_computers | 2           | 3
 }
 
 // Each action reads the fields that it needs. `pick` chooses a mark, a handout or a backup.
@@ -54,7 +55,7 @@ data Backup { text: Text, model: Model }
 
 fn one_of<T: Copy>(edit rng: random.Rng, options: [T]) -> T { options[rng.below(options.size)] }
 
-fn draw_step(edit rng: random.Rng) -> Step {
+fn draw_step(edit rng: random.Rng, number: Int) -> Step {
   actions = Action.all.flat_map(action => List.filled(action.weight, action))
   sort = one_of(edit rng, Sort.all)
   is_wish = sort is :yes | :no
@@ -69,10 +70,33 @@ fn draw_step(edit rng: random.Rng) -> Step {
     } else {
       one_of(edit rng, ["Mere", "Hemi", "Hēmi", "He\u{304}mi"])
     },
+    births: [number],
   }
 
   source = one_of(edit rng, [Source.counting, :counting, :colors, :sample])
   Step { action: one_of(edit rng, actions), source, note, use, pick: rng.below(1000) }
+}
+
+// With one interview and few places, different people's wishes often look alike. Most corrections
+// turn one wording into the other.
+fn draw_deleting_step(edit rng: random.Rng, number: Int) -> Step {
+  action = one_of(edit rng, Action.all.flat_map(it => List.filled(it.deleting_weight, it)))
+  (sort, (first, last)) = (
+    one_of(edit rng, [Sort.no, :no, :no, :whole, :yes]),
+    one_of(edit rng, [(1, 4), (2, 3), (2, 3), (5, 6)]),
+  )
+  is_slip = action == :correct and rng.below(5) > 0
+  note = Note {
+    sort,
+    words: if is_slip { [4] } else { words_between(first, last) },
+    uses: if sort == :whole { [] } else if rng.below(3) == 0 { [:online] } else { Use.all },
+    name: one_of(edit rng, ["Hine", "Mere"]),
+    births: [number],
+  }
+
+  source = one_of(edit rng, [Source.counting, :miscounting])
+  pick = if is_slip { Int(Slip.capitals) } else { rng.below(1000) }
+  Step { action, source, note, use: :home, pick }
 }
 
 // Corrections can leave a book with fewer words than were drawn.
@@ -202,7 +226,7 @@ fn Computer.take_step(edit self, step: Step, edit backups: List<Backup>) {
   match step.action {
     :paste => @paste(step.source)
     :mark | :lift | :correct | :rename | :retitle | :gather | :delete => {
-      if @model.books.find_where(book => book.source == step.source) is some(at) {
+      if @model.books.find_where(book => book.source.is_like(step.source)) is some(at) {
         @change_book(at, step)
       }
     }
@@ -309,10 +333,10 @@ test "it does when a phrase is lifted by hand on one computer, and by a correcti
 }
 
 fn run_history(seed: u32) {
-  var rng = random.new(seed), here = Computer {}, backups = List<Backup>()
+  var rng = random.new(seed), here = Computer {}
 
   // Some agreement to begin with lets most histories issue a handout.
-  for at, source in Source.all {
+  for at, source in [Source.counting, :colors, :sample] {
     here.paste(source)
     note = Note {
       sort: :yes,
@@ -324,9 +348,24 @@ fn run_history(seed: u32) {
     here.change_book(at, Step { action: :mark, source, note, use: :home, pick: 0 })
   }
 
-  var there = if seed % 2 == 0 { here } else { Computer {} }
-  for _ in 0..90 {
-    step = draw_step(edit rng)
+  there = if seed % 2 == 0 { here } else { Computer {} }
+  run_steps(here, there, List.filled_by(90, number => draw_step(edit rng, number)))
+}
+
+test "each deleted withdrawal comes back, unless that very one has been lifted" (seed: u32) {
+  var rng = random.new(seed)
+  for _ in 0..10 {
+    run_steps(
+      Computer {},
+      Computer {},
+      List.filled_by(50, number => draw_deleting_step(edit rng, number)),
+    )
+  }
+}
+
+fn run_steps(take here: Computer, take there: Computer, steps: [Step]) {
+  var backups = List<Backup>()
+  for step in steps {
     here.take_step(step, edit backups)
     if step.action == :change_computers { (here, there) = (there, here) }
     here.compare(step.note.words, step.use)

@@ -4,19 +4,26 @@ import unicode
 import ./marks { Consent, Use }
 
 // Each text is pasted under the id that's next, so it can have several ids in one history. Each is
-// one line, and two of them have a label.
+// one line, and most have a label. One is another with a slip, so it can be corrected into it.
 pub table Source | text: Str {
   counting       | "Kuia: tahi rua toru whā rima ono whitu"
+  miscounting    | "Kuia: tahi rua toru WHĀ rima ono whitu"
   colors         | "mā whero kākāriki pango kōwhai kahurangi waiporoporo karaka"
   sample         | "Pōua: Kai te hauhake au i kā rīwai"
 }
 
 pub const word_count = 8
 
+// Each is a copy or a near copy of the other.
+pub fn Source.is_like(self, other: Source) -> Bool {
+  unicode.lower(@text) == unicode.lower(other.text)
+}
+
 pub type Sort = yes | no | whole | thanks | phrase
 
 // `name` is who said so, the keeper, the acknowledgment's wording or the phrase's meaning.
-// `reworded` has the words of a yes that it doesn't cover.
+// `reworded` has the words of a yes that it doesn't cover. `births` has the step of the history that
+// recorded it, or if it has come back, those that recorded each wish that it stands for.
 pub data Note {
   sort: Sort,
   words: List<Int>,
@@ -25,6 +32,7 @@ pub data Note {
   stands: Bool = true,
   is_lifted_by_fix: Bool = false,
   reworded: List<Int> = [],
+  births: List<Int> = [],
 }
 
 // A correction, with the words that it replaced and what it put there.
@@ -75,6 +83,7 @@ pub data Lost {
   sort: Sort?,
   position: Int,
   words: List<Int>,
+  births: List<Int> = [],
 }
 
 pub data Model {
@@ -245,7 +254,7 @@ pub fn Model.book(self, id: Int) -> Book? { @books.first_where(book => book.id =
 
 // Each change returns whether it was allowed.
 pub fn Model.paste(edit self, source: Source, speaker: Text) -> Bool {
-  if @books.any(book => book.source == source) { return false }
+  if @books.any(book => book.source.is_like(source)) { return false }
   @last_id += 1
   notes = notes_for(source.words(), @lost)
   @books.push(Book {
@@ -261,23 +270,31 @@ pub fn Model.paste(edit self, source: Source, speaker: Text) -> Bool {
 }
 
 fn notes_for(text: [Text], all_lost: [Lost]) -> List<Note> {
-  places = [Sort.no, :whole].flat_map(sort => {
-    all_lost.filter(lost => lost.text == text and lost.sort == sort).map(lost => lost.words)
+  found = [Sort.no, :whole].flat_map(sort => {
+    all_lost.filter(lost => lost.text == text and lost.sort == sort and not lost.births.is_empty())
   })
 
-  Set.of(places).keys().map(words => Note { sort: :no, words, uses: Use.all, name: "" })
+  Set.of(found.map(lost => lost.words)).keys().map(words => {
+    births = found.filter(lost => lost.words == words).flat_map(lost => lost.births)
+    Note { sort: :no, words, uses: Use.all, name: "", births: Set.of(births).keys() }
+  })
+}
+
+// That very wish has been lifted here, or still stands on all of those words.
+fn Book.has_heard(self, birth: Int, words: [Int]) -> Bool {
+  @notes.any(note => {
+    note.births.has(birth) and (not note.stands or words.all(word => note.words.has(word)))
+  })
 }
 
 pub fn Model.correct(edit self, at: Int, fix: Fix) {
   edit book = @books[at]
   book.apply(fix)
-  again = notes_for(book.text, @lost.filter(lost => lost.id != book.id)).filter(note => {
-    not book.notes.any(
-      had => had.sort == :no and had.name == "" and note.words.all(word => had.words.has(word))
-    )
+  unheard = @lost.map(lost => {
+    Lost { ..lost, births: lost.births.filter(birth => not book.has_heard(birth, lost.words)) }
   })
 
-  book.notes += again
+  book.notes += notes_for(book.text, unheard)
 }
 
 pub fn Model.follow(self, choice: Choice) -> Choice {
@@ -310,7 +327,7 @@ fn Book.lost(self, is_first: Bool = false, is_last: Bool = false) -> List<Lost> 
     has_keeper = note.stands and note.sort == :whole and note.name != ""
     words = if is_first { @first_place(note.words) } else { note.words }
     if took_back or has_keeper {
-      found.push(Lost { id, text, is_first, is_last, sort: note.sort, position, words })
+      found.push(Lost { id, text, is_first, is_last, sort: note.sort, position, words, births: note.births })
     }
   }
 
@@ -357,7 +374,7 @@ fn Model.facts(self) -> List<Fact> {
   for book in @books.filter(book => book.source != :sample) {
     facts.push(:pasted(book.id, book.source, book.fixes))
     for position, note in book.notes {
-      facts.push(:marked(book.id, position, Note { ..note, stands: true, is_lifted_by_fix: false }))
+      facts.push(:marked(book.id, position, Note { ..note, stands: true, is_lifted_by_fix: false, births: [] }))
       if not note.stands {
         facts.push(:lifted(book.id, position, note.is_lifted_by_fix))
       }
@@ -431,7 +448,7 @@ pub fn Model.restore(edit self, backup: Model) -> Bool {
   if needed.any(fact => not known.has(fact)) { return false }
 
   // Words that were pasted again by someone who knew of the deletion have a history of their own.
-  unknown = @lost.filter(lost => not backup.lost.has(lost))
+  unknown = @lost.filter(lost => not backup.lost.any(theirs => Lost { ..theirs, births: lost.births } == lost))
   if unknown.any(lost => backup.books.any(book => book.forgets(lost))) { return false }
   self = Model {
     ..backup,
