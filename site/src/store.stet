@@ -9,7 +9,7 @@ import ./rules/archive { Archive, Refusal }
 import ./rules/backups { Rewrite, keeps_record }
 import ./rules/correction { Account }
 import ./rules/handout { Draft, Extract }
-import ./rules/marks { Kind, Lifting }
+import ./rules/marks { Kind, Lifting, Stamp }
 import ./rules/review { handouts_to_recall }
 import ./rules/samples { sample_archive }
 import ./rules/transcript { Details, Transcript }
@@ -85,8 +85,11 @@ pub fn add_mark(passage: Extract, kind: Kind) {
   date = today()
   match kind {
     :phrase(_) | :agreement(_) => grow(archive => archive.add_mark(passage, kind, date))
-    :whole(_) | :acknowledgment(_) | :withdrawal(_) =>
-      change(archive => archive.add_mark(passage, kind, date))
+    :acknowledgment(_) => change(archive => archive.add_mark(passage, kind, date))
+    :whole(_) | :withdrawal(_) => {
+      stamp = Stamp.drawn(Random.below(1 << 48))
+      change(archive => archive.add_mark(passage, kind, date, stamps: [stamp]))
+    }
   }
 }
 

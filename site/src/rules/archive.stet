@@ -5,12 +5,12 @@ import ./correction { Account, Slip, correction_of }
 import ./editions { descends_from, origin_of, reaches, undone, undone_in_turn, had_word }
 import ./handout { Draft, Extract, Handout, Quote, are_apart, extract_from, has_word, quote_from }
 import ./marks {
-  Kind, Lifting, Mark, Use, has_each_keepers_yes, has_said_yes, is_agreed, is_in_care, is_intact,
-  is_withdrawn,
+  Kind, Lifting, Mark, Stamp, Use, has_each_keepers_yes, has_said_yes, is_agreed, is_in_care,
+  is_intact, is_withdrawn,
 }
 import ./retraction {
   Retraction, Wording, checksums_of, has_each_hold, remembers, retractions_of, withdrawn_again,
-  withdraws_wholly,
+  withdrawn_anew, withdraws_wholly,
 }
 import ./span { Span }
 import ./transcript { Details, Transcript }
@@ -426,10 +426,8 @@ pub fn Archive.corrected(self, passage: Extract, text: Str, account: Account) ->
   }
 
   transcript.correct(correction)
-  others = @retractions.filter(retraction => retraction.transcript != passage.transcript)
-  again = withdrawn_again(transcript, others, account.date)
   spec moved = transcript.marks
-  transcript.add_marks(again.filter(mark => not has_come_back(mark.span, transcript)))
+  transcript.add_marks(withdrawn_anew(passage.transcript, transcript, @retractions, account.date))
   proof withdrawing_releases_nothing(moved, transcript.marks)
   transcript
 }
@@ -484,12 +482,6 @@ proof fn quotes_outlast_corrections(earlier: Transcript, later: Transcript) {
   }
 }
 
-fn has_come_back(place: Span, transcript: Transcript) -> Bool {
-  transcript.marks.any(
-    mark => mark.kind is :withdrawal(wish) and wish.by == "" and mark.span.contains(place)
-  )
-}
-
 pub fn Archive.correct(edit self, passage: Extract, text: Str, account: Account) {
   claim succeeds
     == ((old self).corrected(passage, text, account) returns corrected
@@ -542,17 +534,23 @@ fn Archive.refuse_new_copy(self, id: Int, words: [Text]) {
   }
 }
 
-pub fn Archive.add_mark(edit self, passage: Extract, kind: Kind, today: Date) {
+pub fn Archive.add_mark(
+  edit self,
+  passage: Extract,
+  kind: Kind,
+  today: Date,
+  stamps: [Stamp] = [],
+) {
   claim succeeds == old @has(passage)
   claim if fails { identical(self, old self) }
   claim is_same_apart_from(passage.transcript, old @transcripts, @transcripts)
   claim if succeeds {
-    mark = Mark { span: passage.span, kind, recorded: today }
+    mark = Mark { span: passage.span, kind, recorded: today, stamps }
     @transcripts[passage.transcript].marks == (old @transcripts)[passage.transcript].marks + [mark]
   }
 
   if not @has(passage) { fail @why_lacking(passage) }
-  @transcripts[passage.transcript].add_mark(passage.span, kind, today)
+  @transcripts[passage.transcript].add_mark(passage.span, kind, today, stamps)
 }
 
 pub fn Archive.lift_mark(edit self, id: Int, position: Size, lifting: Lifting) {

@@ -124,12 +124,12 @@ fn has_no_stale_copy(backup: Archive, current: Archive) -> Bool {
   claim if result {
     every _, transcript in backup.transcripts {
       every retraction in current.retractions {
-        backup.retractions.has(retraction) or retraction.is_kept_to_by(transcript)
+        retraction.is_among(backup.retractions) or retraction.is_kept_to_by(transcript)
       }
     }
   }
 
-  unknown = current.retractions.filter(retraction => not backup.retractions.has(retraction))
+  unknown = current.retractions.filter(retraction => not retraction.is_among(backup.retractions))
   backup.transcripts.all((id, transcript) => honors_all(id, transcript, unknown))
 }
 

@@ -10,7 +10,7 @@ import ./coverage { runs_in }
 import ./handout { Draft, Extract, Quote }
 import ./helpers { account, extract, restore_anyway, today }
 import ./lines { lines_of }
-import ./marks { Kind, Lifting, Protection, Use, Wish }
+import ./marks { Kind, Lifting, Protection, Stamp, Use, Wish }
 import ./model {
   Book, Choice, Model, Note, Part, Sheet, Sort, Source, gather, word_count, words_between,
 }
@@ -182,7 +182,12 @@ fn Computer.change_book(edit self, at: Int, step: Step) {
   (id, note) = (book.id, Note { ..step.note, words: within(book, step.note.words) })
   match step.action {
     :mark => {
-      @archive.add_mark(extract_of(book, note.words), kind_of(note), today)
+      @archive.add_mark(
+        extract_of(book, note.words),
+        kind_of(note),
+        today,
+        stamps: note.births.map(birth => Stamp.drawn(birth)),
+      )
       @model.books[at].notes.push(note)
     }
     :lift => {

@@ -38,6 +38,11 @@ pub type Kind =
 
 pub data Lifting { date: Date, reason: Text }
 
+// What tells a withdrawal or a protection from every other, on any computer, once a deletion has
+// erased its names. It's a number that's drawn at random. An earlier release drew none, so its
+// marks are known by their place in their transcript's history, and in its first wording.
+pub type Stamp = drawn(Int) | placed(transcript: Int, checksum: u32, position: Size, span: Span)
+
 // A mark is never erased. Once it's lifted it has no effect, and stays as history. Its span follows
 // its words through corrections.
 pub data Mark {
@@ -49,6 +54,9 @@ pub data Mark {
   // The parts of an agreement's span that were reworded after it was recorded. It doesn't cover
   // them.
   gaps: List<Span> = [],
+
+  // A withdrawal that has come back has the stamp of each deleted mark that it stands for.
+  stamps: List<Stamp> = [],
 }
 
 // Or else the first save of an older archive would use some of the room that's kept for
@@ -89,6 +97,9 @@ pub fn Mark.person(self) -> Text {
     :phrase(_) | :acknowledgment(_) => ""
   }
 }
+
+// A withdrawal that has come back from a deleted copy names nobody.
+pub fn Mark.has_come_back(self) -> Bool { @kind is :withdrawal(wish) and wish.by == "" }
 
 pub fn Mark.took_words_back(self) -> Bool {
   if @stands() { @kind is :withdrawal(_) } else { @kind is :agreement(_) }
@@ -297,7 +308,7 @@ spec fn has_moved(kept: Mark, mark: Mark, correction: Correction) -> Bool {
     and mark.lifted is none
     and correction.rewording is some(made)
     and mark.span.overlaps(made.replaced())
-  (kept.kind, kept.recorded) == (mark.kind, mark.recorded)
+  (kept.kind, kept.recorded, kept.stamps) == (mark.kind, mark.recorded, mark.stamps)
     and (if is_spoiled { kept.lifted is not none } else { kept.lifted == mark.lifted })
     and is_on_its_words(kept, mark, [correction])
     and kept.span.end <= max(mark.span.end - correction.old_end(), 0) + correction.new_end()

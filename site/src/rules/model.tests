@@ -22,8 +22,8 @@ pub fn Source.is_like(self, other: Source) -> Bool {
 pub type Sort = yes | no | whole | thanks | phrase
 
 // `name` is who said so, the keeper, the acknowledgment's wording or the phrase's meaning.
-// `reworded` has the words of a yes that it doesn't cover. `births` has the step of the history that
-// recorded it, or if it has come back, those that recorded each wish that it stands for.
+// `reworded` has the words of a yes that it doesn't cover. `births` has the step of the history
+// that recorded it, or if it has come back, those that recorded each wish that it stands for.
 pub data Note {
   sort: Sort,
   words: List<Int>,
@@ -327,7 +327,16 @@ fn Book.lost(self, is_first: Bool = false, is_last: Bool = false) -> List<Lost> 
     has_keeper = note.stands and note.sort == :whole and note.name != ""
     words = if is_first { @first_place(note.words) } else { note.words }
     if took_back or has_keeper {
-      found.push(Lost { id, text, is_first, is_last, sort: note.sort, position, words, births: note.births })
+      found.push(Lost {
+        id,
+        text,
+        is_first,
+        is_last,
+        sort: note.sort,
+        position,
+        words,
+        births: note.births,
+      })
     }
   }
 
@@ -374,7 +383,13 @@ fn Model.facts(self) -> List<Fact> {
   for book in @books.filter(book => book.source != :sample) {
     facts.push(:pasted(book.id, book.source, book.fixes))
     for position, note in book.notes {
-      facts.push(:marked(book.id, position, Note { ..note, stands: true, is_lifted_by_fix: false, births: [] }))
+      facts.push(:marked(book.id, position, Note {
+        ..note,
+        stands: true,
+        is_lifted_by_fix: false,
+        births: [],
+      }))
+
       if not note.stands {
         facts.push(:lifted(book.id, position, note.is_lifted_by_fix))
       }
@@ -448,7 +463,9 @@ pub fn Model.restore(edit self, backup: Model) -> Bool {
   if needed.any(fact => not known.has(fact)) { return false }
 
   // Words that were pasted again by someone who knew of the deletion have a history of their own.
-  unknown = @lost.filter(lost => not backup.lost.any(theirs => Lost { ..theirs, births: lost.births } == lost))
+  unknown = @lost.filter(
+    lost => not backup.lost.any(theirs => Lost { ..theirs, births: lost.births } == lost)
+  )
   if unknown.any(lost => backup.books.any(book => book.forgets(lost))) { return false }
   self = Model {
     ..backup,

@@ -5,7 +5,7 @@ import crc
 import json { Json }
 import time { Date }
 import ./editions { traced_back, words_before }
-import ./marks { Mark, Use, Wish, has_held_gap }
+import ./marks { Mark, Stamp, Use, Wish, has_held_gap }
 import ./span { Span }
 import ./transcript { Transcript }
 import ./words { spelling_of, visible_positions }
@@ -41,6 +41,7 @@ pub data Retraction {
   // The span, counting only the words that can be seen. It's none if there are none in it.
   visible: Span? = none,
   wording: Wording = :only,
+  stamps: List<Stamp> = [],
 }
 
 pub Retraction is Json { omits_defaults = true }
@@ -157,6 +158,7 @@ fn retractions_in(wording: Wording, id: Int, transcript: Transcript) -> List<Ret
         hold,
         visible: visible_span(span, visible_positions(words)),
         wording,
+        stamps: mark.stamps,
       })
     }
   }
@@ -177,6 +179,7 @@ fn retractions_in(wording: Wording, id: Int, transcript: Transcript) -> List<Ret
         hold,
         visible: visible_span(span, positions),
         wording,
+        stamps: mark.stamps,
       })
     }
   }
@@ -206,10 +209,8 @@ fn visible_span(span: Span, positions: [Size]) -> Span? {
   if start < end { Span { start, end } } else { none }
 }
 
-// An earlier release didn't tell a withdrawal from a lifted agreement, so those count too.
-fn Retraction.is_withdrawal(self) -> Bool { @hold is :withdrawal | :unrecorded }
-
-// No keeper's name is kept, so their passage can only be held as a withdrawal is.
+// No keeper's name is kept, so their passage can only be held as a withdrawal is. An earlier
+// release didn't tell a withdrawal from a lifted agreement, so those count too.
 pub spec fn Retraction.comes_back(self) -> Bool { @hold is :withdrawal | :unrecorded | :keeper }
 
 // A withdrawal for each place that stood withdrawn, or in someone's care, when the same words were
@@ -229,11 +230,42 @@ pub fn withdrawn_again(
     }
   }
 
-  withdrawn = places_in(transcript, retractions.filter(retraction => retraction.is_withdrawal()))
-  in_care = places_in(transcript, retractions.filter(retraction => retraction.hold == :keeper))
-  (withdrawn + in_care.filter(span => not withdrawn.has(span))).map(span => {
-    note = note_for(withdrawn.has(span), in_care.has(span))
-    Mark { span, kind: :withdrawal(Wish { uses: Use.all, by: "", note }), recorded: today }
+  withdrawals_for(returns_in(transcript.words, retractions), today)
+}
+
+// The same for a transcript that has just been corrected. It leaves out each one that has been
+// lifted there, or already stands on its words.
+pub fn withdrawn_anew(
+  id: Int,
+  transcript: Transcript,
+  retractions: [Retraction],
+  today: Date,
+) -> List<Mark> {
+  claim every mark in result {
+    mark.span.end <= transcript.words.size and withdraws_wholly(mark)
+  }
+
+  returns = returns_in(transcript.words, retractions)
+  if returns.is_empty() { return [] }
+  marks = stamped_marks(id, transcript, retractions)
+  withdrawals_for(returns.filter(due => not marks.any(mark => due.is_settled_by(mark))), today)
+}
+
+// A deleted withdrawal or keeper's passage, at its place in a transcript that has the same words.
+data Return { stamp: Stamp, place: Span, is_keepers: Bool }
+
+fn Return.is_settled_by(self, mark: Mark) -> Bool {
+  mark.stamps.has(@stamp) and (not mark.stands() or mark.span.contains(@place))
+}
+
+// Those that have the same place become one.
+fn withdrawals_for(returns: [Return], today: Date) -> List<Mark> {
+  withdrawn = returns.filter(due => not due.is_keepers).map(due => due.place)
+  in_care = returns.filter(due => due.is_keepers).map(due => due.place)
+  Set.of(withdrawn + in_care).keys().map(span => {
+    wish = Wish { uses: Use.all, by: "", note: note_for(withdrawn.has(span), in_care.has(span)) }
+    stamps = Set.of(returns.filter(due => due.place == span).map(due => due.stamp)).keys()
+    Mark { span, kind: :withdrawal(wish), recorded: today, stamps }
   })
 }
 
@@ -247,32 +279,76 @@ table note_for(was_withdrawn: Bool, was_in_care: Bool) -> Str {
   true  | true  => "These words were withdrawn, and in someone’s care, in an earlier copy of this transcript, which was deleted."
 }
 
-// The places that any of the retractions has in these words, once each.
-fn places_in(transcript: Transcript, retractions: [Retraction]) -> List<Span> {
-  claim every place in result { place.end <= transcript.words.size }
-  claim every retraction in retractions {
-    if retraction.is_about_exactly(transcript) { result.has(retraction.span) }
-  }
-
-  if retractions.is_empty() { return [] }
-  (checksum, spelling) = (checksum_of(transcript.words), spelling_checksum_of(transcript.words))
-  positions = visible_positions(transcript.words)
-  var places = List<Span>()
-  for retraction in retractions {
-    (start, end) = if retraction.checksum == checksum {
+fn returns_in(words: [Text], retractions: [Retraction]) -> List<Return> {
+  holds = retractions.filter(retraction => retraction.hold is :withdrawal | :unrecorded | :keeper)
+  if holds.is_empty() { return [] }
+  (checksums, positions) = (checksums_of(words), visible_positions(words))
+  var returns = List<Return>()
+  for retraction in holds {
+    (start, end) = if retraction.checksum == checksums.exact {
       (retraction.span.start, retraction.span.end)
-    } else if (retraction.spelling else retraction.checksum) == spelling {
+    } else if (retraction.spelling else retraction.checksum) == checksums.spelling {
       retraction.place_among(positions) else continue
     } else {
       continue
     }
 
     // Other words can have the same checksum, and may be fewer.
-    place = transcript.span_at(start, end) else continue
-    if not places.has(place) { places.push(place) }
+    if not (start < end <= words.size) { continue }
+    (place, is_keepers) = (Span { start, end }, retraction.hold == :keeper)
+    returns.append(stamps_of(retraction, holds).map(stamp => Return { stamp, place, is_keepers }))
   }
 
-  places
+  returns
+}
+
+// A mark that had no stamp left a retraction in each wording, and the first gives its place. If
+// several could be the first, there's no telling which, and the last counts as a mark of its own.
+fn stamps_of(retraction: Retraction, retractions: [Retraction]) -> List<Stamp> {
+  if not retraction.stamps.is_empty() { return retraction.stamps }
+  firsts = retractions.filter(other => {
+    (retraction.wording, other.wording) == (:last, :first)
+      and (other.transcript, other.position) == (retraction.transcript, retraction.position)
+  })
+
+  stamps = Set.of(firsts.map(first => first.placed())).keys()
+  if stamps.size == 1 { stamps } else { [retraction.placed()] }
+}
+
+fn Retraction.placed(self) -> Stamp { :placed(@transcript, @checksum, @position, @span) }
+
+// A transcript's marks, with the stamps that can be worked out for those that have none.
+fn stamped_marks(id: Int, transcript: Transcript, retractions: [Retraction]) -> List<Mark> {
+  checksum = checksum_of(transcript.first_words())
+  has_old_return = transcript.marks.any(mark => mark.stamps.is_empty() and mark.has_come_back())
+  earlier = if has_old_return { earlier_returns(transcript, retractions) } else { [] }
+  List.filled_by(transcript.marks.size, position => {
+    mark = transcript.marks[position]
+    if not mark.stamps.is_empty() { return mark }
+    own = Stamp.placed(id, checksum, position, Wording.first.place_of(mark.span, transcript))
+
+    // An earlier release didn't record which one had come back, so that's known only if no other
+    // could have.
+    sources = Set.of(earlier.filter(due => due.place == mark.span).map(due => due.stamp)).keys()
+    Mark {
+      ..mark,
+      stamps: if mark.has_come_back() and sources.size == 1 { [own] + sources } else { [own] },
+    }
+  })
+}
+
+// All that an earlier release could have brought back before the last correction, at today's
+// places.
+fn earlier_returns(transcript: Transcript, retractions: [Retraction]) -> List<Return> {
+  unstamped = retractions.filter(retraction => retraction.stamps.is_empty())
+  var returns = List<Return>()
+  for edition in 0..transcript.edition() {
+    for due in returns_in(transcript.words_in(edition), unstamped) {
+      returns.push(Return { ..due, place: transcript.place_of(due.place, edition) })
+    }
+  }
+
+  returns
 }
 
 pub spec fn Retraction.is_about_exactly(self, transcript: Transcript) -> Bool {
@@ -327,6 +403,12 @@ pub fn honors_all(id: Int, transcript: Transcript, retractions: [Retraction]) ->
     (not needs_first or retraction.is_met_by(id, transcript, :first))
       and (not needs_last or retraction.is_met_by(id, transcript, :last))
   })
+}
+
+// Two computers that record the same withdrawal stamp it differently, and still agree about it.
+pub fn Retraction.is_among(self, retractions: [Retraction]) -> Bool {
+  unstamped = Retraction { ..self, stamps: [] }
+  retractions.any(other => Retraction { ..other, stamps: [] } == unstamped)
 }
 
 fn Retraction.is_about(self, checksums: Checksums) -> Bool {

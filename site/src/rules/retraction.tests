@@ -1,9 +1,10 @@
 import json
 import random
 import ./archive { Archive }
-import ./handout { Extract }
+import ./handout { Extract, extract_from }
 import ./helpers {
-  account, agreed_archive, chosen, correct, counting, extract, no, pasted, span, today, whole, yes,
+  account, agreed_archive, chosen, correct, counting, extract, no, pasted, restore_anyway, reword,
+  span, today, whole, yes,
 }
 import ./marks { Lifting, Use }
 
@@ -160,4 +161,88 @@ test "correcting a paste into deleted words withdraws them again, but only once"
   }
 
   expect archive.transcripts[2].marks.map(mark => mark.stands()) == [false]
+}
+
+const line = "Kuia: tahi rua toru whā rima ono"
+const slip = "Kuia: tahi rua toru wha rima ono"
+
+// Corrects "whā" or "wha" in the only transcript, and returns the passages that stand withdrawn.
+fn withdrawn_after(edit archive: Archive, word: Str) -> Text {
+  id = archive.transcripts.keys()[0]
+  archive.correct(extract_from(id, archive.transcripts[id], span(4, 5)), word, account)
+  transcript = archive.transcripts[id]
+  withdrawals = transcript.marks_on(transcript.all()).filter(mark => mark.kind is :withdrawal(_))
+  withdrawals.map(mark => transcript.text_of(mark.span)).join("| ").trim()
+}
+
+// As in an earlier release, the withdrawal gets no stamp.
+fn withdraw_and_delete(edit archive: Archive, start: Size, end: Size) {
+  id = archive.transcripts.keys()[0]
+  archive.add_mark(extract_from(id, archive.transcripts[id], span(start, end)), no(Use.all), today)
+  archive.remove_transcript(id)
+}
+
+// Pastes the text, and lifts what comes back, as an earlier release would have saved it.
+fn paste_and_lift(edit archive: Archive, text: Str) {
+  archive.lift_mark(archive.add_transcript(pasted(text), today), 0, lifting)
+  archive = as_saved_without(archive, ["stamps"])
+}
+
+test "an older lifting is of the one withdrawal that could have come back, and no other" {
+  var archive = Archive()
+  for (text, start, end) in [(line, each(1, 2), 4), (slip, 2, 4)] {
+    _ = archive.add_transcript(pasted(text), today)
+    withdraw_and_delete(edit archive, start, end)
+  }
+
+  paste_and_lift(edit archive, line)
+  expect withdrawn_after(edit archive, "wha") == "rua toru"
+  archive.lift_mark(3, 1, lifting)
+  expect withdrawn_after(edit archive, "Whā") == "" and withdrawn_after(edit archive, "wha") == ""
+}
+
+test "if an older lifting could be of either of two withdrawals, each comes back once" {
+  var archive = Archive()
+  for text in [line, slip] {
+    _ = archive.add_transcript(pasted(text), today)
+    withdraw_and_delete(edit archive, 2, 4)
+  }
+
+  // An earlier release brought nothing back at this correction.
+  paste_and_lift(edit archive, line)
+  saved = json.encode(archive)
+  var corrected = copy archive.transcripts[3]
+  reword(edit corrected, 4, 5, "wha")
+  archive =
+    json.decode<Archive>(saved.replace(json.encode(archive.transcripts[3]), json.encode(corrected)))
+
+  for at, word in ["whā", "wha"] {
+    expect withdrawn_after(edit archive, word) == "rua toru"
+    archive.lift_mark(3, at + 1, lifting)
+  }
+
+  expect withdrawn_after(edit archive, "whā") == "" and withdrawn_after(edit archive, "wha") == ""
+}
+
+test "an older withdrawal is the same one in its transcript's first wording and its last" {
+  var archive = Archive()
+  _ = archive.add_transcript(pasted(slip), today)
+  correct(edit archive, 4, 5, "whā")
+  withdraw_and_delete(edit archive, 2, 4)
+  paste_and_lift(edit archive, each(slip, line))
+  for word in ["Whā", "wha", "whā"] { expect withdrawn_after(edit archive, word) == "" }
+}
+
+test "an older withdrawal comes back to another transcript with its number, but not to its own" {
+  var archive = Archive(), backup = Archive()
+  _ = archive.add_transcript(pasted(line), today)
+  withdraw_and_delete(edit archive, 2, 4)
+
+  is_own = each(true, false)
+  _ = backup.add_transcript(pasted(if is_own { line } else { slip }), today)
+  backup.add_mark(extract(2, 4), no(Use.all), today)
+  backup.lift_mark(1, 0, lifting)
+  expect restore_anyway(edit archive, backup)
+  expect withdrawn_after(edit archive, "Whā") == ""
+  expect withdrawn_after(edit archive, "whā") == if is_own { "" } else { "rua toru" }
 }

@@ -6,8 +6,8 @@ import ./editions {
   size_before, descends_from, followed, origin_of, undone, undone_in_turn, words_before,
 }
 import ./marks {
-  Consent, Kind, Lifting, Mark, Use, consent_for, has_each_keepers_yes, has_held_gap, is_agreed,
-  is_intact, moved_marks, is_withdrawn, keeps_history,
+  Consent, Kind, Lifting, Mark, Stamp, Use, consent_for, has_each_keepers_yes, has_held_gap,
+  is_agreed, is_intact, moved_marks, is_withdrawn, keeps_history,
 }
 import ./span { Span, widen }
 import ./words { runs_of, spelling_of, split_words }
@@ -106,6 +106,11 @@ pub fn Transcript.span_at(self, start: Int, end: Int) -> Span? {
   if 0 <= start < end <= @words.size { Span { start, end } } else { none }
 }
 
+pub fn Transcript.words_in(self, edition: Size) -> List<Text> {
+  words_before(@words, @corrections_since(edition))
+    else panic("a transcript's corrections can be undone")
+}
+
 pub fn Transcript.size_in(self, edition: Size) -> Size {
   size_before(@words, @corrections_since(edition))
     else panic("a transcript's corrections can be undone")
@@ -165,11 +170,11 @@ pub fn Transcript.set_details(edit self, details: Details) {
   @details = Details { ..details, is_sample: @details.is_sample }
 }
 
-pub fn Transcript.add_mark(edit self, span: Span, kind: Kind, today: Date) {
+pub fn Transcript.add_mark(edit self, span: Span, kind: Kind, today: Date, stamps: [Stamp] = []) {
   require span.end <= @words.size
-  claim @marks == old @marks + [Mark { span, kind, recorded: today }]
+  claim @marks == old @marks + [Mark { span, kind, recorded: today, stamps }]
 
-  @marks.push(Mark { span, kind, recorded: today })
+  @marks.push(Mark { span, kind, recorded: today, stamps })
 }
 
 pub fn Transcript.add_marks(edit self, marks: [Mark]) {

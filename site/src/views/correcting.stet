@@ -81,9 +81,8 @@ pub view CorrectionForm(transcript: Transcript, passage: Extract, on.saved, on.c
   </PassageForm>
 }
 
-// The withdrawals that have come back from a deleted copy, which name nobody.
 fn count_returned(transcript: Transcript) -> Int {
-  transcript.marks.count(mark => mark.kind is :withdrawal(wish) and wish.by == "")
+  transcript.marks.count(mark => mark.has_come_back())
 }
 
 view Effects(id: Int, corrected: Transcript) {

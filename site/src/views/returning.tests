@@ -107,3 +107,20 @@ test "a restored transcript's own withdrawal doesn't come back to it from every 
   for typed in ["wha", "whā"] { correct(tab, 4, 4, typed) }
   expect tab.count(css(".word[data-consent=agreed]")) == 7
 }
+
+test "a withdrawal isn't mistaken for one just like it that another computer has lifted" {
+  set_time_limit(120s)
+  (tab, laptop) = (open_tab("/"), open_tab("/", browser: "laptop"))
+  for (computer, by) in [(tab, "Hine"), (laptop, "Mere")] {
+    add_transcript(computer, line)
+    withdraw_and_delete(computer, 2, 3, by)
+  }
+
+  add_transcript(laptop, line)
+  lift_mark(laptop, "Lift Withdrawn by the family: rua toru")
+  correct(laptop, 4, 4, "wha")
+  choose_file(tab, back_up(laptop))
+  tab.click(role(:button, "Restore"))
+  tab.visit("/transcripts/5")
+  expect_withdrawn_after(tab, "whā", "rua toru")
+}
