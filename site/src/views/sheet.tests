@@ -1,6 +1,9 @@
+import json
 import test_tabs { BrowserTab, css, open_tab, role }
+import ../rules/archive { Archive }
 import ./steps {
-  back_up, choose_file, correct, fill_in_transcript, name_draft, record_agreement, select, withdraw,
+  add_transcript, back_up, choose_file, correct, fill_in_transcript, name_draft, record_agreement,
+  select, withdraw,
 }
 
 with test_tabs
@@ -8,6 +11,10 @@ with test_tabs
 // The last release that printed no labels wrote this. It has the three lines, and a handout of
 // "toru".
 const before_labels: [u8] = embed "../rules/golden/before-labels.json"
+
+// The last release where only a newline ended a line wrote this. Its handout has Moko's question,
+// which follows a U+2028, under Kuia's label.
+const before_line_ends: [u8] = embed "../rules/golden/before-line-ends.json"
 
 const three_lines = "Pōua: tahi rua toru\nwhā rima: ono\nTe Rina: whitu waru"
 
@@ -158,4 +165,39 @@ test "the panel says that a label's acknowledgment is printed, and it is" {
   expect tab.texts(css(".acknowledgments p")) == ["Nā Pōua"]
   issue_as(tab, ["Pōua: … toru"])
   expect tab.texts(css(".acknowledgment")) == ["Nā Pōua"]
+}
+
+test "a word processor's line break ends a line, and is kept as it was pasted" {
+  set_time_limit(120s)
+  line_end = each("\u{2028}", "\u{b}", "\u{2029}", "\u{85}", "\u{c}")
+  text = "Kuia: Kei te pai.{line_end}Moko: Kei te aha koe?"
+  tab = open_tab("/")
+  add_transcript(tab, text)
+  expect tab.texts(css(".line-number")) == ["1", "2"]
+  select(tab, 0, 8)
+  record_agreement(tab, "Classroom", "Rāwiri")
+  add(tab, 5, 8)
+  issue_as(tab, ["Moko: Kei te aha koe?"])
+  one_line = tab.bounding_box(css("blockquote")).height
+
+  tab.visit("/transcripts/4")
+  add(tab, 0, 8)
+  issue_as(tab, ["Kuia: Kei te pai. Moko: Kei te aha koe?"])
+  expect (tab.bounding_box(css("blockquote")).height / one_line).round() == 2.0
+  expect copied_paragraphs(tab)[1] == "Kuia: Kei te pai.\nMoko: Kei te aha koe?"
+
+  backup = json.decode<Archive>(back_up(tab).utf8_lossy())
+  expect backup.transcripts[4].words.join("") == text
+  expect backup.handouts.last()?.quotes.first()?.words.join("") == text
+}
+
+test "a handout that was issued under another line's label keeps it, and needs recall" {
+  tab = open_tab("/")
+  tab.store(:unsent, "archive", before_line_ends.utf8_lossy())
+  tab.visit("/handouts/1")
+  expect tab.is_visible("Needs recall") and not tab.is_visible("Print")
+  expect tab.texts(css("blockquote, .advice strong"))
+    == ["Kuia: … Kei te aha koe?", "It has a speaker’s label from another line."]
+  tab.click("Start a draft from this")
+  issue_as(tab, ["Moko: Kei te aha koe?"])
 }
