@@ -46,9 +46,24 @@ fn line_spans(words: [Text]) -> List<Span> {
   spans
 }
 
+// A word processor may write any of these where someone began a new line.
+fn is_line_end(c: Char) -> Bool {
+  c is '\n' | '\u{b}' | '\u{c}' | '\u{85}' | '\u{2028}' | '\u{2029}'
+}
+
+// Words as they're shown or copied. A browser breaks a line only at a newline.
+pub fn with_newlines(text: Str) -> Text {
+  var shown = ""
+  for c in text.chars {
+    shown.push_char(if is_line_end(c) { '\n' } else { c })
+  }
+
+  shown
+}
+
 // The first word also holds any blank lines that come before it, and those end nothing.
 fn ends_line(word: Str) -> Bool {
-  (before, some(_)) = word.cut_last('\n') else return false
+  (before, _) = unicode.split_suffix_where(word, c => not is_line_end(c))
   not unicode.trim(before).is_empty()
 }
 

@@ -15,6 +15,7 @@ pub table Concern | label: Str {
   miscredited     | "Its acknowledgments or its speaker’s name are out of date."
   retitled        | "It gives a transcript’s old title."
   corrected       | "Its words have since been corrected in the transcript."
+  mislabelled     | "It has a speaker’s label from another line."
 }
 
 pub table Status | label: Str {
@@ -152,7 +153,8 @@ fn has_concern(transcript: Transcript, quote: Quote, use: Use, concern: Concern)
     :cut => any place in places { not is_intact(marks, place) }
     :miscredited => not quote.credits(transcript, places)
     :retitled => quote.title != transcript.details.title
-    :corrected => not is_as_printed(transcript, quote)
+    :corrected => not is_as_printed(transcript, quote) and not was_mislabelled(transcript, quote)
+    :mislabelled => not is_as_printed(transcript, quote) and was_mislabelled(transcript, quote)
   }
 
   match concern {
@@ -161,8 +163,18 @@ fn has_concern(transcript: Transcript, quote: Quote, use: Use, concern: Concern)
     :cut => quote.places_in(transcript).any(place => not transcript.keeps_whole(place))
     :miscredited => not is_credited(transcript, quote.places_in(transcript), quote)
     :retitled => quote.title != transcript.details.title
-    :corrected => not reads_as_printed(transcript, quote)
+    :corrected => not reads_as_printed(transcript, quote) and not was_mislabelled(transcript, quote)
+    :mislabelled => not reads_as_printed(transcript, quote) and was_mislabelled(transcript, quote)
   }
+}
+
+// Whether its label was wrong on the day that it was issued. An earlier release ended a line only
+// at a newline.
+fn was_mislabelled(transcript: Transcript, quote: Quote) -> Bool {
+  label = quote.label else return false
+  words = transcript.words_in(quote.extract.edition)
+  first = label_before(words, quote.extract.span.start) else return true
+  not is_same_word(label.word, words[first])
 }
 
 fn has_word_that_is(consent: Consent, transcript: Transcript, places: [Span], use: Use) -> Bool {

@@ -2,6 +2,7 @@
 import locale
 import unicode
 import ../rules/correction { Correction }
+import ../rules/lines { with_newlines }
 import ../rules/transcript { Transcript }
 
 pub view Corrections(transcript: Transcript) {
@@ -17,7 +18,7 @@ pub view Corrections(transcript: Transcript) {
       "The text as first pasted"
     </button>
     if @shows_first {
-      <p class="first" lang="mi" translate="no">{transcript.first_words().join("")}</p>
+      <p class="first" lang="mi" translate="no">{with_newlines(transcript.first_words().join(""))}</p>
     }
   </section>
 }
@@ -30,9 +31,9 @@ view Entry(correction: Correction) {
       "{if correction.rewording is none { "Respelled" } else { "Reworded" }} by {@account.by}"
     </strong>
     <p class="change" lang="mi" translate="no">
-      <del>{unicode.trim(correction.old_words.join(""))}</del>
+      <del>{with_newlines(unicode.trim(correction.old_words.join("")))}</del>
       " → "
-      <ins>{unicode.trim(correction.new_words.join(""))}</ins>
+      <ins>{with_newlines(unicode.trim(correction.new_words.join("")))}</ins>
     </p>
     <p>{@account.reason}</p>
     <small>"Corrected {locale.date(@account.date)}"</small>

@@ -2,6 +2,7 @@
 import fields
 import extra/data_table { DataTable }
 import ../drafting
+import ../rules/lines { with_newlines }
 import ../rules/marks { Use }
 import ../rules/phrasebook { phrases_in }
 import ../store
@@ -17,7 +18,7 @@ view Phrases() at "/phrases" in Layout {
     found = @phrases[position]
     Entry {
       position,
-      phrase: found.text,
+      phrase: with_newlines(found.text),
       meaning: found.meaning,
       speaker: found.speaker,
       uses: found.uses,

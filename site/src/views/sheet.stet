@@ -2,6 +2,7 @@
 import locale
 import unicode
 import ../rules/handout { Handout, Heading, Quote }
+import ../rules/lines { with_newlines }
 import ../rules/marks { Use }
 
 pub view Sheet(heading: Heading, footer: Str, children: view()) {
@@ -23,7 +24,8 @@ pub view Quotation(quote: Quote, struck: Set<Int> = Set()) {
         if struck.has(label.position) { <del>{quote.lead_in()}</del> } else { "{quote.lead_in()}" }
       }
       for i, word in quote.words key i {
-        if struck.has(quote.extract.span.start + i) { <del>{word}</del> } else { "{word}" }
+        shown = with_newlines(word)
+        if struck.has(quote.extract.span.start + i) { <del>{shown}</del> } else { "{shown}" }
       }
     </blockquote>
     <p class="source">{source_of(quote)}</p>
@@ -31,7 +33,7 @@ pub view Quotation(quote: Quote, struck: Set<Int> = Set()) {
     if not quote.glossary.is_empty() {
       <dl>
         for i, gloss in quote.glossary key i {
-          <dt lang="mi" translate="no">{gloss.phrase}</dt>
+          <dt lang="mi" translate="no">{with_newlines(gloss.phrase)}</dt>
           <dd>{gloss.meaning}</dd>
         }
       </dl>
@@ -66,5 +68,5 @@ pub fn plain_text(handout: Handout) -> Text {
   }
 
   paragraphs.push(footer_of(handout))
-  paragraphs.join("\n\n")
+  with_newlines(paragraphs.join("\n\n"))
 }

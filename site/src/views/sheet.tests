@@ -201,3 +201,25 @@ test "a handout that was issued under another line's label keeps it, and needs r
   tab.click("Start a draft from this")
   issue_as(tab, ["Moko: Kei te aha koe?"])
 }
+
+test "such a break is a newline in a glossary, a phrase, a request and the history too" {
+  set_time_limit(120s)
+  tab = open_tab("/")
+  add_transcript(tab, "tahi\u{85}rua\u{b}toru")
+  correct(tab, 0, 1, "Tahi\u{85}Rua")
+  select(tab, 0, 2)
+  tab.click("Copy a request to Rāwiri")
+  expect tab.copied()?.contains("“Tahi\nRua\ntoru”") == true
+  record_agreement(tab, "Classroom", "Rāwiri")
+  tab.click("Useful phrase")
+  tab.type("What it means", "One, two, three")
+  tab.click("Save")
+  tab.click("Add to the draft handout")
+  tab.click("Marks and history")
+  tab.click("The text as first pasted")
+  expect tab.texts(css(".change, .first")) == ["tahi rua → Tahi Rua", "tahi rua toru"]
+  tab.visit("/draft")
+  expect tab.texts(css("dt")) == ["Tahi Rua toru"]
+  tab.visit("/phrases")
+  expect tab.texts(css("tbody a")).has("Tahi Rua toru")
+}

@@ -7,6 +7,7 @@ import widgets/toasts
 import ../rules/asking { Ask, distinct, keepers_of, who_agreed, whom_to_ask }
 import ../rules/coverage { runs_in }
 import ../rules/handout { acknowledgments_for, label_for, places_of }
+import ../rules/lines { with_newlines }
 import ../rules/marks { Consent, Use, is_same_name }
 import ../rules/span { Span }
 import ../rules/transcript { Transcript }
@@ -133,7 +134,7 @@ fn request_for(transcript: Transcript, ask: Ask, use: Use) -> Text {
 
     We would like to use these words from “{transcript.details.title}”, with {transcript.details.speaker}:
 
-    {quotes.join("\n\n")}
+    {with_newlines(quotes.join("\n\n"))}
 
     We are asking about {use.phrase} only ({use.detail.lower_ascii()}). We won’t use them unless you say yes, and you can change your mind at any time.
 
