@@ -61,3 +61,47 @@ test "a small one doesn't stop a restore, and is kept until it's discarded" {
   expect not tab.has_text(css(".keeping"), "couldn’t be read")
   expect tab.stored_keys(:unsent) == ["archive"] and tab.count(css(".shelf > li")) == 4
 }
+
+// This is what Chromium gives a site, in UTF-16 units.
+const capacity = 5 * 1024 * 1024
+
+// The sizes of a damaged archive, a copy of an earlier one, and something else that's stored.
+table Crowding           | damaged: Int | copied: Int     | other: Int      | is_saved: Bool | is_in_way: Bool {
+  nothing                | 0            | 0               | 0               | true           | false
+  small_damage           | 15           | 0               | 0               | true           | false
+  damage_that_fits_twice | 2_600_000    | 0               | 0               | true           | false
+  large_damage           | 2_700_000    | 0               | 0               | false          | true
+  damage_beside_a_copy   | 2_000_000    | 2_000_000       | 0               | false          | true
+  large_copy             | 0            | capacity - 1000 | 0               | false          | true
+  something_else         | 0            | 15              | capacity - 1000 | false          | false
+  refusing               | 15           | 0               | 0               | false          | false
+}
+
+test "the page says that a backup is restored exactly when it's saved, and what's in its way" {
+  set_time_limit(5m)
+  (crowding, has_line) = (Crowding.all[each(0..Crowding.all.size)], each(true, false))
+  laptop = open_tab("/", browser: "laptop")
+  if has_line { add_transcript(laptop, "Kuia: tahi rua toru whā rima ono") }
+  backup = back_up(laptop)
+
+  tab = open_tab("/")
+  sizes = [
+    ("archive", crowding.damaged),
+    ("archive.unread", crowding.copied),
+    ("other", crowding.other),
+  ]
+  for (key, size) in sizes {
+    if size > 0 { tab.store(:unsent, key, key[key.size - 1..].repeat(size)) }
+  }
+
+  tab.reload()
+  tab.set_storage_full(crowding == :refusing)
+  said = restore(tab, backup)
+  is_saved = tab.stored(:unsent, "archive") == backup.utf8_lossy()
+  expect said.contains("is restored") == is_saved
+  expect (is_saved, said.contains("in the way")) == (crowding.is_saved, crowding.is_in_way)
+
+  // Whatever became of the restore, nothing that couldn't be read is lost.
+  kept = tab.stored_keys(:unsent).map(key => tab.stored(:unsent, key)?.size else 0)
+  expect sizes.all(((_, size)) => size == 0 or kept.has(size))
+}
