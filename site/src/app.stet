@@ -34,6 +34,9 @@ claim before store.remove_samples() { dialog.confirm returned true }
 claim before store.restore(_, _) { dialog.confirm returned true }
 claim before store.set_recalled(_, is_recalled) { not is_recalled or dialog.confirm returned true }
 
+// The page says that a backup is restored only once it's saved.
+claim before keeping.say_restored() { last store.restore returned :saved }
+
 view NotFound() at else in Layout {
   <title>"Not found"</title>
   <main class="flow narrow">

@@ -5,11 +5,13 @@
 // two units, and the rest of the mark takes under 200.
 const reserve = 100 * (2 * (500 + 100) + 200)
 
+pub fn is_too_full_for(growth: Int) -> Bool { lacks_room_for(growth + reserve) }
+
 // A browser doesn't say how much is free, so this finds out by briefly filling it. One that can't
 // even empty the filler is refusing every save. That isn't for want of room, and the save that
 // follows will warn of it.
-pub fn is_too_full_for(growth: Int) -> Bool {
-  is_filled = set_filler("ā".repeat(max(0, growth + reserve)))
+pub fn lacks_room_for(growth: Int) -> Bool {
+  is_filled = set_filler("ā".repeat(max(0, growth)))
   set_filler("") and not is_filled
 }
 

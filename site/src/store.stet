@@ -20,6 +20,9 @@ live saved = storage.slot("archive", sample_archive(), area: :unsent, shows_noti
 // The first save over an archive that can't be read copies its text to this key.
 live unread = storage.slot("archive.unread", "", from_text: as_it_is, area: :unsent)
 
+// More than the key of such a copy takes.
+const key_size = 100
+
 pub live archive = @saved.value
 pub live has_save_failed = @saved.has_failed
 pub live is_unreadable = @saved.is_unreadable
@@ -45,7 +48,7 @@ fn grow<R: Owned>(make_change: pure fn(edit Archive) -> R fails Refusal) -> R {
   _ = make_change(edit grown)
 
   // A save frees the text that it replaces, unless that couldn't be read.
-  freed = if @is_unreadable { 0 } else { Storage.get(:unsent, "archive")?.utf16_size() else 0 }
+  freed = if @is_unreadable { 0 } else { stored_size("archive") }
   if room.is_too_full_for(json.encode(grown).utf16_size() - freed) { fail Refusal.nearly_full }
   change(make_change)
 }
@@ -114,11 +117,37 @@ pub fn issue(draft: Draft) -> Int {
 
 pub fn remove_samples() { change(archive => archive.remove_samples()) }
 
-// Returns false, and changes nothing, if the backup would forget something, or make a rewrite that
-// wasn't accepted.
-pub fn restore(backup: Archive, accepted: [Rewrite]) -> Bool {
-  change(archive => backups.restore(edit archive, backup, accepted))
+// Only the first two change anything. A backup is `outdated` if it would forget something, or make
+// a rewrite that wasn't accepted. One that's `unsaved` is in this tab alone, like any such change.
+pub type Restoring = saved | unsaved | outdated | no_room | unreadable_in_way
+
+// Like growth, this is tried on a copy first.
+pub fn restore(backup: Archive, accepted: [Rewrite]) -> Restoring {
+  @saved.read_again()
+  var restored = copy @archive
+  if not backups.restore(edit restored, backup, accepted) { return :outdated }
+
+  // Text that can't be read is copied before it's replaced, and for a moment it's there twice.
+  (size, replaced) = (json.encode(restored).utf16_size(), stored_size("archive"))
+  if room.lacks_room_for(
+    if @is_unreadable { max(size, replaced) + key_size } else { size - replaced }
+  ) {
+    freed = replaced + unread_keys().sum(key => stored_size(key))
+    return if room.lacks_room_for(size - freed) { :no_room } else { :unreadable_in_way }
+  }
+
+  if not change(archive => backups.restore(edit archive, backup, accepted)) { return :outdated }
+  if @has_save_failed { return :unsaved }
+
+  // A backup that has just the samples changes nothing here, so the slot leaves that text alone.
+  if @is_unreadable { :unreadable_in_way } else { :saved }
 }
+
+fn unread_keys() -> List<Text> {
+  Storage.keys(:unsent).filter(key => key.starts_with("archive.unread"))
+}
+
+fn stored_size(key: Str) -> Int { Storage.get(:unsent, key)?.utf16_size() else 0 }
 
 pub fn unreadable_text() -> Text {
   if @is_unreadable { Storage.get(:unsent, "archive") else "" } else { @unread.value }

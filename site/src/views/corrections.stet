@@ -18,7 +18,9 @@ pub view Corrections(transcript: Transcript) {
       "The text as first pasted"
     </button>
     if @shows_first {
-      <p class="first" lang="mi" translate="no">{with_newlines(transcript.first_words().join(""))}</p>
+      <p class="first" lang="mi" translate="no">
+        {with_newlines(transcript.first_words().join(""))}
+      </p>
     }
   </section>
 }

@@ -86,13 +86,28 @@ action restore(file: File) {
 
   rewrites = rewrites_by(backup, store.archive)
   if not rewrites.is_empty() and not await accepts(rewrites) { return }
-  if not store.restore(backup, rewrites) {
-    return refuse("Something has just been recorded here that the backup lacks.")
+  match store.restore(backup, rewrites) {
+    :saved => {
+      drafting.clear()
+      say_restored()
+    }
+    :unsaved => {
+      drafting.clear()
+      toasts.show(
+        "This browser couldn’t save the backup, so it will be gone when the page closes.",
+        kind: :error,
+        duration: 15s,
+      )
+    }
+    :outdated => refuse("Something has just been recorded here that the backup lacks.")
+    :no_room => refuse("This browser’s storage has no room for that backup.")
+    :unreadable_in_way => refuse(
+      "That backup can’t be saved, because data that can’t be read is in the way. Download that, discard it, and try again."
+    )
   }
-
-  drafting.clear()
-  toasts.show("The backup is restored.", kind: :success)
 }
+
+fn say_restored() { toasts.show("The backup is restored.", kind: :success) }
 
 fn accepts(rewrites: [Rewrite]) -> Bool {
   await dialog.confirm(

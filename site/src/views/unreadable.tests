@@ -99,7 +99,15 @@ test "the page says that a backup is restored exactly when it's saved, and what'
   said = restore(tab, backup)
   is_saved = tab.stored(:unsent, "archive") == backup.utf8_lossy()
   expect said.contains("is restored") == is_saved
-  expect (is_saved, said.contains("in the way")) == (crowding.is_saved, crowding.is_in_way)
+
+  // The samples alone are never saved over damage, since they're what the page shows in its place.
+  expected = if crowding.damaged > 0 and not has_line {
+    (false, true)
+  } else {
+    (crowding.is_saved, crowding.is_in_way)
+  }
+
+  expect (is_saved, said.contains("in the way")) == expected
 
   // Whatever became of the restore, nothing that couldn't be read is lost.
   kept = tab.stored_keys(:unsent).map(key => tab.stored(:unsent, key)?.size else 0)
