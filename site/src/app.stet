@@ -15,10 +15,11 @@ import ./views/reader
 import ./views/register
 
 // The archive is saved only through `store.change`, which has to keep its record, or by deleting
-// one transcript. A new kind of change goes through that too, and not in this list.
+// one transcript, or in the place of one that can't be read. A new kind of change goes through that too, and not in this list.
 claim never uses Storage.set except [
   store.change,
   store.remove_transcript,
+  store.discard_unreadable,
   drafting.change,
   room.set_filler,
 ]
@@ -31,6 +32,7 @@ claim never uses Files.download except [keeping.download_backup, keeping.downloa
 // Nothing is deleted, replaced or taken off the list to recall until someone has confirmed it.
 claim before store.remove_transcript(_) { dialog.confirm returned true }
 claim before store.remove_samples() { dialog.confirm returned true }
+claim before store.discard_unreadable(_) { dialog.confirm returned true }
 claim before store.restore(_, _) { dialog.confirm returned true }
 claim before store.set_recalled(_, is_recalled) { not is_recalled or dialog.confirm returned true }
 

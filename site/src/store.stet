@@ -17,8 +17,12 @@ import ./rules/transcript { Details, Transcript }
 // The area :unsent outlasts a crash of the browser, which could otherwise lose a withdrawal.
 live saved = storage.slot("archive", sample_archive(), area: :unsent, shows_notice: false)
 
-// The first save over an archive that can't be read copies its text to this key.
-live unread = storage.slot("archive.unread", "", from_text: as_it_is, area: :unsent)
+// The first save over an archive that can't be read copies its text to this key. If that's taken,
+// the copy's key has a number after it, and it can outlast the first.
+const unread_key = "archive.unread"
+live unread = storage.slot(unread_key, "", from_text: as_it_is, area: :unsent)
+var has_numbered_copy = find_numbered_copy()
+live other_tabs = storage.watch(unread_key, on.outside_change: @has_numbered_copy = find_numbered_copy())
 
 // More than the key of such a copy takes.
 const key_size = 100
@@ -26,7 +30,7 @@ const key_size = 100
 pub live archive = @saved.value
 pub live has_save_failed = @saved.has_failed
 pub live is_unreadable = @saved.is_unreadable
-pub live has_unread_copy = @unread.found is not none
+pub live has_unread_copy = @unread.found is not none or @has_numbered_copy
 pub live to_recall = handouts_to_recall(@archive)
 
 pub fn today() -> Date {
@@ -144,13 +148,44 @@ pub fn restore(backup: Archive, accepted: [Rewrite]) -> Restoring {
 }
 
 fn unread_keys() -> List<Text> {
-  Storage.keys(:unsent).filter(key => key.starts_with("archive.unread"))
+  Storage.keys(:unsent).filter(key => key.starts_with(unread_key))
 }
 
 fn stored_size(key: Str) -> Int { Storage.get(:unsent, key)?.utf16_size() else 0 }
 
-pub fn unreadable_text() -> Text {
-  if @is_unreadable { Storage.get(:unsent, "archive") else "" } else { @unread.value }
+fn find_numbered_copy() -> Bool { unread_keys().any(key => key != unread_key) }
+
+fn has_readable_archive() -> Bool {
+  json.try_decode<Archive>(Storage.get(:unsent, "archive") else "") is not none
+}
+
+// The archive if that can't be read, and then the copies of earlier ones.
+fn unreadable_keys() -> List<Text> {
+  Storage.keys(:unsent).filter(key => key == "archive" and not has_readable_archive()) + unread_keys()
+}
+
+// If there are several, the next is offered once this one has been discarded.
+pub fn unreadable_text() -> Text? { Storage.get(:unsent, try unreadable_keys().first()) }
+
+// This goes by the text, since another tab may have moved or discarded it since it was offered.
+pub fn discard_unreadable(text: Str) {
+  // Nothing is erased or replaced but those copies, and an archive that can't be read.
+  claim before Storage.set(_, key, _) {
+    key.starts_with(unread_key) or last has_readable_archive() returned false
+  }
+
+  for key in unread_keys() {
+    if Storage.get(:unsent, key) == text { _ = Storage.set(:unsent, key, none) }
+  }
+
+  if Storage.get(:unsent, "archive") == text and not has_readable_archive() {
+    _ = Storage.set(:unsent, "archive", none)
+
+    // It may have kept a withdrawal from being saved, and no later change would save that.
+    if @has_save_failed { @saved.set(@archive) }
+  }
+
+  @has_numbered_copy = find_numbered_copy()
 }
 
 fn as_it_is(text: Str) -> Text? { text }

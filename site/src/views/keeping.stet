@@ -29,6 +29,7 @@ pub view Keeping() {
       </uploads.FileButton>
       if store.has_unread_copy {
         <button on.click={download_unreadable()}>"Download what couldn’t be read"</button>
+        <button on.click={discard_unreadable()}>"Discard what couldn’t be read"</button>
       }
       if store.archive.has_samples() {
         <button class="ghost" on.click={remove_samples()}>"Remove the samples"</button>
@@ -46,14 +47,16 @@ pub view StorageWarning() {
       </span>
       <button type="button" on.click={download_backup()}>"Download a backup now"</button>
     </div>
-  } else if store.is_unreadable {
+  }
+  if store.is_unreadable {
     <div class="alert danger" role="alert">
       <span>
         "What was saved here can’t be read, so these are the samples. Keep a copy of it before you go on."
       </span>
       <button type="button" on.click={download_unreadable()}>"Download what was saved"</button>
+      <button type="button" on.click={discard_unreadable()}>"Discard what was saved"</button>
     </div>
-  } else if drafting.has_save_failed {
+  } else if drafting.has_save_failed and not store.has_save_failed {
     <p class="alert warning" role="alert">
       "This browser couldn’t save the draft, and its latest changes will be lost when the page closes."
     </p>
@@ -65,7 +68,22 @@ fn download_backup() {
 }
 
 fn download_unreadable() {
-  Files.download(File([store.unreadable_text()], "elders-words-unreadable.json"))
+  text = store.unreadable_text() else return
+  Files.download(File([text], "elders-words-unreadable.json"))
+}
+
+action discard_unreadable() {
+  skip if running
+
+  text = store.unreadable_text() else return
+  if await dialog.confirm(
+    "Discard what couldn’t be read?",
+    detail: "It will be erased for good, and it may hold wishes that no backup has. Download it first, in case it can be repaired.",
+    accept: "Discard",
+    is_destructive: true,
+  ) {
+    store.discard_unreadable(text)
+  }
 }
 
 action restore(file: File) {

@@ -1,6 +1,6 @@
 // Restoring a backup when saved data can't be read or storage is short, and discarding that data.
 import test_tabs { BrowserTab, css, open_tab, role }
-import ./steps { add_transcript, back_up, choose_file }
+import ./steps { add_transcript, back_up, choose_file, withdraw }
 
 with test_tabs
 
@@ -60,6 +60,58 @@ test "a small one doesn't stop a restore, and is kept until it's discarded" {
   tab.reload()
   expect not tab.has_text(css(".keeping"), "couldn’t be read")
   expect tab.stored_keys(:unsent) == ["archive"] and tab.count(css(".shelf > li")) == 4
+}
+
+test "a withdrawal that it kept from being saved is saved once it's discarded" {
+  set_time_limit(120s)
+  tab = open_tab("/")
+  tab.store(:unsent, "archive", "x".repeat(2_900_000))
+  tab.visit("/transcripts/1?start=6&end=8")
+  withdraw(tab)
+  expect tab.has_text(css("dialog"), "couldn’t save")
+  if each(true, false) {
+    discard(tab, css("dialog button", text: "Discard what was saved"))
+  } else {
+    tab.click("Done")
+    discard(tab, "Discard what was saved")
+  }
+
+  expect not tab.has_text(css("body"), "couldn’t save")
+    and not tab.has_text(css("body"), "can’t be read")
+  expect open_tab("/transcripts/1").texts(css("[data-consent=withdrawn].word")) == ["Kuhu", "mai,"]
+}
+
+test "archives that were damaged in turn are each offered, and discarded one at a time" {
+  set_time_limit(120s)
+  tab = open_tab("/")
+  backup = damage(tab, "first")
+  for text in ["second", "third"] {
+    _ = restore(tab, backup)
+    tab.store(:unsent, "archive", text)
+    tab.reload()
+  }
+
+  other = open_tab("/")
+  for text in ["third", "first", "second"] {
+    expect downloaded_by(tab, "Download what couldn’t be read") == text
+    expect other.is_visible("Discard what couldn’t be read")
+    discard(tab, "Discard what couldn’t be read")
+  }
+
+  expect tab.stored_keys(:unsent).is_empty()
+  expect not other.is_visible("Discard what couldn’t be read")
+}
+
+test "a discard spares an archive that another tab saves while the question is open" {
+  set_time_limit(120s)
+  tab = open_tab("/")
+  saved = damage(tab, "half an archive").utf8_lossy()
+  tab.click("Discard what was saved")
+  is_heard = each(true, false)
+  tab.store(:unsent, "archive.unread", "half an archive", is_heard: is_heard)
+  tab.store(:unsent, "archive", saved, is_heard: is_heard)
+  tab.click(role(:button, "Discard"))
+  expect tab.stored_keys(:unsent) == ["archive"] and tab.stored(:unsent, "archive") == saved
 }
 
 // This is what Chromium gives a site, in UTF-16 units.
