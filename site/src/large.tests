@@ -1,11 +1,11 @@
 // An archive of a realistic size: ten interviews of about an hour, each heavily marked.
 import json
-import test_tabs { css, open_tab }
+import test_tabs { BrowserTab, css, open_tab }
 import ./rules/archive { Archive }
 import ./rules/handout { extract_from }
-import ./rules/helpers { account, extract, issue, span, today, whole, yes }
+import ./rules/helpers { account, extract, issue, phrased_archive, span, today, whole, yes }
 import ./rules/transcript { Details, Transcript }
-import ./views/steps { correct, select, withdraw }
+import ./views/steps { correct, keep_whole, select, withdraw }
 
 const words_each = 8000
 
@@ -61,4 +61,34 @@ test "it's still traced once 40 corrections have moved the words" with test_tabs
   select(tab, 7338, 7638)
   withdraw(tab)
   expect tab.texts(css("dialog li small")) == ["No. 199 · Classroom ·", "No. 200 · Classroom ·"]
+}
+
+fn expect_whole_phrases(tab: BrowserTab, uses: Str) {
+  tab.click("Phrases")
+  rows = tab.count(css("tbody tr"))
+  expect rows > 0
+    and tab.texts(css("tbody small")) == List.filled(rows, "Only with its whole passage")
+  expect tab.texts(css("tbody .badge")).join(" ") == List.filled(rows, uses).join(" ")
+}
+
+test "the phrases of a long interview that's kept whole are listed" with test_tabs {
+  set_time_limit(120s)
+  tab = open_tab("/")
+  tab.store(:unsent, "archive", json.encode(phrased_archive()))
+  tab.visit("/transcripts/1")
+
+  // This also moves the test to Chromium. The simulated browser takes minutes to select so much.
+  expect not tab.overflows_horizontally(css("html"))
+  tab.click("More")
+  tab.click("Select all the words")
+  keep_whole(tab, "One story")
+  expect_whole_phrases(tab, "Classroom Take-home Online Publication")
+
+  tab.visit("/transcripts/1?start=11999&end=12000")
+  tab.click("Family withdraws")
+  for use in ["Classroom", "Take-home", "Publication"] { tab.click(use) }
+  tab.type("Who withdrew them", "Rangi")
+  tab.click("Withdraw these words")
+  tab.click("Done")
+  expect_whole_phrases(tab, "Classroom Take-home Publication")
 }

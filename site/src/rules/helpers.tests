@@ -77,3 +77,13 @@ pub fn issue(edit archive: Archive, extracts: List<Extract>, use: Use = :classro
 pub fn restore_anyway(edit archive: Archive, backup: Archive) -> Bool {
   restore(edit archive, backup, rewrites_by(backup, archive))
 }
+
+// Transcript 1 has 12,000 words, which are agreed for every use, and 500 phrases.
+pub fn phrased_archive() -> Archive {
+  var archive = Archive()
+  lines = List.filled_by(1000, line => "Kuia: Kei te haere ngā tamariki ki te kura i tēnei {line}.")
+  _ = archive.add_transcript(pasted(lines.join("\n")), today)
+  archive.add_mark(extract(0, 12_000), yes(Use.all), today)
+  for start in 1..12_000 by 24 { archive.add_mark(extract(start, start + 3), :phrase("Going"), today) }
+  archive
+}
