@@ -1,5 +1,5 @@
 // How much of a transcript is agreed for a use, and where.
-import ./marks { Consent, Mark, Use, consent_for, has_said_yes, is_agreed, is_withdrawn }
+import ./marks { Consent, Use, consent_for, only_wishes_count }
 import ./span { Span }
 import ./transcript { Transcript }
 
@@ -12,11 +12,7 @@ pub fn runs_in(transcript: Transcript, span: Span, use: Use) -> List<Run> {
     every word in run.span.start..run.span.end { run.consent == transcript.consent(word, use) }
   }
 
-  // Most marks are phrases, so leaving those out makes a long interview much quicker to draw.
-  wishes = transcript.marks_on(span).filter(mark => {
-    mark.has_keeper() or mark.kind is :agreement(_) | :withdrawal(_)
-  })
-
+  wishes = transcript.wishes_on(span)
   var runs = List<Run>()
   for word in span.start..span.end {
     invariant tiles(runs, span.start, word)
@@ -36,21 +32,6 @@ pub fn runs_in(transcript: Transcript, span: Span, use: Use) -> List<Run> {
   }
 
   runs
-}
-
-proof fn only_wishes_count(marks: [Mark], wishes: [Mark], word: Int, use: Use) {
-  require every mark in wishes { marks.has(mark) }
-  require every mark in marks {
-    is_wish = mark.has_keeper() or mark.kind is :agreement(_) | :withdrawal(_)
-    if is_wish and mark.stands() and mark.span.has(word) { wishes.has(mark) }
-  }
-
-  claim is_agreed(wishes, word, use) == is_agreed(marks, word, use)
-  claim is_withdrawn(wishes, word, use) == is_withdrawn(marks, word, use)
-
-  prove every person: Text {
-    has_said_yes(person, wishes, word, use) == has_said_yes(person, marks, word, use)
-  }
 }
 
 // The runs go from `start` to `end`, and each begins where the last one ended.

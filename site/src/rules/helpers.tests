@@ -84,6 +84,9 @@ pub fn phrased_archive() -> Archive {
   lines = List.filled_by(1000, line => "Kuia: Kei te haere ngā tamariki ki te kura i tēnei {line}.")
   _ = archive.add_transcript(pasted(lines.join("\n")), today)
   archive.add_mark(extract(0, 12_000), yes(Use.all), today)
-  for start in 1..12_000 by 24 { archive.add_mark(extract(start, start + 3), :phrase("Going"), today) }
+  for start in 1..12_000 by 24 {
+    archive.add_mark(extract(start, start + 3), :phrase("Going"), today)
+  }
+
   archive
 }

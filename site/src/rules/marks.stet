@@ -269,6 +269,21 @@ pub spec fn is_on_its_words(kept: Mark, mark: Mark, corrections: [Correction]) -
   }
 }
 
+pub proof fn only_wishes_count(marks: [Mark], wishes: [Mark], word: Int, use: Use) {
+  require every mark in wishes { marks.has(mark) }
+  require every mark in marks {
+    is_wish = mark.has_keeper() or mark.kind is :agreement(_) | :withdrawal(_)
+    if is_wish and mark.stands() and mark.span.has(word) { wishes.has(mark) }
+  }
+
+  claim is_agreed(wishes, word, use) == is_agreed(marks, word, use)
+  claim is_withdrawn(wishes, word, use) == is_withdrawn(marks, word, use)
+
+  prove every person: Text {
+    has_said_yes(person, wishes, word, use) == has_said_yes(person, marks, word, use)
+  }
+}
+
 proof fn correcting_keeps_consent(earlier: [Mark], later: [Mark], correction: Correction) {
   require earlier.size == later.size
     and every position, mark in earlier { has_moved(later[position], mark, correction) }

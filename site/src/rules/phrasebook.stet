@@ -3,6 +3,7 @@ import unicode
 import ./archive { Archive }
 import ./handout { Extract, extract_from }
 import ./marks { Use }
+import ./span { Span }
 
 // `uses` has those that the phrase would be released for, along with all that must stay with it.
 pub data Phrase {
@@ -22,17 +23,26 @@ pub fn phrases_in(archive: Archive) -> List<Phrase> {
   for id, transcript in archive.transcripts {
     invariant every phrase in phrases { has_its_uses(phrase, archive) }
 
+    // Hundreds of phrases may have to stay with one long passage, so each is checked just once.
+    var checked = Map<Span, List<Use>>()
     for mark in transcript.marks_on(transcript.all()).sorted_by(mark => mark.span.start) {
       invariant every phrase in phrases { has_its_uses(phrase, archive) }
+      invariant every span, uses in checked {
+        every use: Use { uses.has(use) == transcript.is_cleared(span, use) }
+      }
 
       :phrase(meaning) = mark.kind else continue
       widened = transcript.widened(mark.span)
+      if not checked.has(widened) {
+        checked[widened] = Use.all.filter(use => transcript.is_cleared(widened, use))
+      }
+
       phrases.push(Phrase {
         extract: extract_from(id, transcript, mark.span),
         text: unicode.trim(transcript.text_of(mark.span)),
         meaning,
         speaker: transcript.details.speaker,
-        uses: Use.all.filter(use => transcript.is_cleared(widened, use)),
+        uses: checked[widened],
         is_in_passage: widened != mark.span,
       })
     }

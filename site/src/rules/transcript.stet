@@ -7,7 +7,7 @@ import ./editions {
 }
 import ./marks {
   Consent, Kind, Lifting, Mark, Stamp, Use, consent_for, has_each_keepers_yes, has_held_gap,
-  is_agreed, is_intact, moved_marks, is_withdrawn, keeps_history,
+  is_agreed, is_intact, moved_marks, is_withdrawn, keeps_history, only_wishes_count,
 }
 import ./span { Span, widen }
 import ./words { runs_of, spelling_of, split_words }
@@ -241,6 +241,16 @@ pub fn Transcript.marks_on(self, span: Span) -> List<Mark> {
   @marks.filter(mark => mark.stands() and mark.span.overlaps(span))
 }
 
+// Those of them that consent depends on. Most marks are phrases, so leaving those out makes a long
+// passage much quicker to check.
+pub fn Transcript.wishes_on(self, span: Span) -> List<Mark> {
+  @marks.filter(mark => {
+    mark.stands()
+      and mark.span.overlaps(span)
+      and (mark.has_keeper() or mark.kind is :agreement(_) | :withdrawal(_))
+  })
+}
+
 pub fn Transcript.consent(self, word: Int, use: Use) -> Consent { consent_for(@marks, word, use) }
 
 pub fn Transcript.is_cleared(self, span: Span, use: Use) -> Bool {
@@ -255,8 +265,10 @@ pub fn Transcript.is_cleared(self, span: Span, use: Use) -> Bool {
 
   claim if result { has_each_keepers_yes(@marks, span, use) }
 
+  wishes = @wishes_on(span)
   for word in span.start..span.end {
-    if @consent(word, use) != :agreed { return false }
+    proof only_wishes_count(@marks, wishes, word, use)
+    if consent_for(wishes, word, use) != :agreed { return false }
   }
 
   true
