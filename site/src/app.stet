@@ -15,7 +15,8 @@ import ./views/reader
 import ./views/register
 
 // The archive is saved only through `store.change`, which has to keep its record, or by deleting
-// one transcript, or in the place of one that can't be read. A new kind of change goes through that too, and not in this list.
+// one transcript, or in the place of one that can't be read. A new kind of change goes through that
+// too, and not in this list.
 claim never uses Storage.set except [
   store.change,
   store.remove_transcript,
@@ -37,7 +38,7 @@ claim before store.restore(_, _) { dialog.confirm returned true }
 claim before store.set_recalled(_, is_recalled) { not is_recalled or dialog.confirm returned true }
 
 // The page says that a backup is restored only once it's saved.
-claim before keeping.say_restored() { last store.restore returned :saved }
+claim before keeping.say_restored() { store.restore returned :saved }
 
 view NotFound() at else in Layout {
   <title>"Not found"</title>

@@ -22,7 +22,9 @@ live saved = storage.slot("archive", sample_archive(), area: :unsent, shows_noti
 const unread_key = "archive.unread"
 live unread = storage.slot(unread_key, "", from_text: as_it_is, area: :unsent)
 var has_numbered_copy = find_numbered_copy()
-live other_tabs = storage.watch(unread_key, on.outside_change: @has_numbered_copy = find_numbered_copy())
+
+live other_tabs =
+  storage.watch(unread_key, on.outside_change: @has_numbered_copy = find_numbered_copy())
 
 // More than the key of such a copy takes.
 const key_size = 100
@@ -161,7 +163,8 @@ fn has_readable_archive() -> Bool {
 
 // The archive if that can't be read, and then the copies of earlier ones.
 fn unreadable_keys() -> List<Text> {
-  Storage.keys(:unsent).filter(key => key == "archive" and not has_readable_archive()) + unread_keys()
+  Storage.keys(:unsent).filter(key => key == "archive" and not has_readable_archive())
+    + unread_keys()
 }
 
 // If there are several, the next is offered once this one has been discarded.

@@ -9,8 +9,8 @@ import ./marks {
   is_intact, is_withdrawn,
 }
 import ./retraction {
-  Retraction, Wording, checksums_of, has_each_hold, remembers, retractions_of, withdrawn_again,
-  withdrawn_anew, withdraws_wholly,
+  Retraction, Wording, answers_for, checksums_of, has_each_hold, remembers, respects_liftings,
+  retractions_of, withdrawn_again, withdrawn_anew, withdraws_wholly,
 }
 import ./span { Span }
 import ./transcript { Details, Transcript }
@@ -419,6 +419,10 @@ pub fn Archive.corrected(self, passage: Extract, text: Str, account: Account) ->
     is_corrected_from(result, @transcripts[passage.transcript], passage.span, text, account)
   }
 
+  claim if succeeds {
+    withdraws_again(result, @transcripts[passage.transcript], @retractions)
+  }
+
   if not @has(passage) { fail @why_lacking(passage) }
   var transcript = @transcripts[passage.transcript]
   correction = correction_of(transcript.words, passage.span, text, account) catch slip {
@@ -459,6 +463,15 @@ spec fn is_corrected_from(
     and releases_nothing
 }
 
+// What was withdrawn from a deleted copy of the new words stands again, unless it was lifted here.
+spec fn withdraws_again(later: Transcript, earlier: Transcript, retractions: [Retraction]) -> Bool {
+  added = later.marks[earlier.marks.size..]
+  answers_for(retractions, later, later.marks)
+    and (every mark in added { withdraws_wholly(mark) })
+    and respects_liftings(added, later.marks[..earlier.marks.size])
+    and every position, mark in earlier.marks { later.marks[position].stamps == mark.stamps }
+}
+
 proof fn withdrawing_releases_nothing(earlier: [Mark], later: [Mark]) {
   require earlier.size <= later.size and later[..earlier.size] == earlier
   require every at in earlier.size..later.size { later[at].kind is :withdrawal(_) }
@@ -496,6 +509,14 @@ pub fn Archive.correct(edit self, passage: Extract, text: Str, account: Account)
       passage.span,
       text,
       account,
+    )
+  }
+
+  claim if succeeds {
+    withdraws_again(
+      @transcripts[passage.transcript],
+      (old @transcripts)[passage.transcript],
+      @retractions,
     )
   }
 

@@ -113,9 +113,34 @@ pub fn may_replace(backup: Archive, current: Archive) -> Bool {
       or (backup.transcripts.get(id) is some(later) and is_later_copy(later, transcript))
   })
 
+  // A copy that's both earlier and later has the same marks, apart from their stamps.
+  prove if has_transcripts { releases_nothing_held(backup, current) } by {
+    if has_transcripts { being_no_earlier_releases_nothing(backup, current) }
+  }
+
   has_transcripts and current.handouts.all(handout => {
     handout.is_sample() or backup.handouts.any(other => other.is_same_as(handout))
   })
+}
+
+proof fn being_no_earlier_releases_nothing(backup: Archive, current: Archive) {
+  require every id, today in current.transcripts {
+    today.details.is_sample or (backup.transcripts.get(id) is some(kept) and kept.continues(today))
+  }
+
+  claim releases_nothing_held(backup, current)
+
+  prove every id, today in current.transcripts {
+    if backup.transcripts.get(id) is some(earlier) and today.continues(earlier) {
+      today.details.is_sample or agrees_to_no_more(earlier, today)
+    }
+  } by {
+    if backup.transcripts.get(id) is some(earlier)
+        and today.continues(earlier)
+        and not today.details.is_sample {
+      holding_as_much_agrees_to_no_more(earlier, today)
+    }
+  }
 }
 
 // Deleted words may have had another id, here or on another computer. But if the backup knows of

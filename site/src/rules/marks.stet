@@ -269,6 +269,14 @@ pub spec fn is_on_its_words(kept: Mark, mark: Mark, corrections: [Correction]) -
   }
 }
 
+pub proof fn agreement_has_each_yes(marks: [Mark], span: Span, use: Use) {
+  require every word in span.start..span.end { is_agreed(marks, word, use) }
+  claim has_each_keepers_yes(marks, span, use)
+  claim every word in span.start..span.end {
+    any mark in marks { mark.agrees_to(word, use) }
+  }
+}
+
 pub proof fn only_wishes_count(marks: [Mark], wishes: [Mark], word: Int, use: Use) {
   require every mark in wishes { marks.has(mark) }
   require every mark in marks {

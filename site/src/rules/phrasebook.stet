@@ -2,8 +2,9 @@
 import unicode
 import ./archive { Archive }
 import ./handout { Extract, extract_from }
-import ./marks { Use }
+import ./marks { Use, is_agreed }
 import ./span { Span }
+import ./transcript { Transcript }
 
 // `uses` has those that the phrase would be released for, along with all that must stay with it.
 pub data Phrase {
@@ -27,9 +28,7 @@ pub fn phrases_in(archive: Archive) -> List<Phrase> {
     var checked = Map<Span, List<Use>>()
     for mark in transcript.marks_on(transcript.all()).sorted_by(mark => mark.span.start) {
       invariant every phrase in phrases { has_its_uses(phrase, archive) }
-      invariant every span, uses in checked {
-        every use: Use { uses.has(use) == transcript.is_cleared(span, use) }
-      }
+      invariant every span, uses in checked { are_agreed_uses(uses, transcript, span) }
 
       :phrase(meaning) = mark.kind else continue
       widened = transcript.widened(mark.span)
@@ -37,6 +36,7 @@ pub fn phrases_in(archive: Archive) -> List<Phrase> {
         checked[widened] = Use.all.filter(use => transcript.is_cleared(widened, use))
       }
 
+      prove are_agreed_uses(checked[widened], transcript, widened)
       phrases.push(Phrase {
         extract: extract_from(id, transcript, mark.span),
         text: unicode.trim(transcript.text_of(mark.span)),
@@ -54,5 +54,11 @@ pub fn phrases_in(archive: Archive) -> List<Phrase> {
 spec fn has_its_uses(phrase: Phrase, archive: Archive) -> Bool {
   every use: Use {
     phrase.uses.has(use) == archive.is_ready(phrase.extract, use)
+  }
+}
+
+spec fn are_agreed_uses(uses: [Use], transcript: Transcript, span: Span) -> Bool {
+  every use: Use {
+    uses.has(use) == every word in span.start..span.end { is_agreed(transcript.marks, word, use) }
   }
 }

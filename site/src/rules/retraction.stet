@@ -99,6 +99,7 @@ pub spec fn has_each_hold(
           and retraction.checksum == checksums.exact
           and retraction.spelling == checksums.spelling
           and retraction.span == wording.place_of(mark.span, transcript)
+          and retraction.stamps == mark.stamps
       }
     }
   }
@@ -245,10 +246,38 @@ pub fn withdrawn_anew(
     mark.span.end <= transcript.words.size and withdraws_wholly(mark)
   }
 
-  returns = returns_in(transcript.words, retractions)
-  if returns.is_empty() { return [] }
+  claim answers_for(retractions, transcript, transcript.marks + result)
+  claim respects_liftings(result, transcript.marks)
+
+  returning = returns_in(transcript.words, retractions)
+  if returning.is_empty() { return [] }
   marks = stamped_marks(id, transcript, retractions)
-  withdrawals_for(returns.filter(due => not marks.any(mark => due.is_settled_by(mark))), today)
+  withdrawals_for(returning.filter(due => not marks.any(mark => due.is_settled_by(mark))), today)
+}
+
+// Each withdrawal or keeper's passage of a deleted copy of these words stands on them among
+// `marks`, unless that very one has been lifted there. This leaves out those from before there were
+// stamps.
+pub spec fn answers_for(retractions: [Retraction], transcript: Transcript, marks: [Mark]) -> Bool {
+  every retraction in retractions {
+    if retraction.comes_back() and retraction.is_about_exactly(transcript) {
+      every stamp in retraction.stamps {
+        stamp is not :drawn(_) or any mark in marks {
+          mark.stamps.has(stamp)
+            and (mark.lifted is not none or mark.span.contains(retraction.span))
+        }
+      }
+    }
+  }
+}
+
+// None of the new marks stands for one that has been lifted.
+pub spec fn respects_liftings(added: [Mark], marks: [Mark]) -> Bool {
+  every mark in added {
+    every stamp in mark.stamps {
+      every had in marks { had.lifted is none or not had.stamps.has(stamp) }
+    }
+  }
 }
 
 // A deleted withdrawal or keeper's passage, at its place in a transcript that has the same words.
@@ -259,14 +288,35 @@ fn Return.is_settled_by(self, mark: Mark) -> Bool {
 }
 
 // Those that have the same place become one.
-fn withdrawals_for(returns: [Return], today: Date) -> List<Mark> {
-  withdrawn = returns.filter(due => not due.is_keepers).map(due => due.place)
-  in_care = returns.filter(due => due.is_keepers).map(due => due.place)
-  Set.of(withdrawn + in_care).keys().map(span => {
+fn withdrawals_for(returning: [Return], today: Date) -> List<Mark> {
+  claim every due in returning {
+    any mark in result { mark.span == due.place and mark.stamps.has(due.stamp) }
+  }
+
+  claim every mark in result {
+    withdraws_wholly(mark)
+      and (any due in returning { due.place == mark.span })
+      and every stamp in mark.stamps {
+        any due in returning { due.stamp == stamp }
+      }
+  }
+
+  withdrawn = returning.filter(due => not due.is_keepers).map(due => due.place)
+  in_care = returning.filter(due => due.is_keepers).map(due => due.place)
+  places = Set.of(withdrawn + in_care).keys()
+  prove every due in returning { places.has(due.place) }
+  places.map(span => {
     wish = Wish { uses: Use.all, by: "", note: note_for(withdrawn.has(span), in_care.has(span)) }
-    stamps = Set.of(returns.filter(due => due.place == span).map(due => due.stamp)).keys()
-    Mark { span, kind: :withdrawal(wish), recorded: today, stamps }
+    Mark { span, kind: :withdrawal(wish), recorded: today, stamps: stamps_at(span, returning) }
   })
+}
+
+fn stamps_at(place: Span, returning: [Return]) -> List<Stamp> {
+  claim every stamp: Stamp {
+    result.has(stamp) == any due in returning { (due.place, due.stamp) == (place, stamp) }
+  }
+
+  Set.of(returning.filter(due => due.place == place).map(due => due.stamp)).keys()
 }
 
 pub spec fn withdraws_wholly(mark: Mark) -> Bool {
@@ -280,11 +330,31 @@ table note_for(was_withdrawn: Bool, was_in_care: Bool) -> Str {
 }
 
 fn returns_in(words: [Text], retractions: [Retraction]) -> List<Return> {
+  claim every due in result {
+    due.place.end <= words.size
+      and (due.stamp is not :drawn(_)
+        or any retraction in retractions { retraction.stamps.has(due.stamp) })
+  }
+
+  claim every retraction in retractions {
+    if retraction.comes_back()
+        and retraction.checksum == checksum_of(words)
+        and retraction.span.end <= words.size {
+      has_each_return(result, retraction)
+    }
+  }
+
   holds = retractions.filter(retraction => retraction.hold is :withdrawal | :unrecorded | :keeper)
   if holds.is_empty() { return [] }
   (checksums, positions) = (checksums_of(words), visible_positions(words))
-  var returns = List<Return>()
-  for retraction in holds {
+  var returning = List<Return>()
+  for at, retraction in holds {
+    invariant every done in holds[..at] {
+      if done.checksum == checksums.exact and done.span.end <= words.size {
+        has_each_return(returning, done)
+      }
+    }
+
     (start, end) = if retraction.checksum == checksums.exact {
       (retraction.span.start, retraction.span.end)
     } else if (retraction.spelling else retraction.checksum) == checksums.spelling {
@@ -296,15 +366,30 @@ fn returns_in(words: [Text], retractions: [Retraction]) -> List<Return> {
     // Other words can have the same checksum, and may be fewer.
     if not (start < end <= words.size) { continue }
     (place, is_keepers) = (Span { start, end }, retraction.hold == :keeper)
-    returns.append(stamps_of(retraction, holds).map(stamp => Return { stamp, place, is_keepers }))
+    found = stamps_of(retraction, holds).map(stamp => Return { stamp, place, is_keepers })
+    prove found[0].place == place
+    returning.extend(found)
   }
 
-  returns
+  returning
+}
+
+spec fn has_each_return(returning: [Return], retraction: Retraction) -> Bool {
+  (any due in returning { due.place == retraction.span }) and every stamp in retraction.stamps {
+    any due in returning { due.place == retraction.span and due.stamp == stamp }
+  }
 }
 
 // A mark that had no stamp left a retraction in each wording, and the first gives its place. If
 // several could be the first, there's no telling which, and the last counts as a mark of its own.
 fn stamps_of(retraction: Retraction, retractions: [Retraction]) -> List<Stamp> {
+  claim not result.is_empty()
+  claim if retraction.stamps.is_empty() {
+    every stamp in result { stamp is not :drawn(_) }
+  } else {
+    result == retraction.stamps
+  }
+
   if not retraction.stamps.is_empty() { return retraction.stamps }
   firsts = retractions.filter(other => {
     (retraction.wording, other.wording) == (:last, :first)
@@ -319,6 +404,16 @@ fn Retraction.placed(self) -> Stamp { :placed(@transcript, @checksum, @position,
 
 // A transcript's marks, with the stamps that can be worked out for those that have none.
 fn stamped_marks(id: Int, transcript: Transcript, retractions: [Retraction]) -> List<Mark> {
+  claim result.size == transcript.marks.size and every position, mark in transcript.marks {
+    stamped = result[position]
+    (stamped.span, stamped.lifted) == (mark.span, mark.lifted)
+      and if mark.stamps.is_empty() {
+        every stamp in stamped.stamps { stamp is not :drawn(_) }
+      } else {
+        stamped.stamps == mark.stamps
+      }
+  }
+
   checksum = checksum_of(transcript.first_words())
   has_old_return = transcript.marks.any(mark => mark.stamps.is_empty() and mark.has_come_back())
   earlier = if has_old_return { earlier_returns(transcript, retractions) } else { [] }
@@ -340,15 +435,17 @@ fn stamped_marks(id: Int, transcript: Transcript, retractions: [Retraction]) -> 
 // All that an earlier release could have brought back before the last correction, at today's
 // places.
 fn earlier_returns(transcript: Transcript, retractions: [Retraction]) -> List<Return> {
+  claim every due in result { due.stamp is not :drawn(_) }
+
   unstamped = retractions.filter(retraction => retraction.stamps.is_empty())
-  var returns = List<Return>()
+  var returning = List<Return>()
   for edition in 0..transcript.edition() {
     for due in returns_in(transcript.words_in(edition), unstamped) {
-      returns.push(Return { ..due, place: transcript.place_of(due.place, edition) })
+      returning.push(Return { ..due, place: transcript.place_of(due.place, edition) })
     }
   }
 
-  returns
+  returning
 }
 
 pub spec fn Retraction.is_about_exactly(self, transcript: Transcript) -> Bool {

@@ -8,6 +8,7 @@ import ./editions {
 import ./marks {
   Consent, Kind, Lifting, Mark, Stamp, Use, consent_for, has_each_keepers_yes, has_held_gap,
   is_agreed, is_intact, moved_marks, is_withdrawn, keeps_history, only_wishes_count,
+  agreement_has_each_yes,
 }
 import ./span { Span, widen }
 import ./words { runs_of, spelling_of, split_words }
@@ -210,6 +211,7 @@ pub fn Transcript.correct(edit self, correction: Correction) {
       and correction.rewording is some(rewording)
       and mark.span.overlaps(rewording.replaced())
     @marks[position].stands() == (mark.stands() and not is_spoiled)
+      and @marks[position].stamps == mark.stamps
   }
 
   // No word that was held is released, and nor is a reworded one. Every other stays agreed.
@@ -267,10 +269,13 @@ pub fn Transcript.is_cleared(self, span: Span, use: Use) -> Bool {
 
   wishes = @wishes_on(span)
   for word in span.start..span.end {
+    invariant every earlier in span.start..word { is_agreed(@marks, earlier, use) }
+
     proof only_wishes_count(@marks, wishes, word, use)
     if consent_for(wishes, word, use) != :agreed { return false }
   }
 
+  proof agreement_has_each_yes(@marks, span, use)
   true
 }
 
