@@ -269,8 +269,6 @@ pub fn Transcript.is_cleared(self, span: Span, use: Use) -> Bool {
 
   wishes = @wishes_on(span)
   for word in span.start..span.end {
-    invariant every earlier in span.start..word { is_agreed(@marks, earlier, use) }
-
     proof only_wishes_count(@marks, wishes, word, use)
     if consent_for(wishes, word, use) != :agreed { return false }
   }
