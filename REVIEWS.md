@@ -1,5 +1,7 @@
 # Reviews
 
+Bugs 1 to 4 and gap 10 have since been mended, and each is marked. The rest are as they were found.
+
 ## 9 January 2027, at f1a1e7d
 
 I read the rules and the views, and drove the built page in Chromium. I tried labels on odd lines and
@@ -14,7 +16,7 @@ Below, “the line” is `Kuia: tahi rua toru whā rima ono`, and each browser s
 ### Bugs
 
 **1. After a restore, correcting a transcript into deleted words doesn't bring their withdrawal
-back, and the withdrawn words can be issued.**
+back, and the withdrawn words can be issued.** *Mended.*
 
 - In browser A, paste the line, withdraw “rua toru” from every use, and delete the transcript.
 - In browser B, paste the line with “wha” for “whā”, record classroom agreement to all of it, and
@@ -30,6 +32,7 @@ use”, and “Kuia: … rua toru” was issued and “In use”. If B pastes an
 same steps do bring the withdrawal back.
 
 **2. If a paste's line breaks aren't plain newlines, an extract is printed under the wrong speaker.**
+*Mended.*
 
 - Paste `Kuia: Kei te pai.`, then U+2028 (Unicode's line separator), then `Moko: Kei te aha koe?`.
   A vertical tab (U+000B) does the same. Some word processors use those two for Shift+Enter.
@@ -73,8 +76,8 @@ I saw each of these. Each follows a rule or a limit in README.md, but could hurt
 8. **A label can name the wrong speaker.** If two people share a line, as in “Kuia: Kei te pai. Moko:
    Kei te aha koe?”, Moko's words print as “Kuia: … Kei te aha koe?”. If a wrapped line happens to
    begin “māmā: kia tūpato koe.”, its last two words print as “māmā: … tūpato koe.”
-9. **An unagreed label is left off, and the page doesn't say so.** That's README.md's open question.
-   It happens whenever a family agrees to just a phrase from the middle of a line.
+9. **An unagreed label is left off, and the page doesn't say so.** It happens whenever a family
+   agrees to just a phrase from the middle of a line. The owner has since settled that it stays off.
 
 ## 9 January 2027, a second review, at 4f91674
 
@@ -96,7 +99,7 @@ I had no browser but Chromium. “The line” is still `Kuia: tahi rua toru whā
 ### Bugs
 
 **3. Once a withdrawal has come back and been lifted, a correction doesn't bring back someone
-else's, and the withdrawn words can be issued.**
+else's, and the withdrawn words can be issued.** *Mended.*
 
 - Paste the line, have Hine withdraw “tahi rua toru whā”, and delete the transcript.
 - Paste it with “wha” for “whā”, have Mere withdraw “rua toru”, and delete that too.
@@ -112,6 +115,7 @@ use”. Mere's does come back if Hine withdrew “rima ono” instead, or if the
 and a paste. Unlike bug 1, this takes only one browser, and no backup.
 
 **4. The Phrases screen freezes the tab, for over a minute, if a long interview is kept whole.**
+*Mended.*
 
 - Have one interview of 12,000 words, agreed for all four uses, with 500 phrases of three words each.
   I made those in a backup, and restored it.
@@ -139,6 +143,7 @@ I saw each of these too.
     off a saved archive that took 2.9 of the 5 MB, and restored a good backup of it. The page said
     both “The backup is restored” and that it couldn't save. A new tab still had only the samples,
     and removing those couldn't be saved either. Nothing on the page discards the unreadable text.
+    *Mended.*
 11. **Deleting a transcript doesn't erase it from the unreadable copy.** A small archive recovers
     from that damage. But after a deletion that says “Its words … will be erased”, “Download what
     couldn’t be read” still gives the words, even withdrawn ones.
