@@ -1,14 +1,11 @@
 import json
 import test_tabs { BrowserTab, css, open_tab }
 import ./views/steps {
-  change_detail, fill_in_transcript, issue_tahi_rua, keep_whole, open_ten_words, record_agreement,
-  withdraw,
+  capacity, change_detail, fill_in_transcript, issue_tahi_rua, keep_whole, open_ten_words,
+  record_agreement, withdraw,
 }
 
 with test_tabs
-
-// This is what Chromium gives a site, in UTF-16 units.
-const capacity = 5 * 1024 * 1024
 
 // Fills the storage with something else, until about this much is free.
 fn leave_free(tab: BrowserTab, free: Int) {

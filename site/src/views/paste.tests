@@ -1,7 +1,7 @@
 import test_tabs { BrowserTab, css, open_tab, role, wait }
 import ./steps {
-  change_detail, correct, fill_in_transcript, keep_whole, lift_mark, open_ten_words,
-  record_agreement, select, ten_words, withdraw,
+  change_detail, correct, delete_transcript, fill_in_transcript, keep_whole, lift_mark,
+  open_ten_words, record_agreement, select, ten_words, withdraw,
 }
 
 with test_tabs
@@ -109,9 +109,7 @@ test "the acknowledgment on the form goes with the first word, and with the last
 }
 
 fn delete_and_paste_again(tab: BrowserTab, wording: Str = ten_words) {
-  tab.click("More")
-  tab.click("Delete the transcript")
-  tab.click(role(:button, "Delete"))
+  delete_transcript(tab)
   tab.click("Add a transcript")
   fill_in_transcript(tab, wording)
   tab.type("Who speaks for the family", "Huia")

@@ -1,6 +1,9 @@
 // Steps that several page tests share.
 import test_tabs { BrowserTab, css, open_tab, role }
 
+// This is what Chromium gives a site, in UTF-16 units.
+pub const capacity = 5 * 1024 * 1024
+
 pub fn fill_in_transcript(tab: BrowserTab, text: Str) {
   tab.type("Title", "Te w'are")
   tab.type("Speaker", "Kui Tauira")

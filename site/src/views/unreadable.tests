@@ -1,6 +1,6 @@
 // Restoring a backup when saved data can't be read or storage is short, and discarding that data.
 import test_tabs { BrowserTab, css, open_tab, role }
-import ./steps { add_transcript, back_up, choose_file, withdraw }
+import ./steps { add_transcript, back_up, capacity, choose_file, withdraw }
 
 with test_tabs
 
@@ -113,9 +113,6 @@ test "a discard spares an archive that another tab saves while the question is o
   tab.click(role(:button, "Discard"))
   expect tab.stored_keys(:unsent) == ["archive"] and tab.stored(:unsent, "archive") == saved
 }
-
-// This is what Chromium gives a site, in UTF-16 units.
-const capacity = 5 * 1024 * 1024
 
 // The sizes of a damaged archive, a copy of an earlier one, and something else that's stored.
 table Crowding           | damaged: Int | copied: Int     | other: Int      | is_saved: Bool | is_in_way: Bool {
