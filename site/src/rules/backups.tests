@@ -1,8 +1,8 @@
 import json
 import ./handout { Extract }
 import ./helpers {
-  account, agreed_archive, chosen, correct, counting, dialogue_archive, extract, issue, no, pasted,
-  restore_anyway, today, whole, yes,
+  account, agreed_archive, before_labels, chosen, correct, counting, dialogue_archive, extract,
+  issue, lifting, no, pasted, restore_anyway, today, whole, yes,
 }
 import ./marks { Lifting, Use }
 import ./review { handouts_to_recall }
@@ -14,9 +14,6 @@ const first_backup: [u8] = embed "golden/first-backup.json"
 
 // The last release that couldn't correct words wrote this, after a deletion.
 const before_corrections: [u8] = embed "golden/before-corrections.json"
-
-// The last release that printed no labels wrote this. Its handout has the last word of a line.
-const before_labels: [u8] = embed "golden/before-labels.json"
 
 type Change = withdrawal | lifting | handout | respelling | rewording
 
@@ -51,7 +48,7 @@ test "the samples never stand in a backup's way, but a real transcript does" {
 
 test "a backup can't reword a lifting" {
   var here = agreed_archive(), there = agreed_archive()
-  here.lift_mark(1, 0, Lifting { date: today, reason: "The family asked" })
+  here.lift_mark(1, 0, lifting)
   there.lift_mark(1, 0, Lifting { date: today, reason: "A mistake" })
   expect not may_replace(there, here)
 }
@@ -79,7 +76,7 @@ test "a deleted transcript comes back only from a backup that knows what was tak
     if is_withdrawn {
       archive.add_mark(extract(1, 2), no([:online]), today)
     } else {
-      archive.lift_mark(1, 0, Lifting { date: today, reason: "The family asked" })
+      archive.lift_mark(1, 0, lifting)
     }
 
     recent = copy archive
@@ -132,9 +129,7 @@ test "an earlier pasting's lifted or narrower withdrawal doesn't pass for a late
   _ = archive.add_transcript(counting(), today)
   archive.add_mark(extract(1, 3), no(if is_lifted { Use.all } else { [:online] }), today)
   archive.add_mark(extract(0, 10), yes([:classroom]), today)
-  if is_lifted {
-    archive.lift_mark(1, 0, Lifting { date: today, reason: "The family asked" })
-  }
+  if is_lifted { archive.lift_mark(1, 0, lifting) }
 
   backup = copy archive
   archive.remove_transcript(1)

@@ -3,13 +3,26 @@ import ./archive { Archive }
 import ./backups { restore, rewrites_by }
 import ./correction { Account, correction_of }
 import ./handout { Draft, Extract, extract_from }
-import ./marks { Kind, Protection, Use, Wish }
+import ./marks { Kind, Lifting, Protection, Use, Wish }
 import ./span { Span }
 import ./transcript { Details, Transcript }
 
 pub const today = Date { year: 2027, month: 1, day: 8 }
 
 pub const account = Account { date: today, by: "Moana", reason: "Misheard" }
+
+pub const lifting = Lifting { date: today, reason: "The family asked" }
+
+// Each word names its own position.
+pub const ten_words = "kore tahi rua toru whā rima ono whitu waru iwa"
+
+// These differ only in a macron on word 4, so a respelling turns either into the other.
+pub const line = "Kuia: tahi rua toru whā rima ono"
+pub const slip = "Kuia: tahi rua toru wha rima ono"
+
+// The last release that printed no labels wrote this. Its handout has "toru", which is the last
+// word of a line that has a label.
+pub const before_labels: [u8] = embed "golden/before-labels.json"
 
 pub fn span(start: Size, end: Size) -> Span { Span { start, end } }
 
@@ -22,8 +35,7 @@ pub fn reword(edit transcript: Transcript, start: Size, end: Size, text: Str) {
   transcript.correct(correction_of(transcript.words, span(start, end), text, account))
 }
 
-// Ten words, which count from zero so that each one names its own position.
-pub fn counting() -> Transcript { pasted("kore tahi rua toru whā rima ono whitu waru iwa") }
+pub fn counting() -> Transcript { pasted(ten_words) }
 
 pub fn yes(uses: List<Use>) -> Kind { :agreement(Wish { uses, by: "Hine", note: "" }) }
 
@@ -81,7 +93,7 @@ pub fn restore_anyway(edit archive: Archive, backup: Archive) -> Bool {
 // Transcript 1 has 12,000 words, which are agreed for every use, and 500 phrases.
 pub fn phrased_archive() -> Archive {
   var archive = Archive()
-  lines = List.filled_by(1000, line => "Kuia: Kei te haere ngā tamariki ki te kura i tēnei {line}.")
+  lines = List.filled_by(1000, at => "Kuia: Kei te haere ngā tamariki ki te kura i tēnei {at}.")
   _ = archive.add_transcript(pasted(lines.join("\n")), today)
   archive.add_mark(extract(0, 12_000), yes(Use.all), today)
   for start in 1..12_000 by 24 {

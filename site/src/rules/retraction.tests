@@ -3,12 +3,10 @@ import random
 import ./archive { Archive }
 import ./handout { Extract, extract_from }
 import ./helpers {
-  account, agreed_archive, chosen, correct, counting, extract, no, pasted, restore_anyway, reword,
-  span, today, whole, yes,
+  account, agreed_archive, chosen, correct, counting, extract, lifting, line, no, pasted,
+  restore_anyway, reword, slip, span, today, whole, yes,
 }
-import ./marks { Lifting, Use }
-
-const lifting = Lifting { date: today, reason: "The family asked" }
+import ./marks { Use }
 
 // These are the same words by the check for copies, but a hidden character by itself takes a place.
 fn respaced(edit rng: random.Rng) -> Transcript {
@@ -162,9 +160,6 @@ test "correcting a paste into deleted words withdraws them again, but only once"
 
   expect archive.transcripts[2].marks.map(mark => mark.stands()) == [false]
 }
-
-const line = "Kuia: tahi rua toru whā rima ono"
-const slip = "Kuia: tahi rua toru wha rima ono"
 
 // Corrects "whā" or "wha" in the only transcript, and returns the passages that stand withdrawn.
 fn withdrawn_after(edit archive: Archive, word: Str) -> Text {

@@ -1,10 +1,8 @@
 import ./helpers {
-  agreed_archive, chosen, account, correct, dialogue_archive, extract, issue, no, today, whole, yes,
+  account, agreed_archive, chosen, correct, dialogue_archive, extract, issue, lifting, no, today,
+  whole, yes,
 }
-import ./marks { Lifting }
 import ./transcript { Details }
-
-const lifting = Lifting { date: today, reason: "The family asked" }
 
 // Its one handout has words 2 to 5 of the counting, for the classroom.
 fn issued() -> Archive {

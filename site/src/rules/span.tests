@@ -1,4 +1,4 @@
-fn span(start: Size, end: Size) -> Span { Span { start, end } }
+import ./helpers { span }
 
 test "a selection inside a passage grows to all of it" {
   expect widen(span(4, 5), [span(2, 8)]) == span(2, 8)

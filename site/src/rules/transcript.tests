@@ -1,8 +1,6 @@
 import json
 import unicode
-import ./helpers { counting, no, pasted, reword, span, today, whole, yes }
-
-const lifting = Lifting { date: today, reason: "The family asked" }
+import ./helpers { counting, lifting, no, pasted, reword, span, today, whole, yes }
 
 test "nothing is cleared until somebody agrees" (use: Use) {
   var transcript = counting()

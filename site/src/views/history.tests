@@ -1,5 +1,6 @@
 import test_tabs { BrowserTab, css, open_tab }
-import ./steps { correct, open_ten_words, select, ten_words }
+import ../rules/helpers { ten_words }
+import ./steps { correct, open_ten_words, select }
 
 with test_tabs
 

@@ -1,7 +1,8 @@
 import test_tabs { BrowserTab, css, open_tab, role, wait }
+import ../rules/helpers { ten_words }
 import ./steps {
   change_detail, correct, delete_transcript, fill_in_transcript, keep_whole, lift_mark,
-  open_ten_words, record_agreement, select, ten_words, withdraw,
+  open_ten_words, record_agreement, select, withdraw,
 }
 
 with test_tabs

@@ -1,14 +1,12 @@
 // Withdrawals that come back when a transcript is corrected into the words of a deleted one.
 import test_tabs { BrowserTab, css, open_tab, role }
+import ../rules/helpers { line, slip }
 import ./steps {
   add_transcript, back_up, choose_file, correct, delete_transcript, lift_mark, name_draft,
   record_agreement, select, withdraw,
 }
 
 with test_tabs
-
-const line = "Kuia: tahi rua toru whā rima ono"
-const slip = "Kuia: tahi rua toru wha rima ono"
 
 fn withdraw_and_delete(tab: BrowserTab, first: Int, last: Int, by: Str) {
   select(tab, first, last)

@@ -1,16 +1,13 @@
 import json
 import test_tabs { BrowserTab, css, open_tab, role }
 import ../rules/archive { Archive }
+import ../rules/helpers { before_labels }
 import ./steps {
   add_transcript, back_up, choose_file, correct, fill_in_transcript, name_draft, record_agreement,
   select, withdraw,
 }
 
 with test_tabs
-
-// The last release that printed no labels wrote this. It has the three lines, and a handout of
-// "toru".
-const before_labels: [u8] = embed "../rules/golden/before-labels.json"
 
 // The last release where only a newline ended a line wrote this. Its handout has Moko's question,
 // which follows a U+2028, under Kuia's label.

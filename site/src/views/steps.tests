@@ -1,5 +1,6 @@
 // Steps that several page tests share.
 import test_tabs { BrowserTab, css, open_tab, role }
+import ../rules/helpers { ten_words }
 
 // This is what Chromium gives a site, in UTF-16 units.
 pub const capacity = 5 * 1024 * 1024
@@ -97,9 +98,6 @@ pub fn choose_file(tab: BrowserTab, contents: [u8]) {
   tab.click("Restore a backup")
   tab.type(css("input[type=file]"), "backup.json")
 }
-
-// Each word names its own position.
-pub const ten_words = "kore tahi rua toru whā rima ono whitu waru iwa"
 
 // Opens transcript 4, which has the ten words. Rāwiri has agreed to them all for the classroom.
 pub fn open_ten_words(text: Str = ten_words) -> BrowserTab {

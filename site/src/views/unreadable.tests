@@ -1,12 +1,13 @@
 // Restoring a backup when saved data can't be read or storage is short, and discarding that data.
 import test_tabs { BrowserTab, css, open_tab, role }
+import ../rules/helpers { line }
 import ./steps { add_transcript, back_up, capacity, choose_file, withdraw }
 
 with test_tabs
 
 // Returns a backup of the samples and the line, which the damage has replaced.
 fn damage(tab: BrowserTab, text: Str) -> List<u8> {
-  add_transcript(tab, "Kuia: tahi rua toru whā rima ono")
+  add_transcript(tab, line)
   backup = back_up(tab)
   tab.store(:unsent, "archive", text)
   tab.reload()
@@ -130,7 +131,7 @@ test "the page says that a backup is restored exactly when it's saved, and what'
   set_time_limit(5m)
   (crowding, has_line) = (Crowding.all[each(0..Crowding.all.size)], each(true, false))
   laptop = open_tab("/", browser: "laptop")
-  if has_line { add_transcript(laptop, "Kuia: tahi rua toru whā rima ono") }
+  if has_line { add_transcript(laptop, line) }
   backup = back_up(laptop)
 
   tab = open_tab("/")
