@@ -85,10 +85,7 @@ test "the phrases of a long interview that's kept whole are listed" with test_ta
   expect_whole_phrases(tab, "Classroom Take-home Online Publication")
 
   tab.visit("/transcripts/1?start=11999&end=12000")
-  tab.click("Family withdraws")
-  for use in ["Classroom", "Take-home", "Publication"] { tab.click(use) }
-  tab.type("Who withdrew them", "Rangi")
-  tab.click("Withdraw these words")
+  withdraw(tab, uses: [:online])
   tab.click("Done")
   expect_whole_phrases(tab, "Classroom Take-home Publication")
 }

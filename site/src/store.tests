@@ -1,8 +1,8 @@
 import json
 import test_tabs { BrowserTab, css, open_tab }
 import ./views/steps {
-  capacity, change_detail, fill_in_transcript, issue_tahi_rua, keep_whole, open_ten_words,
-  record_agreement, withdraw,
+  acknowledge, add_phrase, capacity, change_detail, fill_in_correction, fill_in_transcript,
+  issue_words, keep_whole, open_ten_words, record_agreement, withdraw,
 }
 
 with test_tabs
@@ -30,7 +30,7 @@ fn withdraw_with_long_note(tab: BrowserTab) {
 test "once interviews are refused for want of room, a hundred withdrawals are still saved" {
   set_time_limit(3m)
   tab = open_ten_words()
-  issue_tahi_rua(tab)
+  issue_words(tab, "Counting", 1, 2)
   leave_free(tab, 150_000)
   var kept = 0
   for size in [500, 150, 40, 10] {
@@ -102,23 +102,15 @@ fn carry_out(tab: BrowserTab, work: Work) {
       tab.click("Start a draft from this")
       tab.click("Issue and record")
     }
-    :phrase => {
-      tab.click("Useful phrase")
-      tab.type(work.field, work.typed)
-      tab.click("Save")
-    }
+    :phrase => add_phrase(tab, work.typed)
     :agreement => record_agreement(tab, "Publication", work.typed)
     :correction => {
-      steps.fill_in_correction(tab, work.typed)
+      fill_in_correction(tab, work.typed)
       tab.click("Save the correction")
     }
     :withdrawal => withdraw(tab)
     :protection => keep_whole(tab, "A welcome")
-    :acknowledgment => {
-      tab.click("Acknowledge")
-      tab.type("What to print with any of these words", "Nā Kuia")
-      tab.click("Save")
-    }
+    :acknowledgment => acknowledge(tab, "Nā Kuia")
     :lifting =>
       steps.lift_mark(tab, "Lift Agreed by Hine Tauira: Kuia: Tēnā koe, e … He kapu tī māu?")
     :details => change_detail(tab, "Speaker", "A kuia")

@@ -1,5 +1,5 @@
 import test_tabs { css, open_tab }
-import ./steps { keep_whole, name_draft, select }
+import ./steps { add_to_draft, issue_draft, keep_whole, name_draft }
 
 with test_tabs
 
@@ -12,8 +12,7 @@ test "a teacher gathers extracts from two transcripts, and issues them" {
   tab.visit("/transcripts/3")
   tab.click("Hurry up")
   tab.click(add)
-  name_draft(tab, " Ngā tohutohu ")
-  tab.click("Issue and record")
+  issue_draft(tab, " Ngā tohutohu ")
 
   expect tab.texts(css("h1, .sheet h2")) == ["Handout 4", "Ngā tohutohu"]
   expect tab.texts(css("blockquote"))
@@ -65,8 +64,7 @@ test "a passage that's protected after it was drafted is issued whole" {
   tab.click(add)
   tab.click("Select line 1")
   keep_whole(tab, "One breath")
-  name_draft(tab, "Te pahi")
-  tab.click("Issue and record")
+  issue_draft(tab, "Te pahi")
   expect tab.texts(css("blockquote")) == ["Koro: Kia tere, e moko! Kei te haere mai te pahi."]
 }
 
@@ -86,10 +84,7 @@ test "a draft outlasts a reload, and its extracts can be moved and removed" {
 
 test "a passage that's protected after two parts of it were drafted is issued once" {
   tab = open_tab("/transcripts/3")
-  for (first, last) in [(1, 2), (5, 8)] {
-    select(tab, first, last)
-    tab.click(add)
-  }
+  for (first, last) in [(1, 2), (5, 8)] { add_to_draft(tab, first, last) }
 
   tab.click("Select line 1")
   keep_whole(tab, "One breath")

@@ -1,23 +1,12 @@
 import test_tabs { BrowserTab, css, open_tab }
 import ./steps {
-  correct, fill_in_correction, keep_whole, name_draft, open_ten_words, record_agreement, select,
-  withdraw,
+  add_phrase, add_to_draft, correct, fill_in_correction, issue_words, keep_whole, open_ten_words,
+  record_agreement, select, withdraw, words,
 }
 
 with test_tabs
 
 const unmarked = "kore tahi rua toru wha rima ono whitu waru iwa"
-
-fn words(tab: BrowserTab, selector: Str) -> Text { tab.texts(css(selector)).join(" ") }
-
-// Issues some words of transcript 4, and goes back to it. The first such handout is number 4.
-fn issue(tab: BrowserTab, title: Str, first: Int, last: Int) {
-  select(tab, first, last)
-  tab.click("Add to the draft handout")
-  name_draft(tab, title)
-  tab.click("Issue and record")
-  tab.visit("/transcripts/4")
-}
 
 fn statuses(numbers: [Int]) -> List<Text> {
   tab = open_tab("/")
@@ -41,8 +30,8 @@ fn listed_by_withdrawing(tab: BrowserTab, word: Int) -> List<Text> {
 test "a respelling keeps its agreement, and flags a handout until it's corrected back" {
   set_time_limit(120s)
   tab = open_ten_words(unmarked)
-  issue(tab, "A", 3, 4)
-  issue(tab, "B", 1, 2)
+  issue_words(tab, "A", 3, 4)
+  issue_words(tab, "B", 1, 2)
   select(tab, 4, 4)
   fill_in_correction(tab, "whā")
   expect tab.texts(css(".outlook :is(h3, li span)")) == [
@@ -76,9 +65,8 @@ test "a respelling keeps its agreement, and flags a handout until it's corrected
 test "a word that's put in needs agreement, and the handouts and the draft follow their words" {
   set_time_limit(120s)
   tab = open_ten_words(unmarked)
-  issue(tab, "A", 6, 7)
-  select(tab, 8, 9)
-  tab.click("Add to the draft handout")
+  issue_words(tab, "A", 6, 7)
+  add_to_draft(tab, 8, 9)
   tab.click("Select line 1")
   fill_in_correction(tab, unmarked.replace("rua", "e rua"))
   expect tab.texts(css(".outlook :is(h3, q)"))
@@ -100,18 +88,13 @@ test "a rewording lifts a phrase, and spreads a withdrawal and a keeper's passag
   set_time_limit(120s)
   tab = open_ten_words(unmarked)
   select(tab, 1, 2)
-  tab.click("Family withdraws")
-  for use in ["Classroom", "Take-home", "Publication"] { tab.click(use) }
-  tab.type("Who withdrew them", "Rangi")
-  tab.click("Withdraw these words")
+  withdraw(tab, uses: [:online])
   tab.click("Done")
   select(tab, 3, 4)
   keep_whole(tab, "A pair", keeper: "Hēmi")
   record_agreement(tab, "Classroom", "Hēmi")
   select(tab, 2, 3)
-  tab.click("Useful phrase")
-  tab.type("What it means", "Two, three")
-  tab.click("Save")
+  add_phrase(tab, "Two, three")
 
   correct(tab, 2, 3, "tekau mā rau")
   expect tab.count(css(".word.phrase")) == 0
@@ -131,7 +114,7 @@ test "a rewording lifts a phrase, and spreads a withdrawal and a keeper's passag
 test "two words that are run together belong to the handouts that had either" {
   set_time_limit(120s)
   tab = open_ten_words(unmarked)
-  for (title, first) in [("A", 1), ("B", 3), ("C", 5)] { issue(tab, title, first, first + 1) }
+  for (title, first) in [("A", 1), ("B", 3), ("C", 5)] { issue_words(tab, title, first, first + 1) }
   correct(tab, 2, 3, "ruatoru")
   expect statuses([4, 5, 6]) == ["Needs recall", "Needs recall", "In use"]
   expect [2, 1, 3, 4].map(word => listed_by_withdrawing(tab, word).join(""))

@@ -1,5 +1,5 @@
 import test_tabs { css, open_tab }
-import ./steps { change_detail, issue_tahi_rua, open_ten_words }
+import ./steps { change_detail, issue_words, open_ten_words }
 
 with test_tabs
 
@@ -50,7 +50,7 @@ test "the form saves the field that was edited, and leaves every other as it now
 test "a handout that prints an old title needs recall, until the title is changed back" {
   set_time_limit(120s)
   tab = open_ten_words()
-  issue_tahi_rua(tab)
+  issue_words(tab, "Counting", 1, 2)
   handout = open_tab("/handouts/4")
   change_detail(tab, "Title", "Te tatau")
   expect handout.is_visible("Needs recall")

@@ -1,18 +1,11 @@
-import test_tabs { BrowserTab, css, open_tab }
+import test_tabs { css, open_tab }
 import ../rules/helpers { ten_words }
-import ./steps { correct, open_ten_words, select }
+import ./steps { add_phrase, correct, lift_mark, open_ten_words, select }
 
 with test_tabs
 
 const withdrawal =
   "Lift Withdrawn by Ana Tauira: Moko: He aihikiriimi maaku? … koorero ki too maamaa!"
-
-fn lift(tab: BrowserTab, button: Str) {
-  tab.click("Marks and history")
-  tab.click(button)
-  tab.type("Who asked for this, or why", "Ana rang")
-  tab.click("Lift the mark")
-}
 
 test "the history has the newest mark first, and a withdrawal keeps its list of handouts" {
   tab = open_tab("/transcripts/3")
@@ -40,15 +33,17 @@ test "lifting a withdrawal needs a reason, restores its words, and stays on reco
   expect tab.is_disabled("Lift the mark")
   tab.click("Cancel")
 
-  lift(tab, withdrawal)
+  lift_mark(tab, withdrawal)
+  tab.click("Marks and history")
   expect tab.count(css(".word[data-consent=agreed]")) == 61
-  expect tab.has_text(css(".lifted small"), ": Ana rang") and not tab.is_visible(withdrawal)
+  expect tab.has_text(css(".lifted small"), ": The family rang") and not tab.is_visible(withdrawal)
   expect tab.count(css("nav .badge.danger")) == 0
 }
 
 test "lifting an agreement shows the handouts that relied on it" {
   tab = open_tab("/transcripts/2")
-  lift(tab, "Lift Agreed by Tama Tauira: Pōua: Mōrena, e te … tāua ki te kāika.")
+  lift_mark(tab, "Lift Agreed by Tama Tauira: Pōua: Mōrena, e te … tāua ki te kāika.")
+  tab.click("Marks and history")
   expect tab.count(css(".word[data-consent=silent]")) == 70
   expect tab.texts(css(".lifted .tracing :is(a, .badge)"))
     == ["Giving instructions", "Needs recall"]
@@ -82,9 +77,7 @@ test "the history has each correction, which can't be lifted, and the text as fi
   set_time_limit(120s)
   tab = open_ten_words()
   select(tab, 2, 3)
-  tab.click("Useful phrase")
-  tab.type("What it means", "Two, three")
-  tab.click("Save")
+  add_phrase(tab, "Two, three")
   correct(tab, 0, 3, "kore tahi e rua toru")
   correct(tab, 5, 5, "Wha")
   tab.reload()

@@ -1,5 +1,5 @@
 import test_tabs { css, open_tab }
-import ./steps { keep_whole, select }
+import ./steps { acknowledge, keep_whole, lift_mark, select, words }
 
 with test_tabs
 
@@ -30,7 +30,7 @@ test "a handout's copy has its words, sources, acknowledgments, phrases and term
 
 test "a handout with withdrawn words shows which, and can't be printed or copied" {
   tab = open_tab("/handouts/3")
-  expect tab.texts(css("del")).join(" ")
+  expect words(tab, "del")
     == "Moko: He aihikiriimi maaku? Koro: Aae, engari kaua e koorero ki too maamaa!"
   expect tab.texts(css(".advice p")) == [
     "It has words that were withdrawn.",
@@ -94,17 +94,8 @@ test "a handout that's flagged for any reason can't be printed or copied" {
   select(tab, 29, 30)
   match change {
     :cut => keep_whole(tab, "A question and its answer")
-    :miscredited => {
-      tab.click("Acknowledge")
-      tab.type("What to print with any of these words", "Nā Mere")
-      tab.click("Save")
-    }
-    :unagreed => {
-      tab.click("Marks and history")
-      tab.click("Lift Agreed by Hine Tauira: Kuia: Tēnā koe, e … wai koe i ako?")
-      tab.type("Who asked for this, or why", "Hine rang")
-      tab.click("Lift the mark")
-    }
+    :miscredited => acknowledge(tab, "Nā Mere")
+    :unagreed => lift_mark(tab, "Lift Agreed by Hine Tauira: Kuia: Tēnā koe, e … wai koe i ako?")
   }
 
   tab.visit("/handouts/1")

@@ -1,39 +1,31 @@
-import test_tabs { BrowserTab, css, open_tab, role }
+import test_tabs { BrowserTab, css, open_blank_tab, open_tab, role }
 import ./steps {
-  back_up, change_detail, choose_file, correct, fill_in_transcript, keep_whole, name_draft,
-  open_ten_words, record_agreement, select, withdraw,
+  add_agreed_transcript, add_phrase, back_up, change_detail, choose_file, correct,
+  delete_transcript, issue_draft, issue_words, keep_whole, open_ten_words, record_agreement,
+  restore, select, withdraw, words,
 }
 
 with test_tabs
 
-// Leaves the tab on a new transcript, with its one line selected and agreed for the classroom.
-fn add_agreed_transcript(tab: BrowserTab) {
-  tab.visit("/paste")
-  fill_in_transcript(tab, "Tēnā koe, e te w'ānau")
-  tab.click("Save the transcript")
-  tab.click("Select line 1")
-  record_agreement(tab, "Classroom", "Rāwiri")
-}
+const greeting = "Tēnā koe, e te w'ānau"
 
 test "a backup carries the words and the wishes to another computer" {
   first = open_tab("/")
-  add_agreed_transcript(first)
+  add_agreed_transcript(first, greeting)
   second = open_tab("/", browser: "laptop")
-  choose_file(second, back_up(first))
-  second.click(role(:button, "Restore"))
+  restore(second, back_up(first))
   second.click("Te w'are")
-  expect second.texts(css(".word[data-consent=agreed]")).join(" ") == "Tēnā koe, e te w'ānau"
+  expect words(second, ".word[data-consent=agreed]") == greeting
 }
 
 test "a backup from before a withdrawal can't bring its words back" {
   tab = open_tab("/")
-  add_agreed_transcript(tab)
+  add_agreed_transcript(tab, greeting)
   backup = back_up(tab)
   tab.click("Te w'are")
   tab.click("Select line 1")
   withdraw(tab)
-  choose_file(tab, backup)
-  tab.click(role(:button, "Restore"))
+  restore(tab, backup)
   expect tab.has_text(css(".toasts"), "Nothing was changed.")
   tab.click("Te w'are")
   expect tab.count(css(".word[data-consent=withdrawn]")) == 5
@@ -50,10 +42,9 @@ test "removing the samples keeps a real handout, and the sample that it quotes" 
   tab = open_tab("/transcripts/2")
   tab.click("Listen to me")
   tab.click("Add to the draft handout")
-  add_agreed_transcript(tab)
+  add_agreed_transcript(tab, greeting)
   tab.click("Add to the draft handout")
-  name_draft(tab, "Mine")
-  tab.click("Issue and record")
+  issue_draft(tab, "Mine")
   tab.visit("/")
   tab.click("Remove the samples")
   tab.click(role(:button, "Remove"))
@@ -104,7 +95,7 @@ test "saved data that can't be read can still be rescued after something new is 
 
 test "a backup is checked against a withdrawal that this tab hasn't heard of" {
   tab = open_tab("/")
-  add_agreed_transcript(tab)
+  add_agreed_transcript(tab, greeting)
   backup = back_up(tab)
   office = open_tab("/", browser: "office")
   office.store(:unsent, "archive", tab.stored(:unsent, "archive"))
@@ -121,7 +112,7 @@ test "a backup is checked against a withdrawal that this tab hasn't heard of" {
 
 test "a withdrawal that couldn't be saved is saved with the next change" {
   tab = open_tab("/")
-  add_agreed_transcript(tab)
+  add_agreed_transcript(tab, greeting)
   tab.set_storage_full(true)
   withdraw(tab)
   tab.click("Done")
@@ -135,7 +126,7 @@ test "a withdrawal that couldn't be saved is saved with the next change" {
 
 test "a withdrawal that couldn't be saved isn't silently lost when another tab saves" {
   tab = open_tab("/")
-  add_agreed_transcript(tab)
+  add_agreed_transcript(tab, greeting)
   other = open_tab("/transcripts/4")
   tab.set_storage_full(true)
   withdraw(tab)
@@ -149,17 +140,14 @@ test "a withdrawal that couldn't be saved isn't silently lost when another tab s
 
 test "deleting a withdrawn transcript doesn't let an old backup bring its words back" {
   tab = open_tab("/")
-  add_agreed_transcript(tab)
+  add_agreed_transcript(tab, greeting)
   backup = back_up(tab)
   tab.click("Te w'are")
   tab.click("Select line 1")
   withdraw(tab)
   tab.click("Done")
-  tab.click("More")
-  tab.click("Delete the transcript")
-  tab.click(role(:button, "Delete"))
-  choose_file(tab, backup)
-  tab.click(role(:button, "Restore"))
+  delete_transcript(tab)
+  restore(tab, backup)
   expect tab.count(css(".shelf > li")) == 3
   expect tab.has_text(css(".toasts"), "Nothing was changed.")
 }
@@ -176,21 +164,14 @@ test "restoring a backup empties the draft" {
 
 test "every way of writing a long vowel reaches the paper and the clipboard, through a backup" {
   spellings = "Māori Ma\u{304}ori Maaori Mäori ŌTĀKOU w'ānau ‘aere ʻōku Ḵāi"
-  first = open_tab("/paste")
-  fill_in_transcript(first, spellings)
-  first.click("Save the transcript")
-  first.click("Select line 1")
-  record_agreement(first, "Classroom", "Rāwiri")
-  first.click("Useful phrase")
-  first.type("What it means", "Spellings")
-  first.click("Save")
+  first = open_blank_tab()
+  add_agreed_transcript(first, spellings)
+  add_phrase(first, "Spellings")
   first.click("Add to the draft handout")
-  name_draft(first, "Kupu")
-  first.click("Issue and record")
+  issue_draft(first, "Kupu")
 
   second = open_tab("/", browser: "laptop")
-  choose_file(second, back_up(first))
-  second.click(role(:button, "Restore"))
+  restore(second, back_up(first))
   second.visit("/handouts/4")
   expect second.texts(css(".sheet :is(blockquote, dt)")) == [spellings, spellings]
   second.click("Copy the text")
@@ -198,21 +179,14 @@ test "every way of writing a long vowel reaches the paper and the clipboard, thr
   expect lines.has(spellings) and lines.has("{spellings} — Spellings")
 }
 
-fn issue_handout(tab: BrowserTab) {
-  add_agreed_transcript(tab)
-  tab.click("Add to the draft handout")
-  name_draft(tab, "Mine")
-  tab.click("Issue and record")
-}
-
 test "an old backup doesn't bring back a speaker's earlier name unasked" {
   tab = open_tab("/")
-  issue_handout(tab)
+  add_agreed_transcript(tab, greeting)
+  issue_words(tab, "Mine", 0, 4)
   backup = back_up(tab)
   tab.click("Te w'are")
   change_detail(tab, "Speaker", "A kuia")
-  choose_file(tab, backup)
-  tab.click(role(:button, "Restore"))
+  restore(tab, backup)
   expect tab.texts(css("nav .badge.danger")) == ["2 to recall"]
   expect tab.has_text(css("dialog"), "“Te w'are”: the speaker goes from “A kuia” to “Kui Tauira”.")
   tab.click("Cancel")
@@ -221,8 +195,9 @@ test "an old backup doesn't bring back a speaker's earlier name unasked" {
 
 test "an old backup doesn't take a handout off the list to recall unasked" {
   tab = open_tab("/")
-  issue_handout(tab)
-  tab.click("Te w'are")
+  add_agreed_transcript(tab, greeting)
+  issue_words(tab, "Mine", 0, 4)
+  select(tab, 0, 4)
   withdraw(tab)
   tab.click("Done")
   tab.visit("/handouts/4")
@@ -231,36 +206,31 @@ test "an old backup doesn't take a handout off the list to recall unasked" {
   backup = back_up(tab)
   tab.visit("/handouts/4")
   tab.click("Copies are still out")
-  choose_file(tab, backup)
-  tab.click(role(:button, "Restore"))
+  restore(tab, backup)
   expect tab.texts(css("nav .badge.danger")) == ["2 to recall"]
   expect tab.has_text(css("dialog"), "Handout 4 will be marked as recalled.")
 }
 
 test "an old backup doesn't bring back a deleted transcript, without its protections, unasked" {
   tab = open_tab("/")
-  add_agreed_transcript(tab)
+  add_agreed_transcript(tab, greeting)
   backup = back_up(tab)
   tab.click("Te w'are")
   tab.click("Select line 1")
   keep_whole(tab, "One greeting")
-  tab.click("More")
-  tab.click("Delete the transcript")
-  tab.click(role(:button, "Delete"))
-  choose_file(tab, backup)
-  tab.click(role(:button, "Restore"))
+  delete_transcript(tab)
+  restore(tab, backup)
   expect tab.count(css(".shelf > li")) == 3
   expect tab.has_text(css("dialog"), "“Te w'are” seems to have been deleted here.")
 }
 
 test "a later backup brings its new details, once someone says that they're right" {
   office = open_tab("/")
-  add_agreed_transcript(office)
+  add_agreed_transcript(office, greeting)
   laptop = open_tab("/", browser: "laptop")
   laptop.store(:unsent, "archive", office.stored(:unsent, "archive"))
   change_detail(office, "Who speaks for the family", "Huia")
-  choose_file(laptop, back_up(office))
-  laptop.click(role(:button, "Restore"))
+  restore(laptop, back_up(office))
   expect laptop.has_text(css("dialog"), "the family’s contact goes from “Rāwiri” to “Huia”.")
   laptop.click("Yes, restore it")
   laptop.click("Te w'are")
@@ -268,11 +238,9 @@ test "a later backup brings its new details, once someone says that they're righ
 }
 
 fn is_restored(tab: BrowserTab, backup: [u8]) -> Bool {
-  choose_file(tab, backup)
-  tab.click(role(:button, "Restore"))
-  is_done = tab.has_text(css(".toasts"), "The backup is restored.")
-  expect is_done != tab.has_text(css(".toasts"), "Nothing was changed.")
-  is_done
+  said = restore(tab, backup)
+  expect said.contains("The backup is restored.") != said.contains("Nothing was changed.")
+  said.contains("The backup is restored.")
 }
 
 test "a backup that lacks a correction is refused, and one that adds it is restored" {
@@ -294,8 +262,6 @@ test "a backup that lacks a correction is refused, and one that adds it is resto
   select(tab, 7, 7)
   withdraw(tab)
   tab.click("Done")
-  tab.click("More")
-  tab.click("Delete the transcript")
-  tab.click(role(:button, "Delete"))
+  delete_transcript(tab)
   expect not is_restored(tab, first) and not is_restored(tab, second)
 }

@@ -1,5 +1,5 @@
 import test_tabs { css, open_tab }
-import ./steps { keep_whole, record_agreement, select }
+import ./steps { acknowledge, add_phrase, keep_whole, record_agreement, select, words }
 
 with test_tabs
 
@@ -73,9 +73,7 @@ test "a phrase, a protected passage and an acknowledgment each take effect" {
   tab.press("enter")
   tab.click("Select line 1")
   keep_whole(tab, "One breath")
-  tab.click("Acknowledge")
-  tab.type("What to print with any of these words", "Nā Koro")
-  tab.click("Save")
+  acknowledge(tab, "Nā Koro")
 
   tab.reload()
   tab.click("Grandchild")
@@ -98,9 +96,7 @@ test "after a single word is marked, the next click doesn't reach back to it" {
   tab = open_tab("/transcripts/3")
   tab.click(css("#word-10"))
   expect tab.is_visible("Now choose the last word, or this one again.")
-  tab.click("Useful phrase")
-  tab.type("What it means", "Bus")
-  tab.click("Save")
+  add_phrase(tab, "Bus")
   tab.click(css("#word-17"))
   expect tab.texts(css(".chosen")) == ["Koro?"]
 }
@@ -108,20 +104,15 @@ test "after a single word is marked, the next click doesn't reach back to it" {
 test "a phrase inside a protected passage is just the words that were selected" {
   tab = open_tab("/transcripts/1")
   select(tab, 48, 50)
-  tab.click("Useful phrase")
-  tab.type("What it means", "Knead the dough")
-  tab.click("Save")
-  expect tab.texts(css(".protected.phrase")).join(" ")
-    == "horoia ō ringaringa. pokepokea te parāoa."
+  add_phrase(tab, "Knead the dough")
+  expect words(tab, ".protected.phrase") == "horoia ō ringaringa. pokepokea te parāoa."
 }
 
 // The recipe, which stays whole, is words 43 to 55.
 test "an acknowledgment or a protection inside a passage is just the words that were selected" {
   tab = open_tab("/transcripts/1")
   select(tab, 48, 50)
-  tab.click("Acknowledge")
-  tab.type("What to print with any of these words", "Nā Mere")
-  tab.click("Save")
+  acknowledge(tab, "Nā Mere")
   keep_whole(tab, "One step")
   tab.click("Marks and history")
   expect tab.texts(css("ol > li:nth-child(-n+2) :is(.head strong, .words)"))

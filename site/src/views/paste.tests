@@ -1,8 +1,8 @@
-import test_tabs { BrowserTab, css, open_tab, role, wait }
+import test_tabs { BrowserTab, css, open_blank_tab, open_tab, wait }
 import ../rules/helpers { ten_words }
 import ./steps {
-  change_detail, correct, delete_transcript, fill_in_transcript, keep_whole, lift_mark,
-  open_ten_words, record_agreement, select, withdraw,
+  add_transcript, change_detail, correct, delete_transcript, fill_in_transcript, keep_whole,
+  lift_mark, open_ten_words, record_agreement, select, withdraw, words,
 }
 
 with test_tabs
@@ -33,11 +33,7 @@ test "a half-filled form can't be saved, and is still there after a look elsewhe
 
 test "pasting the same words again leads to the first copy" {
   tab = open_tab("/")
-  for _ in 0..2 {
-    tab.visit("/paste")
-    fill_in_transcript(tab, "Kia ora koutou")
-    tab.click("Save the transcript")
-  }
+  for _ in 0..2 { add_transcript(tab, "Kia ora koutou") }
 
   tab.click("Open it")
   expect tab.address().ends_with("/transcripts/4")
@@ -64,22 +60,16 @@ test "a near copy is refused with the first one's title, and stays in the form" 
 
 test "a change of contact changes whom to ask" {
   tab = open_tab("/transcripts/2")
-  tab.click("More")
-  tab.click("Edit the details")
-  tab.type("Who speaks for the family", "Huia")
-  tab.click("Save")
+  change_detail(tab, "Who speaks for the family", "Huia")
   tab.click("Check online use")
   tab.click("Select line 1")
   expect tab.texts(css(".asks strong")) == ["Huia"]
 }
 
 test "a transcript can be deleted, unless a handout quotes it" {
-  tab = open_tab("/paste")
-  fill_in_transcript(tab, "Kia ora")
-  tab.click("Save the transcript")
-  tab.click("More")
-  tab.click("Delete the transcript")
-  tab.click(role(:button, "Delete"))
+  tab = open_blank_tab()
+  add_transcript(tab, "Kia ora")
+  delete_transcript(tab)
   expect tab.count(css(".shelf > li")) == 3
 
   tab.click("He kapu tī")
@@ -121,10 +111,7 @@ test "a withdrawal outlasts deleting the transcript and pasting it again, until 
   set_time_limit(120s)
   tab = open_ten_words()
   select(tab, 1, 2)
-  tab.click("Family withdraws")
-  for use in ["Classroom", "Take-home", "Publication"] { tab.click(use) }
-  tab.type("Who withdrew them", "Rangi")
-  tab.click("Withdraw these words")
+  withdraw(tab, uses: [:online])
   tab.click("Done")
   delete_and_paste_again(tab)
   expect tab.has_text(css(".toasts"), "An earlier withdrawal still stands")
@@ -185,7 +172,7 @@ test "withdrawals and a keeper's passage come back in the first wording, or in t
   delete_and_paste_again(tab, wording)
   for use in ["classroom use", "take-home use", "online use", "publication"] {
     tab.click("Check {use}")
-    expect tab.texts(css(".word[data-consent=withdrawn]")).join(" ") == withdrawn
+    expect words(tab, ".word[data-consent=withdrawn]") == withdrawn
   }
 
   tab.click("Marks and history")

@@ -1,9 +1,9 @@
 // Withdrawals that come back when a transcript is corrected into the words of a deleted one.
-import test_tabs { BrowserTab, css, open_tab, role }
+import test_tabs { BrowserTab, css, open_tab }
 import ../rules/helpers { line, slip }
 import ./steps {
-  add_transcript, back_up, choose_file, correct, delete_transcript, lift_mark, name_draft,
-  record_agreement, select, withdraw,
+  add_agreed_transcript, add_transcript, agree_to_first_line, back_up, correct, delete_transcript,
+  issue_words, lift_mark, restore, select, withdraw, words,
 }
 
 with test_tabs
@@ -15,27 +15,15 @@ fn withdraw_and_delete(tab: BrowserTab, first: Int, last: Int, by: Str) {
   delete_transcript(tab)
 }
 
-fn agree_to_all(tab: BrowserTab) {
-  tab.click("Select line 1")
-  record_agreement(tab, "Classroom", "Rāwiri")
-}
-
-fn restore(tab: BrowserTab, backup: [u8]) {
-  choose_file(tab, backup)
-  tab.click(role(:button, "Restore"))
-  tab.click("Yes, restore it")
-  tab.visit("/transcripts/4")
-}
-
 // Corrects "whā" or "wha". Just those words are then withdrawn, and the page says so if any are.
-fn expect_withdrawn_after(tab: BrowserTab, typed: Str, words: Str) {
+fn expect_withdrawn_after(tab: BrowserTab, typed: Str, withdrawn: Str) {
   // This takes any earlier notice away.
   tab.reload()
   correct(tab, 4, 4, typed)
-  expect tab.has_text(css("body"), "An earlier withdrawal still stands") == (words != "")
+  expect tab.has_text(css("body"), "An earlier withdrawal still stands") == (withdrawn != "")
   for use in ["classroom use", "take-home use", "online use", "publication"] {
     tab.click("Check {use}")
-    expect tab.texts(css(".word[data-consent=withdrawn]")).join(" ") == words
+    expect words(tab, ".word[data-consent=withdrawn]") == withdrawn
   }
 }
 
@@ -49,7 +37,7 @@ test "lifting one person's withdrawal doesn't lift another's, and each stays lif
   withdraw_and_delete(tab, 2, 3, "Mere")
   add_transcript(tab, line)
   lift_mark(tab, "Lift Withdrawn by the family: {hines}")
-  agree_to_all(tab)
+  agree_to_first_line(tab)
   expect_withdrawn_after(tab, "wha", "rua toru")
 
   lift_mark(tab, "Lift Withdrawn by the family: rua toru")
@@ -63,14 +51,12 @@ test "a withdrawal comes back to a restored transcript that has the deleted one'
   withdraw_and_delete(tab, 2, 3, "Hine")
 
   laptop = open_tab("/", browser: "laptop")
-  add_transcript(laptop, slip)
-  agree_to_all(laptop)
-  select(laptop, 2, 3)
-  laptop.click("Add to the draft handout")
-  name_draft(laptop, "Counting")
-  laptop.click("Issue and record")
+  add_agreed_transcript(laptop, slip)
+  issue_words(laptop, "Counting", 2, 3)
 
   restore(tab, back_up(laptop))
+  tab.click("Yes, restore it")
+  tab.visit("/transcripts/4")
   expect_withdrawn_after(tab, "whā", "rua toru")
   tab.visit("/handouts/4")
   expect tab.is_visible("Needs recall")
@@ -90,18 +76,16 @@ test "a withdrawal that's lifted in a deleted transcript's first wording is lift
 test "a restored transcript's own withdrawal doesn't come back to it from every use" {
   set_time_limit(120s)
   tab = open_tab("/")
-  add_transcript(tab, line)
-  agree_to_all(tab)
+  add_agreed_transcript(tab, line)
   select(tab, 2, 3)
-  tab.click("Family withdraws")
-  for use in ["Classroom", "Take-home", "Publication"] { tab.click(use) }
-  tab.type("Who withdrew them", "Hine")
-  tab.click("Withdraw these words")
+  withdraw(tab, by: "Hine", uses: [:online])
   tab.click("Done")
   backup = back_up(tab)
   tab.click("Te w'are")
   delete_transcript(tab)
   restore(tab, backup)
+  tab.click("Yes, restore it")
+  tab.visit("/transcripts/4")
   for typed in ["wha", "whā"] { correct(tab, 4, 4, typed) }
   expect tab.count(css(".word[data-consent=agreed]")) == 7
 }
@@ -117,8 +101,7 @@ test "a withdrawal isn't mistaken for one just like it that another computer has
   add_transcript(laptop, line)
   lift_mark(laptop, "Lift Withdrawn by the family: rua toru")
   correct(laptop, 4, 4, "wha")
-  choose_file(tab, back_up(laptop))
-  tab.click(role(:button, "Restore"))
+  restore(tab, back_up(laptop))
   tab.visit("/transcripts/5")
   expect_withdrawn_after(tab, "whā", "rua toru")
 }

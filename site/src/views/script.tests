@@ -1,10 +1,9 @@
-import test_tabs { BrowserTab, css, open_blank_tab, open_tab }
+import test_tabs { css, open_blank_tab, open_tab }
+import ./steps { words }
 
 with test_tabs
 
 fn word(position: Int) -> Text { css("#word-{position}") }
-
-fn words(tab: BrowserTab, selector: Str) -> Text { tab.texts(css(selector)).join(" ") }
 
 test "two clicks select from one word to another, and a third begins again" {
   tab = open_tab("/transcripts/1")

@@ -1,10 +1,10 @@
 import json
-import test_tabs { BrowserTab, css, open_tab, role }
+import test_tabs { BrowserTab, css, open_blank_tab, open_tab }
 import ../rules/archive { Archive }
 import ../rules/helpers { before_labels }
 import ./steps {
-  add_transcript, back_up, choose_file, correct, fill_in_transcript, name_draft, record_agreement,
-  select, withdraw,
+  acknowledge, add_phrase, add_to_draft, add_transcript, back_up, correct, name_draft,
+  record_agreement, restore, select, withdraw, words,
 }
 
 with test_tabs
@@ -14,11 +14,6 @@ with test_tabs
 const before_line_ends: [u8] = embed "../rules/golden/before-line-ends.json"
 
 const three_lines = "Pōua: tahi rua toru\nwhā rima: ono\nTe Rina: whitu waru"
-
-fn add(tab: BrowserTab, first: Int, last: Int) {
-  select(tab, first, last)
-  tab.click("Add to the draft handout")
-}
 
 fn expect_in_use(tab: BrowserTab, extracts: [Text]) {
   expect tab.texts(css("blockquote")) == extracts and tab.is_visible("In use")
@@ -39,9 +34,8 @@ fn copied_paragraphs(tab: BrowserTab) -> List<Text> {
 
 // Opens transcript 4, which has the three lines, agreed from the word at `first` on.
 fn open_three_lines(first: Int = 0) -> BrowserTab {
-  tab = open_tab("/paste")
-  fill_in_transcript(tab, three_lines)
-  tab.click("Save the transcript")
+  tab = open_blank_tab()
+  add_transcript(tab, three_lines)
   select(tab, first, 10)
   record_agreement(tab, "Classroom", "Rāwiri")
   tab.visit("/transcripts/4")
@@ -50,9 +44,9 @@ fn open_three_lines(first: Int = 0) -> BrowserTab {
 
 test "an extract from further along a line has its label and dots, and nothing else changes" {
   tab = open_tab("/transcripts/1")
-  add(tab, 17, 20)
+  add_to_draft(tab, 17, 20)
   expect tab.is_visible("An extract of 4 words")
-  expect tab.texts(css(".chosen")).join(" ") == "Kei te pēhea koe?"
+  expect words(tab, ".chosen") == "Kei te pēhea koe?"
   issue_as(tab, ["Moko: … Kei te pēhea koe?"])
   expect tab.texts(css(".sheet :is(dt, dd)")) == ["Kei te pēhea koe?", "How are you?"]
   paragraphs = copied_paragraphs(tab)
@@ -64,21 +58,21 @@ test "an extract from further along a line has its label and dots, and nothing e
 
 test "an extract from just after the label reads as the whole line does" {
   tab = open_tab("/transcripts/1")
-  add(tab, each(84, 85), 89)
+  add_to_draft(tab, each(84, 85), 89)
   issue_as(tab, ["Moko: Māku ngā rīhi e horoi."])
   expect copied_paragraphs(tab)[1] == "Moko: Māku ngā rīhi e horoi."
 }
 
 test "an extract that runs on to the next line has a speaker on both" {
   tab = open_tab("/transcripts/1")
-  add(tab, 26, 32)
+  add_to_draft(tab, 26, 32)
   issue_as(tab, ["Kuia: … He kapu tī māu? Moko: Āe, koa."])
   expect copied_paragraphs(tab)[1] == "Kuia: … He kapu tī māu?\nMoko: Āe, koa."
 }
 
 test "the label goes in front of the widened extract" {
   tab = open_tab("/transcripts/1")
-  add(tab, 48, 48)
+  add_to_draft(tab, 48, 48)
   expect tab.is_visible("An extract of 13 words")
   issue_as(tab, [
     "Kuia: … Tuatahi, horoia ō ringaringa. Tuarua, pokepokea te parāoa. Tuatoru, kuhuna ki te umu.",
@@ -89,14 +83,13 @@ test "each extract has its own line's label or none, after a reload and a restor
   set_time_limit(120s)
   extracts: List<Text> = ["Pōua: tahi", "Pōua: … toru", "ono", "waru"]
   tab = open_three_lines()
-  for word in [1, 3, 6, 10] { add(tab, word, word) }
+  for word in [1, 3, 6, 10] { add_to_draft(tab, word, word) }
   issue_as(tab, extracts)
   tab.reload()
   expect_in_use(tab, extracts)
 
   other = open_tab("/", browser: "laptop")
-  choose_file(other, back_up(tab))
-  other.click(role(:button, "Restore"))
+  restore(other, back_up(tab))
   other.visit("/handouts/4")
   expect_in_use(other, extracts)
 }
@@ -114,7 +107,7 @@ test "a handout from before there were labels gains none, but one that's started
 
 test "an extract whose label isn't agreed goes out without it, and doesn't gain it later" {
   tab = open_three_lines(first: 1)
-  add(tab, 3, 3)
+  add_to_draft(tab, 3, 3)
   issue_as(tab, ["toru"])
   expect copied_paragraphs(tab)[1] == "toru"
   tab.visit("/transcripts/4")
@@ -141,7 +134,7 @@ test "withdrawing a label lists its handout, strikes it out there, and takes it 
 
 test "a handout keeps the label that it printed when that's corrected, and needs recall" {
   tab = open_three_lines()
-  add(tab, 3, 3)
+  add_to_draft(tab, 3, 3)
   issue_as(tab, ["Pōua: … toru"])
   tab.visit("/transcripts/4")
   correct(tab, 0, 0, "Poua:")
@@ -154,11 +147,9 @@ test "a handout keeps the label that it printed when that's corrected, and needs
 test "the panel says that a label's acknowledgment is printed, and it is" {
   tab = open_three_lines()
   select(tab, 0, 1)
-  tab.click("Acknowledge")
-  tab.type("What to print with any of these words", "Nā Pōua")
-  tab.click("Save")
+  acknowledge(tab, "Nā Pōua")
   tab.visit("/transcripts/4")
-  add(tab, 3, 3)
+  add_to_draft(tab, 3, 3)
   expect tab.texts(css(".acknowledgments p")) == ["Nā Pōua"]
   issue_as(tab, ["Pōua: … toru"])
   expect tab.texts(css(".acknowledgment")) == ["Nā Pōua"]
@@ -173,12 +164,12 @@ test "a word processor's line break ends a line, and is kept as it was pasted" {
   expect tab.texts(css(".line-number")) == ["1", "2"]
   select(tab, 0, 8)
   record_agreement(tab, "Classroom", "Rāwiri")
-  add(tab, 5, 8)
+  add_to_draft(tab, 5, 8)
   issue_as(tab, ["Moko: Kei te aha koe?"])
   one_line = tab.bounding_box(css("blockquote")).height
 
   tab.visit("/transcripts/4")
-  add(tab, 0, 8)
+  add_to_draft(tab, 0, 8)
   issue_as(tab, ["Kuia: Kei te pai. Moko: Kei te aha koe?"])
   expect (tab.bounding_box(css("blockquote")).height / one_line).round() == 2.0
   expect copied_paragraphs(tab)[1] == "Kuia: Kei te pai.\nMoko: Kei te aha koe?"
@@ -208,9 +199,7 @@ test "such a break is a newline in a glossary, a phrase, a request and the histo
   tab.click("Copy a request to Rāwiri")
   expect tab.copied()?.contains("“Tahi\nRua\ntoru”") == true
   record_agreement(tab, "Classroom", "Rāwiri")
-  tab.click("Useful phrase")
-  tab.type("What it means", "One, two, three")
-  tab.click("Save")
+  add_phrase(tab, "One, two, three")
   tab.click("Add to the draft handout")
   tab.click("Marks and history")
   tab.click("The text as first pasted")

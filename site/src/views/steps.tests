@@ -1,9 +1,13 @@
 // Steps that several page tests share.
-import test_tabs { BrowserTab, css, open_tab, role }
+import test_tabs { BrowserTab, css, open_blank_tab, role }
 import ../rules/helpers { ten_words }
+import ../rules/marks { Use }
 
 // This is what Chromium gives a site, in UTF-16 units.
 pub const capacity = 5 * 1024 * 1024
+
+// All the words that a selector matches.
+pub fn words(tab: BrowserTab, selector: Str) -> Text { tab.texts(css(selector)).join(" ") }
 
 pub fn fill_in_transcript(tab: BrowserTab, text: Str) {
   tab.type("Title", "Te w'are")
@@ -38,6 +42,36 @@ pub fn record_agreement(tab: BrowserTab, use: Str, by: Str) {
   tab.click("Record the agreement")
 }
 
+pub fn agree_to_first_line(tab: BrowserTab) {
+  tab.click("Select line 1")
+  record_agreement(tab, "Classroom", "Rāwiri")
+}
+
+// Leaves the tab on the new transcript, with its first line selected and agreed for the classroom.
+pub fn add_agreed_transcript(tab: BrowserTab, text: Str) {
+  add_transcript(tab, text)
+  agree_to_first_line(tab)
+}
+
+// Opens a tab on such a transcript, which is number 4.
+pub fn open_ten_words(text: Str = ten_words) -> BrowserTab {
+  tab = open_blank_tab()
+  add_agreed_transcript(tab, text)
+  tab
+}
+
+pub fn add_phrase(tab: BrowserTab, meaning: Str) {
+  tab.click("Useful phrase")
+  tab.type("What it means", meaning)
+  tab.click("Save")
+}
+
+pub fn acknowledge(tab: BrowserTab, text: Str) {
+  tab.click("Acknowledge")
+  tab.type("What to print with any of these words", text)
+  tab.click("Save")
+}
+
 pub fn keep_whole(tab: BrowserTab, reason: Str, keeper: Str = "") {
   tab.click("Keep whole")
   tab.type("Why it stays whole", reason)
@@ -45,14 +79,10 @@ pub fn keep_whole(tab: BrowserTab, reason: Str, keeper: Str = "") {
   tab.click("Save")
 }
 
-pub fn name_draft(tab: BrowserTab, title: Str) {
-  tab.click(css("nav a[href='/draft']"))
-  tab.type("Title", title)
-  tab.type("Issued by", "Matua Hēmi")
-}
-
-pub fn withdraw(tab: BrowserTab, by: Str = "Rangi") {
+// Leaves the list of handouts open.
+pub fn withdraw(tab: BrowserTab, by: Str = "Rangi", uses: [Use] = Use.all) {
   tab.click("Family withdraws")
+  for use in Use.all.filter(use => not uses.has(use)) { tab.click(use.label) }
   tab.type("Who withdrew them", by)
   tab.click("Withdraw these words")
 }
@@ -99,21 +129,33 @@ pub fn choose_file(tab: BrowserTab, contents: [u8]) {
   tab.type(css("input[type=file]"), "backup.json")
 }
 
-// Opens transcript 4, which has the ten words. Rāwiri has agreed to them all for the classroom.
-pub fn open_ten_words(text: Str = ten_words) -> BrowserTab {
-  tab = open_tab("/paste")
-  fill_in_transcript(tab, text)
-  tab.click("Save the transcript")
-  tab.click("Select line 1")
-  record_agreement(tab, "Classroom", "Rāwiri")
-  tab
+// Says yes to the first question that a restore asks, and returns the notices that follow.
+pub fn restore(tab: BrowserTab, backup: [u8]) -> ignorable Text {
+  choose_file(tab, backup)
+  tab.click(role(:button, "Restore"))
+  words(tab, ".toasts")
 }
 
-// Issues "tahi rua" as handout 4, and goes back to those words.
-pub fn issue_tahi_rua(tab: BrowserTab) {
-  select(tab, 1, 2)
+pub fn add_to_draft(tab: BrowserTab, first: Int, last: Int) {
+  select(tab, first, last)
   tab.click("Add to the draft handout")
-  name_draft(tab, "Counting")
+}
+
+pub fn name_draft(tab: BrowserTab, title: Str) {
+  tab.click(css("nav a[href='/draft']"))
+  tab.type("Title", title)
+  tab.type("Issued by", "Matua Hēmi")
+}
+
+// Leaves the tab on the new handout. The first is number 4.
+pub fn issue_draft(tab: BrowserTab, title: Str) {
+  name_draft(tab, title)
   tab.click("Issue and record")
-  tab.click(css(".sources a"))
+}
+
+// Issues some words of transcript 4, and goes back to it.
+pub fn issue_words(tab: BrowserTab, title: Str, first: Int, last: Int) {
+  add_to_draft(tab, first, last)
+  issue_draft(tab, title)
+  tab.visit("/transcripts/4")
 }

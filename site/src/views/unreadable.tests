@@ -1,7 +1,7 @@
 // Restoring a backup when saved data can't be read or storage is short, and discarding that data.
 import test_tabs { BrowserTab, css, open_tab, role }
 import ../rules/helpers { line }
-import ./steps { add_transcript, back_up, capacity, choose_file, withdraw }
+import ./steps { add_transcript, back_up, capacity, restore, withdraw }
 
 with test_tabs
 
@@ -12,13 +12,6 @@ fn damage(tab: BrowserTab, text: Str) -> List<u8> {
   tab.store(:unsent, "archive", text)
   tab.reload()
   backup
-}
-
-// Returns what the page says.
-fn restore(tab: BrowserTab, backup: [u8]) -> Text {
-  choose_file(tab, backup)
-  tab.click(role(:button, "Restore"))
-  tab.texts(css(".toasts")).join(" ")
 }
 
 fn downloaded_by(tab: BrowserTab, button: Str) -> Text {
@@ -87,7 +80,7 @@ test "archives that were damaged in turn are each offered, and discarded one at 
   tab = open_tab("/")
   backup = damage(tab, "first")
   for text in ["second", "third"] {
-    _ = restore(tab, backup)
+    restore(tab, backup)
     tab.store(:unsent, "archive", text)
     tab.reload()
   }

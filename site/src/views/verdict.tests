@@ -1,5 +1,5 @@
 import test_tabs { css, open_tab }
-import ./steps { issue_tahi_rua, keep_whole, lift_mark, open_ten_words, record_agreement, select }
+import ./steps { issue_words, keep_whole, lift_mark, open_ten_words, record_agreement, select }
 
 with test_tabs
 
@@ -69,7 +69,8 @@ test "Mere's story waits for Mere, whoever else has agreed" {
 
 test "a keeper who's named later flags a handout, until they agree or the protection is lifted" {
   tab = open_ten_words()
-  issue_tahi_rua(tab)
+  issue_words(tab, "Counting", 1, 2)
+  select(tab, 1, 2)
   status = css(".tracing .badge")
   keep_whole(tab, "A pair", keeper: "Mere")
   expect tab.texts(status) == ["Needs recall"]
