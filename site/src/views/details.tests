@@ -1,5 +1,5 @@
-import test_tabs { css, open_tab }
-import ./steps { change_detail, issue_words, open_ten_words }
+import test_tabs { css, open_blank_tab, open_tab }
+import ./steps { add_transcript, change_detail, delete_transcript, issue_words, open_ten_words }
 
 with test_tabs
 
@@ -62,4 +62,41 @@ test "a handout that prints an old title needs recall, until the title is change
   change_detail(tab, "Who speaks for the family", "Huia")
   expect handout.is_visible("In use")
   expect handout.is_visible("Print") and handout.is_visible("Copy the text")
+}
+
+test "a change of contact changes whom to ask" {
+  tab = open_tab("/transcripts/2")
+  change_detail(tab, "Who speaks for the family", "Huia")
+  tab.click("Check online use")
+  tab.click("Select line 1")
+  expect tab.texts(css(".asks strong")) == ["Huia"]
+}
+
+test "renaming a speaker warns that handouts will need recall, and then flags them" {
+  tab = open_tab("/transcripts/1")
+  tab.click("More")
+  tab.click("Edit the details")
+  tab.type("Speaker", "A kuia")
+  expect tab.has_text(css("dialog .alert"), "will need recall")
+  tab.click("Save")
+  expect tab.texts(css("nav .badge.danger")) == ["3 to recall"]
+}
+
+test "a transcript can be deleted, unless a handout quotes it" {
+  tab = open_blank_tab()
+  add_transcript(tab, "Kia ora")
+  delete_transcript(tab)
+  expect tab.count(css(".shelf > li")) == 3
+
+  tab.click("He kapu tī")
+  tab.click("More")
+  tab.click("Delete the transcript")
+  expect tab.has_text(css(".toasts"), "Handouts quote this transcript")
+}
+
+test "the question before a deletion says what's kept" {
+  tab = open_ten_words()
+  tab.click("More")
+  tab.click("Delete the transcript")
+  expect tab.has_text(css("dialog"), "keeps a checksum of the text, and the places")
 }

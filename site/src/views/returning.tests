@@ -1,9 +1,10 @@
-// Withdrawals that come back when a transcript is corrected into the words of a deleted one.
-import test_tabs { BrowserTab, css, open_tab }
-import ../rules/helpers { line, slip }
+// Withdrawals that come back when a paste or a correction gives the words of a deleted transcript.
+import test_tabs { BrowserTab, css, open_tab, wait }
+import ../rules/helpers { line, slip, ten_words }
 import ./steps {
-  add_agreed_transcript, add_transcript, agree_to_first_line, back_up, correct, delete_transcript,
-  issue_words, lift_mark, restore, select, withdraw, words,
+  add_agreed_transcript, add_transcript, agree_to_first_line, back_up, change_detail, correct,
+  delete_transcript, fill_in_transcript, issue_words, keep_whole, lift_mark, open_ten_words,
+  record_agreement, restore, select, withdraw, words,
 }
 
 with test_tabs
@@ -13,6 +14,14 @@ fn withdraw_and_delete(tab: BrowserTab, first: Int, last: Int, by: Str) {
   withdraw(tab, by: by)
   tab.click("Done")
   delete_transcript(tab)
+}
+
+fn delete_and_paste_again(tab: BrowserTab, wording: Str = ten_words) {
+  delete_transcript(tab)
+  tab.click("Add a transcript")
+  fill_in_transcript(tab, wording)
+  tab.type("Who speaks for the family", "Huia")
+  tab.click("Save the transcript")
 }
 
 // Corrects "whā" or "wha". Just those words are then withdrawn, and the page says so if any are.
@@ -25,6 +34,87 @@ fn expect_withdrawn_after(tab: BrowserTab, typed: Str, withdrawn: Str) {
     tab.click("Check {use}")
     expect words(tab, ".word[data-consent=withdrawn]") == withdrawn
   }
+}
+
+test "a withdrawal outlasts deleting the transcript and pasting it again, until it's lifted" {
+  set_time_limit(120s)
+  tab = open_ten_words()
+  select(tab, 1, 2)
+  withdraw(tab, uses: [:online])
+  tab.click("Done")
+  delete_and_paste_again(tab)
+  expect tab.has_text(css(".toasts"), "An earlier withdrawal still stands")
+  wait(1m)
+
+  tab.click("Select line 1")
+  record_agreement(tab, "Classroom", "Huia")
+  select(tab, 3, 4)
+  expect tab.is_visible("Agreed for classroom use")
+  select(tab, 1, 2)
+  for use in ["publication", "online use", "take-home use", "classroom use"] {
+    tab.click("Check {use}")
+    expect tab.texts(css(".held p, .asks :is(strong, small)"))
+      == ["Withdrawn: 2 of 2 words", "Huia", "Speaks for the family"]
+  }
+
+  expect tab.stored(:unsent, "archive")?.contains("Rangi") == false
+  change_detail(tab, "Who speaks for the family", "Tama")
+  expect tab.texts(css(".asks strong")) == ["Tama"]
+  tab.click("Marks and history")
+  expect tab.has_text(css(".withdrawal > p"), "earlier copy of this transcript, which was deleted")
+  lift_mark(tab, "Lift Withdrawn by the family: tahi rua")
+  expect tab.is_visible("Agreed for classroom use")
+}
+
+test "a withdrawal that was lifted doesn't come back with the words, and nor does an agreement" {
+  tab = open_ten_words()
+  select(tab, 1, 2)
+  withdraw(tab)
+  tab.click("Done")
+  lift_mark(tab, "Lift Withdrawn by Rangi: tahi rua")
+  delete_and_paste_again(tab)
+  expect tab.count(css(".word[data-consent=silent]")) == 10
+  expect not tab.has_text(css("body"), "An earlier withdrawal still stands")
+}
+
+test "withdrawals and a keeper's passage come back in the first wording, or in the last" {
+  set_time_limit(120s)
+  tab = open_ten_words()
+  correct(tab, 2, 2, "e rua")
+  for word in [2, 7] {
+    select(tab, word, word)
+    withdraw(tab)
+    tab.click("Done")
+  }
+
+  select(tab, 9, 10)
+  keep_whole(tab, "The end", keeper: "Hēmi")
+  (wording, withdrawn) =
+    each((ten_words, "rua ono waru iwa"), (ten_words.replace("rua", "e rua"), "e ono waru iwa"))
+  delete_and_paste_again(tab, wording)
+  for use in ["classroom use", "take-home use", "online use", "publication"] {
+    tab.click("Check {use}")
+    expect words(tab, ".word[data-consent=withdrawn]") == withdrawn
+  }
+
+  tab.click("Marks and history")
+  expect tab.has_text(css("ol > li:first-child"), "were in someone’s care in an earlier copy")
+  for name in ["Hēmi", "Moana"] {
+    expect tab.stored(:unsent, "archive")?.contains(name) == false
+  }
+}
+
+test "a paste that's corrected into deleted words gets their withdrawals, and the page says so" {
+  set_time_limit(120s)
+  tab = open_ten_words()
+  select(tab, 6, 6)
+  withdraw(tab)
+  tab.click("Done")
+  delete_and_paste_again(tab, ten_words.replace("whā", "wha"))
+  expect not tab.has_text(css("body"), "An earlier withdrawal still stands")
+  correct(tab, 4, 4, "whā")
+  expect tab.has_text(css(".toasts"), "An earlier withdrawal still stands")
+  expect tab.texts(css(".word[data-consent=withdrawn]")) == ["ono"]
 }
 
 test "lifting one person's withdrawal doesn't lift another's, and each stays lifted" {
