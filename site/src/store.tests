@@ -2,16 +2,10 @@ import json
 import test_tabs { BrowserTab, css, open_tab }
 import ./views/steps {
   acknowledge, add_phrase, capacity, change_detail, fill_in_correction, fill_in_transcript,
-  issue_words, keep_whole, open_ten_words, record_agreement, withdraw,
+  issue_words, keep_whole, leave_free, open_ten_words, record_agreement, withdraw,
 }
 
 with test_tabs
-
-// Fills the storage with something else, until about this much is free.
-fn leave_free(tab: BrowserTab, free: Int) {
-  used = tab.stored(:unsent, "archive")?.utf16_size() else 0
-  tab.store(:local, "other", "x".repeat(capacity - used - free))
-}
 
 fn interview(number: Int, size: Int) -> Text {
   List.filled_by(size, word => "kupu{number}w{word}").join(" ")

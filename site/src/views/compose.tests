@@ -105,3 +105,34 @@ test "an extract that has been widened since it was drafted can still be removed
   tab.click("Remove Koro: Kia tere, … mai te pahi.")
   expect tab.is_visible("Choose a transcript")
 }
+
+test "starting from a handout asks before it replaces a draft" {
+  tab = open_tab("/handouts/1")
+  tab.click("Start a draft from this")
+  for (answer, title, extracts) in [
+    ("Cancel", "Welcoming a visitor", 1),
+    ("Replace", "Giving instructions", 2),
+  ] {
+    tab.visit("/handouts/2")
+    tab.click("Start a draft from this")
+    expect tab.has_text(css("dialog"), "Replace the draft that you’ve begun?")
+    tab.click(answer)
+    tab.visit("/draft")
+    expect tab.value("Title") == title and tab.count(css("blockquote")) == extracts
+  }
+}
+
+test "the preview says whom to ask in the place of held words, and leads to them" {
+  tab = open_tab("/handouts/3")
+  tab.click("Start a draft from this")
+  expect tab.count(css("blockquote")) == 0
+  expect tab.texts(css(".gap :is(strong, span)"))
+    == ["An extract from “Te pahi ki te taaone” isn’t released for online use.", "Ask Ana Tauira."]
+  tab.click("See which words")
+  expect tab.texts(css(".held :is(strong, p), .asks :is(strong, small)")) == [
+    "Not released for online use",
+    "Withdrawn: 13 of 31 words",
+    "Ana Tauira",
+    "Withdrew these words",
+  ]
+}

@@ -1,5 +1,8 @@
 import test_tabs { css, open_blank_tab, open_tab }
-import ./steps { add_transcript, change_detail, delete_transcript, issue_words, open_ten_words }
+import ../rules/helpers { line }
+import ./steps {
+  add_transcript, change_detail, delete_transcript, issue_words, open_ten_words, select,
+}
 
 with test_tabs
 
@@ -92,6 +95,15 @@ test "a transcript can be deleted, unless a handout quotes it" {
   tab.click("More")
   tab.click("Delete the transcript")
   expect tab.has_text(css(".toasts"), "Handouts quote this transcript")
+}
+
+test "a form closes when another tab deletes its transcript" {
+  tab = open_blank_tab()
+  add_transcript(tab, line)
+  select(tab, 2, 3)
+  tab.click("Family withdraws")
+  delete_transcript(open_tab("/transcripts/4"))
+  expect tab.count(css("dialog")) == 0 and tab.is_visible("This transcript isn’t here")
 }
 
 test "the question before a deletion says what's kept" {

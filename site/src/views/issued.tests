@@ -1,5 +1,5 @@
 import test_tabs { css, open_tab }
-import ./steps { acknowledge, keep_whole, lift_mark, select, words }
+import ./steps { acknowledge, keep_whole, lift_mark, select, withdraw, words }
 
 with test_tabs
 
@@ -37,6 +37,22 @@ test "a handout with withdrawn words shows which, and can't be printed or copied
     "It can’t be printed again. Ask Whaea Tauira to take it down.",
   ]
   expect not tab.is_visible("Print") and not tab.is_visible("Copy the text")
+}
+
+test "a classroom handout has just its withdrawn words struck out, and has to be collected" {
+  tab = open_tab("/transcripts/1")
+  select(tab, 44, 46)
+  withdraw(tab)
+  tab.visit("/handouts/2")
+  expect words(tab, "del") == "horoia ō ringaringa."
+  expect tab.texts(css(".advice p")) == [
+    "It has words that were withdrawn.",
+    "It can’t be printed again. Ask Whaea Tauira to collect the copies.",
+  ]
+}
+
+test "an address whose handout was never issued says so" {
+  expect open_tab("/handouts/4").is_visible("There’s no handout 4")
 }
 
 test "the browser's own Print gets a handout that's in use, and no other words" {

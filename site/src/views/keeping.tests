@@ -1,8 +1,9 @@
 import test_tabs { BrowserTab, css, open_blank_tab, open_tab, role }
+import ../rules/helpers { line }
 import ./steps {
-  add_agreed_transcript, add_phrase, back_up, change_detail, choose_file, correct,
-  delete_transcript, issue_draft, issue_words, keep_whole, open_ten_words, record_agreement,
-  restore, select, withdraw, words,
+  add_agreed_transcript, add_phrase, add_to_draft, add_transcript, back_up, change_detail,
+  choose_file, correct, delete_transcript, issue_draft, issue_words, keep_whole, leave_free,
+  open_ten_words, record_agreement, restore, select, withdraw, withdraw_and_delete, words,
 }
 
 with test_tabs
@@ -264,4 +265,40 @@ test "a backup that lacks a correction is refused, and one that adds it is resto
   tab.click("Done")
   delete_transcript(tab)
   expect not is_restored(tab, first) and not is_restored(tab, second)
+}
+
+test "a restore that there's no room for changes nothing, and keeps the draft" {
+  set_time_limit(120s)
+  laptop = open_blank_tab(browser: "laptop")
+  add_transcript(laptop, line)
+  tab = open_tab("/handouts/1")
+  tab.click("Start a draft from this")
+  leave_free(tab, 1999)
+  expect restore(tab, back_up(laptop))
+    .contains("This browser’s storage has no room for that backup. Nothing was changed.")
+  expect tab.count(css(".shelf > li")) == 3
+  tab.visit("/draft")
+  expect tab.value("Title") == "Welcoming a visitor"
+}
+
+test "a backup carries a withdrawal that came back, a correction and a label, byte for byte" {
+  set_time_limit(120s)
+  tab = open_blank_tab()
+  add_transcript(tab, line)
+  withdraw_and_delete(tab, 6, 6, "Hine")
+  add_transcript(tab, line)
+  correct(tab, 4, 4, "e whā")
+  select(tab, 0, 3)
+  record_agreement(tab, "Classroom", "Rāwiri")
+  add_to_draft(tab, 2, 3)
+  issue_draft(tab, "Counting")
+  backup = back_up(tab)
+
+  laptop = open_blank_tab(browser: "laptop")
+  restore(laptop, backup)
+  laptop.click("Te w'are")
+  expect words(laptop, ".word[data-consent=withdrawn]") == "ono"
+  laptop.visit("/handouts/4")
+  expect laptop.texts(css("blockquote")) == ["Kuia: … rua toru"] and laptop.is_visible("In use")
+  expect back_up(laptop) == backup
 }

@@ -1,20 +1,14 @@
 // Withdrawals that come back when a paste or a correction gives the words of a deleted transcript.
-import test_tabs { BrowserTab, css, open_tab, wait }
+import test_tabs { BrowserTab, css, open_blank_tab, open_tab, wait }
 import ../rules/helpers { line, slip, ten_words }
+import ../rules/marks { Use }
 import ./steps {
   add_agreed_transcript, add_transcript, agree_to_first_line, back_up, change_detail, correct,
   delete_transcript, fill_in_transcript, issue_words, keep_whole, lift_mark, open_ten_words,
-  record_agreement, restore, select, withdraw, words,
+  record_agreement, restore, select, withdraw, withdraw_and_delete, words,
 }
 
 with test_tabs
-
-fn withdraw_and_delete(tab: BrowserTab, first: Int, last: Int, by: Str) {
-  select(tab, first, last)
-  withdraw(tab, by: by)
-  tab.click("Done")
-  delete_transcript(tab)
-}
 
 fn delete_and_paste_again(tab: BrowserTab, wording: Str = ten_words) {
   delete_transcript(tab)
@@ -194,4 +188,26 @@ test "a withdrawal isn't mistaken for one just like it that another computer has
   restore(tab, back_up(laptop))
   tab.visit("/transcripts/5")
   expect_withdrawn_after(tab, "whā", "rua toru")
+}
+
+test "two people's withdrawals of the same words come back as one, and stay lifted together" {
+  set_time_limit(120s)
+  tab = open_blank_tab()
+  add_transcript(tab, line)
+  select(tab, 2, 3)
+  withdraw(tab, by: "Hine")
+  tab.click("Done")
+  withdraw_and_delete(tab, 2, 3, "Mere")
+  add_transcript(tab, line)
+  tab.click("Marks and history")
+  expect tab.texts(css(".head strong")) == ["Withdrawn by the family"]
+
+  lift_mark(tab, "Lift Withdrawn by the family: rua toru")
+  for typed in ["wha", "whā"] {
+    expect_withdrawn_after(tab, typed, "")
+    for use in Use.all {
+      tab.click("Check {use.phrase}")
+      expect tab.count(css(".word[data-consent=silent]")) == 7
+    }
+  }
 }

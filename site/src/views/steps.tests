@@ -6,6 +6,12 @@ import ../rules/marks { Use }
 // This is what Chromium gives a site, in UTF-16 units.
 pub const capacity = 5 * 1024 * 1024
 
+// Fills the storage with something else, until about this much is free.
+pub fn leave_free(tab: BrowserTab, free: Int) {
+  used = tab.stored(:unsent, "archive")?.utf16_size() else 0
+  tab.store(:local, "other", "x".repeat(capacity - used - free))
+}
+
 // All the words that a selector matches.
 pub fn words(tab: BrowserTab, selector: Str) -> Text { tab.texts(css(selector)).join(" ") }
 
@@ -85,6 +91,13 @@ pub fn withdraw(tab: BrowserTab, by: Str = "Rangi", uses: [Use] = Use.all) {
   for use in Use.all.filter(use => not uses.has(use)) { tab.click(use.label) }
   tab.type("Who withdrew them", by)
   tab.click("Withdraw these words")
+}
+
+pub fn withdraw_and_delete(tab: BrowserTab, first: Int, last: Int, by: Str) {
+  select(tab, first, last)
+  withdraw(tab, by: by)
+  tab.click("Done")
+  delete_transcript(tab)
 }
 
 pub fn fill_in_correction(tab: BrowserTab, text: Str) {
