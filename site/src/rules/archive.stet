@@ -8,9 +8,10 @@ import ./marks {
   Kind, Lifting, Mark, Stamp, Use, has_each_keepers_yes, has_said_yes, is_agreed, is_in_care,
   is_intact, is_withdrawn,
 }
-import ./retraction {
-  Retraction, Wording, answers_for, checksums_of, has_each_hold, remembers, respects_liftings,
-  retractions_of, withdrawn_again, withdrawn_anew, withdraws_wholly,
+import ./retraction { Retraction, Wording, checksums_of, has_each_hold, remembers, retractions_of }
+import ./returning {
+  brings_back_each_stamp, comes_back, comes_back_to, respects_liftings,
+  withdrawals_after_correction, withdrawals_after_paste, withdraws_wholly,
 }
 import ./span { Span }
 import ./transcript { Details, Transcript }
@@ -192,12 +193,12 @@ pub fn Archive.add_transcript(edit self, take transcript: Transcript, today: Dat
     (given, kept) = (old transcript, @transcripts[result])
     not (old @transcripts).has(result)
       and (kept.details, kept.words) == (given.details, given.words)
-      and kept.marks == given.marks + withdrawn_again(given, @retractions, today)
+      and kept.marks == given.marks + withdrawals_after_paste(given, @retractions, today)
   }
 
   // That goes for any deletion of the same text, however long ago.
   claim every retraction in @retractions {
-    if succeeds and retraction.comes_back() and retraction.is_about_exactly(old transcript) {
+    if succeeds and comes_back_to(old transcript, retraction) {
       is_withdrawn_wholly(@transcripts[result].marks, retraction.span)
     }
   }
@@ -212,7 +213,7 @@ pub fn Archive.add_transcript(edit self, take transcript: Transcript, today: Dat
     if kept.has_most_of(runs) { fail Refusal.near_copy(id) }
   }
 
-  transcript.add_marks(withdrawn_again(transcript, @retractions, today))
+  transcript.add_marks(withdrawals_after_paste(transcript, @retractions, today))
   @transcripts[@next_id] = transcript
   @next_id += 1
   @next_id - 1
@@ -305,7 +306,7 @@ pub fn paste_after_deleting(
   prove has_each_hold(retractions, id, gone, :first, first)
     and has_each_hold(retractions, id, gone, :last, last)
   prove every retraction in retractions {
-    if retraction.comes_back()
+    if comes_back(retraction)
         and retraction.checksum == given.exact
         and retraction.span.end <= again.words.size {
       is_withdrawn_wholly(pasted.marks, retraction.span)
@@ -431,7 +432,9 @@ pub fn Archive.corrected(self, passage: Extract, text: Str, account: Account) ->
 
   transcript.correct(correction)
   spec moved = transcript.marks
-  transcript.add_marks(withdrawn_anew(passage.transcript, transcript, @retractions, account.date))
+  transcript.add_marks(
+    withdrawals_after_correction(passage.transcript, transcript, @retractions, account.date)
+  )
   proof withdrawing_releases_nothing(moved, transcript.marks)
   transcript
 }
@@ -466,7 +469,7 @@ spec fn is_corrected_from(
 // What was withdrawn from a deleted copy of the new words stands again, unless it was lifted here.
 spec fn withdraws_again(later: Transcript, earlier: Transcript, retractions: [Retraction]) -> Bool {
   added = later.marks[earlier.marks.size..]
-  answers_for(retractions, later, later.marks)
+  brings_back_each_stamp(retractions, later, later.marks)
     and (every mark in added { withdraws_wholly(mark) })
     and respects_liftings(added, later.marks[..earlier.marks.size])
     and every position, mark in earlier.marks { later.marks[position].stamps == mark.stamps }

@@ -143,7 +143,7 @@ test "an earlier pasting's lifted or narrower withdrawal doesn't pass for a late
   expect not restore_anyway(edit archive, backup)
 }
 
-test "a retraction from the release before this one still binds another pasting" {
+test "a retraction from before spellings still binds another pasting" {
   var archive = Archive(), backup = Archive()
   _ = archive.add_transcript(counting(), today)
   archive.add_mark(extract(1, 2), no([:online]), today)

@@ -90,6 +90,13 @@ pub fn restore_anyway(edit archive: Archive, backup: Archive) -> Bool {
   restore(edit archive, backup, rewrites_by(backup, archive))
 }
 
+// Pastes a text, and returns the passages that come back withdrawn.
+pub fn withdrawn_words(edit archive: Archive, text: Str) -> Text {
+  id = archive.add_transcript(pasted(text), today)
+  transcript = archive.transcripts[id]
+  transcript.marks.map(mark => transcript.text_of(mark.span)).join("| ").trim()
+}
+
 // Transcript 1 has 12,000 words, which are agreed for every use, and 500 phrases.
 pub fn phrased_archive() -> Archive {
   var archive = Archive()

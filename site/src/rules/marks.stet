@@ -39,8 +39,8 @@ pub type Kind =
 pub data Lifting { date: Date, reason: Text }
 
 // What tells a withdrawal or a protection from every other, on any computer, once a deletion has
-// erased its names. It's a number that's drawn at random. An earlier release drew none, so its
-// marks are known by their place in their transcript's history, and in its first wording.
+// erased its names. It's a number that's drawn at random. A mark from before stamps has none, so
+// it's known by its place in its transcript's history, and in its first wording.
 pub type Stamp = drawn(Int) | placed(transcript: Int, checksum: u32, position: Size, span: Span)
 
 // A mark is never erased. Once it's lifted it has no effect, and stays as history. Its span follows

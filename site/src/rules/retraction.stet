@@ -3,15 +3,13 @@
 // again.
 import crc
 import json { Json }
-import time { Date }
-import ./editions { traced_back, words_before }
-import ./marks { Mark, Stamp, Use, Wish, has_held_gap }
+import ./editions { traced_back }
+import ./marks { Mark, Stamp, Use, has_held_gap }
 import ./span { Span }
 import ./transcript { Transcript }
 import ./words { spelling_of, visible_positions }
 
-// How a mark held words back. An earlier release didn't record that, and kept only withdrawals and
-// lifted agreements.
+// How a mark held words back. It's `unrecorded` in data from before holds (old_saves.stet).
 pub type Hold = withdrawal | lifted_agreement | keeper | rewording | unrecorded
 
 // Which words a retraction counts in. A transcript that was never corrected has only one wording.
@@ -28,7 +26,7 @@ fn hold_of(mark: Mark) -> Hold? {
 
 // This says where such a mark was, and has no words, names or notes. The checksum is needed because
 // another browser may have given the same id to other words. `spelling` finds the words however
-// they were pasted, and is none in what an earlier release saved. A rewording's position is among
+// they were pasted, and is none in data from before spellings. A rewording's position is among
 // the corrections, and its span has the words that it replaced.
 pub data Retraction {
   transcript: Int,
@@ -208,262 +206,6 @@ fn last_rewording(id: Int, transcript: Transcript) -> Retraction? {
 fn visible_span(span: Span, positions: [Size]) -> Span? {
   (start, end) = (positions.count(at => at < span.start), positions.count(at => at < span.end))
   if start < end { Span { start, end } } else { none }
-}
-
-// No keeper's name is kept, so their passage can only be held as a withdrawal is. An earlier
-// release didn't tell a withdrawal from a lifted agreement, so those count too.
-pub spec fn Retraction.comes_back(self) -> Bool { @hold is :withdrawal | :unrecorded | :keeper }
-
-// A withdrawal for each place that stood withdrawn, or in someone's care, when the same words were
-// deleted. A deletion doesn't keep which uses a withdrawal was from, or who made it.
-pub fn withdrawn_again(
-  transcript: Transcript,
-  retractions: [Retraction],
-  today: Date,
-) -> List<Mark> {
-  claim every mark in result {
-    mark.span.end <= transcript.words.size and withdraws_wholly(mark)
-  }
-
-  claim every retraction in retractions {
-    if retraction.comes_back() and retraction.is_about_exactly(transcript) {
-      any mark in result { mark.span == retraction.span }
-    }
-  }
-
-  withdrawals_for(returns_in(transcript.words, retractions), today)
-}
-
-// The same for a transcript that has just been corrected. It leaves out each one that has been
-// lifted there, or already stands on its words.
-pub fn withdrawn_anew(
-  id: Int,
-  transcript: Transcript,
-  retractions: [Retraction],
-  today: Date,
-) -> List<Mark> {
-  claim every mark in result {
-    mark.span.end <= transcript.words.size and withdraws_wholly(mark)
-  }
-
-  claim answers_for(retractions, transcript, transcript.marks + result)
-  claim respects_liftings(result, transcript.marks)
-
-  returning = returns_in(transcript.words, retractions)
-  if returning.is_empty() { return [] }
-  marks = stamped_marks(id, transcript, retractions)
-  withdrawals_for(returning.filter(due => not marks.any(mark => due.is_settled_by(mark))), today)
-}
-
-// Each withdrawal or keeper's passage of a deleted copy of these words stands on them among
-// `marks`, unless that very one has been lifted there. This leaves out those from before there were
-// stamps.
-pub spec fn answers_for(retractions: [Retraction], transcript: Transcript, marks: [Mark]) -> Bool {
-  every retraction in retractions {
-    if retraction.comes_back() and retraction.is_about_exactly(transcript) {
-      every stamp in retraction.stamps {
-        stamp is not :drawn(_) or any mark in marks {
-          mark.stamps.has(stamp)
-            and (mark.lifted is not none or mark.span.contains(retraction.span))
-        }
-      }
-    }
-  }
-}
-
-// None of the new marks stands for one that has been lifted.
-pub spec fn respects_liftings(added: [Mark], marks: [Mark]) -> Bool {
-  every mark in added {
-    every stamp in mark.stamps {
-      every had in marks { had.lifted is none or not had.stamps.has(stamp) }
-    }
-  }
-}
-
-// A deleted withdrawal or keeper's passage, at its place in a transcript that has the same words.
-data Return { stamp: Stamp, place: Span, is_keepers: Bool }
-
-fn Return.is_settled_by(self, mark: Mark) -> Bool {
-  mark.stamps.has(@stamp) and (not mark.stands() or mark.span.contains(@place))
-}
-
-// Those that have the same place become one.
-fn withdrawals_for(returning: [Return], today: Date) -> List<Mark> {
-  claim every due in returning {
-    any mark in result { mark.span == due.place and mark.stamps.has(due.stamp) }
-  }
-
-  claim every mark in result {
-    withdraws_wholly(mark)
-      and (any due in returning { due.place == mark.span })
-      and every stamp in mark.stamps {
-        any due in returning { due.stamp == stamp }
-      }
-  }
-
-  withdrawn = returning.filter(due => not due.is_keepers).map(due => due.place)
-  in_care = returning.filter(due => due.is_keepers).map(due => due.place)
-  places = Set.of(withdrawn + in_care).keys()
-  prove every due in returning { places.has(due.place) }
-  places.map(span => {
-    wish = Wish { uses: Use.all, by: "", note: note_for(withdrawn.has(span), in_care.has(span)) }
-    Mark { span, kind: :withdrawal(wish), recorded: today, stamps: stamps_at(span, returning) }
-  })
-}
-
-fn stamps_at(place: Span, returning: [Return]) -> List<Stamp> {
-  claim every stamp: Stamp {
-    result.has(stamp) == any due in returning { (due.place, due.stamp) == (place, stamp) }
-  }
-
-  Set.of(returning.filter(due => due.place == place).map(due => due.stamp)).keys()
-}
-
-pub spec fn withdraws_wholly(mark: Mark) -> Bool {
-  mark.lifted is none and mark.kind is :withdrawal(wish) and wish.uses == Use.all and wish.by == ""
-}
-
-table note_for(was_withdrawn: Bool, was_in_care: Bool) -> Str {
-  _     | false => "The family had withdrawn these words from an earlier copy of this transcript, which was deleted."
-  false | true  => "These words were in someone’s care in an earlier copy of this transcript, which was deleted."
-  true  | true  => "These words were withdrawn, and in someone’s care, in an earlier copy of this transcript, which was deleted."
-}
-
-fn returns_in(words: [Text], retractions: [Retraction]) -> List<Return> {
-  claim every due in result {
-    due.place.end <= words.size
-      and (due.stamp is not :drawn(_)
-        or any retraction in retractions { retraction.stamps.has(due.stamp) })
-  }
-
-  claim every retraction in retractions {
-    if retraction.comes_back()
-        and retraction.checksum == checksum_of(words)
-        and retraction.span.end <= words.size {
-      has_each_return(result, retraction)
-    }
-  }
-
-  holds = retractions.filter(retraction => retraction.hold is :withdrawal | :unrecorded | :keeper)
-  if holds.is_empty() { return [] }
-  (checksums, positions) = (checksums_of(words), visible_positions(words))
-  var returning = List<Return>()
-  for at, retraction in holds {
-    invariant every done in holds[..at] {
-      if done.checksum == checksums.exact and done.span.end <= words.size {
-        has_each_return(returning, done)
-      }
-    }
-
-    (start, end) = if retraction.checksum == checksums.exact {
-      (retraction.span.start, retraction.span.end)
-    } else if (retraction.spelling else retraction.checksum) == checksums.spelling {
-      retraction.place_among(positions) else continue
-    } else {
-      continue
-    }
-
-    // Other words can have the same checksum, and may be fewer.
-    if not (start < end <= words.size) { continue }
-    (place, is_keepers) = (Span { start, end }, retraction.hold == :keeper)
-    found = stamps_of(retraction, holds).map(stamp => Return { stamp, place, is_keepers })
-    prove found[0].place == place
-    returning.extend(found)
-  }
-
-  returning
-}
-
-spec fn has_each_return(returning: [Return], retraction: Retraction) -> Bool {
-  (any due in returning { due.place == retraction.span }) and every stamp in retraction.stamps {
-    any due in returning { due.place == retraction.span and due.stamp == stamp }
-  }
-}
-
-// A mark that had no stamp left a retraction in each wording, and the first gives its place. If
-// several could be the first, there's no telling which, and the last counts as a mark of its own.
-fn stamps_of(retraction: Retraction, retractions: [Retraction]) -> List<Stamp> {
-  claim not result.is_empty()
-  claim if retraction.stamps.is_empty() {
-    every stamp in result { stamp is not :drawn(_) }
-  } else {
-    result == retraction.stamps
-  }
-
-  if not retraction.stamps.is_empty() { return retraction.stamps }
-  firsts = retractions.filter(other => {
-    (retraction.wording, other.wording) == (:last, :first)
-      and (other.transcript, other.position) == (retraction.transcript, retraction.position)
-  })
-
-  stamps = Set.of(firsts.map(first => first.placed())).keys()
-  if stamps.size == 1 { stamps } else { [retraction.placed()] }
-}
-
-fn Retraction.placed(self) -> Stamp { :placed(@transcript, @checksum, @position, @span) }
-
-// A transcript's marks, with the stamps that can be worked out for those that have none.
-fn stamped_marks(id: Int, transcript: Transcript, retractions: [Retraction]) -> List<Mark> {
-  claim result.size == transcript.marks.size and every position, mark in transcript.marks {
-    stamped = result[position]
-    (stamped.span, stamped.lifted) == (mark.span, mark.lifted)
-      and if mark.stamps.is_empty() {
-        every stamp in stamped.stamps { stamp is not :drawn(_) }
-      } else {
-        stamped.stamps == mark.stamps
-      }
-  }
-
-  checksum = checksum_of(transcript.first_words())
-  has_old_return = transcript.marks.any(mark => mark.stamps.is_empty() and mark.has_come_back())
-  earlier = if has_old_return { earlier_returns(transcript, retractions) } else { [] }
-  List.filled_by(transcript.marks.size, position => {
-    mark = transcript.marks[position]
-    if not mark.stamps.is_empty() { return mark }
-    own = Stamp.placed(id, checksum, position, Wording.first.place_of(mark.span, transcript))
-
-    // An earlier release didn't record which one had come back, so that's known only if no other
-    // could have.
-    sources = Set.of(earlier.filter(due => due.place == mark.span).map(due => due.stamp)).keys()
-    Mark {
-      ..mark,
-      stamps: if mark.has_come_back() and sources.size == 1 { [own] + sources } else { [own] },
-    }
-  })
-}
-
-// All that an earlier release could have brought back before the last correction, at today's
-// places.
-fn earlier_returns(transcript: Transcript, retractions: [Retraction]) -> List<Return> {
-  claim every due in result { due.stamp is not :drawn(_) }
-
-  unstamped = retractions.filter(retraction => retraction.stamps.is_empty())
-  var returning = List<Return>()
-  for edition in 0..transcript.edition() {
-    for due in returns_in(transcript.words_in(edition), unstamped) {
-      returning.push(Return { ..due, place: transcript.place_of(due.place, edition) })
-    }
-  }
-
-  returning
-}
-
-pub spec fn Retraction.is_about_exactly(self, transcript: Transcript) -> Bool {
-  @checksum == checksum_of(transcript.words) and @span.end <= transcript.words.size
-}
-
-// Where it starts and ends in a copy that's spaced differently, whose visible words are at
-// `positions`.
-fn Retraction.place_among(self, positions: [Size]) -> (Size, Size)? {
-  if @hold != :unrecorded {
-    visible = try @visible
-    return (try positions.get(visible.start), (try positions.get(visible.end - 1)) + 1)
-  }
-
-  // An earlier release counted hidden words too. The deleted copy may have had this one's or none,
-  // so the place covers both. If it runs past the end, that copy had more, and it's moved back.
-  end = (positions.get(@span.end - 1) else try positions.last()) + 1
-  (max(0, min(@span.start, end - @span.size())), end)
 }
 
 // Either the transcript is still gone, or it has come back with what held the words back. A mark of
