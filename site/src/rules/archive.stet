@@ -8,12 +8,15 @@ import ./marks {
   Kind, Lifting, Mark, Stamp, Use, has_each_keepers_yes, has_said_yes, is_agreed, is_in_care,
   is_intact, is_withdrawn,
 }
-import ./retraction { Retraction, Wording, checksums_of, has_each_hold, remembers, retractions_of }
+import ./retraction {
+  Retraction, Wording, checksums_of, records_each_hold, remembers, retractions_of,
+}
 import ./returning {
   brings_back_each_stamp, comes_back, comes_back_to, respects_liftings,
   withdrawals_after_correction, withdrawals_after_paste, withdraws_wholly,
 }
 import ./span { Span }
+import ./stale_copies { uncorrected_original_keeps_hold }
 import ./transcript { Details, Transcript }
 import ./words { retyped, runs_of, spelling_of }
 
@@ -51,7 +54,7 @@ pub type Archive {
   // A deleted transcript is never here again without the marks that held its words back. Once
   // it's back, its marks follow its corrections.
   claim every retraction in @retractions {
-    retraction.transcript < @next_id and retraction.is_honored_until_corrected(@transcripts)
+    retraction.transcript < @next_id and uncorrected_original_keeps_hold(@transcripts, retraction)
   }
 
   claim every method {
@@ -303,8 +306,8 @@ pub fn paste_after_deleting(
   first_words = gone.first_words()
   (first, last, given) =
     (checksums_of(first_words), checksums_of(gone.words), checksums_of(again.words))
-  prove has_each_hold(retractions, id, gone, :first, first)
-    and has_each_hold(retractions, id, gone, :last, last)
+  prove records_each_hold(retractions, id, gone, :first, first)
+    and records_each_hold(retractions, id, gone, :last, last)
   prove every retraction in retractions {
     if comes_back(retraction)
         and retraction.checksum == given.exact
@@ -340,7 +343,7 @@ spec fn is_withdrawn_wholly(marks: [Mark], place: Span) -> Bool {
 // in turn would get around them. It also skips the numbers that were given out there.
 pub fn Archive.inherit_from(edit self, earlier: Archive) {
   proved require every retraction in earlier.retractions {
-    retraction.is_honored_until_corrected(@transcripts)
+    uncorrected_original_keeps_hold(@transcripts, retraction)
   }
 
   claim every retraction in earlier.retractions { @retractions.has(retraction) }

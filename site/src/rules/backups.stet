@@ -10,9 +10,12 @@ import ./marks {
   Mark, Use, has_held_gap, has_said_yes, is_agreed, is_covered, is_on_its_words, keeps_history,
 }
 import ./retraction {
-  Checksums, Retraction, checksums_of, has_each_hold, has_rewordings, honors_all,
+  Checksums, Retraction, checksums_of, has_hold, records_each_hold, records_rewordings,
 }
 import ./span { Span }
+import ./stale_copies {
+  copy_keeps_holds, has_hold_if_same_words, has_hold_in_first_or_last, original_keeps_hold,
+}
 import ./transcript { Details, Transcript }
 
 // Details, recalls and deletions leave no history, so only a person can tell whether the backup or
@@ -95,15 +98,17 @@ spec fn differs_only_by(rewrites: [Rewrite], earlier: Archive, later: Archive) -
 }
 
 pub fn may_replace(backup: Archive, current: Archive) -> Bool {
-  spec is_honored = every retraction in current.retractions {
-    retraction.is_honored_by(backup.transcripts)
+  spec keeps_holds = every retraction in current.retractions {
+    original_keeps_hold(backup.transcripts, retraction)
   }
 
   claim result
-    == (keeps_record(current, backup) and is_honored and has_no_stale_copy(backup, current))
+    == (keeps_record(current, backup) and keeps_holds and has_no_stale_copy(backup, current))
   claim if result { releases_nothing_held(backup, current) }
 
-  if not current.retractions.all(retraction => retraction.is_honored_by(backup.transcripts)) {
+  if not current.retractions.all(
+    retraction => original_keeps_hold(backup.transcripts, retraction)
+  ) {
     return false
   }
 
@@ -149,13 +154,13 @@ fn has_no_stale_copy(backup: Archive, current: Archive) -> Bool {
   claim if result {
     every _, transcript in backup.transcripts {
       every retraction in current.retractions {
-        retraction.is_among(backup.retractions) or retraction.is_kept_to_by(transcript)
+        retraction.is_among(backup.retractions) or has_hold_if_same_words(transcript, retraction)
       }
     }
   }
 
   unknown = current.retractions.filter(retraction => not retraction.is_among(backup.retractions))
-  backup.transcripts.all((id, transcript) => honors_all(id, transcript, unknown))
+  backup.transcripts.all((id, transcript) => copy_keeps_holds(id, transcript, unknown))
 }
 
 // Every real transcript is still there with its words, corrections, marks and liftings, and so is
@@ -220,7 +225,7 @@ pub fn may_replace_after_deleting(backup: Archive, take current: Archive, id: In
     theirs = checksums_of(earlier.first_words())
     proof undone_in_turn(gone.words, earlier.corrections, gone.corrections_since(earlier.edition()))
     prove theirs == first
-    proof honoring_holds_as_much(retractions, id, earlier, gone, first)
+    proof having_each_hold_holds_as_much(retractions, id, earlier, gone, first)
     proof holding_as_much_agrees_to_no_more(earlier, gone)
   }
 
@@ -230,7 +235,7 @@ pub fn may_replace_after_deleting(backup: Archive, take current: Archive, id: In
           and other.has_same_words(gone)
           and retraction.transcript == id
           and retraction.spelling == last.spelling {
-        retraction.has_its_place_in(other)
+        has_hold_in_first_or_last(other, retraction)
       }
     }
   }
@@ -239,14 +244,14 @@ pub fn may_replace_after_deleting(backup: Archive, take current: Archive, id: In
     if is_from_before and other.has_same_words(gone) { takes_back_as_much(other, gone) }
   } by {
     if is_from_before and other.has_same_words(gone) {
-      keeping_to_takes_back_as_much(retractions, id, other, gone, last)
+      having_each_in_place_takes_back_as_much(retractions, id, other, gone, last)
     }
   }
 
   true
 }
 
-proof fn honoring_holds_as_much(
+proof fn having_each_hold_holds_as_much(
   retractions: [Retraction],
   id: Int,
   earlier: Transcript,
@@ -254,30 +259,30 @@ proof fn honoring_holds_as_much(
   first: Checksums,
 ) {
   require gone.continues(earlier)
-  require has_each_hold(retractions, id, gone, :first, first)
-    and has_rewordings(retractions, id, gone, first)
+  require records_each_hold(retractions, id, gone, :first, first)
+    and records_rewordings(retractions, id, gone, first)
   require every retraction in retractions {
     if retraction.transcript == id
         and retraction.wording != :last
         and retraction.checksum == first.exact {
-      retraction.is_held_by(earlier)
+      has_hold(earlier, retraction)
     }
   }
 
   claim holds_as_much(earlier, gone)
 }
 
-proof fn keeping_to_takes_back_as_much(
+proof fn having_each_in_place_takes_back_as_much(
   retractions: [Retraction],
   id: Int,
   other: Transcript,
   gone: Transcript,
   last: Checksums,
 ) {
-  require has_each_hold(retractions, id, gone, :last, last)
+  require records_each_hold(retractions, id, gone, :last, last)
   require every retraction in retractions {
     if retraction.transcript == id and retraction.spelling == last.spelling {
-      retraction.has_its_place_in(other)
+      has_hold_in_first_or_last(other, retraction)
     }
   }
 
