@@ -9,7 +9,7 @@ import ./marks {
   is_intact, is_withdrawn,
 }
 import ./retraction {
-  Retraction, Wording, checksums_of, records_each_hold, remembers, retractions_of,
+  Retraction, WhichEdition, checksums_of, records_each_hold, remembers, retractions_of,
 }
 import ./returning {
   brings_back_each_stamp, comes_back, comes_back_to, respects_liftings,
@@ -279,7 +279,7 @@ pub fn paste_after_deleting(
     }
   }
 
-  // In the first wording, that goes for every word that such a word stands for.
+  // In the first edition, that goes for every word that such a word stands for.
   claim if succeeds and (old archive).transcripts.get(id) is some(gone) {
     if again.words == gone.first_words() and not gone.details.is_sample {
       every mark in gone.marks {
@@ -328,7 +328,7 @@ pub fn paste_after_deleting(
     if again.words == first_words
         and mark.stands()
         and (mark.kind is :withdrawal(_) or mark.has_keeper()) {
-      is_withdrawn_wholly(pasted.marks, Wording.first.place_of(mark.span, gone))
+      is_withdrawn_wholly(pasted.marks, WhichEdition.first.traced_back(mark.span, gone))
     }
   }
 
@@ -401,7 +401,7 @@ pub fn Archive.followed(self, extract: Extract) -> Extract {
 
   transcript = @transcripts.get(extract.transcript) else return extract
   if extract.edition > transcript.edition() { return extract }
-  extract_from(extract.transcript, transcript, transcript.place_of(extract.span, extract.edition))
+  extract_from(extract.transcript, transcript, transcript.followed(extract.span, extract.edition))
 }
 
 pub fn Archive.followed_draft(self, draft: Draft) -> Draft {
@@ -775,7 +775,7 @@ pub fn Archive.set_recalled(edit self, number: Int, date: Date?) {
   @handouts[position].recalled = date
 }
 
-// The handouts that have any word of a passage, in any wording, whatever their use, and even if
+// The handouts that have any word of a passage, in any edition, whatever their use, and even if
 // they're recalled. A printed label is one of a handout's words. The passage counts today's words.
 pub fn Archive.handouts_with(self, passage: Extract) -> List<Handout> {
   claim result == @handouts.filter(handout => @shares_a_word(handout, passage))

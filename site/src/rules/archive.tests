@@ -163,7 +163,7 @@ test "a paste is refused exactly if one transcript has its words, or most of its
   }
 }
 
-test "a passage is traced to the handouts that have any of its words, in any wording" {
+test "a passage is traced to the handouts that have any of its words, in any edition" {
   var archive = agreed_archive()
   for start in [1, 3, 5] { issue(edit archive, [extract(start, start + 2)]) }
   correct(edit archive, 2, 4, "ruatoru")
@@ -190,7 +190,7 @@ test "words that were chosen before a correction aren't marked or corrected, but
   expect archive.handouts[0].quotes[0].words == ["ono "]
 }
 
-test "saved data whose handout misquotes an earlier wording isn't read" {
+test "saved data whose handout misquotes an earlier edition isn't read" {
   var archive = agreed_archive()
   issue(edit archive, [extract(4, 6)])
   correct(edit archive, 0, 1, "e kore")

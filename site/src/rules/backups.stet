@@ -263,7 +263,7 @@ proof fn having_each_hold_holds_as_much(
     and records_rewordings(retractions, id, gone, first)
   require every retraction in retractions {
     if retraction.transcript == id
-        and retraction.wording != :last
+        and retraction.counted_in != :last
         and retraction.checksum == first.exact {
       has_hold(earlier, retraction)
     }

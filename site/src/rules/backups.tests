@@ -233,7 +233,7 @@ test "a backup can't swap a correction for another, or put an agreement after on
 
 type Later = respelled | reworded | agreed_again | partly_agreed_again
 
-test "after a deletion, an earlier wording is restored only if the rewording holds nothing back" {
+test "after a deletion, an earlier edition is restored only if the rewording holds nothing back" {
   later = each(Later.respelled, :reworded, :agreed_again, :partly_agreed_again)
   var archive = agreed_archive()
   correct(edit archive, 2, 3, if later == :respelled { "Rua" } else { "e rua" })
@@ -262,7 +262,7 @@ test "after a deletion, a backup needs the withdrawal, and may have later correc
   expect restore_anyway(edit archive, recent)
 }
 
-test "a backup of another pasting can't undo a withdrawal, whichever wording the two share" {
+test "a backup of another pasting can't undo a withdrawal, whichever edition the two share" {
   var archive = Archive(), backup = Archive()
   _ = archive.add_transcript(pasted("kore tahi rua"), today)
   correct(edit archive, 2, 3, "e rua")

@@ -149,11 +149,11 @@ pub fn Quote.lead_in(self) -> Text {
 
 // Where its words are today.
 pub fn Quote.place_in(self, transcript: Transcript) -> Span {
-  transcript.place_of(@extract.span, @extract.edition)
+  transcript.followed(@extract.span, @extract.edition)
 }
 
 pub fn Quote.label_place_in(self, transcript: Transcript) -> Span? {
-  transcript.place_of(Span.of_word((try @label).position), @extract.edition)
+  transcript.followed(Span.of_word((try @label).position), @extract.edition)
 }
 
 // Where all that it prints is today, including its label.
@@ -199,14 +199,14 @@ pub spec fn Quote.credits(self, transcript: Transcript, places: [Span]) -> Bool 
     and are_acknowledgments_of(@acknowledgments, transcript.marks, places)
 }
 
-spec fn are_acknowledgments_of(wordings: [Text], marks: [Mark], places: [Span]) -> Bool {
+spec fn are_acknowledgments_of(texts: [Text], marks: [Mark], places: [Span]) -> Bool {
   has_each = every mark in marks {
-    if touches(mark, places) and mark.kind is :acknowledgment(wording) { wordings.has(wording) }
+    if touches(mark, places) and mark.kind is :acknowledgment(text) { texts.has(text) }
   }
 
-  has_each and every wording in wordings {
+  has_each and every text in texts {
     any mark in marks {
-      touches(mark, places) and mark.kind is :acknowledgment(said) and said == wording
+      touches(mark, places) and mark.kind is :acknowledgment(said) and said == text
     }
   }
 }
@@ -315,15 +315,15 @@ pub fn label_for(transcript: Transcript, span: Span, use: Use) -> Span? {
 pub fn acknowledgments_for(transcript: Transcript, places: [Span]) -> List<Text> {
   claim are_acknowledgments_of(result, transcript.marks, places)
 
-  var wordings = List<Text>()
+  var texts = List<Text>()
   for mark in transcript.marks {
-    if mark.stands() and mark.kind is :acknowledgment(wording) {
+    if mark.stands() and mark.kind is :acknowledgment(text) {
       is_touched = places.any(place => place.overlaps(mark.span))
-      if is_touched and not wordings.has(wording) { wordings.push(wording) }
+      if is_touched and not texts.has(text) { texts.push(text) }
     }
   }
 
-  wordings
+  texts
 }
 
 // A phrase that runs past the extract is left out, since its other words weren't checked.

@@ -78,7 +78,7 @@ fn draw_step(edit rng: random.Rng, number: Int) -> Step {
 }
 
 // With one interview and few places, different people's wishes often look alike. Most corrections
-// turn one wording into the other.
+// turn one edition into the other.
 fn draw_deleting_step(edit rng: random.Rng, number: Int) -> Step {
   action = one_of(edit rng, Action.all.flat_map(it => List.filled(it.deleting_weight, it)))
   (sort, (first, last)) = (

@@ -32,7 +32,7 @@ pub fn is_same_name(a: Str, b: Str) -> Bool { a == b or unicode.nfc(a) == unicod
 pub type Kind =
   | phrase(meaning: Text)
   | whole(Protection)
-  | acknowledgment(wording: Text)
+  | acknowledgment(text: Text)
   | agreement(Wish)
   | withdrawal(Wish)
 
@@ -40,7 +40,7 @@ pub data Lifting { date: Date, reason: Text }
 
 // What tells a withdrawal or a protection from every other, on any computer, once a deletion has
 // erased its names. It's a number that's drawn at random. A mark from before stamps has none, so
-// it's known by its place in its transcript's history, and in its first wording.
+// it's known by its place in its transcript's history, and in its first edition.
 pub type Stamp = drawn(Int) | placed(transcript: Int, checksum: u32, position: Size, span: Span)
 
 // A mark is never erased. Once it's lifted it has no effect, and stays as history. Its span follows

@@ -21,7 +21,7 @@ pub fn Source.is_like(self, other: Source) -> Bool {
 
 pub type Sort = yes | no | whole | thanks | phrase
 
-// `name` is who said so, the keeper, the acknowledgment's wording or the phrase's meaning.
+// `name` is who said so, the keeper, the acknowledgment's text or the phrase's meaning.
 // `reworded` has the words of a yes that it doesn't cover. `births` has the step of the history
 // that recorded it, or if it has come back, those that recorded each wish that it stands for.
 pub data Note {
@@ -74,7 +74,7 @@ pub type Fact =
   | issued(Sheet)
 
 // A mark that was holding words back when its book was deleted, or a fix if there's no sort. `text`
-// is the book's first wording or its last.
+// is the book's first edition or its last.
 pub data Lost {
   id: Int,
   text: List<Text>,

@@ -6,7 +6,7 @@
 //   withdrawals and lifted agreements were kept.
 // - Before stamps, neither it nor a mark had a stamp.
 import ./marks { Mark, Stamp }
-import ./retraction { Retraction, Wording, checksum_of }
+import ./retraction { Retraction, WhichEdition, checksum_of }
 import ./returning { Return, returns_in }
 import ./transcript { Transcript }
 
@@ -28,7 +28,7 @@ pub fn guess_bounds(retraction: Retraction, positions: [Size]) -> (Size, Size)? 
 }
 
 // A retraction's own stamps, or one that's made from its place if it's from before stamps. Such a
-// mark left a retraction in each wording, and the first gives its place. If several could be the
+// mark left a retraction in each edition, and the first gives its place. If several could be the
 // first, there's no telling which, and the last counts as a mark of its own.
 pub fn stamps_of(retraction: Retraction, retractions: [Retraction]) -> List<Stamp> {
   claim not result.is_empty()
@@ -40,7 +40,7 @@ pub fn stamps_of(retraction: Retraction, retractions: [Retraction]) -> List<Stam
 
   if not retraction.stamps.is_empty() { return retraction.stamps }
   firsts = retractions.filter(other => {
-    (retraction.wording, other.wording) == (:last, :first)
+    (retraction.counted_in, other.counted_in) == (:last, :first)
       and (other.transcript, other.position) == (retraction.transcript, retraction.position)
   })
 
@@ -70,7 +70,8 @@ pub fn stamped_marks(id: Int, transcript: Transcript, retractions: [Retraction])
   List.filled_by(transcript.marks.size, position => {
     mark = transcript.marks[position]
     if not mark.stamps.is_empty() { return mark }
-    own = Stamp.placed(id, checksum, position, Wording.first.place_of(mark.span, transcript))
+    place = WhichEdition.first.traced_back(mark.span, transcript)
+    own = Stamp.placed(id, checksum, position, place)
 
     // Nothing recorded which withdrawal had come back, so that's known only if no other could have.
     sources = Set.of(possible.filter(due => due.place == mark.span).map(due => due.stamp)).keys()
@@ -89,7 +90,7 @@ fn unstamped_returns(transcript: Transcript, retractions: [Retraction]) -> List<
   var returning = List<Return>()
   for edition in 0..transcript.edition() {
     for due in returns_in(transcript.words_in(edition), unstamped) {
-      returning.push(Return { ..due, place: transcript.place_of(due.place, edition) })
+      returning.push(Return { ..due, place: transcript.followed(due.place, edition) })
     }
   }
 

@@ -101,7 +101,7 @@ test "if such a lifting could be of either of two withdrawals, each comes back o
   expect withdrawn_after(edit archive, "whā") == "" and withdrawn_after(edit archive, "wha") == ""
 }
 
-test "an unstamped withdrawal is the same one in its transcript's first wording and its last" {
+test "an unstamped withdrawal is the same one in its transcript's first edition and its last" {
   var archive = Archive()
   _ = archive.add_transcript(pasted(slip), today)
   correct(edit archive, 4, 5, "whā")

@@ -21,10 +21,11 @@ fn hold_of(mark: Mark) -> Hold? {
   }
 }
 
-// Which words a retraction counts in. A transcript that was never corrected has only one wording.
-pub type Wording = only | first | last
+// Which edition a retraction counts its words in. A transcript that was never corrected has only
+// one.
+pub type WhichEdition = only | first | last
 
-pub fn Wording.words_of(self, transcript: Transcript) -> List<Text> {
+pub fn WhichEdition.words_of(self, transcript: Transcript) -> List<Text> {
   if self == :first and transcript.edition() > 0 {
     transcript.first_words()
   } else {
@@ -32,8 +33,9 @@ pub fn Wording.words_of(self, transcript: Transcript) -> List<Text> {
   }
 }
 
-// In the first wording, a word stands for all those that it replaced.
-pub fn Wording.place_of(self, span: Span, transcript: Transcript) -> Span {
+// Where a span of today's words was in this edition. In the first, a word stands for all those that
+// it replaced.
+pub fn WhichEdition.traced_back(self, span: Span, transcript: Transcript) -> Span {
   proved require span.end <= transcript.words.size
 
   if self == :first and transcript.edition() > 0 {
@@ -57,11 +59,15 @@ pub data Retraction {
 
   // The span, counting only the words that can be seen. It's none if there are none in it.
   visible: Span? = none,
-  wording: Wording = :only,
+  counted_in: WhichEdition = :only,
   stamps: List<Stamp> = [],
 }
 
-pub Retraction is Json { omits_defaults = true }
+// `counted_in` keeps the name that it was first saved under.
+pub Retraction is Json {
+  omits_defaults = true
+  counted_in as "wording"
+}
 
 // Two computers that record the same withdrawal stamp it differently, and still agree about it.
 pub fn Retraction.is_among(self, retractions: [Retraction]) -> Bool {
@@ -99,14 +105,14 @@ pub fn retractions_of(id: Int, transcript: Transcript) -> List<Retraction> {
   retractions
 }
 
-fn retractions_in(wording: Wording, id: Int, transcript: Transcript) -> List<Retraction> {
+fn retractions_in(which: WhichEdition, id: Int, transcript: Transcript) -> List<Retraction> {
   claim every retraction in result {
     retraction.transcript == id and has_hold(transcript, retraction)
   }
 
   claim every position, mark in transcript.marks {
     if hold_of(mark) is some(hold) {
-      (words, span) = (wording.words_of(transcript), wording.place_of(mark.span, transcript))
+      (words, span) = (which.words_of(transcript), which.traced_back(mark.span, transcript))
       result.has(Retraction {
         transcript: id,
         checksum: checksum_of(words),
@@ -115,19 +121,19 @@ fn retractions_in(wording: Wording, id: Int, transcript: Transcript) -> List<Ret
         span,
         hold,
         visible: visible_span(span, visible_positions(words)),
-        wording,
+        counted_in: which,
         stamps: mark.stamps,
       })
     }
   }
 
-  words = wording.words_of(transcript)
+  words = which.words_of(transcript)
   (checksum, spelling) = (checksum_of(words), spelling_checksum_of(words))
   positions = visible_positions(words)
   var retractions = List<Retraction>()
   for position, mark in transcript.marks {
     if hold_of(mark) is some(hold) {
-      span = wording.place_of(mark.span, transcript)
+      span = which.traced_back(mark.span, transcript)
       retractions.push(Retraction {
         transcript: id,
         checksum,
@@ -136,7 +142,7 @@ fn retractions_in(wording: Wording, id: Int, transcript: Transcript) -> List<Ret
         span,
         hold,
         visible: visible_span(span, positions),
-        wording,
+        counted_in: which,
         stamps: mark.stamps,
       })
     }
@@ -158,7 +164,7 @@ fn last_rewording(id: Int, transcript: Transcript) -> Retraction? {
     position,
     span: rewording.replaced(),
     hold: :rewording,
-    wording: :first,
+    counted_in: :first,
   }
 }
 
@@ -188,22 +194,22 @@ pub spec fn remembers(retractions: [Retraction], id: Int, transcript: Transcript
     and records_rewordings(retractions, id, transcript, first)
 }
 
-// There's one for each mark that holds words back, with its place in that wording.
+// There's one for each mark that holds words back, with its place in that edition.
 pub spec fn records_each_hold(
   retractions: [Retraction],
   id: Int,
   transcript: Transcript,
-  wording: Wording,
+  which: WhichEdition,
   checksums: Checksums,
 ) -> Bool {
   every position, mark in transcript.marks {
     if hold_of(mark) is some(hold) {
       any retraction in retractions {
         (retraction.transcript, retraction.position, retraction.hold) == (id, position, hold)
-          and (retraction.wording == wording or retraction.wording == :only)
+          and (retraction.counted_in == which or retraction.counted_in == :only)
           and retraction.checksum == checksums.exact
           and retraction.spelling == checksums.spelling
-          and retraction.span == wording.place_of(mark.span, transcript)
+          and retraction.span == which.traced_back(mark.span, transcript)
           and retraction.stamps == mark.stamps
       }
     }
@@ -220,7 +226,7 @@ pub spec fn records_rewordings(
   every position, correction in transcript.corrections {
     if correction.rewording is not none and has_held_gap(transcript.marks) {
       any retraction in retractions {
-        (retraction.transcript, retraction.hold, retraction.wording) == (id, :rewording, :first)
+        (retraction.transcript, retraction.hold, retraction.counted_in) == (id, :rewording, :first)
           and retraction.position >= position
           and retraction.checksum == checksums.exact
       }

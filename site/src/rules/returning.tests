@@ -82,7 +82,7 @@ test "a passage that stood in someone's care comes back withdrawn, with a note t
   expect not json.encode(archive).contains("Mere")
 }
 
-test "in the first wording, a withdrawn word stands for all those that it replaced" {
+test "in the first edition, a withdrawn word stands for all those that it replaced" {
   var archive = agreed_archive()
   correct(edit archive, 2, 4, "tekau mā rau")
   correct(edit archive, 0, 1, "e kore")

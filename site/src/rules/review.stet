@@ -226,8 +226,8 @@ fn is_credited(transcript: Transcript, places: [Span], quote: Quote) -> Bool {
 
   wanted = acknowledgments_for(transcript, places)
   quote.speaker == transcript.details.speaker
-    and wanted.all(wording => quote.acknowledgments.has(wording))
-    and quote.acknowledgments.all(wording => wanted.has(wording))
+    and wanted.all(text => quote.acknowledgments.has(text))
+    and quote.acknowledgments.all(text => wanted.has(text))
 }
 
 pub fn handouts_to_recall(archive: Archive) -> List<Handout> {
@@ -296,7 +296,7 @@ fn is_still_cleared(archive: Archive, quote: Quote, printed: Size, use: Use) -> 
   }
 
   archive.transcripts.get(quote.extract.transcript) is some(source)
-    and source.is_cleared(source.place_of(Span.of_word(printed), quote.extract.edition), use)
+    and source.is_cleared(source.followed(Span.of_word(printed), quote.extract.edition), use)
 }
 
 spec fn prints(quote: Quote, word: Int) -> Bool {
@@ -304,6 +304,6 @@ spec fn prints(quote: Quote, word: Int) -> Bool {
 }
 
 spec fn is_still_agreed(transcript: Transcript, printed: Size, edition: Size, use: Use) -> Bool {
-  place = transcript.place_of(Span.of_word(printed), edition)
+  place = transcript.followed(Span.of_word(printed), edition)
   every word in place.start..place.end { is_agreed(transcript.marks, word, use) }
 }

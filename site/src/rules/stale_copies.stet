@@ -3,7 +3,7 @@
 // under any id, and may be another pasting.
 import ./marks { Use }
 import ./retraction {
-  Checksums, Retraction, Wording, checksum_of, checksums_of, has_hold, spelling_checksum_of,
+  Checksums, Retraction, WhichEdition, checksum_of, checksums_of, has_hold, spelling_checksum_of,
 }
 import ./transcript { Transcript }
 
@@ -12,7 +12,7 @@ import ./transcript { Transcript }
 pub fn original_keeps_hold(transcripts: Map<Int, Transcript>, retraction: Retraction) -> Bool {
   if not uncorrected_original_keeps_hold(transcripts, retraction) { return false }
   transcript = transcripts.get(retraction.transcript) else return true
-  retraction.wording == :last
+  retraction.counted_in == :last
     or has_hold(transcript, retraction)
     or checksum_of(transcript.first_words()) != retraction.checksum
 }
@@ -23,7 +23,7 @@ pub fn uncorrected_original_keeps_hold(
   retraction: Retraction,
 ) -> Bool {
   transcript = transcripts.get(retraction.transcript) else return true
-  if transcript.edition() > 0 or retraction.wording == :last { return true }
+  if transcript.edition() > 0 or retraction.counted_in == :last { return true }
   checksum_of(transcript.words) != retraction.checksum
     or (has_hold(transcript, retraction)
       and transcript.marks.get(retraction.position)?.span == retraction.span)
@@ -43,8 +43,8 @@ pub fn copy_keeps_holds(id: Int, transcript: Transcript, retractions: [Retractio
 
     // Words that were corrected and then put back match both, and may have a different place in
     // each.
-    needs_first = is_first and not (is_last and retraction.wording == :last)
-    needs_last = is_last and not (is_first and retraction.wording == :first)
+    needs_first = is_first and not (is_last and retraction.counted_in == :last)
+    needs_last = is_last and not (is_first and retraction.counted_in == :first)
     (not needs_first or has_sure_hold(id, transcript, retraction, :first))
       and (not needs_last or has_sure_hold(id, transcript, retraction, :last))
   })
@@ -61,9 +61,9 @@ fn has_sure_hold(
   id: Int,
   transcript: Transcript,
   retraction: Retraction,
-  wording: Wording,
+  which: WhichEdition,
 ) -> Bool {
-  if not has_hold_in_place(transcript, retraction, wording) { return false }
+  if not has_hold_in_place(transcript, retraction, which) { return false }
   if id == retraction.transcript { return true }
   match retraction.hold {
     :keeper => false
@@ -76,14 +76,14 @@ fn has_sure_hold(
 }
 
 // It has the hold, and on the same words.
-fn has_hold_in_place(transcript: Transcript, retraction: Retraction, wording: Wording) -> Bool {
+fn has_hold_in_place(transcript: Transcript, retraction: Retraction, which: WhichEdition) -> Bool {
   if not has_hold(transcript, retraction) { return false }
   if retraction.hold == :rewording { return true }
-  place = wording.place_of(transcript.marks[retraction.position].span, transcript)
+  place = which.traced_back(transcript.marks[retraction.position].span, transcript)
 
   // A later rewording can have made a mark stand for more of the first words.
   place == retraction.span
-    or (wording == :first and transcript.edition() > 0 and place.contains(retraction.span))
+    or (which == :first and transcript.edition() > 0 and place.contains(retraction.span))
 }
 
 pub spec fn has_hold_if_same_words(transcript: Transcript, retraction: Retraction) -> Bool {
@@ -93,5 +93,5 @@ pub spec fn has_hold_if_same_words(transcript: Transcript, retraction: Retractio
 
 pub spec fn has_hold_in_first_or_last(transcript: Transcript, retraction: Retraction) -> Bool {
   has_hold_in_place(transcript, retraction, :last)
-    or (retraction.wording == :first and has_hold_in_place(transcript, retraction, :first))
+    or (retraction.counted_in == :first and has_hold_in_place(transcript, retraction, :first))
 }

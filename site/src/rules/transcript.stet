@@ -91,7 +91,7 @@ pub fn Transcript.first_words(self) -> List<Text> {
 }
 
 // Where the words that a span had in an earlier edition are today.
-pub fn Transcript.place_of(self, span: Span, edition: Size) -> Span {
+pub fn Transcript.followed(self, span: Span, edition: Size) -> Span {
   claim every word: Int {
     result.has(word) == descends_from(span, word, @corrections_since(edition))
   }
@@ -120,14 +120,14 @@ pub fn Transcript.size_in(self, edition: Size) -> Size {
 // Today's place for those words of an earlier edition, or none if it had no such words.
 pub fn Transcript.span_from(self, start: Int, end: Int, edition: Size) -> Span? {
   if edition > @edition() or not (0 <= start < end <= @size_in(edition)) { return none }
-  @place_of(Span { start, end }, edition)
+  @followed(Span { start, end }, edition)
 }
 
 // Whether a correction since that edition has touched any of today's words in a span.
 pub fn Transcript.has_changed_in(self, span: Span, edition: Size) -> Bool {
   for at in edition..@edition() {
     correction = @corrections[at]
-    if @place_of(Span { start: correction.start, end: correction.new_end() }, at + 1)
+    if @followed(Span { start: correction.start, end: correction.new_end() }, at + 1)
         .overlaps(span) {
       return true
     }

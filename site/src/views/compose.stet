@@ -11,7 +11,7 @@ import ../rules/marks { Use }
 import ../store
 import ./layout { Layout }
 import ./sheet { Quotation, Sheet, terms_of }
-import ./wording { address_of, excerpt, explain, is_blank }
+import ./messages { address_of, excerpt, explain, is_blank }
 
 view Compose() at "/draft" in Layout {
   live draft = drafting.draft

@@ -8,7 +8,7 @@ import ../rules/review { recalls_after }
 import ../rules/transcript { Transcript }
 import ../store
 import ./fields { PassageForm }
-import ./wording { count_words, excerpt, explain, is_blank, withdrawn_again_notice }
+import ./messages { count_words, excerpt, explain, is_blank, withdrawn_again_notice }
 
 type Outlook = corrected(Transcript) | refused(Refusal)
 

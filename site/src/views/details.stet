@@ -5,7 +5,7 @@ import widgets/dialog
 import widgets/toasts
 import ../rules/transcript { Details }
 import ../store
-import ./wording { explain, is_blank }
+import ./messages { explain, is_blank }
 
 pub view DetailsFields(edit details: Details) {
   <div class="pair">

@@ -6,7 +6,7 @@ import ../rules/asking { people_of }
 import ../rules/marks { Use, is_same_name }
 import ../rules/span { Span }
 import ../rules/transcript { Transcript }
-import ./wording { count_words, excerpt }
+import ./messages { count_words, excerpt }
 
 // A form about one passage, which it shows. A click outside doesn't close it and lose the typing.
 pub view PassageForm(

@@ -10,7 +10,7 @@ import ../store
 import ./corrections { Corrections }
 import ./fields { PassageForm }
 import ./tracing { Tracing }
-import ./wording { excerpt, explain, is_blank }
+import ./messages { excerpt, explain, is_blank }
 
 pub view History(id: Int, transcript: Transcript, on.pick: Span) {
   if transcript.edition() > 0 { <Corrections transcript={transcript}/> }

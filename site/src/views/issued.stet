@@ -12,7 +12,7 @@ import ../store
 import ./layout { Layout }
 import ./register { StatusBadge }
 import ./sheet { Quotation, Sheet, footer_of, plain_text }
-import ./wording { address_of }
+import ./messages { address_of }
 
 view Issued(number: Int) at "/handouts/{number}" in Layout {
   <title>"Handout {number}"</title>

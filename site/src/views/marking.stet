@@ -13,7 +13,7 @@ import ../store
 import ./correcting { CorrectionForm }
 import ./fields { PassageForm, PersonField, UseBoxes }
 import ./withdrawal { WithdrawalForm, WithdrawalReport }
-import ./wording { count_words, explain, is_blank }
+import ./messages { count_words, explain, is_blank }
 
 type Tool = phrase | whole | acknowledgment | agreement | withdrawal | correction
 

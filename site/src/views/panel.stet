@@ -10,7 +10,7 @@ import ./history { History }
 import ./marking { Marking }
 import ./tracing { Tracing }
 import ./verdict { Verdict }
-import ./wording { count_words }
+import ./messages { count_words }
 
 pub type Tab = selection | marks
 

@@ -8,7 +8,7 @@ import ../rules/words { split_words }
 import ../store
 import ./details { DetailsFields, completed }
 import ./layout { Layout }
-import ./wording { count_words, explain, is_blank, withdrawn_again_notice }
+import ./messages { count_words, explain, is_blank, withdrawn_again_notice }
 
 const no_details = Details { title: "", speaker: "", contact: "" }
 

@@ -7,7 +7,7 @@ import ../rules/marks { Use }
 import ../rules/phrasebook { phrases_in }
 import ../store
 import ./layout { Layout }
-import ./wording { address_of }
+import ./messages { address_of }
 
 data Entry { position: Size, phrase: Text, meaning: Text, speaker: Text, uses: List<Use> }
 Entry is fields.Fields

@@ -10,10 +10,10 @@ import ./steps {
 
 with test_tabs
 
-fn delete_and_paste_again(tab: BrowserTab, wording: Str = ten_words) {
+fn delete_and_paste_again(tab: BrowserTab, text: Str = ten_words) {
   delete_transcript(tab)
   tab.click("Add a transcript")
-  fill_in_transcript(tab, wording)
+  fill_in_transcript(tab, text)
   tab.type("Who speaks for the family", "Huia")
   tab.click("Save the transcript")
 }
@@ -71,7 +71,7 @@ test "a withdrawal that was lifted doesn't come back with the words, and nor doe
   expect not tab.has_text(css("body"), "An earlier withdrawal still stands")
 }
 
-test "withdrawals and a keeper's passage come back in the first wording, or in the last" {
+test "withdrawals and a keeper's passage come back in the first edition, or in the last" {
   set_time_limit(120s)
   tab = open_ten_words()
   correct(tab, 2, 2, "e rua")
@@ -83,9 +83,9 @@ test "withdrawals and a keeper's passage come back in the first wording, or in t
 
   select(tab, 9, 10)
   keep_whole(tab, "The end", keeper: "Hēmi")
-  (wording, withdrawn) =
+  (text, withdrawn) =
     each((ten_words, "rua ono waru iwa"), (ten_words.replace("rua", "e rua"), "e ono waru iwa"))
-  delete_and_paste_again(tab, wording)
+  delete_and_paste_again(tab, text)
   for use in ["classroom use", "take-home use", "online use", "publication"] {
     tab.click("Check {use}")
     expect words(tab, ".word[data-consent=withdrawn]") == withdrawn
@@ -146,7 +146,7 @@ test "a withdrawal comes back to a restored transcript that has the deleted one'
   expect tab.is_visible("Needs recall")
 }
 
-test "a withdrawal that's lifted in a deleted transcript's first wording is lifted in its last" {
+test "a withdrawal that's lifted in a deleted transcript's first edition is lifted in its last" {
   set_time_limit(120s)
   tab = open_tab("/")
   add_transcript(tab, slip)

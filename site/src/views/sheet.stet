@@ -29,7 +29,7 @@ pub view Quotation(quote: Quote, struck: Set<Int> = Set()) {
       }
     </blockquote>
     <p class="source">{source_of(quote)}</p>
-    for wording in quote.acknowledgments { <p class="acknowledgment">{wording}</p> }
+    for text in quote.acknowledgments { <p class="acknowledgment">{text}</p> }
     if not quote.glossary.is_empty() {
       <dl>
         for i, gloss in quote.glossary key i {

@@ -11,7 +11,7 @@ import ../rules/lines { with_newlines }
 import ../rules/marks { Consent, Use, is_same_name }
 import ../rules/span { Span }
 import ../rules/transcript { Transcript }
-import ./wording { count_words, excerpt }
+import ./messages { count_words, excerpt }
 
 pub view Verdict(transcript: Transcript, chosen: Span, extract: Span, use: Use) {
   live printed = places_of(extract, label_for(transcript, extract, use))
@@ -29,7 +29,7 @@ pub view Verdict(transcript: Transcript, chosen: Span, extract: Span, use: Use) 
     if not @acknowledgments.is_empty() {
       <div class="acknowledgments">
         <h3>"Printed with it"</h3>
-        for wording in @acknowledgments { <p>{wording}</p> }
+        for text in @acknowledgments { <p>{text}</p> }
       </div>
     }
   </div>

@@ -7,7 +7,7 @@ import ../rules/transcript { Transcript }
 import ./fields { PassageForm, PersonField, UseBoxes }
 import ./keeping { StorageWarning }
 import ./tracing { Tracing }
-import ./wording { is_blank }
+import ./messages { is_blank }
 
 // Every use starts out ticked, since withdrawing too much is the safer mistake.
 pub view WithdrawalForm(transcript: Transcript, passage: Extract, on.save: Wish, on.close) {

@@ -1,4 +1,4 @@
-// Phrases that several screens put together in the same way.
+// Messages and links that several screens put together in the same way.
 import unicode
 import ../rules/archive { Refusal }
 import ../rules/handout { Extract }
