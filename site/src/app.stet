@@ -4,7 +4,7 @@ import ./drafting
 import ./room
 import ./store
 import ./views/compose
-import ./views/keeping
+import ./views/backing_up
 import ./views/verdict
 import ./views/issued
 import ./views/layout { Layout }
@@ -28,7 +28,7 @@ claim never uses Storage.set except [
 // Nothing is sent anywhere, and these are the only controls that let words leave the page.
 claim never uses network
 claim never uses Clipboard.write except [issued.copy_text, verdict.copy_request]
-claim never uses Files.download except [keeping.download_backup, keeping.download_unreadable]
+claim never uses Files.download except [backing_up.download_backup, backing_up.download_unreadable]
 
 // Nothing is deleted, replaced or taken off the list to recall until someone has confirmed it.
 claim before store.remove_transcript(_) { dialog.confirm returned true }
@@ -38,7 +38,7 @@ claim before store.restore(_, _) { dialog.confirm returned true }
 claim before store.set_recalled(_, is_recalled) { not is_recalled or dialog.confirm returned true }
 
 // The page says that a backup is restored only once it's saved.
-claim before keeping.say_restored() { store.restore returned :saved }
+claim before backing_up.say_restored() { store.restore returned :saved }
 
 view NotFound() at else in Layout {
   <title>"Not found"</title>

@@ -5,7 +5,7 @@ import widgets/dialog
 import widgets/toasts
 import ../drafting
 import ../store
-import ./keeping { StorageWarning }
+import ./backing_up { StorageWarning }
 import ./paste
 
 pub view Layout(children: view()) {

@@ -4,7 +4,7 @@ import icons { Icon }
 import ../rules/marks { Consent, Use }
 import ../rules/transcript { Transcript }
 import ../store
-import ./keeping { Keeping }
+import ./backing_up { Backups }
 import ./layout { Layout }
 import ./strand { Strand }
 
@@ -36,7 +36,7 @@ view Library() at "/" in Layout {
         <span><i data-consent={consent.name}></i>{consent.label}</span>
       }
     </p>
-    <Keeping/>
+    <Backups/>
   </main>
 }
 

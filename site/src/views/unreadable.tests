@@ -50,9 +50,9 @@ test "a small one doesn't stop a restore, and is kept until it's discarded" {
   expect downloaded_by(tab, "Download what couldn’t be read") == "half an archive"
 
   discard(tab, "Discard what couldn’t be read")
-  expect not tab.has_text(css(".keeping"), "couldn’t be read")
+  expect not tab.has_text(css(".backups"), "couldn’t be read")
   tab.reload()
-  expect not tab.has_text(css(".keeping"), "couldn’t be read")
+  expect not tab.has_text(css(".backups"), "couldn’t be read")
   expect tab.stored_keys(:unsent) == ["archive"] and tab.count(css(".shelf > li")) == 4
 }
 

@@ -5,7 +5,7 @@ import ../rules/handout { Extract }
 import ../rules/marks { Use, Wish }
 import ../rules/transcript { Transcript }
 import ./fields { PassageForm, PersonField, UseBoxes }
-import ./keeping { StorageWarning }
+import ./backing_up { StorageWarning }
 import ./tracing { Tracing }
 import ./messages { is_blank }
 

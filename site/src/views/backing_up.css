@@ -1,4 +1,4 @@
-.keeping {
+.backups {
   display: flex;
   flex-wrap: wrap;
   gap: 0.75rem 2rem;
@@ -8,5 +8,5 @@
   border-top: 1px solid var(--border);
 }
 
-.keeping p { max-width: 33rem; margin: 0; color: var(--muted-foreground); font-size: 0.9rem }
+.backups p { max-width: 33rem; margin: 0; color: var(--muted-foreground); font-size: 0.9rem }
 .alert { display: flex; flex-wrap: wrap; gap: 0.5rem 1rem; align-items: center; justify-content: center }

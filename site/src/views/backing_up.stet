@@ -12,8 +12,8 @@ import ../rules/backups { Rewrite, may_replace, rewrites_by }
 import ../rules/transcript { Details }
 import ../store
 
-pub view Keeping() {
-  <div class="keeping">
+pub view Backups() {
+  <div class="backups">
     <p>
       "Everything is kept in this browser, and nothing is sent anywhere. "
       "A backup has every word, even those that are withdrawn, so keep it safe."
