@@ -1,6 +1,5 @@
 // The form that corrects the selected words, and shows what that would do.
 import unicode
-import widgets/toasts
 import ../rules/archive { Archive, Refusal }
 import ../rules/correction { Account }
 import ../rules/handout { Extract }
@@ -8,7 +7,8 @@ import ../rules/review { recalls_after }
 import ../rules/transcript { Transcript }
 import ../store
 import ./fields { PassageForm }
-import ./messages { count_words, excerpt, explain, is_blank, withdrawn_again_notice }
+import ./messages { count_words, excerpt, explain, is_blank }
+import ./returning { warn_of_returns }
 
 type Outlook = corrected(Transcript) | refused(Refusal)
 
@@ -27,17 +27,14 @@ pub view CorrectionForm(transcript: Transcript, passage: Extract, on.saved, on.c
     outlook_for(store.archive, passage, @text, Account { date: @opened_on, by: "", reason: "" })
 
   fn save() {
-    returned = count_returned(transcript)
     account = Account { date: store.today(), by: unicode.trim(@by), reason: unicode.trim(@reason) }
     store.correct(passage, @text, account) catch refusal {
       @refusal = refusal
       return
     }
 
-    if count_returned(store.archive.transcripts[passage.transcript]) > returned {
-      toasts.show(withdrawn_again_notice, kind: :warning, duration: 30s)
-    }
-
+    // `transcript` is still as it was last drawn, without the correction.
+    warn_of_returns(passage.transcript, transcript.marks)
     on.saved()
     on.close()
   }
@@ -79,10 +76,6 @@ pub view CorrectionForm(transcript: Transcript, passage: Extract, on.saved, on.c
       <p class="alert danger" role="alert">{why_refused(refusal)}</p>
     }
   </PassageForm>
-}
-
-fn count_returned(transcript: Transcript) -> Int {
-  transcript.marks.count(mark => mark.has_come_back())
 }
 
 view Effects(id: Int, corrected: Transcript) {

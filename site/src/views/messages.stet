@@ -19,8 +19,6 @@ pub table explain(refusal: Refusal) -> Str {
   :quoted           => "Handouts quote this transcript, so it stays on record. You can withdraw its words instead."
 }
 
-pub const withdrawn_again_notice = "An earlier withdrawal still stands, or a passage was in someone’s care, in a copy that was deleted. Those words are withdrawn from every use."
-
 pub fn is_blank(text: Str) -> Bool { unicode.trim(text).is_empty() }
 
 pub fn count_words(count: Int) -> Text { count.with_noun("word", "words") }

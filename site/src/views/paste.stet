@@ -1,14 +1,14 @@
 // The form for a new transcript.
 import router
 import unicode
-import widgets/toasts
 import ../rules/archive { Refusal }
 import ../rules/transcript { Details, Transcript }
 import ../rules/words { split_words }
 import ../store
 import ./details { DetailsFields, completed }
 import ./layout { Layout }
-import ./messages { count_words, explain, is_blank, withdrawn_again_notice }
+import ./messages { count_words, explain, is_blank }
+import ./returning { warn_of_returns }
 
 const no_details = Details { title: "", speaker: "", contact: "" }
 
@@ -30,10 +30,7 @@ view Paste() at "/paste" in Layout {
       return
     }
 
-    if store.archive.transcripts[id].marks.any(mark => mark.kind is :withdrawal(_)) {
-      toasts.show(withdrawn_again_notice, kind: :warning, duration: 30s)
-    }
-
+    warn_of_returns(id, [])
     (@details, @text, @acknowledgment) = (no_details, "", "")
     router.replace("/transcripts/{id}")
   }
