@@ -5,8 +5,9 @@ import unicode
 import widgets/toasts
 import ../rules/asking { keepers_of }
 import ../rules/coverage { runs_in }
-import ../rules/handout { Extract, extract_from }
+import ../rules/handout { extract_from }
 import ../rules/marks { Kind, Protection, Use, Wish, is_same_name }
+import ../rules/selection { Choice }
 import ../rules/span { Span }
 import ../rules/transcript { Transcript }
 import ../store
@@ -17,20 +18,13 @@ import ./messages { count_words, explain, is_blank }
 
 type Tool = phrase | whole | acknowledgment | agreement | withdrawal | correction
 
-pub view Marking(
-  id: Int,
-  transcript: Transcript,
-  chosen: Span,
-  extract: Span,
-  edition: Size,
-  on.correct,
-) {
+pub view Marking(id: Int, transcript: Transcript, choice: Choice, on.correct) {
   var tool: Tool? = none
   var just_withdrawn: List<Use>? = none
-  live passage = extract_from(id, transcript, chosen)
+  live passage = extract_from(id, transcript, choice.span)
 
   fn save(span: Span, kind: Kind) {
-    store.add_mark(Extract { transcript: id, span, edition }, kind) catch refusal {
+    store.add_mark(choice.to_record(id, span), kind) catch refusal {
       return toasts.show(explain(refusal), kind: :error)
     }
 
@@ -39,8 +33,8 @@ pub view Marking(
   }
 
   <div class="marking">
-    if edition == transcript.edition() {
-      <h3>"Mark the {count_words(chosen.size())} you selected"</h3>
+    if not choice.is_outdated {
+      <h3>"Mark the {count_words(choice.span.size())} you selected"</h3>
       <div class="tools">
         <button on.click={@tool = :phrase}><Icon name={icons.languages}/>"Useful phrase"</button>
         <button on.click={@tool = :whole}><Icon name={icons.brackets}/>"Keep whole"</button>
@@ -67,40 +61,40 @@ pub view Marking(
           title="A useful phrase"
           label="What it means"
           transcript={transcript}
-          span={chosen}
-          on.save={save(chosen, :phrase(value))}
+          span={choice.span}
+          on.save={save(choice.span, :phrase(value))}
           on.close={@tool = none}
         />
         :acknowledgment => <TextForm
           title="An acknowledgment"
           label="What to print with any of these words"
           transcript={transcript}
-          span={chosen}
-          on.save={save(chosen, :acknowledgment(value))}
+          span={choice.span}
+          on.save={save(choice.span, :acknowledgment(value))}
           on.close={@tool = none}
         />
         :whole => <WholeForm
           transcript={transcript}
-          span={chosen}
-          on.save={save(chosen, :whole(value))}
+          span={choice.span}
+          on.save={save(choice.span, :whole(value))}
           on.close={@tool = none}
         />
         :withdrawal => <WithdrawalForm
           transcript={transcript}
           passage={@passage}
-          on.save={save(chosen, :withdrawal(value))}
+          on.save={save(choice.span, :withdrawal(value))}
           on.close={@tool = none}
         />
         :correction => <CorrectionForm
           transcript={transcript}
-          passage={Extract { ..@passage, edition }}
+          passage={choice.to_record(id, choice.span)}
           on.saved={on.correct()}
           on.close={@tool = none}
         />
         :agreement => <AgreementForm
           transcript={transcript}
-          chosen={chosen}
-          extract={extract}
+          chosen={choice.span}
+          extract={choice.extract}
           on.save={save(value.0, :agreement(value.1))}
           on.close={@tool = none}
         />

@@ -2,6 +2,7 @@
 import widgets/tabs
 import ../rules/handout { extract_from }
 import ../rules/marks { Use }
+import ../rules/selection { Choice }
 import ../rules/span { Span }
 import ../rules/transcript { Transcript }
 import ./gather { Gather }
@@ -14,12 +15,10 @@ import ./messages { count_words }
 
 pub type Tab = selection | marks
 
-// `edition` is an earlier one if the chosen words have been corrected since they were chosen.
 pub view Panel(
   id: Int,
   transcript: Transcript,
-  chosen: Span?,
-  edition: Size,
+  choice: Choice?,
   awaits_end: Bool,
   edit use: Use,
   edit tab: Tab,
@@ -27,7 +26,7 @@ pub view Panel(
   on.correct,
   on.clear,
 ) {
-  <aside class="card" class.is-raised={chosen is not none} aria-label="Selection and marks">
+  <aside class="card" class.is-raised={choice is not none} aria-label="Selection and marks">
     <tabs.Tabs
       id="panel"
       aria-label="Panel"
@@ -45,12 +44,11 @@ pub view Panel(
     <tabs.Panel id="panel" class="body">
       if @tab == :marks {
         <History id={id} transcript={transcript} on.pick={on.pick(value)}/>
-      } else if chosen is some(span) {
+      } else if choice is some(chosen) {
         <Chosen
           id={id}
           transcript={transcript}
-          chosen={span}
-          edition={edition}
+          choice={chosen}
           use={edit @use}
           on.correct={on.correct()}
           on.clear={on.clear()}
@@ -62,36 +60,19 @@ pub view Panel(
   </aside>
 }
 
-view Chosen(
-  id: Int,
-  transcript: Transcript,
-  chosen: Span,
-  edition: Size,
-  edit use: Use,
-  on.correct,
-  on.clear,
-) {
-  live extract = transcript.widened(chosen)
-
+view Chosen(id: Int, transcript: Transcript, choice: Choice, edit use: Use, on.correct, on.clear) {
   <div class="summary">
-    <h2>"An extract of {count_words(@extract.size())}"</h2>
+    <h2>"An extract of {count_words(choice.extract.size())}"</h2>
     <button class="ghost small" on.click={on.clear()}>"Clear"</button>
   </div>
-  if edition == transcript.edition() {
-    <Verdict transcript={transcript} chosen={chosen} extract={@extract} use={@use}/>
-    <Gather extract={extract_from(id, transcript, @extract)} use={@use} on.check={@use = value}/>
-  } else {
+  if choice.is_outdated {
     <p class="alert warning" role="alert">
       "These words have changed since you selected them. Check them, and select them again."
     </p>
+  } else {
+    <Verdict transcript={transcript} chosen={choice.span} extract={choice.extract} use={@use}/>
+    <Gather extract={extract_from(id, transcript, choice.extract)} use={@use} on.check={@use = value}/>
   }
-  <Marking
-    id={id}
-    transcript={transcript}
-    chosen={chosen}
-    extract={@extract}
-    edition={edition}
-    on.correct={on.correct()}
-  />
-  <Tracing passage={extract_from(id, transcript, chosen)}/>
+  <Marking id={id} transcript={transcript} choice={choice} on.correct={on.correct()}/>
+  <Tracing passage={extract_from(id, transcript, choice.span)}/>
 }

@@ -3,7 +3,7 @@ import icons { Icon }
 import widgets/menus
 import ../drafting
 import ../rules/marks { Use }
-import ../rules/selection { Selection }
+import ../rules/selection { Pinned, Selection }
 import ../rules/span { Span }
 import ../rules/transcript { Transcript }
 import ../store
@@ -42,41 +42,34 @@ view Reader(
 // `linked` is the passage that the address asks for.
 view Desk(id: Int, transcript: Transcript, linked: Span?, first_use: Use) {
   var use = first_use
-  var selection = linked.map(span => Selection.of(span))
-  var selected_in = transcript.edition()
+  var pinned: Pinned? = linked.map(span => Selection.of(span).pinned_to(transcript))
   var tab = Tab.selection
   var is_editing = false
-  live chosen = place_of(@selection, @selected_in, transcript)
-  live extract = @chosen.map(span => transcript.widened(span))
-
-  // A selection follows its words. If another tab corrects them, or any that must stay with them,
-  // it keeps its old edition, and the archive records nothing for it.
-  live is_outdated = @extract is some(span) and transcript.has_changed_in(span, @selected_in)
-  live edition = if @is_outdated { @selected_in } else { transcript.edition() }
+  live selection = @pinned?.followed(transcript)
+  live choice = @pinned?.choice_in(transcript)
 
   fn select(selection: Selection) {
-    (@selection, @selected_in) = (selection, transcript.edition())
+    @pinned = selection.pinned_to(transcript)
     @tab = :selection
   }
 
   // A passage that's picked from the marks leaves their tab open.
   fn show(span: Span) {
-    (@selection, @selected_in) = (Selection.of(span), transcript.edition())
+    @pinned = Selection.of(span).pinned_to(transcript)
     Window.scroll_into_view("word-{span.start}")
   }
 
   // Whoever made the correction has seen the new words, and may go on to mark them.
   fn select_corrected() {
     corrected = store.archive.transcripts[id]
-    @selection = place_of(@selection, @selected_in, corrected).map(span => Selection.of(span))
-    @selected_in = corrected.edition()
+    @pinned = @pinned?.followed(corrected)?.pinned_to(corrected)
   }
 
   // Once a single word has been marked or drafted, the next click begins a new selection.
   task close_selection {
     restart on transcript.marks.size, drafting.draft.extracts
 
-    if edit @selection is some(selection) { selection.is_open = false }
+    if edit @pinned is some(pinned) { pinned.selection.is_open = false }
   }
 
   task show_linked {
@@ -85,7 +78,7 @@ view Desk(id: Int, transcript: Transcript, linked: Span?, first_use: Use) {
     Window.scroll_into_view("word-{span.start}")
   }
 
-  <main class="flow" on.keydown.escape={@selection = none}>
+  <main class="flow" on.keydown.escape={@pinned = none}>
     <header>
       <hgroup>
         <h1 lang="mi">{transcript.details.title}</h1>
@@ -123,37 +116,25 @@ view Desk(id: Int, transcript: Transcript, linked: Span?, first_use: Use) {
         <Script
           transcript={transcript}
           use={@use}
-          selection={
-            if @selected_in == transcript.edition() {
-              @selection
-            } else {
-              @chosen.map(span => Selection.of(span))
-            }
-          }
-          extract={@extract}
+          selection={@selection}
+          extract={@choice?.extract}
           on.select={select(value)}
         />
       </div>
       <Panel
         id={id}
         transcript={transcript}
-        chosen={@chosen}
-        edition={@edition}
-        awaits_end={@selected_in == transcript.edition() and (@selection?.is_open else false)}
+        choice={@choice}
+        awaits_end={@selection?.is_open else false}
         use={edit @use}
         tab={edit @tab}
         on.pick={show(value)}
         on.correct={select_corrected()}
-        on.clear={@selection = none}
+        on.clear={@pinned = none}
       />
     </div>
     if @is_editing {
       <DetailsDialog id={id} saved={transcript.details} on.close={@is_editing = false}/>
     }
   </main>
-}
-
-fn place_of(selection: Selection?, edition: Size, transcript: Transcript) -> Span? {
-  span = (try selection).span()
-  transcript.span_from(span.start, span.end, edition)
 }
