@@ -1,6 +1,7 @@
 // Elders' Words in Lessons. The rules are in rules/, and each screen has a file in views/.
 import widgets/dialog
 import ./drafting
+import ./rescue
 import ./room
 import ./store
 import ./views/compose
@@ -20,7 +21,7 @@ import ./views/register
 claim never uses Storage.set except [
   store.change,
   store.remove_transcript,
-  store.discard_unreadable,
+  rescue.discard,
   drafting.change,
   room.set_filler,
 ]
@@ -33,7 +34,7 @@ claim never uses Files.download except [backing_up.download_backup, backing_up.d
 // Nothing is deleted, replaced or taken off the list to recall until someone has confirmed it.
 claim before store.remove_transcript(_) { dialog.confirm returned true }
 claim before store.remove_samples() { dialog.confirm returned true }
-claim before store.discard_unreadable(_) { dialog.confirm returned true }
+claim before rescue.discard(_) { dialog.confirm returned true }
 claim before store.restore(_, _) { dialog.confirm returned true }
 claim before store.set_recalled(_, is_recalled) { not is_recalled or dialog.confirm returned true }
 

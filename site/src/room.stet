@@ -5,6 +5,8 @@
 // two units, and the rest of the mark takes under 200.
 const reserve = 100 * (2 * (500 + 100) + 200)
 
+pub fn taken_by(key: Str) -> Int { Storage.get(:unsent, key)?.utf16_size() else 0 }
+
 pub fn is_too_full_for(growth: Int) -> Bool { lacks_room_for(growth + reserve) }
 
 // A browser doesn't say how much is free, so this finds out by briefly filling it. One that can't

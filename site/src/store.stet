@@ -4,6 +4,7 @@ import json
 import locale
 import storage
 import time { Date }
+import ./rescue
 import ./room
 import ./rules/archive { Archive, Refusal }
 import ./rules/backups { Rewrite, keeps_record }
@@ -14,25 +15,17 @@ import ./rules/review { handouts_to_recall }
 import ./rules/samples { sample_archive }
 import ./rules/transcript { Details, Transcript }
 
-// The area :unsent outlasts a crash of the browser, which could otherwise lose a withdrawal.
-live saved = storage.slot("archive", sample_archive(), area: :unsent, shows_notice: false)
+pub const key = "archive"
 
-// The first save over an archive that can't be read copies its text to this key. If that's taken,
-// the copy's key has a number after it, and it can outlast the first.
-const unread_key = "archive.unread"
-live unread = storage.slot(unread_key, "", from_text: as_it_is, area: :unsent)
-var has_numbered_copy = find_numbered_copy()
-
-live other_tabs =
-  storage.watch(unread_key, on.outside_change: @has_numbered_copy = find_numbered_copy())
-
-// More than the key of such a copy takes.
+// More than the key of a copy of unreadable text takes.
 const key_size = 100
+
+// The area :unsent outlasts a crash of the browser, which could otherwise lose a withdrawal.
+live saved = storage.slot(key, sample_archive(), area: :unsent, shows_notice: false)
 
 pub live archive = @saved.value
 pub live has_save_failed = @saved.has_failed
 pub live is_unreadable = @saved.is_unreadable
-pub live has_unread_copy = @unread.found is not none or @has_numbered_copy
 pub live to_recall = handouts_to_recall(@archive)
 
 pub fn today() -> Date {
@@ -41,8 +34,19 @@ pub fn today() -> Date {
 
 pub fn catch_up() { @saved.read_again() }
 
+// Saves what this tab has, in the place of whatever is there, if its last save failed.
+pub fn save_again() {
+  if @has_save_failed { @saved.set(@archive) }
+}
+
+fn save<R: Owned, E>(make_change: pure fn(edit Archive) -> R fails E) -> R fails E {
+  answer = @saved.change(make_change)
+  rescue.look_for_copies()
+  answer
+}
+
 fn change<R: Owned, E>(make_change: pure fn(edit Archive) -> R fails E) -> R fails E {
-  @saved.change(archive => apply(edit archive, make_change))
+  save(archive => apply(edit archive, make_change))
 }
 
 // A change that adds a transcript, a handout, a phrase, an agreement or a correction has to leave
@@ -54,7 +58,7 @@ fn grow<R: Owned>(make_change: pure fn(edit Archive) -> R fails Refusal) -> R {
   _ = make_change(edit grown)
 
   // A save frees the text that it replaces, unless that couldn't be read.
-  freed = if @is_unreadable { 0 } else { stored_size("archive") }
+  freed = if @is_unreadable { 0 } else { room.taken_by(key) }
   if room.is_too_full_for(json.encode(grown).utf16_size() - freed) { fail Refusal.nearly_full }
   change(make_change)
 }
@@ -88,7 +92,7 @@ pub fn edit_details(id: Int, opened: Details, edited: Details) {
   })
 }
 
-pub fn remove_transcript(id: Int) { @saved.change(archive => archive.remove_transcript(id)) }
+pub fn remove_transcript(id: Int) { save(archive => archive.remove_transcript(id)) }
 
 pub fn add_mark(passage: Extract, kind: Kind) {
   date = today()
@@ -134,11 +138,11 @@ pub fn restore(backup: Archive, accepted: [Rewrite]) -> Restoring {
   if not backups.restore(edit restored, backup, accepted) { return :outdated }
 
   // Text that can't be read is copied before it's replaced, and for a moment it's there twice.
-  (size, replaced) = (json.encode(restored).utf16_size(), stored_size("archive"))
+  (size, replaced) = (json.encode(restored).utf16_size(), room.taken_by(key))
   if room.lacks_room_for(
     if @is_unreadable { max(size, replaced) + key_size } else { size - replaced }
   ) {
-    freed = replaced + unread_keys().sum(key => stored_size(key))
+    freed = replaced + rescue.size_of_copies()
     return if room.lacks_room_for(size - freed) { :no_room } else { :unreadable_in_way }
   }
 
@@ -148,47 +152,3 @@ pub fn restore(backup: Archive, accepted: [Rewrite]) -> Restoring {
   // A backup that has just the samples changes nothing here, so the slot leaves that text alone.
   if @is_unreadable { :unreadable_in_way } else { :saved }
 }
-
-fn unread_keys() -> List<Text> {
-  Storage.keys(:unsent).filter(key => key.starts_with(unread_key))
-}
-
-fn stored_size(key: Str) -> Int { Storage.get(:unsent, key)?.utf16_size() else 0 }
-
-fn find_numbered_copy() -> Bool { unread_keys().any(key => key != unread_key) }
-
-fn has_readable_archive() -> Bool {
-  json.try_decode<Archive>(Storage.get(:unsent, "archive") else "") is not none
-}
-
-// The archive if that can't be read, and then the copies of earlier ones.
-fn unreadable_keys() -> List<Text> {
-  Storage.keys(:unsent).filter(key => key == "archive" and not has_readable_archive())
-    + unread_keys()
-}
-
-// If there are several, the next is offered once this one has been discarded.
-pub fn unreadable_text() -> Text? { Storage.get(:unsent, try unreadable_keys().first()) }
-
-// This goes by the text, since another tab may have moved or discarded it since it was offered.
-pub fn discard_unreadable(text: Str) {
-  // Nothing is erased or replaced but those copies, and an archive that can't be read.
-  claim before Storage.set(_, key, _) {
-    key.starts_with(unread_key) or last has_readable_archive() returned false
-  }
-
-  for key in unread_keys() {
-    if Storage.get(:unsent, key) == text { _ = Storage.set(:unsent, key, none) }
-  }
-
-  if Storage.get(:unsent, "archive") == text and not has_readable_archive() {
-    _ = Storage.set(:unsent, "archive", none)
-
-    // It may have kept a withdrawal from being saved, and no later change would save that.
-    if @has_save_failed { @saved.set(@archive) }
-  }
-
-  @has_numbered_copy = find_numbered_copy()
-}
-
-fn as_it_is(text: Str) -> Text? { text }

@@ -7,6 +7,7 @@ import uploads
 import widgets/dialog
 import widgets/toasts
 import ../drafting
+import ../rescue
 import ../rules/archive { Archive }
 import ../rules/backups { Rewrite, may_replace, rewrites_by }
 import ../rules/transcript { Details }
@@ -27,7 +28,7 @@ pub view Backups() {
       >
         <Icon name={icons.upload}/>"Restore a backup"
       </uploads.FileButton>
-      if store.has_unread_copy {
+      if rescue.has_copy {
         <button on.click={download_unreadable()}>"Download what couldn’t be read"</button>
         <button on.click={discard_unreadable()}>"Discard what couldn’t be read"</button>
       }
@@ -68,21 +69,21 @@ fn download_backup() {
 }
 
 fn download_unreadable() {
-  text = store.unreadable_text() else return
+  text = rescue.offered_text() else return
   Files.download(File([text], "elders-words-unreadable.json"))
 }
 
 action discard_unreadable() {
   skip if running
 
-  text = store.unreadable_text() else return
+  text = rescue.offered_text() else return
   if await dialog.confirm(
     "Discard what couldn’t be read?",
     detail: "It will be erased for good, and it may hold wishes that no backup has. Download it first, in case it can be repaired.",
     accept: "Discard",
     is_destructive: true,
   ) {
-    store.discard_unreadable(text)
+    rescue.discard(text)
   }
 }
 

@@ -71,7 +71,11 @@ view Chosen(id: Int, transcript: Transcript, choice: Choice, edit use: Use, on.c
     </p>
   } else {
     <Verdict transcript={transcript} chosen={choice.span} extract={choice.extract} use={@use}/>
-    <Gather extract={extract_from(id, transcript, choice.extract)} use={@use} on.check={@use = value}/>
+    <Gather
+      extract={extract_from(id, transcript, choice.extract)}
+      use={@use}
+      on.check={@use = value}
+    />
   }
   <Marking id={id} transcript={transcript} choice={choice} on.correct={on.correct()}/>
   <Tracing passage={extract_from(id, transcript, choice.span)}/>
