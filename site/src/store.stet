@@ -17,9 +17,6 @@ import ./rules/transcript { Details, Transcript }
 
 pub const key = "archive"
 
-// More than the key of a copy of unreadable text takes.
-const key_size = 100
-
 // The area :unsent outlasts a crash of the browser, which could otherwise lose a withdrawal.
 live saved = storage.slot(key, sample_archive(), area: :unsent, shows_notice: false)
 
@@ -49,17 +46,23 @@ fn change<R: Owned, E>(make_change: pure fn(edit Archive) -> R fails E) -> R fai
   save(archive => apply(edit archive, make_change))
 }
 
-// A change that adds a transcript, a handout, a phrase, an agreement or a correction has to leave
-// room for withdrawals. It's tried on a copy first, since a change that fails to save stays in this
-// tab and makes every later save fail too.
-fn grow<R: Owned>(make_change: pure fn(edit Archive) -> R fails Refusal) -> R {
+// Tries a change on a copy, and says what saving it would take. A change that fails to save stays
+// in this tab, and makes every later save fail too.
+fn rehearse<R: Owned, E>(make_change: pure fn(edit Archive) -> R fails E) -> room.Save fails E {
   @saved.read_again()
-  var grown = copy @archive
-  _ = make_change(edit grown)
+  var changed = copy @archive
+  _ = make_change(edit changed)
+  room.Save {
+    size: json.encode(changed).utf16_size(),
+    replaced: room.taken_by(key),
+    is_over_unreadable: @is_unreadable,
+  }
+}
 
-  // A save frees the text that it replaces, unless that couldn't be read.
-  freed = if @is_unreadable { 0 } else { room.taken_by(key) }
-  if room.is_too_full_for(json.encode(grown).utf16_size() - freed) { fail Refusal.nearly_full }
+// A change that adds a transcript, a handout, a phrase, an agreement or a correction has to leave
+// room for withdrawals.
+fn grow<R: Owned>(make_change: pure fn(edit Archive) -> R fails Refusal) -> R {
+  if not rehearse(make_change).leaves_reserve() { fail Refusal.nearly_full }
   change(make_change)
 }
 
@@ -131,19 +134,16 @@ pub fn remove_samples() { change(archive => archive.remove_samples()) }
 // a rewrite that wasn't accepted. One that's `unsaved` is in this tab alone, like any such change.
 pub type Restoring = saved | unsaved | outdated | no_room | unreadable_in_way
 
-// Like growth, this is tried on a copy first.
 pub fn restore(backup: Archive, accepted: [Rewrite]) -> Restoring {
-  @saved.read_again()
-  var restored = copy @archive
-  if not backups.restore(edit restored, backup, accepted) { return :outdated }
+  planned = rehearse(archive => {
+    if not backups.restore(edit archive, backup, accepted) { fail Restoring.outdated }
+  }) catch outcome {
+    return outcome
+  }
 
-  // Text that can't be read is copied before it's replaced, and for a moment it's there twice.
-  (size, replaced) = (json.encode(restored).utf16_size(), room.taken_by(key))
-  if room.lacks_room_for(
-    if @is_unreadable { max(size, replaced) + key_size } else { size - replaced }
-  ) {
-    freed = replaced + rescue.size_of_copies()
-    return if room.lacks_room_for(size - freed) { :no_room } else { :unreadable_in_way }
+  if not planned.fits() {
+    is_in_way = planned.fits_after_discarding(rescue.size_of_copies())
+    return if is_in_way { :unreadable_in_way } else { :no_room }
   }
 
   if not change(archive => backups.restore(edit archive, backup, accepted)) { return :outdated }
