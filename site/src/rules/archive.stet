@@ -1,24 +1,19 @@
-// Everything that the trust keeps. Only this file can add a handout, so its claims cover them all.
+// Everything that the trust keeps. Only this module can add a handout, so its claims cover them
+// all.
 import json { Json }
 import time { Date }
 import ./correction { Account, Slip, correction_of }
-import ./editions { descends_from, origin_of, reaches, undone, undone_in_turn, had_word }
+import ./editions { descends_from, had_word, undone, undone_in_turn }
 import ./handout { Draft, Extract, Handout, Quote, are_apart, extract_from, has_word, quote_from }
-import ./marks {
-  Kind, Lifting, Mark, Stamp, Use, has_each_keepers_yes, has_said_yes, is_agreed, is_in_care,
-  is_intact, is_withdrawn,
-}
-import ./retraction {
-  Retraction, WhichEdition, checksums_of, records_each_hold, remembers, retractions_of,
-}
-import ./returning {
-  brings_back_each_stamp, comes_back, comes_back_to, respects_liftings,
-  withdrawals_after_correction, withdrawals_after_paste, withdraws_wholly,
-}
+import ./marks { Kind, Lifting, Mark, Stamp, Use, has_each_keepers_yes, is_agreed }
+import ./retraction { Retraction, remembers, retractions_of }
+import ./returning { comes_back_to, withdrawals_after_correction, withdrawals_after_paste }
 import ./span { Span }
 import ./stale_copies { uncorrected_original_keeps_hold }
 import ./transcript { Details, Transcript }
-import ./words { retyped, runs_of, spelling_of }
+import ./words { runs_of, spelling_of }
+
+part archive/specs, archive/proofs
 
 pub type Refusal =
   | no_extracts
@@ -145,39 +140,6 @@ fn is_faithful(quote: Quote, transcripts: Map<Int, Transcript>) -> Bool {
   quote.is_sample == transcript.details.is_sample
 }
 
-spec fn is_quoted_from(quote: Quote, transcript: Transcript) -> Bool {
-  (span, edition) = (quote.extract.span, quote.extract.edition)
-  edition <= transcript.edition()
-    and undone(transcript.words, transcript.corrections[edition..]) is some(words)
-    and span.end <= words.size
-    and quote.words == words[span.start..span.end]
-    and quote.is_sample == transcript.details.is_sample
-    and if quote.label is some(label) { label.word == words[label.position] }
-}
-
-// Every word has agreement for this use, and every protected passage is all in or all out.
-spec fn may_release(transcripts: Map<Int, Transcript>, extract: Extract, use: Use) -> Bool {
-  transcript = transcripts.get(extract.transcript) else return false
-  span = extract.span
-  is_all_agreed = every word in span.start..span.end { is_agreed(transcript.marks, word, use) }
-  extract.edition == transcript.edition() and is_all_agreed and is_intact(transcript.marks, span)
-}
-
-spec fn is_as_marked(quote: Quote, transcripts: Map<Int, Transcript>, use: Use) -> Bool {
-  transcript = transcripts.get(quote.extract.transcript) else return false
-  quote.credits(transcript, quote.printed_places())
-    and quote.explains(transcript)
-    and quote.is_labelled_from(transcript, use)
-}
-
-spec fn is_same_apart_from(
-  id: Int,
-  earlier: Map<Int, Transcript>,
-  later: Map<Int, Transcript>,
-) -> Bool {
-  every other: Int { other == id or later.get(other) == earlier.get(other) }
-}
-
 pub fn Archive.new() -> Archive {
   Archive { transcripts: Map(), handouts: [], next_id: 1, next_number: 1 }
 }
@@ -259,84 +221,6 @@ pub fn Archive.remove_transcript(edit self, id: Int) {
   }
 
   @transcripts.retain((other, _) => other != id)
-}
-
-// Deleting a transcript and pasting it again undoes no withdrawal, and gets around no keeper. This
-// is here only for its claim.
-pub fn paste_after_deleting(
-  take archive: Archive,
-  id: Int,
-  again: Transcript,
-  today: Date,
-) -> Transcript {
-  claim if succeeds and (old archive).transcripts.get(id) is some(gone) {
-    if again.words == gone.words and not gone.details.is_sample {
-      every word: Int, use: Use, other: Use {
-        if is_withdrawn(gone.marks, word, use) or is_in_care(gone.marks, word) {
-          is_withdrawn(result.marks, word, other)
-        }
-      }
-    }
-  }
-
-  // In the first edition, that goes for every word that such a word stands for.
-  claim if succeeds and (old archive).transcripts.get(id) is some(gone) {
-    if again.words == gone.first_words() and not gone.details.is_sample {
-      every mark in gone.marks {
-        if mark.stands() and (mark.kind is :withdrawal(_) or mark.has_keeper()) {
-          every first: Span, use: Use {
-            if first.size() == 1 and reaches(first, mark.span, gone.corrections) {
-              is_withdrawn(result.marks, first.start, use)
-            }
-          }
-        }
-      }
-    }
-  }
-
-  before = copy archive.transcripts
-  archive.remove_transcript(id)
-  spec retractions = archive.retractions
-  new_id = archive.add_transcript(again, today)
-  pasted = archive.transcripts[new_id]
-  gone = before.get(id) else return pasted
-  if gone.details.is_sample { return pasted }
-
-  // Working these out tells the proof that they exist.
-  first_words = gone.first_words()
-  (first, last, given) =
-    (checksums_of(first_words), checksums_of(gone.words), checksums_of(again.words))
-  prove records_each_hold(retractions, id, gone, :first, first)
-    and records_each_hold(retractions, id, gone, :last, last)
-  prove every retraction in retractions {
-    if comes_back(retraction)
-        and retraction.checksum == given.exact
-        and retraction.span.end <= again.words.size {
-      is_withdrawn_wholly(pasted.marks, retraction.span)
-    }
-  }
-
-  prove every mark in gone.marks {
-    if again.words == gone.words
-        and mark.stands()
-        and (mark.kind is :withdrawal(_) or mark.has_keeper()) {
-      is_withdrawn_wholly(pasted.marks, mark.span)
-    }
-  }
-
-  prove every mark in gone.marks {
-    if again.words == first_words
-        and mark.stands()
-        and (mark.kind is :withdrawal(_) or mark.has_keeper()) {
-      is_withdrawn_wholly(pasted.marks, WhichEdition.first.traced_back(mark.span, gone))
-    }
-  }
-
-  pasted
-}
-
-spec fn is_withdrawn_wholly(marks: [Mark], place: Span) -> Bool {
-  any mark in marks { mark.span == place and withdraws_wholly(mark) }
 }
 
 // A backup takes on the retractions of the archive that it replaces, or else restoring two backups
@@ -440,65 +324,6 @@ pub fn Archive.corrected(self, passage: Extract, text: Str, account: Account) ->
   )
   proof withdrawing_releases_nothing(moved, transcript.marks)
   transcript
-}
-
-spec fn is_corrected_from(
-  later: Transcript,
-  earlier: Transcript,
-  span: Span,
-  text: Str,
-  account: Account,
-) -> Bool {
-  correction = later.corrections.last() else return false
-  typed = retyped(earlier.words[span.start..span.end], text)
-  is_recorded =
-    later.corrections == earlier.corrections + [correction] and correction.account == account
-  is_as_typed = later.words == earlier.words[..span.start] + typed + earlier.words[span.end..]
-
-  // No word that was held is released, and nor is a reworded one.
-  releases_nothing = every word: Int, use: Use {
-    if is_agreed(later.marks, word, use) {
-      origin_of(word, [correction]) is some(origin) and is_agreed(earlier.marks, origin, use)
-    }
-  }
-
-  later.continues(earlier)
-    and later.details == earlier.details
-    and is_recorded
-    and is_as_typed
-    and releases_nothing
-}
-
-// What was withdrawn from a deleted copy of the new words stands again, unless it was lifted here.
-spec fn withdraws_again(later: Transcript, earlier: Transcript, retractions: [Retraction]) -> Bool {
-  added = later.marks[earlier.marks.size..]
-  brings_back_each_stamp(retractions, later, later.marks)
-    and (every mark in added { withdraws_wholly(mark) })
-    and respects_liftings(added, later.marks[..earlier.marks.size])
-    and every position, mark in earlier.marks { later.marks[position].stamps == mark.stamps }
-}
-
-proof fn withdrawing_releases_nothing(earlier: [Mark], later: [Mark]) {
-  require earlier.size <= later.size and later[..earlier.size] == earlier
-  require every at in earlier.size..later.size { later[at].kind is :withdrawal(_) }
-  claim every word: Int, use: Use {
-    if is_agreed(later, word, use) { is_agreed(earlier, word, use) }
-  }
-}
-
-proof fn quotes_outlast_corrections(earlier: Transcript, later: Transcript) {
-  require later.continues(earlier)
-  claim every quote: Quote {
-    if is_quoted_from(quote, earlier) { is_quoted_from(quote, later) }
-  }
-
-  since = later.corrections_since(earlier.edition())
-  prove every edition in 0..=earlier.edition() {
-    undone(later.words, later.corrections[edition..])
-      == undone(earlier.words, earlier.corrections[edition..])
-  } by {
-    undone_in_turn(later.words, earlier.corrections[edition..], since)
-  }
 }
 
 pub fn Archive.correct(edit self, passage: Extract, text: Str, account: Account) {
@@ -649,12 +474,6 @@ pub fn Archive.release(self, selection: Extract, use: Use) -> Quote? {
   quote_from(transcript, Extract { ..selection, span }, use)
 }
 
-pub spec fn Archive.is_ready(self, selection: Extract, use: Use) -> Bool {
-  if not @has(selection) { return false }
-  span = @transcripts[selection.transcript].widened(selection.span)
-  may_release(@transcripts, Extract { ..selection, span }, use)
-}
-
 // The draft as it would be printed today. A passage may have been protected since it was begun, and
 // extracts that grow into each other become one. An extract goes when its transcript is deleted.
 pub fn Archive.widened(self, draft: Draft) -> Draft {
@@ -677,17 +496,6 @@ pub fn Archive.widened(self, draft: Draft) -> Draft {
   }
 
   whole
-}
-
-spec fn Archive.is_whole(self, extract: Extract) -> Bool {
-  @has(extract) and is_intact(@transcripts[extract.transcript].marks, extract.span)
-}
-
-// The word is in one of the extracts, or has to stay with one.
-spec fn Archive.takes_in(self, extracts: [Extract], id: Int, word: Int) -> Bool {
-  any extract in extracts {
-    extract.transcript == id and @has(extract) and @transcripts[id].widened(extract.span).has(word)
-  }
 }
 
 // Returns the new handout's number.
@@ -732,37 +540,6 @@ pub fn Archive.issue(edit self, draft: Draft, today: Date) -> Int {
   number
 }
 
-// The joined extracts have the same words as the widened ones, so they need the same agreement.
-proof fn joining_keeps_readiness(archive: Archive, draft: Draft, joined: [Extract]) {
-  require every extract in draft.extracts { archive.has(extract) }
-  require every extract in joined { archive.is_whole(extract) }
-  require every id: Int, word: Int {
-    has_word(joined, id, word) == archive.takes_in(draft.extracts, id, word)
-  }
-
-  claim every extract in joined {
-    archive.transcripts[extract.transcript].widened(extract.span) == extract.span
-  }
-
-  claim (every extract in joined { archive.is_ready(extract, draft.use) })
-    == (every extract in draft.extracts { archive.is_ready(extract, draft.use) })
-
-  prove every extract in joined {
-    archive.transcripts[extract.transcript].widened(extract.span) == extract.span
-  }
-
-  prove every extract in joined {
-    every word in extract.span.start..extract.span.end {
-      archive.takes_in(draft.extracts, extract.transcript, word)
-    }
-  }
-
-  prove every extract in draft.extracts {
-    span = archive.transcripts[extract.transcript].widened(extract.span)
-    every word in span.start..span.end { has_word(joined, extract.transcript, word) }
-  }
-}
-
 // `date` is when the copies were taken back, or none if they turn out to be still out.
 pub fn Archive.set_recalled(edit self, number: Int, date: Date?) {
   claim succeeds == (any handout in old @handouts { handout.number == number })
@@ -793,19 +570,4 @@ fn Archive.has_any_of(self, quote: Quote, passage: Extract) -> Bool {
   if @followed(quote.extract).overlaps(passage) { return true }
   label = quote.label else return false
   @followed(Extract { ..quote.extract, span: Span.of_word(label.position) }).overlaps(passage)
-}
-
-spec fn Archive.shares_a_word(self, handout: Handout, passage: Extract) -> Bool {
-  any quote in handout.quotes {
-    @transcripts.get(quote.extract.transcript) is some(source)
-      and is_printed_in(passage, quote, source)
-  }
-}
-
-spec fn is_printed_in(passage: Extract, quote: Quote, source: Transcript) -> Bool {
-  since = source.corrections_since(quote.extract.edition)
-  has_label =
-    quote.label is some(label) and reaches(Span.of_word(label.position), passage.span, since)
-  quote.extract.transcript == passage.transcript
-    and (has_label or reaches(quote.extract.span, passage.span, since))
 }
