@@ -4,9 +4,8 @@ import ./drafting
 import ./rescue
 import ./room
 import ./store
-import ./views/compose
 import ./views/backing_up
-import ./views/verdict
+import ./views/compose
 import ./views/issued
 import ./views/layout { Layout }
 import ./views/library
@@ -14,6 +13,7 @@ import ./views/paste
 import ./views/phrases
 import ./views/reader
 import ./views/register
+import ./views/verdict
 
 // The archive is saved only through `store.change`, which has to keep its record, or by deleting
 // one transcript, or in the place of one that can't be read. A new kind of change goes through that

@@ -3,7 +3,7 @@ import json { Json }
 import time { Date }
 import unicode
 import ./editions { descends_from }
-import ./lines { is_label_for, label_before }
+import ./labels { is_label_for, label_before }
 import ./marks { Mark, Use, is_agreed, is_intact }
 import ./span { Span }
 import ./transcript { Transcript }

@@ -59,8 +59,8 @@ pub data Mark {
   stamps: List<Stamp> = [],
 }
 
-// Or else the first save of an older archive would use some of the room that's kept for
-// withdrawals.
+// A mark is saved without the fields that have their defaults. If it weren't, the first save of an
+// archive from before those fields would use some of the room that's kept for withdrawals.
 pub Mark is Json { omits_defaults = true }
 
 pub fn Mark.stands(self) -> Bool { @lifted is none }

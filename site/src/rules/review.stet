@@ -2,7 +2,7 @@
 import unicode
 import ./archive { Archive }
 import ./handout { Handout, Quote, acknowledgments_for }
-import ./lines { is_label_for, label_before }
+import ./labels { is_label_for, label_before }
 import ./marks { Consent, Mark, Use, has_each_keepers_yes, is_agreed, is_intact, is_withdrawn }
 import ./span { Span }
 import ./transcript { Transcript }
@@ -168,8 +168,8 @@ fn has_concern(transcript: Transcript, quote: Quote, use: Use, concern: Concern)
   }
 }
 
-// Whether its label was wrong on the day that it was issued. An earlier release ended a line only
-// at a newline.
+// Whether its label was wrong on the day that it was issued. That could happen while only a newline
+// ended a line.
 fn was_mislabelled(transcript: Transcript, quote: Quote) -> Bool {
   label = quote.label else return false
   words = transcript.words_in(quote.extract.edition)

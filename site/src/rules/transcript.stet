@@ -103,10 +103,6 @@ pub fn Transcript.followed(self, span: Span, edition: Size) -> Span {
 
 pub fn Transcript.all(self) -> Span { Span { start: 0, end: @words.size } }
 
-pub fn Transcript.span_at(self, start: Int, end: Int) -> Span? {
-  if 0 <= start < end <= @words.size { Span { start, end } } else { none }
-}
-
 pub fn Transcript.words_in(self, edition: Size) -> List<Text> {
   words_before(@words, @corrections_since(edition))
     else panic("a transcript's corrections can be undone")

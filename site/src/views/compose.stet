@@ -10,8 +10,8 @@ import ../rules/handout { Draft, Extract, Heading }
 import ../rules/marks { Use }
 import ../store
 import ./layout { Layout }
-import ./sheet { Quotation, Sheet, terms_of }
 import ./messages { address_of, excerpt, explain, is_blank }
+import ./sheet { Quotation, Sheet, terms_of }
 
 view Compose() at "/draft" in Layout {
   live draft = drafting.draft

@@ -9,8 +9,8 @@ import ../rules/transcript { Transcript }
 import ../store
 import ./corrections { Corrections }
 import ./fields { PassageForm }
-import ./tracing { Tracing }
 import ./messages { excerpt, explain, is_blank }
+import ./tracing { Tracing }
 
 pub view History(id: Int, transcript: Transcript, on.pick: Span) {
   if transcript.edition() > 0 { <Corrections transcript={transcript}/> }

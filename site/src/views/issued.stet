@@ -10,9 +10,9 @@ import ../rules/marks { Use }
 import ../rules/review { Status, concerns_of, status_of, unagreed_words }
 import ../store
 import ./layout { Layout }
+import ./messages { address_of }
 import ./register { StatusBadge }
 import ./sheet { Quotation, Sheet, footer_of, plain_text }
-import ./messages { address_of }
 
 view Issued(number: Int) at "/handouts/{number}" in Layout {
   <title>"Handout {number}"</title>

@@ -13,8 +13,8 @@ import ../rules/transcript { Transcript }
 import ../store
 import ./correcting { CorrectionForm }
 import ./fields { PassageForm, PersonField, UseBoxes }
-import ./withdrawal { WithdrawalForm, WithdrawalReport }
 import ./messages { count_words, explain, is_blank }
+import ./withdrawal { WithdrawalForm, WithdrawalReport }
 
 type Tool = phrase | whole | acknowledgment | agreement | withdrawal | correction
 

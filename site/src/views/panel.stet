@@ -9,9 +9,9 @@ import ./gather { Gather }
 import ./guide { Guide }
 import ./history { History }
 import ./marking { Marking }
+import ./messages { count_words }
 import ./tracing { Tracing }
 import ./verdict { Verdict }
-import ./messages { count_words }
 
 pub type Tab = selection | marks
 

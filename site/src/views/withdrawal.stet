@@ -4,10 +4,10 @@ import widgets/dialog
 import ../rules/handout { Extract }
 import ../rules/marks { Use, Wish }
 import ../rules/transcript { Transcript }
-import ./fields { PassageForm, PersonField, UseBoxes }
 import ./backing_up { StorageWarning }
-import ./tracing { Tracing }
+import ./fields { PassageForm, PersonField, UseBoxes }
 import ./messages { is_blank }
+import ./tracing { Tracing }
 
 // Every use starts out ticked, since withdrawing too much is the safer mistake.
 pub view WithdrawalForm(transcript: Transcript, passage: Extract, on.save: Wish, on.close) {
