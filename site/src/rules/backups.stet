@@ -46,13 +46,10 @@ pub fn may_replace(backup: Archive, current: Archive) -> Bool {
     == (keeps_record(current, backup) and keeps_holds and has_no_stale_copy(backup, current))
   claim if result { releases_nothing_held(backup, current) }
 
-  if not current.retractions.all(
-    retraction => original_keeps_hold(backup.transcripts, retraction)
-  ) {
-    return false
-  }
+  has_no_stale_original =
+    current.retractions.all(retraction => original_keeps_hold(backup.transcripts, retraction))
 
-  if not has_no_stale_copy(backup, current) { return false }
+  if not (has_no_stale_original and has_no_stale_copy(backup, current)) { return false }
   has_transcripts = current.transcripts.all((id, transcript) => {
     transcript.details.is_sample
       or (backup.transcripts.get(id) is some(later) and is_later_copy(later, transcript))

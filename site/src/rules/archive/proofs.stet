@@ -1,5 +1,7 @@
-// The lemmas behind the archive's claims, and a claim about two of its methods in turn. The page
-// calls none of this.
+// The lemmas behind the archive's claims. The page calls none of this.
+//
+// A claim can't make a call that edits its argument. So a rule about two changes in turn is the
+// claim of an ordinary function that makes both, such as `paste_after_deleting`.
 part of archive
 
 import ../marks { is_in_care, is_withdrawn }
@@ -46,7 +48,9 @@ pub fn paste_after_deleting(
   gone = before.get(id) else return pasted
   if gone.details.is_sample { return pasted }
 
-  // Working these out tells the proof that they exist.
+  // The prover knows nothing about a call that might not return, and these build lists, so they
+  // could run out of memory. Making them as code, and not as `spec`, shows that they have returned
+  // by the next line. The steps below can then use their answers.
   first_words = gone.first_words()
   (first, last, given) =
     (checksums_of(first_words), checksums_of(gone.words), checksums_of(again.words))

@@ -1,5 +1,5 @@
-// The lemmas behind the claims on backups, and a claim about a deletion and a restore in turn. The
-// page calls none of this.
+// The lemmas behind the claims on backups. The page calls none of this, and
+// `may_replace_after_deleting` is here for its claims, as archive/proofs.stet explains.
 part of backups
 
 import ../editions { descends_from_its_origin, descends_from_more, origin_of, undone_in_turn }
@@ -29,7 +29,7 @@ pub fn may_replace_after_deleting(backup: Archive, take current: Archive, id: In
   gone = before.get(id) else return true
   if gone.details.is_sample { return true }
 
-  // Working these out tells the proof that they exist.
+  // These and `theirs` have to be code, and not `spec`, as in `paste_after_deleting`.
   (first, last) = (checksums_of(gone.first_words()), checksums_of(gone.words))
   spec retractions = current.retractions
   if backup.transcripts.get(id) is some(earlier) and is_later_copy(gone, earlier) {
